@@ -1,0 +1,161 @@
+// Finds the offsets and drifts that suit a set of marks best, taking every mark at its word.
+import ./chains
+import ./correction { Correction, Millis, Rate, WideMillis, exact_rate }
+import ./least_squares { Equations }
+import ./marks { Mark, Reading }
+
+pub type ToleranceMs = Int where 100 <= it <= 3_600_000
+pub type SecondsPerHour = Int where 1 <= it <= 900
+
+// What's known apart from the marks.
+pub data Setup {
+  spans: List<Duration>,  // for each camera, the time from its first picture to its last
+  tolerance_ms: ToleranceMs,
+  max_drift: SecondsPerHour,
+}
+
+pub fn Setup.true_clock(self) -> Size { @spans.size }
+
+// What a fit may do with a clock's drift. A `bounded` drift is pulled toward zero, by as much at
+// the limit as a mark pulls at the tolerance, so marks that are close together can't run it up.
+pub type Freedom = held | bounded | free
+
+// A clock has two unknowns. Its shift is in seconds, and says how far its pivot's true time is from
+// the true clock's pivot. Its slope is the seconds to add for each hour that it counts from there.
+// Measuring from pivots keeps the numbers small, even if a clock is decades off.
+pub type Fit {
+  pivots: List<Millis>,
+  freedoms: List<Freedom>,
+  equations: Equations,
+  values: List<F64>,
+}
+
+// Fits clocks that have no chain to a true time too, each group by itself, so that marks that
+// contradict each other there are still noticed.
+pub fn Fit.new(setup: Setup, marks: [Mark], freedoms: [Freedom]) -> Fit {
+  require freedoms.size == setup.spans.size
+
+  camera_count = setup.spans.size
+  pivots = List.filled_by(camera_count + 1, clock => middle_reading(marks, clock))
+  var fit = Fit { pivots, freedoms, equations: Equations.new(2 * camera_count), values: [] }
+  for camera in floating_roots(setup, marks) { fit.pull_to_zero(camera, 1.0) }
+
+  for camera, freedom in freedoms {
+    pull = match freedom {
+      :held => 1.0  // No mark has this slope in its equation, so any pull makes it exactly zero.
+      :bounded => seconds(setup.tolerance_ms) / F64(setup.max_drift)
+      :free => 1e-4
+    }
+
+    fit.pull_to_zero(camera_count + camera, pull)
+  }
+
+  for mark in marks { fit.equations.add(fit.coefficients(mark), fit.target(mark)) }
+  fit.values = fit.equations.solve()
+  fit
+}
+
+// Returns a correction for each clock, the true one included, if these keep every drift within
+// the limit and every mark within the tolerance.
+pub fn Fit.corrections(self, setup: Setup, marks: [Mark]) -> List<Correction>? {
+  claim if result is some(found) { marks.all(mark => holds(setup, found, mark)) }
+
+  var found = List<Correction>()
+  for camera in 0..@freedoms.size { found.push(try @correction(setup, camera)) }
+  found.push(Correction { pivot: 0, true_pivot: 0 })
+  if marks.all(mark => holds(setup, found, mark)) { found } else { none }
+}
+
+// Returns how much the sum of the squared misses would fall without this one of the fit's marks.
+// The miss alone would mislead, since a wrong mark drags the fit toward itself.
+pub fn Fit.strain(self, mark: Mark) -> F64 {
+  coefficients = @coefficients(mark)
+  var miss = @target(mark)
+  for i, value in @values { miss -= coefficients[i] * value }
+
+  // A mark that nothing else bears on has a leverage of 1, and misses only by rounding.
+  miss * miss / max(1.0 - @equations.variance_of(coefficients), 1e-12)
+}
+
+// Returns how many seconds an hour the camera's drift could be off, if each mark is a second off.
+pub fn Fit.drift_error(self, camera: Size) -> F64 {
+  @equations.variance_of(@only(@freedoms.size + camera, 1.0)).sqrt()
+}
+
+pub fn holds(setup: Setup, corrections: [Correction], mark: Mark) -> Bool {
+  miss_ms(corrections, mark).abs() <= setup.tolerance_ms
+}
+
+// Returns how much later the mark's first picture is than its other side, once both are corrected.
+pub fn miss_ms(corrections: [Correction], mark: Mark) -> Int {
+  corrections[mark.first.clock].true_time(mark.first.shown)
+    - corrections[mark.second.clock].true_time(mark.second.shown)
+}
+
+fn Fit.correction(self, setup: Setup, camera: Size) -> Correction? {
+  slope = @values[@freedoms.size + camera]
+  rate = try Rate.of(try (F64(exact_rate) * (1.0 + slope / 3600.0)).round().to_int())
+  shift_ms = try (@values[camera] * 1000.0).round().to_int()
+  true_pivot = try WideMillis.of(try shift_ms.checked_add(@pivots[setup.true_clock()]))
+  found = Correction { pivot: @pivots[camera], true_pivot, rate }
+  if found.gain_per_hour().abs() <= F64(setup.max_drift) { found } else { none }
+}
+
+// With `target`, this is the equation that says that the mark's two sides have the same true time.
+fn Fit.coefficients(self, mark: Mark) -> List<F64> {
+  camera_count = @freedoms.size
+  var row = List.filled(2 * camera_count, 0.0)
+  for (reading, sign) in [(mark.first, 1.0), (mark.second, -1.0)] {
+    if reading.clock == camera_count { continue }
+    row[reading.clock] += sign
+    if @freedoms[reading.clock] is not :held {
+      row[camera_count + reading.clock] += sign * @since_pivot(reading) / 3600.0
+    }
+  }
+
+  row
+}
+
+fn Fit.target(self, mark: Mark) -> F64 { @since_pivot(mark.second) - @since_pivot(mark.first) }
+
+fn Fit.since_pivot(self, reading: Reading) -> F64 {
+  seconds(reading.shown - @pivots[reading.clock])
+}
+
+fn Fit.pull_to_zero(edit self, unknown: Size, strength: F64) {
+  @equations.add(@only(unknown, strength), 0.0)
+}
+
+fn Fit.only(self, unknown: Size, coefficient: F64) -> List<F64> {
+  List.filled_by(2 * @freedoms.size, i => if i == unknown { coefficient } else { 0.0 })
+}
+
+fn seconds(ms: Int) -> F64 { F64(ms) / 1000.0 }
+
+// Returns the median of the clock's marked readings. Any pivot will do for a clock that has none.
+fn middle_reading(marks: [Mark], clock: Size) -> Millis {
+  var readings = List<Millis>()
+  for mark in marks {
+    if mark.first.clock == clock { readings.push(mark.first.shown) }
+    if mark.second.clock == clock { readings.push(mark.second.shown) }
+  }
+
+  readings.sort()
+  readings.get(readings.size / 2) else 0
+}
+
+// Returns one camera from each group that has no chain to a true time. Such a group could slide
+// along as a whole, so the fit has to fix one of its shifts.
+fn floating_roots(setup: Setup, marks: [Mark]) -> List<Size> {
+  clock_count = setup.true_clock() + 1
+  var is_reached = List.filled(clock_count, false), roots = List<Size>()
+  for root in reverse 0..clock_count {
+    if is_reached[root] { continue }
+    if root != setup.true_clock() { roots.push(root) }
+    for clock, link in chains.trace(clock_count, marks, root) {
+      if link is not none { is_reached[clock] = true }
+    }
+  }
+
+  roots
+}

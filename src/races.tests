@@ -1,0 +1,45 @@
+// Made-up races whose true times are known, for the solver's tests.
+import ./correction { Correction, Millis }
+import ./fit { Setup }
+import ./marks { Mark, Reading }
+
+// 2026-10-04 09:00:00 UTC
+const start_ms = 1_791_104_400_000
+
+// A clock that's `ahead` by some seconds at the start, and gains `gain` seconds an hour.
+pub data TestClock { ahead: F64 = 0.0, gain: F64 = 0.0 }
+
+pub data Race { clocks: List<TestClock>, marks: List<Mark> = [] }
+
+// Each camera takes pictures for two hours.
+pub fn Race.setup(self) -> Setup {
+  Setup { spans: @clocks.map(_ => 2h), tolerance_ms: 2_000, max_drift: 30 }
+}
+
+// Marks two pictures from a minute of the race. The second was really taken `late` seconds later.
+pub fn Race.same(edit self, one: Size, other: Size, minute: Int, late: F64 = 0.0) {
+  first = @reading(one, F64(60 * minute))
+  second = @reading(other, F64(60 * minute) + late)
+  @marks.push(Mark { line: @marks.size + 1, first, second })
+}
+
+pub fn Race.true_time(edit self, camera: Size, minute: Int, late: F64 = 0.0) {
+  @same(camera, @clocks.size, minute, late)
+}
+
+// Returns the most that the correction is off during the two hours, in milliseconds.
+pub fn Race.error_ms(self, camera: Size, correction: Correction) -> Int {
+  [0, 7_200]
+      .map(second => {
+        corrected = correction.true_time(@reading(camera, F64(second)).shown)
+        (corrected - (start_ms + 1_000 * second)).abs()
+      })
+      .max()
+    else panic("there are two")
+}
+
+fn Race.reading(self, clock: Size, second: F64) -> Reading {
+  error = @clocks.get(clock) else TestClock {}
+  shown = (1000.0 * (second + error.ahead + error.gain * second / 3600.0)).round().to_int()
+  Reading { clock, shown: Millis(start_ms + (shown else panic("a small number"))) }
+}
