@@ -1,0 +1,84 @@
+// Decides which drifts the marks really show. Two marks a minute apart that differ by a second
+// would give a drift of a minute an hour, and wreck the rest of the day.
+import ./chains
+import ./correction { Correction }
+import ./fit { Fit, Freedom, Setup }
+import ./marks { Mark }
+
+// A `rough` drift is needed to make the marks agree, or is only known compared with other cameras.
+pub type Drift = unmeasured | rough | measured
+
+// `corrections` has one for each clock, and `drifts` one for each camera.
+pub data Estimate { corrections: List<Correction>, drifts: List<Drift> }
+
+// A second's error in the marks may grow to this many, from a camera's first picture to its last.
+// Two true times meet that if they cover about a quarter of that time.
+const max_error_growth = 6.0
+
+// A working clock gains or loses a few seconds a day. This is in seconds an hour.
+const max_usual_gain = 5.0
+
+// Returns none if the marks contradict each other.
+pub fn estimate(setup: Setup, marks: [Mark]) -> Estimate? {
+  claim if result is some(found) { marks.all(mark => fit.holds(setup, found.corrections, mark)) }
+
+  var freedoms = setup.spans.map(_ => Freedom.bounded)
+  var corrections = try corrections_with(setup, marks, freedoms)
+  is_measured = pinned_down(setup, marks, freedoms)
+
+  // Holding one clock can pin down those beyond it, so this starts with the nearest.
+  for camera in nearest_first(setup, marks) {
+    if pinned_down(setup, marks, freedoms)[camera] { continue }
+    var trial = copy freedoms
+    trial[camera] = :held
+    if corrections_with(setup, marks, trial) is some(found) {
+      (freedoms, corrections) = (trial, found)
+    }
+  }
+
+  // A drift that's pinned down needs no pull toward zero, which would leave it a little short.
+  for camera, is_pinned in pinned_down(setup, marks, freedoms) {
+    if is_pinned and freedoms[camera] is :bounded { freedoms[camera] = :free }
+  }
+
+  if corrections_with(setup, marks, freedoms) is some(found) { corrections = found }
+
+  drifts = List.filled_by(freedoms.size, camera => {
+    if freedoms[camera] is :held {
+      Drift.unmeasured
+    } else if is_measured[camera] {
+      Drift.measured
+    } else {
+      Drift.rough
+    }
+  })
+
+  Estimate { corrections, drifts }
+}
+
+// An unusual drift is allowed, but is more often a wrong mark than a bad clock.
+pub fn has_unusual_drift(correction: Correction) -> Bool {
+  correction.gain_per_hour().abs() > max_usual_gain
+}
+
+fn corrections_with(setup: Setup, marks: [Mark], freedoms: [Freedom]) -> List<Correction>? {
+  claim if result is some(found) { marks.all(mark => fit.holds(setup, found, mark)) }
+
+  Fit.new(setup, marks, freedoms).corrections(setup, marks)
+}
+
+// Returns whether the marks alone settle each camera's drift, given the clocks that are held.
+fn pinned_down(setup: Setup, marks: [Mark], freedoms: [Freedom]) -> List<Bool> {
+  loose = freedoms.map(freedom => if freedom is :held { freedom } else { Freedom.free })
+  probe = Fit.new(setup, marks, loose)
+  List.filled_by(freedoms.size, camera => {
+    hours = max(setup.spans[camera], 1h).float_seconds() / 3600.0
+    probe.drift_error(camera) * hours <= max_error_growth
+  })
+}
+
+fn nearest_first(setup: Setup, marks: [Mark]) -> List<Size> {
+  links = chains.trace(setup.true_clock() + 1, marks, setup.true_clock())
+  cameras = List.filled_by(setup.spans.size, camera => Size(camera))
+  cameras.sorted_by(camera => links[camera]?.steps else links.size)
+}
