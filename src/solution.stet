@@ -1,0 +1,73 @@
+// Puts the solver's steps together, and states what the rest of the program can rely on.
+import ./blame { Verdict }
+import ./chains { Link }
+import ./correction { Correction }
+import ./estimate { Drift, estimate }
+import ./fit { Setup }
+import ./marks { Mark }
+
+// `verdicts` has one for each mark, `links` and `corrections` one for each clock, and `drifts` one
+// for each camera. A clock that's set apart has no link and no correction.
+pub data Solution {
+  verdicts: List<Verdict>,
+  trusted: List<Mark>,
+  links: List<Link?>,
+  corrections: List<Correction?>,
+  drifts: List<Drift>,
+}
+
+pub fn solve(setup: Setup, marks: [Mark]) -> Solution {
+  // Every mark is either flagged or trusted.
+  claim result.verdicts.size == marks.size
+  claim every i, mark in marks {
+    if result.verdicts[i] is :trusted { result.trusted.has(mark) }
+  }
+
+  claim every mark in result.trusted {
+    any i, given in marks { given == mark and result.verdicts[i] is :trusted }
+  }
+
+  // A clock is corrected just if a chain of trusted marks ties it to the true clock.
+  claim result.links[setup.true_clock()] is not none
+  claim chains.leads_to_root(result.links, result.trusted, setup.true_clock())
+  claim chains.misses_no_clock(result.links, result.trusted)
+  claim result.corrections.size == result.links.size
+  claim every clock, link in result.links { (result.corrections[clock] is none) == (link is none) }
+
+  // No trusted mark is contradicted by the corrected times.
+  claim every mark in result.trusted {
+    if result.corrections[mark.first.clock] is some(first)
+        and result.corrections[mark.second.clock] is some(second) {
+      (first.true_time(mark.first.shown) - second.true_time(mark.second.shown)).abs()
+        <= setup.tolerance_ms
+    }
+  }
+
+  verdicts = blame.judge(setup, marks)
+  trusted = trusted_marks(marks, verdicts)
+  found = estimate(setup, trusted) else panic("the trusted marks agree")
+  links = chains.trace(setup.true_clock() + 1, trusted, setup.true_clock())
+  corrections = List<Correction?>.filled_by(links.size, clock => {
+    if links[clock] is none { none } else { found.corrections[clock] }
+  })
+
+  Solution { verdicts, trusted, links, corrections, drifts: found.drifts }
+}
+
+// Returns how much later the mark's first picture is than its other side, if both were corrected.
+pub fn Solution.miss_ms(self, mark: Mark) -> Int? {
+  first = try @corrections[mark.first.clock]
+  second = try @corrections[mark.second.clock]
+  first.true_time(mark.first.shown) - second.true_time(mark.second.shown)
+}
+
+fn trusted_marks(marks: [Mark], verdicts: [Verdict]) -> List<Mark> {
+  require verdicts.size == marks.size
+
+  var trusted = List<Mark>()
+  for i, mark in marks {
+    if verdicts[i] is :trusted { trusted.push(mark) }
+  }
+
+  trusted
+}

@@ -1,0 +1,58 @@
+import ./races { Race, TestClock }
+
+test "a camera whose only chain is disputed is set apart, with those beyond it" {
+  var race = Race { clocks: List.filled(4, TestClock { ahead: 30.0 }) }
+  race.true_time(0, 0)
+  race.same(0, 1, 10)
+  race.same(1, 2, 20)
+  found = solve(race.setup(), race.marks)
+  expect found.corrections[..4].map(each => each is not none) == [true, true, true, false]
+
+  race.same(0, 1, 15, late: 600.0)
+  again = solve(race.setup(), race.marks)
+  expect again.verdicts == [:trusted, :disputed, :trusted, :disputed]
+  expect again.corrections[..4].map(each => each is not none) == [true, false, false, false]
+}
+
+test "a wrong mark's miss is measured against the others" {
+  var race = Race { clocks: [TestClock { ahead: 30.0 }] }
+  race.true_time(0, 0)
+  race.true_time(0, 100)
+  race.true_time(0, 5, late: 3_600.0)
+  race.true_time(0, 50)
+  expect solve(race.setup(), race.marks).miss_ms(race.marks[2]) == -3_600_000
+}
+
+type Camera = Int where 0 <= it < 3
+type Minute = Int where 0 <= it <= 120
+type FewMarks = List<(Camera, Camera, Minute, i32)> where it.size <= 10
+
+// The errors run from a tenth of a second to several years.
+test "the clocks are the same without the flagged marks" (given: FewMarks) {
+  var race = Race { clocks: List.filled(3, TestClock { ahead: 30.0, gain: 1.0 }) }
+  for (one, steps, minute, late) in given {
+    race.same(one, (one + 1 + steps) % 4, minute, F64(late) / 10.0)
+  }
+
+  found = solve(race.setup(), race.marks)
+  again = solve(race.setup(), found.trusted)
+  expect again.trusted == found.trusted and again.corrections == found.corrections
+}
+
+type Extreme = (Camera, Camera, correction.Millis, correction.Millis)
+type FewExtremes = List<Extreme> where it.size <= 8
+
+test "readings from any century are solved, and true time stays as it is" (
+  given: FewExtremes,
+  tolerance_ms: fit.ToleranceMs,
+  max_drift: fit.SecondsPerHour,
+) {
+  all = given.map(((one, steps, first, second)) => Mark {
+    line: 1,
+    first: marks.Reading { clock: one, shown: first },
+    second: marks.Reading { clock: (one + 1 + steps) % 4, shown: second },
+  })
+
+  found = solve(Setup { spans: [0s, 2h, 80_000_000h], tolerance_ms, max_drift }, all)
+  expect found.corrections[3] == Correction { pivot: 0, true_pivot: 0 }
+}
