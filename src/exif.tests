@@ -1,0 +1,44 @@
+import ./sample_files { Tags, jpeg, tiff }
+
+fn stamp_of(file: [u8]) -> Stamp? { read_stamp((at, size) => copy try file.slice(at, at + size)) }
+
+// 2026-10-04 09:00:00
+const nine = 1_791_104_400_000
+
+fn full_tags() -> Tags {
+  Tags { taken: "2026:10:04 09:00:00", subsecond: "25", utc_offset: "-03:30", model: "Z 6  " }
+}
+
+fn each_kind_of_file() -> List<u8> {
+  each(jpeg(full_tags()), tiff(full_tags(), true), tiff(full_tags(), false))
+}
+
+test "reads the time, its fraction, its offset and the model" {
+  expect stamp_of(each_kind_of_file())
+    == Stamp { wall: nine + 250, utc_offset: -210m, model: "Z 6" }
+}
+
+test "only the time is needed" {
+  expect stamp_of(jpeg(Tags { taken: "2026:10:04 09:00:00", utc_offset: "   :  ", model: "" }))
+    == Stamp { wall: nine, utc_offset: none, model: "" }
+}
+
+test "a fraction's digits count from the left" {
+  (subsecond, ms) = each(("5", 500), ("05", 50), ("123456", 123), ("x", 0))
+  expect stamp_of(jpeg(Tags { taken: "2026:10:04 09:00:00", subsecond }))?.wall == nine + ms
+}
+
+test "a blank or impossible time is no stamp" {
+  taken = each("", "0000:00:00 00:00:00", "    :  :     :  :  ", "2026:02:30 09:00:00")
+  expect stamp_of(jpeg(Tags { taken })) is none
+}
+
+expect stamp_of("") is none
+expect stamp_of("MMXXVI was a good year for running") is none
+
+test "a damaged file doesn't stop the reader" (damage: List<(u8, u8)>, kept: u8) {
+  var file = each_kind_of_file()
+  for (at, byte) in damage { file[Int(at) % file.size] = byte }
+  _ = stamp_of(file)
+  _ = stamp_of(file.first_items(kept))
+}
