@@ -5,8 +5,9 @@
 import zone
 import ./correction { Millis }
 
-// `wall` is the time on the camera's display, counted as if it were UTC.
-pub data Stamp { wall: Millis, utc_offset: Duration?, model: Text }
+// `wall` is the time on the camera's display, counted as if it were UTC. `utc` is the same time
+// less the camera's offset from UTC, if it recorded one.
+pub data Stamp { wall: Millis, utc: Millis?, model: Text }
 
 const model_tag = 0x0110
 const exif_directory_tag = 0x8769
@@ -66,8 +67,8 @@ fn read_tiff<E>(fetch: fn(Int, Int) -> List<u8>? fails E) -> Stamp? {
     details.text(subsecond_tag, fetch) else "",
   )
 
-  utc_offset = parse_utc_offset(details.text(utc_offset_tag, fetch) else "")
-  Stamp { wall, utc_offset, model: top.text(model_tag, fetch) else "" }
+  utc = parse_utc(details.text(utc_offset_tag, fetch) else "", wall)
+  Stamp { wall, utc, model: top.text(model_tag, fetch) else "" }
 }
 
 fn read_directory<E>(
@@ -103,6 +104,6 @@ fn parse_time(text: Str, subsecond: Str) -> Millis? {
   Millis.of(local.date.at(local.time).ms() + ms)
 }
 
-fn parse_utc_offset(text: Str) -> Duration? {
-  Duration.from_seconds(try (try zone.parse("%z", text)).offset)
+fn parse_utc(offset: Str, wall: Millis) -> Millis? {
+  Millis.of(wall - 1_000 * try (try zone.parse("%z", offset)).offset)
 }

@@ -15,12 +15,12 @@ fn each_kind_of_file() -> List<u8> {
 
 test "reads the time, its fraction, its offset and the model" {
   expect stamp_of(each_kind_of_file())
-    == Stamp { wall: nine + 250, utc_offset: -210m, model: "Z 6" }
+    == Stamp { wall: nine + 250, utc: nine + 250 + 210 * 60_000, model: "Z 6" }
 }
 
 test "only the time is needed" {
   expect stamp_of(jpeg(Tags { taken: "2026:10:04 09:00:00", utc_offset: "   :  ", model: "" }))
-    == Stamp { wall: nine, utc_offset: none, model: "" }
+    == Stamp { wall: nine, utc: none, model: "" }
 }
 
 test "a fraction's digits count from the left" {

@@ -1,0 +1,44 @@
+fn stamped(name: Str, wall: Millis, model: Str = "A", utc: Millis? = none) -> Original {
+  Original { name, size: 1, modified: 777, stamp: Stamp { wall, utc, model } }
+}
+
+fn unstamped(name: Str, modified: Millis) -> Original {
+  Original { name, size: 1, modified, stamp: none }
+}
+
+fn album_of(originals: [Original]) -> Album { Album.of([Folder { name: "ana", originals }]) }
+
+fn order_of(originals: [Original]) -> Text {
+  album_of(originals).pictures.map(picture => picture.original.name).join(" ")
+}
+
+test "pictures are in the order of their times, and then of their numbers" {
+  expect order_of([stamped("0001", 9), stamped("9999", 8)]) == "9999 0001"
+  expect order_of([stamped("p10", 5), stamped("p11", 4), stamped("p9", 5)]) == "p11 p9 p10"
+  expect order_of([stamped("101/0001", 5), stamped("100/9999", 5)]) == "100/9999 101/0001"
+}
+
+test "UTC offsets keep a phone in order when its clock goes back, if every picture has one" {
+  (before, after) = (stamped("before", 50, utc: 10), stamped("after", 20, utc: 40))
+  expect order_of([after, before]) == "before after"
+  expect not album_of([after, before]).cameras[0].shows_local_time
+  expect order_of([stamped("b", 60, utc: 1), stamped("a", 50)]) == "a b"
+}
+
+test "a folder with one model is one camera" {
+  expect album_of([stamped("a", 9_000), stamped("b", 1_000)]).cameras
+    == [Camera { label: "ana", shows_local_time: true, picture_count: 2, span: 8s }]
+}
+
+test "each model in a folder has its own clock, and so do file times" {
+  album = album_of([stamped("a", 1), unstamped("b", 2), stamped("c", 3, "B"), stamped("d", 4)])
+  expect album.cameras.map(camera => camera.label) == ["ana (A)", "ana (file times)", "ana (B)"]
+  expect album.pictures.map(picture => (album.path_of(picture), picture.reading)) == [
+    ("ana/a", Reading { clock: 0, shown: 1 }),
+    ("ana/d", Reading { clock: 0, shown: 4 }),
+    ("ana/b", Reading { clock: 1, shown: 2 }),
+    ("ana/c", Reading { clock: 2, shown: 3 }),
+  ]
+}
+
+expect album_of([]).cameras.is_empty()
