@@ -1,0 +1,121 @@
+// Reads the organizer's marks. Each line equates a picture with another one, or with a true time:
+//
+//     ana/IMG_0012.JPG = ben/DSC_0440.JPG
+//     ana/IMG_0001.JPG = 2026-10-04 09:00:00
+import zone { Zone }
+import ./album { Album }
+import ./correction { Millis }
+import ./marks { Mark, Reading }
+
+// `texts` has each mark as it was written.
+pub data MarksFile { marks: List<Mark> = [], texts: List<Text> = [] }
+
+// Has a message for each line that can't be used, so that they can all be mended at once.
+pub data BadLines { messages: List<Text> }
+
+data Mistake { message: Text }
+
+// One side of a mark. A picture is a position in the album.
+type Side = picture(Size) | true_time(Millis)
+
+// The pictures that each name could mean. A mark may leave out the folders below the camera's.
+type Names = Map<Text, List<Size>>
+
+// A true time with no offset from UTC is read in the zone `local`.
+pub fn parse(text: Str, album: Album, local: Zone) -> MarksFile {
+  names = names_in(album)
+  var file = MarksFile {}, messages = List<Text>(), line_of = Map<(Side, Side), Size>()
+  for index, raw in text.lines() {
+    (line, written) = (Size(index + 1), raw.trim())
+    if written.is_empty() or is_comment(written, names) { continue }
+
+    {
+      (first, second) = parse_sides(written, names, local)
+
+      // A repeated mark would get two votes against the others.
+      if (line_of.get((first, second)) else line_of.get((second, first))) is some(earlier) {
+        fail Mistake { message: "this repeats line {earlier}" }
+      }
+
+      mark = Mark { line, first: reading_of(first, album), second: reading_of(second, album) }
+      if mark.first.clock == mark.second.clock {
+        fail Mistake { message: "both pictures are from one camera" }
+      }
+
+      line_of[(first, second)] = line
+      file.marks.push(mark)
+      file.texts.push(written)
+    } catch mistake {
+      messages.push("line {line}: {mistake.message}")
+    }
+  }
+
+  if not messages.is_empty() { fail BadLines { messages } }
+  file
+}
+
+fn names_in(album: Album) -> Names {
+  var names = Names()
+  for i, picture in album.pictures {
+    short = "{album.folder_names[picture.folder]}/{picture.original.file_name()}"
+    names.get_or_insert(short, []).push(i)
+  }
+
+  for i, picture in album.pictures { names[album.path_of(picture)] = [i] }
+  names
+}
+
+// A folder may be called #1.
+fn is_comment(line: Str, names: Names) -> Bool {
+  line.starts_with("#") and find_equals_sign(line, names) is none
+}
+
+// A name may have an equals sign in it, so this looks for the one that follows a picture's name.
+fn find_equals_sign(line: Str, names: Names) -> Size? {
+  for at, byte in line.bytes {
+    if byte == '=' and names.has(line[..at].trim()) { return at }
+  }
+
+  none
+}
+
+fn parse_sides(line: Str, names: Names, local: Zone) -> (Side, Side) {
+  at = find_equals_sign(line, names)
+    else line.find('=')
+    else fail Mistake { message: "expected PICTURE = PICTURE, or PICTURE = TIME" }
+
+  first = find_picture(line[..at].trim(), names)
+  rest = line[at + 1..].trim()
+  (first, if rest.has('/') { find_picture(rest, names) } else { parse_true_time(rest, local) })
+}
+
+fn find_picture(name: Str, names: Names) -> Side {
+  found = names.get(name) else fail Mistake { message: "there's no picture \"{name}\"" }
+  [only] = found else fail Mistake {
+    message: "{found.size} pictures are called \"{name}\", so give its whole path",
+  }
+
+  :picture(only)
+}
+
+const time_patterns: [Str; 4] = ["%F %T%.f", "%F %T%.f %z", "%FT%T%.f", "%FT%T%.f %z"]
+
+fn parse_true_time(text: Str, local: Zone) -> Side {
+  parsed = time_patterns.filter_map(pattern => zone.parse(pattern, text))
+  if parsed.is_empty() {
+    fail Mistake { message: "\"{text}\" isn't FOLDER/PICTURE, or a time like 2026-10-04 09:00:00" }
+  }
+
+  :unique(moment) = parsed[0].moment_in(local) else fail Mistake {
+    message: "the clocks changed around {text}, so add its offset from UTC, as in +01:00",
+  }
+
+  :true_time(Millis.of(moment.ms()) else fail Mistake { message: "{text} is off the calendar" })
+}
+
+fn reading_of(side: Side, album: Album) -> Reading {
+  match side {
+    :picture(i) => album.pictures[i].reading
+    :true_time(shown) => Reading { clock: album.cameras.size, shown }
+  }
+}

@@ -1,0 +1,76 @@
+import ./album { Folder, Original }
+
+fn folder(name: Str, files: [(Str, Millis)]) -> Folder {
+  originals =
+    files.map(((path, modified)) => Original { name: path, size: 1, modified, stamp: none })
+  Folder { name, originals }
+}
+
+// The cameras are clocks 0 to 2, so true time is clock 3.
+fn parse_sample(text: Str) -> MarksFile {
+  album = Album.of([
+    folder("ana", [("1.jpg", 1), ("x/1.jpg", 2), ("x/2.jpg", 3), ("x/3.jpg", 4), ("y/3.jpg", 5)]),
+    folder("Ben's phone", [("a = b.jpg", 6)]),
+    folder("#3", [("c.jpg", 7)]),
+  ])
+
+  parse(text, album, zone.parse_posix("CET-1CEST,M3.5.0,M10.5.0/3") else panic("it's valid"))
+}
+
+fn sides_of(line: Str) -> (Int, Int, Int, Int) {
+  mark = parse_sample(line).marks[0]
+  (mark.first.clock, mark.first.shown, mark.second.clock, mark.second.shown)
+}
+
+test "names need no quotes, and may leave out the folders in between" {
+  expect sides_of("ana/1.jpg = Ben's phone/a = b.jpg") == (0, 1, 1, 6)
+  expect sides_of("  Ben's phone/a = b.jpg=ana/x/1.jpg\r\n") == (1, 6, 0, 2)
+  expect sides_of("#3/c.jpg = ana/2.jpg") == (2, 7, 0, 3)
+}
+
+test "a true time is local unless it has an offset" {
+  (text, ms) = each(
+    ("2026-10-04 11:00:00", 0),
+    ("2026-10-04T11:00:00.25", 250),
+    ("2026-10-04T09:00:00Z", 0),
+    ("2026-10-04 04:00:01 -05:00", 1_000),
+  )
+
+  expect sides_of("ana/1.jpg = {text}") == (0, 1, 3, 1_791_104_400_000 + ms)
+}
+
+test "comments and blank lines are skipped, but counted" {
+  file = parse_sample("\u{feff}# the start\n\n#ana/2.jpg = #3/c.jpg\nana/1.jpg = #3/c.jpg \n")
+  expect file.marks.map(mark => mark.line) == [4] and file.texts == ["ana/1.jpg = #3/c.jpg"]
+}
+
+test "every line that can't be used is reported" {
+  text = """
+    ana/1.jpg = #3/c.jpg
+    #3/c.jpg = ana/1.jpg
+    ana/1.jpg ana/2.jpg
+    ana/9.jpg = #3/c.jpg
+    ana/3.jpg = #3/c.jpg
+    ana/1.jpg = ana/2.jpg
+    ana/1.jpg = 2026-10-04
+    ana/1.jpg = 2026-10-25 02:30:00
+    ana/1.jpg = 0000-01-01 00:00:00 +05:00
+    """
+
+  _ = parse_sample(text) catch bad {
+    expect bad.messages == [
+      "line 2: this repeats line 1",
+      "line 3: expected PICTURE = PICTURE, or PICTURE = TIME",
+      "line 4: there's no picture \"ana/9.jpg\"",
+      "line 5: 2 pictures are called \"ana/3.jpg\", so give its whole path",
+      "line 6: both pictures are from one camera",
+      "line 7: \"2026-10-04\" isn't FOLDER/PICTURE, or a time like 2026-10-04 09:00:00",
+      "line 8: the clocks changed around 2026-10-25 02:30:00, so add its offset from UTC, as in +01:00",
+      "line 9: 0000-01-01 00:00:00 +05:00 is off the calendar",
+    ]
+
+    return
+  }
+
+  expect false
+}
