@@ -1,0 +1,56 @@
+import ./album { Folder, Original }
+
+// 2026-10-04 09:00:00 UTC
+const nine = 1_791_104_400_000
+
+fn folder(name: Str, files: [(Str, Millis)]) -> Folder {
+  originals =
+    files.map(((path, modified)) => Original { name: path, size: 1, modified, stamp: none })
+  Folder { name, originals }
+}
+
+fn plan_of(folders: [Folder], corrections: [Correction?]) -> List<(Text, Int)> {
+  berlin = zone.parse_posix("CET-1CEST,M3.5.0,M10.5.0/3") else panic("it's valid")
+  plan(Album.of(folders), corrections, berlin).map(each => (each.name, Int(each.modified)))
+}
+
+test "cameras are interleaved under local times, and an unplaced one keeps its names and times" {
+  folders = [
+    folder("ana", [("DCIM/1.jpg", 0), ("DCIM/2.jpg", 60_000)]),
+    folder("ben", [("x/b.jpg", 5)]),
+    folder("cy", [("c.jpg", 7_000)]),
+  ]
+
+  ana = Correction { pivot: 0, true_pivot: nine }
+  cy = Correction { pivot: 7_000, true_pivot: nine + 30_500 }
+  expect plan_of(folders, [ana, none, cy]) == [
+    ("0001_2026-10-04_11-00-00_ana_1.jpg", nine),
+    ("0002_2026-10-04_11-00-30_cy_c.jpg", nine + 30_500),
+    ("0003_2026-10-04_11-01-00_ana_2.jpg", nine + 60_000),
+    ("set-apart/ben/x/b.jpg", 5),
+  ]
+}
+
+test "names sort in the timeline's order, past 9,999 pictures and when the clocks go back" {
+  originals = List.filled_by(10_001, i => {
+    Original { name: "{i}.jpg", size: 1, modified: Millis(i * 1_000), stamp: none }
+  })
+
+  last_summer_hour = nine + (20 * 24 + 15) * 3_600_000
+  correction = Correction { pivot: 0, true_pivot: last_summer_hour }
+  names = plan_of([Folder { name: "a", originals }], [correction]).map(((name, _)) => name)
+  expect names[0] == "00001_2026-10-25_02-00-00_a_0.jpg"
+  expect names[3_600] == "03601_2026-10-25_02-00-00_a_3600.jpg"
+  expect names.is_sorted()
+}
+
+test "a long name is cut to fit, and keeps its ends" {
+  long = "{"é".repeat(125)}.jpg"
+  (name, _) = plan_of([folder("a", [(long, 0)])], [Correction { pivot: 0, true_pivot: nine }])[0]
+  expect name.size <= 255 and name.starts_with("0001_") and name.ends_with("é.jpg")
+}
+
+expect plan_of(
+  [folder("a", [("b", 0)])],
+  [Correction { pivot: 0, true_pivot: 1 << 50 }],
+) fails OffTheCalendar { path: "a/b" }
