@@ -1,0 +1,70 @@
+import ./album { Folder, Original }
+import ./exif { Stamp }
+import ./fit { Setup }
+
+expect length_text(0) == "0.0s"
+expect length_text(59_960) == "1m 0.0s"
+expect length_text(3_635_240) == "1h 0m 35.2s"
+expect length_text(86_400_000 * 9_000) == "9000d 0h 0m 0.0s"
+expect offset_text(-49) == "on time"
+
+expect drift_text(:rough, Correction { pivot: 0, true_pivot: 0, rate: 1_001_000_000 })
+  == "loses 3.6s/h, roughly"
+
+// Its pictures are called 0, 1 and so on, and are stamped this many seconds after 11:00.
+fn folder(name: Str, seconds: [Int]) -> Folder {
+  originals = List.filled_by(seconds.size, i => {
+    stamp = Stamp { wall: Millis(1_791_111_600_000 + 1_000 * seconds[i]), utc: none, model: "A" }
+    Original { name: "{i}", size: 1, modified: 0, stamp }
+  })
+
+  Folder { name, originals }
+}
+
+test "a report has each clock's error, and all that needs another look" {
+  album = Album.of([
+    folder("ana", [95, 1_895, 3_695]),
+    folder("ben", [-3_600, -1_795, 10]),
+    folder("cy", [0, 900]),
+  ])
+
+  marks = """
+    ana/0 = 2026-10-04 11:00:00
+    ana/1 = 2026-10-04 11:30:00
+    ana/2 = 2026-10-04 12:00:00
+    ana/2 = 2026-10-04 13:00:00
+    ana/0 = ben/0
+    ana/2 = ben/2
+    cy/0 = ben/0
+    cy/1 = ben/1
+    """
+
+  berlin = zone.parse_posix("CET-1CEST,M3.5.0,M10.5.0/3") else panic("it's valid")
+  file = marks_file.parse(marks, album, berlin)
+  setup = Setup { spans: [1h, 1h, 15m], tolerance_ms: 2_000, max_drift: 30 }
+  found = solution.solve(setup, file.marks)
+  expect needs_attention(album, found)
+  expect report(album, file, found, berlin) == """
+    Camera  Pictures  Marks  Offset           Drift          Tied to
+    ana            3      5  1m 35.0s fast    none           true time
+    ben            3      2  1h 0m 0.0s slow  gains 10.0s/h  ana
+    cy             2      0  unknown
+    Offsets are as of 2026-10-04 11:00:00 CEST, the earliest true time.
+
+    These marks contradict the others, and weren't used:
+      line 4: ana/2 = 2026-10-04 13:00:00 (off by 1h 0m 0.0s)
+
+    These marks can't all be right, and none was used. Check them, or add more to settle it:
+      line 7: cy/0 = ben/0
+      line 8: cy/1 = ben/1
+
+    These clocks drift more than a working clock does, so check their marks:
+      ben
+
+    These cameras are set apart, since no chain of marks ties them to a true time:
+      cy
+
+    6 pictures in the timeline, 2 set apart.
+
+    """
+}
