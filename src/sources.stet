@@ -1,0 +1,92 @@
+// Finds the originals in the photographers' folders, which are only ever opened to read.
+import io
+import ./album { Album, Folder, Original }
+import ./correction { Millis }
+import ./exif
+import ./refusal { refusal }
+
+// `folders` are in the order of the album's names. `skipped` has the paths of links and the like.
+pub type Sources {
+  pub readonly album: Album,
+  pub readonly skipped: List<Text>,
+  folders: List<io.Folder>,
+}
+
+pub fn Sources.scan(paths: [Path]) -> Sources {
+  // Sorting makes the result the same however the command line is ordered.
+  named = paths.map(path => (name_of(path), path)).sorted_by(((name, _)) => name)
+  check_distinct(named)
+
+  var folders = List<io.Folder>(), found = List<Folder>(), skipped = List<Text>()
+  for (name, path) in named {
+    folder = io.Folder.open_to_read(path)
+    originals = find_originals(folder, edit skipped)
+
+    // This is most likely a card that isn't mounted.
+    if originals.is_empty() { fail refusal("{folder.name} has no pictures") }
+    found.push(Folder { name, originals })
+    folders.push(folder)
+  }
+
+  Sources { album: Album.of(found), skipped, folders }
+}
+
+// Returns the name that marks use for a folder, which is the last part of its path.
+fn name_of(path: Path) -> Text {
+  var name = last_part(path.display())
+  if name is "" | "." | ".." { name = last_part(io.real_path(path)) }
+  if name.is_empty() { fail refusal("/ isn't one photographer's folder") }
+  name
+}
+
+fn last_part(path: Str) -> Text {
+  path.split('/').filter(part => not part.is_empty()).last() else ""
+}
+
+fn check_distinct(named: [(Text, Path)]) {
+  for i, (name, path) in named {
+    for (other_name, other) in named[..i] {
+      if io.is_within(path, other) or io.is_within(other, path) {
+        fail refusal("{other.display()} and {path.display()} hold the same pictures")
+      }
+
+      if name == other_name {
+        fail refusal("two folders are called {name}, so marks couldn't tell them apart")
+      }
+    }
+  }
+}
+
+fn find_originals(folder: io.Folder, edit skipped: List<Text>) -> List<Original> {
+  var originals = List<Original>()
+  for entry in folder.walk(enter: below => not is_hidden(below)) {
+    if is_hidden(entry.name) { continue }
+    match entry.stat.kind {
+      :file => originals.push(read_original(folder, entry.name))
+      :folder => {}
+      else => skipped.push(folder.name_of(entry.name))
+    }
+  }
+
+  originals
+}
+
+fn is_hidden(path: Str) -> Bool { last_part(path).starts_with(".") }
+
+fn read_original(folder: io.Folder, name: Str) -> Original {
+  file = folder.open(name)
+  stat = file.stat()
+  modified = modified_ms(stat) else fail refusal("{file.name} has an impossible file time")
+
+  // A damaged file can claim any size, so that's tested before memory is set aside for it.
+  stamp = exif.read_stamp((at, size) => {
+    if at > stat.size - size { none } else { file.read_exact(at, size) }
+  })
+
+  Original { name, size: stat.size, modified, stamp }
+}
+
+fn modified_ms(stat: io.Stat) -> Millis? {
+  whole = try stat.modified.seconds.checked_mul(1_000)
+  Millis.of(try whole.checked_add(stat.modified.subsecond_nanos / 1_000_000))
+}
