@@ -1,14 +1,17 @@
-// The command line, and the steps of a run: scan the folders, solve the clocks, and report.
+// The command line, and the steps of a run: scan the folders, solve the clocks, report, and copy.
 import cli
+import error
 import io
 import system
 import zone
 import ./fit { SecondsPerHour, Setup, ToleranceMs }
 import ./marks_file
+import ./publish
 import ./refusal { Refusal }
 import ./report
 import ./solution
-import ./sources { Sources }
+import ./sources { Sources, check_outside }
+import ./timeline { PlannedCopy }
 
 // Merges photographers' folders into one timeline, correcting each camera's clock.
 //
@@ -18,6 +21,7 @@ import ./sources { Sources }
 data Options {
   folders: Folders,                // one for each photographer
   marks: cli.File,                 // the marks file
+  out: cli.File?,                  // the folder to write; without it, only the report is printed
   tolerance: Tolerance = 2s,       // how far off a mark may be
   max_drift: SecondsPerHour = 30,  // the seconds that a clock may gain or lose in an hour
 }
@@ -28,6 +32,7 @@ type Tolerance = Duration where 100ms <= it <= 1h, "must be from 100ms to 1h"
 Options is cli.Cli {
   folders as "FOLDER",
   marks as "-m --marks FILE",
+  out as "-o --out FOLDER",
   tolerance as "--tolerance TIME",
   max_drift as "--max-drift SECONDS"
 }
@@ -39,9 +44,13 @@ table Outcome     | exit_code: u8 {
   not_written     | 3
 }
 
+data NotWritten { message: Text }
+
 fn run(options: Options) -> Outcome {
   local = zone.local(system.time_zone())
-  sources = Sources.scan(options.folders.map(folder => folder.path()))
+  paths = options.folders.map(folder => folder.path())
+  if options.out is some(out) { check_outside(out.path(), paths) }
+  sources = Sources.scan(paths)
   for path in sources.skipped { complain("left out {path}, which isn't a regular file") }
 
   // The marks are decoded as file names are, so that they can name one that isn't UTF-8.
@@ -55,13 +64,26 @@ fn run(options: Options) -> Outcome {
 
   solved = solution.solve(setup, file.marks)
   findings = report.report(sources.album, file, solved, local)
-  io.write_stdout(findings) catch e {
-    complain("the report is incomplete: {e.unquoted()}")
-    return :not_written
+  var is_clean = sources.skipped.is_empty() and not report.needs_attention(sources.album, solved)
+  if options.out is some(out) {
+    copies = timeline.plan(sources.album, solved.corrections, local)
+    for name in write(out.path(), sources, copies, findings) {
+      complain("the disk couldn't store the file time of {name}")
+      is_clean = false
+    }
   }
 
-  is_clean = sources.skipped.is_empty() and not report.needs_attention(sources.album, solved)
+  io.write_stdout(findings) catch e { fail NotWritten { message: e.unquoted() } }
   if is_clean { :done } else { :needs_attention }
+}
+
+fn write(out: Path, sources: Sources, copies: [PlannedCopy], findings: Str) -> List<Text> {
+  publish.publish(out, sources, copies, findings) catch failure {
+    match failure {
+      io.Error(e) => fail NotWritten { message: e.unquoted() }
+      error.Error(e) => fail NotWritten { message: e.operator_message() }
+    }
+  }
 }
 
 fn complain(message: Str) { io.print_error("straighten: {message}") }
@@ -72,13 +94,15 @@ fn main() -> u8 {
     match failure {
       io.Error(e) => complain(e.unquoted())
       Refusal(e) => complain(e.message)
+      NotWritten(e) => complain(e.message)
+      timeline.OffTheCalendar(e) => complain("the marks put {e.path} off the calendar")
       zone.UnknownZone(e) => complain("{e}")
       marks_file.BadLines(bad) => for message in bad.messages {
         complain("{options.marks.text()}, {message}")
       }
     }
 
-    Outcome.bad_input
+    if failure is NotWritten(_) { Outcome.not_written } else { Outcome.bad_input }
   }
 
   outcome.exit_code

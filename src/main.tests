@@ -1,5 +1,7 @@
 // These tests run the real main on a simulated machine, whose time zone is UTC.
-import server/scenarios { CommandResult, main_host, run_command, write_file }
+import server/scenarios {
+  CommandResult, main_host, read_file, read_file_bytes, run_command, write_file,
+}
 import ./sample_files { Tags, jpeg }
 
 fn picture(time: Str) -> List<u8> { jpeg(Tags { taken: "2026:10:04 {time}" }, image: time) }
@@ -68,5 +70,50 @@ test "refuses folders and marks that it can't use" with scenarios {
       == refused("two folders are called ana, so marks couldn't tell them apart")
     expect run_command("-m marks ana") == refused("marks, line 2: there's no picture \"ben/b.jpg\"")
     expect run_command("-m marks ana ben --tolerance 0s").exit_code == 2
+  })
+}
+
+// Returns the paths of the files on the disk that begin this way.
+fn files_in(prefix: Str) -> List<Text> {
+  main_host().edit_disk(disk => disk.files.keys()).filter(path => path.starts_with(prefix)).sorted()
+}
+
+test "copies everything, with an unmarked camera set apart" with scenarios {
+  at_the_race(() => {
+    write_file("cy/clips/c.mov", "movie")
+    write_file("cy/empty", "")
+    result = run_command("-m marks -o day ana ben cy")
+    expect result.exit_code == 1 and read_file("day/report.txt") == result.stdout
+    expect files_in("day/") == [
+      "day/0001_2026-10-04_09-00-00_ana_1.jpg",
+      "day/0002_2026-10-04_09-10-00_ben_a.jpg",
+      "day/0003_2026-10-04_09-20-00_ana_2.jpg",
+      "day/0004_2026-10-04_09-20-00_ben_b.jpg",
+      "day/report.txt",
+      "day/set-apart/cy/clips/c.mov",
+      "day/set-apart/cy/empty",
+    ]
+
+    expect read_file_bytes("day/0002_2026-10-04_09-10-00_ben_a.jpg") == picture("08:10:00")
+    expect read_file("day/set-apart/cy/clips/c.mov") == "movie"
+  })
+}
+
+test "won't write among the originals" with scenarios {
+  at_the_race(() => {
+    expect run_command("-m marks -o ana/day ana ben")
+      == refused("ana/day has to be apart from the originals in ana")
+    expect run_command("-m marks -o . ana ben")
+      == refused(". has to be apart from the originals in ana")
+  })
+}
+
+test "a full disk leaves nothing behind" with scenarios {
+  at_the_race(() => {
+    before = files_in("")
+    main_host().edit_disk(disk => { disk.free_bytes = 300 })
+    result = run_command("-m marks -o day ana ben")
+    expect result.exit_code == 3 and result.stderr.contains("full") and result.stdout == ""
+    expect files_in("") == before
   })
 }

@@ -31,6 +31,29 @@ pub fn Sources.scan(paths: [Path]) -> Sources {
   Sources { album: Album.of(found), skipped, folders }
 }
 
+// Opens the original of the picture at this position in the album.
+pub fn Sources.open(self, position: Size) -> io.File {
+  picture = @album.pictures[position]
+  @folders[picture.folder].open(picture.original.name)
+}
+
+// Fails if the file isn't as it was when its time was read, as when it's still being uploaded.
+pub fn Sources.check_unchanged(self, position: Size, file: io.File) {
+  (stat, original) = (file.stat(), @album.pictures[position].original)
+  if stat.size != original.size or modified_ms(stat) != original.modified {
+    fail file.error(:changed)
+  }
+}
+
+// Writing inside a photographer's folder would change it, and feed the copies to the next run.
+pub fn check_outside(out: Path, paths: [Path]) {
+  for path in paths {
+    if io.is_within(out, path) or io.is_within(path, out) {
+      fail refusal("{out.display()} has to be apart from the originals in {path.display()}")
+    }
+  }
+}
+
 // Returns the name that marks use for a folder, which is the last part of its path.
 fn name_of(path: Path) -> Text {
   var name = last_part(path.display())

@@ -89,7 +89,10 @@ pub fn arrange(readings: [Reading], corrections: [Correction?]) -> List<Slot> {
   }
 
   // A fast clock can give two readings one true time, so the reading is part of the key.
-  slots.sort_by(slot => (slot.true_time, readings[slot.picture].shown, slot.picture))
+  slots.sort_by(slot => {
+    (slot.true_time, readings[slot.picture].clock, readings[slot.picture].shown, slot.picture)
+  })
+
   slots
 }
 

@@ -36,6 +36,23 @@ expect_exit 0 "$PROGRAM" -m marks ana ben
 expect_text out '1m 30.0s fast'
 expect_text out '1h 0m 0.0s slow'
 
+expect_file_times() {
+  (cd "$1" && stat -c '%n %y' 0* | cut -d' ' -f1,3) > times
+  diff - times
+}
+
+chmod 600 ben/a.jpg
+(umask 022; expect_exit 0 "$PROGRAM" -m marks -o day ana ben)
+expect_file_times day <<END
+0001_2026-10-04_09-00-00_ana_1.jpg 09:00:00.000000000
+0002_2026-10-04_09-10-00_ben_a.jpg 09:10:00.000000000
+0003_2026-10-04_09-20-00_ana_2.jpg 09:20:00.000000000
+0004_2026-10-04_09-20-00_ben_b.jpg 09:20:00.000000000
+END
+cmp ben/a.jpg day/0002_*
+cmp out day/report.txt
+[ "$(stat -c %a day/0002_*)" = 600 ]
+
 # A link isn't followed, and a pipe isn't waited on.
 ln -s ../marks ana/link.jpg
 mkfifo ana/pipe.jpg
