@@ -82,6 +82,7 @@ fn write(out: Path, sources: Sources, copies: [PlannedCopy], findings: Str) -> L
     match failure {
       io.Error(e) => fail NotWritten { message: e.unquoted() }
       error.Error(e) => fail NotWritten { message: e.operator_message() }
+      Refusal(e) => fail e
     }
   }
 }

@@ -1,6 +1,6 @@
 // These tests run the real main on a simulated machine, whose time zone is UTC.
 import server/scenarios {
-  CommandResult, main_host, read_file, read_file_bytes, run_command, write_file,
+  CommandResult, main_host, read_file, read_file_bytes, remove_file, run_command, write_file,
 }
 import ./sample_files { Tags, jpeg }
 
@@ -85,6 +85,7 @@ test "copies everything, with an unmarked camera set apart" with scenarios {
     result = run_command("-m marks -o day ana ben cy")
     expect result.exit_code == 1 and read_file("day/report.txt") == result.stdout
     expect files_in("day/") == [
+      "day/.straighten-timeline",
       "day/0001_2026-10-04_09-00-00_ana_1.jpg",
       "day/0002_2026-10-04_09-10-00_ben_a.jpg",
       "day/0003_2026-10-04_09-20-00_ana_2.jpg",
@@ -115,5 +116,70 @@ test "a full disk leaves nothing behind" with scenarios {
     result = run_command("-m marks -o day ana ben")
     expect result.exit_code == 3 and result.stderr.contains("full") and result.stdout == ""
     expect files_in("") == before
+  })
+}
+
+const poor_marks = "ana/1.jpg = 2026-10-04 07:00:00\n"
+
+// Leaves a timeline in day/ that was made from poor marks, with Ben set apart.
+fn after_a_first_try(scene: fn()) {
+  at_the_race(() => {
+    write_file("poor", poor_marks)
+    expect run_command("-m poor -o day ana ben").exit_code == 1
+    scene()
+  })
+}
+
+fn contents_of(folder: Str) -> List<(Text, List<u8>?)> {
+  files_in("{folder}/").map(path => (copy path[folder.size..], read_file_bytes(path)))
+}
+
+test "better marks give the timeline that they would have given the first time" with scenarios {
+  after_a_first_try(() => {
+    expect run_command("-m marks -o day ana ben") == CommandResult { stdout: good_report }
+    expect run_command("-m marks -o fresh ana ben") == CommandResult { stdout: good_report }
+    expect contents_of("day") == contents_of("fresh")
+  })
+}
+
+test "a timeline isn't taken for originals" with scenarios {
+  after_a_first_try(() => {
+    expect run_command("-m marks ana ben day")
+      == refused("day holds an earlier timeline, and not just originals")
+  })
+}
+
+test "a folder that isn't a timeline is never replaced, even if it only has copies" with scenarios {
+  at_the_race(() => {
+    write_file("backup/1.jpg", picture("09:01:30"))
+    expect run_command("-m marks -o backup ana ben")
+      == refused("backup isn't empty, and isn't an earlier timeline")
+  })
+}
+
+type OnlyCopy = added | retouched | original_deleted
+
+test "a timeline that has the only copy of a file is kept" with scenarios {
+  after_a_first_try(() => {
+    name = "set-apart/ben/DCIM/a.jpg"
+    lost = match each(OnlyCopy.all) {
+      :added => {
+        write_file("day/.notes", "Ben won")
+        ".notes"
+      }
+      :retouched => {
+        write_file("day/{name}", picture("08:10:01"))
+        name
+      }
+      :original_deleted => {
+        remove_file("ben/DCIM/a.jpg")
+        name
+      }
+    }
+
+    before = contents_of("day")
+    result = run_command("-m marks -o day ana ben")
+    expect result.exit_code == 2 and result.stderr.contains("replacing day would lose {lost},")
+    expect contents_of("day") == before
   })
 }

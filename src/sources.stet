@@ -2,6 +2,7 @@
 import io
 import ./album { Album, Folder, Original }
 import ./correction { Millis }
+import ./earlier { marker_name }
 import ./exif
 import ./refusal { refusal }
 
@@ -83,6 +84,11 @@ fn check_distinct(named: [(Text, Path)]) {
 fn find_originals(folder: io.Folder, edit skipped: List<Text>) -> List<Original> {
   var originals = List<Original>()
   for entry in folder.walk(enter: below => not is_hidden(below)) {
+    // Correcting a timeline's copies again would pile one correction on another.
+    if last_part(entry.name) == marker_name {
+      fail refusal("{folder.name} holds an earlier timeline, and not just originals")
+    }
+
     if is_hidden(entry.name) { continue }
     match entry.stat.kind {
       :file => originals.push(read_original(folder, entry.name))
