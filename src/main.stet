@@ -2,6 +2,7 @@
 import cli
 import error
 import io
+import sockets
 import system
 import zone
 import ./fit { SecondsPerHour, Setup, ToleranceMs }
@@ -77,14 +78,21 @@ fn run(options: Options) -> Outcome {
   if is_clean { :done } else { :needs_attention }
 }
 
+// A signal cancels the copying, so that gigabytes of unfinished copies don't stay on the disk.
 fn write(out: Path, sources: Sources, copies: [PlannedCopy], findings: Str) -> List<Text> {
-  publish.publish(out, sources, copies, findings) catch failure {
+  (wrong_times, received) = sockets.until_signal([:int, :term, :hup], 30s, () => {
+    publish.publish(out, sources, copies, findings)
+  }) catch failure {
     match failure {
       io.Error(e) => fail NotWritten { message: e.unquoted() }
+      error.Error { code: "busy", .. } => fail NotWritten { message: "{out.display()} is busy" }
       error.Error(e) => fail NotWritten { message: e.operator_message() }
       Refusal(e) => fail e
     }
   }
+
+  if received is some(signal) { Signals.exit_with_signal(signal) }
+  wrong_times
 }
 
 fn complain(message: Str) { io.print_error("straighten: {message}") }

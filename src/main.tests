@@ -1,6 +1,7 @@
 // These tests run the real main on a simulated machine, whose time zone is UTC.
 import server/scenarios {
-  CommandResult, main_host, read_file, read_file_bytes, remove_file, run_command, write_file,
+  CommandResult, check_all_or_nothing, check_concurrent, main_host, read_file, read_file_bytes,
+  remove_file, run_command, write_file,
 }
 import ./sample_files { Tags, jpeg }
 
@@ -181,5 +182,22 @@ test "a timeline that has the only copy of a file is kept" with scenarios {
     result = run_command("-m marks -o day ana ben")
     expect result.exit_code == 2 and result.stderr.contains("replacing day would lose {lost},")
     expect contents_of("day") == before
+  })
+}
+
+test "whatever fails, there's the old timeline or the new one" with scenarios {
+  set_time_limit(300s)
+  command = "-m marks -o day ana ben"
+  if each(false, true) {
+    after_a_first_try(() => check_all_or_nothing(command))
+  } else {
+    at_the_race(() => check_all_or_nothing(command))
+  }
+}
+
+test "two runs at once act as if one ran after the other" with scenarios {
+  set_time_limit(300s)
+  after_a_first_try(() => {
+    check_concurrent("-m marks -o day ana ben", "-m poor -o day ana ben", busy: ["day is busy"])
   })
 }

@@ -61,5 +61,28 @@ expect_text err 'left out ana/link.jpg'
 expect_text err 'left out ana/pipe.jpg'
 rm ana/link.jpg ana/pipe.jpg
 
+# A run that's stopped keeps the earlier timeline, and removes what it had copied. The sparse file
+# keeps it busy without filling the disk.
+mkdir cy
+truncate -s 200G cy/long.mov
+ls -AlR --full-time day > before
+"$PROGRAM" -m marks -o day ana ben cy > out 2> err &
+running=$!
+for _ in $(seq 300); do
+  if [ -n "$(find .partial-* -name long.mov 2> /dev/null)" ]; then break; fi
+  sleep 0.1
+done
+second=0
+"$PROGRAM" -m marks -o day ana ben 2> second_err || second=$?
+kill -TERM "$running"
+code=0
+wait "$running" || code=$?
+[ "$code" = 143 ]
+[ "$second" = 3 ]
+expect_text second_err 'day is busy'
+ls -AlR --full-time day | diff before -
+[ -z "$(find . -name '.partial-*')" ]
+rm -r cy
+
 expect_exit 0 "$PROGRAM" --help
 expect_text out usage
