@@ -1,9 +1,10 @@
-// Reads when a picture was taken, and by which model of camera, from a JPEG or from a TIFF, which
-// most raw files are. A file that's damaged or of another kind just has no stamp.
+// Reads when a picture was taken, and by which model of camera, from a JPEG, a HEIC or a TIFF,
+// which most raw files are. A file that's damaged or of another kind just has no stamp.
 //
 // `fetch(at, size)` returns those bytes of the file, or none if the file ends first.
 import zone
 import ./correction { Millis }
+import ./heif
 
 // `wall` is the time on the camera's display, counted as if it were UTC. `utc` is the same time
 // less the camera's offset from UTC, if it recorded one.
@@ -19,7 +20,12 @@ const subsecond_tag = 0x9291
 const max_text_bytes = 256
 
 pub fn read_stamp<E>(fetch: fn(Int, Int) -> List<u8>? fails E) -> Stamp? {
-  start = if (try fetch(0, 2)) == [0xff, 0xd8] { try find_in_jpeg(fetch) } else { 0 }
+  start = match (try fetch(0, 8))[..] {
+    [0xff, 0xd8, ..] => try find_in_jpeg(fetch)
+    [_, _, _, _, 'f', 't', 'y', 'p'] => try heif.find_exif(fetch)
+    else => 0
+  }
+
   read_tiff((at, size) => fetch(start + at, size))
 }
 

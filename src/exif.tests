@@ -1,6 +1,8 @@
-import ./sample_files { Tags, jpeg, tiff }
+import ./sample_files { Tags, heic, jpeg, tiff }
 
-fn stamp_of(file: [u8]) -> Stamp? { read_stamp((at, size) => copy try file.slice(at, at + size)) }
+fn stamp_of(file: [u8]) -> Stamp? {
+  read_stamp((at, size) => if at > file.size - size { none } else { copy file[at..at + size] })
+}
 
 // 2026-10-04 09:00:00
 const nine = 1_791_104_400_000
@@ -10,7 +12,8 @@ fn full_tags() -> Tags {
 }
 
 fn each_kind_of_file() -> List<u8> {
-  each(jpeg(full_tags()), tiff(full_tags(), true), tiff(full_tags(), false))
+  tags = full_tags()
+  each(jpeg(tags), tiff(tags, true), tiff(tags, false), heic(tags, 0), heic(tags, 1))
 }
 
 test "reads the time, its fraction, its offset and the model" {

@@ -10,6 +10,32 @@ pub fn jpeg(tags: Tags, image: Str = "image") -> List<u8> {
   concat([file, exif, [0xff, 0xda], image])
 }
 
+// Item 1 is the image, and item 2 the Exif data. `version` is that of the box that locates them.
+pub fn heic(tags: Tags, version: u8) -> List<u8> {
+  exif = concat([[0, 0, 0, 6], "Exif\0\0", tiff(tags, is_big_endian: true)])
+  head = heic_head(version, exif_at: 0)
+  heic_head(version, exif_at: head.size + 8) + box_of("mdat", exif)
+}
+
+fn heic_head(version: u8, exif_at: Int) -> List<u8> {
+  var infos: List<u8> = [0, 0, 0, 0, 0, 2], places: List<u8> = [version, 0, 0, 0, 0x44, 0x80, 0, 2]
+  for (id, kind) in [(u8(1), "hvc1"), (u8(2), "Exif")] {
+    infos.append(box_of("infe", concat([[2, 0, 0, 0, 0, id, 0, 0], kind, [0]])))
+    places.extend([0, id])
+    if version > 0 { places.put_be16(0) }
+    places.put_be16(0)
+    places.put_be64(if id == 2 { u64(exif_at / 2) } else { 0 })
+    places.put_be16(1)
+    places.put_be32(if id == 2 { u32(exif_at - exif_at / 2) } else { 0 })
+    places.put_be32(100)
+  }
+
+  meta = concat([[0, 0, 0, 0], box_of("iinf", infos), box_of("iloc", places)])
+  box_of("ftyp", "heic\0\0\0\0mif1") + box_of("meta", meta)
+}
+
+fn box_of(kind: Str, body: [u8]) -> List<u8> { concat([u32(body.size + 8).be_bytes(), kind, body]) }
+
 // The first directory is at 8, the Exif one at 38, and the longer texts start at 80.
 pub fn tiff(tags: Tags, is_big_endian: Bool) -> List<u8> {
   var file = Tiff { is_big_endian, bytes: copy (if is_big_endian { "MM" } else { "II" }).bytes }
