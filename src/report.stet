@@ -48,7 +48,7 @@ pub fn report(album: Album, file: MarksFile, solution: Solution, local: Zone) ->
 
   apart = set_apart_count(album, solution)
   placed = (album.pictures.size - apart).with_noun("picture", "pictures")
-  text + "\n{placed} in the timeline, {apart} set apart.\n"
+  text + "\n{placed} in the timeline, {apart.with_commas()} set apart.\n"
 }
 
 // Whether the organizer has more to do: a mark was flagged, or a camera was set apart.
@@ -64,7 +64,7 @@ fn camera_table(album: Album, solution: Solution, as_of: Millis?, local: Zone) -
   var rows: List<List<Text>> = [["Camera", "Pictures", "Marks", "Offset", "Drift", "Tied to"]]
   for clock, camera in album.cameras {
     mark_count = solution.trusted.count(mark => mark.touches(clock))
-    var row: List<Text> = [camera.label, "{camera.picture_count}", "{mark_count}"]
+    var row: List<Text> = [camera.label, camera.picture_count.with_commas(), "{mark_count}"]
     if (solution.corrections[clock], solution.links[clock]) is (some(correction), some(link)) {
       ms = as_of else panic("a chain ends at a true time")
       utc_offset = if camera.shows_local_time {
