@@ -2,6 +2,7 @@
 import cli
 import error
 import io
+import printf
 import sockets
 import system
 import zone
@@ -95,7 +96,10 @@ fn write(out: Path, sources: Sources, copies: [PlannedCopy], findings: Str) -> L
   wrong_times
 }
 
-fn complain(message: Str) { io.print_error("straighten: {message}") }
+// Messages have other people's file names in them, which mustn't steer the terminal.
+fn complain(message: Str) {
+  io.print_error("straighten: {printf.replace_control_chars(message)}")
+}
 
 fn main() -> u8 {
   options = cli.read<Options>("straighten") catch e { return cli.report(e) }

@@ -71,6 +71,10 @@ test "refuses folders and marks that it can't use" with scenarios {
       == refused("two folders are called ana, so marks couldn't tell them apart")
     expect run_command("-m marks ana") == refused("marks, line 2: there's no picture \"ben/b.jpg\"")
     expect run_command("-m marks ana ben --tolerance 0s").exit_code == 2
+
+    write_file("marks", "ana/\u{1b}[8m = ana/1.jpg")
+    expect run_command("-m marks ana")
+      == refused("marks, line 1: there's no picture \"ana/\u{fffd}[8m\"")
   })
 }
 

@@ -53,6 +53,13 @@ cmp ben/a.jpg day/0002_*
 cmp out day/report.txt
 [ "$(stat -c %a day/0002_*)" = 600 ]
 
+# Names from an old card may not be UTF-8.
+odd=$(printf 'caf\351.jpg')
+shoot "dee/$odd" 12:00:00
+echo "dee/$odd = 2026-10-04 09:30:00" > odd_marks
+expect_exit 0 "$PROGRAM" -m odd_marks -o odd_day dee
+cmp "dee/$odd" "odd_day/0001_2026-10-04_09-30-00_dee_$odd"
+
 # A link isn't followed, and a pipe isn't waited on.
 ln -s ../marks ana/link.jpg
 mkfifo ana/pipe.jpg
