@@ -65,7 +65,7 @@ fn run(options: Options) -> Outcome {
   }
 
   solved = solution.solve(setup, file.marks)
-  findings = report.report(sources.album, file, solved, local)
+  findings = report.report(sources.album, file, setup, solved, local)
   var is_clean = sources.skipped.is_empty() and not report.needs_attention(sources.album, solved)
   if options.out is some(out) {
     copies = timeline.plan(sources.album, solved.corrections, local)

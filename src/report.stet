@@ -6,10 +6,17 @@ import ./album { Album }
 import ./blame { Verdict }
 import ./correction { Correction, Millis }
 import ./estimate { Drift, has_unusual_drift }
+import ./fit { Setup }
 import ./marks_file { MarksFile }
 import ./solution { Solution }
 
-pub fn report(album: Album, file: MarksFile, solution: Solution, local: Zone) -> Text {
+pub fn report(
+  album: Album,
+  file: MarksFile,
+  setup: Setup,
+  solution: Solution,
+  local: Zone,
+) -> Text {
   as_of = solution.trusted
     .filter(mark => mark.second.clock == album.cameras.size)
     .map(mark => mark.second.shown)
@@ -33,6 +40,12 @@ pub fn report(album: Album, file: MarksFile, solution: Solution, local: Zone) ->
       marks_judged(:disputed, file, solution),
     )
   )
+
+  if has_flagged_marks(solution) {
+    text.add("\nA mark may be off by {length_text(setup.tolerance_ms)} (--tolerance), ")
+    text.add("and a clock may drift by {setup.max_drift}s/h (--max-drift).\n")
+  }
+
   text.add(
     section(
       "These clocks drift more than a working clock does, so check their marks:",
@@ -53,7 +66,11 @@ pub fn report(album: Album, file: MarksFile, solution: Solution, local: Zone) ->
 
 // Whether the organizer has more to do: a mark was flagged, or a camera was set apart.
 pub fn needs_attention(album: Album, solution: Solution) -> Bool {
-  solution.verdicts.any(verdict => verdict is not :trusted) or set_apart_count(album, solution) > 0
+  has_flagged_marks(solution) or set_apart_count(album, solution) > 0
+}
+
+fn has_flagged_marks(solution: Solution) -> Bool {
+  solution.verdicts.any(verdict => verdict is not :trusted)
 }
 
 fn set_apart_count(album: Album, solution: Solution) -> Int {

@@ -1,6 +1,5 @@
 import ./album { Folder, Original }
 import ./exif { Stamp }
-import ./fit { Setup }
 
 expect length_text(0) == "0.0s"
 expect length_text(59_960) == "1m 0.0s"
@@ -44,7 +43,7 @@ test "a report has each clock's error, and all that needs another look" {
   setup = Setup { spans: [1h, 1h, 15m], tolerance_ms: 2_000, max_drift: 30 }
   found = solution.solve(setup, file.marks)
   expect needs_attention(album, found)
-  expect report(album, file, found, berlin) == """
+  expect report(album, file, setup, found, berlin) == """
     Camera  Pictures  Marks  Offset           Drift          Tied to
     ana            3      5  1m 35.0s fast    none           true time
     ben            3      2  1h 0m 0.0s slow  gains 10.0s/h  ana
@@ -57,6 +56,8 @@ test "a report has each clock's error, and all that needs another look" {
     These marks can't all be right, and none was used. Check them, or add more to settle it:
       line 7: cy/0 = ben/0
       line 8: cy/1 = ben/1
+
+    A mark may be off by 2.0s (--tolerance), and a clock may drift by 30s/h (--max-drift).
 
     These clocks drift more than a working clock does, so check their marks:
       ben
