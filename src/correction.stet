@@ -16,6 +16,9 @@ pub type Rate = Int where exact_rate / 2 <= it <= exact_rate * 3 / 2
 // A straight line: the clock showed `pivot` at `true_pivot`, and runs at a steady rate.
 pub data Correction { pivot: Millis, true_pivot: WideMillis, rate: Rate = exact_rate }
 
+// The true clock needs no correcting.
+pub const unchanged = Correction { pivot: 0, true_pivot: 0 }
+
 pub fn Correction.true_time(self, shown: Millis) -> Int {
   claim result == exact_true_time(self, shown)
 

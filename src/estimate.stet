@@ -20,7 +20,7 @@ const max_usual_gain = 5.0
 
 // Returns none if the marks contradict each other.
 pub fn estimate(setup: Setup, marks: [Mark]) -> Estimate? {
-  claim if result is some(found) { marks.all(mark => fit.holds(setup, found.corrections, mark)) }
+  claim if result is some(found) { fit.suits(setup, found.corrections, marks) }
 
   var freedoms = setup.spans.map(_ => Freedom.bounded)
   var corrections = try corrections_with(setup, marks, freedoms)
@@ -62,7 +62,7 @@ pub fn has_unusual_drift(correction: Correction) -> Bool {
 }
 
 fn corrections_with(setup: Setup, marks: [Mark], freedoms: [Freedom]) -> List<Correction>? {
-  claim if result is some(found) { marks.all(mark => fit.holds(setup, found, mark)) }
+  claim if result is some(found) { fit.suits(setup, found, marks) }
 
   Fit.new(setup, marks, freedoms).corrections(setup, marks)
 }

@@ -1,6 +1,6 @@
 // Finds the offsets and drifts that suit a set of marks best, taking every mark at its word.
 import ./chains
-import ./correction { Correction, Millis, Rate, WideMillis, exact_rate }
+import ./correction { Correction, Millis, Rate, WideMillis, exact_rate, unchanged }
 import ./least_squares { Equations }
 import ./marks { Mark, Reading }
 
@@ -58,12 +58,12 @@ pub fn Fit.new(setup: Setup, marks: [Mark], freedoms: [Freedom]) -> Fit {
 // Returns a correction for each clock, the true one included, if these keep every drift within
 // the limit and every mark within the tolerance.
 pub fn Fit.corrections(self, setup: Setup, marks: [Mark]) -> List<Correction>? {
-  claim if result is some(found) { marks.all(mark => holds(setup, found, mark)) }
+  claim if result is some(found) { suits(setup, found, marks) }
 
   var found = List<Correction>()
-  for camera in 0..@freedoms.size { found.push(try @correction(setup, camera)) }
-  found.push(Correction { pivot: 0, true_pivot: 0 })
-  if marks.all(mark => holds(setup, found, mark)) { found } else { none }
+  for camera in 0..setup.true_clock() { found.push(try @correction(setup, camera)) }
+  found.push(unchanged)
+  if suits(setup, found, marks) { found } else { none }
 }
 
 // Returns how much the sum of the squared misses would fall without this one of the fit's marks.
@@ -82,7 +82,13 @@ pub fn Fit.drift_error(self, camera: Size) -> F64 {
   @equations.variance_of(@only(@freedoms.size + camera, 1.0)).sqrt()
 }
 
-pub fn holds(setup: Setup, corrections: [Correction], mark: Mark) -> Bool {
+// True time is left as it is, and every mark holds.
+pub fn suits(setup: Setup, corrections: [Correction], marks: [Mark]) -> Bool {
+  corrections.get(setup.true_clock()) == unchanged
+    and marks.all(mark => holds(setup, corrections, mark))
+}
+
+fn holds(setup: Setup, corrections: [Correction], mark: Mark) -> Bool {
   miss_ms(corrections, mark).abs() <= setup.tolerance_ms
 }
 

@@ -49,6 +49,10 @@ table Outcome     | exit_code: u8 {
 data NotWritten { message: Text }
 
 fn run(options: Options) -> Outcome {
+  claim if options.out is none { write never called }
+  claim before write(_, _, _, _) { check_outside returned _ }
+  claim never uses files except [files.read, write]
+
   local = zone.local(system.time_zone())
   paths = options.folders.map(folder => folder.path())
   if options.out is some(out) { check_outside(out.path(), paths) }

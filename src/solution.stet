@@ -1,7 +1,7 @@
 // Puts the solver's steps together, and states what the rest of the program can rely on.
 import ./blame { Verdict }
 import ./chains { Link }
-import ./correction { Correction }
+import ./correction { Correction, unchanged }
 import ./estimate { Drift, estimate }
 import ./fit { Setup }
 import ./marks { Mark }
@@ -34,7 +34,8 @@ pub fn solve(setup: Setup, marks: [Mark]) -> Solution {
   claim result.corrections.size == result.links.size
   claim every clock, link in result.links { (result.corrections[clock] is none) == (link is none) }
 
-  // No trusted mark is contradicted by the corrected times.
+  // No trusted mark is contradicted by the corrected times, and a true time stays as it's given.
+  claim result.corrections[setup.true_clock()] == unchanged
   claim every mark in result.trusted {
     if result.corrections[mark.first.clock] is some(first)
         and result.corrections[mark.second.clock] is some(second) {
