@@ -16,3 +16,31 @@
 5. A mark that the corrected times contradict is flagged, and a flagged mark moves no clock.
 6. Corrections never pile up: the result depends on the originals and today's marks alone.
 7. I get the whole new timeline or keep the whole old one, whatever stops the run.
+
+## Other rules
+- A camera is one model in one folder. Files with no Exif time count as one more camera there, shown
+  as "(file times)", which needs its own marks.
+- A camera's original order is that of its times, and then of its file names, with 9 before 10.
+- Exif's offsets from UTC are used only if all of a camera's pictures have one.
+- A clock is taken to run steadily. If it was reset midway, put its two halves in two folders.
+- Every regular file in or below a folder is copied, whatever its type. Hidden files and folders are
+  passed over. Links and special files are left out with a warning, and the exit code is 1.
+- It refuses a folder that has no files, holds an earlier timeline, is inside another of the
+  folders, or has the same name as one.
+- It refuses the marks if a line names an unknown picture, pairs a camera with itself, repeats a
+  mark, or gives a local time that the zone skips or shows twice. Only whole lines are comments.
+- The blame goes to the fewest marks that explain a contradiction. Among as few, it goes to those
+  that leave clearly the best fit and the fewest unusual drifts.
+- A drift is used if the marks cover about a quarter of the camera's pictures' time, and at least a
+  quarter of an hour, or if they can't agree without it. Otherwise it's "not measured", and is zero.
+- With just one true time, drifts are compared with the camera that has it, and shown as "roughly".
+- A drift over 5 seconds an hour is pointed out, but doesn't change the exit code.
+- Copies' file times are cut to the whole second, and their numbers give the order within one. If
+  the disk can't store a time, there's a warning, and the exit code is 1.
+- A copy that's set apart keeps its path and its file time. A private original's copy is private.
+- A name that would be over 255 bytes loses its middle.
+- The output's parent has to exist. The output has to be missing, empty or an earlier timeline, and
+  not a link. Its report.txt is rewritten by every run, and a second run at once is turned away.
+- A rerun needs room for both timelines until the swap. Where the disk can't swap, as on exFAT, the
+  folder is missing for a moment.
+- An original that changes during a run stops it, with the exit code 3.
