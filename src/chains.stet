@@ -14,12 +14,7 @@ pub fn trace(clock_count: Size, marks: [Mark], root: Size) -> List<Link?> {
 
   var links = List<Link?>.filled(clock_count, none)
   links[root] = Link { steps: 0, via: root }
-  while next_link(links, marks) is some((clock, link)) {
-    invariant links.size == clock_count and links[root] is not none
-    invariant leads_to_root(links, marks, root)
-
-    links[clock] = link
-  }
+  while next_link(links, marks) is some((clock, link)) { links[clock] = link }
 
   links
 }

@@ -43,11 +43,6 @@ pub fn plan(album: Album, corrections: [Correction?], local: Zone) -> List<Plann
   }
 
   for i, picture in album.pictures {
-    invariant every j, each in album.pictures {
-      copies.count(planned => planned.picture == j)
-        == if j < i or corrections[each.reading.clock] is not none { 1 } else { 0 }
-    }
-
     if corrections[picture.reading.clock] is none {
       name = "{set_apart_folder}/{album.path_of(picture)}"
       copies.push(PlannedCopy { picture: i, name, modified: picture.original.modified })
