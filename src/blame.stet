@@ -29,7 +29,7 @@ pub fn judge(setup: Setup, marks: [Mark]) -> List<Verdict> {
   for rival in rivals { suspects.add_all(rival.dropped) }
 
   // Dropping more marks shifts the fit, which can push one that was at the tolerance over it.
-  flagged = drop_until_agreed(setup, marks, suspects, Set(), marks.size)
+  flagged = drop_until_agreed(setup, marks, suspects, Set(), marks.size, :bounded)
     else panic("with every mark dropped, none is left to disagree")
 
   List.filled_by(marks.size, i => {
@@ -80,23 +80,24 @@ fn explanations_near(setup: Setup, marks: [Mark], start: Explanation) -> List<Ex
   found
 }
 
-// Drops more marks until the rest agree, and then takes back each that turns out to do no harm.
+// Ranks the marks in two ways, and keeps the better result. With drift, a mistake of hours can hide
+// behind absurd drifts, and without it, a clock that really drifts makes good marks look wrong.
 fn explain(
   setup: Setup,
   marks: [Mark],
-  take already_dropped: Set<Int>,
+  already_dropped: Set<Int>,
   spared: Set<Int>,
   max_dropped: Int,
 ) -> Explanation? {
-  var dropped = try drop_until_agreed(setup, marks, already_dropped, spared, max_dropped)
-  for suspect in dropped.keys() {
-    fewer = dropped.difference(Set.of([suspect]))
-    kept = without(marks, fewer)
-    if bounded_fit(setup, kept).corrections(setup, kept) is not none { dropped = fewer }
-  }
+  found = [Freedom.bounded, Freedom.held].filter_map(ranking => {
+    too_many =
+      try drop_until_agreed(setup, marks, copy already_dropped, spared, max_dropped, ranking)
+    dropped = take_back_harmless(setup, marks, too_many)
+    doubt = doubt_of(setup, without(marks, dropped))
+    Explanation { dropped, doubt }
+  })
 
-  doubt = doubt_of(setup, without(marks, dropped))
-  Explanation { dropped, doubt }
+  found.min_by(each => (each.dropped.size, each.doubt))
 }
 
 // Drops the mark with the most strain, over and over. Returns none if that takes too many.
@@ -106,16 +107,25 @@ fn drop_until_agreed(
   take dropped: Set<Int>,
   spared: Set<Int>,
   max_dropped: Int,
+  ranking: Freedom,
 ) -> Set<Int>? {
-  loop {
-    kept = without(marks, dropped)
-    current = bounded_fit(setup, kept)
-    if current.corrections(setup, kept) is not none { return dropped }
+  while not agree(setup, without(marks, dropped)) {
     if dropped.size >= max_dropped { return none }
-
+    current = fit_all(setup, without(marks, dropped), ranking)
     candidates = positions(marks).filter(i => not dropped.has(i) and not spared.has(i))
     dropped.add(try candidates.max_by(i => current.strain(marks[i])))
   }
+
+  dropped
+}
+
+fn take_back_harmless(setup: Setup, marks: [Mark], take dropped: Set<Int>) -> Set<Int> {
+  for suspect in dropped.keys() {
+    fewer = dropped.difference(Set.of([suspect]))
+    if agree(setup, without(marks, fewer)) { dropped = fewer }
+  }
+
+  dropped
 }
 
 fn doubt_of(setup: Setup, marks: [Mark]) -> F64 {
@@ -125,8 +135,12 @@ fn doubt_of(setup: Setup, marks: [Mark]) -> F64 {
     + doubt_of_unusual_drift * F64(corrections.count(has_unusual_drift))
 }
 
-fn bounded_fit(setup: Setup, marks: [Mark]) -> Fit {
-  Fit.new(setup, marks, setup.spans.map(_ => Freedom.bounded))
+fn agree(setup: Setup, marks: [Mark]) -> Bool {
+  fit_all(setup, marks, :bounded).corrections(setup, marks) is not none
+}
+
+fn fit_all(setup: Setup, marks: [Mark], freedom: Freedom) -> Fit {
+  Fit.new(setup, marks, setup.spans.map(_ => freedom))
 }
 
 fn without(marks: [Mark], dropped: Set<Int>) -> List<Mark> {

@@ -54,7 +54,7 @@ test "a mark that names a picture from last year is the one that's blamed" {
 }
 
 // Each camera has a true time and a mark with each other camera, and every mark is a little off.
-test "among six well-marked cameras, exactly the planted mistakes are flagged" (seed: u32) {
+fn check_six_cameras(seed: u32) {
   var rng = random.new(seed)
   var race = Race {
     clocks: List.filled_by(6, _ => {
@@ -73,6 +73,14 @@ test "among six well-marked cameras, exactly the planted mistakes are flagged" (
 
   expected = List.filled_by(21, i => if planted.has(i) { Verdict.wrong } else { Verdict.trusted })
   expect verdicts_of(race) == expected
+}
+
+test "among six well-marked cameras, exactly the planted mistakes are flagged" (seed: u32) {
+  check_six_cameras(seed)
+}
+
+test "two like mistakes on one camera don't outvote its four good marks" {
+  check_six_cameras(878_932_283)
 }
 
 // The slow way to find the suspects when one mark is wrong: try doing without each in turn.
