@@ -1,21 +1,18 @@
 # Notes
 
 ## Open questions about the spec
-- **Should the time inside a copy be corrected too?** The spec speaks of names and file times, so a
-  copy has its original's bytes, Exif included. An album app that sorts by Exif shows the old times.
-- **What if marks contradict each other, and nothing says which is wrong?** All of them are flagged
-  and none is used, even if that sets a camera apart. Picking one would be a guess.
-- **How far off may a mark be?** The spec doesn't say. It's 2 seconds, and a clock may drift by 30
-  seconds an hour. Both are options.
+None.
 
 ## Rules that must always hold
 1. My originals are never changed, and a run never destroys the only copy of a file.
-2. Every picture is copied exactly once, byte for byte.
+2. Every picture is copied exactly once, byte for byte, so the Exif time in a copy isn't corrected.
 3. Each camera's pictures keep their original order.
 4. A camera is in the timeline if, and only if, a chain of trusted marks ties it to a true time.
 5. A mark that the corrected times contradict is flagged, and a flagged mark moves no clock.
 6. Corrections never pile up: the result depends on the originals and today's marks alone.
 7. I get the whole new timeline or keep the whole old one, whatever stops the run.
+8. When nothing says which of several contradicting marks is wrong, all are flagged and none is
+   used, even if that sets a camera apart.
 
 ## Other rules
 - A camera is one model in one folder. Files with no Exif time count as one more camera there, shown
@@ -29,6 +26,7 @@
   folders, or has the same name as one.
 - It refuses the marks if a line names an unknown picture, pairs a camera with itself, repeats a
   mark, or gives a local time that the zone skips or shows twice. Only whole lines are comments.
+- By default a mark may be off by 2 seconds, and a clock may drift by 30 seconds an hour.
 - The blame goes to the fewest marks that explain a contradiction. Among as few, it goes to those
   that leave clearly the best fit and the fewest unusual drifts.
 - A drift is used if the marks cover about a quarter of the camera's pictures' time, and at least a
