@@ -30,13 +30,6 @@ pub spec fn exact_true_time(correction: Correction, shown: Int) -> Int {
   correction.true_pivot + ((shown - correction.pivot) * correction.rate).floor_div(exact_rate)
 }
 
-// A later reading never gets an earlier time.
-pub proof fn keeps_order(correction: Correction, earlier: Int, later: Int) {
-  claim if earlier <= later {
-    exact_true_time(correction, earlier) <= exact_true_time(correction, later)
-  }
-}
-
 // Returns what the clock showed at a true time.
 pub fn Correction.shown_at(self, true_time: Millis) -> Int {
   counted = (true_time - @true_pivot).mul_div(exact_rate, @rate, :half_even)

@@ -72,7 +72,7 @@ fn run(options: Options) -> Outcome {
   findings = report.report(sources.album, file, setup, solved, local)
   var is_clean = sources.skipped.is_empty() and not report.needs_attention(sources.album, solved)
   if options.out is some(out) {
-    copies = timeline.plan(sources.album, solved.corrections, local)
+    copies = timeline.plan(sources.album, solved.conversions, local)
     for name in write(out.path(), sources, copies, findings) {
       complain("the disk couldn't store the file time of {name}")
       is_clean = false

@@ -1,19 +1,22 @@
 // Puts the solver's steps together, and states what the rest of the program can rely on.
 import ./blame { Verdict }
 import ./chains { Link }
+import ./conversion { Conversion }
 import ./correction { Correction, unchanged }
 import ./estimate { Drift, estimate }
 import ./fit { Setup }
 import ./marks { Mark }
 
-// `verdicts` has one for each mark, `links` and `corrections` one for each clock, and `drifts` one
-// for each camera. A clock that's set apart has no link and no correction.
+// `verdicts` has one for each mark, `drifts` one for each camera, and the last three one for each
+// clock, which is none if it's set apart. The report goes by a clock's correction, and the copies
+// by its conversion.
 pub data Solution {
   verdicts: List<Verdict>,
   trusted: List<Mark>,
+  drifts: List<Drift>,
   links: List<Link?>,
   corrections: List<Correction?>,
-  drifts: List<Drift>,
+  conversions: List<Conversion?>,
 }
 
 pub fn solve(setup: Setup, marks: [Mark]) -> Solution {
@@ -52,7 +55,8 @@ pub fn solve(setup: Setup, marks: [Mark]) -> Solution {
     if links[clock] is none { none } else { found.corrections[clock] }
   })
 
-  Solution { verdicts, trusted, links, corrections, drifts: found.drifts }
+  conversions = corrections.map(correction => correction.map(each => Conversion.of(each)))
+  Solution { verdicts, trusted, drifts: found.drifts, links, corrections, conversions }
 }
 
 // Returns how much later the mark's first picture is than its other side, if both were corrected.

@@ -1,7 +1,8 @@
 // Puts the pictures in order, and names their copies.
 import zone { Zone }
 import ./album { Album, Picture }
-import ./correction { Correction, Millis, exact_true_time }
+import ./conversion { Conversion, exact_true_time, keeps_order }
+import ./correction { Millis }
 import ./marks { Reading }
 
 // `picture` is a position in the album.
@@ -18,12 +19,12 @@ pub const set_apart_folder = "set-apart"
 const max_name_bytes = 255
 
 // Returns a copy for each picture: those of the timeline in order, and then those set apart.
-pub fn plan(album: Album, corrections: [Correction?], local: Zone) -> List<PlannedCopy> {
+pub fn plan(album: Album, conversions: [Conversion?], local: Zone) -> List<PlannedCopy> {
   claim if succeeds {
     every i in 0..album.pictures.size { result.count(planned => planned.picture == i) == 1 }
   }
 
-  slots = arrange(album.pictures.map(picture => picture.reading), corrections)
+  slots = arrange(album.pictures.map(picture => picture.reading), conversions)
   digits = max("{slots.size}".size, 4)
   var copies = List<PlannedCopy>()
   for position, slot in slots {
@@ -43,7 +44,7 @@ pub fn plan(album: Album, corrections: [Correction?], local: Zone) -> List<Plann
   }
 
   for i, picture in album.pictures {
-    if corrections[picture.reading.clock] is none {
+    if conversions[picture.reading.clock] is none {
       name = "{set_apart_folder}/{album.path_of(picture)}"
       copies.push(PlannedCopy { picture: i, name, modified: picture.original.modified })
     }
@@ -53,13 +54,13 @@ pub fn plan(album: Album, corrections: [Correction?], local: Zone) -> List<Plann
 }
 
 // Returns the pictures of the corrected cameras, in the order of their true times.
-pub fn arrange(readings: [Reading], corrections: [Correction?]) -> List<Slot> {
+pub fn arrange(readings: [Reading], conversions: [Conversion?]) -> List<Slot> {
   claim every i, reading in readings {
     result.count(slot => slot.picture == i)
-      == if corrections[reading.clock] is none { 0 } else { 1 }
+      == if conversions[reading.clock] is none { 0 } else { 1 }
   }
 
-  claim every slot in result { is_corrected(slot, readings, corrections) }
+  claim every slot in result { is_corrected(slot, readings, conversions) }
   claim every j in 0..result.size {
     every i in 0..j { result[i].true_time <= result[j].true_time }
   }
@@ -75,11 +76,11 @@ pub fn arrange(readings: [Reading], corrections: [Correction?]) -> List<Slot> {
   for picture, reading in readings {
     invariant every i, each in readings {
       slots.count(slot => slot.picture == i)
-        == if i < picture and corrections[each.clock] is not none { 1 } else { 0 }
+        == if i < picture and conversions[each.clock] is not none { 1 } else { 0 }
     }
 
-    if corrections[reading.clock] is some(correction) {
-      slots.push(Slot { picture, true_time: correction.true_time(reading.shown) })
+    if conversions[reading.clock] is some(conversion) {
+      slots.push(Slot { picture, true_time: conversion.true_time(reading.shown) })
     }
   }
 
@@ -88,13 +89,24 @@ pub fn arrange(readings: [Reading], corrections: [Correction?]) -> List<Slot> {
     (slot.true_time, readings[slot.picture].clock, readings[slot.picture].shown, slot.picture)
   })
 
+  prove every j in 0..slots.size {
+    every i in 0..j {
+      not was_taken_before(readings, slots[j].picture, slots[i].picture)
+    }
+  } by {
+    (later, earlier) = (readings[slots[j].picture], readings[slots[i].picture])
+    if conversions[later.clock] is some(conversion) {
+      keeps_order(conversion, later.shown, earlier.shown)
+    }
+  }
+
   slots
 }
 
-spec fn is_corrected(slot: Slot, readings: [Reading], corrections: [Correction?]) -> Bool {
+spec fn is_corrected(slot: Slot, readings: [Reading], conversions: [Conversion?]) -> Bool {
   readings.get(slot.picture) is some(reading)
-    and corrections.get(reading.clock) is some(some(correction))
-    and slot.true_time == exact_true_time(correction, reading.shown)
+    and conversions.get(reading.clock) is some(some(conversion))
+    and slot.true_time == exact_true_time(conversion, reading.shown)
 }
 
 // Pictures that have the same reading are in the album in the order of their names.
