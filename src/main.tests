@@ -1,4 +1,5 @@
 // These tests run the real main on a simulated machine, whose time zone is UTC.
+import io
 import server/scenarios {
   CommandResult, check_all_or_nothing, check_concurrent, main_host, read_file, read_file_bytes,
   remove_file, run_command, write_file,
@@ -102,6 +103,94 @@ test "copies everything, with an unmarked camera set apart" with scenarios {
 
     expect read_file_bytes("day/0002_2026-10-04_09-10-00_ben_a.jpg") == picture("08:10:00")
     expect read_file("day/set-apart/cy/clips/c.mov") == "movie"
+  })
+}
+
+// Runs a race in which each folder has pictures 1.jpg, 2.jpg and so on, with these stamps.
+fn run_race(folders: [(Str, List<Str>)], marks: [Str]) -> CommandResult {
+  for (folder, stamps) in folders {
+    for i, stamp in stamps { write_file("{folder}/{i + 1}.jpg", picture(stamp)) }
+  }
+
+  write_file("marks", marks.join("\n"))
+  run_command("-m marks -o race {folders.map(((folder, _)) => folder).join(" ")}")
+}
+
+// Each copy is a time of day and the end of its name. The time has to be its file time too.
+fn expect_copies(copies: [(Str, Str)]) {
+  expected = List.filled_by(copies.size, i => {
+    (time, name) = copies[i]
+    ("race/000{i + 1}_2026-10-04_{time.replace(":", "-")}_{name}.jpg", "2026-10-04T{time}.000Z")
+  })
+
+  expect files_in("race/0").map(path => (path, file_time(path))) == expected
+}
+
+fn file_time(path: Str) -> Text {
+  stat = main_host().edit_disk(disk => {
+    with Fs, Disk, FileInfo, FileControl = edit disk { io.Folder.open_to_read(".").stat(path) }
+  })
+
+  "{Moment.from_seconds((stat else panic("it was listed")).modified.seconds)}"
+}
+
+const gun = "ana/1.jpg = 2026-10-04 09:00:00"
+
+test "the starting gun's picture gets the second that was typed" with scenarios {
+  scenarios.run(main, autostart: false, () => {
+    marks = [gun, "ana/2.jpg = 2026-10-04 12:00:00"]
+    expect run_race([("ana", ["09:01:30", "12:01:31"])], marks) == CommandResult {
+      stdout: """
+        Camera  Pictures  Marks  Offset         Drift         Tied to
+        ana            2      2  1m 30.0s fast  gains 0.3s/h  true time
+        Offsets are as of 2026-10-04 09:00:00 UTC, the earliest true time.
+
+        2 pictures in the timeline, 0 set apart.
+
+        """,
+    }
+
+    expect_copies([("09:00:00", "ana_1"), ("12:00:00", "ana_2")])
+
+    write_file("ana/1.jpg", concat([picture("09:01:30"), ", retouched"]))
+    again = run_command("-m marks -o race ana")
+    expect again.exit_code == 2 and again.stderr.contains("0001_2026-10-04_09-00-00_ana_1.jpg")
+  })
+}
+
+test "an unmarked picture that works out to a whole second gets it" with scenarios {
+  scenarios.run(main, autostart: false, () => {
+    marks = [gun, "ana/3.jpg = 2026-10-04 11:00:00"]
+    result = run_race([("ana", ["09:01:30", "10:01:29", "11:01:28"])], marks)
+    expect result.exit_code == 0 and result.stdout.contains("1m 30.0s fast  loses 1.0s/h")
+    expect_copies([("09:00:00", "ana_1"), ("10:00:00", "ana_2"), ("11:00:00", "ana_3")])
+  })
+}
+
+test "two pictures of one moment get the same second" with scenarios {
+  scenarios.run(main, autostart: false, () => {
+    result = run_race(
+      [("ana", ["09:01:30", "11:01:31"]), ("ben", ["08:00:00", "09:59:58"])],
+      [gun, "ana/2.jpg = 2026-10-04 11:00:00", "ana/1.jpg = ben/1.jpg", "ana/2.jpg = ben/2.jpg"],
+    )
+
+    expect result.exit_code == 0 and result.stdout.contains("1h 0m 0.0s slow  loses 1.0s/h")
+    expect_copies([
+      ("09:00:00", "ana_1"),
+      ("09:00:00", "ben_1"),
+      ("11:00:00", "ana_2"),
+      ("11:00:00", "ben_2"),
+    ])
+  })
+}
+
+// 10:01:30 works out to 09:59:59.67, and 09:01:31 to 09:00:00.99991.
+test "a time between two seconds is cut to the earlier" with scenarios {
+  scenarios.run(main, autostart: false, () => {
+    (stamp, time) = each(("10:01:30", "09:59:59"), ("09:01:31", "09:00:00"))
+    marks = [gun, "ana/3.jpg = 2026-10-04 12:00:00"]
+    expect run_race([("ana", ["09:01:30", stamp, "12:01:31"])], marks).exit_code == 0
+    expect_copies([("09:00:00", "ana_1"), (time, "ana_2"), ("12:00:00", "ana_3")])
   })
 }
 
