@@ -1,7 +1,10 @@
 # Notes
 
 ## Open questions about the spec
-None.
+- **Should a typed time show even where the marks don't settle its clock exactly?** If marks
+  disagree within the tolerance, or are too close together to give the drift in full, the copies go
+  by the report's best fit. A picture typed as 09:00:00 can then work out to 08:59:59.7, and is
+  named 08:59:59.
 
 ## Rules that must always hold
 1. My originals are never changed, and a run never destroys the only copy of a file.
@@ -13,6 +16,7 @@ None.
 7. I get the whole new timeline or keep the whole old one, whatever stops the run.
 8. When nothing says which of several contradicting marks is wrong, all are flagged and none is
    used, even if that sets a camera apart.
+9. When my marks put a picture exactly on a second, its copy's name and file time show that second.
 
 ## Other rules
 - A camera is one model in one folder. Files with no Exif time count as one more camera there, shown
@@ -33,8 +37,14 @@ None.
   quarter of an hour, or if they can't agree without it. Otherwise it's "not measured", and is zero.
 - With just one true time, drifts are compared with the camera that has it, and shown as "roughly".
 - A drift over 5 seconds an hour is pointed out, but doesn't change the exit code.
-- Copies' file times are cut to the whole second, and their numbers give the order within one. If
-  the disk can't store a time, there's a warning, and the exit code is 1.
+- A mark that no other disputes holds exactly in the copies' times. A camera that reaches true time
+  only through another doesn't dispute that one's marks, unless it's needed to show its drift.
+- A clock keeps its best fit if making its marks hold exactly would take more than the drift limit,
+  or would put another mark past the tolerance, which rule 5 forbids.
+- The report always shows the best fit, which can differ from the exact clock that the copies go by.
+- A time between two seconds is cut to the earlier, however close it is to the later, and the
+  copies' numbers give the order within a second. If the disk can't store a time, there's a
+  warning, and the exit code is 1.
 - A copy that's set apart keeps its path and its file time. A private original's copy is private.
 - A name that would be over 255 bytes loses its middle.
 - The output's parent has to exist. The output has to be missing, empty or an earlier timeline, and

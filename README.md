@@ -42,6 +42,8 @@ Improve the marks and run it again. It starts from the originals, and swaps the 
 old in one step. It refuses if that would lose a file, such as a copy that you've retouched.
 
 - One mark gives a camera's offset. For its drift, mark one picture early and one late.
+- Where the marks settle a clock exactly, as those two do, a copy gets the very second that you
+  typed. Marks that disagree a little give a best fit. A time between two seconds gets the earlier.
 - Marks can only be checked against each other. It takes two to notice a mistake and three to tell
   which it is, and a wrong mark that nothing contradicts is believed.
 - A mark may be off by 2 seconds (`--tolerance 5s`), and a clock may drift by 30 seconds an hour
@@ -65,12 +67,14 @@ Proved:
 
 Checked on every run:
 - Every unflagged mark between corrected cameras holds within the tolerance, as does every unflagged
-  true time.
+  true time. That goes for the report's clocks, and for the copies' times before they're cut.
 - Nothing is written but the output folder and a hidden one beside it, which are apart from the
   originals.
 
 Only tested:
 - How close the solved clocks are to the real ones, on made-up races.
+- That a clock which the marks settle exactly gives each picture its exact second, and that other
+  clocks keep their best fit.
 - Which marks get the blame. With several mistakes among few marks, the search can overlook another
   explanation that's as good.
 - That copies have their originals' bytes and the right times, and that a second run gives what a

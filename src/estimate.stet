@@ -8,8 +8,8 @@ import ./marks { Mark }
 // A `rough` drift is needed to make the marks agree, or is only known compared with other cameras.
 pub type Drift = unmeasured | rough | measured
 
-// `corrections` has one for each clock, and `drifts` one for each camera.
-pub data Estimate { corrections: List<Correction>, drifts: List<Drift> }
+// `corrections` has one for each clock, and the others one for each camera.
+pub data Estimate { corrections: List<Correction>, drifts: List<Drift>, freedoms: List<Freedom> }
 
 // A second's error in the marks may grow to this many, from a camera's first picture to its last.
 // Two true times meet that if they cover about a quarter of that time.
@@ -53,7 +53,7 @@ pub fn estimate(setup: Setup, marks: [Mark]) -> Estimate? {
     }
   })
 
-  Estimate { corrections, drifts }
+  Estimate { corrections, drifts, freedoms }
 }
 
 // An unusual drift is allowed, but is more often a wrong mark than a bad clock.
@@ -68,7 +68,7 @@ fn corrections_with(setup: Setup, marks: [Mark], freedoms: [Freedom]) -> List<Co
 }
 
 // Returns whether the marks alone settle each camera's drift, given the clocks that are held.
-fn pinned_down(setup: Setup, marks: [Mark], freedoms: [Freedom]) -> List<Bool> {
+pub fn pinned_down(setup: Setup, marks: [Mark], freedoms: [Freedom]) -> List<Bool> {
   loose = freedoms.map(freedom => if freedom is :held { freedom } else { Freedom.free })
   probe = Fit.new(setup, marks, loose)
   List.filled_by(freedoms.size, camera => {
@@ -77,7 +77,7 @@ fn pinned_down(setup: Setup, marks: [Mark], freedoms: [Freedom]) -> List<Bool> {
   })
 }
 
-fn nearest_first(setup: Setup, marks: [Mark]) -> List<Size> {
+pub fn nearest_first(setup: Setup, marks: [Mark]) -> List<Size> {
   links = chains.trace(setup.true_clock() + 1, marks, setup.true_clock())
   cameras = List.filled_by(setup.spans.size, camera => Size(camera))
   cameras.sorted_by(camera => links[camera]?.steps else links.size)

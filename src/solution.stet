@@ -1,11 +1,12 @@
 // Puts the solver's steps together, and states what the rest of the program can rely on.
 import ./blame { Verdict }
 import ./chains { Link }
-import ./conversion { Conversion }
+import ./conversion { Conversion, exact_true_time }
 import ./correction { Correction, unchanged }
 import ./estimate { Drift, estimate }
 import ./fit { Setup }
 import ./marks { Mark }
+import ./settle { settle }
 
 // `verdicts` has one for each mark, `drifts` one for each camera, and the last three one for each
 // clock, which is none if it's set apart. The report goes by a clock's correction, and the copies
@@ -47,6 +48,21 @@ pub fn solve(setup: Setup, marks: [Mark]) -> Solution {
     }
   }
 
+  // The same goes for the times that the copies get.
+  claim result.conversions.size == result.links.size
+  claim every clock, link in result.links { (result.conversions[clock] is none) == (link is none) }
+  claim every shown: Int {
+    result.conversions[setup.true_clock()] is some(truth) and exact_true_time(truth, shown) == shown
+  }
+
+  claim every mark in result.trusted {
+    if result.conversions[mark.first.clock] is some(first)
+        and result.conversions[mark.second.clock] is some(second) {
+      (first.true_time(mark.first.shown) - second.true_time(mark.second.shown)).abs()
+        <= setup.tolerance_ms
+    }
+  }
+
   verdicts = blame.judge(setup, marks)
   trusted = trusted_marks(marks, verdicts)
   found = estimate(setup, trusted) else panic("the trusted marks agree")
@@ -55,7 +71,11 @@ pub fn solve(setup: Setup, marks: [Mark]) -> Solution {
     if links[clock] is none { none } else { found.corrections[clock] }
   })
 
-  conversions = corrections.map(correction => correction.map(each => Conversion.of(each)))
+  settled = settle(setup, trusted, found)
+  conversions = List<Conversion?>.filled_by(links.size, clock => {
+    if links[clock] is none { none } else { settled[clock] }
+  })
+
   Solution { verdicts, trusted, drifts: found.drifts, links, corrections, conversions }
 }
 

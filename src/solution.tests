@@ -56,3 +56,19 @@ test "readings from any century are solved, and true time stays as it is" (
   found = solve(Setup { spans: [0s, 2h, 80_000_000h], tolerance_ms, max_drift }, all)
   expect found.corrections[3] == Correction { pivot: 0, true_pivot: 0 }
 }
+
+test "a camera's only mark is met exactly, however the others disagree" (
+  given: FewMarks,
+  at: Minute,
+) {
+  var race = Race { clocks: List.filled(4, TestClock { ahead: 30.0, gain: 0.7 }) }
+  for (one, steps, minute, late) in given {
+    other = (one + 1 + steps) % 4
+    race.same(one, if other == 3 { 4 } else { other }, minute, F64(late) / 10.0)
+  }
+
+  race.same(3, 0, at)
+  only = race.marks[given.size]
+  found = solve(race.setup(), race.marks).conversions
+  expect found[3]?.true_time(only.first.shown) == found[0]?.true_time(only.second.shown)
+}
