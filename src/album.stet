@@ -17,19 +17,89 @@ pub data Camera { label: Text, shows_local_time: Bool, picture_count: Size, span
 // `folder` is a position in the album's `folder_names`.
 pub data Picture { folder: Size, original: Original, reading: Reading }
 
-// Each camera's pictures are together, in the order that it took them.
-pub data Album { folder_names: List<Text>, cameras: List<Camera>, pictures: List<Picture> }
+pub type Album {
+  pub readonly folder_names: List<Text>,
+  pub readonly cameras: List<Camera>,
+  pub readonly pictures: List<Picture>,
+}
+  claim every picture in @pictures { picture.reading.clock < @cameras.size }
 
-pub fn Album.of(folders: [Folder]) -> Album {
-  var album = Album { folder_names: folders.map(folder => folder.name), cameras: [], pictures: [] }
-  for position, folder in folders {
-    groups = folder.originals.group_by(original => original.stamp?.model)
-    for model, originals in groups {
-      album.add_camera(position, label(folder.name, model, is_alone: groups.size == 1), originals)
+  // Each camera's pictures are in the order that it took them.
+  claim every j in 0..@pictures.size {
+    every i in 0..j {
+      if @pictures[i].reading.clock == @pictures[j].reading.clock {
+        may_precede(@pictures[i], @pictures[j])
+      }
     }
   }
 
+// A camera's order is that of its times, and then of its names.
+spec fn may_precede(one: Picture, other: Picture) -> Bool {
+  one.reading.shown < other.reading.shown
+    or (one.reading.shown == other.reading.shown
+      and counting_key(one.original.name) <= counting_key(other.original.name))
+}
+
+pub fn Album.of(folders: [Folder]) -> Album {
+  claim result.folder_names == folders.map(folder => folder.name)
+
+  // Each file that was found is a picture of its own folder, once, and there are no others.
+  claim every picture in result.pictures { picture.folder < folders.size }
+  claim every position in 0..folders.size {
+    every file: Original {
+      times_held(result.pictures, position, file)
+        == folders[position].originals.count(each => each == file)
+    }
+  }
+
+  claim has_clock_per_model(result.pictures)
+  claim has_own_times(result.pictures, result.cameras)
+
+  var album = Album { folder_names: folders.map(folder => folder.name), cameras: [], pictures: [] }
+  for position, folder in folders {
+    invariant every picture in album.pictures { picture.folder < position }
+    invariant has_clock_per_model(album.pictures)
+    invariant has_own_times(album.pictures, album.cameras)
+    invariant every done in 0..position {
+      every file: Original {
+        times_held(album.pictures, done, file)
+          == folders[done].originals.count(each => each == file)
+      }
+    }
+
+    album.add_folder(position, folder)
+  }
+
   album
+}
+
+spec fn times_held(pictures: [Picture], folder: Int, file: Original) -> Int {
+  pictures.count(picture => picture.folder == folder and picture.original == file)
+}
+
+// A camera is one model in one folder.
+spec fn has_clock_per_model(pictures: [Picture]) -> Bool {
+  every one in pictures {
+    every other in pictures {
+      (one.reading.clock == other.reading.clock)
+        == (one.folder == other.folder and one.original.stamp?.model == other.original.stamp?.model)
+    }
+  }
+}
+
+// A picture's reading is its own time, of the kind that its whole camera goes by.
+spec fn has_own_times(pictures: [Picture], cameras: [Camera]) -> Bool {
+  every picture in pictures {
+    cameras.get(picture.reading.clock) is some(camera) and is_own_time(picture, camera)
+  }
+}
+
+spec fn is_own_time(picture: Picture, camera: Camera) -> Bool {
+  match picture.original.stamp {
+    none => picture.reading.shown == picture.original.modified
+    some(stamp) if camera.shows_local_time => picture.reading.shown == stamp.wall
+    some(stamp) => stamp.utc == picture.reading.shown
+  }
 }
 
 // Returns the name that a mark gives the picture, as in ana/DCIM/IMG_0012.JPG.
@@ -42,16 +112,73 @@ pub fn Original.file_name(self) -> Str {
   after else before
 }
 
+fn Album.add_folder(edit self, position: Size, folder: Folder) {
+  proved require every picture in @pictures { picture.folder < position }
+  proved require has_clock_per_model(@pictures) and has_own_times(@pictures, @cameras)
+  claim every picture in @pictures { picture.folder <= position }
+  claim has_clock_per_model(@pictures) and has_own_times(@pictures, @cameras)
+  claim every other: Size {
+    every file: Original {
+      times_held(@pictures, other, file) - times_held(old @pictures, other, file)
+        == if other == position { folder.originals.count(each => each == file) } else { 0 }
+    }
+  }
+
+  groups = folder.originals.group_by(original => original.stamp?.model)
+  for model, originals in groups {
+    invariant has_clock_per_model(@pictures) and has_own_times(@pictures, @cameras)
+    invariant every picture in @pictures {
+      picture.folder < position
+        or (picture.folder == position and not _rest.has(picture.original.stamp?.model))
+    }
+
+    invariant every other: Size {
+      every file: Original {
+        times_held(@pictures, other, file) - times_held(old @pictures, other, file)
+          == if other == position and not _rest.has(file.stamp?.model) {
+            folder.originals.count(each => each == file)
+          } else {
+            0
+          }
+      }
+    }
+
+    prove every file: Original {
+      originals.count(each => each == file)
+        == if file.stamp?.model == model { folder.originals.count(each => each == file) } else { 0 }
+    }
+
+    @add_camera(position, label(folder.name, model, is_alone: groups.size == 1), originals)
+  }
+}
+
 fn Album.add_camera(edit self, folder: Size, label: Str, originals: [Original]) {
+  proved require every original in originals { original.stamp?.model == originals[0].stamp?.model }
+  claim @cameras.size == old @cameras.size + 1 and (old @cameras).is_prefix_of(@cameras)
+  claim (old @pictures).is_prefix_of(@pictures)
+  claim every picture in @pictures[old @pictures.size..] {
+    picture.folder == folder
+      and picture.reading.clock == old @cameras.size
+      and picture.original.stamp?.model == originals[0].stamp?.model
+      and is_own_time(picture, @cameras[old @cameras.size])
+  }
+
+  claim every other: Size {
+    every file: Original {
+      times_held(@pictures, other, file) - times_held(old @pictures, other, file)
+        == if other == folder { originals.count(each => each == file) } else { 0 }
+    }
+  }
+
   // A phone's display jumps when summer time ends, so its UTC offsets are needed to keep its
   // pictures in order. But using them on only some of the pictures would shuffle those.
   has_offsets = originals.all(original => original.stamp?.utc is not none)
   clock = @cameras.size
-  var pictures = originals.map(original => {
+  pictures = in_order(originals.map(original => {
     Picture { folder, original, reading: Reading { clock, shown: shown_by(original, has_offsets) } }
-  })
+  }))
 
-  pictures.sort_by(picture => (picture.reading.shown, counting_key(picture.original.name)))
+  prove every picture in pictures { picture.reading.clock == clock }
   span_ms = pictures[pictures.size - 1].reading.shown - pictures[0].reading.shown
   @cameras.push(Camera {
     label,
@@ -61,6 +188,33 @@ fn Album.add_camera(edit self, folder: Size, label: Str, originals: [Original]) 
   })
 
   @pictures.append(pictures)
+}
+
+fn in_order(pictures: [Picture]) -> List<Picture> {
+  claim is_permutation(result, pictures)
+  claim every j in 0..result.size {
+    every i in 0..j { may_precede(result[i], result[j]) }
+  }
+
+  var keyed = pictures.map(picture => (picture, counting_key(picture.original.name)))
+  spec unsorted = keyed
+  keyed.sort_by(((picture, key)) => (picture.reading.shown, key[..]))
+  prove is_permutation(keyed, unsorted)
+  prove every j in 0..keyed.size {
+    every i in 0..j {
+      keyed[i].0.reading.shown < keyed[j].0.reading.shown
+        or (keyed[i].0.reading.shown == keyed[j].0.reading.shown and keyed[i].1 <= keyed[j].1)
+    }
+  }
+
+  prove every each in keyed { each.1 == counting_key(each.0.original.name) }
+  prove every j in 0..keyed.size {
+    every i in 0..j { may_precede(keyed[i].0, keyed[j].0) }
+  }
+
+  prove unsorted.map(each => each.0) == pictures
+  proof permutation_map(keyed, unsorted, each => each.0)
+  keyed.map(each => each.0)
 }
 
 fn shown_by(original: Original, uses_offset: Bool) -> Millis {

@@ -18,6 +18,13 @@ test "pictures are in the order of their times, and then of their numbers" {
   expect order_of([stamped("101/0001", 5), stamped("100/9999", 5)]) == "100/9999 101/0001"
 }
 
+test "pictures of one second are in the order of their numbers" (one: u32, other: u32) {
+  (prefix, width) = each(("IMG_", 0), ("IMG_", 4), ("100CANON/P1.", 0), ("", 0))
+  names = [one, other].map(number => "{prefix}{Int(number).zero_pad(width)}.JPG")
+  expected = if one <= other { names } else { names.reversed() }
+  expect order_of(names.map(name => stamped(name, 5))) == expected.join(" ")
+}
+
 test "UTC offsets keep a phone in order when its clock goes back, if every picture has one" {
   (before, after) = (stamped("before", 50, utc: 10), stamped("after", 20, utc: 40))
   expect order_of([after, before]) == "before after"
