@@ -1,9 +1,11 @@
 // Puts the pictures in order, and names their copies.
+import time { max_millis, min_millis }
 import zone { Zone }
 import ./album { Album, Picture }
 import ./conversion { Conversion, exact_true_time, keeps_order }
 import ./correction { Millis }
 import ./marks { Reading }
+import ./numbering
 
 // `picture` is a position in the album.
 pub data Slot { picture: Size, true_time: Int }
@@ -24,26 +26,172 @@ pub fn plan(album: Album, conversions: [Conversion?], local: Zone) -> List<Plann
     every i in 0..album.pictures.size { result.count(planned => planned.picture == i) == 1 }
   }
 
+  // Just the cameras that have no conversion are set apart.
+  claim if succeeds {
+    every planned in result {
+      is_in_timeline(planned, album, conversions) or is_set_apart(planned, album, conversions)
+    }
+  }
+
+  // A name in the timeline is made of the copy's place in it, its file time and its own picture.
+  claim if succeeds {
+    count = result.count(planned => is_in_timeline(planned, album, conversions))
+    every i, planned in result {
+      if is_in_timeline(planned, album, conversions) {
+        i < count
+          and planned.name == name_of(album, planned.picture, i + 1, count, planned.modified, local)
+      }
+    }
+  }
+
+  // Sorted by name, its copies are in the order of their times, and each camera's in its own order.
+  claim if succeeds {
+    every j in 0..result.size {
+      every i in 0..j {
+        if is_in_timeline(result[j], album, conversions) {
+          is_in_timeline(result[i], album, conversions) and goes_before(result[i], result[j], album)
+        }
+      }
+    }
+  }
+
+  // No copy takes another's name, unless two originals had the same path.
+  claim if succeeds {
+    every j in 0..result.size {
+      every i in 0..j {
+        if result[i].name == result[j].name {
+          album.path_of(album.pictures[result[i].picture])
+            == album.path_of(album.pictures[result[j].picture])
+        }
+      }
+    }
+  }
+
+  // It refuses nothing but a time that no file could have.
+  claim if fails { is_off_the_calendar(album, conversions) }
+
+  placed = timeline_copies(album, conversions, local)
+  apart = copies_set_apart(album, conversions)
+  prove placed.count(planned => is_in_timeline(planned, album, conversions)) == placed.size
+  prove apart.count(planned => is_in_timeline(planned, album, conversions)) == 0
+  placed + apart
+}
+
+// The copy has its picture's corrected time, and its name begins with a digit.
+spec fn is_in_timeline(planned: PlannedCopy, album: Album, conversions: [Conversion?]) -> Bool {
+  album.pictures.get(planned.picture) is some(picture)
+    and conversions.get(picture.reading.clock) is some(some(conversion))
+    and planned.modified == exact_true_time(conversion, picture.reading.shown)
+    and planned.name.size > 0
+    and '0' <= planned.name[0] <= '9'
+}
+
+// The copy keeps its original's path and file time.
+spec fn is_set_apart(planned: PlannedCopy, album: Album, conversions: [Conversion?]) -> Bool {
+  album.pictures.get(planned.picture) is some(picture)
+    and conversions.get(picture.reading.clock) is some(none)
+    and planned.modified == picture.original.modified
+    and album.folder_names.get(picture.folder) is some(folder)
+    and planned.name == "set-apart/" + folder + "/" + picture.original.name
+}
+
+// The album has each camera's pictures in their original order.
+spec fn goes_before(one: PlannedCopy, other: PlannedCopy, album: Album) -> Bool {
+  one.name < other.name
+    and one.modified <= other.modified
+    and (album.pictures.get(one.picture)?.reading.clock
+        != album.pictures.get(other.picture)?.reading.clock
+      or one.picture < other.picture)
+}
+
+spec fn is_off_the_calendar(album: Album, conversions: [Conversion?]) -> Bool {
+  any picture in album.pictures {
+    conversions.get(picture.reading.clock) is some(some(conversion))
+      and not (min_millis <= exact_true_time(conversion, picture.reading.shown) <= max_millis)
+  }
+}
+
+fn timeline_copies(album: Album, conversions: [Conversion?], local: Zone) -> List<PlannedCopy> {
+  claim if succeeds {
+    every i, picture in album.pictures {
+      result.count(planned => planned.picture == i)
+        == if conversions[picture.reading.clock] is none { 0 } else { 1 }
+    }
+  }
+
+  claim if succeeds {
+    every i, planned in result {
+      is_in_timeline(planned, album, conversions)
+        and planned.name
+          == name_of(album, planned.picture, i + 1, result.size, planned.modified, local)
+    }
+  }
+
+  claim if succeeds {
+    every j in 0..result.size {
+      every i in 0..j { goes_before(result[i], result[j], album) }
+    }
+  }
+
+  claim if fails { is_off_the_calendar(album, conversions) }
+
   slots = arrange(album.pictures.map(picture => picture.reading), conversions)
-  digits = max("{slots.size}".size, 4)
   var copies = List<PlannedCopy>()
   for position, slot in slots {
+    invariant copies.size == position
     invariant every i in 0..album.pictures.size {
       copies.count(planned => planned.picture == i)
         == slots[..position].count(done => done.picture == i)
     }
 
-    picture = album.pictures[slot.picture]
-    modified = Millis.of(slot.true_time) else fail OffTheCalendar { path: album.path_of(picture) }
+    invariant every i, planned in copies {
+      planned.picture == slots[i].picture
+        and planned.modified == slots[i].true_time
+        and planned.name
+          == name_of(album, planned.picture, i + 1, slots.size, planned.modified, local)
+        and numbering.spelled(i + 1, slots.size).is_prefix_of(planned.name)
+    }
 
-    // The number keeps names apart, and in order within a second or when the clocks go back.
-    number = (position + 1).zero_pad(digits)
-    when = local.format("%Y-%m-%d_%H-%M-%S", Moment.from_ms(modified))
-    name = "{number}_{when}_{album.folder_names[picture.folder]}_{picture.original.file_name()}"
-    copies.push(PlannedCopy { picture: slot.picture, name: shorten(name), modified })
+    modified = Millis.of(slot.true_time)
+      else fail OffTheCalendar { path: album.path_of(album.pictures[slot.picture]) }
+
+    name = name_of(album, slot.picture, position + 1, slots.size, modified, local)
+    copies.push(PlannedCopy { picture: slot.picture, name, modified })
   }
 
+  prove every i, planned in copies { is_in_timeline(planned, album, conversions) } by {
+    numbering.is_short_and_all_digits(i + 1, slots.size)
+  }
+
+  prove every j in 0..copies.size {
+    every i in 0..j { copies[i].name < copies[j].name }
+  } by {
+    numbering.names_sort(copies[i].name, copies[j].name, i + 1, j + 1, slots.size)
+  }
+
+  prove every j in 0..slots.size {
+    every i in 0..j { slots[i].picture != slots[j].picture }
+  }
+
+  copies
+}
+
+fn copies_set_apart(album: Album, conversions: [Conversion?]) -> List<PlannedCopy> {
+  claim every i, picture in album.pictures {
+    result.count(planned => planned.picture == i)
+      == if conversions[picture.reading.clock] is none { 1 } else { 0 }
+  }
+
+  claim every planned in result { is_set_apart(planned, album, conversions) }
+
+  var copies = List<PlannedCopy>()
   for i, picture in album.pictures {
+    invariant every planned in copies { is_set_apart(planned, album, conversions) }
+    invariant every j, each in album.pictures {
+      copies.count(planned => planned.picture == j)
+        == if j < i and conversions[each.reading.clock] is none { 1 } else { 0 }
+    }
+
     if conversions[picture.reading.clock] is none {
       name = "{set_apart_folder}/{album.path_of(picture)}"
       copies.push(PlannedCopy { picture: i, name, modified: picture.original.modified })
@@ -51,6 +199,25 @@ pub fn plan(album: Album, conversions: [Conversion?], local: Zone) -> List<Plann
   }
 
   copies
+}
+
+// The number keeps names apart, and in order within a second or when the clocks go back.
+fn name_of(
+  album: Album,
+  picture: Size,
+  number: Size,
+  count: Size,
+  modified: Millis,
+  local: Zone,
+) -> Text {
+  claim result.size <= max_name_bytes
+  claim numbering.spelled(number, count).is_prefix_of(result)
+
+  when = local.format("%Y-%m-%d_%H-%M-%S", Moment.from_ms(modified))
+  (folder, original) = (album.pictures[picture].folder, album.pictures[picture].original)
+  prefix = numbering.padded(number, count)
+  proof numbering.is_short_and_all_digits(number, count)
+  shorten("{prefix}_{when}_{album.folder_names[folder]}_{original.file_name()}")
 }
 
 // Returns the pictures of the corrected cameras, in the order of their true times.
@@ -119,6 +286,9 @@ spec fn was_taken_before(readings: [Reading], one: Int, other: Int) -> Bool {
 
 // Cuts the middle out of a name that's too long for the disk, which keeps its number and its type.
 fn shorten(name: Str) -> Text {
+  claim result.size <= max_name_bytes
+  claim if name.size <= max_name_bytes { result == name } else { name[..197].is_prefix_of(result) }
+
   if name.size <= max_name_bytes { return name }
   "{name.first_bytes(200)}~{name.last_bytes(max_name_bytes - 201)}"
 }

@@ -46,6 +46,14 @@ test "names sort in the timeline's order, past 9,999 pictures and when the clock
   expect names.is_sorted()
 }
 
+test "long names that differ only in their middles stay apart" {
+  files = ["1", "2"].map(middle => "{"x".repeat(190)}{middle}{"x".repeat(60)}.jpg")
+  folders = [folder("a", [(files[0], 0), (files[1], 0)])]
+  names = plan_of(folders, [Correction { pivot: 0, true_pivot: nine }]).map(((name, _)) => name)
+  expect names.map(name => name.first_bytes(28))
+    == ["0001_2026-10-04_11-00-00_a_x", "0002_2026-10-04_11-00-00_a_x"]
+}
+
 test "a long name is cut to fit, and keeps its ends" {
   long = "{"é".repeat(125)}.jpg"
   (name, _) = plan_of([folder("a", [(long, 0)])], [Correction { pivot: 0, true_pivot: nine }])[0]
