@@ -4,15 +4,13 @@
 // one rule protects a file that someone added, a copy that they retouched, and a copy whose
 // original has since been deleted.
 import io
-import xxh
+import ./fingerprint { Fingerprint }
 import ./refusal { Refusal, refusal }
 
 // A hidden file that marks a folder as a timeline.
 pub const marker_name = ".straighten-timeline"
 
 pub const report_name = "report.txt"
-
-pub data Fingerprint { size: Int, hash: u64 }
 
 // A quick look, to save copying for minutes and then giving up. `sizes` are those of the originals.
 pub fn check_sizes(out: Path, sizes: Set<Int>) {
@@ -23,21 +21,67 @@ pub fn check_sizes(out: Path, sizes: Set<Int>) {
 
 // `copied` has the fingerprints of the new timeline's files.
 pub fn check_nothing_lost(out: Path, copied: Set<Fingerprint>) {
-  entries = files_at_stake(out)
-  for entry in entries {
-    var hash = xxh.Xxh64.new()
-    io.Folder.open_to_read(out).open(entry.name).read_with(piece => hash.add(piece))
-    if not copied.has(Fingerprint { size: entry.stat.size, hash: hash.digest() }) {
-      fail would_be_lost(out, entry.name)
-    }
+  claim never uses files except [files.read]
+
+  // It passes only if the files that were checked are those that the folder has at the end.
+  claim if succeeds {
+    last files_at_stake(listed) returned entries
+      and listed == out
+      and any check_copied(folder, checked, among) returned _ {
+        folder == out and checked == entries and among == copied
+      }
   }
+
+  entries = files_at_stake(out)
+  check_copied(out, entries, copied)
 
   // Reading them all takes long enough for someone to save a file there.
   if files_at_stake(out) != entries { fail io.error(out, :changed) }
 }
 
+fn check_copied(out: Path, entries: [io.Entry], copied: Set<Fingerprint>) {
+  claim before io.Folder.open_to_read(path) { path == out }
+  claim if succeeds {
+    every entry in entries {
+      any Fingerprint.read(_, name) returned found { name == entry.name and copied.has(found) }
+    }
+  }
+
+  for i, entry in entries {
+    invariant every done in entries[..i] {
+      any Fingerprint.read(_, name) returned found { name == done.name and copied.has(found) }
+    }
+
+    if not copied.has(Fingerprint.read(io.Folder.open_to_read(out), entry.name)) {
+      fail would_be_lost(out, entry.name)
+    }
+  }
+}
+
 // Returns the files that replacing the folder would remove, apart from those that each run writes.
 fn files_at_stake(out: Path) -> List<io.Entry> {
+  claim before io.Folder.open_to_read(path) { path == out }
+  claim if succeeds {
+    io.Folder.walk returned _ or io.Folder.open_to_read failed io.Error { reason: :missing, .. }
+  }
+
+  // Only an empty folder or an earlier timeline passes.
+  claim if succeeds {
+    io.Folder.exists(path: marker_name) returned true
+      or every io.Folder.walk(_, _, _, _) returned entries { entries.is_empty() }
+  }
+
+  // Nothing in it is passed over but folders and those two files.
+  claim if succeeds {
+    every io.Folder.walk(_, below, _, _) returned entries {
+      below == "" and every entry in entries {
+        entry.stat.kind is :folder
+          or (entry.stat.kind is :file
+            and (entry.name is ".straighten-timeline" | "report.txt" or result.has(entry)))
+      }
+    }
+  }
+
   folder = io.Folder.open_to_read(out) catch io.Error { reason: :missing, .. } { return [] }
   entries = folder.walk(enter: _ => true)
   if not entries.is_empty() and not folder.exists(marker_name) {

@@ -278,6 +278,26 @@ test "a timeline that has the only copy of a file is kept" with scenarios {
   })
 }
 
+test "a file of many pieces is copied whole, and a change to any one byte of it is kept"
+    with scenarios {
+  at_the_race(() => {
+    movie = List.filled_by(600_001, i => u8(i % 251))
+    write_file("cy/long.mov", movie)
+    for _ in 0..2 {
+      expect run_command("-m marks -o day ana ben cy").exit_code == 1
+    }
+
+    name = "day/set-apart/cy/long.mov"
+    expect read_file_bytes(name) == movie
+
+    var edited = copy movie
+    edited[each(0, 300_000, 600_000)] ^= 1
+    write_file(name, edited)
+    expect run_command("-m marks -o day ana ben cy").exit_code == 2
+    expect read_file_bytes(name) == edited
+  })
+}
+
 test "whatever fails, there's the old timeline or the new one" with scenarios {
   set_time_limit(300s)
   command = "-m marks -o day ana ben"

@@ -4,8 +4,8 @@ import file_details
 import file_trees
 import io
 import system { EntryMetadata, TreeOptions, UnpackStep }
-import xxh
-import ./earlier { Fingerprint, marker_name, report_name }
+import ./earlier { marker_name, report_name }
+import ./fingerprint { Fingerprint, Hasher }
 import ./sources { Sources }
 import ./timeline { PlannedCopy }
 
@@ -13,6 +13,10 @@ const marker_text = "This folder is a timeline. The next run of straighten may r
 
 // Returns the names of the copies whose file times the disk couldn't store.
 pub fn publish(out: Path, sources: Sources, copies: [PlannedCopy], report: Str) -> List<Text> {
+  claim never uses files except [files.read, file_trees.save_tree]
+  claim before file_trees.save_tree(to, _, _, _, _) { to == out }
+  claim before Writer.step(writer, folder, _) { folder == out and writer.copies == copies }
+
   options = TreeOptions {
     max_total_bytes: Size.largest(),
     max_entries: Size.largest(),
@@ -34,7 +38,7 @@ pub fn publish(out: Path, sources: Sources, copies: [PlannedCopy], report: Str) 
 type Stage = starting | copying | finishing
 
 // The copy that's being made.
-type OpenCopy { picture: Size, file: io.File, at: Size = 0, hash: xxh.Xxh64 = xxh.Xxh64.new() }
+type OpenCopy { picture: Size, file: io.File, at: Size = 0, hasher: Hasher = Hasher.new() }
 
 type Writer {
   sources: read Sources,
@@ -46,10 +50,41 @@ type Writer {
   folders: Set<Text> = Set(),
   copied: Set<Fingerprint> = Set(),
 }
+  claim @begun <= @copies.size
+  claim if @stage is :starting { @open is none }
+  claim if @stage is :finishing { @begun == @copies.size and @open is none }
 
 // Says what goes in the new folder next. The earlier folder is replaced once this returns :done.
 fn Writer.step(edit self, out: Path, edit bytes: List<u8>) -> UnpackStep {
-  claim if succeeds and result is :done { earlier.check_nothing_lost returned _ }
+  claim if succeeds and result is :done {
+    @begun == @copies.size
+      and @open is none
+      and any earlier.check_nothing_lost(folder, copied) returned _ {
+        folder == out and copied == @copied
+      }
+  }
+
+  // The copies are begun one by one, each under its planned name and time.
+  claim if succeeds and @begun != old @begun {
+    @begun == old @begun + 1 and old @open is none and begins(result, @copies[old @begun])
+  }
+
+  // A copy's hasher sees just the bytes that go in its file.
+  claim if succeeds and @open is some(open) {
+    match old @open {
+      none => @begun != old @begun and open.hasher.seen.is_empty() and bytes == old bytes
+      some(was) => result is :bytes
+        and bytes == old bytes + open.hasher.seen[was.hasher.seen.size..]
+        and was.hasher.seen.is_prefix_of(open.hasher.seen)
+    }
+  }
+
+  // A copy goes on to its original's end, and nothing else counts as copied.
+  claim if old @open is not none and @open is none { io.File.next_at returned none }
+  claim every found in @copied {
+    (old @copied).has(found)
+      or (old @open is some(was) and @open is none and found.is_of(was.hasher.seen))
+  }
 
   match @stage {
     :starting => {
@@ -72,8 +107,18 @@ fn Writer.step(edit self, out: Path, edit bytes: List<u8>) -> UnpackStep {
   }
 }
 
+spec fn begins(step: UnpackStep, planned: PlannedCopy) -> Bool {
+  step is :file(name, kept)
+    and name == planned.name
+    and kept.modified is some(second)
+    and 1_000 * second <= planned.modified < 1_000 * (second + 1)
+}
+
 // Starts the next copy, or first makes a folder that it needs.
 fn Writer.begin_copy(edit self) -> UnpackStep {
+  proved require @stage is :copying
+  claim before Sources.open(_, picture) { picture == (old @copies[@begun]).picture }
+
   planned = @copies[@begun]
   for end, byte in planned.name.bytes {
     if byte == '/' and not @folders.has(planned.name[..end]) {
@@ -94,11 +139,11 @@ fn Writer.begin_copy(edit self) -> UnpackStep {
 fn Writer.continue_copy(edit self, edit bytes: List<u8>) -> UnpackStep {
   edit open = @open else panic("a copy has been begun")
   if open.file.next_at(edit open.at) is some(piece) {
-    open.hash.add(piece)
+    open.hasher.add(piece)
     bytes.append(piece)
   } else {
     @sources.check_unchanged(open.picture, open.file)
-    @copied.add(Fingerprint { size: open.at, hash: open.hash.digest() })
+    @copied.add(open.hasher.fingerprint())
     @open = none
   }
 

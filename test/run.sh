@@ -53,6 +53,12 @@ cmp ben/a.jpg day/0002_*
 cmp out day/report.txt
 [ "$(stat -c %a day/0002_*)" = 600 ]
 
+# A link that someone put in the timeline isn't a copy of anything, so the folder stays.
+ln -s 0001_2026-10-04_09-00-00_ana_1.jpg day/best.jpg
+expect_exit 2 "$PROGRAM" -m marks -o day ana ben
+expect_text err 'would lose best.jpg'
+rm day/best.jpg
+
 # Names from an old card may not be UTF-8.
 odd=$(printf 'caf\351.jpg')
 shoot "dee/$odd" 12:00:00
