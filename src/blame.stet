@@ -1,39 +1,41 @@
 // Finds the marks that contradict the others.
 //
-// An explanation is a set of marks without which the rest agree, and the best are the smallest.
-// There can be several, as when three marks form a loop that doesn't close. Then nothing says which
-// mark is wrong, so none of them is trusted. Trying every set would take too long, so this finds
-// one explanation, and then asks of each of its marks: what if that one is right after all?
-import ./estimate { estimate, has_unusual_drift }
+// There can be several best explanations, as when three marks form a loop that doesn't close. Then
+// nothing says which mark is wrong, so none of them is trusted. If the mistakes are too many to try
+// every set, this finds one explanation, and then asks of each of its marks: what if that one is
+// right after all? That search can overlook another explanation that's as good.
+import ./estimate { agree }
+import ./explanations { Dropped, best_by_trying, doubt_margin, largest_tried }
 import ./fit { Fit, Freedom, Setup }
 import ./marks { Mark }
 
 // A `wrong` mark is in all of the best explanations, and a `disputed` one is in some.
 pub type Verdict = trusted | wrong | disputed
 
-// `dropped` has positions in the list of marks. `doubt` says how badly the other marks fit, and
-// ranks explanations of one size. A mark that misses by the whole tolerance adds 1.
-data Explanation { dropped: Set<Int>, doubt: F64 }
+// `dropped` has positions in the list of marks.
+data Explanation { dropped: Set<Int>, doubt: Int }
 
-// Explanations whose doubts are this close are equally good.
-const doubt_margin = 1.0
-
-const doubt_of_unusual_drift = 2.0
-
-// Returns a verdict for each mark. The trusted ones agree with each other.
+// Returns a verdict for each mark.
 pub fn judge(setup: Setup, marks: [Mark]) -> List<Verdict> {
   claim result.size == marks.size
 
-  rivals = best_explanations(setup, marks)
-  var suspects = Set<Int>()
-  for rival in rivals { suspects.add_all(rival.dropped) }
+  rivals =
+    best_by_trying(setup, marks, largest_tried(setup, marks.size)) else best_by_search(setup, marks)
+
+  verdicts_given(setup, marks, rivals)
+}
+
+fn verdicts_given(setup: Setup, marks: [Mark], rivals: [Dropped]) -> List<Verdict> {
+  claim result.size == marks.size
+
+  suspects = Set.of(positions(marks).filter(i => rivals.any(rival => rival[i])))
 
   // Dropping more marks shifts the fit, which can push one that was at the tolerance over it.
   flagged = drop_until_agreed(setup, marks, suspects, Set(), marks.size, :bounded)
     else panic("with every mark dropped, none is left to disagree")
 
   List.filled_by(marks.size, i => {
-    if rivals.all(rival => rival.dropped.has(i)) {
+    if rivals.all(rival => rival[i]) {
       Verdict.wrong
     } else if flagged.has(i) {
       Verdict.disputed
@@ -43,15 +45,16 @@ pub fn judge(setup: Setup, marks: [Mark]) -> List<Verdict> {
   })
 }
 
-fn best_explanations(setup: Setup, marks: [Mark]) -> List<Explanation> {
+fn best_by_search(setup: Setup, marks: [Mark]) -> List<Dropped> {
   var best = explain(setup, marks, Set(), Set(), marks.size)
     else panic("with every mark dropped, none is left to disagree")
 
   loop {
     found = explanations_near(setup, marks, best)
     leader = found.min_by(each => (each.dropped.size, each.doubt)) else panic("it has `best`")
-    if leader.dropped.size == best.dropped.size and best.doubt <= leader.doubt + doubt_margin {
-      return found.filter(each => each.doubt <= leader.doubt + doubt_margin)
+    most_doubt = leader.doubt + doubt_margin(setup)
+    if leader.dropped.size == best.dropped.size and best.doubt <= most_doubt {
+      return found.filter(each => each.doubt <= most_doubt).map(each => flags(marks, each.dropped))
     }
 
     best = leader
@@ -93,7 +96,9 @@ fn explain(
     too_many =
       try drop_until_agreed(setup, marks, copy already_dropped, spared, max_dropped, ranking)
     dropped = take_back_harmless(setup, marks, too_many)
-    doubt = doubt_of(setup, without(marks, dropped))
+    doubt = explanations.doubt_without(setup, marks, flags(marks, dropped))
+      else panic("the other marks agree")
+
     Explanation { dropped, doubt }
   })
 
@@ -128,23 +133,16 @@ fn take_back_harmless(setup: Setup, marks: [Mark], take dropped: Set<Int>) -> Se
   dropped
 }
 
-fn doubt_of(setup: Setup, marks: [Mark]) -> F64 {
-  corrections = (estimate(setup, marks) else panic("these marks agree")).corrections
-  misses = marks.map(mark => F64(fit.miss_ms(corrections, mark)) / F64(setup.tolerance_ms))
-  misses.sum(miss => miss * miss)
-    + doubt_of_unusual_drift * F64(corrections.count(has_unusual_drift))
-}
-
-fn agree(setup: Setup, marks: [Mark]) -> Bool {
-  fit_all(setup, marks, :bounded).corrections(setup, marks) is not none
-}
-
 fn fit_all(setup: Setup, marks: [Mark], freedom: Freedom) -> Fit {
   Fit.new(setup, marks, setup.spans.map(_ => freedom))
 }
 
 fn without(marks: [Mark], dropped: Set<Int>) -> List<Mark> {
-  positions(marks).filter(i => not dropped.has(i)).map(i => marks[i])
+  explanations.without(marks, flags(marks, dropped))
+}
+
+fn flags(marks: [Mark], dropped: Set<Int>) -> Dropped {
+  List.filled_by(marks.size, i => dropped.has(i))
 }
 
 fn positions(marks: [Mark]) -> List<Int> { List.filled_by(marks.size, i => i) }

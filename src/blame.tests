@@ -1,7 +1,14 @@
 import random
+import ./estimate { estimate }
 import ./races { Race, TestClock }
 
-fn verdicts_of(race: Race) -> List<Verdict> { judge(race.setup(), race.marks) }
+// These races are small enough to try every set, so the search for larger ones is run beside that.
+fn verdicts_of(race: Race) -> List<Verdict> {
+  (setup, marks) = (race.setup(), race.marks)
+  verdicts = judge(setup, marks)
+  expect verdicts_given(setup, marks, best_by_search(setup, marks)) == verdicts
+  verdicts
+}
 
 // One camera, with true times that are each a minute of the race and an error in seconds.
 fn verdicts_of_true_times(true_times: [(Int, F64)]) -> List<Verdict> {
@@ -107,4 +114,71 @@ test "in sparse races with one mistake, the flagged marks are those that could b
 
     expect verdicts_of(race).map(verdict => verdict is not :trusted) == suspects_by_trying(race)
   }
+}
+
+// A mark's two clocks, and how many hours it's off by.
+data Edge { one: Size, other: Size, hours: Int }
+
+// Whether each clock can be given a number of hours that meets every mark. This uses no fit.
+fn can_all_hold(clock_count: Int, edges: [Edge]) -> Bool {
+  var group = List.filled_by(clock_count, clock => clock), hours = List.filled(clock_count, 0)
+  for edge in edges {
+    (joined, miss) = (group[edge.other], hours[edge.one] + edge.hours - hours[edge.other])
+    if joined == group[edge.one] and miss != 0 { return false }
+    for clock in 0..clock_count {
+      if group[clock] == joined {
+        (group[clock], hours[clock]) = (group[edge.one], hours[clock] + miss)
+      }
+    }
+  }
+
+  true
+}
+
+// Rule 8, the slow way: any of the fewest marks that would explain it all is under suspicion.
+fn verdicts_by_the_rule(clock_count: Int, edges: [Edge]) -> List<Verdict> {
+  all = List.filled_by(edges.size, i => i)
+  sets = List.filled_by(1 << edges.size, bits => all.filter(i => ((bits >> i) & 1) == 1))
+  enough = sets.filter(
+    set => can_all_hold(clock_count, all.filter(i => not set.has(i)).map(i => edges[i]))
+  )
+  fewest = enough.filter(set => set.size == enough.map(each => each.size).min())
+  all.map(i => match fewest.count(set => set.has(i)) {
+    0 => Verdict.trusted
+    n if n == fewest.size => Verdict.wrong
+    else => Verdict.disputed
+  })
+}
+
+test "with several mistakes among few marks, every mark that could be one is flagged" {
+  for seed in 0..400 {
+    var rng = random.new(seed), edges = List<Edge>()
+    cameras = rng.between(1, 4)
+    var race = Race { clocks: List.filled(cameras, TestClock { ahead: 61.0 }) }
+    for i in 0..rng.between(4, 9) {
+      one = rng.below(cameras)
+      other = (one + 1 + rng.below(cameras)) % (cameras + 1)
+      hours = if i < 3 { rng.between(-2, 2) } else { 0 }
+      race.same(one, other, rng.below(120), 3_600.0 * F64(hours))
+      edges.push(Edge { one, other, hours })
+    }
+
+    expect judge(race.setup(), race.marks) == verdicts_by_the_rule(cameras + 1, edges)
+  }
+}
+
+test "with six cameras, every set is tried for up to this many mistakes" {
+  setup = Race { clocks: List.filled(6, TestClock {}) }.setup()
+  expect [14, 20, 30, 75, 400].map(count => largest_tried(setup, count)) == [14, 4, 3, 2, 1]
+}
+
+test "more mistakes than can be tried are still found, by the search" {
+  var race = Race { clocks: [TestClock { ahead: 61.0 }] }
+  for minute in 0..100 {
+    race.true_time(0, minute, if minute % 20 == 7 { 600.0 } else { 0.0 })
+  }
+
+  expect largest_tried(race.setup(), race.marks.size) < 5
+  expect judge(race.setup(), race.marks)
+    == List.filled_by(100, i => if i % 20 == 7 { Verdict.wrong } else { Verdict.trusted })
 }

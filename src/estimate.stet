@@ -56,6 +56,11 @@ pub fn estimate(setup: Setup, marks: [Mark]) -> Estimate? {
   Estimate { corrections, drifts, freedoms }
 }
 
+// Whether the best fit keeps every mark within the tolerance, and every drift within the limit.
+pub fn agree(setup: Setup, marks: [Mark]) -> Bool {
+  corrections_with(setup, marks, setup.spans.map(_ => Freedom.bounded)) is not none
+}
+
 // An unusual drift is allowed, but is more often a wrong mark than a bad clock.
 pub fn has_unusual_drift(correction: Correction) -> Bool {
   correction.gain_per_hour().abs() > max_usual_gain
