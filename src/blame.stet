@@ -5,9 +5,10 @@
 // every set, this finds one explanation, and then asks of each of its marks: what if that one is
 // right after all? That search can overlook another explanation that's as good.
 import ./estimate { agree }
-import ./explanations { Dropped, best_by_trying, doubt_margin, largest_tried }
+import ./explanations { Dropped, best_by_trying, doubt_margin, is_best, largest_tried }
 import ./fit { Fit, Freedom, Setup }
 import ./marks { Mark }
+import ./subsets { size_of }
 
 // A `wrong` mark is in all of the best explanations, and a `disputed` one is in some.
 pub type Verdict = trusted | wrong | disputed
@@ -19,22 +20,65 @@ data Explanation { dropped: Set<Int>, doubt: Int }
 pub fn judge(setup: Setup, marks: [Mark]) -> List<Verdict> {
   claim result.size == marks.size
 
+  // The trusted marks agree, and if all of them do, none is flagged.
+  claim agree(setup, trusted_marks(marks, result))
+  claim if agree(setup, marks) { result.all(verdict => verdict is :trusted) }
+
+  // Where every set is tried, a mark that could be the mistake is never trusted, and one is only
+  // called wrong if no best explanation does without blaming it.
+  claim every dropped: Dropped {
+    if not agree(setup, marks)
+        and is_best(setup, marks, dropped)
+        and size_of(dropped) <= largest_tried(setup, marks.size) {
+      every i, verdict in result {
+        if dropped[i] { verdict is not :trusted } else { verdict is not :wrong }
+      }
+    }
+  }
+
+  // There, no other mark is flagged, unless the rest would still disagree.
+  claim if best_by_trying(setup, marks, largest_tried(setup, marks.size)) is some(best)
+      and agree(setup, explanations.without(marks, in_any(marks, best))) {
+    every i, verdict in result { verdict is :trusted or best.any(dropped => dropped[i]) }
+  }
+
+  if agree(setup, marks) { return marks.map(_ => Verdict.trusted) }
   rivals =
     best_by_trying(setup, marks, largest_tried(setup, marks.size)) else best_by_search(setup, marks)
 
   verdicts_given(setup, marks, rivals)
 }
 
-fn verdicts_given(setup: Setup, marks: [Mark], rivals: [Dropped]) -> List<Verdict> {
-  claim result.size == marks.size
+pub fn trusted_marks(marks: [Mark], verdicts: [Verdict]) -> List<Mark> {
+  explanations.without(marks, verdicts.map(verdict => verdict is not :trusted))
+}
 
-  suspects = Set.of(positions(marks).filter(i => rivals.any(rival => rival[i])))
+fn verdicts_given(setup: Setup, marks: [Mark], rivals: [Dropped]) -> List<Verdict> {
+  require not rivals.is_empty() and rivals.all(rival => rival.size == marks.size)
+  claim result.size == marks.size
+  claim agree(setup, trusted_marks(marks, result))
+  claim every i, verdict in result {
+    (verdict is :wrong) == rivals.all(rival => rival[i])
+      and (verdict is not :trusted or not rivals.any(rival => rival[i]))
+  }
+
+  claim if agree(setup, explanations.without(marks, in_any(marks, rivals))) {
+    every i, verdict in result { verdict is :trusted or rivals.any(rival => rival[i]) }
+  }
+
+  is_suspect = in_any(marks, rivals)
+  suspects = Set.of(positions(marks).filter(i => is_suspect[i]))
+  prove every i in 0..marks.size {
+    positions(marks)[i] == i and suspects.has(i) == is_suspect[i]
+  }
+
+  prove flags(marks, suspects) == is_suspect
 
   // Dropping more marks shifts the fit, which can push one that was at the tolerance over it.
   flagged = drop_until_agreed(setup, marks, suspects, Set(), marks.size, :bounded)
     else panic("with every mark dropped, none is left to disagree")
 
-  List.filled_by(marks.size, i => {
+  verdicts = List.filled_by(marks.size, i => {
     if rivals.all(rival => rival[i]) {
       Verdict.wrong
     } else if flagged.has(i) {
@@ -43,6 +87,17 @@ fn verdicts_given(setup: Setup, marks: [Mark], rivals: [Dropped]) -> List<Verdic
       Verdict.trusted
     }
   })
+
+  prove every i in 0..marks.size {
+    if rivals[0][i] { flagged.has(i) }
+  }
+
+  prove verdicts.map(verdict => verdict is not :trusted) == flags(marks, flagged)
+  verdicts
+}
+
+fn in_any(marks: [Mark], rivals: [Dropped]) -> Dropped {
+  List.filled_by(marks.size, i => rivals.any(rival => rival[i]))
 }
 
 fn best_by_search(setup: Setup, marks: [Mark]) -> List<Dropped> {
@@ -114,7 +169,16 @@ fn drop_until_agreed(
   max_dropped: Int,
   ranking: Freedom,
 ) -> Set<Int>? {
+  claim if result is some(found) {
+    agree(setup, without(marks, found)) and found.has_all(old dropped)
+  }
+
+  claim if agree(setup, without(marks, old dropped)) { result == old dropped }
+
   while not agree(setup, without(marks, dropped)) {
+    invariant dropped.has_all(old dropped)
+    invariant if agree(setup, without(marks, old dropped)) { identical(dropped, old dropped) }
+
     if dropped.size >= max_dropped { return none }
     current = fit_all(setup, without(marks, dropped), ranking)
     candidates = positions(marks).filter(i => not dropped.has(i) and not spared.has(i))

@@ -20,6 +20,7 @@ const max_usual_gain = 5.0
 
 // Returns none if the marks contradict each other.
 pub fn estimate(setup: Setup, marks: [Mark]) -> Estimate? {
+  claim (result is not none) == agree(setup, marks)
   claim if result is some(found) { fit.suits(setup, found.corrections, marks) }
 
   var freedoms = setup.spans.map(_ => Freedom.bounded)

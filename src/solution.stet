@@ -3,7 +3,7 @@ import ./blame { Verdict }
 import ./chains { Link }
 import ./conversion { Conversion, exact_true_time }
 import ./correction { Correction, unchanged }
-import ./estimate { Drift, estimate }
+import ./estimate { Drift, agree, estimate }
 import ./fit { Setup }
 import ./marks { Mark }
 import ./settle { settle }
@@ -30,6 +30,11 @@ pub fn solve(setup: Setup, marks: [Mark]) -> Solution {
   claim every mark in result.trusted {
     any i, given in marks { given == mark and result.verdicts[i] is :trusted }
   }
+
+  // The trusted marks agree, and the clocks come from those alone.
+  claim agree(setup, result.trusted)
+  claim if agree(setup, marks) { result.trusted == marks }
+  claim has_same_clocks(result, taken_at_their_word(setup, result.trusted))
 
   // A clock is corrected just if a chain of trusted marks ties it to the true clock.
   claim result.links[setup.true_clock()] is not none
@@ -64,7 +69,27 @@ pub fn solve(setup: Setup, marks: [Mark]) -> Solution {
   }
 
   verdicts = blame.judge(setup, marks)
-  trusted = trusted_marks(marks, verdicts)
+  Solution { ..taken_at_their_word(setup, blame.trusted_marks(marks, verdicts)), verdicts }
+}
+
+// A flagged mark moves no clock: deleting them all from the file would change nothing.
+pub proof fn flagged_marks_move_no_clock(setup: Setup, marks: [Mark]) {
+  claim if solve(setup, marks) returns first and solve(setup, first.trusted) returns again {
+    again.trusted == first.trusted and has_same_clocks(again, first)
+  }
+}
+
+spec fn has_same_clocks(one: Solution, other: Solution) -> Bool {
+  one.drifts == other.drifts
+    and one.links == other.links
+    and one.corrections == other.corrections
+    and one.conversions == other.conversions
+}
+
+fn taken_at_their_word(setup: Setup, trusted: [Mark]) -> Solution {
+  proved require agree(setup, trusted)
+
+  verdicts = trusted.map(_ => Verdict.trusted)
   found = estimate(setup, trusted) else panic("the trusted marks agree")
   links = chains.trace(setup.true_clock() + 1, trusted, setup.true_clock())
   corrections = List<Correction?>.filled_by(links.size, clock => {
@@ -84,15 +109,4 @@ pub fn Solution.miss_ms(self, mark: Mark) -> Int? {
   first = try @corrections[mark.first.clock]
   second = try @corrections[mark.second.clock]
   first.true_time(mark.first.shown) - second.true_time(mark.second.shown)
-}
-
-fn trusted_marks(marks: [Mark], verdicts: [Verdict]) -> List<Mark> {
-  require verdicts.size == marks.size
-
-  var trusted = List<Mark>()
-  for i, mark in marks {
-    if verdicts[i] is :trusted { trusted.push(mark) }
-  }
-
-  trusted
 }
