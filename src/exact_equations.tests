@@ -7,7 +7,8 @@ fn system_of(unknown_count: Size, equations: [List<Int>]) -> System {
 }
 
 fn values(system: System) -> List<Text> {
-  List.filled_by(system.unknown_count, i => "{system.numerator(i)}/{system.denominator()}")
+  found = system.values()
+  found.numerators.map(numerator => "{numerator}/{found.denominator}")
 }
 
 expect values(system_of(2, [[1, 1, 1], [1, -2, 0]])) == ["2/3", "1/3"]
@@ -35,7 +36,6 @@ test "finds the values that the equations were made from" (rows: FewRows, made_f
     system.add(equation(row) + [total])
   }
 
-  for i in 0..4 {
-    expect system.numerator(i) == system.denominator().mul_int(made_from[i])
-  }
+  found = system.values()
+  expect found.numerators == made_from.map(value => found.denominator.mul_int(value))
 }

@@ -8,7 +8,7 @@ import ./chains
 import ./conversion { Conversion, exact_true_time }
 import ./correction { exact_rate, unchanged }
 import ./estimate { Estimate, nearest_first, pinned_down }
-import ./exact_equations { Equation, System }
+import ./exact_equations { Equation, System, Values }
 import ./fit { Setup }
 import ./marks { Mark, Reading }
 
@@ -25,8 +25,8 @@ pub fn settle(setup: Setup, marks: [Mark], fitted: Estimate) -> List<Conversion>
 
     // Moving a clock can push another's mark past the tolerance. Then the others move along with
     // it, and if that's no help, the limits come first.
-    return checked(setup, marks, order, solver.solve(undisputed)) catch problem {
-      checked(setup, marks, order, balanced) catch _ {
+    return checked(setup, marks, order, solver.solve(undisputed).values()) catch problem {
+      checked(setup, marks, order, balanced.values()) catch _ {
         solver.keep(problem.clocks)
         continue
       }
@@ -37,12 +37,12 @@ pub fn settle(setup: Setup, marks: [Mark], fitted: Estimate) -> List<Conversion>
 // These clocks drift too much, or have a mark that misses by more than the tolerance.
 data PastLimits { clocks: List<Size> }
 
-fn checked(setup: Setup, marks: [Mark], order: [Size], system: System) -> List<Conversion> {
-  if order.first_where(camera => drifts_too_much(setup, system, camera)) is some(camera) {
+fn checked(setup: Setup, marks: [Mark], order: [Size], values: Values) -> List<Conversion> {
+  if order.first_where(camera => drifts_too_much(setup, values, camera)) is some(camera) {
     fail PastLimits { clocks: [camera] }
   }
 
-  var found = List.filled_by(setup.true_clock(), camera => conversion_in(system, camera))
+  var found = List.filled_by(setup.true_clock(), camera => conversion_in(values, camera))
   found.push(Conversion.of(unchanged))
   if marks.first_where(mark => not holds(setup, found, mark)) is some(mark) {
     fail PastLimits { clocks: [mark.first.clock, mark.second.clock] }
@@ -150,16 +150,16 @@ fn Solver.equation(self, coefficients: [(Size, Int)], total: Int) -> Equation {
 }
 
 // This is true of a clock that stands still or runs backward, too.
-fn drifts_too_much(setup: Setup, system: System, clock: Size) -> Bool {
-  rate = system.numerator(rate_of(clock))
-  gain = system.denominator().sub(rate).mul_int(3_600)
+fn drifts_too_much(setup: Setup, values: Values, clock: Size) -> Bool {
+  rate = values.numerators[rate_of(clock)]
+  gain = values.denominator.sub(rate).mul_int(3_600)
   gain.abs().compare(rate.mul_int(setup.max_drift)) > 0
 }
 
-fn conversion_in(system: System, clock: Size) -> Conversion {
+fn conversion_in(values: Values, clock: Size) -> Conversion {
   Conversion {
-    offset: system.numerator(offset_of(clock)),
-    rate: system.numerator(rate_of(clock)),
-    denominator: system.denominator(),
+    offset: values.numerators[offset_of(clock)],
+    rate: values.numerators[rate_of(clock)],
+    denominator: values.denominator,
   }
 }
