@@ -1,25 +1,60 @@
 // Turns a clock's readings into true times, with nothing rounded on the way. The copies go by this,
 // since a time that's rounded by even a nanosecond can land in another second.
 import big { Integer }
-import ./correction { Correction, Millis, exact_rate }
+import ./correction { Correction, Millis, SecondsPerHour, exact_rate }
 
-type Positive = Integer where not it.negative and not it.is_zero()
+// No real clock is this far off. The limit keeps every true time within an Int.
+const max_offset_ms = 1 << 61
 
 // A reading's true time is (offset + rate * reading) / denominator, in milliseconds.
-pub data Conversion { offset: Integer, rate: Positive, denominator: Positive }
+pub type Conversion { offset: Integer, rate: Integer, denominator: Integer }
+  claim 0 < @rate.value() <= 2 * @denominator.value()
+  claim @offset.value().abs() <= max_offset_ms * @denominator.value()
 
-pub fn Conversion.of(correction: Correction) -> Conversion {
-  (rate, denominator) = (Integer.from_int(correction.rate), Integer.from_int(exact_rate))
-  offset = denominator.mul_int(correction.true_pivot).sub(rate.mul_int(correction.pivot))
+// Returns none if the clock would drift too much, as one that stands still or runs backward does.
+pub fn Conversion.new(
+  offset: Integer,
+  rate: Integer,
+  denominator: Integer,
+  max_drift: SecondsPerHour,
+) -> Conversion? {
+  proved require denominator.value() > 0
+  claim if result is some(found) { found.drifts_at_most(max_drift) }
+
+  gain = denominator.sub(rate).mul_int(3_600)
+  if gain.abs().compare(rate.mul_int(max_drift)) > 0 { return none }
+  if offset.abs().compare(denominator.mul_int(max_offset_ms)) > 0 { return none }
+  prove rate.value() > 0 and rate.value() * max_drift <= rate.value() * 900
   Conversion { offset, rate, denominator }
+}
+
+pub fn Conversion.of(fitted: Correction) -> Conversion {
+  claim every shown: Millis {
+    exact_true_time(result, shown) == correction.exact_true_time(fitted, shown)
+  }
+
+  claim every limit: SecondsPerHour { result.drifts_at_most(limit) == fitted.drifts_at_most(limit) }
+
+  (rate, denominator) = (Integer.from_int(fitted.rate), Integer.from_int(exact_rate))
+  offset = denominator.mul_int(fitted.true_pivot).sub(rate.mul_int(fitted.pivot))
+  Conversion { offset, rate, denominator }
+}
+
+// Whether the clock gains or loses at most this many seconds in a true hour.
+pub spec fn Conversion.drifts_at_most(self, seconds: Int) -> Bool {
+  (@denominator.value() - @rate.value()).abs() * 3_600 <= @rate.value() * seconds
 }
 
 // Returns the millisecond that the reading's true time falls in.
 pub fn Conversion.true_time(self, shown: Millis) -> Int {
   claim result == exact_true_time(self, shown)
+  claim result.abs() < 1 << 62
 
   division = @offset.add(@rate.mul_int(shown)).div_rem_floor(@denominator)
-  division?.quotient.to_int() else panic("a clock's offset and rate are small")
+
+  // So the `never` below can't be reached.
+  prove division is some(found) and found.quotient.value().abs() < 1 << 62
+  division?.quotient.to_int() else never
 }
 
 pub spec fn exact_true_time(conversion: Conversion, shown: Int) -> Int {

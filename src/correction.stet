@@ -13,6 +13,8 @@ pub const exact_rate = 1_000_000_000
 // clock can't turn its pictures around.
 pub type Rate = Int where exact_rate / 2 <= it <= exact_rate * 3 / 2
 
+pub type SecondsPerHour = Int where 1 <= it <= 900
+
 // A straight line: the clock showed `pivot` at `true_pivot`, and runs at a steady rate.
 pub data Correction { pivot: Millis, true_pivot: WideMillis, rate: Rate = exact_rate }
 
@@ -38,3 +40,8 @@ pub fn Correction.shown_at(self, true_time: Millis) -> Int {
 
 // Returns the seconds that the clock gains in a true hour, which are negative if it loses.
 pub fn Correction.gain_per_hour(self) -> F64 { 3600.0 * F64(exact_rate - @rate) / F64(@rate) }
+
+// Whether the clock gains or loses at most this many seconds in a true hour.
+pub fn Correction.drifts_at_most(self, seconds: SecondsPerHour) -> Bool {
+  (exact_rate - @rate).abs() * 3_600 <= @rate * seconds
+}

@@ -1,11 +1,10 @@
 // Finds the offsets and drifts that suit a set of marks best, taking every mark at its word.
 import ./chains
-import ./correction { Correction, Millis, Rate, WideMillis, exact_rate, unchanged }
+import ./correction { Correction, Millis, Rate, SecondsPerHour, WideMillis, exact_rate, unchanged }
 import ./least_squares { Equations }
 import ./marks { Mark, Reading }
 
 pub type ToleranceMs = Int where 100 <= it <= 3_600_000
-pub type SecondsPerHour = Int where 1 <= it <= 900
 
 // What's known apart from the marks.
 pub data Setup {
@@ -82,9 +81,11 @@ pub fn Fit.drift_error(self, camera: Size) -> F64 {
   @equations.variance_of(@only(@freedoms.size + camera, 1.0)).sqrt()
 }
 
-// True time is left as it is, and every mark holds.
+// True time is left as it is, no clock drifts too much, and every mark holds.
 pub fn suits(setup: Setup, corrections: [Correction], marks: [Mark]) -> Bool {
-  corrections.get(setup.true_clock()) == unchanged
+  corrections.size == setup.true_clock() + 1
+    and corrections[setup.true_clock()] == unchanged
+    and corrections.all(correction => correction.drifts_at_most(setup.max_drift))
     and marks.all(mark => holds(setup, corrections, mark))
 }
 
@@ -103,8 +104,7 @@ fn Fit.correction(self, setup: Setup, camera: Size) -> Correction? {
   rate = try Rate.of(try (F64(exact_rate) * (1.0 + slope / 3600.0)).round().to_int())
   shift_ms = try (@values[camera] * 1000.0).round().to_int()
   true_pivot = try WideMillis.of(try shift_ms.checked_add(@pivots[setup.true_clock()]))
-  found = Correction { pivot: @pivots[camera], true_pivot, rate }
-  if found.gain_per_hour().abs() <= F64(setup.max_drift) { found } else { none }
+  Correction { pivot: @pivots[camera], true_pivot, rate }
 }
 
 // With `target`, this is the equation that says that the mark's two sides have the same true time.

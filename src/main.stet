@@ -6,7 +6,8 @@ import printf
 import sockets
 import system
 import zone
-import ./fit { SecondsPerHour, Setup, ToleranceMs }
+import ./correction { SecondsPerHour }
+import ./fit { Setup, ToleranceMs }
 import ./marks_file
 import ./publish
 import ./refusal { Refusal }

@@ -6,7 +6,7 @@
 import big { Integer }
 import ./chains
 import ./conversion { Conversion, exact_true_time }
-import ./correction { exact_rate, unchanged }
+import ./correction { Correction, Millis, exact_rate }
 import ./estimate { Estimate, nearest_first, pinned_down }
 import ./exact_equations { Equation, System, Values }
 import ./fit { Setup }
@@ -14,19 +14,26 @@ import ./marks { Mark, Reading }
 
 // Returns a conversion for each clock, the true one included.
 pub fn settle(setup: Setup, marks: [Mark], fitted: Estimate) -> List<Conversion> {
-  claim every shown: Int { exact_true_time(result[setup.true_clock()], shown) == shown }
+  proved require fit.suits(setup, fitted.corrections, marks)
+  claim result.size == setup.true_clock() + 1
+  claim every shown: Millis { exact_true_time(result[setup.true_clock()], shown) == shown }
+  claim every conversion in result { conversion.drifts_at_most(setup.max_drift) }
   claim marks.all(mark => holds(setup, result, mark))
 
   order = nearest_first(setup, marks)
   var solver = Solver { setup, marks, fitted, order, kept: Set.of([setup.true_clock()]) }
   loop {
+    // Each round that fails keeps one more clock, and the fit itself is within the limits.
+    decreases unkept_count(solver.kept, setup.true_clock() + 1)
+    invariant solver.kept.has(setup.true_clock())
+
     balanced = solver.solve(order.flat_map(camera => solver.balances(camera)))
     undisputed = marks.map(mark => solver.miss(mark)).filter(miss => balanced.implies(miss))
 
     // Moving a clock can push another's mark past the tolerance. Then the others move along with
     // it, and if that's no help, the limits come first.
-    return checked(setup, marks, order, solver.solve(undisputed).values()) catch problem {
-      checked(setup, marks, order, balanced.values()) catch _ {
+    return solver.checked(solver.solve(undisputed).values()) catch problem {
+      solver.checked(balanced.values()) catch _ {
         solver.keep(problem.clocks)
         continue
       }
@@ -37,18 +44,48 @@ pub fn settle(setup: Setup, marks: [Mark], fitted: Estimate) -> List<Conversion>
 // These clocks drift too much, or have a mark that misses by more than the tolerance.
 data PastLimits { clocks: List<Size> }
 
-fn checked(setup: Setup, marks: [Mark], order: [Size], values: Values) -> List<Conversion> {
-  if order.first_where(camera => drifts_too_much(setup, values, camera)) is some(camera) {
-    fail PastLimits { clocks: [camera] }
+fn Solver.checked(self, values: Values) -> List<Conversion> {
+  proved require fit.suits(@setup, @fitted.corrections, @marks) and values.denominator.value() > 0
+  claim if succeeds {
+    result.size == @fitted.corrections.size
+      and @marks.all(mark => holds(@setup, result, mark))
+      and every clock, conversion in result {
+        conversion.drifts_at_most(@setup.max_drift)
+          and (not @kept.has(clock) or is_like(conversion, @fitted.corrections[clock]))
+      }
   }
 
-  var found = List.filled_by(setup.true_clock(), camera => conversion_in(values, camera))
-  found.push(Conversion.of(unchanged))
-  if marks.first_where(mark => not holds(setup, found, mark)) is some(mark) {
+  claim if fails problem {
+    any clock in problem.clocks { clock <= @setup.true_clock() and not @kept.has(clock) }
+  }
+
+  var found = @fitted.corrections.map(correction => Conversion.of(correction))
+  for camera in @order {
+    invariant found.size == @fitted.corrections.size
+    invariant every clock, conversion in found {
+      conversion.drifts_at_most(@setup.max_drift)
+        and (not @kept.has(clock) or is_like(conversion, @fitted.corrections[clock]))
+    }
+
+    if @kept.has(camera) { continue }
+    edit conversion = found[camera]
+    (offset, rate) = (values.numerators[offset_of(camera)], values.numerators[rate_of(camera)])
+    conversion = Conversion.new(offset, rate, values.denominator, @setup.max_drift)
+      else fail PastLimits { clocks: [camera] }
+  }
+
+  if @marks.first_where(mark => not holds(@setup, found, mark)) is some(mark) {
+    prove not (@kept.has(mark.first.clock) and @kept.has(mark.second.clock))
     fail PastLimits { clocks: [mark.first.clock, mark.second.clock] }
   }
 
   found
+}
+
+spec fn is_like(conversion: Conversion, fitted: Correction) -> Bool {
+  every shown: Millis {
+    exact_true_time(conversion, shown) == correction.exact_true_time(fitted, shown)
+  }
 }
 
 fn holds(setup: Setup, conversions: [Conversion], mark: Mark) -> Bool {
@@ -66,8 +103,30 @@ type Solver {
 }
 
 fn Solver.keep(edit self, clocks: [Size]) {
-  if clocks.all(clock => @kept.has(clock)) { panic("the fit is within the limits") }
+  proved require any clock in clocks { clock <= @setup.true_clock() and not @kept.has(clock) }
+  claim @kept.has_all(old @kept)
+  claim unkept_count(@kept, @setup.true_clock() + 1)
+    < unkept_count(old @kept, @setup.true_clock() + 1)
+
   @kept.extend(clocks)
+  proof fewer_are_unkept(old @kept, @kept, @setup.true_clock() + 1)
+}
+
+spec fn unkept_count(kept: Set<Size>, clock_count: Size) -> Int {
+  claim result >= 0
+
+  if clock_count == 0 { return 0 }
+  unkept_count(kept, clock_count - 1) + if kept.has(clock_count - 1) { 0 } else { 1 }
+}
+
+proof fn fewer_are_unkept(was: Set<Size>, now: Set<Size>, clock_count: Size) {
+  require now.has_all(was)
+  claim unkept_count(now, clock_count) <= unkept_count(was, clock_count)
+  claim if any clock in 0..clock_count { now.has(clock) and not was.has(clock) } {
+    unkept_count(now, clock_count) < unkept_count(was, clock_count)
+  }
+
+  if clock_count > 0 { fewer_are_unkept(was, now, clock_count - 1) }
 }
 
 // Takes from the fit whatever the equations leave open, and each drift that the marks don't show.
@@ -147,19 +206,4 @@ fn Solver.equation(self, coefficients: [(Size, Int)], total: Int) -> Equation {
   var row = List.filled(@unknown_count(), Integer.from_int(0))
   for (unknown, coefficient) in coefficients { row[unknown] = Integer.from_int(coefficient) }
   row + [Integer.from_int(total)]
-}
-
-// This is true of a clock that stands still or runs backward, too.
-fn drifts_too_much(setup: Setup, values: Values, clock: Size) -> Bool {
-  rate = values.numerators[rate_of(clock)]
-  gain = values.denominator.sub(rate).mul_int(3_600)
-  gain.abs().compare(rate.mul_int(setup.max_drift)) > 0
-}
-
-fn conversion_in(values: Values, clock: Size) -> Conversion {
-  Conversion {
-    offset: values.numerators[offset_of(clock)],
-    rate: values.numerators[rate_of(clock)],
-    denominator: values.denominator,
-  }
 }

@@ -1,4 +1,3 @@
-import ./correction { Millis }
 import ./races { Race, TestClock }
 
 // A race's conversions, and the corrections that they started from.

@@ -2,7 +2,7 @@
 import ./blame { Verdict }
 import ./chains { Link }
 import ./conversion { Conversion, exact_true_time }
-import ./correction { Correction, unchanged }
+import ./correction { Correction, Millis, unchanged }
 import ./estimate { Drift, agree, estimate }
 import ./fit { Setup }
 import ./marks { Mark }
@@ -56,7 +56,7 @@ pub fn solve(setup: Setup, marks: [Mark]) -> Solution {
   // The same goes for the times that the copies get.
   claim result.conversions.size == result.links.size
   claim every clock, link in result.links { (result.conversions[clock] is none) == (link is none) }
-  claim every shown: Int {
+  claim every shown: Millis {
     result.conversions[setup.true_clock()] is some(truth) and exact_true_time(truth, shown) == shown
   }
 
@@ -66,6 +66,15 @@ pub fn solve(setup: Setup, marks: [Mark]) -> Solution {
       (first.true_time(mark.first.shown) - second.true_time(mark.second.shown)).abs()
         <= setup.tolerance_ms
     }
+  }
+
+  // Neither kind of clock drifts by more than the limit.
+  claim every found in result.corrections {
+    if found is some(correction) { correction.drifts_at_most(setup.max_drift) }
+  }
+
+  claim every found in result.conversions {
+    if found is some(conversion) { conversion.drifts_at_most(setup.max_drift) }
   }
 
   verdicts = blame.judge(setup, marks)
@@ -90,7 +99,11 @@ fn taken_at_their_word(setup: Setup, trusted: [Mark]) -> Solution {
   proved require agree(setup, trusted)
 
   verdicts = trusted.map(_ => Verdict.trusted)
-  found = estimate(setup, trusted) else panic("the trusted marks agree")
+  estimated = estimate(setup, trusted)
+
+  // So the `never` below can't be reached.
+  prove estimated is not none
+  found = estimated else never
   links = chains.trace(setup.true_clock() + 1, trusted, setup.true_clock())
   corrections = List<Correction?>.filled_by(links.size, clock => {
     if links[clock] is none { none } else { found.corrections[clock] }

@@ -45,7 +45,7 @@ type FewExtremes = List<Extreme> where it.size <= 8
 test "readings from any century are solved, and true time stays as it is" (
   given: FewExtremes,
   tolerance_ms: fit.ToleranceMs,
-  max_drift: fit.SecondsPerHour,
+  max_drift: correction.SecondsPerHour,
 ) {
   all = given.map(((one, steps, first, second)) => Mark {
     line: 1,
