@@ -1,5 +1,7 @@
 // Turns a clock's readings into true times, with nothing rounded on the way. The copies go by this,
 // since a time that's rounded by even a nanosecond can land in another second.
+part proofs/conversion
+
 import big { Integer }
 import ./correction { Correction, Millis, SecondsPerHour, exact_rate }
 
@@ -68,4 +70,38 @@ pub proof fn keeps_order(conversion: Conversion, earlier: Int, later: Int) {
   claim if earlier <= later {
     exact_true_time(conversion, earlier) <= exact_true_time(conversion, later)
   }
+}
+
+// How much later a reading is by the copies' clock than by the report's.
+pub spec fn gap(conversion: Conversion, fitted: Correction, shown: Int) -> Int {
+  exact_true_time(conversion, shown) - correction.exact_true_time(fitted, shown)
+}
+
+// Between two readings, the clocks are no further apart than at those, but for rounding.
+pub proof fn gap_is_widest_at_the_ends(
+  conversion: Conversion,
+  fitted: Correction,
+  early: Int,
+  shown: Int,
+  late: Int,
+) {
+  require early <= shown <= late
+  claim gap(conversion, fitted, shown).abs()
+    <= max(gap(conversion, fitted, early).abs(), gap(conversion, fitted, late).abs()) + 1
+
+  unit = conversion.denominator.value() * exact_rate
+  slope = conversion.rate.value() * exact_rate - conversion.denominator.value() * fitted.rate
+  (first, middle, last) = (
+    unrounded_gap(conversion, fitted, early),
+    unrounded_gap(conversion, fitted, shown),
+    unrounded_gap(conversion, fitted, late),
+  )
+  prove middle - first == slope * (shown - early) and last - middle == slope * (late - shown)
+  prove first <= middle <= last or last <= middle <= first by { cases slope >= 0 }
+  rounding_is_small(conversion, fitted, early)
+  rounding_is_small(conversion, fitted, shown)
+  rounding_is_small(conversion, fitted, late)
+  most = max(gap(conversion, fitted, early).abs(), gap(conversion, fitted, late).abs())
+  prove first.abs() < (most + 1) * unit and last.abs() < (most + 1) * unit
+  prove gap(conversion, fitted, shown).abs() * unit < (most + 2) * unit
 }

@@ -1,4 +1,5 @@
 // Made-up races whose true times are known, for the solver's tests.
+import random
 import ./correction { Correction, Millis }
 import ./fit { Setup }
 import ./marks { Mark, Reading }
@@ -10,6 +11,29 @@ const start_ms = 1_791_104_400_000
 pub data TestClock { ahead: F64 = 0.0, gain: F64 = 0.0 }
 
 pub data Race { clocks: List<TestClock>, marks: List<Mark> = [] }
+
+// Draws up to six cameras, with so few marks that many drifts don't show and some cameras have no
+// chain. Clocks gain or lose up to `most_gain`, and marks are off by up to `most_late` seconds.
+pub fn Race.sparse(seed: Int, most_gain: F64, most_late: F64) -> Race {
+  var rng = random.new(seed)
+  cameras = rng.between(1, 6)
+  var race = Race {
+    clocks: List.filled_by(cameras, _ => {
+      TestClock {
+        ahead: F64(rng.between(-90_000, 90_000)),
+        gain: most_gain * (2.0 * rng.float() - 1.0),
+      }
+    }),
+  }
+
+  for _ in 0..rng.between(1, 2 * cameras + 3) {
+    one = rng.below(cameras)
+    other = (one + 1 + rng.below(cameras)) % (cameras + 1)
+    race.same(one, other, rng.below(120), most_late * (2.0 * rng.float() - 1.0))
+  }
+
+  race
+}
 
 // Each camera takes pictures for two hours.
 pub fn Race.setup(self) -> Setup {
@@ -38,7 +62,7 @@ pub fn Race.error_ms(self, camera: Size, correction: Correction) -> Int {
     else panic("there are two")
 }
 
-fn Race.reading(self, clock: Size, second: F64) -> Reading {
+pub fn Race.reading(self, clock: Size, second: F64) -> Reading {
   error = @clocks.get(clock) else TestClock {}
   shown = (1000.0 * (second + error.ahead + error.gain * second / 3600.0)).round().to_int()
   Reading { clock, shown: Millis(start_ms + (shown else panic("a small number"))) }

@@ -5,7 +5,7 @@ import ./conversion { Conversion, exact_true_time }
 import ./correction { Correction, Millis, unchanged }
 import ./estimate { Drift, agree, estimate }
 import ./fit { Setup }
-import ./marks { Mark }
+import ./marks { Mark, Reading }
 import ./settle { settle }
 
 // `verdicts` has one for each mark, `drifts` one for each camera, and the last three one for each
@@ -68,13 +68,25 @@ pub fn solve(setup: Setup, marks: [Mark]) -> Solution {
     }
   }
 
+  // So the two kinds of clock are the same at a true time, and each mark that's further along a
+  // chain lets them part by at most twice the tolerance more.
+  claim every shown: Millis {
+    result.gap_at(Reading { clock: setup.true_clock(), shown }) == 0
+  }
+
+  claim every mark in result.trusted {
+    if result.gap_at(mark.first) is some(first) and result.gap_at(mark.second) is some(second) {
+      (first - second).abs() <= 2 * setup.tolerance_ms
+    }
+  }
+
   // Neither kind of clock drifts by more than the limit.
   claim every found in result.corrections {
     if found is some(correction) { correction.drifts_at_most(setup.max_drift) }
   }
 
   claim every found in result.conversions {
-    if found is some(conversion) { conversion.drifts_at_most(setup.max_drift) }
+    if found is some(exact) { exact.drifts_at_most(setup.max_drift) }
   }
 
   verdicts = blame.judge(setup, marks)
@@ -88,6 +100,12 @@ pub proof fn flagged_marks_move_no_clock(setup: Setup, marks: [Mark]) {
   }
 }
 
+spec fn Solution.gap_at(self, reading: Reading) -> Int? {
+  (some(some(exact)), some(some(fitted))) =
+    (@conversions.get(reading.clock), @corrections.get(reading.clock)) else return none
+  conversion.gap(exact, fitted, reading.shown)
+}
+
 spec fn has_same_clocks(one: Solution, other: Solution) -> Bool {
   one.drifts == other.drifts
     and one.links == other.links
@@ -97,6 +115,7 @@ spec fn has_same_clocks(one: Solution, other: Solution) -> Bool {
 
 fn taken_at_their_word(setup: Setup, trusted: [Mark]) -> Solution {
   proved require agree(setup, trusted)
+  claim result.trusted == trusted
 
   verdicts = trusted.map(_ => Verdict.trusted)
   estimated = estimate(setup, trusted)

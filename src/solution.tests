@@ -72,3 +72,30 @@ test "a camera's only mark is met exactly, however the others disagree" (
   found = solve(race.setup(), race.marks).conversions
   expect found[3]?.true_time(only.first.shown) == found[0]?.true_time(only.second.shown)
 }
+
+// Returns how far apart the report's and the copies' clocks get, from first picture to last.
+fn widest_gap_ms(race: Race) -> Int {
+  found = solve(race.setup(), race.marks)
+  var widest = 0
+  for camera in 0..race.clocks.size {
+    (some(fitted), some(exact)) =
+      (found.corrections[camera], found.conversions[camera]) else continue
+    for second in [0.0, 7_200.0] {
+      shown = race.reading(camera, second).shown
+      widest = max(widest, (exact.true_time(shown) - fitted.true_time(shown)).abs())
+    }
+  }
+
+  widest
+}
+
+test "if the marks are right and no clock drifts, the report and the copies are the same" {
+  for seed in 0..300 { expect widest_gap_ms(Race.sparse(seed, 0.0, 0.0)) == 0 }
+}
+
+// These limits are what was measured, and README.md gives them.
+test "if marks are up to a second off, the report and the copies seldom part, and never by much" {
+  gaps = List.filled_by(1_000, seed => widest_gap_ms(Race.sparse(seed, 2.0, 1.0)))
+  expect gaps.count(gap => gap > 100) <= 16 and gaps.count(gap => gap > 1_000) <= 5
+  expect gaps.all(gap => gap < 5_000)
+}
