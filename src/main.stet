@@ -51,8 +51,31 @@ data NotWritten { message: Text }
 
 fn run(options: Options) -> Outcome {
   claim if options.out is none { write never called }
-  claim before write(_, _, _, _) { check_outside returned _ }
   claim never uses files except [files.read, write]
+
+  // What's written is apart from the very folders that are read.
+  claim before write(out, _, _, _) {
+    any check_outside(checked, _) returned _ { checked == out }
+  }
+
+  claim before Sources.scan(read_from) {
+    every check_outside(_, paths) returned _ { paths == read_from }
+  }
+
+  // Each step works on what the one before it gave, so their claims join up.
+  claim before solution.solve(_, marks) {
+    last marks_file.parse returned file and file.marks == marks
+  }
+
+  claim before timeline.plan(_, conversions, _) {
+    last solution.solve returned solved and solved.conversions == conversions
+  }
+
+  claim before write(_, sources, copies, _) {
+    last timeline.plan(album, _, _) returned planned
+      and album == sources.album
+      and planned == copies
+  }
 
   local = zone.local(system.time_zone())
   paths = options.folders.map(folder => folder.path())
@@ -86,6 +109,11 @@ fn run(options: Options) -> Outcome {
 
 // A signal cancels the copying, so that gigabytes of unfinished copies don't stay on the disk.
 fn write(out: Path, sources: Sources, copies: [PlannedCopy], findings: Str) -> List<Text> {
+  claim never uses files except [publish.publish]
+  claim before publish.publish(to, from, planned, _) {
+    to == out and from.album == sources.album and planned == copies
+  }
+
   (wrong_times, received) = sockets.until_signal([:int, :term, :hup], 30s, () => {
     publish.publish(out, sources, copies, findings)
   }) catch failure {

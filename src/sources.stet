@@ -82,8 +82,17 @@ fn check_distinct(named: [(Text, Path)]) {
 }
 
 fn find_originals(folder: io.Folder, edit skipped: List<Text>) -> List<Original> {
+  // Each regular file that's listed and isn't hidden is an original, once, and nothing else is.
+  claim if succeeds {
+    last io.Folder.walk(_, _, _, _) returned entries
+      and result.map(original => original.name) == names_to_copy(entries)
+  }
+
   var originals = List<Original>()
-  for entry in folder.walk(enter: below => not is_hidden(below)) {
+  entries = folder.walk(enter: below => not is_hidden(below))
+  for i, entry in entries {
+    invariant originals.map(original => original.name) == names_to_copy(entries[..i])
+
     // Correcting a timeline's copies again would pile one correction on another.
     if last_part(entry.name) == marker_name {
       fail refusal("{folder.name} holds an earlier timeline, and not just originals")
@@ -100,9 +109,17 @@ fn find_originals(folder: io.Folder, edit skipped: List<Text>) -> List<Original>
   originals
 }
 
+spec fn names_to_copy(entries: [io.Entry]) -> [Text] {
+  entries
+    .filter(entry => entry.stat.kind is :file and not is_hidden(entry.name))
+    .map(entry => entry.name)
+}
+
 fn is_hidden(path: Str) -> Bool { last_part(path).starts_with(".") }
 
 fn read_original(folder: io.Folder, name: Str) -> Original {
+  claim if succeeds { result.name == name }
+
   file = folder.open(name)
   stat = file.stat()
   modified = modified_ms(stat) else fail refusal("{file.name} has an impossible file time")
