@@ -1,13 +1,18 @@
 import random
+import ./correction { Millis, SecondsPerHour }
 import ./estimate { estimate }
+import ./marks { Reading }
 import ./races { Race, TestClock }
 
 // These races are small enough to try every set, so the search for larger ones is run beside that.
 fn verdicts_of(race: Race) -> List<Verdict> {
-  (setup, marks) = (race.setup(), race.marks)
-  verdicts = judge(setup, marks)
-  expect verdicts_given(setup, marks, best_by_search(setup, marks)) == verdicts
+  verdicts = judge(race.setup(), race.marks)
+  expect verdicts_by_search(race.setup(), race.marks) == verdicts
   verdicts
+}
+
+fn verdicts_by_search(setup: Setup, marks: [Mark]) -> List<Verdict> {
+  verdicts_given(setup, marks, best_by_search(setup, marks))
 }
 
 // One camera, with true times that are each a minute of the race and an error in seconds.
@@ -151,6 +156,7 @@ fn verdicts_by_the_rule(clock_count: Int, edges: [Edge]) -> List<Verdict> {
 }
 
 test "with several mistakes among few marks, every mark that could be one is flagged" {
+  var search_misses = 0
   for seed in 0..400 {
     var rng = random.new(seed), edges = List<Edge>()
     cameras = rng.between(1, 4)
@@ -163,8 +169,31 @@ test "with several mistakes among few marks, every mark that could be one is fla
       edges.push(Edge { one, other, hours })
     }
 
-    expect judge(race.setup(), race.marks) == verdicts_by_the_rule(cameras + 1, edges)
+    expected = verdicts_by_the_rule(cameras + 1, edges)
+    expect judge(race.setup(), race.marks) == expected
+    if verdicts_by_search(race.setup(), race.marks) != expected { search_misses += 1 }
   }
+
+  // This is how often the search alone falls short today.
+  expect search_misses <= 7
+}
+
+type Camera = Int where 0 <= it < 3
+type FewExtremes = List<(Camera, Camera, Millis, Millis)> where it.size <= 8
+
+test "the search leaves marks that agree, whatever century they're from" (
+  given: FewExtremes,
+  tolerance_ms: fit.ToleranceMs,
+  max_drift: SecondsPerHour,
+) {
+  all = given.map(((one, steps, first, second)) => Mark {
+    line: 1,
+    first: Reading { clock: one, shown: first },
+    second: Reading { clock: (one + 1 + steps) % 4, shown: second },
+  })
+
+  setup = Setup { spans: [0s, 2h, 80_000_000h], tolerance_ms, max_drift }
+  expect agree(setup, trusted_marks(all, verdicts_by_search(setup, all)))
 }
 
 test "with six cameras, every set is tried for up to this many mistakes" {

@@ -251,7 +251,7 @@ test "a folder that isn't a timeline is never replaced, even if it only has copi
   })
 }
 
-type OnlyCopy = added | retouched | original_deleted
+type OnlyCopy = added | added_in_hidden_folder | retouched | original_deleted
 
 test "a timeline that has the only copy of a file is kept" with scenarios {
   after_a_first_try(() => {
@@ -260,6 +260,10 @@ test "a timeline that has the only copy of a file is kept" with scenarios {
       :added => {
         write_file("day/.notes", "Ben won")
         ".notes"
+      }
+      :added_in_hidden_folder => {
+        write_file("day/.edits/report.txt", "Ben won")
+        ".edits/report.txt"
       }
       :retouched => {
         write_file("day/{name}", picture("08:10:01"))
