@@ -57,9 +57,6 @@ pub fn Album.of(folders: [Folder]) -> Album {
 
   var album = Album { folder_names: folders.map(folder => folder.name), cameras: [], pictures: [] }
   for position, folder in folders {
-    invariant every picture in album.pictures { picture.folder < position }
-    invariant has_clock_per_model(album.pictures)
-    invariant has_own_times(album.pictures, album.cameras)
     invariant every done in 0..position {
       every file: Original {
         times_held(album.pictures, done, file)
@@ -178,7 +175,6 @@ fn Album.add_camera(edit self, folder: Size, label: Str, originals: [Original]) 
     Picture { folder, original, reading: Reading { clock, shown: shown_by(original, has_offsets) } }
   }))
 
-  prove every picture in pictures { picture.reading.clock == clock }
   span_ms = pictures[pictures.size - 1].reading.shown - pictures[0].reading.shown
   @cameras.push(Camera {
     label,
@@ -199,7 +195,6 @@ fn in_order(pictures: [Picture]) -> List<Picture> {
   var keyed = pictures.map(picture => (picture, counting_key(picture.original.name)))
   spec unsorted = keyed
   keyed.sort_by(((picture, key)) => (picture.reading.shown, key[..]))
-  prove is_permutation(keyed, unsorted)
   prove every j in 0..keyed.size {
     every i in 0..j {
       keyed[i].0.reading.shown < keyed[j].0.reading.shown
@@ -208,12 +203,7 @@ fn in_order(pictures: [Picture]) -> List<Picture> {
   }
 
   prove every each in keyed { each.1 == counting_key(each.0.original.name) }
-  prove every j in 0..keyed.size {
-    every i in 0..j { may_precede(keyed[i].0, keyed[j].0) }
-  }
-
   prove unsorted.map(each => each.0) == pictures
-  proof permutation_map(keyed, unsorted, each => each.0)
   keyed.map(each => each.0)
 }
 

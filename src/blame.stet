@@ -176,9 +176,6 @@ fn drop_until_agreed(
   claim if agree(setup, without(marks, old dropped)) { result == old dropped }
 
   while not agree(setup, without(marks, dropped)) {
-    invariant dropped.has_all(old dropped)
-    invariant if agree(setup, without(marks, old dropped)) { identical(dropped, old dropped) }
-
     if dropped.size >= max_dropped { return none }
     current = fit_all(setup, without(marks, dropped), ranking)
     candidates = positions(marks).filter(i => not dropped.has(i) and not spared.has(i))

@@ -26,7 +26,6 @@ pub fn Conversion.new(
   gain = denominator.sub(rate).mul_int(3_600)
   if gain.abs().compare(rate.mul_int(max_drift)) > 0 { return none }
   if offset.abs().compare(denominator.mul_int(max_offset_ms)) > 0 { return none }
-  prove rate.value() > 0 and rate.value() * max_drift <= rate.value() * 900
   Conversion { offset, rate, denominator }
 }
 
@@ -97,6 +96,8 @@ pub proof fn gap_is_widest_at_the_ends(
     unrounded_gap(conversion, fitted, late),
   )
   prove middle - first == slope * (shown - early) and last - middle == slope * (late - shown)
+
+  // A straight line is furthest from zero at one of its ends.
   prove first <= middle <= last or last <= middle <= first by { cases slope >= 0 }
   rounding_is_small(conversion, fitted, early)
   rounding_is_small(conversion, fitted, shown)

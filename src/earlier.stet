@@ -47,11 +47,7 @@ fn check_copied(out: Path, entries: [io.Entry], copied: Set<Fingerprint>) {
     }
   }
 
-  for i, entry in entries {
-    invariant every done in entries[..i] {
-      any Fingerprint.read(_, name) returned found { name == done.name and copied.has(found) }
-    }
-
+  for entry in entries {
     if not copied.has(Fingerprint.read(io.Folder.open_to_read(out), entry.name)) {
       fail would_be_lost(out, entry.name)
     }

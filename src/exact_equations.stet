@@ -80,7 +80,6 @@ pub fn System.add(edit self, equation: Equation) {
     return
   }
 
-  prove not @rows.has(unknown)
   @adopt(added, unknown)
 }
 
@@ -135,8 +134,6 @@ pub fn System.implies(self, equation: Equation) -> Bool {
   rest = @reduced(equation)
   prove every values: Values {
     if rest.all(each => each.value() == 0) { miss(rest, values) == 0 }
-  } by {
-    has_no_terms(rest, values)
   }
 
   rest.all(each => each.is_zero())
@@ -152,7 +149,6 @@ pub fn System.values(self) -> Values {
   })
 
   values = Values { numerators, denominator: @scale.abs() }
-  prove every unknown in 0..@unknown_count { @rows.has(unknown) }
   prove every unknown, row in @rows { values.meet(row) } by {
     has_one_term(row[..@unknown_count], unknown, values)
   }

@@ -57,11 +57,6 @@ pub fn best_by_trying(setup: Setup, marks: [Mark], max_size: Size) -> List<Dropp
     prove doubt_without(setup, marks, leader) == least
       and size_of(leader) == size
       and leader.size == marks.size
-    prove every other: Dropped {
-      if other.size == marks.size and doubt_without(setup, marks, other) is some(rival) {
-        size < size_of(other) or (size == size_of(other) and least <= rival)
-      }
-    }
 
     prove every each in close { is_best(setup, marks, each.0) }
     prove every dropped: Dropped {
@@ -92,12 +87,7 @@ fn explanations_of_size(setup: Setup, marks: [Mark], size: Size) -> List<(Droppe
   }
 
   var found = List<(Dropped, Int)>()
-  sets = subsets.choices(marks.size, size)
-  for i, dropped in sets {
-    invariant every done in sets[..i] {
-      if doubt_without(setup, marks, done) is some(doubt) { found.has((done, doubt)) }
-    }
-
+  for dropped in subsets.choices(marks.size, size) {
     if doubt_without(setup, marks, dropped) is some(doubt) { found.push((dropped, doubt)) }
   }
 

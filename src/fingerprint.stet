@@ -17,9 +17,7 @@ pub type Hasher { size: Int, hash: Xxh64, pub readonly seen: ProofOnly<List<u8>>
 pub fn Hasher.new() -> Hasher {
   claim result.seen.is_empty()
 
-  hash = Xxh64.new()
-  prove hash.is_after_add(hash, [])
-  Hasher { size: 0, hash, seen: proof_only([]) }
+  Hasher { size: 0, hash: Xxh64.new(), seen: proof_only([]) }
 }
 
 pub fn Hasher.add(edit self, piece: [u8]) {
@@ -39,15 +37,6 @@ pub fn Hasher.add(edit self, piece: [u8]) {
 
 pub fn Hasher.fingerprint(self) -> Fingerprint {
   claim result.is_of(@seen)
-
-  prove every start: Xxh64 {
-    if start.is_new(0) and @hash.is_after_add(start, @seen) {
-      @hash.hash_after([]) == xxh.xxh64_spec(@seen, 0)
-    }
-  } by {
-    xxh.adds_concatenate64(start, @hash, @seen, [])
-    xxh.new_matches_spec64(start, 0, @seen)
-  }
 
   Fingerprint { size: @size, hash: @hash.digest() }
 }

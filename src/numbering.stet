@@ -19,7 +19,6 @@ pub proof fn is_short_and_all_digits(number: Size, count: Size) {
   claim every byte in spelled(number, count) { '0' <= byte <= '9' }
   claim value_of_digits(spelled(number, count), 10) == number
 
-  number_reads_back(number, max(decimal(count).size, 4))
   number_reads_back(count, 0)
   larger_is_no_shorter(number, count)
 }
@@ -53,10 +52,6 @@ proof fn digits_sort(one: [u8], other: [u8]) {
   if one.size > 0 {
     last = one.size - 1
     digits_sort(one[..last], other[..last])
-    if one[..last] == other[..last] {
-      less_past(one, other, last)
-    } else {
-      less_before(one, other, last)
-    }
+    if one[..last] != other[..last] { less_before(one, other, last) }
   }
 }

@@ -61,7 +61,6 @@ fn Solver.checked(self, values: Values) -> List<Conversion> {
 
   var found = @fitted.corrections.map(correction => Conversion.of(correction))
   for camera in @order {
-    invariant found.size == @fitted.corrections.size
     invariant every clock, conversion in found {
       conversion.drifts_at_most(@setup.max_drift)
         and (not @kept.has(clock) or is_like(conversion, @fitted.corrections[clock]))

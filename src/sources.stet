@@ -89,10 +89,7 @@ fn find_originals(folder: io.Folder, edit skipped: List<Text>) -> List<Original>
   }
 
   var originals = List<Original>()
-  entries = folder.walk(enter: below => not is_hidden(below))
-  for i, entry in entries {
-    invariant originals.map(original => original.name) == names_to_copy(entries[..i])
-
+  for entry in folder.walk(enter: below => not is_hidden(below)) {
     // Correcting a timeline's copies again would pile one correction on another.
     if last_part(entry.name) == marker_name {
       fail refusal("{folder.name} holds an earlier timeline, and not just originals")

@@ -8,30 +8,11 @@ pub fn choices(count: Size, size: Size) -> List<List<Bool>> {
     if choice.size == count and size_of(choice) == size { result.has(choice) }
   }
 
-  if size == 0 {
-    nothing = List.filled(count, false)
-    prove every choice: List<Bool> {
-      if choice.size == count and size_of(choice) == 0 { choice == nothing }
-    }
-
-    return [nothing]
-  }
-
+  if size == 0 { return [List.filled(count, false)] }
   if size > count { return [] }
 
   without_last = choices(count - 1, size).map(choice => choice + [false])
   with_last = choices(count - 1, size - 1).map(choice => choice + [true])
-  prove every choice: List<Bool> {
-    if choice.size == count and size_of(choice) == size {
-      without_last.has(choice) or with_last.has(choice)
-    }
-  } by {
-    rest = choice[..count - 1]
-    prove choice == rest + [choice[count - 1]]
-    prove size_of(rest) == size - if choice[count - 1] { 1 } else { 0 }
-    cases choice[count - 1]
-  }
-
   without_last + with_last
 }
 

@@ -186,7 +186,6 @@ fn copies_set_apart(album: Album, conversions: [Conversion?]) -> List<PlannedCop
 
   var copies = List<PlannedCopy>()
   for i, picture in album.pictures {
-    invariant every planned in copies { is_set_apart(planned, album, conversions) }
     invariant every j, each in album.pictures {
       copies.count(planned => planned.picture == j)
         == if j < i and conversions[each.reading.clock] is none { 1 } else { 0 }

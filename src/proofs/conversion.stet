@@ -17,10 +17,6 @@ proof fn rounding_is_small(conversion: Conversion, fitted: Correction, shown: In
   exact = conversion.offset.value() + conversion.rate.value() * shown
   counted = (shown - fitted.pivot) * fitted.rate
   (exact_cut, counted_cut) = (exact.floor_mod(denominator), counted.floor_mod(exact_rate))
-  prove exact == exact_true_time(conversion, shown) * denominator + exact_cut
-  prove counted
-    == (correction.exact_true_time(fitted, shown) - fitted.true_pivot) * exact_rate + counted_cut
   prove unrounded_gap(conversion, fitted, shown) - gap(conversion, fitted, shown) * unit
     == exact_cut * exact_rate - counted_cut * denominator
-  prove 0 <= counted_cut * denominator < unit and 0 <= exact_cut * exact_rate < unit
 }

@@ -80,9 +80,5 @@ proof fn has_one_term(terms: [Integer], unknown: Int, values: Values) {
   claim miss(terms, values) == terms[unknown].value() * values.numerators[unknown].value()
 
   last = terms.size - 1
-  if unknown == last {
-    has_no_terms(terms[..last], values)
-  } else {
-    has_one_term(terms[..last], unknown, values)
-  }
+  if unknown < last { has_one_term(terms[..last], unknown, values) }
 }
