@@ -5,6 +5,12 @@
   disagree within the tolerance, or are too close together to give the drift in full, the copies go
   by the report's best fit. A picture typed as 09:00:00 can then work out to 08:59:59.7, and is
   named 08:59:59.
+- **Should the report show the clocks that the copies go by?** It shows the best fit, as you asked
+  that reports stay as they are. With few and sloppy marks, the copies can be seconds from that.
+  Keeping them closer would break rule 9, so that isn't done.
+- **What should happen when the mistakes are too many to try every explanation?** Trying them all
+  could take hours, so a quick search decides. It can overlook one, and then use a mark that rule 8
+  would flag. The report doesn't say when the search was used.
 
 ## Rules that must always hold
 1. My originals are never changed, and a run never destroys the only copy of a file.
@@ -32,7 +38,8 @@
   mark, or gives a local time that the zone skips or shows twice. Only whole lines are comments.
 - By default a mark may be off by 2 seconds, and a clock may drift by 30 seconds an hour.
 - The blame goes to the fewest marks that explain a contradiction. Among as few, it goes to those
-  that leave clearly the best fit and the fewest unusual drifts.
+  that leave clearly the best fit and the fewest unusual drifts. Every set of marks is tried, up to
+  a fixed amount of work that's about a fifth of a second. Past that, a search decides.
 - A drift is used if the marks cover about a quarter of the camera's pictures' time, and at least a
   quarter of an hour, or if they can't agree without it. Otherwise it's "not measured", and is zero.
 - With just one true time, drifts are compared with the camera that has it, and shown as "roughly".
@@ -41,7 +48,8 @@
   only through another doesn't dispute that one's marks, unless it's needed to show its drift.
 - A clock keeps its best fit if making its marks hold exactly would take more than the drift limit,
   or would put another mark past the tolerance, which rule 5 forbids.
-- The report always shows the best fit, which can differ from the exact clock that the copies go by.
+- The report always shows the best fit, which can differ from the exact clock that the copies go by:
+  by up to twice the tolerance at a true time, and by more along a chain or beyond a camera's marks.
 - A time between two seconds is cut to the earlier, however close it is to the later, and the
   copies' numbers give the order within a second. If the disk can't store a time, there's a
   warning, and the exit code is 1.

@@ -56,27 +56,68 @@ input and changed nothing, and 3 if it couldn't write the folder or print the re
 
 ## How sure it is
 
-Proved:
-- The timeline is sorted by corrected time, and no picture in it overtakes one that its camera
-  stamped earlier. Reading the stamps, and naming the copies in that order, are only tested.
-- The plan has exactly one copy of each picture that was found.
+The proofs are about runs that don't panic.
+
+### Proved, and where each proof stops
+
+The pictures:
+- Each regular file that a folder's listing gives, unless it's hidden, is a picture just once. It's
+  on the clock of its folder and model, and each camera's pictures are in the order of their times
+  and then of their names. The listing, reading the stamps, and that 9 comes before 10 are only
+  tested.
+- The plan has exactly one copy of each picture. Just the cameras that have no clock are set apart,
+  under their own paths and file times. Every other copy's file time is its corrected time.
+- Sorted by name, the timeline's copies are in the order of those times, and each camera's are in
+  its own order. No two copies have one name, unless two originals had one path. How the time is
+  spelled in a name is only tested.
+- The new folder isn't finished until each planned copy has been handed over, under its planned name
+  and second, and its original has been read to the end. Reading and writing the bytes is only
+  tested.
+
+The marks:
+- Marks that all agree are never flagged.
+- A flagged mark moves no clock: without the flagged marks, both kinds of clock come out the same.
+- Where every set of marks is tried, each mark of each best explanation is flagged, and no other is,
+  unless the rest would still disagree. With six cameras that's any number of mistakes among 14
+  marks, 4 among 20, 3 among 30, or 2 among 75. Whether marks agree, and how well, is taken from the
+  fit, which is only tested.
 - A camera is corrected if, and only if, a chain of unflagged marks ties it to a true time.
-- Nothing is written without `--out`.
-- The new folder isn't handed over to replace the old one until the check for lost files has passed.
-  That check itself is only tested.
 
-Checked on every run:
-- Every unflagged mark between corrected cameras holds within the tolerance, as does every unflagged
-  true time. That goes for the report's clocks, and for the copies' times before they're cut.
-- Nothing is written but the output folder and a hidden one beside it, which are apart from the
-  originals.
+The two kinds of clock, which are the report's best fit and the copies' exact one:
+- At a picture that has an unflagged true time, they're at most twice the tolerance apart, and each
+  further mark in a chain can add as much again. Between two of a camera's pictures, they're no
+  further apart than at those, but for a millisecond. Beyond its marks, only the drift limit binds.
+- The exact solver's answer meets each equation that doesn't contradict earlier ones. That these
+  are the right equations is only tested.
+- Settling the clocks takes a limited number of rounds, since the best fit is always left to fall
+  back on.
 
-Only tested:
-- How close the solved clocks are to the real ones, on made-up races.
+Your files:
+- Nothing is written without `--out`, or before that folder has been checked to be apart from the
+  originals. That check itself is only tested.
+- The new folder isn't handed over to replace the old one until each file listed in the old one, but
+  for its report and its marker, has been read and has the size and the 64-bit hash of a new copy.
+  The hash guards against accidents, and not against forgery. The proof doesn't cover a file that's
+  saved there between the check and the swap.
+
+### Checked on every run
+- The unflagged marks agree. Between corrected cameras each holds within the tolerance, as does each
+  true time, and no clock drifts past the limit. That goes for the report's clocks, and for the
+  copies' times before they're cut.
+- Each division in the exact solver comes out even, and its equations settle every unknown. It would
+  panic otherwise, before anything is written.
+- Nothing is written but the output folder and a hidden one beside it.
+
+### Only tested
+- How close the solved clocks are to the real ones, on made-up races. With right marks that show
+  every drift, times are within 2 ms. A drift that doesn't show is taken for none, which can pull
+  the measured drifts of the cameras that it's tied to.
+- How far apart the two kinds of clock get in a whole race. In 1,000 races of two hours, with few
+  marks that are up to a second off, it's over 0.1 s in 16, over 1 s in 5, and never 5 s.
 - That a clock which the marks settle exactly gives each picture its exact second, and that other
   clocks keep their best fit.
-- Which marks get the blame. With several mistakes among few marks, the search can overlook another
-  explanation that's as good.
+- Which marks get the blame when the mistakes are too many to try every set. The search that's used
+  then can overlook an explanation. By itself, it fell short in 7 of 400 races with up to three.
 - That copies have their originals' bytes and the right times, and that a second run gives what a
   first would have.
 - That a kill, a power cut, a failing disk or a second run leaves the old folder or the new one.
