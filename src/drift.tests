@@ -1,12 +1,11 @@
 // Holds the drifts of races with few marks to the truth, in the report and in the copies.
-import arrays
 import random
 import ./races { Race, TestClock }
 import ./solution { Solution, solve }
 
 // Returns the seconds that a camera gains in an hour by each kind of clock, less what it truly
 // does.
-fn drift_errors(race: Race, found: Solution, camera: Size) -> [F64; 2] {
+fn drift_errors(race: Race, found: Solution, camera: Size) -> List<F64> {
   (some(fitted), some(exact)) = (found.corrections[camera], found.conversions[camera]) else {
     panic("the camera has a chain")
   }
@@ -14,7 +13,7 @@ fn drift_errors(race: Race, found: Solution, camera: Size) -> [F64; 2] {
   (early, late) = (race.reading(camera, 0.0).shown, race.reading(camera, 360_000.0).shown)
   passed = exact.true_time(late) - exact.true_time(early)
   by_copies = 3_600.0 * F64(late - early - passed) / F64(passed)
-  arrays.map([fitted.gain_per_hour(), by_copies], gain => gain - race.clocks[camera].gain)
+  [fitted.gain_per_hour(), by_copies].map(gain => gain - race.clocks[camera].gain)
 }
 
 // The fewest marks that can show every drift: an early and a late one for each link of a chain.
@@ -98,7 +97,7 @@ test "however few the marks, a measured drift is the true one, and an unmeasured
 }
 
 // Returns the root of the summed squares of the marks' misses, in seconds, by each kind of clock.
-fn misses(found: Solution) -> [F64; 2] {
+fn misses(found: Solution) -> List<F64> {
   var fitted = 0, exact = 0
   for mark in found.trusted {
     (some(first), some(second)) =
@@ -107,5 +106,5 @@ fn misses(found: Solution) -> [F64; 2] {
     exact += (first.true_time(mark.first.shown) - second.true_time(mark.second.shown)).pow(2)
   }
 
-  arrays.map([fitted, exact], squares => F64(squares).sqrt() / 1_000.0)
+  [fitted, exact].map(squares => F64(squares).sqrt() / 1_000.0)
 }

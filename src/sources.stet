@@ -14,6 +14,17 @@ pub type Sources {
 }
 
 pub fn Sources.scan(paths: [Path]) -> Sources {
+  // The album is made of what was found, with a folder for each path.
+  claim if succeeds {
+    last Album.of(listed) returned made and made == result.album and listed.size == paths.size
+  }
+
+  claim before Album.of(listed) {
+    every each in listed {
+      any find_originals(_, _) returned files { files == each.originals }
+    }
+  }
+
   // Sorting makes the result the same however the command line is ordered.
   named = paths.map(path => (name_of(path), path)).sorted_by(((name, _)) => name)
   check_distinct(named)
