@@ -1,5 +1,6 @@
 // These tests run the real main on a simulated machine, whose time zone is UTC.
 import io
+import sim
 import server/scenarios {
   CommandResult, check_all_or_nothing, check_concurrent, main_host, read_file, read_file_bytes,
   remove_file, run_command, write_file,
@@ -279,6 +280,37 @@ test "a timeline that has the only copy of a file is kept" with scenarios {
     result = run_command("-m marks -o day ana ben")
     expect result.exit_code == 2 and result.stderr.contains("replacing day would lose {lost},")
     expect contents_of("day") == before
+  })
+}
+
+// Whether a power cut now would leave the last copy of a run with the good marks, wherever it is.
+fn are_new_copies_flushed() -> Bool {
+  var after = main_host().edit_disk(disk => disk.at_snapshot())
+  after.restart(0)
+  after.files.any((path, bytes) => path.ends_with("_ben_b.jpg") and bytes == picture("08:20:00"))
+}
+
+// The flush takes as long as the disk needs to store the pictures, which can be minutes.
+test "a file that's saved in the timeline before the new copies are flushed is kept"
+    with scenarios {
+  set_time_limit(120s)
+  after_a_first_try(() => {
+    name = "day/winner.jpg"
+    operation = each(1..=400)
+    (result, was_flushed) = sim.pause_at_file_operation(
+      operation,
+      1m,
+      () => run_command("-m marks -o day ana ben"),
+      _ => {
+        write_file(name, "the only copy")
+        are_new_copies_flushed()
+      },
+    )
+
+    if operation == 400 { expect was_flushed is none }  // So no operation was left out.
+    if was_flushed == false {
+      expect result.exit_code != 0 and read_file(name) == "the only copy"
+    }
   })
 }
 
