@@ -295,7 +295,7 @@ test "a file that's saved in the timeline before the new copies are flushed is k
     with scenarios {
   set_time_limit(120s)
   after_a_first_try(() => {
-    name = "day/winner.jpg"
+    name = each("day/winner.jpg", "day/set-apart/ben/new/1.jpg", "day/set-apart/ben/DCIM/a.jpg")
     operation = each(1..=400)
     (result, was_flushed) = sim.pause_at_file_operation(
       operation,

@@ -4,6 +4,7 @@ import file_details
 import file_trees
 import io
 import system { EntryMetadata, TreeOptions, UnpackStep }
+import unix { FileControl }
 import ./earlier { marker_name, report_name }
 import ./fingerprint { Fingerprint, Hasher }
 import ./sources { Sources }
@@ -62,6 +63,12 @@ fn Writer.step(edit self, out: Path, edit bytes: List<u8>) -> UnpackStep {
       and any earlier.check_nothing_lost(folder, copied) returned _ {
         folder == out and copied == @copied
       }
+  }
+
+  // The slow flush doesn't come between that check and the swap, where a saved file would be lost.
+  claim before earlier.check_nothing_lost(_, _) {
+    FileControl.sync_filesystem called
+      or io.Folder.open_to_edit(path: out) failed io.Error { reason: :missing, .. }
   }
 
   // The copies are begun one by one, each under its planned name and time.
