@@ -97,8 +97,11 @@ Your files:
   originals. That check itself is only tested.
 - The new folder isn't handed over to replace the old one until each file listed in the old one, but
   for its report and its marker, has been read and has the size and the 64-bit hash of a new copy.
-  The hash guards against accidents, and not against forgery. The proof doesn't cover a file that's
-  saved there between the check and the swap.
+  The hash guards against accidents, and not against forgery.
+- The disk is asked to flush the copies before that check. The proof doesn't cover a file that's
+  saved in the old folder between the check and the swap. That takes a moment on Linux's own disks.
+  On FAT, exFAT, FUSE and network disks, and before Linux 5.17, it takes the whole flush, so don't
+  work in the folder during a run.
 
 ### Checked on every run
 - The unflagged marks agree. Between corrected cameras each holds within the tolerance, as does each

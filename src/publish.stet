@@ -14,7 +14,7 @@ const marker_text = "This folder is a timeline. The next run of straighten may r
 
 // Returns the names of the copies whose file times the disk couldn't store.
 pub fn publish(out: Path, sources: Sources, copies: [PlannedCopy], report: Str) -> List<Text> {
-  claim never uses files except [files.read, file_trees.save_tree]
+  claim never uses files except [files.read, file_trees.save_tree, flush_disk_of]
   claim before file_trees.save_tree(to, _, _, _, _) { to == out }
   claim before Writer.step(writer, folder, _) { folder == out and writer.copies == copies }
 
@@ -108,6 +108,7 @@ fn Writer.step(edit self, out: Path, edit bytes: List<u8>) -> UnpackStep {
       :file(report_name, EntryMetadata {})
     }
     :finishing => {
+      flush_disk_of(out)
       earlier.check_nothing_lost(out, @copied)
       :done
     }
@@ -155,6 +156,24 @@ fn Writer.continue_copy(edit self, edit bytes: List<u8>) -> UnpackStep {
   }
 
   :bytes
+}
+
+// The save flushes the copies itself, but only after the last step. If they're on the disk already,
+// that's quick. Some disks, such as FAT and network ones, answer that this can't be done.
+fn flush_disk_of(out: Path) {
+  claim never uses files except [files.read, io.Folder.open_to_edit, FileControl.sync_filesystem]
+  claim if succeeds {
+    FileControl.sync_filesystem called
+      or io.Folder.open_to_edit(path: out) failed io.Error { reason: :missing, .. }
+  }
+
+  folder = io.Folder.open_to_edit(out) catch io.Error { reason: :missing, .. } { return }
+  match FileControl.sync_filesystem(folder.handle) {
+    :done | :failed(:invalid) => {}
+    :failed(reason) => fail io.error(out, reason)
+    :canceled => fail io.error(out, :canceled)
+    :timed_out | :malformed => fail io.error(out, :other)
+  }
 }
 
 // A disk silently keeps the nearest time that it can. FAT's are two seconds apart.
