@@ -159,6 +159,20 @@ test "the starting gun's picture gets the second that was typed" with scenarios 
   })
 }
 
+test "a picture from last week on the same card doesn't move the starting gun" with scenarios {
+  scenarios.run(main, autostart: false, () => {
+    write_file("ana/old.jpg", jpeg(Tags { taken: "2026:09:27 09:01:30" }))
+    result = run_race([("ana", ["09:01:30", "12:01:31"])], [gun, "ana/2.jpg = 2026-10-04 12:00:00"])
+    expect files_in("race/0") == [
+      "race/0001_2026-09-27_09-00-55_ana_old.jpg",
+      "race/0002_2026-10-04_09-00-00_ana_1.jpg",
+      "race/0003_2026-10-04_12-00-00_ana_2.jpg",
+    ]
+
+    expect result.exit_code == 0 and result.stdout.contains("1m 30.0s fast  gains 0.3s/h")
+  })
+}
+
 test "an unmarked picture that works out to a whole second gets it" with scenarios {
   scenarios.run(main, autostart: false, () => {
     marks = [gun, "ana/3.jpg = 2026-10-04 11:00:00"]
