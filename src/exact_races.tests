@@ -91,8 +91,9 @@ fn ExactRace.tie_loosely(edit self, edit rng: random.Rng, camera: Size) {
   }
 }
 
-// Each camera takes a picture as each lap ends, and just before and after.
-fn ExactRace.album(self) -> Album {
+// Each camera takes a picture as each lap ends, and just before and after. Its card may also have
+// pictures from other days, anywhere from a night to years away.
+fn ExactRace.album(self, edit rng: random.Rng) -> Album {
   Album.of(List.filled_by(@true_clock(), camera => {
     var originals = List<Original>()
     for lap in 0..=lap_count {
@@ -100,6 +101,13 @@ fn ExactRace.album(self) -> Album {
         modified = @reading(camera, lap, late_ms).shown
         originals.push(Original { name: "{originals.size}", size: 1, modified, stamp: none })
       }
+    }
+
+    for _ in 0..rng.below(4) {
+      away_ms = rng.between(9, if rng.chance(0.5) { 48 } else { 100_000 }) * 3_600_000
+      (lap, late_ms) = if rng.chance(0.5) { (0, -away_ms) } else { (lap_count, away_ms) }
+      modified = @reading(camera, lap, late_ms).shown
+      originals.push(Original { name: "{originals.size}", size: 1, modified, stamp: none })
     }
 
     Folder { name: "{camera}", originals }
@@ -114,7 +122,7 @@ fn check_exact_race(seed: u32) {
   for camera in settled_count..race.true_clock() { race.tie_loosely(edit rng, camera) }
   rng.shuffle(edit race.marks)
 
-  album = race.album()
+  album = race.album(edit rng)
   setup = Setup { spans: album.cameras.map(each => each.span), tolerance_ms: 2_000, max_drift: 30 }
   utc = zone.parse_posix("UTC0") else panic("it's valid")
   solved = solution.solve(setup, race.marks)
