@@ -42,6 +42,8 @@
   a fixed amount of work that's about a fifth of a second. Past that, a search decides.
 - A drift is used if the marks cover about a quarter of the camera's pictures' time, and at least a
   quarter of an hour, or if they can't agree without it. Otherwise it's "not measured", and is zero.
+- That time leaves out pictures that a pause of over 8 hours cuts off from the marked ones, such as
+  last week's. They get the same drift, so a second's error in a mark can move them by minutes.
 - With just one true time, drifts are compared with the camera that has it, and shown as "roughly".
 - A drift over 5 seconds an hour is pointed out, but doesn't change the exit code.
 - A mark that no other disputes holds exactly in the copies' times. A camera that reaches true time

@@ -5,6 +5,7 @@
 import ./correction { Millis }
 import ./exif { Stamp }
 import ./marks { Reading }
+import ./outings { Outing, outings_of }
 
 // `name` is a path below the folder.
 pub data Original { name: Text, size: Int, modified: Millis, stamp: Stamp? }
@@ -12,7 +13,7 @@ pub data Original { name: Text, size: Int, modified: Millis, stamp: Stamp? }
 pub data Folder { name: Text, originals: List<Original> }
 
 // A camera that `shows_local_time` gives the time on its display. Any other's readings are in UTC.
-pub data Camera { label: Text, shows_local_time: Bool, picture_count: Size, span: Duration }
+pub data Camera { label: Text, shows_local_time: Bool, picture_count: Size, outings: List<Outing> }
 
 // `folder` is a position in the album's `folder_names`.
 pub data Picture { folder: Size, original: Original, reading: Reading }
@@ -175,12 +176,11 @@ fn Album.add_camera(edit self, folder: Size, label: Str, originals: [Original]) 
     Picture { folder, original, reading: Reading { clock, shown: shown_by(original, has_offsets) } }
   }))
 
-  span_ms = pictures[pictures.size - 1].reading.shown - pictures[0].reading.shown
   @cameras.push(Camera {
     label,
     shows_local_time: originals[0].stamp is not none and not has_offsets,
     picture_count: pictures.size,
-    span: Duration.from_ms(span_ms),
+    outings: outings_of(pictures.map(picture => picture.reading.shown)),
   })
 
   @pictures.append(pictures)

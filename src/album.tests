@@ -33,8 +33,9 @@ test "UTC offsets keep a phone in order when its clock goes back, if every pictu
 }
 
 test "a folder with one model is one camera" {
+  outings: List<Outing> = [Outing { first: 1_000, last: 9_000 }]
   expect album_of([stamped("a", 9_000), stamped("b", 1_000)]).cameras
-    == [Camera { label: "ana", shows_local_time: true, picture_count: 2, span: 8s }]
+    == [Camera { label: "ana", shows_local_time: true, picture_count: 2, outings }]
 }
 
 test "each model in a folder has its own clock, and so do file times" {

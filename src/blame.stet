@@ -195,7 +195,7 @@ fn take_back_harmless(setup: Setup, marks: [Mark], take dropped: Set<Int>) -> Se
 }
 
 fn fit_all(setup: Setup, marks: [Mark], freedom: Freedom) -> Fit {
-  Fit.new(setup, marks, setup.spans.map(_ => freedom))
+  Fit.new(setup, marks, setup.outings.map(_ => freedom))
 }
 
 fn without(marks: [Mark], dropped: Set<Int>) -> List<Mark> {

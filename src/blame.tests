@@ -2,7 +2,7 @@ import random
 import ./correction { Millis, SecondsPerHour }
 import ./estimate { estimate }
 import ./marks { Reading }
-import ./races { Race, TestClock }
+import ./races { Race, TestClock, extreme_outings }
 
 // These races are small enough to try every set, so the search for larger ones is run beside that.
 fn verdicts_of(race: Race) -> List<Verdict> {
@@ -192,7 +192,7 @@ test "the search leaves marks that agree, whatever century they're from" (
     second: Reading { clock: (one + 1 + steps) % 4, shown: second },
   })
 
-  setup = Setup { spans: [0s, 2h, 80_000_000h], tolerance_ms, max_drift }
+  setup = Setup { outings: extreme_outings(), tolerance_ms, max_drift }
   expect agree(setup, trusted_marks(all, verdicts_by_search(setup, all)))
 }
 

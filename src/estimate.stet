@@ -4,6 +4,7 @@ import ./chains
 import ./correction { Correction }
 import ./fit { Fit, Freedom, Setup }
 import ./marks { Mark }
+import ./outings { marked_span }
 
 // A `rough` drift is needed to make the marks agree, or is only known compared with other cameras.
 pub type Drift = unmeasured | rough | measured
@@ -11,7 +12,7 @@ pub type Drift = unmeasured | rough | measured
 // `corrections` has one for each clock, and the others one for each camera.
 pub data Estimate { corrections: List<Correction>, drifts: List<Drift>, freedoms: List<Freedom> }
 
-// A second's error in the marks may grow to this many, from a camera's first picture to its last.
+// A second's error in the marks may grow to this many, over the outings that they're from.
 // Two true times meet that if they cover about a quarter of that time.
 const max_error_growth = 6.0
 
@@ -23,7 +24,7 @@ pub fn estimate(setup: Setup, marks: [Mark]) -> Estimate? {
   claim (result is not none) == agree(setup, marks)
   claim if result is some(found) { fit.suits(setup, found.corrections, marks) }
 
-  var freedoms = setup.spans.map(_ => Freedom.bounded)
+  var freedoms = setup.outings.map(_ => Freedom.bounded)
   var corrections = try corrections_with(setup, marks, freedoms)
   is_measured = pinned_down(setup, marks, freedoms)
 
@@ -59,7 +60,7 @@ pub fn estimate(setup: Setup, marks: [Mark]) -> Estimate? {
 
 // Whether the best fit keeps every mark within the tolerance, and every drift within the limit.
 pub fn agree(setup: Setup, marks: [Mark]) -> Bool {
-  corrections_with(setup, marks, setup.spans.map(_ => Freedom.bounded)) is not none
+  corrections_with(setup, marks, setup.outings.map(_ => Freedom.bounded)) is not none
 }
 
 // An unusual drift is allowed, but is more often a wrong mark than a bad clock.
@@ -78,13 +79,13 @@ pub fn pinned_down(setup: Setup, marks: [Mark], freedoms: [Freedom]) -> List<Boo
   loose = freedoms.map(freedom => if freedom is :held { freedom } else { Freedom.free })
   probe = Fit.new(setup, marks, loose)
   List.filled_by(freedoms.size, camera => {
-    hours = max(setup.spans[camera], 1h).float_seconds() / 3600.0
+    hours = max(marked_span(setup.outings[camera], marks, camera), 1h).float_seconds() / 3600.0
     probe.drift_error(camera) * hours <= max_error_growth
   })
 }
 
 pub fn nearest_first(setup: Setup, marks: [Mark]) -> List<Size> {
   links = chains.trace(setup.true_clock() + 1, marks, setup.true_clock())
-  cameras = List.filled_by(setup.spans.size, camera => Size(camera))
+  cameras = List.filled_by(setup.outings.size, camera => Size(camera))
   cameras.sorted_by(camera => links[camera]?.steps else links.size)
 }

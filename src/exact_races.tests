@@ -123,7 +123,8 @@ fn check_exact_race(seed: u32) {
   rng.shuffle(edit race.marks)
 
   album = race.album(edit rng)
-  setup = Setup { spans: album.cameras.map(each => each.span), tolerance_ms: 2_000, max_drift: 30 }
+  outings = album.cameras.map(camera => camera.outings)
+  setup = Setup { outings, tolerance_ms: 2_000, max_drift: 30 }
   utc = zone.parse_posix("UTC0") else panic("it's valid")
   solved = solution.solve(setup, race.marks)
   for planned in timeline.plan(album, solved.conversions, utc) {

@@ -26,7 +26,7 @@ const max_work = 16_000_000
 
 // Returns the size up to which every set of marks is tried.
 pub fn largest_tried(setup: Setup, mark_count: Size) -> Size {
-  width = setup.spans.size + 2
+  width = setup.outings.size + 2
   subsets.largest_size(mark_count, max_work / max(mark_count * width * width, 1))
 }
 

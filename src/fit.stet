@@ -3,17 +3,18 @@ import ./chains
 import ./correction { Correction, Millis, Rate, SecondsPerHour, WideMillis, exact_rate, unchanged }
 import ./least_squares { Equations }
 import ./marks { Mark, Reading }
+import ./outings { Outing }
 
 pub type ToleranceMs = Int where 100 <= it <= 3_600_000
 
 // What's known apart from the marks.
 pub data Setup {
-  spans: List<Duration>,  // for each camera, the time from its first picture to its last
+  outings: List<List<Outing>>,  // for each camera, when it took pictures
   tolerance_ms: ToleranceMs,
   max_drift: SecondsPerHour,
 }
 
-pub fn Setup.true_clock(self) -> Size { @spans.size }
+pub fn Setup.true_clock(self) -> Size { @outings.size }
 
 // What a fit may do with a clock's drift. A `bounded` drift is pulled toward zero, by as much at
 // the limit as a mark pulls at the tolerance, so marks that are close together can't run it up.
@@ -32,9 +33,9 @@ pub type Fit {
 // Fits clocks that have no chain to a true time too, each group by itself, so that marks that
 // contradict each other there are still noticed.
 pub fn Fit.new(setup: Setup, marks: [Mark], freedoms: [Freedom]) -> Fit {
-  require freedoms.size == setup.spans.size
+  require freedoms.size == setup.outings.size
 
-  camera_count = setup.spans.size
+  camera_count = setup.outings.size
   pivots = List.filled_by(camera_count + 1, clock => middle_reading(marks, clock))
   var fit = Fit { pivots, freedoms, equations: Equations.new(2 * camera_count), values: [] }
   for camera in floating_roots(setup, marks) { fit.pull_to_zero(camera, 1.0) }
@@ -140,13 +141,7 @@ fn seconds(ms: Int) -> F64 { F64(ms) / 1000.0 }
 
 // Returns the median of the clock's marked readings. Any pivot will do for a clock that has none.
 fn middle_reading(marks: [Mark], clock: Size) -> Millis {
-  var readings = List<Millis>()
-  for mark in marks {
-    if mark.first.clock == clock { readings.push(mark.first.shown) }
-    if mark.second.clock == clock { readings.push(mark.second.shown) }
-  }
-
-  readings.sort()
+  readings = marks.filter_map(mark => mark.shown_by(clock)).sorted()
   readings.get(readings.size / 2) else 0
 }
 

@@ -87,7 +87,7 @@ fn run(options: Options) -> Outcome {
   text = system.decode_file_name(io.read(options.marks.path()))
   file = marks_file.parse(text, sources.album, local)
   setup = Setup {
-    spans: sources.album.cameras.map(camera => camera.span),
+    outings: sources.album.cameras.map(camera => camera.outings),
     tolerance_ms: ToleranceMs(options.tolerance.ms()),
     max_drift: options.max_drift,
   }

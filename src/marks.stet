@@ -13,4 +13,9 @@ pub fn Mark.joins(self, one: Int, other: Int) -> Bool {
     or (@first.clock == other and @second.clock == one)
 }
 
+// Returns what this clock showed, if it's one of the mark's two.
+pub fn Mark.shown_by(self, clock: Int) -> Millis? {
+  [@first, @second].first_where(reading => reading.clock == clock)?.shown
+}
+
 pub fn Mark.touches(self, clock: Int) -> Bool { @first.clock == clock or @second.clock == clock }

@@ -1,8 +1,10 @@
 // Made-up races whose true times are known, for the solver's tests.
 import random
+import time
 import ./correction { Correction, Millis }
 import ./fit { Setup }
 import ./marks { Mark, Reading }
+import ./outings { Outing }
 
 // 2026-10-04 09:00:00 UTC
 const start_ms = 1_791_104_400_000
@@ -37,7 +39,22 @@ pub fn Race.sparse(seed: Int, most_gain: F64, most_late: F64) -> Race {
 
 // Each camera takes pictures for two hours.
 pub fn Race.setup(self) -> Setup {
-  Setup { spans: @clocks.map(_ => 2h), tolerance_ms: 2_000, max_drift: 30 }
+  outings = List.filled_by(@clocks.size, camera => @outing(camera, 2h))
+  Setup { outings, tolerance_ms: 2_000, max_drift: 30 }
+}
+
+pub fn Race.outing(self, camera: Size, length: Duration) -> List<Outing> {
+  first = @reading(camera, 0.0).shown
+  [Outing { first, last: Millis(first + length.ms()) }]
+}
+
+// Three cameras, which took pictures for no time, for two hours and for the whole calendar.
+pub fn extreme_outings() -> List<List<Outing>> {
+  [
+    [Outing { first: 0, last: 0 }],
+    [Outing { first: 0, last: 7_200_000 }],
+    [Outing { first: time.min_millis, last: time.max_millis }],
+  ]
 }
 
 // Marks two pictures from a minute of the race. The second was really taken `late` seconds later.

@@ -40,7 +40,8 @@ test "a report has each clock's error, and all that needs another look" {
 
   berlin = zone.parse_posix("CET-1CEST,M3.5.0,M10.5.0/3") else panic("it's valid")
   file = marks_file.parse(marks, album, berlin)
-  setup = Setup { spans: [1h, 1h, 15m], tolerance_ms: 2_000, max_drift: 30 }
+  outings = album.cameras.map(camera => camera.outings)
+  setup = Setup { outings, tolerance_ms: 2_000, max_drift: 30 }
   found = solution.solve(setup, file.marks)
   expect needs_attention(album, found)
   expect report(album, file, setup, found, berlin) == """

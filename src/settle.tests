@@ -75,7 +75,8 @@ test "a drift is exact up to the limit, and one past it doesn't unsettle other c
     race.same(2, 1, minute)
   }
 
-  result = settled(race, Setup { ..race.setup(), spans: [2h, 20m, 20m] })
+  outings = [race.outing(0, 2h), race.outing(1, 20m), race.outing(2, 20m)]
+  result = settled(race, Setup { ..race.setup(), outings: outings.list() })
   expect race.marks.map(mark => result.meets(mark))
     == [true, true, is_allowed, true, is_allowed, true]
   expect is_allowed or result.keeps_fit(1)

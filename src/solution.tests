@@ -1,4 +1,4 @@
-import ./races { Race, TestClock }
+import ./races { Race, TestClock, extreme_outings }
 
 test "a camera whose only chain is disputed is set apart, with those beyond it" {
   var race = Race { clocks: List.filled(4, TestClock { ahead: 30.0 }) }
@@ -53,7 +53,7 @@ test "readings from any century are solved, and true time stays as it is" (
     second: marks.Reading { clock: (one + 1 + steps) % 4, shown: second },
   })
 
-  found = solve(Setup { spans: [0s, 2h, 80_000_000h], tolerance_ms, max_drift }, all)
+  found = solve(Setup { outings: extreme_outings(), tolerance_ms, max_drift }, all)
   expect found.corrections[3] == Correction { pivot: 0, true_pivot: 0 }
 }
 
