@@ -99,3 +99,15 @@ test "if marks are up to a second off, the report and the copies seldom part, an
   expect gaps.count(gap => gap > 100) <= 16 and gaps.count(gap => gap > 1_000) <= 5
   expect gaps.all(gap => gap < 5_000)
 }
+
+test "right marks aren't flagged when one clock loses much and the others gain much" {
+  var race = Race { clocks: [-20.0, 25.0, 25.0, 25.0].list().map(gain => TestClock { gain }) }
+  race.true_time(0, 0)
+  for camera in 1..4 {
+    for minute in [0, 120] { race.same(0, camera, minute) }
+  }
+
+  found = solve(race.setup(), race.marks)
+  expect found.verdicts.all(verdict => verdict is :trusted)
+  expect found.links.all(link => link is not none)
+}
