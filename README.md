@@ -75,7 +75,8 @@ The pictures:
   tested.
 
 The marks:
-- Marks that all agree are never flagged.
+- If the fit keeps every mark within the tolerance and every drift within the limit, no mark is
+  flagged. That it finds such clocks is only tested.
 - A flagged mark moves no clock: without the flagged marks, both kinds of clock come out the same.
 - Where every set of marks is tried, each mark of each best explanation is flagged, and no other is,
   unless the rest would still disagree. With six cameras that's any number of mistakes among 14
@@ -112,6 +113,8 @@ Your files:
 - Nothing is written but the output folder and a hidden one beside it.
 
 ### Only tested
+- That exactly right marks aren't flagged, with drifts of up to 95% of the limit. Marks that are each
+  off by nearly the tolerance can be flagged, since they're judged against the best fit.
 - How close the solved clocks are to the real ones, on made-up races. With right marks that show
   every drift, times are within 2 ms. A drift that doesn't show is taken for none, which can pull
   the measured drifts of the cameras that it's tied to.

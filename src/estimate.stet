@@ -25,7 +25,10 @@ pub fn estimate(setup: Setup, marks: [Mark]) -> Estimate? {
   claim if result is some(found) { fit.suits(setup, found.corrections, marks) }
 
   var freedoms = setup.outings.map(_ => Freedom.bounded)
-  var corrections = try corrections_with(setup, marks, freedoms)
+  var corrections = try fit.eased_corrections(setup, marks, freedoms)
+
+  // Easing drives drifts toward the limit, so it's only used on marks that can't agree without it.
+  is_eased = Fit.new(setup, marks, freedoms).corrections(setup, marks) is none
   is_measured = pinned_down(setup, marks, freedoms)
 
   // Holding one clock can pin down those beyond it, so this starts with the nearest.
@@ -33,7 +36,7 @@ pub fn estimate(setup: Setup, marks: [Mark]) -> Estimate? {
     if pinned_down(setup, marks, freedoms)[camera] { continue }
     var trial = copy freedoms
     trial[camera] = :held
-    if corrections_with(setup, marks, trial) is some(found) {
+    if corrections_with(setup, marks, trial, is_eased) is some(found) {
       (freedoms, corrections) = (trial, found)
     }
   }
@@ -43,7 +46,7 @@ pub fn estimate(setup: Setup, marks: [Mark]) -> Estimate? {
     if is_pinned and freedoms[camera] is :bounded { freedoms[camera] = :free }
   }
 
-  if corrections_with(setup, marks, freedoms) is some(found) { corrections = found }
+  if corrections_with(setup, marks, freedoms, is_eased) is some(found) { corrections = found }
 
   drifts = List.filled_by(freedoms.size, camera => {
     if freedoms[camera] is :held {
@@ -60,7 +63,7 @@ pub fn estimate(setup: Setup, marks: [Mark]) -> Estimate? {
 
 // Whether the best fit keeps every mark within the tolerance, and every drift within the limit.
 pub fn agree(setup: Setup, marks: [Mark]) -> Bool {
-  corrections_with(setup, marks, setup.outings.map(_ => Freedom.bounded)) is not none
+  fit.eased_corrections(setup, marks, setup.outings.map(_ => Freedom.bounded)) is not none
 }
 
 // An unusual drift is allowed, but is more often a wrong mark than a bad clock.
@@ -68,9 +71,15 @@ pub fn has_unusual_drift(correction: Correction) -> Bool {
   correction.gain_per_hour().abs() > max_usual_gain
 }
 
-fn corrections_with(setup: Setup, marks: [Mark], freedoms: [Freedom]) -> List<Correction>? {
+fn corrections_with(
+  setup: Setup,
+  marks: [Mark],
+  freedoms: [Freedom],
+  is_eased: Bool,
+) -> List<Correction>? {
   claim if result is some(found) { fit.suits(setup, found, marks) }
 
+  if is_eased { return fit.eased_corrections(setup, marks, freedoms) }
   Fit.new(setup, marks, freedoms).corrections(setup, marks)
 }
 

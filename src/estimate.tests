@@ -51,3 +51,15 @@ test "marks that contradict each other have no estimate" {
   race.true_time(0, 10, late: 60.0)
   expect estimate(race.setup(), race.marks) is none
 }
+
+test "clocks near the drift limit don't make a drift out of another camera's close marks" {
+  var race = Race { clocks: [-20.0, 25.0, 25.0, 25.0, 0.0].list().map(gain => TestClock { gain }) }
+  race.true_time(0, 0)
+  for camera in 1..4 {
+    for minute in [0, 120] { race.same(0, camera, minute) }
+  }
+
+  race.true_time(4, 0, late: 0.5)
+  race.true_time(4, 2, late: -0.5)
+  expect estimate_of(race).drifts == [:rough, :rough, :rough, :rough, :unmeasured]
+}

@@ -33,23 +33,17 @@ pub type Fit {
 // Fits clocks that have no chain to a true time too, each group by itself, so that marks that
 // contradict each other there are still noticed.
 pub fn Fit.new(setup: Setup, marks: [Mark], freedoms: [Freedom]) -> Fit {
+  Fit.with_pulls(setup, marks, freedoms, freedoms.map(freedom => freedom.pull(setup)))
+}
+
+fn Fit.with_pulls(setup: Setup, marks: [Mark], freedoms: [Freedom], pulls: [Pull]) -> Fit {
   require freedoms.size == setup.outings.size
 
   camera_count = setup.outings.size
   pivots = List.filled_by(camera_count + 1, clock => middle_reading(marks, clock))
   var fit = Fit { pivots, freedoms, equations: Equations.new(2 * camera_count), values: [] }
-  for camera in floating_roots(setup, marks) { fit.pull_to_zero(camera, 1.0) }
-
-  for camera, freedom in freedoms {
-    pull = match freedom {
-      :held => 1.0  // No mark has this slope in its equation, so any pull makes it exactly zero.
-      :bounded => seconds(setup.tolerance_ms) / F64(setup.max_drift)
-      :free => 1e-4
-    }
-
-    fit.pull_to_zero(camera_count + camera, pull)
-  }
-
+  for camera in floating_roots(setup, marks) { fit.pull(camera, Pull { strength: 1.0 }) }
+  for camera, pull in pulls { fit.pull(camera_count + camera, pull) }
   for mark in marks { fit.equations.add(fit.coefficients(mark), fit.target(mark)) }
   fit.values = fit.equations.solve()
   fit
@@ -65,6 +59,54 @@ pub fn Fit.corrections(self, setup: Setup, marks: [Mark]) -> List<Correction>? {
   found.push(unchanged)
   if suits(setup, found, marks) { found } else { none }
 }
+
+const max_fits = 10
+
+// The pull toward zero can itself break the limits, by making marks miss, or by sparing several
+// clocks at the cost of one. So this tries a failed fit again with eased pulls, until it settles.
+pub fn eased_corrections(setup: Setup, marks: [Mark], freedoms: [Freedom]) -> List<Correction>? {
+  claim if result is some(found) { suits(setup, found, marks) }
+
+  var fit = Fit.new(setup, marks, freedoms)
+
+  // If the marks are right, the real drifts cost less than this.
+  most_misses = 2.0 * F64(freedoms.size) * seconds(setup.tolerance_ms).powi(2)
+  var last_misses = 0.0
+  for _ in 0..max_fits {
+    if fit.corrections(setup, marks) is some(found) { return found }
+    misses = fit.equations.squared_misses
+    if misses > most_misses or (misses - last_misses).abs() <= 0.01 * misses { break }
+    last_misses = misses
+    pulls = List.filled_by(freedoms.size, camera => fit.eased_pull(setup, camera))
+    fit = Fit.with_pulls(setup, marks, freedoms, pulls)
+  }
+
+  none
+}
+
+// How a fit draws a slope toward a value. At a strength of 1, a second an hour weighs like a second
+// in a mark.
+data Pull { toward: F64 = 0.0, strength: F64 }
+
+fn Freedom.pull(self, setup: Setup) -> Pull {
+  match self {
+    :held => Pull { strength: 1.0 }  // No mark has this slope in its equation, so any pull will do.
+    :bounded => Pull { strength: seconds(setup.tolerance_ms) / F64(setup.max_drift) }
+    :free => Pull { strength: 1e-4 }
+  }
+}
+
+// Draws a slope that's too steep to just inside the limit, and holds any other loosely where it is.
+fn Fit.eased_pull(self, setup: Setup, camera: Size) -> Pull {
+  usual = @freedoms[camera].pull(setup)
+  if @freedoms[camera] is not :bounded { return usual }
+
+  (slope, gain) = (@slope(camera), 0.96 * F64(setup.max_drift))
+  toward = slope.clamp(-gain / (1.0 + gain / 3600.0), gain / (1.0 - gain / 3600.0))
+  Pull { toward, strength: usual.strength * if toward == slope { 0.02 } else { 1.0 } }
+}
+
+fn Fit.slope(self, camera: Size) -> F64 { @values[@freedoms.size + camera] }
 
 // Returns how much the sum of the squared misses would fall without this one of the fit's marks.
 // The miss alone would mislead, since a wrong mark drags the fit toward itself.
@@ -101,8 +143,7 @@ pub fn miss_ms(corrections: [Correction], mark: Mark) -> Int {
 }
 
 fn Fit.correction(self, setup: Setup, camera: Size) -> Correction? {
-  slope = @values[@freedoms.size + camera]
-  rate = try Rate.of(try (F64(exact_rate) * (1.0 + slope / 3600.0)).round().to_int())
+  rate = try Rate.of(try (F64(exact_rate) * (1.0 + @slope(camera) / 3600.0)).round().to_int())
   shift_ms = try (@values[camera] * 1000.0).round().to_int()
   true_pivot = try WideMillis.of(try shift_ms.checked_add(@pivots[setup.true_clock()]))
   Correction { pivot: @pivots[camera], true_pivot, rate }
@@ -129,8 +170,8 @@ fn Fit.since_pivot(self, reading: Reading) -> F64 {
   seconds(reading.shown - @pivots[reading.clock])
 }
 
-fn Fit.pull_to_zero(edit self, unknown: Size, strength: F64) {
-  @equations.add(@only(unknown, strength), 0.0)
+fn Fit.pull(edit self, unknown: Size, pull: Pull) {
+  @equations.add(@only(unknown, pull.strength), pull.strength * pull.toward)
 }
 
 fn Fit.only(self, unknown: Size, coefficient: F64) -> List<F64> {

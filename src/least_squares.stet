@@ -4,7 +4,12 @@
 // shorter, but would lose every digit to one mark that's years away from the others.
 
 // Row i has the coefficients of unknowns i and later, with zeros before them, and then its target.
-pub type Equations { unknown_count: Size, triangle: List<List<F64>> }
+// `squared_misses` is their sum for the best values.
+pub type Equations {
+  unknown_count: Size,
+  triangle: List<List<F64>>,
+  pub readonly squared_misses: F64 = 0.0,
+}
 
 pub fn Equations.new(unknown_count: Size) -> Equations {
   triangle = List.filled(unknown_count, List.filled(unknown_count + 1, 0.0))
@@ -26,6 +31,8 @@ pub fn Equations.add(edit self, coefficients: [F64], target: F64) {
       (kept[j], row[j]) = (cosine * kept[j] + sine * row[j], cosine * row[j] - sine * kept[j])
     }
   }
+
+  @squared_misses += row[@unknown_count].powi(2)
 }
 
 // Returns the values with the least sum of squared misses. The equations have to settle them all.

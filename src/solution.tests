@@ -114,22 +114,28 @@ test "right marks aren't flagged when one clock loses much and the others gain m
 }
 
 // The claim about marks that agree goes by the fit. This goes by the clocks that made the marks.
+fn check_right_marks(seed: Int, max_drift: correction.SecondsPerHour) {
+  var rng = random.new(seed), race = Race.sparse(seed, 0.0, 0.0)
+
+  // Half of the clocks are as near to the limit as is promised.
+  for edit clock in race.clocks {
+    share = if rng.chance(0.5) { 0.95 } else { 0.95 * rng.float() }
+    clock.gain = F64(max_drift) * if rng.chance(0.5) { share } else { -share }
+  }
+
+  for mark in replace(edit race.marks, []) {
+    race.same(mark.first.clock, mark.second.clock, rng.below(120))
+  }
+
+  expect solve(Setup { ..race.setup(), max_drift }, race.marks).trusted == race.marks
+}
+
 test "right marks are never flagged, if every clock's drift is within the limit" {
   max_drift: correction.SecondsPerHour = each(2, 30, 900)
-  for seed in 0..1_000 {
-    var rng = random.new(seed), race = Race.sparse(seed, 0.0, 0.0)
+  for seed in 0..1_000 { check_right_marks(seed, max_drift) }
+}
 
-    // Half of the clocks are as near to the limit as is promised.
-    for edit clock in race.clocks {
-      share = if rng.chance(0.5) { 0.95 } else { 0.95 * rng.float() }
-      clock.gain = F64(max_drift) * if rng.chance(0.5) { share } else { -share }
-    }
-
-    for mark in replace(edit race.marks, []) {
-      race.same(mark.first.clock, mark.second.clock, rng.below(120))
-    }
-
-    expect blame.judge(Setup { ..race.setup(), max_drift }, race.marks)
-      .all(each => each is :trusted)
-  }
+test "right marks aren't flagged where easing is slow, or overshoots" {
+  for seed in [1_231, 4_573, 6_885] { check_right_marks(seed, 900) }
+  check_right_marks(22_291, 30)
 }
