@@ -209,6 +209,16 @@ test "a time between two seconds is cut to the earlier" with scenarios {
   })
 }
 
+test "a picture with no fraction of a second stays after the one before it" with scenarios {
+  scenarios.run(main, autostart: false, () => {
+    write_file("ana/1.jpg", jpeg(Tags { taken: "2026:10:04 09:01:30", subsecond: "4" }))
+    write_file("ana/2.jpg", picture("09:01:30"))
+    write_file("marks", gun)
+    expect run_command("-m marks -o race ana").exit_code == 0
+    expect_copies([("09:00:00", "ana_1"), ("09:00:00", "ana_2")])
+  })
+}
+
 test "won't write among the originals" with scenarios {
   at_the_race(() => {
     expect run_command("-m marks -o ana/day ana ben")
