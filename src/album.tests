@@ -1,3 +1,6 @@
+import ./exif
+import ./sample_files { Tags, jpeg }
+
 fn stamped(name: Str, wall: Millis, model: Str = "A", utc: Millis? = none) -> Original {
   Original { name, size: 1, modified: 777, stamp: Stamp { wall, utc, model } }
 }
@@ -23,6 +26,29 @@ test "pictures of one second are in the order of their numbers" (one: u32, other
   names = [one, other].map(number => "{prefix}{Int(number).zero_pad(width)}.JPG")
   expected = if one <= other { names } else { names.reversed() }
   expect order_of(names.map(name => stamped(name, 5))) == expected.join(" ")
+}
+
+// Each shot has the milliseconds since the one before, and what its file records.
+data Shot { pause_ms: u8, has_fraction: Bool, has_offset: Bool }
+
+type Burst = List<Shot> where it.size <= 40
+
+test "a burst is in the order that it was shot, whichever tags each file has" (burst: Burst) {
+  are_all_offset = each(false, true)
+  var ms = 0, originals = List<Original>()
+  for i, shot in burst {
+    ms += 4 * Int(shot.pause_ms)
+    file = jpeg(Tags {
+      taken: "2026:10:04 09:00:{(ms / 1_000).zero_pad(2)}",
+      subsecond: if shot.has_fraction { (ms % 1_000).zero_pad(3) } else { "" },
+      utc_offset: if are_all_offset or shot.has_offset { "+02:00" } else { "" },
+    })
+
+    stamp = exif.read_stamp((at, size) => file.slice(at, at + size).map(bytes => copy bytes))
+    originals.push(Original { name: "IMG_{i}", size: 1, modified: 0, stamp })
+  }
+
+  expect order_of(originals.reversed()) == originals.map(each => each.name).join(" ")
 }
 
 test "UTC offsets keep a phone in order when its clock goes back, if every picture has one" {
