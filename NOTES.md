@@ -27,7 +27,8 @@
 ## Other rules
 - A camera is one model in one folder. Files with no Exif time count as one more camera there, shown
   as "(file times)", which needs its own marks.
-- A camera's original order is that of its times, and then of its file names, with 9 before 10.
+- A camera's original order is that of its times, and then of its file names, with 9 before 10. If
+  a stamp has no fraction of a second, that camera's other stamps in that second lose theirs.
 - Exif's offsets from UTC are used only if all of a camera's pictures have one.
 - A clock is taken to run steadily. If it was reset midway, put its two halves in two folders.
 - Every regular file in or below a folder is copied, whatever its type. Hidden files and folders are

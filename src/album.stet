@@ -85,7 +85,8 @@ spec fn has_clock_per_model(pictures: [Picture]) -> Bool {
   }
 }
 
-// A picture's reading is its own time, of the kind that its whole camera goes by.
+// A picture's reading is its own time, of the kind that its whole camera goes by. A stamp may be
+// cut to its second.
 spec fn has_own_times(pictures: [Picture], cameras: [Camera]) -> Bool {
   every picture in pictures {
     cameras.get(picture.reading.clock) is some(camera) and is_own_time(picture, camera)
@@ -93,11 +94,11 @@ spec fn has_own_times(pictures: [Picture], cameras: [Camera]) -> Bool {
 }
 
 spec fn is_own_time(picture: Picture, camera: Camera) -> Bool {
-  match picture.original.stamp {
-    none => picture.reading.shown == picture.original.modified
-    some(stamp) if camera.shows_local_time => picture.reading.shown == stamp.wall
-    some(stamp) => stamp.utc == picture.reading.shown
-  }
+  shown = picture.reading.shown
+  stamp = picture.original.stamp else return shown == picture.original.modified
+  own = if camera.shows_local_time { some(stamp.wall) } else { stamp.utc }
+  time = own else return false
+  shown == time or shown == 1_000 * time.floor_div(1_000)
 }
 
 // Returns the name that a mark gives the picture, as in ana/DCIM/IMG_0012.JPG.
@@ -171,9 +172,11 @@ fn Album.add_camera(edit self, folder: Size, label: Str, originals: [Original]) 
   // A phone's display jumps when summer time ends, so its UTC offsets are needed to keep its
   // pictures in order. But using them on only some of the pictures would shuffle those.
   has_offsets = originals.all(original => original.stamp?.utc is not none)
+  bare_seconds = seconds_with_no_fraction(originals)
   clock = @cameras.size
   pictures = in_order(originals.map(original => {
-    Picture { folder, original, reading: Reading { clock, shown: shown_by(original, has_offsets) } }
+    shown = shown_by(original, has_offsets, bare_seconds)
+    Picture { folder, original, reading: Reading { clock, shown } }
   }))
 
   @cameras.push(Camera {
@@ -207,10 +210,20 @@ fn in_order(pictures: [Picture]) -> List<Picture> {
   keyed.map(each => each.0)
 }
 
-fn shown_by(original: Original, uses_offset: Bool) -> Millis {
-  stamp = original.stamp else return original.modified
-  if uses_offset and stamp.utc is some(utc) { utc } else { stamp.wall }
+// Returns the seconds in which some picture has no fraction. The others' fractions can't place it
+// among them, so those seconds go by the names alone.
+fn seconds_with_no_fraction(originals: [Original]) -> Set<Millis> {
+  stamps = originals.filter_map(original => original.stamp)
+  Set.of(stamps.filter(stamp => not stamp.has_fraction).map(stamp => stamp.wall))
 }
+
+fn shown_by(original: Original, uses_offset: Bool, bare_seconds: Set<Millis>) -> Millis {
+  stamp = original.stamp else return original.modified
+  time = if uses_offset and stamp.utc is some(utc) { utc } else { stamp.wall }
+  if bare_seconds.has(second_of(stamp.wall)) { second_of(time) } else { time }
+}
+
+fn second_of(time: Millis) -> Millis { Millis(time - time.floor_mod(1_000)) }
 
 fn label(folder: Str, model: Text?, is_alone: Bool) -> Text {
   match model {

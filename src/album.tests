@@ -51,6 +51,17 @@ test "a burst is in the order that it was shot, whichever tags each file has" (b
   expect order_of(originals.reversed()) == originals.map(each => each.name).join(" ")
 }
 
+test "a stamp with no fraction costs only the pictures of its own second theirs" {
+  bare = Stamp { wall: 2_000, utc: none, model: "A", has_fraction: false }
+  album = album_of([
+    stamped("a", 1_999),
+    stamped("b", 2_999),
+    Original { ..stamped("c", 0), stamp: bare },
+    stamped("d", 3_001),
+  ])
+  expect album.pictures.map(picture => picture.reading.shown) == [1_999, 2_000, 2_000, 3_001]
+}
+
 test "UTC offsets keep a phone in order when its clock goes back, if every picture has one" {
   (before, after) = (stamped("before", 50, utc: 10), stamped("after", 20, utc: 40))
   expect order_of([after, before]) == "before after"

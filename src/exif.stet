@@ -7,8 +7,9 @@ import ./correction { Millis }
 import ./heif
 
 // `wall` is the time on the camera's display, counted as if it were UTC. `utc` is the same time
-// less the camera's offset from UTC, if it recorded one.
-pub data Stamp { wall: Millis, utc: Millis?, model: Text }
+// less the camera's offset from UTC, if it recorded one. Without `has_fraction`, the picture could
+// be from anywhere in that second.
+pub data Stamp { wall: Millis, utc: Millis?, model: Text, has_fraction: Bool = true }
 
 const model_tag = 0x0110
 const exif_directory_tag = 0x8769
@@ -68,13 +69,15 @@ fn read_tiff<E>(fetch: fn(Int, Int) -> List<u8>? fails E) -> Stamp? {
 
   top = try read_directory(order, try order.u32_at(header, 4), fetch)
   details = try read_directory(order, try order.u32_at(try top.entry(exif_directory_tag), 8), fetch)
-  wall = try parse_time(
-    try details.text(time_taken_tag, fetch),
-    details.text(subsecond_tag, fetch) else "",
-  )
-
+  fraction_ms = parse_fraction(details.text(subsecond_tag, fetch) else "")
+  wall = try parse_time(try details.text(time_taken_tag, fetch), fraction_ms else 0)
   utc = parse_utc(details.text(utc_offset_tag, fetch) else "", wall)
-  Stamp { wall, utc, model: top.text(model_tag, fetch) else "" }
+  Stamp {
+    wall,
+    utc,
+    model: top.text(model_tag, fetch) else "",
+    has_fraction: fraction_ms is not none,
+  }
 }
 
 fn read_directory<E>(
@@ -104,10 +107,14 @@ fn Directory.text<E>(self, tag: Int, fetch: fn(Int, Int) -> List<u8>? fails E) -
 }
 
 // A camera whose clock was never set writes zeros or blanks, which aren't a date.
-fn parse_time(text: Str, subsecond: Str) -> Millis? {
+fn parse_time(text: Str, ms: Int) -> Millis? {
   local = (try zone.parse("%Y:%m:%d %H:%M:%S", text)).local_time()
-  ms = subsecond.first_bytes(3).pad_end(3, '0').parse_digits(10) else 0
   Millis.of(local.date.at(local.time).ms() + ms)
+}
+
+fn parse_fraction(digits: Str) -> Int? {
+  if digits.is_empty() { return none }
+  Int(try digits.first_bytes(3).pad_end(3, '0').parse_digits(10))
 }
 
 fn parse_utc(offset: Str, wall: Millis) -> Millis? {

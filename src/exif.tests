@@ -23,7 +23,7 @@ test "reads the time, its fraction, its offset and the model" {
 
 test "only the time is needed" {
   expect stamp_of(jpeg(Tags { taken: "2026:10:04 09:00:00", utc_offset: "   :  ", model: "" }))
-    == Stamp { wall: nine, utc: none, model: "" }
+    == Stamp { wall: nine, utc: none, model: "", has_fraction: false }
 }
 
 test "a fraction's digits count from the left" {
