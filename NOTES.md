@@ -4,13 +4,26 @@
 - **Should a typed time show even where the marks don't settle its clock exactly?** If marks
   disagree within the tolerance, or are too close together to give the drift in full, the copies go
   by the report's best fit. A picture typed as 09:00:00 can then work out to 08:59:59.7, and is
-  named 08:59:59.
+  named 08:59:59. With whole-second stamps and right marks, some typed time missed its second in 274
+  of 300 races that had three true times, and in 87 of 300 that had one on each of two cameras,
+  where an unmeasured drift was taken for zero. Typed times could win over pairs instead.
 - **Should the report show the clocks that the copies go by?** It shows the best fit, as you asked
   that reports stay as they are. With few and sloppy marks, the copies can be seconds from that.
   Keeping them closer would break rule 9, so that isn't done.
 - **What should happen when the mistakes are too many to try every explanation?** Trying them all
   could take hours, so a quick search decides. It can overlook one, and then use a mark that rule 8
-  would flag. The report doesn't say when the search was used.
+  would flag. It did in 3 of 1,800 races with three to six mistakes, and those had five or six
+  that were each an hour off. The report could say when the search was used, but doesn't.
+- **Should a mark be kept whenever some clocks would suit every mark?** It's judged against the best
+  fit, so among four true times that are 1.5 s early, one that's 1.5 s late is flagged. Keeping it
+  would also let one mark that's almost 4 s off move a camera by 2 s, against any number of others.
+- **Is 30 seconds an hour too generous?** A wrong mark is believed if allowed drifts explain it. One
+  that was off by 10 to 90 seconds wasn't flagged in 109 of 600 races with 4 to 20 marks.
+- **Should notes that I add to report.txt stop a rerun?** It's rewritten, so they're lost, as are
+  empty folders and new names that I gave to copies. The marker could record the report's hash.
+- **May the program write anywhere beside the output folder?** It would need that to check the old
+  timeline after the swap. Today it's confined to `--out`, and a file that's saved there just
+  before the swap is lost, against rule 1. README.md says how long that lasts.
 
 ## Rules that must always hold
 1. My originals are never changed, and a run never destroys the only copy of a file.
@@ -31,6 +44,8 @@
   a stamp has no fraction of a second, that camera's other stamps in that second lose theirs.
 - Exif's offsets from UTC are used only if all of a camera's pictures have one.
 - A clock is taken to run steadily. If it was reset midway, put its two halves in two folders.
+- A marks file that's in a photographer's folder is copied like a picture, so once it's been edited,
+  a rerun refuses to lose its old copy.
 - Every regular file in or below a folder is copied, whatever its type. Hidden files and folders are
   passed over. Links and special files are left out with a warning, and the exit code is 1.
 - It refuses a folder that has no files, holds an earlier timeline, is inside another of the
@@ -55,8 +70,9 @@
   by up to twice the tolerance at a true time, and by more along a chain or beyond a camera's marks.
 - A time between two seconds is cut to the earlier, however close it is to the later, and the
   copies' numbers give the order within a second. If the disk can't store a time, there's a
-  warning, and the exit code is 1.
-- A copy that's set apart keeps its path and its file time. A private original's copy is private.
+  warning, and the exit code is 1. FAT's times are two seconds apart, and that gets no warning.
+- A copy that's set apart keeps its path and its file time, to the second.
+- A private original's copy is private.
 - A name that would be over 255 bytes loses its middle.
 - The output's parent has to exist. The output has to be missing, empty or an earlier timeline, and
   not a link. Its report.txt is rewritten by every run, and a second run at once is turned away.

@@ -63,8 +63,8 @@ The proofs are about runs that don't panic.
 The pictures:
 - Each regular file that a folder's listing gives, unless it's hidden, is a picture just once. It's
   on the clock of its folder and model, and each camera's pictures are in the order of their times
-  and then of their names. The listing, reading the stamps, and that 9 comes before 10 are only
-  tested.
+  and then of their names. The listing, reading the stamps, which of them lose their fractions, and
+  that 9 comes before 10 are only tested.
 - The plan has exactly one copy of each picture. Just the cameras that have no clock are set apart,
   under their own paths and file times. Every other copy's file time is its corrected time.
 - Sorted by name, the timeline's copies are in the order of those times, and each camera's are in
@@ -113,15 +113,16 @@ Your files:
 - Nothing is written but the output folder and a hidden one beside it.
 
 ### Only tested
-- That exactly right marks aren't flagged, with drifts of up to 95% of the limit. Marks that are each
-  off by nearly the tolerance can be flagged, since they're judged against the best fit.
+- That exactly right marks aren't flagged, with drifts of up to 95% of the limit. Marks that are
+  each off by nearly the tolerance can be flagged, since they're judged against the best fit.
 - How close the solved clocks are to the real ones, on made-up races. With right marks that show
   every drift, times are within 2 ms. A drift that doesn't show is taken for none, which can pull
   the measured drifts of the cameras that it's tied to.
 - How far apart the two kinds of clock get in a whole race. In 1,000 races of two hours, with few
   marks that are up to a second off, it's over 0.1 s in 16, over 1 s in 5, and never 5 s.
 - That a clock which the marks settle exactly gives each picture its exact second, and that other
-  clocks keep their best fit.
+  clocks keep their best fit. That includes cards that have pictures from other days.
+- That a file which is saved in the old folder before the copies are flushed is kept.
 - Which marks get the blame when the mistakes are too many to try every set. The search that's used
   then can overlook an explanation. By itself, it fell short in 7 of 400 races with up to three.
 - That copies have their originals' bytes and the right times, and that a second run gives what a

@@ -20,8 +20,7 @@ pub fn outings_of(times: [Millis]) -> List<Outing> {
   outings
 }
 
-// Returns the time from the start of a camera's first outing that has a mark to the end of its
-// last.
+// Returns the time from the start of a camera's first marked outing to the end of its last one.
 pub fn marked_span(outings: [Outing], marks: [Mark], camera: Size) -> Duration {
   times = marks.filter_map(mark => mark.shown_by(camera))
   marked = outings.filter(outing => times.any(time => outing.first <= time <= outing.last))
