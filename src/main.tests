@@ -219,6 +219,46 @@ test "a picture with no fraction of a second stays after the one before it" with
   })
 }
 
+test "a finish time that's mistyped by a minute is flagged, unless steep drifts are allowed"
+    with scenarios {
+  scenarios.run(main, autostart: false, () => {
+    marks = [gun, "ana/2.jpg = 2026-10-04 12:01:00"]
+    expect run_race([("ana", ["09:01:30", "12:01:30"])], marks) == CommandResult {
+      exit_code: 1,
+      stdout: """
+        Camera  Pictures  Marks  Offset   Drift  Tied to
+        ana            2      0  unknown
+
+        These marks can't all be right, and none was used. Check them, or add more to settle it:
+          line 1: ana/1.jpg = 2026-10-04 09:00:00
+          line 2: ana/2.jpg = 2026-10-04 12:01:00
+
+        A mark may be off by 2.0s (--tolerance), and a clock may drift by 5s/h (--max-drift).
+
+        These cameras are set apart, since no chain of marks ties them to a true time:
+          ana
+
+        0 pictures in the timeline, 2 set apart.
+
+        """,
+    }
+
+    expect run_command("-m marks -o race --max-drift 30 ana") == CommandResult {
+      stdout: """
+        Camera  Pictures  Marks  Offset         Drift          Tied to
+        ana            2      2  1m 30.0s fast  loses 19.9s/h  true time
+        Offsets are as of 2026-10-04 09:00:00 UTC, the earliest true time.
+
+        These clocks drift more than a working clock does, so check their marks:
+          ana
+
+        2 pictures in the timeline, 0 set apart.
+
+        """,
+    }
+  })
+}
+
 test "won't write among the originals" with scenarios {
   at_the_race(() => {
     expect run_command("-m marks -o ana/day ana ben")
