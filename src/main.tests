@@ -259,6 +259,22 @@ test "a finish time that's mistyped by a minute is flagged, unless steep drifts 
   })
 }
 
+fn time_of_day(seconds_after_nine: Int) -> Text {
+  seconds = 9 * 3_600 + seconds_after_nine
+  [seconds / 3_600, seconds / 60 % 60, seconds % 60].map(part => part.zero_pad(2)).join(":")
+}
+
+test "by default a working clock is believed, and a slip of a minute is never taken for drift"
+    with scenarios {
+  scenarios.run(main, autostart: false, () => {
+    (hours, gain, slip) = (each(1, 3, 6), each(-4, 0, 4), each(0, -60, 60))
+    finish = time_of_day(90 + hours * (3_600 + gain))
+    typed = "ana/2.jpg = 2026-10-04 {time_of_day(hours * 3_600 + slip)}"
+    result = run_race([("ana", ["09:01:30", finish])], [gun, typed])
+    expect result.exit_code == if slip == 0 { 0 } else { 1 }
+  })
+}
+
 test "won't write among the originals" with scenarios {
   at_the_race(() => {
     expect run_command("-m marks -o ana/day ana ben")
