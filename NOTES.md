@@ -17,8 +17,6 @@
 - **Should a mark be kept whenever some clocks would suit every mark?** It's judged against the best
   fit, so among four true times that are 1.5 s early, one that's 1.5 s late is flagged. Keeping it
   would also let one mark that's almost 4 s off move a camera by 2 s, against any number of others.
-- **Is 30 seconds an hour too generous?** A wrong mark is believed if allowed drifts explain it. One
-  that was off by 10 to 90 seconds wasn't flagged in 109 of 600 races with 4 to 20 marks.
 - **Should notes that I add to report.txt stop a rerun?** It's rewritten, so they're lost, as are
   empty folders and new names that I gave to copies. The marker could record the report's hash.
 - **May the program write anywhere beside the output folder?** It would need that to check the old
@@ -52,7 +50,7 @@
   folders, or has the same name as one.
 - It refuses the marks if a line names an unknown picture, pairs a camera with itself, repeats a
   mark, or gives a local time that the zone skips or shows twice. Only whole lines are comments.
-- By default a mark may be off by 2 seconds, and a clock may drift by 30 seconds an hour.
+- By default a mark may be off by 2 seconds, and a clock may drift by 5 seconds an hour.
 - The blame goes to the fewest marks that explain a contradiction. Among as few, it goes to those
   that leave clearly the best fit and the fewest unusual drifts. Every set of marks is tried, up to
   a fixed amount of work that's about a fifth of a second. Past that, a search decides.
@@ -61,7 +59,8 @@
 - That time leaves out pictures that a pause of over 8 hours cuts off from the marked ones, such as
   last week's. They get the same drift, so a second's error in a mark can move them by minutes.
 - With just one true time, drifts are compared with the camera that has it, and shown as "roughly".
-- A drift over 5 seconds an hour is pointed out, but doesn't change the exit code.
+- If `--max-drift` allows a drift over 5 seconds an hour, it's pointed out, but doesn't change the
+  exit code.
 - A mark that no other disputes holds exactly in the copies' times. A camera that reaches true time
   only through another doesn't dispute that one's marks, unless it's needed to show its drift.
 - A clock keeps its best fit if making its marks hold exactly would take more than the drift limit,

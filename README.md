@@ -46,8 +46,8 @@ old in one step. It refuses if that would lose a file, such as a copy that you'v
   typed. Marks that disagree a little give a best fit. A time between two seconds gets the earlier.
 - Marks can only be checked against each other. It takes two to notice a mistake and three to tell
   which it is, and a wrong mark that nothing contradicts is believed.
-- A mark may be off by 2 seconds (`--tolerance 5s`), and a clock may drift by 30 seconds an hour
-  (`--max-drift 60`).
+- A mark may be off by 2 seconds (`--tolerance 5s`), and a clock may drift by 5 seconds an hour
+  (`--max-drift 30`).
 - A picture's time comes from its Exif data, in a JPEG, a HEIC or a TIFF-based raw file. Any other
   file, such as a video, goes by its file time, so copy those off the card with `cp -p`.
 

@@ -22,11 +22,11 @@ import ./timeline { PlannedCopy }
 //   ana/IMG_0012.JPG = ben/DSC_0440.JPG
 //   ana/IMG_0001.JPG = 2026-10-04 09:00:00
 data Options {
-  folders: Folders,                // one for each photographer
-  marks: cli.File,                 // the marks file
-  out: cli.File?,                  // the folder to write; without it, only the report is printed
-  tolerance: Tolerance = 2s,       // how far off a mark may be
-  max_drift: SecondsPerHour = 30,  // the seconds that a clock may gain or lose in an hour
+  folders: Folders,               // one for each photographer
+  marks: cli.File,                // the marks file
+  out: cli.File?,                 // the folder to write; without it, only the report is printed
+  tolerance: Tolerance = 2s,      // how far off a mark may be
+  max_drift: SecondsPerHour = 5,  // the seconds that a clock may gain or lose in an hour
 }
 
 type Folders = List<cli.File> where it.size > 0

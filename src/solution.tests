@@ -131,7 +131,7 @@ fn check_right_marks(seed: Int, max_drift: correction.SecondsPerHour) {
 }
 
 test "right marks are never flagged, if every clock's drift is within the limit" {
-  max_drift: correction.SecondsPerHour = each(2, 30, 900)
+  max_drift: correction.SecondsPerHour = each(2, 5, 30, 900)
   for seed in 0..1_000 { check_right_marks(seed, max_drift) }
 }
 
