@@ -275,6 +275,48 @@ test "by default a working clock is believed, and a slip of a minute is never ta
   })
 }
 
+// Ana takes a picture every five minutes, and each has a true time. Every third one is wrong, by a
+// minute more than the one before, until there are this many mistakes.
+fn run_with_mistakes(count: Int) -> CommandResult {
+  stamps = List.filled_by(24, i => time_of_day(90 + 300 * i))
+  marks = List.filled_by(24, i => {
+    nth = i / 3 + 1
+    late = if i % 3 != 1 or nth > count { 0 } else if nth % 2 == 0 { 60 * nth } else { -60 * nth }
+    "ana/{i + 1}.jpg = 2026-10-04 {time_of_day(300 * i + late)}"
+  })
+
+  run_race([("ana", stamps.map(stamp => stamp[..]))], marks.map(mark => mark[..]))
+}
+
+test "the report says when there were too many mistakes to try every explanation" with scenarios {
+  scenarios.run(main, autostart: false, () => {
+    expect run_with_mistakes(8) == CommandResult {
+      exit_code: 1,
+      stdout: """
+        Camera  Pictures  Marks  Offset         Drift  Tied to
+        ana           24     16  1m 30.0s fast  none   true time
+        Offsets are as of 2026-10-04 09:00:00 UTC, the earliest true time.
+
+        These marks contradict the others, and weren't used:
+          line 2: ana/2.jpg = 2026-10-04 09:04:00 (off by 1m 0.0s)
+          line 5: ana/5.jpg = 2026-10-04 09:22:00 (off by 2m 0.0s)
+          line 8: ana/8.jpg = 2026-10-04 09:32:00 (off by 3m 0.0s)
+          line 11: ana/11.jpg = 2026-10-04 09:54:00 (off by 4m 0.0s)
+          line 14: ana/14.jpg = 2026-10-04 10:00:00 (off by 5m 0.0s)
+          line 17: ana/17.jpg = 2026-10-04 10:26:00 (off by 6m 0.0s)
+          line 20: ana/20.jpg = 2026-10-04 10:28:00 (off by 7m 0.0s)
+          line 23: ana/23.jpg = 2026-10-04 10:58:00 (off by 8m 0.0s)
+
+        A mark may be off by 2.0s (--tolerance), and a clock may drift by 5s/h (--max-drift).
+        There were too many mistakes to try every explanation, so other marks may be wrong too.
+
+        24 pictures in the timeline, 0 set apart.
+
+        """,
+    }
+  })
+}
+
 test "won't write among the originals" with scenarios {
   at_the_race(() => {
     expect run_command("-m marks -o ana/day ana ben")
