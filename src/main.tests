@@ -317,6 +317,14 @@ test "the report says when there were too many mistakes to try every explanation
   })
 }
 
+// Among 24 marks of one camera, every set of up to five is tried.
+test "the report has that line whenever the search decides, and only then" with scenarios {
+  scenarios.run(main, autostart: false, () => {
+    mistakes = each(0..8)
+    expect run_with_mistakes(mistakes).stdout.contains("too many mistakes") == (mistakes > 5)
+  })
+}
+
 test "won't write among the originals" with scenarios {
   at_the_race(() => {
     expect run_command("-m marks -o ana/day ana ben")
