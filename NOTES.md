@@ -10,13 +10,6 @@
 - **Should the report show the clocks that the copies go by?** It shows the best fit, as you asked
   that reports stay as they are. With few and sloppy marks, the copies can be seconds from that.
   Keeping them closer would break rule 9, so that isn't done.
-- **What should happen when the mistakes are too many to try every explanation?** Trying them all
-  could take hours, so a quick search decides. It can overlook one, and then use a mark that rule 8
-  would flag. It did in 3 of 1,800 races with three to six mistakes, and those had five or six
-  that were each an hour off. The report could say when the search was used, but doesn't.
-- **Should a mark be kept whenever some clocks would suit every mark?** It's judged against the best
-  fit, so among four true times that are 1.5 s early, one that's 1.5 s late is flagged. Keeping it
-  would also let one mark that's almost 4 s off move a camera by 2 s, against any number of others.
 - **Should notes that I add to report.txt stop a rerun?** It's rewritten, so they're lost, as are
   empty folders and new names that I gave to copies. The marker could record the report's hash.
 - **May the program write anywhere beside the output folder?** It would need that to check the old
@@ -32,7 +25,8 @@
 6. Corrections never pile up: the result depends on the originals and today's marks alone.
 7. I get the whole new timeline or keep the whole old one, whatever stops the run.
 8. When nothing says which of several contradicting marks is wrong, all are flagged and none is
-   used, even if that sets a camera apart.
+   used, even if that sets a camera apart. That holds in full unless the report says that there were
+   too many mistakes to try every explanation.
 9. When my marks put a picture exactly on a second, its copy's name and file time show that second.
 
 ## Other rules
@@ -53,7 +47,9 @@
 - By default a mark may be off by 2 seconds, and a clock may drift by 5 seconds an hour.
 - The blame goes to the fewest marks that explain a contradiction. Among as few, it goes to those
   that leave clearly the best fit and the fewest unusual drifts. Every set of marks is tried, up to
-  a fixed amount of work that's about a fifth of a second. Past that, a search decides.
+  a fixed amount of work that's about a fifth of a second. Past that, a search decides, and the
+  report says so after the line that gives the tolerance.
+- Marks are judged against the best fit, so one can be flagged though each is within the tolerance.
 - A drift is used if the marks cover about a quarter of the camera's pictures' time, and at least a
   quarter of an hour, or if they can't agree without it. Otherwise it's "not measured", and is zero.
 - That time leaves out pictures that a pause of over 8 hours cuts off from the marked ones, such as

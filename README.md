@@ -45,7 +45,8 @@ old in one step. It refuses if that would lose a file, such as a copy that you'v
 - Where the marks settle a clock exactly, as those two do, a copy gets the very second that you
   typed. Marks that disagree a little give a best fit. A time between two seconds gets the earlier.
 - Marks can only be checked against each other. It takes two to notice a mistake and three to tell
-  which it is, and a wrong mark that nothing contradicts is believed.
+  which it is, and a wrong mark that nothing contradicts is believed. If the mistakes are too many
+  to try every explanation, the report says so. Mend the flagged marks then, and run it again.
 - A mark may be off by 2 seconds (`--tolerance 5s`), and a clock may drift by 5 seconds an hour
   (`--max-drift 30`).
 - A picture's time comes from its Exif data, in a JPEG, a HEIC or a TIFF-based raw file. Any other
@@ -78,10 +79,11 @@ The marks:
 - If the fit keeps every mark within the tolerance and every drift within the limit, no mark is
   flagged. That it finds such clocks is only tested.
 - A flagged mark moves no clock: without the flagged marks, both kinds of clock come out the same.
-- Where every set of marks is tried, each mark of each best explanation is flagged, and no other is,
-  unless the rest would still disagree. With six cameras that's any number of mistakes among 14
-  marks, 4 among 20, 3 among 30, or 2 among 75. Whether marks agree, and how well, is taken from the
-  fit, which is only tested.
+- Unless the search for many mistakes decided, each mark of each best explanation is flagged, and no
+  other is, unless the rest would still disagree. Whether marks agree, and how well, is taken from
+  the fit, which is only tested. So is that the report says when the search decided. With six
+  cameras, it's not needed for any number of mistakes among 14 marks, 4 among 20, 3 among 30, or 2
+  among 75.
 - A camera is corrected if, and only if, a chain of unflagged marks ties it to a true time.
 
 The two kinds of clock, which are the report's best fit and the copies' exact one:

@@ -16,37 +16,45 @@ pub type Verdict = trusted | wrong | disputed
 // `dropped` has positions in the list of marks.
 data Explanation { dropped: Set<Int>, doubt: Int }
 
-// Returns a verdict for each mark.
-pub fn judge(setup: Setup, marks: [Mark]) -> List<Verdict> {
-  claim result.size == marks.size
+// Has a verdict for each mark. If the search decided, a mistake may be among the trusted ones.
+pub data Judgment { verdicts: List<Verdict>, was_searched: Bool }
+
+pub fn judge(setup: Setup, marks: [Mark]) -> Judgment {
+  claim result.verdicts.size == marks.size
 
   // The trusted marks agree, and if all of them do, none is flagged.
-  claim agree(setup, trusted_marks(marks, result))
-  claim if agree(setup, marks) { result.all(verdict => verdict is :trusted) }
+  claim agree(setup, trusted_marks(marks, result.verdicts))
+  claim if agree(setup, marks) {
+    result.verdicts.all(verdict => verdict is :trusted) and not result.was_searched
+  }
 
-  // Where every set is tried, a mark that could be the mistake is never trusted, and one is only
-  // called wrong if no best explanation does without blaming it.
+  // Unless the search decided, a mark that could be the mistake is never trusted, and one is only
+  // called wrong if no best explanation does without blaming it. Small ones are always all tried.
   claim every dropped: Dropped {
     if not agree(setup, marks)
         and is_best(setup, marks, dropped)
-        and size_of(dropped) <= largest_tried(setup, marks.size) {
-      every i, verdict in result {
+        and (not result.was_searched or size_of(dropped) <= largest_tried(setup, marks.size)) {
+      every i, verdict in result.verdicts {
         if dropped[i] { verdict is not :trusted } else { verdict is not :wrong }
       }
     }
   }
 
-  // There, no other mark is flagged, unless the rest would still disagree.
+  // Where every set is tried, that's all, unless the rest would still disagree.
   claim if best_by_trying(setup, marks, largest_tried(setup, marks.size)) is some(best)
       and agree(setup, explanations.without(marks, in_any(marks, best))) {
-    every i, verdict in result { verdict is :trusted or best.any(dropped => dropped[i]) }
+    not result.was_searched and every i, verdict in result.verdicts {
+      verdict is :trusted or best.any(dropped => dropped[i])
+    }
   }
 
-  if agree(setup, marks) { return marks.map(_ => Verdict.trusted) }
-  rivals =
-    best_by_trying(setup, marks, largest_tried(setup, marks.size)) else best_by_search(setup, marks)
+  if agree(setup, marks) {
+    return Judgment { verdicts: marks.map(_ => Verdict.trusted), was_searched: false }
+  }
 
-  verdicts_given(setup, marks, rivals)
+  tried = best_by_trying(setup, marks, largest_tried(setup, marks.size))
+  verdicts = verdicts_given(setup, marks, tried else best_by_search(setup, marks))
+  Judgment { verdicts, was_searched: tried is none }
 }
 
 pub fn trusted_marks(marks: [Mark], verdicts: [Verdict]) -> List<Mark> {

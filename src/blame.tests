@@ -6,7 +6,7 @@ import ./races { Race, TestClock, extreme_outings }
 
 // These races are small enough to try every set, so the search for larger ones is run beside that.
 fn verdicts_of(race: Race) -> List<Verdict> {
-  verdicts = judge(race.setup(), race.marks)
+  verdicts = judge(race.setup(), race.marks).verdicts
   expect verdicts_by_search(race.setup(), race.marks) == verdicts
   verdicts
 }
@@ -170,7 +170,7 @@ test "with several mistakes among few marks, every mark that could be one is fla
     }
 
     expected = verdicts_by_the_rule(cameras + 1, edges)
-    expect judge(race.setup(), race.marks) == expected
+    expect judge(race.setup(), race.marks) == Judgment { verdicts: expected, was_searched: false }
     if verdicts_by_search(race.setup(), race.marks) != expected { search_misses += 1 }
   }
 
@@ -208,6 +208,6 @@ test "more mistakes than can be tried are still found, by the search" {
   }
 
   expect largest_tried(race.setup(), race.marks.size) < 5
-  expect judge(race.setup(), race.marks)
-    == List.filled_by(100, i => if i % 20 == 7 { Verdict.wrong } else { Verdict.trusted })
+  verdicts = List.filled_by(100, i => if i % 20 == 7 { Verdict.wrong } else { Verdict.trusted })
+  expect judge(race.setup(), race.marks) == Judgment { verdicts, was_searched: true }
 }

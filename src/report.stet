@@ -46,6 +46,11 @@ pub fn report(
     text.add("and a clock may drift by {setup.max_drift}s/h (--max-drift).\n")
   }
 
+  if solution.was_searched {
+    text.add("There were too many mistakes to try every explanation, ")
+    text.add("so other marks may be wrong too.\n")
+  }
+
   text.add(
     section(
       "These clocks drift more than a working clock does, so check their marks:",

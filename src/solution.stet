@@ -1,5 +1,5 @@
 // Puts the solver's steps together, and states what the rest of the program can rely on.
-import ./blame { Verdict }
+import ./blame { Judgment, Verdict }
 import ./chains { Link }
 import ./conversion { Conversion, exact_true_time }
 import ./correction { Correction, Millis, unchanged }
@@ -13,6 +13,7 @@ import ./settle { settle }
 // by its conversion.
 pub data Solution {
   verdicts: List<Verdict>,
+  was_searched: Bool = false,
   trusted: List<Mark>,
   drifts: List<Drift>,
   links: List<Link?>,
@@ -30,6 +31,10 @@ pub fn solve(setup: Setup, marks: [Mark]) -> Solution {
   claim every mark in result.trusted {
     any i, given in marks { given == mark and result.verdicts[i] is :trusted }
   }
+
+  // The blame is passed on as it was judged.
+  claim blame.judge(setup, marks)
+    == Judgment { verdicts: result.verdicts, was_searched: result.was_searched }
 
   // The trusted marks agree, and the clocks come from those alone.
   claim agree(setup, result.trusted)
@@ -89,8 +94,9 @@ pub fn solve(setup: Setup, marks: [Mark]) -> Solution {
     if found is some(exact) { exact.drifts_at_most(setup.max_drift) }
   }
 
-  verdicts = blame.judge(setup, marks)
-  Solution { ..taken_at_their_word(setup, blame.trusted_marks(marks, verdicts)), verdicts }
+  Judgment { verdicts, was_searched } = blame.judge(setup, marks)
+  trusted = blame.trusted_marks(marks, verdicts)
+  Solution { ..taken_at_their_word(setup, trusted), verdicts, was_searched }
 }
 
 // A flagged mark moves no clock: deleting them all from the file would change nothing.
