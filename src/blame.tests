@@ -211,3 +211,25 @@ test "more mistakes than can be tried are still found, by the search" {
   verdicts = List.filled_by(100, i => if i % 20 == 7 { Verdict.wrong } else { Verdict.trusted })
   expect judge(race.setup(), race.marks) == Judgment { verdicts, was_searched: true }
 }
+
+// The fifth and the last mark are the first suspects. Without them the two true times disagree.
+test "two marks that only disagree once the suspects are gone are both flagged" {
+  var race = Race { clocks: List.filled(3, TestClock { ahead: 61.0 }) }
+  for (one, other, minute, late) in [
+    (1, 0, 5, 2.0),
+    (0, 1, 0, -3.0),
+    (0, 2, 0, -3.0),
+    (1, 3, 5, -3.0),
+    (2, 1, 0, 2.0),
+    (0, 3, 5, 0.0),
+    (0, 2, 5, 0.0),
+    (2, 1, 10, 2.0),
+  ] {
+    race.same(Size(one), Size(other), minute, late)
+  }
+
+  expect judge(Setup { ..race.setup(), max_drift: 5 }, race.marks) == Judgment {
+    verdicts: [:trusted, :trusted, :trusted, :disputed, :disputed, :disputed, :trusted, :disputed],
+    was_searched: false,
+  }
+}
