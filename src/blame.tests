@@ -233,3 +233,19 @@ test "two marks that only disagree once the suspects are gone are both flagged" 
     was_searched: false,
   }
 }
+
+// The marks are off by up to twice the tolerance, so leaving some out can upset the others.
+test "the order of the lines never decides which marks are flagged" {
+  set_time_limit(120s)
+  for seed in 0..4_000 {
+    var rng = random.new(seed), race = Race { clocks: List.filled(3, TestClock { ahead: 61.0 }) }
+    for _ in 0..8 {
+      one = rng.below(3)
+      race.same(one, (one + 1 + rng.below(3)) % 4, 5 * rng.below(3), F64(rng.between(-4, 4)))
+    }
+
+    setup = Setup { ..race.setup(), max_drift: 5 }
+    backward = judge(setup, race.marks.reversed())
+    expect judge(setup, race.marks).verdicts == backward.verdicts.reversed()
+  }
+}
