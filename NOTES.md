@@ -49,6 +49,7 @@
   that leave clearly the best fit and the fewest unusual drifts. Every set of marks is tried, up to
   a fixed amount of work that's about a fifth of a second. Past that, a search decides, and the
   report says so after the line that gives the tolerance.
+- If the other marks disagree once the flagged ones are left out, they're judged again by themselves.
 - Marks are judged against the best fit, so one can be flagged though each is within the tolerance.
 - A drift is used if the marks cover about a quarter of the camera's pictures' time, and at least a
   quarter of an hour, or if they can't agree without it. Otherwise it's "not measured", and is zero.

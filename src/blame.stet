@@ -52,44 +52,42 @@ pub fn judge(setup: Setup, marks: [Mark]) -> Judgment {
     return Judgment { verdicts: marks.map(_ => Verdict.trusted), was_searched: false }
   }
 
+  judgment_given(setup, marks, Rivals.of(setup, marks))
+}
+
+// The best explanations of a contradiction, as far as they were found.
+data Rivals { best: List<Dropped>, was_searched: Bool }
+
+fn Rivals.of(setup: Setup, marks: [Mark]) -> Rivals {
   tried = best_by_trying(setup, marks, largest_tried(setup, marks.size))
-  verdicts = verdicts_given(setup, marks, tried else best_by_search(setup, marks))
-  Judgment { verdicts, was_searched: tried is none }
+  Rivals { was_searched: tried is none, best: tried else best_by_search(setup, marks) }
 }
 
 pub fn trusted_marks(marks: [Mark], verdicts: [Verdict]) -> List<Mark> {
   explanations.without(marks, verdicts.map(verdict => verdict is not :trusted))
 }
 
-fn verdicts_given(setup: Setup, marks: [Mark], rivals: [Dropped]) -> List<Verdict> {
-  require not rivals.is_empty() and rivals.all(rival => rival.size == marks.size)
-  claim result.size == marks.size
-  claim agree(setup, trusted_marks(marks, result))
-  claim every i, verdict in result {
-    (verdict is :wrong) == rivals.all(rival => rival[i])
-      and (verdict is not :trusted or not rivals.any(rival => rival[i]))
+fn judgment_given(setup: Setup, marks: [Mark], rivals: Rivals) -> Judgment {
+  require not rivals.best.is_empty() and rivals.best.all(rival => rival.size == marks.size)
+  claim result.verdicts.size == marks.size
+  claim agree(setup, trusted_marks(marks, result.verdicts))
+  claim result.was_searched or not rivals.was_searched
+  claim every i, verdict in result.verdicts {
+    (verdict is :wrong) == rivals.best.all(rival => rival[i])
+      and (verdict is not :trusted or not rivals.best.any(rival => rival[i]))
   }
 
-  claim if agree(setup, explanations.without(marks, in_any(marks, rivals))) {
-    every i, verdict in result { verdict is :trusted or rivals.any(rival => rival[i]) }
+  claim if agree(setup, explanations.without(marks, in_any(marks, rivals.best))) {
+    result.was_searched == rivals.was_searched and every i, verdict in result.verdicts {
+      verdict is :trusted or rivals.best.any(rival => rival[i])
+    }
   }
 
-  is_suspect = in_any(marks, rivals)
-  suspects = Set.of(positions(marks).filter(i => is_suspect[i]))
-  prove every i in 0..marks.size {
-    positions(marks)[i] == i and suspects.has(i) == is_suspect[i]
-  }
-
-  prove flags(marks, suspects) == is_suspect
-
-  // Dropping more marks shifts the fit, which can push one that was at the tolerance over it.
-  flagged = drop_until_agreed(setup, marks, suspects, Set(), marks.size, :bounded)
-    else panic("with every mark dropped, none is left to disagree")
-
+  (flagged, was_searched) = flag_until_agreed(setup, marks, in_any(marks, rivals.best))
   verdicts = List.filled_by(marks.size, i => {
-    if rivals.all(rival => rival[i]) {
+    if rivals.best.all(rival => rival[i]) {
       Verdict.wrong
-    } else if flagged.has(i) {
+    } else if flagged[i] {
       Verdict.disputed
     } else {
       Verdict.trusted
@@ -97,11 +95,33 @@ fn verdicts_given(setup: Setup, marks: [Mark], rivals: [Dropped]) -> List<Verdic
   })
 
   prove every i in 0..marks.size {
-    if rivals[0][i] { flagged.has(i) }
+    if rivals.best[0][i] { flagged[i] }
   }
 
-  prove verdicts.map(verdict => verdict is not :trusted) == flags(marks, flagged)
-  verdicts
+  prove verdicts.map(verdict => verdict is not :trusted) == flagged
+  Judgment { verdicts, was_searched: rivals.was_searched or was_searched }
+}
+
+// Leaving marks out shifts the fit, which can push others over the tolerance. Then the rest are
+// judged in the same way. Returns the flags, and whether that took the search.
+fn flag_until_agreed(setup: Setup, marks: [Mark], take flagged: Dropped) -> (Dropped, Bool) {
+  require flagged.size == marks.size
+  claim result.0.size == marks.size and agree(setup, explanations.without(marks, result.0))
+  claim every i, was_flagged in old flagged { result.0[i] or not was_flagged }
+  claim if agree(setup, explanations.without(marks, old flagged)) { result == (old flagged, false) }
+
+  var was_searched = false
+  loop {
+    rest = explanations.without(marks, flagged)
+    if agree(setup, rest) { return (flagged, was_searched) }
+
+    rivals = Rivals.of(setup, rest)
+    was_searched = was_searched or rivals.was_searched
+    is_suspect = in_any(rest, rivals.best)
+    for i, position in positions(marks).filter(at => not flagged[at]) {
+      if is_suspect[i] { flagged[position] = true }
+    }
+  }
 }
 
 fn in_any(marks: [Mark], rivals: [Dropped]) -> Dropped {
@@ -177,12 +197,6 @@ fn drop_until_agreed(
   max_dropped: Int,
   ranking: Freedom,
 ) -> Set<Int>? {
-  claim if result is some(found) {
-    agree(setup, without(marks, found)) and found.has_all(old dropped)
-  }
-
-  claim if agree(setup, without(marks, old dropped)) { result == old dropped }
-
   while not agree(setup, without(marks, dropped)) {
     if dropped.size >= max_dropped { return none }
     current = fit_all(setup, without(marks, dropped), ranking)

@@ -12,7 +12,8 @@ fn verdicts_of(race: Race) -> List<Verdict> {
 }
 
 fn verdicts_by_search(setup: Setup, marks: [Mark]) -> List<Verdict> {
-  verdicts_given(setup, marks, best_by_search(setup, marks))
+  rivals = Rivals { best: best_by_search(setup, marks), was_searched: true }
+  judgment_given(setup, marks, rivals).verdicts
 }
 
 // One camera, with true times that are each a minute of the race and an error in seconds.
