@@ -62,6 +62,12 @@ test "a stamp with no fraction costs only the pictures of its own second theirs"
   expect album.pictures.map(picture => picture.reading.shown) == [1_999, 2_000, 2_000, 3_001]
 }
 
+test "a phone that shows one second twice keeps the fractions of the other hour" {
+  bare = Stamp { wall: 2_000, utc: 3_602_000, model: "A", has_fraction: false }
+  album = album_of([stamped("a", 2_700, utc: 2_700), Original { ..stamped("b", 0), stamp: bare }])
+  expect album.pictures.map(picture => picture.reading.shown) == [2_700, 3_602_000]
+}
+
 test "UTC offsets keep a phone in order when its clock goes back, if every picture has one" {
   (before, after) = (stamped("before", 50, utc: 10), stamped("after", 20, utc: 40))
   expect order_of([after, before]) == "before after"

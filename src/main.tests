@@ -219,6 +219,24 @@ test "a picture with no fraction of a second stays after the one before it" with
   })
 }
 
+test "a picture keeps its fraction if only another second's stamp has none" with scenarios {
+  scenarios.run(main, autostart: false, () => {
+    write_file("ana/1.jpg", jpeg(Tags { taken: "2026:10:04 09:01:30", subsecond: "700" }))
+    write_file("ana/2.jpg", picture("09:01:31"))
+    write_file("marks", gun)
+    expect run_command("-m marks ana") == CommandResult {
+      stdout: """
+        Camera  Pictures  Marks  Offset         Drift         Tied to
+        ana            2      1  1m 30.7s fast  not measured  true time
+        Offsets are as of 2026-10-04 09:00:00 UTC, the earliest true time.
+
+        2 pictures in the timeline, 0 set apart.
+
+        """,
+    }
+  })
+}
+
 test "a finish time that's mistyped by a minute is flagged, unless steep drifts are allowed"
     with scenarios {
   scenarios.run(main, autostart: false, () => {
