@@ -85,20 +85,35 @@ spec fn has_clock_per_model(pictures: [Picture]) -> Bool {
   }
 }
 
-// A picture's reading is its own time, of the kind that its whole camera goes by. A stamp may be
-// cut to its second.
+// A picture's reading is its own time, of the kind that its whole camera goes by.
 spec fn has_own_times(pictures: [Picture], cameras: [Camera]) -> Bool {
   every picture in pictures {
-    cameras.get(picture.reading.clock) is some(camera) and is_own_time(picture, camera)
+    cameras.get(picture.reading.clock) is some(camera) and is_own_time(picture, camera, pictures)
   }
 }
 
-spec fn is_own_time(picture: Picture, camera: Camera) -> Bool {
+// A stamp is cut to its second if, and only if, one of its camera's stamps then has no fraction.
+spec fn is_own_time(picture: Picture, camera: Camera, pictures: [Picture]) -> Bool {
   shown = picture.reading.shown
   stamp = picture.original.stamp else return shown == picture.original.modified
-  own = if camera.shows_local_time { some(stamp.wall) } else { stamp.utc }
-  time = own else return false
-  shown == time or shown == 1_000 * time.floor_div(1_000)
+  time = own_time(stamp, camera) else return false
+  is_cut = any other in pictures {
+    other.reading.clock == picture.reading.clock
+      and is_bare_in(other.original, time.floor_div(1_000), camera)
+  }
+
+  shown == if is_cut { 1_000 * time.floor_div(1_000) } else { time }
+}
+
+spec fn is_bare_in(original: Original, second: Int, camera: Camera) -> Bool {
+  original.stamp is some(stamp)
+    and not stamp.has_fraction
+    and own_time(stamp, camera) is some(time)
+    and time.floor_div(1_000) == second
+}
+
+spec fn own_time(stamp: Stamp, camera: Camera) -> Millis? {
+  if camera.shows_local_time { some(stamp.wall) } else { stamp.utc }
 }
 
 // Returns the name that a mark gives the picture, as in ana/DCIM/IMG_0012.JPG.
@@ -159,7 +174,7 @@ fn Album.add_camera(edit self, folder: Size, label: Str, originals: [Original]) 
     picture.folder == folder
       and picture.reading.clock == old @cameras.size
       and picture.original.stamp?.model == originals[0].stamp?.model
-      and is_own_time(picture, @cameras[old @cameras.size])
+      and is_own_time(picture, @cameras[old @cameras.size], @pictures[old @pictures.size..])
   }
 
   claim every other: Size {
