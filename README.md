@@ -64,8 +64,9 @@ The proofs are about runs that don't panic.
 The pictures:
 - Each regular file that a folder's listing gives, unless it's hidden, is a picture just once. It's
   on the clock of its folder and model, and each camera's pictures are in the order of their times
-  and then of their names. The listing, reading the stamps, which of them lose their fractions, and
-  that 9 comes before 10 are only tested.
+  and then of their names. Its time is its own stamp's, and keeps its fraction of a second unless
+  one of its camera's stamps in that second has none. The listing, reading the stamps, whether a
+  camera goes by its offsets from UTC, and that 9 comes before 10 are only tested.
 - The plan has exactly one copy of each picture. Just the cameras that have no clock are set apart,
   under their own paths and file times. Every other copy's file time is its corrected time.
 - Sorted by name, the timeline's copies are in the order of those times, and each camera's are in

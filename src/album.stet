@@ -88,32 +88,33 @@ spec fn has_clock_per_model(pictures: [Picture]) -> Bool {
 // A picture's reading is its own time, of the kind that its whole camera goes by.
 spec fn has_own_times(pictures: [Picture], cameras: [Camera]) -> Bool {
   every picture in pictures {
-    cameras.get(picture.reading.clock) is some(camera) and is_own_time(picture, camera, pictures)
+    cameras.get(picture.reading.clock) is some(camera)
+      and is_own_time(picture, camera.shows_local_time, pictures)
   }
 }
 
 // A stamp is cut to its second if, and only if, one of its camera's stamps then has no fraction.
-spec fn is_own_time(picture: Picture, camera: Camera, pictures: [Picture]) -> Bool {
+spec fn is_own_time(picture: Picture, is_local: Bool, pictures: [Picture]) -> Bool {
   shown = picture.reading.shown
   stamp = picture.original.stamp else return shown == picture.original.modified
-  time = own_time(stamp, camera) else return false
+  time = own_time(stamp, is_local) else return false
   is_cut = any other in pictures {
     other.reading.clock == picture.reading.clock
-      and is_bare_in(other.original, time.floor_div(1_000), camera)
+      and is_bare_in(other.original, time.floor_div(1_000), is_local)
   }
 
   shown == if is_cut { 1_000 * time.floor_div(1_000) } else { time }
 }
 
-spec fn is_bare_in(original: Original, second: Int, camera: Camera) -> Bool {
+spec fn is_bare_in(original: Original, second: Int, is_local: Bool) -> Bool {
   original.stamp is some(stamp)
     and not stamp.has_fraction
-    and own_time(stamp, camera) is some(time)
+    and own_time(stamp, is_local) is some(time)
     and time.floor_div(1_000) == second
 }
 
-spec fn own_time(stamp: Stamp, camera: Camera) -> Millis? {
-  if camera.shows_local_time { some(stamp.wall) } else { stamp.utc }
+spec fn own_time(stamp: Stamp, is_local: Bool) -> Millis? {
+  if is_local { some(stamp.wall) } else { stamp.utc }
 }
 
 // Returns the name that a mark gives the picture, as in ana/DCIM/IMG_0012.JPG.
@@ -174,7 +175,11 @@ fn Album.add_camera(edit self, folder: Size, label: Str, originals: [Original]) 
     picture.folder == folder
       and picture.reading.clock == old @cameras.size
       and picture.original.stamp?.model == originals[0].stamp?.model
-      and is_own_time(picture, @cameras[old @cameras.size], @pictures[old @pictures.size..])
+      and is_own_time(
+        picture,
+        @cameras[old @cameras.size].shows_local_time,
+        @pictures[old @pictures.size..],
+      )
   }
 
   claim every other: Size {
@@ -187,13 +192,7 @@ fn Album.add_camera(edit self, folder: Size, label: Str, originals: [Original]) 
   // A phone's display jumps when summer time ends, so its UTC offsets are needed to keep its
   // pictures in order. But using them on only some of the pictures would shuffle those.
   has_offsets = originals.all(original => original.stamp?.utc is not none)
-  bare_seconds = seconds_with_no_fraction(originals)
-  clock = @cameras.size
-  pictures = in_order(originals.map(original => {
-    shown = shown_by(original, has_offsets, bare_seconds)
-    Picture { folder, original, reading: Reading { clock, shown } }
-  }))
-
+  pictures = in_order(pictures_of(folder, @cameras.size, originals, has_offsets))
   @cameras.push(Camera {
     label,
     shows_local_time: originals[0].stamp is not none and not has_offsets,
@@ -202,6 +201,27 @@ fn Album.add_camera(edit self, folder: Size, label: Str, originals: [Original]) 
   })
 
   @pictures.append(pictures)
+}
+
+fn pictures_of(
+  folder: Size,
+  clock: Size,
+  originals: [Original],
+  uses_offset: Bool,
+) -> List<Picture> {
+  proved require not uses_offset or originals.all(original => original.stamp?.utc is not none)
+  claim result.map(picture => picture.original) == originals
+  claim every picture in result {
+    picture.folder == folder
+      and picture.reading.clock == clock
+      and is_own_time(picture, not uses_offset, result)
+  }
+
+  bare_seconds = seconds_with_no_fraction(originals, uses_offset)
+  originals.map(original => {
+    shown = shown_by(original, uses_offset, bare_seconds)
+    Picture { folder, original, reading: Reading { clock, shown } }
+  })
 }
 
 fn in_order(pictures: [Picture]) -> List<Picture> {
@@ -227,15 +247,31 @@ fn in_order(pictures: [Picture]) -> List<Picture> {
 
 // Returns the seconds in which some picture has no fraction. The others' fractions can't place it
 // among them, so those seconds go by the names alone.
-fn seconds_with_no_fraction(originals: [Original]) -> Set<Millis> {
-  stamps = originals.filter_map(original => original.stamp)
-  Set.of(stamps.filter(stamp => not stamp.has_fraction).map(stamp => stamp.wall))
+fn seconds_with_no_fraction(originals: [Original], uses_offset: Bool) -> Set<Millis> {
+  proved require not uses_offset or originals.all(original => original.stamp?.utc is not none)
+  claim every time: Millis {
+    result.has(second_of(time))
+      == any original in originals { is_bare_in(original, time.floor_div(1_000), not uses_offset) }
+  }
+
+  var seconds = Set<Millis>()
+  for original in originals {
+    if original.stamp is some(stamp) and not stamp.has_fraction {
+      seconds.add(second_of(time_of(stamp, uses_offset)))
+    }
+  }
+
+  seconds
 }
 
 fn shown_by(original: Original, uses_offset: Bool, bare_seconds: Set<Millis>) -> Millis {
   stamp = original.stamp else return original.modified
-  time = if uses_offset and stamp.utc is some(utc) { utc } else { stamp.wall }
-  if bare_seconds.has(second_of(stamp.wall)) { second_of(time) } else { time }
+  time = time_of(stamp, uses_offset)
+  if bare_seconds.has(second_of(time)) { second_of(time) } else { time }
+}
+
+fn time_of(stamp: Stamp, uses_offset: Bool) -> Millis {
+  if uses_offset and stamp.utc is some(utc) { utc } else { stamp.wall }
 }
 
 fn second_of(time: Millis) -> Millis { Millis(time - time.floor_mod(1_000)) }
