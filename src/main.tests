@@ -431,6 +431,16 @@ test "a timeline that has the only copy of a file is kept" with scenarios {
   })
 }
 
+test "notes in the report stop a rerun" with scenarios {
+  after_a_first_try(() => {
+    noted = "{read_file("day/report.txt") else ""}Ask Ana when the last runner came in.\n"
+    write_file("day/report.txt", noted)
+    result = run_command("-m poor -o day ana ben")
+    expect result.exit_code == 2 and result.stdout == "" and result.stderr.contains("report.txt")
+    expect read_file("day/report.txt") == noted
+  })
+}
+
 // Whether a power cut now would leave the last copy of a run with the good marks, wherever it is.
 fn are_new_copies_flushed() -> Bool {
   var after = main_host().edit_disk(disk => disk.at_snapshot())
