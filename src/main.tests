@@ -441,6 +441,51 @@ test "notes in the report stop a rerun" with scenarios {
   })
 }
 
+type Edit = append | change_a_byte | shorten
+
+test "any edit to any file of the timeline stops a rerun" with scenarios {
+  after_a_first_try(() => {
+    paths = files_in("day/")
+    path = paths[each(0..paths.size)]
+    var bytes = read_file_bytes(path) else panic("it was listed")
+    match each(Edit.all) {
+      :append => bytes.extend("Ben won")
+      :change_a_byte => bytes[0] ^= 1
+      :shorten => bytes.truncate(bytes.size - 1)
+    }
+
+    write_file(path, bytes)
+    before = contents_of("day")
+    result = run_command("-m marks -o day ana ben")
+    expect result.exit_code == 2 and result.stderr.contains("would lose {path["day/".size..]},")
+    expect contents_of("day") == before
+  })
+}
+
+type Harmless = missing_report | unrecorded_report | empty_folder | renamed_copy
+
+test "a timeline that has nothing to lose is replaced" with scenarios {
+  after_a_first_try(() => {
+    match each(Harmless.all) {
+      :missing_report => remove_file("day/report.txt")
+      :unrecorded_report => {
+        marker = "This folder is a timeline. The next run of straighten may replace it.\n"
+        write_file("day/.straighten-timeline", marker)
+        write_file("day/report.txt", "The report of a version that didn't record it")
+      }
+      :empty_folder => main_host().edit_disk(disk => { disk.folders["day/best"] = true })
+      :renamed_copy => {
+        remove_file("day/0001_2026-10-04_07-00-00_ana_1.jpg")
+        write_file("day/the gun.jpg", picture("09:01:30"))
+      }
+    }
+
+    expect run_command("-m marks -o day ana ben") == CommandResult { stdout: good_report }
+    expect run_command("-m marks -o fresh ana ben") == CommandResult { stdout: good_report }
+    expect contents_of("day") == contents_of("fresh")
+  })
+}
+
 // Whether a power cut now would leave the last copy of a run with the good marks, wherever it is.
 fn are_new_copies_flushed() -> Bool {
   var after = main_host().edit_disk(disk => disk.at_snapshot())
