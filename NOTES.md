@@ -10,8 +10,6 @@
 - **Should the report show the clocks that the copies go by?** It shows the best fit, as you asked
   that reports stay as they are. With few and sloppy marks, the copies can be seconds from that.
   Keeping them closer would break rule 9, so that isn't done.
-- **Should notes that I add to report.txt stop a rerun?** It's rewritten, so they're lost, as are
-  empty folders and new names that I gave to copies. The marker could record the report's hash.
 - **May the program write anywhere beside the output folder?** It would need that to check the old
   timeline after the swap. Today it's confined to `--out`, and a file that's saved there just
   before the swap is lost, against rule 1. README.md says how long that lasts.
@@ -71,7 +69,9 @@
 - A private original's copy is private.
 - A name that would be over 255 bytes loses its middle.
 - The output's parent has to exist. The output has to be missing, empty or an earlier timeline, and
-  not a link. Its report.txt is rewritten by every run, and a second run at once is turned away.
+  not a link. A second run at once is turned away.
+- A report.txt whose bytes have changed stops a rerun, as a retouched copy does, and so does an
+  edited marker file. A missing report, an empty folder or a renamed copy doesn't.
 - A rerun needs room for both timelines until the swap. Where the disk can't swap, as on exFAT, the
   folder is missing for a moment.
 - An original that changes during a run stops it, with the exit code 3.

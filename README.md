@@ -39,7 +39,9 @@ race/ then has the report, and:
     set-apart/cy/P1000.JPG
 
 Improve the marks and run it again. It starts from the originals, and swaps the new folder for the
-old in one step. It refuses if that would lose a file, such as a copy that you've retouched.
+old in one step. It refuses if that would lose a file, such as a copy that you've retouched, or
+a report that you've added notes to. It can't tell that of a report from an earlier version, which
+kept no hash of it, so that one is replaced.
 
 - One mark gives a camera's offset. For its drift, mark one picture early and one late.
 - Where the marks settle a clock exactly, as those two do, a copy gets the very second that you
@@ -99,9 +101,10 @@ The two kinds of clock, which are the report's best fit and the copies' exact on
 Your files:
 - Nothing is written without `--out`, or before that folder has been checked to be apart from the
   originals. That check itself is only tested.
-- The new folder isn't handed over to replace the old one until each file listed in the old one, but
-  for its report and its marker, has been read and has the size and the 64-bit hash of a new copy.
-  The hash guards against accidents, and not against forgery.
+- The new folder isn't handed over to replace the old one until each file listed in the old one has
+  been read and has the size and the 64-bit hash of a new copy. The exceptions are a marker that's
+  as a run would write it, and a report that has the hash in that marker, or whose marker is from an
+  earlier version. The hash guards against accidents, and not against forgery.
 - The disk is asked to flush the copies before that check. The proof doesn't cover a file that's
   saved in the old folder between the check and the swap. That takes a moment on Linux's own disks.
   On FAT, exFAT, FUSE and network disks, and before Linux 5.17, it takes the whole flush, so don't

@@ -1,16 +1,12 @@
 // Decides whether the folder that's already at the output's place may be replaced.
 //
-// It has to be an earlier timeline, and the new one has to hold the bytes of every file in it. That
-// one rule protects a file that someone added, a copy that they retouched, and a copy whose
-// original has since been deleted.
+// It has to be an earlier timeline, and the new one has to hold the bytes of every file in it that
+// a run didn't make up. That one rule protects a file that someone added, a copy that they
+// retouched, notes in the report, and a copy whose original has since been deleted.
 import io
 import ./fingerprint { Fingerprint }
+import ./marker { is_as_written, marker_name }
 import ./refusal { Refusal, refusal }
-
-// A hidden file that marks a folder as a timeline.
-pub const marker_name = ".straighten-timeline"
-
-pub const report_name = "report.txt"
 
 // A quick look, to save copying for minutes and then giving up. `sizes` are those of the originals.
 pub fn check_sizes(out: Path, sizes: Set<Int>) {
@@ -54,7 +50,7 @@ fn check_copied(out: Path, entries: [io.Entry], copied: Set<Fingerprint>) {
   }
 }
 
-// Returns the files that replacing the folder would remove, apart from those that each run writes.
+// Returns the files that replacing the folder would remove, but for an unedited marker and report.
 fn files_at_stake(out: Path) -> List<io.Entry> {
   claim before io.Folder.open_to_read(path) { path == out }
   claim if succeeds {
@@ -67,13 +63,13 @@ fn files_at_stake(out: Path) -> List<io.Entry> {
       or every io.Folder.walk(_, _, _, _) returned entries { entries.is_empty() }
   }
 
-  // Nothing in it is passed over but folders and those two files.
+  // Nothing in it is passed over but folders, and those two files if they're as they were written.
   claim if succeeds {
-    every io.Folder.walk(_, below, _, _) returned entries {
+    after io.Folder.walk(_, below, _, _) returned entries {
       below == "" and every entry in entries {
         entry.stat.kind is :folder
           or (entry.stat.kind is :file
-            and (entry.name is ".straighten-timeline" | "report.txt" or result.has(entry)))
+            and (result.has(entry) or is_as_written(name: entry.name) returned true))
       }
     }
   }
@@ -88,9 +84,12 @@ fn files_at_stake(out: Path) -> List<io.Entry> {
     fail would_be_lost(out, special.name)
   }
 
-  entries.filter(entry => {
-    entry.stat.kind is :file and entry.name != marker_name and entry.name != report_name
-  })
+  var at_stake = List<io.Entry>()
+  for entry in entries {
+    if entry.stat.kind is :file and not is_as_written(folder, entry.name) { at_stake.push(entry) }
+  }
+
+  at_stake
 }
 
 fn would_be_lost(out: Path, name: Str) -> Refusal {

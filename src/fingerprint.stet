@@ -41,6 +41,14 @@ pub fn Hasher.fingerprint(self) -> Fingerprint {
   Fingerprint { size: @size, hash: @hash.digest() }
 }
 
+pub fn Fingerprint.of(contents: [u8]) -> Fingerprint {
+  claim result.is_of(contents)
+
+  var hasher = Hasher.new()
+  hasher.add(contents)
+  hasher.fingerprint()
+}
+
 // It's of the whole file, if nothing changes that meanwhile.
 pub fn Fingerprint.read(folder: io.Folder, name: Str) -> Fingerprint {
   claim never uses files except [files.read]

@@ -5,12 +5,11 @@ import file_trees
 import io
 import system { EntryMetadata, TreeOptions, UnpackStep }
 import unix { FileControl }
-import ./earlier { marker_name, report_name }
+import ./earlier
 import ./fingerprint { Fingerprint, Hasher }
+import ./marker { marker_name, marker_text, report_name }
 import ./sources { Sources }
 import ./timeline { PlannedCopy }
-
-const marker_text = "This folder is a timeline. The next run of straighten may replace it.\n"
 
 // Returns the names of the copies whose file times the disk couldn't store.
 pub fn publish(out: Path, sources: Sources, copies: [PlannedCopy], report: Str) -> List<Text> {
@@ -97,7 +96,7 @@ fn Writer.step(edit self, out: Path, edit bytes: List<u8>) -> UnpackStep {
     :starting => {
       earlier.check_sizes(out, Set.of(@sources.album.pictures.map(each => each.original.size)))
       @stage = :copying
-      bytes.extend(marker_text)
+      bytes.extend(marker_text(Fingerprint.of(@report)))
       :file(marker_name, EntryMetadata {})
     }
     :copying if @open is not none => @continue_copy(edit bytes)

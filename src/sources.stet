@@ -2,8 +2,8 @@
 import io
 import ./album { Album, Folder, Original }
 import ./correction { Millis }
-import ./earlier { marker_name }
 import ./exif
+import ./marker { marker_name }
 import ./refusal { refusal }
 
 // `folders` are in the order of the album's names. `skipped` has the paths of links and the like.
