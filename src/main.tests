@@ -159,6 +159,48 @@ test "the starting gun's picture gets the second that was typed" with scenarios 
   })
 }
 
+test "three true times that disagree a little are each shown as typed" with scenarios {
+  scenarios.run(main, autostart: false, () => {
+    result = run_race(
+      [
+        ("ana", ["09:01:30", "09:01:30", "10:01:30", "10:31:31", "12:01:30"]),
+        ("ben", ["08:00:00"]),
+      ],
+      [
+        gun,
+        "ana/4.jpg = 2026-10-04 10:30:00",
+        "ana/5.jpg = 2026-10-04 12:00:00",
+        "ana/1.jpg = ben/1.jpg",
+      ],
+    )
+
+    expect result == CommandResult {
+      stdout: """
+        Camera  Pictures  Marks  Offset          Drift         Tied to
+        ana            5      4  1m 30.3s fast   none          true time
+        ben            1      1  59m 59.7s slow  not measured  ana
+        Offsets are as of 2026-10-04 09:00:00 UTC, the earliest true time.
+
+        6 pictures in the timeline, 0 set apart.
+
+        """,
+    }
+
+    expect_copies([
+      ("09:00:00", "ana_1"),
+      ("09:00:00", "ana_2"),
+      ("09:00:00", "ben_1"),
+      ("09:59:59", "ana_3"),
+      ("10:30:00", "ana_4"),
+      ("12:00:00", "ana_5"),
+    ])
+
+    write_file("ben/1.jpg", concat([picture("08:00:00"), ", retouched"]))
+    again = run_command("-m marks -o race ana ben")
+    expect again.exit_code == 2 and again.stderr.contains("_2026-10-04_09-00-00_ben_1.jpg")
+  })
+}
+
 test "a picture from last week on the same card doesn't move the starting gun" with scenarios {
   scenarios.run(main, autostart: false, () => {
     write_file("ana/old.jpg", jpeg(Tags { taken: "2026:09:27 09:01:30" }))
