@@ -1,5 +1,6 @@
 // These tests run the real main on a simulated machine, whose time zone is UTC.
 import io
+import random
 import sim
 import server/scenarios {
   CommandResult, check_all_or_nothing, check_concurrent, main_host, read_file, read_file_bytes,
@@ -322,6 +323,35 @@ test "a finish time that's mistyped by a minute is flagged, unless steep drifts 
 fn time_of_day(seconds_after_nine: Int) -> Text {
   seconds = 9 * 3_600 + seconds_after_nine
   [seconds / 3_600, seconds / 60 % 60, seconds % 60].map(part => part.zero_pad(2)).join(":")
+}
+
+// Three cameras take a picture at each of three moments, and stamp it to the whole second. At each
+// moment one picture has its true time, and a chain of pairs leads from it to the other two.
+test "every picture of a moment that I typed shows that time, however the clocks drift"
+    with scenarios {
+  scenarios.run(main, autostart: false, () => {
+    var rng = random.new(each(0..60)), names: List<Str> = ["ana", "ben", "cy"]
+    moments = List.filled_by(3, i => 3_600 * i + rng.below(1_800))
+    for name in names {
+      (ahead_ms, gain_ms) = (rng.below(900_000), rng.between(-3_000, 3_000))
+      for i, moment in moments {
+        shown = (1_000 * moment + ahead_ms + gain_ms * moment / 3_600) / 1_000
+        write_file("{name}/{i}.jpg", picture(time_of_day(shown)))
+      }
+    }
+
+    var marks = "", expected = List<(Text, Text)>()
+    for i, moment in moments {
+      rng.shuffle(edit names)
+      marks.add("{names[0]}/{i}.jpg = 2026-10-04 {time_of_day(moment)}\n")
+      for j in 1..3 { marks.add("{names[j]}/{i}.jpg = {names[j - 1]}/{i}.jpg\n") }
+      for name in names.sorted() { expected.push((time_of_day(moment), "{name}_{i}")) }
+    }
+
+    write_file("marks", marks)
+    expect run_command("-m marks -o race ana ben cy").exit_code == 0
+    expect_copies(expected.map(((time, name)) => (time[..], name[..])))
+  })
 }
 
 test "by default a working clock is believed, and a slip of a minute is never taken for drift"
