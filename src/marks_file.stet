@@ -6,23 +6,28 @@ import zone { Zone }
 import ./album { Album }
 import ./correction { Millis }
 import ./marks { Mark, Reading }
+import ./moments { Side, Tie }
 
-// `texts` has each mark as it was written.
-pub data MarksFile { marks: List<Mark> = [], texts: List<Text> = [] }
+// `ties` has each mark by its pictures, and `texts` has it as it was written.
+pub data MarksFile { marks: List<Mark> = [], ties: List<Tie> = [], texts: List<Text> = [] }
 
 // Has a message for each line that can't be used, so that they can all be mended at once.
 pub data BadLines { messages: List<Text> }
 
 data Mistake { message: Text }
 
-// One side of a mark. A picture is a position in the album.
-type Side = picture(Size) | true_time(Millis)
-
 // The pictures that each name could mean. A mark may leave out the folders below the camera's.
 type Names = Map<Text, List<Size>>
 
 // A true time with no offset from UTC is read in the zone `local`.
 pub fn parse(text: Str, album: Album, local: Zone) -> MarksFile {
+  claim if succeeds {
+    result.ties.size == result.marks.size and every i, tie in result.ties {
+      result.marks[i].first == reading_of(:picture(tie.picture), album)
+        and result.marks[i].second == reading_of(tie.other, album)
+    }
+  }
+
   names = names_in(album)
   var file = MarksFile {}, messages = List<Text>(), line_of = Map<(Side, Side), Size>()
   for index, raw in text.lines() {
@@ -30,7 +35,8 @@ pub fn parse(text: Str, album: Album, local: Zone) -> MarksFile {
     if written.is_empty() or is_comment(written, names) { continue }
 
     {
-      (first, second) = parse_sides(written, names, local)
+      tie = parse_tie(written, names, local)
+      (first, second) = (Side.picture(tie.picture), tie.other)
 
       // A repeated mark would get two votes against the others.
       if (line_of.get((first, second)) else line_of.get((second, first))) is some(earlier) {
@@ -44,6 +50,7 @@ pub fn parse(text: Str, album: Album, local: Zone) -> MarksFile {
 
       line_of[(first, second)] = line
       file.marks.push(mark)
+      file.ties.push(tie)
       file.texts.push(written)
     } catch mistake {
       messages.push("line {line}: {mistake.message}")
@@ -79,23 +86,27 @@ fn find_equals_sign(line: Str, names: Names) -> Size? {
   none
 }
 
-fn parse_sides(line: Str, names: Names, local: Zone) -> (Side, Side) {
+fn parse_tie(line: Str, names: Names, local: Zone) -> Tie {
   at = find_equals_sign(line, names)
     else line.find('=')
     else fail Mistake { message: "expected PICTURE = PICTURE, or PICTURE = TIME" }
 
-  first = find_picture(line[..at].trim(), names)
+  picture = find_picture(line[..at].trim(), names)
   rest = line[at + 1..].trim()
-  (first, if rest.has('/') { find_picture(rest, names) } else { parse_true_time(rest, local) })
+  if rest.has('/') {
+    return Tie { picture, other: :picture(find_picture(rest, names)) }
+  }
+
+  Tie { picture, other: parse_true_time(rest, local) }
 }
 
-fn find_picture(name: Str, names: Names) -> Side {
+fn find_picture(name: Str, names: Names) -> Size {
   found = names.get(name) else fail Mistake { message: "there's no picture \"{name}\"" }
   [only] = found else fail Mistake {
     message: "{found.size} pictures are called \"{name}\", so give its whole path",
   }
 
-  :picture(only)
+  only
 }
 
 const time_patterns: [Str; 4] = ["%F %T%.f", "%F %T%.f %z", "%FT%T%.f", "%FT%T%.f %z"]
