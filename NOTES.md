@@ -1,15 +1,6 @@
 # Notes
 
 ## Open questions about the spec
-- **Should a typed time show even where the marks don't settle its clock exactly?** If marks
-  disagree within the tolerance, or are too close together to give the drift in full, the copies go
-  by the report's best fit. A picture typed as 09:00:00 can then work out to 08:59:59.7, and is
-  named 08:59:59. With whole-second stamps and right marks, some typed time missed its second in 274
-  of 300 races that had three true times, and in 87 of 300 that had one on each of two cameras,
-  where an unmeasured drift was taken for zero. Typed times could win over pairs instead.
-- **Should the report show the clocks that the copies go by?** It shows the best fit, as you asked
-  that reports stay as they are. With few and sloppy marks, the copies can be seconds from that.
-  Keeping them closer would break rule 9, so that isn't done.
 - **May the program write anywhere beside the output folder?** It would need that to check the old
   timeline after the swap. Today it's confined to `--out`, and a file that's saved there just
   before the swap is lost, against rule 1. README.md says how long that lasts.
@@ -26,6 +17,7 @@
    used, even if that sets a camera apart. That holds in full unless the report says that there were
    too many mistakes to try every explanation.
 9. When my marks put a picture exactly on a second, its copy's name and file time show that second.
+10. A picture shows the time that I typed for it, within the limits that README.md gives.
 
 ## Other rules
 - A camera is one model in one folder. Files with no Exif time count as one more camera there, shown
@@ -56,12 +48,16 @@
 - With just one true time, drifts are compared with the camera that has it, and shown as "roughly".
 - If `--max-drift` allows a drift over 5 seconds an hour, it's pointed out, but doesn't change the
   exit code.
-- A mark that no other disputes holds exactly in the copies' times. A camera that reaches true time
+- A mark that no other disputes holds exactly by the copies' clocks. A camera that reaches true time
   only through another doesn't dispute that one's marks, unless it's needed to show its drift.
 - A clock keeps its best fit if making its marks hold exactly would take more than the drift limit,
   or would put another mark past the tolerance, which rule 5 forbids.
-- The report always shows the best fit, which can differ from the exact clock that the copies go by:
+- The report always shows the best fit, which can differ from the exact clock that copies go by:
   by up to twice the tolerance at a true time, and by more along a chain or beyond a camera's marks.
+- Typed times are put on top of those clocks, so they change no flag and nothing in the report.
+- Typed times are given up picture by picture. If two would reverse a camera, both go, but pictures
+  that are paired with them keep theirs. If a mark would be past the tolerance, every typed time goes
+  that moves its sides apart. A picture that loses its typed time is then like any other.
 - A time between two seconds is cut to the earlier, however close it is to the later, and the
   copies' numbers give the order within a second. If the disk can't store a time, there's a
   warning, and the exit code is 1. FAT's times are two seconds apart, and that gets no warning.

@@ -44,8 +44,12 @@ a report that you've added notes to. It can't tell that of a report from an earl
 kept no hash of it, so that one is replaced.
 
 - One mark gives a camera's offset. For its drift, mark one picture early and one late.
-- Where the marks settle a clock exactly, as those two do, a copy gets the very second that you
-  typed. Marks that disagree a little give a best fit. A time between two seconds gets the earlier.
+- A picture that unflagged marks put at just one typed time, directly or through a chain of pairs,
+  gets exactly that time. Other pictures go by their clocks, and move only as far as their camera's
+  order needs. A time between two seconds gets the earlier. The report still shows the best fit.
+- Typed times have a limit. Where they would reverse a camera's order, or put an unflagged mark past
+  the tolerance, the pictures concerned keep their clocks' times. So do the pictures of a moment that
+  has two different typed times.
 - Marks can only be checked against each other. It takes two to notice a mistake and three to tell
   which it is, and a wrong mark that nothing contradicts is believed. If the mistakes are too many
   to try every explanation, the report says so. Mend the flagged marks then, and run it again.
@@ -88,6 +92,14 @@ The marks:
   cameras, it's not needed for any number of mistakes among 14 marks, 4 among 20, 3 among 30, or 2
   among 75.
 - A camera is corrected if, and only if, a chain of unflagged marks ties it to a true time.
+
+The typed times:
+- A picture's corrected time is its typed time, if unflagged marks put it at just one and that isn't
+  given up. Any other's is its clock's time, or the typed time that its camera's order needs.
+- A typed time is only given up if it's out of order with another of its camera, or if it was found
+  to move one side of a mark that was past the tolerance. That it's spared when it moves that side
+  toward the other is only tested.
+- They reverse no camera's order, and a mark that the clocks keep within the tolerance stays so.
 
 The two kinds of clock, which are the report's best fit and the copies' exact one:
 - At a picture that has an unflagged true time, they're at most twice the tolerance apart, and each

@@ -5,6 +5,8 @@ import ./album { Album, Folder, Original }
 import ./correction { Millis }
 import ./fit { Setup }
 import ./marks { Mark, Reading }
+import ./moments { Side, Tie }
+import ./placing
 import ./solution
 import ./timeline
 
@@ -114,6 +116,19 @@ fn ExactRace.album(self, edit rng: random.Rng) -> Album {
   }))
 }
 
+// Returns the marks by their pictures, but for the loose ones, which name none of the album's.
+fn ExactRace.ties(self, album: Album) -> List<Tie> {
+  @marks.filter_map(mark => {
+    other = if mark.second.clock == @true_clock() {
+      Side.true_time(mark.second.shown)
+    } else {
+      Side.picture(try album.pictures.find_where(picture => picture.reading == mark.second))
+    }
+
+    Tie { picture: try album.pictures.find_where(picture => picture.reading == mark.first), other }
+  })
+}
+
 fn check_exact_race(seed: u32) {
   var rng = random.new(seed)
   settled_count = rng.between(1, 4)
@@ -127,7 +142,9 @@ fn check_exact_race(seed: u32) {
   setup = Setup { outings, tolerance_ms: 2_000, max_drift: 30 }
   utc = zone.parse_posix("UTC0") else panic("it's valid")
   solved = solution.solve(setup, race.marks)
-  for planned in timeline.plan(album, solved.conversions, utc) {
+  shots = placing.shots_of(album, solved.conversions)
+  times = placing.place(shots, race.ties(album), setup.tolerance_ms)
+  for planned in timeline.plan(album, times, utc) {
     reading = album.pictures[planned.picture].reading
     if reading.clock >= settled_count { continue }
     expect planned.modified == race.true_time(reading)

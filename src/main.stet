@@ -8,7 +8,8 @@ import system
 import zone
 import ./correction { SecondsPerHour }
 import ./fit { Setup, ToleranceMs }
-import ./marks_file
+import ./marks_file { MarksFile }
+import ./placing
 import ./publish
 import ./refusal { Refusal }
 import ./report
@@ -67,8 +68,30 @@ fn run(options: Options) -> Outcome {
     last marks_file.parse returned file and file.marks == marks
   }
 
-  claim before timeline.plan(_, conversions, _) {
+  claim before placing.shots_of(_, conversions) {
     last solution.solve returned solved and solved.conversions == conversions
+  }
+
+  claim before placing.place(shots, ties, tolerance_ms) {
+    last placing.shots_of returned found
+      and found == shots
+      and last MarksFile.trusted_ties returned trusted
+      and trusted == ties
+      and tolerance_ms == options.tolerance.ms()
+  }
+
+  claim before MarksFile.trusted_ties(file, verdicts) {
+    last marks_file.parse returned parsed
+      and parsed == file
+      and last solution.solve returned solved
+      and solved.verdicts == verdicts
+  }
+
+  claim before timeline.plan(album, times, _) {
+    last placing.shots_of(shot, _) returned _
+      and shot == album
+      and last placing.place returned placed
+      and placed == times
   }
 
   claim before write(_, sources, copies, _) {
@@ -96,7 +119,9 @@ fn run(options: Options) -> Outcome {
   findings = report.report(sources.album, file, setup, solved, local)
   var is_clean = sources.skipped.is_empty() and not report.needs_attention(sources.album, solved)
   if options.out is some(out) {
-    copies = timeline.plan(sources.album, solved.conversions, local)
+    shots = placing.shots_of(sources.album, solved.conversions)
+    times = placing.place(shots, file.trusted_ties(solved.verdicts), setup.tolerance_ms)
+    copies = timeline.plan(sources.album, times, local)
     for name in write(out.path(), sources, copies, findings) {
       complain("the disk couldn't store the file time of {name}")
       is_clean = false

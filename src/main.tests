@@ -202,6 +202,28 @@ test "three true times that disagree a little are each shown as typed" with scen
   })
 }
 
+test "a flagged true time isn't shown, and doesn't cost its picture the one that's right"
+    with scenarios {
+  scenarios.run(main, autostart: false, () => {
+    marks = [
+      gun,
+      "ana/1.jpg = 2026-10-04 09:01:00",
+      "ana/2.jpg = 2026-10-04 10:05:00",
+      "ana/3.jpg = 2026-10-04 10:30:00",
+      "ana/4.jpg = 2026-10-04 12:00:00",
+    ]
+
+    stamps: List<Str> = ["09:01:30", "10:01:30", "10:31:31", "12:01:30"]
+    expect run_race([("ana", stamps)], marks).exit_code == 1
+    expect_copies([
+      ("09:00:00", "ana_1"),
+      ("09:59:59", "ana_2"),
+      ("10:30:00", "ana_3"),
+      ("12:00:00", "ana_4"),
+    ])
+  })
+}
+
 test "a picture from last week on the same card doesn't move the starting gun" with scenarios {
   scenarios.run(main, autostart: false, () => {
     write_file("ana/old.jpg", jpeg(Tags { taken: "2026:09:27 09:01:30" }))

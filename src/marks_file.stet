@@ -4,6 +4,7 @@
 //     ana/IMG_0001.JPG = 2026-10-04 09:00:00
 import zone { Zone }
 import ./album { Album }
+import ./blame { Verdict }
 import ./correction { Millis }
 import ./marks { Mark, Reading }
 import ./moments { Side, Tie }
@@ -59,6 +60,20 @@ pub fn parse(text: Str, album: Album, local: Zone) -> MarksFile {
 
   if not messages.is_empty() { fail BadLines { messages } }
   file
+}
+
+pub fn MarksFile.trusted_ties(self, verdicts: [Verdict]) -> List<Tie> {
+  require verdicts.size == @ties.size
+  claim every tie: Tie {
+    result.has(tie) == any i, given in @ties { given == tie and verdicts[i] is :trusted }
+  }
+
+  var trusted = List<Tie>()
+  for i, tie in @ties {
+    if verdicts[i] is :trusted { trusted.push(tie) }
+  }
+
+  trusted
 }
 
 fn names_in(album: Album) -> Names {

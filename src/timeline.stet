@@ -1,14 +1,12 @@
 // Puts the pictures in order, and names their copies.
 import time { max_millis, min_millis }
 import zone { Zone }
-import ./album { Album, Picture }
-import ./conversion { Conversion, exact_true_time, keeps_order }
+import ./album { Album }
 import ./correction { Millis }
-import ./marks { Reading }
 import ./numbering
 
 // `picture` is a position in the album.
-pub data Slot { picture: Size, true_time: Int }
+data Slot { picture: Size, true_time: Int }
 
 // `name` is a path below the new folder, and `modified` the copy's file time.
 pub data PlannedCopy { picture: Size, name: Text, modified: Millis }
@@ -21,23 +19,25 @@ pub const set_apart_folder = "set-apart"
 const max_name_bytes = 255
 
 // Returns a copy for each picture: those of the timeline in order, and then those set apart.
-pub fn plan(album: Album, conversions: [Conversion?], local: Zone) -> List<PlannedCopy> {
+// `times` has each picture's corrected time, or none if it's set apart.
+pub fn plan(album: Album, times: [Int?], local: Zone) -> List<PlannedCopy> {
+  proved require is_in_order(album, times)
   claim if succeeds {
     every i in 0..album.pictures.size { result.count(planned => planned.picture == i) == 1 }
   }
 
-  // Just the cameras that have no conversion are set apart.
+  // Just the pictures that have no time are set apart.
   claim if succeeds {
     every planned in result {
-      is_in_timeline(planned, album, conversions) or is_set_apart(planned, album, conversions)
+      is_in_timeline(planned, times) or is_set_apart(planned, album, times)
     }
   }
 
   // A name in the timeline is made of the copy's place in it, its file time and its own picture.
   claim if succeeds {
-    count = result.count(planned => is_in_timeline(planned, album, conversions))
+    count = result.count(planned => is_in_timeline(planned, times))
     every i, planned in result {
-      if is_in_timeline(planned, album, conversions) {
+      if is_in_timeline(planned, times) {
         i < count
           and planned.name == name_of(album, planned.picture, i + 1, count, planned.modified, local)
       }
@@ -48,8 +48,8 @@ pub fn plan(album: Album, conversions: [Conversion?], local: Zone) -> List<Plann
   claim if succeeds {
     every j in 0..result.size {
       every i in 0..j {
-        if is_in_timeline(result[j], album, conversions) {
-          is_in_timeline(result[i], album, conversions) and goes_before(result[i], result[j], album)
+        if is_in_timeline(result[j], times) {
+          is_in_timeline(result[i], times) and goes_before(result[i], result[j], album)
         }
       }
     }
@@ -68,28 +68,40 @@ pub fn plan(album: Album, conversions: [Conversion?], local: Zone) -> List<Plann
   }
 
   // It refuses nothing but a time that no file could have.
-  claim if fails { is_off_the_calendar(album, conversions) }
+  claim if fails { is_off_the_calendar(times) }
 
-  placed = timeline_copies(album, conversions, local)
-  apart = copies_set_apart(album, conversions)
-  prove placed.count(planned => is_in_timeline(planned, album, conversions)) == placed.size
-  prove apart.count(planned => is_in_timeline(planned, album, conversions)) == 0
+  placed = timeline_copies(album, times, local)
+  apart = copies_set_apart(album, times)
+  prove placed.count(planned => is_in_timeline(planned, times)) == placed.size
+  prove apart.count(planned => is_in_timeline(planned, times)) == 0
   placed + apart
 }
 
+// There's an entry for each picture, and no time is earlier than one before it from its camera.
+pub spec fn is_in_order(album: Album, times: [Int?]) -> Bool {
+  times.size == album.pictures.size and every j in 0..times.size {
+    every i in 0..j {
+      if album.pictures[i].reading.clock == album.pictures[j].reading.clock
+          and times[i] is some(early)
+          and times[j] is some(late) {
+        early <= late
+      }
+    }
+  }
+}
+
 // The copy has its picture's corrected time, and its name begins with a digit.
-spec fn is_in_timeline(planned: PlannedCopy, album: Album, conversions: [Conversion?]) -> Bool {
-  album.pictures.get(planned.picture) is some(picture)
-    and conversions.get(picture.reading.clock) is some(some(conversion))
-    and planned.modified == exact_true_time(conversion, picture.reading.shown)
+spec fn is_in_timeline(planned: PlannedCopy, times: [Int?]) -> Bool {
+  times.get(planned.picture) is some(some(time))
+    and planned.modified == time
     and planned.name.size > 0
     and '0' <= planned.name[0] <= '9'
 }
 
 // The copy keeps its original's path and file time.
-spec fn is_set_apart(planned: PlannedCopy, album: Album, conversions: [Conversion?]) -> Bool {
+spec fn is_set_apart(planned: PlannedCopy, album: Album, times: [Int?]) -> Bool {
   album.pictures.get(planned.picture) is some(picture)
-    and conversions.get(picture.reading.clock) is some(none)
+    and times.get(planned.picture) is some(none)
     and planned.modified == picture.original.modified
     and album.folder_names.get(picture.folder) is some(folder)
     and planned.name == "set-apart/" + folder + "/" + picture.original.name
@@ -104,24 +116,23 @@ spec fn goes_before(one: PlannedCopy, other: PlannedCopy, album: Album) -> Bool 
       or one.picture < other.picture)
 }
 
-spec fn is_off_the_calendar(album: Album, conversions: [Conversion?]) -> Bool {
-  any picture in album.pictures {
-    conversions.get(picture.reading.clock) is some(some(conversion))
-      and not (min_millis <= exact_true_time(conversion, picture.reading.shown) <= max_millis)
+spec fn is_off_the_calendar(times: [Int?]) -> Bool {
+  any found in times {
+    found is some(time) and not (min_millis <= time <= max_millis)
   }
 }
 
-fn timeline_copies(album: Album, conversions: [Conversion?], local: Zone) -> List<PlannedCopy> {
+fn timeline_copies(album: Album, times: [Int?], local: Zone) -> List<PlannedCopy> {
+  proved require is_in_order(album, times)
   claim if succeeds {
-    every i, picture in album.pictures {
-      result.count(planned => planned.picture == i)
-        == if conversions[picture.reading.clock] is none { 0 } else { 1 }
+    every i, time in times {
+      result.count(planned => planned.picture == i) == if time is none { 0 } else { 1 }
     }
   }
 
   claim if succeeds {
     every i, planned in result {
-      is_in_timeline(planned, album, conversions)
+      is_in_timeline(planned, times)
         and planned.name
           == name_of(album, planned.picture, i + 1, result.size, planned.modified, local)
     }
@@ -133,9 +144,9 @@ fn timeline_copies(album: Album, conversions: [Conversion?], local: Zone) -> Lis
     }
   }
 
-  claim if fails { is_off_the_calendar(album, conversions) }
+  claim if fails { is_off_the_calendar(times) }
 
-  slots = arrange(album.pictures.map(picture => picture.reading), conversions)
+  slots = arrange(times)
   var copies = List<PlannedCopy>()
   for position, slot in slots {
     invariant copies.size == position
@@ -159,7 +170,7 @@ fn timeline_copies(album: Album, conversions: [Conversion?], local: Zone) -> Lis
     copies.push(PlannedCopy { picture: slot.picture, name, modified })
   }
 
-  prove every i, planned in copies { is_in_timeline(planned, album, conversions) } by {
+  prove every i, planned in copies { is_in_timeline(planned, times) } by {
     numbering.is_short_and_all_digits(i + 1, slots.size)
   }
 
@@ -176,22 +187,21 @@ fn timeline_copies(album: Album, conversions: [Conversion?], local: Zone) -> Lis
   copies
 }
 
-fn copies_set_apart(album: Album, conversions: [Conversion?]) -> List<PlannedCopy> {
-  claim every i, picture in album.pictures {
-    result.count(planned => planned.picture == i)
-      == if conversions[picture.reading.clock] is none { 1 } else { 0 }
+fn copies_set_apart(album: Album, times: [Int?]) -> List<PlannedCopy> {
+  proved require times.size == album.pictures.size
+  claim every i, time in times {
+    result.count(planned => planned.picture == i) == if time is none { 1 } else { 0 }
   }
 
-  claim every planned in result { is_set_apart(planned, album, conversions) }
+  claim every planned in result { is_set_apart(planned, album, times) }
 
   var copies = List<PlannedCopy>()
   for i, picture in album.pictures {
-    invariant every j, each in album.pictures {
-      copies.count(planned => planned.picture == j)
-        == if j < i and conversions[each.reading.clock] is none { 1 } else { 0 }
+    invariant every j, time in times {
+      copies.count(planned => planned.picture == j) == if j < i and time is none { 1 } else { 0 }
     }
 
-    if conversions[picture.reading.clock] is none {
+    if times[i] is none {
       name = "{set_apart_folder}/{album.path_of(picture)}"
       copies.push(PlannedCopy { picture: i, name, modified: picture.original.modified })
     }
@@ -219,68 +229,31 @@ fn name_of(
   shorten("{prefix}_{when}_{album.folder_names[folder]}_{original.file_name()}")
 }
 
-// Returns the pictures of the corrected cameras, in the order of their true times.
-pub fn arrange(readings: [Reading], conversions: [Conversion?]) -> List<Slot> {
-  claim every i, reading in readings {
-    result.count(slot => slot.picture == i)
-      == if conversions[reading.clock] is none { 0 } else { 1 }
+// Returns the pictures that have times, in the order of those, and then in the album's.
+fn arrange(times: [Int?]) -> List<Slot> {
+  claim every i, time in times {
+    result.count(slot => slot.picture == i) == if time is none { 0 } else { 1 }
   }
 
-  claim every slot in result { is_corrected(slot, readings, conversions) }
-  claim every j in 0..result.size {
-    every i in 0..j { result[i].true_time <= result[j].true_time }
-  }
-
-  // No picture overtakes one that its camera took earlier.
+  claim every slot in result { times.get(slot.picture) == some(some(slot.true_time)) }
   claim every j in 0..result.size {
     every i in 0..j {
-      not was_taken_before(readings, result[j].picture, result[i].picture)
+      result[i].true_time < result[j].true_time
+        or (result[i].true_time == result[j].true_time and result[i].picture <= result[j].picture)
     }
   }
 
   var slots = List<Slot>()
-  for picture, reading in readings {
-    invariant every i, each in readings {
-      slots.count(slot => slot.picture == i)
-        == if i < picture and conversions[each.clock] is not none { 1 } else { 0 }
+  for picture, found in times {
+    invariant every i, time in times {
+      slots.count(slot => slot.picture == i) == if i < picture and time is not none { 1 } else { 0 }
     }
 
-    if conversions[reading.clock] is some(conversion) {
-      slots.push(Slot { picture, true_time: conversion.true_time(reading.shown) })
-    }
+    if found is some(true_time) { slots.push(Slot { picture, true_time }) }
   }
 
-  // A fast clock can give two readings one true time, so the reading is part of the key.
-  slots.sort_by(slot => {
-    (slot.true_time, readings[slot.picture].clock, readings[slot.picture].shown, slot.picture)
-  })
-
-  prove every j in 0..slots.size {
-    every i in 0..j {
-      not was_taken_before(readings, slots[j].picture, slots[i].picture)
-    }
-  } by {
-    (later, earlier) = (readings[slots[j].picture], readings[slots[i].picture])
-    if conversions[later.clock] is some(conversion) {
-      keeps_order(conversion, later.shown, earlier.shown)
-    }
-  }
-
+  slots.sort_by(slot => (slot.true_time, slot.picture))
   slots
-}
-
-spec fn is_corrected(slot: Slot, readings: [Reading], conversions: [Conversion?]) -> Bool {
-  readings.get(slot.picture) is some(reading)
-    and conversions.get(reading.clock) is some(some(conversion))
-    and slot.true_time == exact_true_time(conversion, reading.shown)
-}
-
-// Pictures that have the same reading are in the album in the order of their names.
-spec fn was_taken_before(readings: [Reading], one: Int, other: Int) -> Bool {
-  readings.get(one) is some(a)
-    and readings.get(other) is some(b)
-    and a.clock == b.clock
-    and (a.shown < b.shown or (a.shown == b.shown and one < other))
 }
 
 // Cuts the middle out of a name that's too long for the disk, which keeps its number and its type.

@@ -1,5 +1,7 @@
 import ./album { Folder, Original }
+import ./conversion { Conversion }
 import ./correction { Correction }
+import ./placing
 
 // 2026-10-04 09:00:00 UTC
 const nine = 1_791_104_400_000
@@ -13,7 +15,9 @@ fn folder(name: Str, files: [(Str, Millis)]) -> Folder {
 fn plan_of(folders: [Folder], corrections: [Correction?]) -> List<(Text, Int)> {
   berlin = zone.parse_posix("CET-1CEST,M3.5.0,M10.5.0/3") else panic("it's valid")
   conversions = corrections.map(found => found.map(each => Conversion.of(each)))
-  plan(Album.of(folders), conversions, berlin).map(each => (each.name, Int(each.modified)))
+  album = Album.of(folders)
+  times = placing.shots_of(album, conversions).map(shot => shot.by_clock)
+  plan(album, times, berlin).map(each => (each.name, Int(each.modified)))
 }
 
 test "cameras are interleaved under local times, and an unplaced one keeps its names and times" {

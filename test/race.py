@@ -3,7 +3,8 @@
 
 It runs twice. With stamps to the millisecond, the results have to be the truth. With stamps that
 are cut to the whole second, as most cameras give them, each mark is up to a second off. Then the
-results have to be the best fit to those marks, which is worked out here in fractions.
+results have to be the best fit to those marks, which is worked out here in fractions, except that
+typed times win.
 
 usage: race.py [PICTURES_PER_CAMERA [BYTES_PER_PICTURE]]
 """
@@ -83,6 +84,21 @@ def true_time(camera, moment):
     return f"{path_at[camera, moment]} = {local}"
 
 
+def parse_time(text):
+    return calendar.timegm(time.strptime(text, "%Y-%m-%d %H:%M:%S")) - START - 7200
+
+
+def typed_times(marks):
+    """Returns the time of each picture that has a true time, or a chain of pairs to one."""
+    sides = [mark.split(" = ") for mark in marks]
+    typed = {one: parse_time(other) for one, other in sides if "/" not in other}
+    for _ in marks:
+        for one, other in sides + [(other, one) for one, other in sides]:
+            if one in typed and "/" in other:
+                typed[other] = typed[one]
+    return typed
+
+
 def real_clocks(cameras):
     """Returns each camera's offset and rate. A true time is the offset plus rate times stamp."""
     rates = {camera: 3600 / (3600 + Fraction(CLOCKS[camera][1])) for camera in cameras}
@@ -100,7 +116,7 @@ def best_fit(cameras, marks):
                 at = 2 * cameras.index(camera)
                 row[at : at + 2] = Fraction(sign), sign * stamp_of[camera, name]
             else:
-                row[size] = calendar.timegm(time.strptime(side, "%Y-%m-%d %H:%M:%S")) - START - 7200
+                row[size] = parse_time(side)
         equations.append(row)
     rows = [[sum(e[i] * e[j] for e in equations) for j in range(size + 1)] for i in range(size)]
     for i in range(size):
@@ -130,7 +146,8 @@ def read(path):
         return file.read()
 
 
-def check_timeline(out, clocks):
+def check_timeline(out, clocks, marks):
+    typed = typed_times(marks)
     last_time, next_number = 0, dict.fromkeys(clocks, 0)
     for copy in sorted(name for name in os.listdir(out) if name[0].isdigit()):
         _, day, clock, camera, name = copy.split("_", 4)
@@ -140,7 +157,14 @@ def check_timeline(out, clocks):
         offset, rate = clocks[camera]
         expected = offset + rate * stamp_of[camera, name]
         earliest, latest = math.floor(expected - SLACK), math.floor(expected + SLACK)
-        assert earliest <= modified - START <= latest, f"{copy} should be at {float(expected)} s"
+        # No picture passes a typed one of its camera, and a typed one gets its very time.
+        for path, moment in typed.items():
+            its_camera, its_number = re.fullmatch(r"(\w+)/IMG_(\d+).JPG", path).groups()
+            if its_camera == camera and int(its_number) <= next_number[camera]:
+                earliest, latest = max(earliest, moment), max(latest, moment)
+            if its_camera == camera and int(its_number) >= next_number[camera]:
+                earliest, latest = min(earliest, moment), min(latest, moment)
+        assert earliest <= modified - START <= latest, f"{copy} should be at {earliest} s"
         # Cutting to whole seconds loses up to one in the stamp, and one in the file time. Each mark
         # in the camera's chain can add one more, either way.
         error = modified - START - true_time_of[camera, name]
@@ -188,7 +212,7 @@ def check_race(step_ms, expected_clocks):
     assert first.returncode == 1
     assert re.findall(r"^  line (\d+):", first.stdout, re.MULTILINE) == ["13"]
     clocks = expected_clocks(["ana", "ben", "cy", "dee", "eli"], good)
-    check_timeline("day", clocks)
+    check_timeline("day", clocks, good)
     check_report(first.stdout, clocks)
     assert listing("day/set-apart/flo").keys() == originals["flo"].keys()
 
@@ -196,7 +220,7 @@ def check_race(step_ms, expected_clocks):
     second = run(better, "day")
     assert second.returncode == 0
     clocks = expected_clocks(list(CLOCKS), better)
-    check_timeline("day", clocks)
+    check_timeline("day", clocks, better)
     check_report(second.stdout, clocks)
     assert not os.path.exists("day/set-apart")
     assert {camera: listing(camera) for camera in CLOCKS} == originals
