@@ -611,6 +611,43 @@ test "a file that's saved in the timeline before the new copies are flushed is k
   })
 }
 
+const rerun = "-m marks -o day ana ben"
+
+const first_try_copy = "day/0001_2026-10-04_07-00-00_ana_1.jpg"
+
+// Reruns, and calls `meanwhile` at the last moment that the first try's timeline is in its place.
+fn rerun_with_last_moment(meanwhile: concurrent fn()) -> CommandResult {
+  var in_place = 1, gone = 1_000
+  while gone - in_place > 1 {
+    operation = (in_place + gone) / 2
+    (_, is_there) = sim.pause_at_file_operation(
+      operation,
+      1m,
+      () => run_command(rerun),
+      _ => { read_file_bytes(first_try_copy) is not none },
+    )
+
+    if is_there == true { in_place = operation } else { gone = operation }
+    expect run_command("-m poor -o day ana ben").exit_code == 1
+  }
+
+  sim.pause_at_file_operation(in_place, 1m, () => run_command(rerun), _ => meanwhile()).0
+}
+
+const kept_message = "straighten: files that were saved in the old timeline are in day-kept\n"
+
+test "a file that's saved just before the swap is kept beside the new timeline" with scenarios {
+  after_a_first_try(() => {
+    result = rerun_with_last_moment(() => write_file("day/winner.jpg", "the only copy"))
+    expect result == CommandResult { exit_code: 1, stdout: good_report, stderr: kept_message }
+    expect files_in("day-") == ["day-kept/winner.jpg"] and files_in(".") == []
+    expect read_file("day-kept/winner.jpg") == "the only copy"
+
+    expect run_command("-m marks -o fresh ana ben").exit_code == 0
+    expect contents_of("day") == contents_of("fresh")
+  })
+}
+
 test "a file of many pieces is copied whole, and a change to any one byte of it is kept"
     with scenarios {
   at_the_race(() => {
