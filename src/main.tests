@@ -587,31 +587,54 @@ fn are_new_copies_flushed() -> Bool {
   after.files.any((path, bytes) => path.ends_with("_ben_b.jpg") and bytes == picture("08:20:00"))
 }
 
-// The flush takes as long as the disk needs to store the pictures, which can be minutes.
-test "a file that's saved in the timeline before the new copies are flushed is kept"
+const rerun = "-m marks -o day ana ben"
+
+const only_copy = "the only copy"
+
+fn places_of_only_copy() -> List<Text> {
+  files_in("").filter(path => read_file_bytes(path) == only_copy.bytes)
+}
+
+type DiskKind = ext4 | exfat
+
+fn use_disk(kind: DiskKind) {
+  main_host().edit_disk(disk => {
+    disk.supports_swaps = kind is :ext4
+    disk.supports_links = kind is :ext4
+  })
+}
+
+test "a file that's saved in the timeline at any step of a rerun is kept, and I'm told where"
     with scenarios {
-  set_time_limit(120s)
+  set_time_limit(300s)
   after_a_first_try(() => {
-    name = each("day/winner.jpg", "day/set-apart/ben/new/1.jpg", "day/set-apart/ben/DCIM/a.jpg")
-    operation = each(1..=400)
+    use_disk(each(DiskKind.all))
+    name = each("winner.jpg", "set-apart/ben/new/1.jpg", "set-apart/ben/DCIM/a.jpg", "report.txt")
+    operation = each(1..=550)
     (result, was_flushed) = sim.pause_at_file_operation(
       operation,
       1m,
-      () => run_command("-m marks -o day ana ben"),
+      () => run_command(rerun),
       _ => {
-        write_file(name, "the only copy")
+        write_file("day/{name}", only_copy)
         are_new_copies_flushed()
       },
     )
 
-    if operation == 400 { expect was_flushed is none }  // So no operation was left out.
+    if operation == 550 { expect was_flushed is none }  // So no operation was left out.
+    if was_flushed is none { return }
+
+    // The flush can take minutes, and a file that's saved before its end stops the run.
     if was_flushed == false {
-      expect result.exit_code != 0 and read_file(name) == "the only copy"
+      expect result.exit_code != 0 and places_of_only_copy() == ["day/{name}"]
+    } else if places_of_only_copy() != ["day/{name}"] {
+      expect places_of_only_copy() == ["day-kept/{name}"]
+      expect result == CommandResult { exit_code: 1, stdout: good_report, stderr: kept_message }
     }
+
+    expect files_in(".") == []
   })
 }
-
-const rerun = "-m marks -o day ana ben"
 
 const first_try_copy = "day/0001_2026-10-04_07-00-00_ana_1.jpg"
 
@@ -638,13 +661,49 @@ const kept_message = "straighten: files that were saved in the old timeline are 
 
 test "a file that's saved just before the swap is kept beside the new timeline" with scenarios {
   after_a_first_try(() => {
-    result = rerun_with_last_moment(() => write_file("day/winner.jpg", "the only copy"))
+    result = rerun_with_last_moment(() => write_file("day/winner.jpg", only_copy))
     expect result == CommandResult { exit_code: 1, stdout: good_report, stderr: kept_message }
     expect files_in("day-") == ["day-kept/winner.jpg"] and files_in(".") == []
-    expect read_file("day-kept/winner.jpg") == "the only copy"
+    expect read_file("day-kept/winner.jpg") == only_copy
 
     expect run_command("-m marks -o fresh ana ben").exit_code == 0
     expect contents_of("day") == contents_of("fresh")
+  })
+}
+
+test "no later run deletes that file, wherever this one was killed or lost its power"
+    with scenarios {
+  set_time_limit(300s)
+  after_a_first_try(() => {
+    use_disk(each(DiskKind.all))
+    changes = each(0..=40)
+    _ = rerun_with_last_moment(() => {
+      write_file("day/winner.jpg", only_copy)
+      main_host().edit_disk(disk => { disk.snapshot_at = changes })
+    })
+
+    was_stopped = main_host().edit_disk(disk => disk.has_snapshot())
+    if changes == 40 { expect not was_stopped }  // So no change was left out.
+    if not was_stopped { return }
+
+    power_loss = each(none, some(0), some(1), some(2))
+    main_host().edit_disk(disk => {
+      disk = disk.at_snapshot()
+      if power_loss is some(seed) { disk.restart(seed) } else { disk.kill_process() }
+    })
+
+    was_in_sight = places_of_only_copy() == ["day-kept/winner.jpg"]
+    result = run_command(rerun)
+    if places_of_only_copy() == ["day/winner.jpg"] {
+      expect result.exit_code == 2 and read_file_bytes(first_try_copy) is not none
+    } else {
+      expect places_of_only_copy() == ["day-kept/winner.jpg"] and result.stdout == good_report
+      expect (result.exit_code, result.stderr)
+        == if was_in_sight { (0, "") } else { (1, kept_message) }
+      expect run_command(rerun).exit_code == 0 and read_file("day-kept/winner.jpg") == only_copy
+    }
+
+    expect files_in(".") == []
   })
 }
 
