@@ -1,12 +1,11 @@
 # Notes
 
 ## Open questions about the spec
-- **May the program write anywhere beside the output folder?** It would need that to check the old
-  timeline after the swap. Today it's confined to `--out`, and a file that's saved there just
-  before the swap is lost, against rule 1. README.md says how long that lasts.
+None.
 
 ## Rules that must always hold
-1. My originals are never changed, and a run never destroys the only copy of a file.
+1. My originals are never changed, and a run never destroys the only copy of a file, such as one
+   that I saved in the timeline.
 2. Every picture is copied exactly once, byte for byte, so the Exif time in a copy isn't corrected.
 3. Each camera's pictures keep their original order.
 4. A camera is in the timeline if, and only if, a chain of trusted marks ties it to a true time.
@@ -64,10 +63,17 @@
 - A copy that's set apart keeps its path and its file time, to the second.
 - A private original's copy is private.
 - A name that would be over 255 bytes loses its middle.
-- The output's parent has to exist. The output has to be missing, empty or an earlier timeline, and
-  not a link. A second run at once is turned away.
+- The output's parent has to exist and be readable. The output has to be missing, empty or an earlier
+  timeline, and not a link. A second run at once is turned away.
 - A report.txt whose bytes have changed stops a rerun, as a retouched copy does, and so does an
   edited marker file. A missing report, an empty folder or a renamed copy doesn't.
-- A rerun needs room for both timelines until the swap. Where the disk can't swap, as on exFAT, the
-  folder is missing for a moment.
+- A rerun needs room for both timelines, and reads the old one both before and after the swap. Where
+  the disk can't swap, as on exFAT, the folder is missing for a moment. After a kill just then, the
+  next run puts the old one back. If something has taken its place, it's kept whole beside that.
+- A folder of kept files has just the files that would have been lost, under their old paths.
+- A run that finds a killed one's timeline first reads all the originals, to see what it can spare.
+  A hidden .partial-tree-of-… folder that an earlier version left is left alone.
+- A signal that comes after the swap waits for the old timeline to be checked, for up to 30 seconds.
+- A private timeline's replacement is private. One that's someone else's, or has a read-only folder
+  or a mount in it, isn't replaced, and the exit code is 3.
 - An original that changes during a run stops it, with the exit code 3.

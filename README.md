@@ -43,6 +43,16 @@ old in one step. It refuses if that would lose a file, such as a copy that you'v
 a report that you've added notes to. It can't tell that of a report from an earlier version, which
 kept no hash of it, so that one is replaced.
 
+The old folder is checked again after the swap. If you saved a file in it at the last moment, the
+new timeline stays, and that file goes to race-kept/ beside it, or to race-kept-2/ and so on.
+Standard error names the folder, the exit code is 1, and no run touches it again. A file that a
+program has open for writing goes there too. If a run is killed, the hidden folder
+.partial-timeline-of-race stays until the next one, which checks it in the same way.
+
+One limit remains. A program that's already inside the old folder, such as a shell, can overwrite a
+copy or the report in the instant between its last check and its removal. And on a network disk, or
+for another user's file, Linux can't tell that it's open, so what's written after that is lost.
+
 - One mark gives a camera's offset. For its drift, mark one picture early and one late.
 - A picture that unflagged marks put at just one typed time, directly or through a chain of pairs,
   gets exactly that time. Other pictures go by their clocks, and move only as far as their camera's
@@ -117,10 +127,10 @@ Your files:
   been read and has the size and the 64-bit hash of a new copy. The exceptions are a marker that's
   as a run would write it, and a report that has the hash in that marker, or whose marker is from an
   earlier version. The hash guards against accidents, and not against forgery.
-- The disk is asked to flush the copies before that check. The proof doesn't cover a file that's
-  saved in the old folder between the check and the swap. That takes a moment on Linux's own disks.
-  On FAT, exFAT, FUSE and network disks, and before Linux 5.17, it takes the whole flush, so don't
-  work in the folder during a run.
+- The disk is asked to flush the copies before that check, and a swap is followed by the second one.
+- In a timeline that's been swapped out, a file is only removed just after it has passed that same
+  check, and a folder only if it's empty. After a kill, the check is against the originals.
+- Only three modules can change files: src/publish.stet, src/staging.stet and src/spares.stet.
 
 ### Checked on every run
 - The unflagged marks agree. Between corrected cameras each holds within the tolerance, as does each
@@ -128,7 +138,6 @@ Your files:
   copies' times before they're cut.
 - Each division in the exact solver comes out even, and its equations settle every unknown. It would
   panic otherwise, before anything is written.
-- Nothing is written but the output folder and a hidden one beside it.
 
 ### Only tested
 - That exactly right marks aren't flagged, with drifts of up to 95% of the limit. Marks that are
@@ -140,7 +149,11 @@ Your files:
   marks that are up to a second off, it's over 0.1 s in 16, over 1 s in 5, and never 5 s.
 - That a clock which the marks settle exactly gives each picture its exact second, and that other
   clocks keep their best fit. That includes cards that have pictures from other days.
-- That a file which is saved in the old folder before the copies are flushed is kept.
+- That a file which is saved in the timeline at any step of a rerun is kept, and that you're told
+  where. That includes a kill, a power cut or a failing disk around the swap. Disks that can't swap,
+  such as exFAT, are only simulated.
+- That nothing is written but the output folder and those two beside it. The runtime doesn't confine
+  the program to them.
 - Which marks get the blame when the mistakes are too many to try every set. The search that's used
   then can overlook an explanation. By itself, it fell short in 7 of 400 races with up to three.
 - That copies have their originals' bytes and the right times, and that a second run gives what a

@@ -3,4 +3,7 @@ stet 55 sha384:26ddffcae810c9e652173bd82c143449b901fbec22662ef3d37be99e9c436ea6b
 // All that this program may access. If its code needs more, stet check says what to add.
 limits src/main.stet
   may read args, /etc/localtime, /usr/share/zoneinfo
-  may edit $--out
+
+  // It needs --out and two names beside it. No narrower line covers those while --out is missing.
+  may edit anything
+  only src/publish, src/spares, src/staging may use files except files.read

@@ -11,10 +11,11 @@ import ./fit { Setup, ToleranceMs }
 import ./marks_file { MarksFile }
 import ./placing
 import ./publish
-import ./refusal { Refusal }
+import ./refusal { NotWritten, Refusal }
 import ./report
 import ./solution
 import ./sources { Sources, check_outside }
+import ./staging
 import ./timeline { PlannedCopy }
 
 // Merges photographers' folders into one timeline, correcting each camera's clock.
@@ -48,14 +49,12 @@ table Outcome     | exit_code: u8 {
   not_written     | 3
 }
 
-data NotWritten { message: Text }
-
 fn run(options: Options) -> Outcome {
   claim if options.out is none { write never called }
   claim never uses files except [files.read, write]
 
   // What's written is apart from the very folders that are read.
-  claim before write(out, _, _, _) {
+  claim before write(out, _, _, _, _) {
     any check_outside(checked, _) returned _ { checked == out }
   }
 
@@ -94,7 +93,7 @@ fn run(options: Options) -> Outcome {
       and placed == times
   }
 
-  claim before write(_, sources, copies, _) {
+  claim before write(_, _, sources, copies, _) {
     last timeline.plan(album, _, _) returned planned
       and album == sources.album
       and planned == copies
@@ -102,7 +101,11 @@ fn run(options: Options) -> Outcome {
 
   local = zone.local(system.time_zone())
   paths = options.folders.map(folder => folder.path())
-  if options.out is some(out) { check_outside(out.path(), paths) }
+  if options.out is some(out) {
+    check_outside(out.path(), paths)
+    check_outside("{parent_of(out)}/{staging.hidden_name(out.path())}", paths)
+  }
+
   sources = Sources.scan(paths)
   for path in sources.skipped { complain("left out {path}, which isn't a regular file") }
 
@@ -122,36 +125,41 @@ fn run(options: Options) -> Outcome {
     shots = placing.shots_of(sources.album, solved.conversions)
     times = placing.place(shots, file.trusted_ties(solved.verdicts), setup.tolerance_ms)
     copies = timeline.plan(sources.album, times, local)
-    for name in write(out.path(), sources, copies, findings) {
-      complain("the disk couldn't store the file time of {name}")
-      is_clean = false
-    }
+    if not write(out.path(), parent_of(out), sources, copies, findings) { is_clean = false }
   }
 
   io.write_stdout(findings) catch e { fail NotWritten { message: e.unquoted() } }
   if is_clean { :done } else { :needs_attention }
 }
 
-// A signal cancels the copying, so that gigabytes of unfinished copies don't stay on the disk.
-fn write(out: Path, sources: Sources, copies: [PlannedCopy], findings: Str) -> List<Text> {
+fn parent_of(out: cli.File) -> Path { "{out.setting().parent_folder()}" }
+
+// Returns false if it had to complain. A signal cancels the copying, so that gigabytes of
+// unfinished copies don't stay on the disk.
+fn write(out: Path, parent: Path, sources: Sources, copies: [PlannedCopy], findings: Str) -> Bool {
   claim never uses files except [publish.publish]
-  claim before publish.publish(to, from, planned, _) {
+  claim before publish.publish(to, _, from, planned, _, _) {
     to == out and from.album == sources.album and planned == copies
   }
 
+  var has_kept = false
   (wrong_times, received) = sockets.until_signal([:int, :term, :hup], 30s, () => {
-    publish.publish(out, sources, copies, findings)
+    publish.publish(out, parent, sources, copies, findings, folder => {
+      complain("files that were saved in the old timeline are in {folder}")
+      has_kept = true
+    })
   }) catch failure {
     match failure {
       io.Error(e) => fail NotWritten { message: e.unquoted() }
-      error.Error { code: "busy", .. } => fail NotWritten { message: "{out.display()} is busy" }
       error.Error(e) => fail NotWritten { message: e.operator_message() }
+      NotWritten(e) => fail e
       Refusal(e) => fail e
     }
   }
 
   if received is some(signal) { Signals.exit_with_signal(signal) }
-  wrong_times
+  for name in wrong_times { complain("the disk couldn't store the file time of {name}") }
+  wrong_times.is_empty() and not has_kept
 }
 
 // Messages have other people's file names in them, which mustn't steer the terminal.

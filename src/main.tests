@@ -441,6 +441,8 @@ test "won't write among the originals" with scenarios {
   at_the_race(() => {
     expect run_command("-m marks -o ana/day ana ben")
       == refused("ana/day has to be apart from the originals in ana")
+    write_file(".partial-timeline-of-day/new/cy/1.jpg", "an original")
+    expect run_command("-m marks -o day ana ben .partial-timeline-of-day/new/cy").exit_code == 2
     expect run_command("-m marks -o . ana ben")
       == refused(". has to be apart from the originals in ana")
   })
@@ -601,6 +603,8 @@ fn use_disk(kind: DiskKind) {
   main_host().edit_disk(disk => {
     disk.supports_swaps = kind is :ext4
     disk.supports_links = kind is :ext4
+    disk.supports_new_renames = kind is :ext4
+    if kind is :exfat { disk.fixed_mode = 0o755 }
   })
 }
 
@@ -704,6 +708,39 @@ test "no later run deletes that file, wherever this one was killed or lost its p
     }
 
     expect files_in(".") == []
+  })
+}
+
+test "a disk that fails around the swap loses neither that file nor the timeline" with scenarios {
+  set_time_limit(120s)
+  after_a_first_try(() => {
+    use_disk(each(DiskKind.all))
+    before = contents_of("day")
+    _ = rerun_with_last_moment(() => {
+      write_file("day/winner.jpg", only_copy)
+      main_host().edit_disk(disk => { disk.failing_changes = [each(0..40)] })
+    })
+
+    main_host().edit_disk(disk => { disk.failing_changes = [] })
+    _ = run_command(rerun)
+    expect run_command("-m marks -o fresh ana ben").exit_code == 0 and files_in(".") == []
+    if places_of_only_copy() == ["day/winner.jpg"] {
+      remove_file("day/winner.jpg")
+      expect contents_of("day") == before
+    } else {
+      expect files_in("day-") == ["day-kept/winner.jpg"]
+        and contents_of("day") == contents_of("fresh")
+    }
+  })
+}
+
+test "a folder of kept files is never reused" with scenarios {
+  after_a_first_try(() => {
+    write_file("day-kept/winner.jpg", "from last time")
+    result = rerun_with_last_moment(() => write_file("day/winner.jpg", only_copy))
+    expect result.exit_code == 1 and result.stderr.ends_with(" day-kept-2\n")
+    expect places_of_only_copy() == ["day-kept-2/winner.jpg"]
+    expect read_file("day-kept/winner.jpg") == "from last time"
   })
 }
 

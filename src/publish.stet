@@ -1,21 +1,60 @@
 // Writes the timeline's folder. It's built beside its place, synced, and then swapped with the
-// earlier one, so it appears whole or not at all. A second run is locked out meanwhile.
+// earlier one, so it appears whole or not at all. That one is checked before the swap and after it.
 import file_details
 import file_trees
 import io
 import system { EntryMetadata, TreeOptions, UnpackStep }
+import tasks
 import unix { FileControl }
 import ./earlier
 import ./fingerprint { Fingerprint, Hasher }
 import ./marker { marker_name, marker_text, report_name }
 import ./sources { Sources }
+import ./staging { Staging }
 import ./timeline { PlannedCopy }
 
-// Returns the names of the copies whose file times the disk couldn't store.
-pub fn publish(out: Path, sources: Sources, copies: [PlannedCopy], report: Str) -> List<Text> {
-  claim never uses files except [files.read, file_trees.save_tree, flush_disk_of]
-  claim before file_trees.save_tree(to, _, _, _, _) { to == out }
+// Returns the names of the copies whose file times the disk couldn't store. `parent` is the folder
+// that holds `out`. If files of an old timeline have to be kept there, `on_kept` is told where.
+pub fn publish(
+  out: Path,
+  parent: Path,
+  sources: Sources,
+  copies: [PlannedCopy],
+  report: Str,
+  on_kept: fn(Str),
+) -> List<Text> {
+  claim never uses files except [files.read, Staging.open, replace_timeline, Staging.close]
+  claim before Staging.open(to, beside) { to == out and beside == parent }
   claim before Writer.step(writer, folder, _) { folder == out and writer.copies == copies }
+
+  place = Staging.open(out, parent)
+  replace_timeline(place, out, Writer { sources, copies, report }, on_kept) catch failure {
+    place.close() catch _ {}  // `failure` is the one to report.
+    fail failure
+  }
+
+  place.close()
+  with_wrong_times(out, copies)
+}
+
+fn replace_timeline(place: Staging, out: Path, take writer: Writer, on_kept: fn(Str)) {
+  claim never uses files except [
+    files.read,
+    file_trees.save_tree_in,
+    flush_disk_of,
+    Staging.swap,
+    Staging.clear,
+  ]
+  claim before file_trees.save_tree_in(_, name, options, _, _, _) {
+    name == staging.new_name and not options.replace_target
+  }
+
+  claim before Staging.swap(_) { file_trees.save_tree_in returned _ }
+  claim after Staging.swap(_) returned _ { Staging.clear called }
+
+  // This comes first, since the disk may have no room for a third timeline.
+  if place.has_leftovers() { place.clear(writer.sources.fingerprints(), on_kept) }
+  place.check_replaceable()
 
   options = TreeOptions {
     max_total_bytes: Size.largest(),
@@ -23,16 +62,26 @@ pub fn publish(out: Path, sources: Sources, copies: [PlannedCopy], report: Str) 
     max_depth: Size.largest(),
     allow_control_chars: true,
     mode: 0o666,
-    allow_empty_target: true,
-    replace_target: true,
   }
 
-  var writer = Writer { sources, copies, report }
-  _ = file_trees.save_tree(out, options, from: none, keep_times: true, (_, edit bytes) => {
-    writer.step(out, edit bytes)
-  })
+  {
+    _ = file_trees.save_tree_in(
+      place.hidden,
+      staging.new_name,
+      options,
+      from: none,
+      keep_times: true,
+      (_, edit bytes) => writer.step(out, edit bytes),
+    )
 
-  with_wrong_times(out, copies)
+    place.swap()
+  } catch failure {
+    // What this can't clear is left for the next run.
+    tasks.uncanceled(forever, () => place.clear(writer.copied, on_kept)) catch _ {}
+    fail failure
+  }
+
+  tasks.uncanceled(forever, () => place.clear(writer.copied, on_kept))
 }
 
 type Stage = starting | copying | finishing
@@ -54,7 +103,7 @@ type Writer {
   claim if @stage is :starting { @open is none }
   claim if @stage is :finishing { @begun == @copies.size and @open is none }
 
-// Says what goes in the new folder next. The earlier folder is replaced once this returns :done.
+// Says what goes in the new folder next. It's swapped in once this returns :done.
 fn Writer.step(edit self, out: Path, edit bytes: List<u8>) -> UnpackStep {
   claim if succeeds and result is :done {
     @begun == @copies.size
@@ -64,7 +113,7 @@ fn Writer.step(edit self, out: Path, edit bytes: List<u8>) -> UnpackStep {
       }
   }
 
-  // The slow flush doesn't come between that check and the swap, where a saved file would be lost.
+  // The slow flush doesn't come between that check and the swap, so a file saved in it stays put.
   claim before earlier.check_nothing_lost(_, _) {
     FileControl.sync_filesystem called
       or io.Folder.open_to_edit(path: out) failed io.Error { reason: :missing, .. }

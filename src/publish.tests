@@ -10,7 +10,11 @@ test "an original that has changed since its time was read stops the copying" {
   io.save("ana/1.jpg", "half an upload")
 
   copies = [PlannedCopy { picture: 0, name: "0001_ana_1.jpg", modified: 0 }]
-  expect publish("day", sources, copies, "report") fails io.Error { reason: :changed, .. }
+  expect publish("day", ".", sources, copies, "report", _ => {}) fails io.Error {
+    reason: :changed,
+    ..,
+  }
+
   expect io.list_names(".") == ["ana"]
 }
 
@@ -23,10 +27,10 @@ test "a disk that can't be flushed in one go is still written, but not one whose
 
   copies = [PlannedCopy { picture: 0, name: "0001_ana_1.jpg", modified: 0 }]
   if reason is :invalid {
-    expect publish("day", Sources.scan(["ana"]), copies, "report").is_empty()
+    expect publish("day", ".", Sources.scan(["ana"]), copies, "report", _ => {}).is_empty()
     expect io.read_text("day/0001_ana_1.jpg") == "a picture"
   } else {
-    expect publish("day", Sources.scan(["ana"]), copies, "report") fails io.Error {
+    expect publish("day", ".", Sources.scan(["ana"]), copies, "report", _ => {}) fails io.Error {
       reason: :other,
       ..,
     }

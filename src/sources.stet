@@ -3,6 +3,7 @@ import io
 import ./album { Album, Folder, Original }
 import ./correction { Millis }
 import ./exif
+import ./fingerprint { Fingerprint }
 import ./marker { marker_name }
 import ./refusal { refusal }
 
@@ -47,6 +48,11 @@ pub fn Sources.scan(paths: [Path]) -> Sources {
 pub fn Sources.open(self, position: Size) -> io.File {
   picture = @album.pictures[position]
   @folders[picture.folder].open(picture.original.name)
+}
+
+// Reads every original to its end.
+pub fn Sources.fingerprints(self) -> Set<Fingerprint> {
+  Set.of(@album.pictures.map(each => Fingerprint.read(@folders[each.folder], each.original.name)))
 }
 
 // Fails if the file isn't as it was when its time was read, as when it's still being uploaded.

@@ -59,6 +59,24 @@ expect_exit 2 "$PROGRAM" -m marks -o day ana ben
 expect_text err 'would lose best.jpg'
 rm day/best.jpg
 
+# A private timeline stays private, wherever it is and however it's spelled.
+mkdir -p -m 700 elsewhere/day
+for _ in first second; do
+  expect_exit 0 "$PROGRAM" -m marks -o "$PWD/elsewhere/day/" ana ben
+  [ "$(stat -c %a elsewhere/day)" = 700 ]
+  [ "$(ls -A elsewhere)" = day ]
+done
+
+# A program that has a file open can still write to it after the swap.
+exec 3>> elsewhere/day/report.txt
+expect_exit 1 "$PROGRAM" -m marks -o elsewhere/day ana ben 3>&-
+echo 'Ben won' >&3
+exec 3>&-
+expect_text err 'are in elsewhere/day-kept'
+[ "$(ls -A elsewhere/day-kept)" = report.txt ]
+expect_text elsewhere/day-kept/report.txt 'Ben won'
+cmp out elsewhere/day/report.txt
+
 # Names from an old card may not be UTF-8.
 odd=$(printf 'caf\351.jpg')
 shoot "dee/$odd" 12:00:00
