@@ -129,7 +129,8 @@ Your files:
   earlier version. The hash guards against accidents, and not against forgery.
 - The disk is asked to flush the copies before that check, and a swap is followed by the second one.
 - In a timeline that's been swapped out, a file is only removed just after it has passed that same
-  check, and a folder only if it's empty. After a kill, the check is against the originals.
+  check, and a folder only if it's empty. That it's checked against the new copies there, or against
+  the originals after a kill, is only tested.
 - Only three modules can change files: src/publish.stet, src/staging.stet and src/spares.stet.
 
 ### Checked on every run
@@ -140,6 +141,7 @@ Your files:
   panic otherwise, before anything is written.
 
 ### Only tested
+The counts below are from made-up races with `--max-drift 30`.
 - That exactly right marks aren't flagged, with drifts of up to 95% of the limit. Marks that are
   each off by nearly the tolerance can be flagged, since they're judged against the best fit.
 - How close the solved clocks are to the real ones, on made-up races. With right marks that show

@@ -35,6 +35,11 @@ pub fn is_as_written(folder: io.Folder, name: Str) -> Bool {
 
 // Returns none if there's no marker, or if it's been edited.
 fn read_marker(folder: io.Folder) -> Marker? {
+  claim if succeeds and result is not none { last parse returned parsed and parsed == result }
+  claim before parse(bytes) {
+    last io.Folder.read(path: marker_name) returned contents and contents == bytes
+  }
+
   stat = try folder.stat(marker_name)
   longest = marker_text(Fingerprint { size: Int.max_value(), hash: u64.max_value() })
   if stat.kind is not :file or stat.size > longest.size { return none }
