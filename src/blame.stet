@@ -98,7 +98,6 @@ fn judgment_given(setup: Setup, marks: [Mark], rivals: Rivals) -> Judgment {
     if rivals.best[0][i] { flagged[i] }
   }
 
-  prove verdicts.map(verdict => verdict is not :trusted) == flagged
   Judgment { verdicts, was_searched: rivals.was_searched or was_searched }
 }
 

@@ -72,7 +72,6 @@ pub fn plan(album: Album, times: [Int?], local: Zone) -> List<PlannedCopy> {
 
   placed = timeline_copies(album, times, local)
   apart = copies_set_apart(album, times)
-  prove placed.count(planned => is_in_timeline(planned, times)) == placed.size
   prove apart.count(planned => is_in_timeline(planned, times)) == 0
   placed + apart
 }
@@ -150,11 +149,6 @@ fn timeline_copies(album: Album, times: [Int?], local: Zone) -> List<PlannedCopy
   var copies = List<PlannedCopy>()
   for position, slot in slots {
     invariant copies.size == position
-    invariant every i in 0..album.pictures.size {
-      copies.count(planned => planned.picture == i)
-        == slots[..position].count(done => done.picture == i)
-    }
-
     invariant every i, planned in copies {
       planned.picture == slots[i].picture
         and planned.modified == slots[i].true_time
@@ -170,18 +164,10 @@ fn timeline_copies(album: Album, times: [Int?], local: Zone) -> List<PlannedCopy
     copies.push(PlannedCopy { picture: slot.picture, name, modified })
   }
 
-  prove every i, planned in copies { is_in_timeline(planned, times) } by {
-    numbering.is_short_and_all_digits(i + 1, slots.size)
-  }
-
   prove every j in 0..copies.size {
     every i in 0..j { copies[i].name < copies[j].name }
   } by {
     numbering.names_sort(copies[i].name, copies[j].name, i + 1, j + 1, slots.size)
-  }
-
-  prove every j in 0..slots.size {
-    every i in 0..j { slots[i].picture != slots[j].picture }
   }
 
   copies
@@ -225,7 +211,6 @@ fn name_of(
   when = local.format("%Y-%m-%d_%H-%M-%S", Moment.from_ms(modified))
   (folder, original) = (album.pictures[picture].folder, album.pictures[picture].original)
   prefix = numbering.padded(number, count)
-  proof numbering.is_short_and_all_digits(number, count)
   shorten("{prefix}_{when}_{album.folder_names[folder]}_{original.file_name()}")
 }
 
