@@ -59,6 +59,10 @@ pub fn place(shots: [Shot], ties: [Tie], tolerance_ms: Int) -> List<Int?> {
     })
     and every picture, time in result { is_nearest(shots, pins, picture, time) }
 
+  claim before overshooting(among, _, tie, limit) {
+    among == shots and ties.has(tie) and limit == tolerance_ms
+  }
+
   pins = within_limits(shots, pins_of(ties), ties, tolerance_ms)
   List.filled_by(shots.size, picture => time_of(shots, pins, :picture(picture)))
 }
@@ -118,6 +122,8 @@ fn within_limits(shots: [Shot], typed: [Pin], ties: [Tie], tolerance_ms: Int) ->
 
   var pins = typed.filter(pin => not typed.any(other => are_reversed(shots, pin, other)))
   loop {
+    invariant keep_order(shots, pins)
+
     concerned = ties.flat_map(tie => overshooting(shots, pins, tie, tolerance_ms))
     if concerned.is_empty() { return pins }
     pins.retain(pin => not concerned.has(pin))
@@ -125,6 +131,12 @@ fn within_limits(shots: [Shot], typed: [Pin], ties: [Tie], tolerance_ms: Int) ->
 }
 
 fn are_reversed(shots: [Shot], one: Pin, other: Pin) -> Bool {
+  claim result
+    == (shots[one.picture].camera == shots[other.picture].camera
+      and one.time != other.time
+      and (one.picture == other.picture
+        or (one.picture < other.picture) != (one.time < other.time)))
+
   (comes_by(shots, one.picture, other.picture) and one.time > other.time)
     or (comes_by(shots, other.picture, one.picture) and other.time > one.time)
 }
