@@ -1,7 +1,9 @@
 # Notes
 
 ## Open questions about the spec
-None.
+- **May the program go unconfined by the runtime?** package.stet now says `may edit anything`, since
+  no narrower line covers the folders beside `--out` while that's missing. With `$--out/..` it would
+  be held to the parent folder, but couldn't put the old timeline back after a kill on exFAT.
 
 ## Rules that must always hold
 1. My originals are never changed, and a run never destroys the only copy of a file, such as one
@@ -38,7 +40,7 @@ None.
   that leave clearly the best fit and the fewest unusual drifts. Every set of marks is tried, up to
   a fixed amount of work that's about a fifth of a second. Past that, a search decides, and the
   report says so after the line that gives the tolerance.
-- If the other marks disagree once the flagged ones are left out, they're judged again by themselves.
+- If the other marks disagree once the flagged ones are left out, they're judged again alone.
 - Marks are judged against the best fit, so one can be flagged though each is within the tolerance.
 - A drift is used if the marks cover about a quarter of the camera's pictures' time, and at least a
   quarter of an hour, or if they can't agree without it. Otherwise it's "not measured", and is zero.
@@ -55,16 +57,16 @@ None.
   by up to twice the tolerance at a true time, and by more along a chain or beyond a camera's marks.
 - Typed times are put on top of those clocks, so they change no flag and nothing in the report.
 - Typed times are given up picture by picture. If two would reverse a camera, both go, but pictures
-  that are paired with them keep theirs. If a mark would be past the tolerance, every typed time goes
-  that moves its sides apart. A picture that loses its typed time is then like any other.
+  that are paired with them keep theirs. If a mark would be past the tolerance, each typed time that
+  moves its sides apart goes. A picture that loses its typed time is then like any other.
 - A time between two seconds is cut to the earlier, however close it is to the later, and the
   copies' numbers give the order within a second. If the disk can't store a time, there's a
   warning, and the exit code is 1. FAT's times are two seconds apart, and that gets no warning.
 - A copy that's set apart keeps its path and its file time, to the second.
 - A private original's copy is private.
 - A name that would be over 255 bytes loses its middle.
-- The output's parent has to exist and be readable. The output has to be missing, empty or an earlier
-  timeline, and not a link. A second run at once is turned away.
+- The output's parent has to exist and be readable. The output has to be missing, empty or an
+  earlier timeline, and not a link. A second run at once is turned away.
 - A report.txt whose bytes have changed stops a rerun, as a retouched copy does, and so does an
   edited marker file. A missing report, an empty folder or a renamed copy doesn't.
 - A rerun needs room for both timelines, and reads the old one both before and after the swap. Where

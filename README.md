@@ -58,8 +58,8 @@ for another user's file, Linux can't tell that it's open, so what's written afte
   gets exactly that time. Other pictures go by their clocks, and move only as far as their camera's
   order needs. A time between two seconds gets the earlier. The report still shows the best fit.
 - Typed times have a limit. Where they would reverse a camera's order, or put an unflagged mark past
-  the tolerance, the pictures concerned keep their clocks' times. So do the pictures of a moment that
-  has two different typed times.
+  the tolerance, the pictures concerned keep their clocks' times. So do the pictures of a moment
+  that has two different typed times.
 - Marks can only be checked against each other. It takes two to notice a mistake and three to tell
   which it is, and a wrong mark that nothing contradicts is believed. If the mistakes are too many
   to try every explanation, the report says so. Mend the flagged marks then, and run it again.
@@ -69,7 +69,8 @@ for another user's file, Linux can't tell that it's open, so what's written afte
   file, such as a video, goes by its file time, so copy those off the card with `cp -p`.
 
 The exit code is 0 if all is well, 1 if it finished but something needs a look, 2 if it refused its
-input and changed nothing, and 3 if it couldn't write the folder or print the report.
+input and changed nothing, and 3 if it couldn't write the folder or print the report. What a killed
+run left may have been cleared away even so.
 
 ## How sure it is
 
