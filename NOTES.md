@@ -1,24 +1,27 @@
 # Notes
 
 ## Open questions about the spec
-- **May the program go unconfined by the runtime?** package.stet now says `may edit anything`, since
-  no narrower line covers the folders beside `--out` while that's missing. With `$--out/..` it would
-  be held to the parent folder, but couldn't put the old timeline back after a kill on exFAT.
+- **Should `--fix-exif` set a second DateTimeOriginal?** Some raw files, such as Nikon's, repeat it
+  outside the Exif directory, and a thumbnail can have its own DateTime. Those stay, since "every
+  other byte" does. An app that prefers them would still show the old time.
 
 ## Rules that must always hold
-1. My originals are never changed, and a run never destroys the only copy of a file, such as one
-   that I saved in the timeline.
-2. Every picture is copied exactly once, byte for byte, so the Exif time in a copy isn't corrected.
+1. My originals are never changed, and a run never destroys the only copy of a picture, of my edits
+   or of any other file that I saved in the timeline.
+2. Every picture is copied exactly once, byte for byte unless `--fix-exif` corrects it. A corrected
+   copy's Exif time is the time in its name, and it differs from its original in time fields alone.
 3. Each camera's pictures keep their original order.
 4. A camera is in the timeline if, and only if, a chain of trusted marks ties it to a true time.
 5. A mark that the corrected times contradict is flagged, and a flagged mark moves no clock.
-6. Corrections never pile up: the result depends on the originals and today's marks alone.
+6. Corrections never pile up: a rerun gives the very bytes that a first run would.
 7. I get the whole new timeline or keep the whole old one, whatever stops the run.
 8. When nothing says which of several contradicting marks is wrong, all are flagged and none is
    used, even if that sets a camera apart. That holds in full unless the report says that there were
    too many mistakes to try every explanation.
 9. When my marks put a picture exactly on a second, its copy's name and file time show that second.
 10. A picture shows the time that I typed for it, within the limits that README.md gives.
+11. The program is held to reading what it's given, and to changing things only within the folder
+    that holds `--out`.
 
 ## Other rules
 - A camera is one model in one folder. Files with no Exif time count as one more camera there, shown
@@ -33,6 +36,8 @@
   passed over. Links and special files are left out with a warning, and the exit code is 1.
 - It refuses a folder that has no files, holds an earlier timeline, is inside another of the
   folders, or has the same name as one.
+- It refuses every picture that has a copy's name and that name's second as its Exif time taken. A
+  copy's name begins with four digits or more, a date and a time, as in `0001_2026-10-04_09-00-00_`.
 - It refuses the marks if a line names an unknown picture, pairs a camera with itself, repeats a
   mark, or gives a local time that the zone skips or shows twice. Only whole lines are comments.
 - By default a mark may be off by 2 seconds, and a clock may drift by 5 seconds an hour.
@@ -63,18 +68,30 @@
   copies' numbers give the order within a second. If the disk can't store a time, there's a
   warning, and the exit code is 1. FAT's times are two seconds apart, and that gets no warning.
 - A copy that's set apart keeps its path and its file time, to the second.
+- For `--fix-exif`, a digitized or modified time equals the time taken if it shows the same second,
+  whatever its fraction and offset. If it has no room for the new time, it stays, and so do they.
+- A time has room if its field has 19 bytes. An offset that's written like +0200 keeps that form,
+  and one that has no room, such as Z, stays. A fraction is damaged unless it's all digits.
+- Where Exif fields share bytes, the time taken comes first. If setting them would leave it
+  unreadable, the picture is treated as having no room.
+- With `--fix-exif`, marks that put a picture off the calendar are refused even without `--out`.
 - A private original's copy is private.
 - A name that would be over 255 bytes loses its middle.
 - The output's parent has to exist and be readable. The output has to be missing, empty or an
   earlier timeline, and not a link. A second run at once is turned away.
 - A report.txt whose bytes have changed stops a rerun, as a retouched copy does, and so does an
   edited marker file. A missing report, an empty folder or a renamed copy doesn't.
+- A corrected copy is replaced only if the marker lists its bytes, and its original is unchanged
+  among the folders. If several originals gave those bytes, a renamed copy needs them all.
 - A rerun needs room for both timelines, and reads the old one both before and after the swap. Where
   the disk can't swap, as on exFAT, the folder is missing for a moment. After a kill just then, the
   next run puts the old one back. If something has taken its place, it's kept whole beside that.
 - A folder of kept files has just the files that would have been lost, under their old paths.
 - A run that finds a killed one's timeline first reads all the originals, to see what it can spare.
   A hidden .partial-tree-of-… folder that an earlier version left is left alone.
+- Once a run has kept files beside `--out`, it can't follow a link that leads out of that folder. So
+  if a photographer's folder is such a link, a run that keeps a killed one's files stops with the
+  exit code 3, and the next one works.
 - A signal that comes after the swap waits for the old timeline to be checked, for up to 30 seconds.
 - A private timeline's replacement is private. One that's someone else's, or has a read-only folder
   or a mount in it, isn't replaced, and the exit code is 3.
