@@ -140,6 +140,8 @@ Your files:
   copies' times before they're cut.
 - Each division in the exact solver comes out even, and its equations settle every unknown. It would
   panic otherwise, before anything is written.
+- The runtime lets the program read only what it's given and the time zone, and change only `--out`
+  and the hidden folder beside it. Once files have to be kept, it allows the folder that holds those.
 
 ### Only tested
 The counts below are from made-up races with `--max-drift 30`.
@@ -155,8 +157,7 @@ The counts below are from made-up races with `--max-drift 30`.
 - That a file which is saved in the timeline at any step of a rerun is kept, and that you're told
   where. That includes a kill, a power cut or a failing disk around the swap. Disks that can't swap,
   such as exFAT, are only simulated.
-- That nothing is written but the output folder and those two beside it. The runtime doesn't confine
-  the program to them.
+- That a run which keeps files writes nothing else beside `--out`.
 - Which marks get the blame when the mistakes are too many to try every set. The search that's used
   then can overlook an explanation. By itself, it fell short in 7 of 400 races with up to three.
 - That copies have their originals' bytes and the right times, and that a second run gives what a

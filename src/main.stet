@@ -3,6 +3,7 @@ import cli
 import error
 import io
 import printf
+import settings
 import sockets
 import system
 import zone
@@ -103,7 +104,7 @@ fn run(options: Options) -> Outcome {
   paths = options.folders.map(folder => folder.path())
   if options.out is some(out) {
     check_outside(out.path(), paths)
-    check_outside("{parent_of(out)}/{staging.hidden_name(out.path())}", paths)
+    check_outside(allow_hidden_folder(), paths)
   }
 
   sources = Sources.scan(paths)
@@ -134,17 +135,38 @@ fn run(options: Options) -> Outcome {
 
 fn parent_of(out: cli.File) -> Path { "{out.setting().parent_folder()}" }
 
+// Adds the hidden folder beside --out to the limits, and returns its path.
+fn allow_hidden_folder() -> Path {
+  settings.load(() => {
+    out = given_out()
+    Path.read("{out.setting().parent_folder()}/{staging.hidden_name(out.path())}")
+      else panic("it's a path")
+  })
+}
+
+// Adds the folder that holds --out to the limits. That's put off until files have to be kept there,
+// since it may hold the originals too, and the runtime follows no link out of such a folder.
+fn allow_parent() {
+  _ = settings.load(() => Path.read(given_out().setting().parent_folder()))
+}
+
+// The limits only take names that come straight from the command line.
+fn given_out() -> cli.File {
+  options = cli.given<Options>() catch _ { panic("main has read them") }
+  options.out else panic("only a run with --out writes")
+}
+
 // Returns false if it had to complain. A signal cancels the copying, so that gigabytes of
 // unfinished copies don't stay on the disk.
 fn write(out: Path, parent: Path, sources: Sources, copies: [PlannedCopy], findings: Str) -> Bool {
   claim never uses files except [publish.publish]
-  claim before publish.publish(to, _, from, planned, _, _) {
+  claim before publish.publish(to, _, from, planned, _, _, _) {
     to == out and from.album == sources.album and planned == copies
   }
 
   var has_kept = false
   (wrong_times, received) = sockets.until_signal([:int, :term, :hup], 30s, () => {
-    publish.publish(out, parent, sources, copies, findings, folder => {
+    publish.publish(out, parent, sources, copies, findings, allow_parent, folder => {
       complain("files that were saved in the old timeline are in {folder}")
       has_kept = true
     })

@@ -14,13 +14,15 @@ import ./staging { Staging }
 import ./timeline { PlannedCopy }
 
 // Returns the names of the copies whose file times the disk couldn't store. `parent` is the folder
-// that holds `out`. If files of an old timeline have to be kept there, `on_kept` is told where.
+// that holds `out`. If files of an old timeline have to be kept there, `before_keeping` is called,
+// and then `on_kept` is told where.
 pub fn publish(
   out: Path,
   parent: Path,
   sources: Sources,
   copies: [PlannedCopy],
   report: Str,
+  before_keeping: fn(),
   on_kept: fn(Str),
 ) -> List<Text> {
   claim never uses files except [files.read, Staging.open, replace_timeline, Staging.close]
@@ -28,7 +30,8 @@ pub fn publish(
   claim before Writer.step(writer, folder, _) { folder == out and writer.copies == copies }
 
   place = Staging.open(out, parent)
-  replace_timeline(place, out, Writer { sources, copies, report }, on_kept) catch failure {
+  writer = Writer { sources, copies, report }
+  replace_timeline(place, out, writer, before_keeping, on_kept) catch failure {
     place.close() catch _ {}  // `failure` is the one to report.
     fail failure
   }
@@ -37,7 +40,13 @@ pub fn publish(
   with_wrong_times(out, copies)
 }
 
-fn replace_timeline(place: Staging, out: Path, take writer: Writer, on_kept: fn(Str)) {
+fn replace_timeline(
+  place: Staging,
+  out: Path,
+  take writer: Writer,
+  before_keeping: fn(),
+  on_kept: fn(Str),
+) {
   claim never uses files except [
     files.read,
     file_trees.save_tree_in,
@@ -53,7 +62,10 @@ fn replace_timeline(place: Staging, out: Path, take writer: Writer, on_kept: fn(
   claim after Staging.swap(_) returned _ { Staging.clear called }
 
   // This comes first, since the disk may have no room for a third timeline.
-  if place.has_leftovers() { place.clear(writer.sources.fingerprints(), on_kept) }
+  if place.has_leftovers() {
+    place.clear(writer.sources.fingerprints(), before_keeping, on_kept)
+  }
+
   place.check_replaceable()
 
   options = TreeOptions {
@@ -77,11 +89,11 @@ fn replace_timeline(place: Staging, out: Path, take writer: Writer, on_kept: fn(
     place.swap()
   } catch failure {
     // What this can't clear is left for the next run.
-    tasks.uncanceled(forever, () => place.clear(writer.copied, on_kept)) catch _ {}
+    tasks.uncanceled(forever, () => place.clear(writer.copied, before_keeping, on_kept)) catch _ {}
     fail failure
   }
 
-  tasks.uncanceled(forever, () => place.clear(writer.copied, on_kept))
+  tasks.uncanceled(forever, () => place.clear(writer.copied, before_keeping, on_kept))
 }
 
 type Stage = starting | copying | finishing

@@ -10,7 +10,7 @@ test "an original that has changed since its time was read stops the copying" {
   io.save("ana/1.jpg", "half an upload")
 
   copies = [PlannedCopy { picture: 0, name: "0001_ana_1.jpg", modified: 0 }]
-  expect publish("day", ".", sources, copies, "report", _ => {}) fails io.Error {
+  expect publish("day", ".", sources, copies, "report", () => {}, _ => {}) fails io.Error {
     reason: :changed,
     ..,
   }
@@ -27,13 +27,19 @@ test "a disk that can't be flushed in one go is still written, but not one whose
 
   copies = [PlannedCopy { picture: 0, name: "0001_ana_1.jpg", modified: 0 }]
   if reason is :invalid {
-    expect publish("day", ".", Sources.scan(["ana"]), copies, "report", _ => {}).is_empty()
+    expect publish("day", ".", Sources.scan(["ana"]), copies, "report", () => {}, _ => {})
+      .is_empty()
     expect io.read_text("day/0001_ana_1.jpg") == "a picture"
   } else {
-    expect publish("day", ".", Sources.scan(["ana"]), copies, "report", _ => {}) fails io.Error {
-      reason: :other,
-      ..,
-    }
+    expect publish(
+      "day",
+      ".",
+      Sources.scan(["ana"]),
+      copies,
+      "report",
+      () => {},
+      _ => {},
+    ) fails io.Error { reason: :other, .. }
 
     expect io.list_names("day").is_empty()
   }

@@ -154,8 +154,8 @@ pub fn Staging.has_leftovers(self) -> Bool {
 }
 
 // Clears the hidden folder of timelines. What isn't among the `copied` goes to a visible folder,
-// whose path is passed to `on_kept`.
-pub fn Staging.clear(self, copied: Set<Fingerprint>, on_kept: fn(Str)) {
+// whose path is passed to `on_kept`. `before_keeping` has to get the right to make that folder.
+pub fn Staging.clear(self, copied: Set<Fingerprint>, before_keeping: fn(), on_kept: fn(Str)) {
   claim never uses files except [
     files.read,
     io.Folder.sync,
@@ -172,7 +172,7 @@ pub fn Staging.clear(self, copied: Set<Fingerprint>, on_kept: fn(Str)) {
   // With both here, the new one never took the place that the old one had left.
   if @hidden.exists(aside_name) and @hidden.exists(new_name) {
     if @parent.exists(@name) {
-      @keep(aside_name, on_kept)
+      @keep(aside_name, before_keeping, on_kept)
     } else {
       @hidden.rename_new(aside_name, @name, into: @parent)
     }
@@ -181,12 +181,13 @@ pub fn Staging.clear(self, copied: Set<Fingerprint>, on_kept: fn(Str)) {
   for name in [new_name, aside_name] {
     stat = @hidden.stat(name) else continue
     if stat.kind is :folder { remove_spares(@hidden.subfolder(name), copied) }
-    if not @hidden.remove_folder_if_empty(name) { @keep(name, on_kept) }
+    if not @hidden.remove_folder_if_empty(name) { @keep(name, before_keeping, on_kept) }
   }
 }
 
 // Moves this out of the hidden folder, to the first name that's free.
-fn Staging.keep(self, name: Str, on_kept: fn(Str)) {
+fn Staging.keep(self, name: Str, before_keeping: fn(), on_kept: fn(Str)) {
+  before_keeping()
   stem = "{@name.first_bytes(max_stem_bytes).trim_chars(".")}-kept"
   var kept = copy stem, number = 1
   while @parent.exists(kept) {

@@ -68,7 +68,7 @@ test "the old timeline is kept whole if its place is taken while it's aside" {
   Fs.files["day/winner.jpg"] = []
   var kept = List<Text>()
   place = Staging.open("day", ".")
-  place.clear(Set.of([Fingerprint.of("")]), folder => kept.push(folder))
+  place.clear(Set.of([Fingerprint.of("")]), () => {}, folder => kept.push(folder))
   place.close()
   expect kept == ["day-kept"] and Fs.files.keys().sorted() == ["day-kept/1.jpg", "day/winner.jpg"]
 }

@@ -77,6 +77,32 @@ expect_text err 'are in elsewhere/day-kept'
 expect_text elsewhere/day-kept/report.txt 'Ben won'
 cmp out elsewhere/day/report.txt
 
+# The runtime's limits let a run follow the links that it's given, before and after --out exists.
+mkdir links
+ln -s ../ana ../ben ../marks ../elsewhere links
+for _ in first second; do
+  for place in links/day links/elsewhere/linked; do
+    expect_exit 0 "$PROGRAM" -m links/marks -o "$place" links/ana links/ben
+    [ ! -s err ]
+  done
+done
+
+# This is what a kill leaves on exFAT, where --out is missing for a moment. The old one is put back.
+mkdir links/.partial-timeline-of-day
+cp -R links/day links/.partial-timeline-of-day/new
+echo 'Ben won' > links/day/notes
+mv links/day links/.partial-timeline-of-day/old
+expect_exit 2 "$PROGRAM" -m marks -o links/day ana ben
+expect_text err 'would lose notes'
+expect_text links/day/notes 'Ben won'
+
+# What a killed run had swapped out is kept, even if --out has been removed since.
+mkdir links/.partial-timeline-of-day
+mv links/day links/.partial-timeline-of-day/new
+expect_exit 1 "$PROGRAM" -m marks -o links/day ana ben
+expect_text err 'are in links/day-kept'
+[ "$(ls -A links/day-kept)" = notes ]
+
 # Names from an old card may not be UTF-8.
 odd=$(printf 'caf\351.jpg')
 shoot "dee/$odd" 12:00:00
