@@ -67,6 +67,9 @@ for another user's file, Linux can't tell that it's open, so what's written afte
   (`--max-drift 30`).
 - A picture's time comes from its Exif data, in a JPEG, a HEIC or a TIFF-based raw file. Any other
   file, such as a video, goes by its file time, so copy those off the card with `cp -p`.
+- Keep a timeline's copies out of the photographers' folders, or they'd be corrected twice. Every
+  run refuses a picture that's named as a copy is, and whose Exif time is the time in that name. One
+  that's been renamed isn't noticed.
 
 The exit code is 0 if all is well, 1 if it finished but something needs a look, 2 if it refused its
 input and changed nothing, and 3 if it couldn't write the folder or print the report. What a killed

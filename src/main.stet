@@ -110,6 +110,14 @@ fn run(options: Options) -> Outcome {
   sources = Sources.scan(paths)
   for path in sources.skipped { complain("left out {path}, which isn't a regular file") }
 
+  // Such a copy would be corrected twice.
+  strays = sources.album.pictures.filter(picture => timeline.is_corrected_copy(picture.original))
+  for picture in strays {
+    complain("{sources.album.path_of(picture)} is a copy from a timeline. Move it away")
+  }
+
+  if not strays.is_empty() { return :bad_input }
+
   // The marks are decoded as file names are, so that they can name one that isn't UTF-8.
   text = system.decode_file_name(io.read(options.marks.path()))
   file = marks_file.parse(text, sources.album, local)

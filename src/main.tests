@@ -488,6 +488,27 @@ test "a timeline isn't taken for originals" with scenarios {
   })
 }
 
+test "corrected copies among the originals are refused, and each is named" with scenarios {
+  at_the_race(() => {
+    write_file("ana/0001_2026-10-04_09-00-00_ana_1.jpg", picture("09:01:30"))
+    expect run_command("-m marks ana ben").exit_code == 0
+
+    write_file("ana/0002_2026-10-04_09-20-00_ana_2.jpg", picture("09:20:00"))
+    write_file("ben/x/0003_2026-10-04_09-10-00_ben_a.jpg", picture("09:10:00"))
+    before = files_in("")
+    expect run_command(each("-m marks ana ben", "-m marks -o day ana ben")) == CommandResult {
+      exit_code: 2,
+      stderr: """
+        straighten: ana/0002_2026-10-04_09-20-00_ana_2.jpg is a copy from a timeline. Move it away
+        straighten: ben/x/0003_2026-10-04_09-10-00_ben_a.jpg is a copy from a timeline. Move it away
+
+        """,
+    }
+
+    expect files_in("") == before
+  })
+}
+
 test "a folder that isn't a timeline is never replaced, even if it only has copies" with scenarios {
   at_the_race(() => {
     write_file("backup/1.jpg", picture("09:01:30"))

@@ -1,7 +1,7 @@
 // Puts the pictures in order, and names their copies.
 import time { max_millis, min_millis }
 import zone { Zone }
-import ./album { Album }
+import ./album { Album, Original }
 import ./correction { Millis }
 import ./numbering
 
@@ -17,6 +17,8 @@ pub data OffTheCalendar { path: Text }
 pub const set_apart_folder = "set-apart"
 
 const max_name_bytes = 255
+
+const time_in_name = "%Y-%m-%d_%H-%M-%S"
 
 // Returns a copy for each picture: those of the timeline in order, and then those set apart.
 // `times` has each picture's corrected time, or none if it's set apart.
@@ -208,10 +210,19 @@ fn name_of(
   claim result.size <= max_name_bytes
   claim numbering.spelled(number, count).is_prefix_of(result)
 
-  when = local.format("%Y-%m-%d_%H-%M-%S", Moment.from_ms(modified))
+  when = local.format(time_in_name, Moment.from_ms(modified))
   (folder, original) = (album.pictures[picture].folder, album.pictures[picture].original)
   prefix = numbering.padded(number, count)
   shorten("{prefix}_{when}_{album.folder_names[folder]}_{original.file_name()}")
+}
+
+// Whether a file is named as a timeline's copies are, and has that name's time as its Exif time.
+pub fn is_corrected_copy(file: Original) -> Bool {
+  stamp = file.stamp else return false
+  (number, some(rest)) = file.file_name().cut('_') else return false
+  number.size >= 4
+    and number.bytes.all(byte => byte.is_digit())
+    and rest.starts_with("{zone.format(time_in_name, Moment.from_ms(stamp.wall))}_")
 }
 
 // Returns the pictures that have times, in the order of those, and then in the album's.

@@ -1,6 +1,7 @@
 import ./album { Folder, Original }
 import ./conversion { Conversion }
 import ./correction { Correction }
+import ./exif { Stamp }
 import ./placing
 
 // 2026-10-04 09:00:00 UTC
@@ -68,3 +69,30 @@ expect plan_of(
   [folder("a", [("b", 0)])],
   [Correction { pivot: 0, true_pivot: 1 << 50 }],
 ) fails OffTheCalendar { path: "a/b" }
+
+fn stamped(name: Str, wall: Millis) -> Original {
+  Original { name, size: 1, modified: 0, stamp: Stamp { wall, utc: 0, model: "A" } }
+}
+
+test "any copy whose Exif time is its name's is known for one" (time: Millis, file_name: Text) {
+  album = Album.of([Folder { name: "ana", originals: [stamped(file_name, 0)] }])
+  name = plan(album, [time], Zone.new_utc())[0].name
+  expect is_corrected_copy(stamped(each(name, "from/day/{name}", "1{name}"), time))
+}
+
+test "a picture isn't taken for a copy unless both its name and its Exif time say so" {
+  name = "0001_2026-10-04_09-00-00_ana_1.jpg"
+  expect is_corrected_copy(stamped(name, nine + 999))
+  expect not is_corrected_copy(stamped(name, each(nine - 1, nine + 1_000)))
+  expect not is_corrected_copy(Original { name, size: 1, modified: nine, stamp: none })
+
+  other = each(
+    "2026-10-04_09-00-00_ana_1.jpg",
+    "IMG1_2026-10-04_09-00-00_ana_1.jpg",
+    "1_2026-10-04_09-00-00_ana_1.jpg",
+    "0001_2026-10-04_09-00-001.jpg",
+    "{name}/1.jpg",
+  )
+
+  expect not is_corrected_copy(stamped(other, nine))
+}
