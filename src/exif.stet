@@ -11,23 +11,84 @@ import ./heif
 // be from anywhere in that second.
 pub data Stamp { wall: Millis, utc: Millis?, model: Text, has_fraction: Bool = true }
 
+// All the bytes that a tag has for its text, and where they are in the file.
+pub data Field { at: Int, bytes: List<u8> }
+
+// A date and a time of day, with its offset from UTC and its fraction of a second.
+pub data TimeFields { time: Field, offset: Field?, fraction: Field? }
+
+pub data Times { taken: TimeFields, digitized: TimeFields?, modified: TimeFields? }
+
+table TimeKind | time_tag: Int | offset_tag: Int | fraction_tag: Int {
+  taken        | 0x9003        | 0x9011          | 0x9291
+  digitized    | 0x9004        | 0x9012          | 0x9292
+  modified     | 0x0132        | 0x9010          | 0x9290
+}
+
 const model_tag = 0x0110
 const exif_directory_tag = 0x8769
-const time_taken_tag = 0x9003
-const utc_offset_tag = 0x9011
-const subsecond_tag = 0x9291
+
+pub const time_pattern = "%Y:%m:%d %H:%M:%S"
 
 // The tags that are read hold a few words, so a longer one is damaged.
 const max_text_bytes = 256
 
 pub fn read_stamp<E>(fetch: fn(Int, Int) -> List<u8>? fails E) -> Stamp? {
+  exif = try read_exif(fetch)
+  taken = try exif.time_fields(:taken, fetch)
+  fraction_ms = parse_fraction(text_of(taken.fraction))
+  wall = try parse_time(text_of(taken.time), fraction_ms else 0)
+  Stamp {
+    wall,
+    utc: parse_utc(text_of(taken.offset), wall),
+    model: text_of(exif.top.field(model_tag, fetch)),
+    has_fraction: fraction_ms is not none,
+  }
+}
+
+pub fn read_times<E>(fetch: fn(Int, Int) -> List<u8>? fails E) -> Times? {
+  exif = try read_exif(fetch)
+  Times {
+    taken: try exif.time_fields(:taken, fetch),
+    digitized: exif.time_fields(:digitized, fetch),
+    modified: exif.time_fields(:modified, fetch),
+  }
+}
+
+// The first directory, and the Exif one that it points to.
+type Exif { top: Directory, details: Directory }
+
+fn read_exif<E>(fetch: fn(Int, Int) -> List<u8>? fails E) -> Exif? {
   start = match (try fetch(0, 8))[..] {
     [0xff, 0xd8, ..] => try find_in_jpeg(fetch)
     [_, _, _, _, 'f', 't', 'y', 'p'] => try heif.find_exif(fetch)
     else => 0
   }
 
-  read_tiff((at, size) => fetch(start + at, size))
+  // The number after the byte order isn't tested, since Olympus and Panasonic have their own.
+  header = try fetch(start, 8)
+  order = match (header[0], header[1]) {
+    ('I', 'I') => ByteOrder.little
+    ('M', 'M') => ByteOrder.big
+    else => return none
+  }
+
+  top = try read_directory(order, start, try order.u32_at(header, 4), fetch)
+  details_at = try order.u32_at(top.entries, 8 + try top.find(exif_directory_tag))
+  Exif { top, details: try read_directory(order, start, details_at, fetch) }
+}
+
+fn Exif.time_fields<E>(
+  self,
+  kind: TimeKind,
+  fetch: fn(Int, Int) -> List<u8>? fails E,
+) -> TimeFields? {
+  directory = if kind is :modified { @top } else { @details }
+  TimeFields {
+    time: try directory.field(kind.time_tag, fetch),
+    offset: @details.field(kind.offset_tag, fetch),
+    fraction: @details.field(kind.fraction_tag, fetch),
+  }
 }
 
 // Returns where the Exif segment's TIFF data starts.
@@ -56,59 +117,51 @@ fn ByteOrder.u32_at(self, bytes: [u8], at: Int) -> Int? {
 }
 
 // A TIFF directory. Each entry has 12 bytes: a tag, a type, a count, and a value or where it is.
-type Directory { order: ByteOrder, entries: List<u8> }
-
-fn read_tiff<E>(fetch: fn(Int, Int) -> List<u8>? fails E) -> Stamp? {
-  // The number after the byte order isn't tested, since Olympus and Panasonic have their own.
-  header = try fetch(0, 8)
-  order = match (header[0], header[1]) {
-    ('I', 'I') => ByteOrder.little
-    ('M', 'M') => ByteOrder.big
-    else => return none
-  }
-
-  top = try read_directory(order, try order.u32_at(header, 4), fetch)
-  details = try read_directory(order, try order.u32_at(try top.entry(exif_directory_tag), 8), fetch)
-  fraction_ms = parse_fraction(details.text(subsecond_tag, fetch) else "")
-  wall = try parse_time(try details.text(time_taken_tag, fetch), fraction_ms else 0)
-  utc = parse_utc(details.text(utc_offset_tag, fetch) else "", wall)
-  Stamp {
-    wall,
-    utc,
-    model: top.text(model_tag, fetch) else "",
-    has_fraction: fraction_ms is not none,
-  }
-}
+// That's counted from `start`. Both `start` and `entries_at` are positions in the file.
+type Directory { order: ByteOrder, start: Int, entries_at: Int, entries: List<u8> }
 
 fn read_directory<E>(
   order: ByteOrder,
+  start: Int,
   at: Int,
   fetch: fn(Int, Int) -> List<u8>? fails E,
 ) -> Directory? {
-  count = try order.u16_at(try fetch(at, 2), 0)
-  Directory { order, entries: try fetch(at + 2, 12 * count) }
+  count = try order.u16_at(try fetch(start + at, 2), 0)
+  entries_at = start + at + 2
+  Directory { order, start, entries_at, entries: try fetch(entries_at, 12 * count) }
 }
 
-fn Directory.entry(self, tag: Int) -> [u8]? {
-  @entries.chunks(12).first_where(entry => @order.u16_at(entry, 0) == tag)
-}
-
-fn Directory.text<E>(self, tag: Int, fetch: fn(Int, Int) -> List<u8>? fails E) -> Text? {
-  entry = try @entry(tag)
-  size = try @order.u32_at(entry, 4)
-  if size > max_text_bytes { return none }
-  bytes = if size <= 4 {
-    copy entry[8..8 + size]
-  } else {
-    try fetch(try @order.u32_at(entry, 8), size)
+// Returns where a tag's entry is in `entries`.
+fn Directory.find(self, tag: Int) -> Int? {
+  for at in 0..@entries.size by 12 {
+    if @order.u16_at(@entries, at) == tag { return at }
   }
 
-  copy bytes.cut(0).0.trim().utf8_lossy()
+  none
 }
 
+fn Directory.field<E>(self, tag: Int, fetch: fn(Int, Int) -> List<u8>? fails E) -> Field? {
+  entry = try @find(tag)
+  size = try @order.u32_at(@entries, entry + 4)
+  if size > max_text_bytes { return none }
+
+  value = entry + 8
+  if size <= 4 {
+    return Field { at: @entries_at + value, bytes: @entries[value..value + size] }
+  }
+
+  at = @start + try @order.u32_at(@entries, value)
+  Field { at, bytes: try fetch(at, size) }
+}
+
+// Returns the field's text, without what pads it.
+pub fn Field.value(self) -> [u8] { @bytes.cut(0).0.trim() }
+
+pub fn text_of(field: Field?) -> Text { (field else return "").value().utf8_lossy() }
+
 // A camera whose clock was never set writes zeros or blanks, which aren't a date.
-fn parse_time(text: Str, ms: Int) -> Millis? {
-  local = (try zone.parse("%Y:%m:%d %H:%M:%S", text)).local_time()
+pub fn parse_time(text: Str, ms: Int) -> Millis? {
+  local = (try zone.parse(time_pattern, text)).local_time()
   Millis.of(local.date.at(local.time).ms() + ms)
 }
 

@@ -1,14 +1,19 @@
-import ./sample_files { Tags, heic, jpeg, tiff }
+import ./sample_files { OtherTime, Tags, bytes_at, heic, jpeg, tiff }
 
-fn stamp_of(file: [u8]) -> Stamp? {
-  read_stamp((at, size) => if at > file.size - size { none } else { copy file[at..at + size] })
-}
+fn stamp_of(file: [u8]) -> Stamp? { read_stamp((at, size) => bytes_at(file, at, size)) }
 
 // 2026-10-04 09:00:00
 const nine = 1_791_104_400_000
 
 fn full_tags() -> Tags {
-  Tags { taken: "2026:10:04 09:00:00", subsecond: "25", utc_offset: "-03:30", model: "Z 6  " }
+  Tags {
+    taken: "2026:10:04 09:00:00",
+    subsecond: "25",
+    utc_offset: "-03:30",
+    model: "Z 6  ",
+    digitized: OtherTime { time: "2026:10:04 09:00:01", subsecond: "123456", utc_offset: "+01:00" },
+    modified: OtherTime { time: "2026:10:04 18:00:00", subsecond: "7", utc_offset: "+02:00" },
+  }
 }
 
 fn each_kind_of_file() -> List<u8> {
@@ -19,6 +24,21 @@ fn each_kind_of_file() -> List<u8> {
 test "reads the time, its fraction, its offset and the model" {
   expect stamp_of(each_kind_of_file())
     == Stamp { wall: nine + 250, utc: nine + 250 + 210 * 60_000, model: "Z 6" }
+}
+
+test "finds where each of the three times is in the file, with its offset and its fraction" {
+  file = each_kind_of_file()
+  times = read_times((at, size) => bytes_at(file, at, size)) else panic("it has times")
+  (found, expected) = each(
+    (some(times.taken), ["2026:10:04 09:00:00", "-03:30", "25"]),
+    (times.digitized, ["2026:10:04 09:00:01", "+01:00", "123456"]),
+    (times.modified, ["2026:10:04 18:00:00", "+02:00", "7"]),
+  )
+
+  for i, field in [found?.time, found?.offset, found?.fraction] {
+    Field { at, bytes } = field else panic("it has them all")
+    expect bytes == "{expected[i]}\0".bytes and file[at..].starts_with(bytes)
+  }
 }
 
 test "only the time is needed" {

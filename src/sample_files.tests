@@ -1,7 +1,21 @@
 // Builds small picture files for tests.
 
 // The texts of a picture's Exif tags. One that's empty is left out.
-pub data Tags { taken: Text, subsecond: Text = "", utc_offset: Text = "", model: Text = "Pocket 1" }
+pub data Tags {
+  taken: Text,
+  subsecond: Text = "",
+  utc_offset: Text = "",
+  model: Text = "Pocket 1",
+  digitized: OtherTime = OtherTime {},
+  modified: OtherTime = OtherTime {},
+}
+
+pub data OtherTime { time: Text = "", subsecond: Text = "", utc_offset: Text = "" }
+
+// Reads a file that's in memory, as the exif module's `fetch` does.
+pub fn bytes_at(file: [u8], at: Int, size: Int) -> List<u8>? {
+  if at > file.size - size { none } else { copy file[at..at + size] }
+}
 
 pub fn jpeg(tags: Tags, image: Str = "image") -> List<u8> {
   exif = concat(["Exif\0\0", tiff(tags, is_big_endian: true)])
@@ -36,22 +50,28 @@ fn heic_head(version: u8, exif_at: Int) -> List<u8> {
 
 fn box_of(kind: Str, body: [u8]) -> List<u8> { concat([u32(body.size + 8).be_bytes(), kind, body]) }
 
-// The first directory is at 8, the Exif one at 38, and the longer texts start at 80.
+// The first directory is at 8, the Exif one at 50, and the longer texts start at 152.
 pub fn tiff(tags: Tags, is_big_endian: Bool) -> List<u8> {
   var file = Tiff { is_big_endian, bytes: copy (if is_big_endian { "MM" } else { "II" }).bytes }
   file.add_number(42, 2)
   file.add_number(8, 4)
 
-  file.add_number(2, 2)
+  file.add_number(3, 2)
   file.add_text(0x0110, tags.model)
-  for (number, size) in [(0x8769, 2), (4, 2), (1, 4), (38, 4), (0, 4)] {
+  file.add_text(0x0132, tags.modified.time)
+  for (number, size) in [(0x8769, 2), (4, 2), (1, 4), (50, 4), (0, 4)] {
     file.add_number(number, size)
   }
 
-  file.add_number(3, 2)
+  file.add_number(8, 2)
   file.add_text(0x9003, tags.taken)
+  file.add_text(0x9004, tags.digitized.time)
+  file.add_text(0x9010, tags.modified.utc_offset)
   file.add_text(0x9011, tags.utc_offset)
+  file.add_text(0x9012, tags.digitized.utc_offset)
+  file.add_text(0x9290, tags.modified.subsecond)
   file.add_text(0x9291, tags.subsecond)
+  file.add_text(0x9292, tags.digitized.subsecond)
   file.add_number(0, 4)
   file.bytes + file.texts
 }
@@ -70,7 +90,7 @@ fn Tiff.add_text(edit self, tag: Int, text: Str) {
   if text.size < 4 {
     @bytes.extend(text.pad_end(4, '\0'))
   } else {
-    @add_number(80 + @texts.size, 4)
+    @add_number(152 + @texts.size, 4)
     @texts.extend("{text}\0")
   }
 }
