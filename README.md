@@ -71,6 +71,26 @@ for another user's file, Linux can't tell that it's open, so what's written afte
   run refuses a picture that's named as a copy is, and whose Exif time is the time in that name. One
   that's been renamed isn't noticed.
 
+### Correcting the Exif times
+
+Photo apps sort by the Exif time, so add `--fix-exif` before you upload the timeline. In each copy
+whose time was read from Exif data:
+
+- The time taken becomes the local time in the copy's name. So do the digitized and modified times,
+  if the original had them equal to its time taken.
+- Each time that's set gets the local zone's offset and the corrected fraction of a second, if it
+  has fields for those. A blank or damaged one stays.
+- No field is added, and every other byte is the same. So GPS times, maker notes and XMP stay as
+  they were, and an app that goes by those still shows the old time.
+
+Set-apart copies and files with no Exif time are copied byte for byte. So is a picture whose time
+taken has no room for its new value, but standard error names it, and the exit code is 1. The
+report's last line counts the copies that differ from their originals, even without `--out`:
+
+    Exif times corrected: 3.
+
+### Exit codes
+
 The exit code is 0 if all is well, 1 if it finished but something needs a look, 2 if it refused its
 input and changed nothing, and 3 if it couldn't write the folder or print the report. What a killed
 run left may have been cleared away even so.

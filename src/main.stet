@@ -9,6 +9,7 @@ import system
 import zone
 import ./correction { SecondsPerHour }
 import ./fit { Setup, ToleranceMs }
+import ./fixes { Fixes }
 import ./marks_file { MarksFile }
 import ./placing
 import ./publish
@@ -30,6 +31,7 @@ data Options {
   out: cli.File?,                 // the folder to write; without it, only the report is printed
   tolerance: Tolerance = 2s,      // how far off a mark may be
   max_drift: SecondsPerHour = 5,  // the seconds that a clock may gain or lose in an hour
+  fix_exif: Bool,                 // correct the Exif times in the copies too
 }
 
 type Folders = List<cli.File> where it.size > 0
@@ -40,7 +42,8 @@ Options is cli.Cli {
   marks as "-m --marks FILE",
   out as "-o --out FOLDER",
   tolerance as "--tolerance TIME",
-  max_drift as "--max-drift SECONDS"
+  max_drift as "--max-drift SECONDS",
+  fix_exif as "--fix-exif"
 }
 
 table Outcome     | exit_code: u8 {
@@ -55,7 +58,7 @@ fn run(options: Options) -> Outcome {
   claim never uses files except [files.read, write]
 
   // What's written is apart from the very folders that are read.
-  claim before write(out, _, _, _, _) {
+  claim before write(out, _, _, _, _, _) {
     any check_outside(checked, _) returned _ { checked == out }
   }
 
@@ -94,7 +97,7 @@ fn run(options: Options) -> Outcome {
       and placed == times
   }
 
-  claim before write(_, _, sources, copies, _) {
+  claim before write(_, _, sources, copies, _, _) {
     last timeline.plan(album, _, _) returned planned
       and album == sources.album
       and planned == copies
@@ -128,13 +131,30 @@ fn run(options: Options) -> Outcome {
   }
 
   solved = solution.solve(setup, file.marks)
-  findings = report.report(sources.album, file, setup, solved, local)
+  var findings = report.report(sources.album, file, setup, solved, local)
   var is_clean = sources.skipped.is_empty() and not report.needs_attention(sources.album, solved)
-  if options.out is some(out) {
+  if options.out is not none or options.fix_exif {
     shots = placing.shots_of(sources.album, solved.conversions)
     times = placing.place(shots, file.trusted_ties(solved.verdicts), setup.tolerance_ms)
     copies = timeline.plan(sources.album, times, local)
-    if not write(out.path(), parent_of(out), sources, copies, findings) { is_clean = false }
+    var fixes = Fixes {}
+    if options.fix_exif {
+      fixes = Fixes.read(sources, copies, times, local) catch e {
+        fail NotWritten { message: e.unquoted() }
+      }
+
+      findings.add(report.exif_line(fixes.patches.size))
+      for path in fixes.without_room {
+        complain("{path} has no room for its corrected Exif time, so its copy keeps the old one")
+        is_clean = false
+      }
+    }
+
+    if options.out is some(out) {
+      if not write(out.path(), parent_of(out), sources, copies, fixes, findings) {
+        is_clean = false
+      }
+    }
   }
 
   io.write_stdout(findings) catch e { fail NotWritten { message: e.unquoted() } }
@@ -166,15 +186,22 @@ fn given_out() -> cli.File {
 
 // Returns false if it had to complain. A signal cancels the copying, so that gigabytes of
 // unfinished copies don't stay on the disk.
-fn write(out: Path, parent: Path, sources: Sources, copies: [PlannedCopy], findings: Str) -> Bool {
+fn write(
+  out: Path,
+  parent: Path,
+  sources: Sources,
+  copies: [PlannedCopy],
+  fixes: Fixes,
+  findings: Str,
+) -> Bool {
   claim never uses files except [publish.publish]
-  claim before publish.publish(to, _, from, planned, _, _, _) {
+  claim before publish.publish(to, _, from, planned, _, _, _, _) {
     to == out and from.album == sources.album and planned == copies
   }
 
   var has_kept = false
   (wrong_times, received) = sockets.until_signal([:int, :term, :hup], 30s, () => {
-    publish.publish(out, parent, sources, copies, findings, allow_parent, folder => {
+    publish.publish(out, parent, sources, copies, fixes, findings, allow_parent, folder => {
       complain("files that were saved in the old timeline are in {folder}")
       has_kept = true
     })

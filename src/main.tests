@@ -6,7 +6,7 @@ import server/scenarios {
   CommandResult, check_all_or_nothing, check_concurrent, main_host, read_file, read_file_bytes,
   remove_file, run_command, write_file,
 }
-import ./sample_files { Tags, jpeg }
+import ./sample_files { OtherTime, Tags, heic, jpeg, tiff }
 
 fn picture(time: Str) -> List<u8> { jpeg(Tags { taken: "2026:10:04 {time}" }, image: time) }
 
@@ -496,14 +496,15 @@ test "corrected copies among the originals are refused, and each is named" with 
     write_file("ana/0002_2026-10-04_09-20-00_ana_2.jpg", picture("09:20:00"))
     write_file("ben/x/0003_2026-10-04_09-10-00_ben_a.jpg", picture("09:10:00"))
     before = files_in("")
-    expect run_command(each("-m marks ana ben", "-m marks -o day ana ben")) == CommandResult {
-      exit_code: 2,
-      stderr: """
-        straighten: ana/0002_2026-10-04_09-20-00_ana_2.jpg is a copy from a timeline. Move it away
-        straighten: ben/x/0003_2026-10-04_09-10-00_ben_a.jpg is a copy from a timeline. Move it away
+    expect run_command("-m marks ana ben{each("", " -o day")}{each("", " --fix-exif")}")
+      == CommandResult {
+        exit_code: 2,
+        stderr: """
+          straighten: ana/0002_2026-10-04_09-20-00_ana_2.jpg is a copy from a timeline. Move it away
+          straighten: ben/x/0003_2026-10-04_09-10-00_ben_a.jpg is a copy from a timeline. Move it away
 
-        """,
-    }
+          """,
+      }
 
     expect files_in("") == before
   })
@@ -799,5 +800,158 @@ test "two runs at once act as if one ran after the other" with scenarios {
   set_time_limit(300s)
   after_a_first_try(() => {
     check_concurrent("-m marks -o day ana ben", "-m poor -o day ana ben", busy: ["day is busy"])
+  })
+}
+
+// The tests below are of --fix-exif.
+
+fn raw(tags: Tags, image: Str) -> List<u8> { concat([tiff(tags, is_big_endian: true), image]) }
+
+fn tags_at(time: Str) -> Tags { Tags { taken: "2026:10:04 {time}" } }
+
+// Ana's first picture has one time in all three fields, and her second was edited that evening.
+fn ana_1(time: Str) -> List<u8> {
+  same = OtherTime { time: "2026:10:04 {time}" }
+  raw(Tags { ..tags_at(time), digitized: same, modified: same }, "ana 1")
+}
+
+fn ana_2(time: Str) -> List<u8> {
+  raw(Tags { ..tags_at(time), modified: OtherTime { time: "2026:10:04 18:00:00" } }, "ana 2")
+}
+
+fn ben_1(time: Str) -> List<u8> { raw(tags_at(time), "ben 1") }
+
+fn cy_1() -> List<u8> { raw(tags_at("09:45:00"), "cy 1") }
+
+const first_marks = "ana/1.tif = 2026-10-04 09:00:00\nana/2.tif = ben/1.tif\n"
+
+const fix = "-m marks -o race --fix-exif ana ben cy"
+
+fn with_raw_files(scene: fn()) {
+  scenarios.run(main, autostart: false, () => {
+    write_file("ana/1.tif", ana_1("09:01:30"))
+    write_file("ana/2.tif", ana_2("09:21:30"))
+    write_file("ben/1.tif", ben_1("08:20:00"))
+    write_file("cy/1.tif", cy_1())
+    write_file("marks", first_marks)
+    scene()
+  })
+}
+
+// Returns the names and bytes of the files in race/, but for the marker and the report.
+fn copies_in_race() -> List<(Text, List<u8>)> {
+  files_in("race/")
+    .filter(path => path is not ("race/.straighten-timeline" | "race/report.txt"))
+    .map(path => (copy path["race/".size..], read_file_bytes(path) else panic("it was listed")))
+}
+
+test "the timeline's copies get their names' times, and one that's set apart is as it was"
+    with scenarios {
+  with_raw_files(() => {
+    originals = ["ana", "ben", "cy"].map(folder => contents_of(folder))
+    expected = CommandResult {
+      exit_code: 1,
+      stdout: """
+        Camera  Pictures  Marks  Offset           Drift         Tied to
+        ana            2      2  1m 30.0s fast    not measured  true time
+        ben            1      1  1h 0m 0.0s slow  not measured  ana
+        cy             1      0  unknown
+        Offsets are as of 2026-10-04 09:00:00 UTC, the earliest true time.
+
+        These cameras are set apart, since no chain of marks ties them to a true time:
+          cy
+
+        3 pictures in the timeline, 1 set apart.
+        Exif times corrected: 3.
+
+        """,
+    }
+
+    expect run_command("-m marks --fix-exif ana ben cy") == expected and files_in("race") == []
+    expect run_command(fix) == expected and read_file("race/report.txt") == expected.stdout
+    expect copies_in_race() == [
+      ("0001_2026-10-04_09-00-00_ana_1.tif", ana_1("09:00:00")),
+      ("0002_2026-10-04_09-20-00_ana_2.tif", ana_2("09:20:00")),
+      ("0003_2026-10-04_09-20-00_ben_1.tif", ben_1("09:20:00")),
+      ("set-apart/cy/1.tif", cy_1()),
+    ]
+
+    expect file_time("race/0003_2026-10-04_09-20-00_ben_1.tif") == "2026-10-04T09:20:00.000Z"
+    expect ["ana", "ben", "cy"].map(folder => contents_of(folder)) == originals
+  })
+}
+
+test "offsets and fractions are corrected, and a copy that's right already isn't counted"
+    with scenarios {
+  scenarios.run(main, autostart: false, () => {
+    on_time = Tags { ..tags_at("09:00:00"), utc_offset: "+00:00" }
+    write_file("ana/1.tif", raw(on_time, "ana 1"))
+    write_file("ben/1.tif", raw(Tags { ..tags_at("11:00:00"), utc_offset: "+02:00" }, "ben 1"))
+    write_file("cy/1.tif", raw(Tags { ..tags_at("09:00:00"), subsecond: "40" }, "cy 1"))
+    write_file("cy/2.tif", raw(Tags { ..tags_at("09:10:00"), subsecond: "65" }, "cy 2"))
+    marks = ["ana", "ben", "cy"].map(name => "{name}/1.tif = 2026-10-04 09:00:00\n")
+    write_file("marks", marks.join(""))
+    expect run_command(fix) == CommandResult {
+      stdout: """
+        Camera  Pictures  Marks  Offset     Drift         Tied to
+        ana            1      1  on time    not measured  true time
+        ben            1      1  on time    not measured  true time
+        cy             2      1  0.4s fast  not measured  true time
+        Offsets are as of 2026-10-04 09:00:00 UTC, the earliest true time.
+
+        4 pictures in the timeline, 0 set apart.
+        Exif times corrected: 3.
+
+        """,
+    }
+
+    expect copies_in_race().map(((_, bytes)) => bytes) == [
+      raw(on_time, "ana 1"),
+      raw(on_time, "ben 1"),
+      raw(Tags { ..tags_at("09:00:00"), subsecond: "00" }, "cy 1"),
+      raw(Tags { ..tags_at("09:10:00"), subsecond: "25" }, "cy 2"),
+    ]
+  })
+}
+
+test "a picture whose time has no room is copied as it is, and named" with scenarios {
+  scenarios.run(main, autostart: false, () => {
+    short = raw(Tags { taken: "2026:10:4 9:21:30", subsecond: "5" }, "ana 2")
+    write_file("ana/1.tif", ana_1("09:01:30"))
+    write_file("ana/short.tif", short)
+    write_file("marks", "ana/1.tif = 2026-10-04 09:00:00")
+    expected = CommandResult {
+      exit_code: 1,
+      stdout: """
+        Camera  Pictures  Marks  Offset         Drift         Tied to
+        ana            2      1  1m 30.0s fast  not measured  true time
+        Offsets are as of 2026-10-04 09:00:00 UTC, the earliest true time.
+
+        2 pictures in the timeline, 0 set apart.
+        Exif times corrected: 1.
+
+        """,
+      stderr: "straighten: ana/short.tif has no room for its corrected Exif time, "
+        + "so its copy keeps the old one\n",
+    }
+
+    expect run_command("-m marks ana").exit_code == 0
+    expect run_command("-m marks --fix-exif ana") == expected
+    expect run_command("-m marks -o race --fix-exif ana") == expected
+    expect copies_in_race().map(((_, bytes)) => bytes) == [ana_1("09:00:00"), short]
+  })
+}
+
+test "a JPEG and a HEIC are corrected too, and a file with no Exif time isn't" with scenarios {
+  scenarios.run(main, autostart: false, () => {
+    image = "2026:10:04 09:01:30".repeat(30_000)
+    write_file("ana/1.jpg", jpeg(tags_at("09:01:30"), image))
+    write_file("ana/2.heic", heic(tags_at("09:02:30"), 1))
+    write_file("ana/3.mov", image)
+    write_file("marks", "{gun}\nana/3.mov = 2026-10-04 09:30:00")
+    result = run_command("-m marks -o race --fix-exif ana")
+    expect result.exit_code == 0 and result.stdout.ends_with("\nExif times corrected: 2.\n")
+    expect copies_in_race().map(((_, bytes)) => bytes)
+      == [jpeg(tags_at("09:00:00"), image), heic(tags_at("09:01:00"), 1), copy image.bytes]
   })
 }

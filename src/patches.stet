@@ -27,6 +27,8 @@ pub fn patches_to<E>(
 
 // Patches the piece of a file that starts at `start`.
 pub fn apply(patches: [Patch], start: Int, edit piece: [u8]) {
+  claim is_patched(old piece, patches, start, piece)
+
   for patch in patches {
     for i, byte in patch.bytes {
       at = patch.field.at + i - start
@@ -34,6 +36,19 @@ pub fn apply(patches: [Patch], start: Int, edit piece: [u8]) {
     }
   }
 }
+
+// Each byte that a patch covers is a patch's, and every other is as it was.
+pub spec fn is_patched(was: [u8], patches: [Patch], start: Int, now: [u8]) -> Bool {
+  now.size == was.size and every i in 0..now.size {
+    if any patch in patches { byte_at(patch, start + i) is not none } {
+      any patch in patches { byte_at(patch, start + i) == now[i] }
+    } else {
+      now[i] == was[i]
+    }
+  }
+}
+
+spec fn byte_at(patch: Patch, at: Int) -> u8? { patch.bytes.get(at - patch.field.at) }
 
 fn patches_of(times: Times, time: Millis, local: Zone) -> List<Patch>? {
   var wanted = try set_time(times.taken, time, local)

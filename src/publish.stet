@@ -8,7 +8,9 @@ import tasks
 import unix { FileControl }
 import ./earlier
 import ./fingerprint { Fingerprint, Hasher }
+import ./fixes { Fixes }
 import ./marker { marker_name, marker_text, report_name }
+import ./patches { Patch, apply, is_patched }
 import ./sources { Sources }
 import ./staging { Staging }
 import ./timeline { PlannedCopy }
@@ -21,6 +23,7 @@ pub fn publish(
   parent: Path,
   sources: Sources,
   copies: [PlannedCopy],
+  fixes: Fixes,
   report: Str,
   before_keeping: fn(),
   on_kept: fn(Str),
@@ -30,7 +33,7 @@ pub fn publish(
   claim before Writer.step(writer, folder, _) { folder == out and writer.copies == copies }
 
   place = Staging.open(out, parent)
-  writer = Writer { sources, copies, report }
+  writer = Writer { sources, copies, fixes, report }
   replace_timeline(place, out, writer, before_keeping, on_kept) catch failure {
     place.close() catch _ {}  // `failure` is the one to report.
     fail failure
@@ -98,12 +101,19 @@ fn replace_timeline(
 
 type Stage = starting | copying | finishing
 
-// The copy that's being made.
-type OpenCopy { picture: Size, file: io.File, at: Size = 0, hasher: Hasher = Hasher.new() }
+// The copy that's being made. `hasher` sees its original's bytes.
+type OpenCopy {
+  picture: Size,
+  file: io.File,
+  patches: List<Patch>,
+  at: Size = 0,
+  hasher: Hasher = Hasher.new(),
+}
 
 type Writer {
   sources: read Sources,
   copies: [PlannedCopy],
+  fixes: read Fixes,
   report: Str,
   stage: Stage = :starting,
   begun: Size = 0,
@@ -136,12 +146,18 @@ fn Writer.step(edit self, out: Path, edit bytes: List<u8>) -> UnpackStep {
     @begun == old @begun + 1 and old @open is none and begins(result, @copies[old @begun])
   }
 
-  // A copy's hasher sees just the bytes that go in its file.
+  // Just the bytes that a copy's hasher sees go in its file, but for its patches.
   claim if succeeds and @open is some(open) {
     match old @open {
       none => @begun != old @begun and open.hasher.seen.is_empty() and bytes == old bytes
       some(was) => result is :bytes
-        and bytes == old bytes + open.hasher.seen[was.hasher.seen.size..]
+        and (old bytes).is_prefix_of(bytes)
+        and is_patched(
+          open.hasher.seen[was.hasher.seen.size..],
+          was.patches,
+          was.at,
+          bytes[(old bytes).size..],
+        )
         and was.hasher.seen.is_prefix_of(open.hasher.seen)
     }
   }
@@ -199,16 +215,19 @@ fn Writer.begin_copy(edit self) -> UnpackStep {
 
   // The original's mode is passed on so that a private picture's copy is private too.
   mode = file_details.metadata_of(file).mode & 0o777
-  @open = OpenCopy { picture: planned.picture, file }
+  patches = @fixes.patches.get(planned.picture) else []
+  @open = OpenCopy { picture: planned.picture, file, patches }
   @begun += 1
   :file(planned.name, EntryMetadata { mode, modified: planned.modified.floor_div(1_000) })
 }
 
 fn Writer.continue_copy(edit self, edit bytes: List<u8>) -> UnpackStep {
   edit open = @open else panic("a copy has been begun")
+  (start, filled) = (open.at, bytes.size)
   if open.file.next_at(edit open.at) is some(piece) {
     open.hasher.add(piece)
     bytes.append(piece)
+    apply(open.patches, start, edit bytes[filled..])
   } else {
     @sources.check_unchanged(open.picture, open.file)
     @copied.add(open.hasher.fingerprint())

@@ -10,10 +10,16 @@ test "an original that has changed since its time was read stops the copying" {
   io.save("ana/1.jpg", "half an upload")
 
   copies = [PlannedCopy { picture: 0, name: "0001_ana_1.jpg", modified: 0 }]
-  expect publish("day", ".", sources, copies, "report", () => {}, _ => {}) fails io.Error {
-    reason: :changed,
-    ..,
-  }
+  expect publish(
+    "day",
+    ".",
+    sources,
+    copies,
+    Fixes {},
+    "report",
+    () => {},
+    _ => {},
+  ) fails io.Error { reason: :changed, .. }
 
   expect io.list_names(".") == ["ana"]
 }
@@ -27,7 +33,7 @@ test "a disk that can't be flushed in one go is still written, but not one whose
 
   copies = [PlannedCopy { picture: 0, name: "0001_ana_1.jpg", modified: 0 }]
   if reason is :invalid {
-    expect publish("day", ".", Sources.scan(["ana"]), copies, "report", () => {}, _ => {})
+    expect publish("day", ".", Sources.scan(["ana"]), copies, Fixes {}, "report", () => {}, _ => {})
       .is_empty()
     expect io.read_text("day/0001_ana_1.jpg") == "a picture"
   } else {
@@ -36,6 +42,7 @@ test "a disk that can't be flushed in one go is still written, but not one whose
       ".",
       Sources.scan(["ana"]),
       copies,
+      Fixes {},
       "report",
       () => {},
       _ => {},

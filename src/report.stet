@@ -69,6 +69,9 @@ pub fn report(
   text + "\n{placed} in the timeline, {apart.with_commas()} set apart.\n"
 }
 
+// The report's last line under --fix-exif.
+pub fn exif_line(corrected: Size) -> Text { "Exif times corrected: {corrected.with_commas()}.\n" }
+
 // Whether the organizer has more to do: a mark was flagged, or a camera was set apart.
 pub fn needs_attention(album: Album, solution: Solution) -> Bool {
   has_flagged_marks(solution) or set_apart_count(album, solution) > 0

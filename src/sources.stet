@@ -137,13 +137,13 @@ fn read_original(folder: io.Folder, name: Str) -> Original {
   file = folder.open(name)
   stat = file.stat()
   modified = modified_ms(stat) else fail refusal("{file.name} has an impossible file time")
-
-  // A damaged file can claim any size, so that's tested before memory is set aside for it.
-  stamp = exif.read_stamp((at, size) => {
-    if at > stat.size - size { none } else { file.read_exact(at, size) }
-  })
-
+  stamp = exif.read_stamp((at, size) => read_part(file, stat.size, at, size))
   Original { name, size: stat.size, modified, stamp }
+}
+
+// A damaged file can claim any size, so that's tested before memory is set aside for it.
+pub fn read_part(file: io.File, file_size: Int, at: Int, size: Int) -> List<u8>? {
+  if at > file_size - size { none } else { file.read_exact(at, size) }
 }
 
 fn modified_ms(stat: io.Stat) -> Millis? {
