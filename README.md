@@ -89,6 +89,10 @@ report's last line counts the copies that differ from their originals, even with
 
     Exif times corrected: 3.
 
+A rerun replaces a corrected copy like any other, whatever the marks, the zone and the option are by
+then, since the timeline's hidden marker file lists it. It stops if you've edited that copy, even
+just its Exif time, or if its original is gone or has changed.
+
 ### Exit codes
 
 The exit code is 0 if all is well, 1 if it finished but something needs a look, 2 if it refused its

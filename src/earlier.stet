@@ -1,11 +1,11 @@
 // Decides whether the folder that's already at the output's place may be replaced.
 //
-// It has to be an earlier timeline, and the new one has to hold the bytes of every file in it that
-// a run didn't make up. That one rule protects a file that someone added, a copy that they
-// retouched, notes in the report, and a copy whose original has since been deleted.
+// It has to be an earlier timeline, and every file in it that a run didn't make up has to be an
+// untouched copy of an original that the new one has. That one rule protects a file that someone
+// added, a copy that they retouched, notes in the report, and a copy whose original is gone.
 import io
 import ./fingerprint { Fingerprint }
-import ./marker { is_as_written, marker_name }
+import ./marker { is_as_written, marker_name, read_ledger }
 import ./refusal { Refusal, refusal }
 
 // A quick look, to save copying for minutes and then giving up. `sizes` are those of the originals.
@@ -15,7 +15,7 @@ pub fn check_sizes(out: Path, sizes: Set<Int>) {
   }
 }
 
-// `copied` has the fingerprints of the new timeline's files.
+// `copied` has the fingerprints of the originals that the new timeline was made from.
 pub fn check_nothing_lost(out: Path, copied: Set<Fingerprint>) {
   claim never uses files except [files.read]
 
@@ -39,12 +39,18 @@ fn check_copied(out: Path, entries: [io.Entry], copied: Set<Fingerprint>) {
   claim before io.Folder.open_to_read(path) { path == out }
   claim if succeeds {
     every entry in entries {
-      any Fingerprint.read(_, name) returned found { name == entry.name and copied.has(found) }
+      any Fingerprint.read(_, name) returned found {
+        name == entry.name
+          and any read_ledger(_) returned ledger { ledger.is_copy(name, found, copied) }
+      }
     }
   }
 
+  if entries.is_empty() { return }
+  folder = io.Folder.open_to_read(out)
+  ledger = read_ledger(folder)
   for entry in entries {
-    if not copied.has(Fingerprint.read(io.Folder.open_to_read(out), entry.name)) {
+    if not ledger.is_copy(entry.name, Fingerprint.read(folder, entry.name), copied) {
       fail would_be_lost(out, entry.name)
     }
   }

@@ -636,7 +636,7 @@ test "a file that's saved in the timeline at any step of a rerun is kept, and I'
   after_a_first_try(() => {
     use_disk(each(DiskKind.all))
     name = each("winner.jpg", "set-apart/ben/new/1.jpg", "set-apart/ben/DCIM/a.jpg", "report.txt")
-    operation = each(1..=550)
+    operation = each(1..=620)
     (result, was_flushed) = sim.pause_at_file_operation(
       operation,
       1m,
@@ -647,7 +647,7 @@ test "a file that's saved in the timeline at any step of a rerun is kept, and I'
       },
     )
 
-    if operation == 550 { expect was_flushed is none }  // So no operation was left out.
+    if operation == 620 { expect was_flushed is none }  // So no operation was left out.
     if was_flushed is none { return }
 
     // The flush can take minutes, and a file that's saved before its end stops the run.
@@ -953,5 +953,91 @@ test "a JPEG and a HEIC are corrected too, and a file with no Exif time isn't" w
     expect result.exit_code == 0 and result.stdout.ends_with("\nExif times corrected: 2.\n")
     expect copies_in_race().map(((_, bytes)) => bytes)
       == [jpeg(tags_at("09:00:00"), image), heic(tags_at("09:01:00"), 1), copy image.bytes]
+  })
+}
+
+const later_marks = """
+  ana/1.tif = 2026-10-04 09:00:10
+  ana/2.tif = ben/1.tif
+  cy/1.tif = 2026-10-04 09:45:00
+  """
+
+const later_report = """
+  Camera  Pictures  Marks  Offset            Drift         Tied to
+  ana            2      2  1m 20.0s fast     not measured  true time
+  ben            1      1  1h 0m 10.0s slow  not measured  ana
+  cy             1      1  on time           not measured  true time
+  Offsets are as of 2026-10-04 09:00:10 UTC, the earliest true time.
+
+  4 pictures in the timeline, 0 set apart.
+
+  """
+
+const bens_copy = "race/0003_2026-10-04_09-20-00_ben_1.tif"
+
+test "a rerun replaces corrected copies, with the option or without, and nothing piles up"
+    with scenarios {
+  with_raw_files(() => {
+    expect run_command(fix).exit_code == 1
+    if each(false, true) {
+      remove_file(bens_copy)
+      write_file("race/best/Ben.tif", ben_1("09:20:00"))
+    }
+
+    write_file("marks", later_marks)
+    expect run_command("-m marks -o race ana ben cy") == CommandResult { stdout: later_report }
+    expect copies_in_race().map(((_, bytes)) => bytes)
+      == [ana_1("09:01:30"), ana_2("09:21:30"), ben_1("08:20:00"), cy_1()]
+
+    for _ in 0..2 {
+      expect run_command(fix)
+        == CommandResult { stdout: "{later_report}Exif times corrected: 3.\n" }
+      expect copies_in_race().map(((_, bytes)) => bytes)
+        == [ana_1("09:00:10"), ana_2("09:20:10"), ben_1("09:20:10"), cy_1()]
+    }
+
+    write_file("marks", first_marks)
+    expect run_command(fix).exit_code == 1
+    expect run_command("-m marks -o fresh --fix-exif ana ben cy").exit_code == 1
+    expect contents_of("race") == contents_of("fresh")
+  })
+}
+
+type Unsafe =
+  | original_gone
+  | original_retouched
+  | original_retimed
+  | original_overwritten
+  | copy_retouched
+  | copy_retimed
+  | copy_retimed_as_the_rerun_would
+
+test "a corrected copy stops a rerun if it's been edited, or its original has" with scenarios {
+  with_raw_files(() => {
+    write_file("ben/2.tif", raw(tags_at("08:30:00"), "ben 2"))
+    expect run_command(fix).exit_code == 1
+    match each(Unsafe.all) {
+      :original_gone => {
+        remove_file("ben/1.tif")
+        write_file("marks", "")
+      }
+      :original_retouched => write_file("ben/1.tif", raw(tags_at("08:20:00"), "ben 3"))
+      :original_retimed => write_file("ben/1.tif", ben_1("08:20:01"))
+      :original_overwritten => write_file("ben/1.tif", ben_1("09:20:00"))
+      :copy_retouched => write_file(bens_copy, raw(tags_at("09:20:00"), "ben 3"))
+      :copy_retimed => write_file(bens_copy, ben_1("09:20:15"))
+      :copy_retimed_as_the_rerun_would => {
+        write_file(bens_copy, ben_1("09:20:10"))
+        write_file("marks", later_marks)
+      }
+    }
+
+    before = contents_of("race")
+    expect run_command(each(fix, "-m marks -o race ana ben cy")) == refused(
+      "replacing race would lose 0003_2026-10-04_09-20-00_ben_1.tif, which isn't a copy of any of "
+        + "these originals. Move it away, or choose another --out"
+    )
+
+    expect contents_of("race") == before
   })
 }

@@ -1,7 +1,8 @@
 // The hidden file that marks a folder as a timeline. It has the fingerprint of the report, so that
-// a later run can tell whether someone has added to that.
+// a later run can tell whether someone has added to that. It also lists the corrected copies.
 import io
 import ./fingerprint { Fingerprint }
+import ./ledger { CorrectedCopy, Ledger }
 
 pub const marker_name = ".straighten-timeline"
 
@@ -10,9 +11,26 @@ pub const report_name = "report.txt"
 const heading = "This folder is a timeline. The next run of straighten may replace it.\n"
 
 // Earlier versions wrote just the heading, so their reports are `unrecorded`.
-type Marker = recorded(Fingerprint) | unrecorded
+type Marker = recorded(Fingerprint, List<CorrectedCopy>) | unrecorded
 
-pub fn marker_text(report: Fingerprint) -> Text { "{heading}{report.size} {report.hash}\n" }
+pub fn marker_text(report: Fingerprint, corrected: [CorrectedCopy]) -> Text {
+  head = "{heading}{report.size} {report.hash}\n"
+  if corrected.is_empty() { return head }
+
+  // The list's own hash shows an edit to it.
+  list = corrected.map(each => line_of(each)).join("")
+  "{head}{list}{Fingerprint.of(list).hash}\n"
+}
+
+fn line_of(each: CorrectedCopy) -> Text {
+  CorrectedCopy { name_hash, written, original } = each
+  "{name_hash} {written.size} {written.hash} {original.size} {original.hash}\n"
+}
+
+// It's empty if there's no marker, or if that's been edited.
+pub fn read_ledger(folder: io.Folder) -> Ledger {
+  Ledger.of(if read_marker(folder) is some(:recorded(_, corrected)) { corrected } else { [] })
+}
 
 // Whether this is the folder's marker or its report, and is still as a run wrote it.
 pub fn is_as_written(folder: io.Folder, name: Str) -> Bool {
@@ -20,14 +38,14 @@ pub fn is_as_written(folder: io.Folder, name: Str) -> Bool {
   claim if succeeds and result {
     last read_marker returned some(marker)
       and (name == marker_name or name == report_name)
-      and if name == report_name and marker is :recorded(written) {
+      and if name == report_name and marker is :recorded(written, _) {
         any Fingerprint.read(_, read_name) returned found { read_name == name and found == written }
       }
   }
 
   if name != marker_name and name != report_name { return false }
   match read_marker(folder) {
-    some(:recorded(written)) if name == report_name => Fingerprint.read(folder, name) == written
+    some(:recorded(written, _)) if name == report_name => Fingerprint.read(folder, name) == written
     some(_) => true
     none => false
   }
@@ -41,24 +59,56 @@ fn read_marker(folder: io.Folder) -> Marker? {
   }
 
   stat = try folder.stat(marker_name)
-  longest = marker_text(Fingerprint { size: Int.max_value(), hash: u64.max_value() })
-  if stat.kind is not :file or stat.size > longest.size { return none }
+  if stat.kind is not :file { return none }
+
+  // Some other file under this name could be too large to read whole.
+  if folder.open(marker_name).read_exact(0, heading.size) != heading.bytes { return none }
   parse(folder.read(marker_name))
 }
 
 fn parse(bytes: [u8]) -> Marker? {
   claim match result {
-    some(:recorded(report)) => bytes == marker_text(report).bytes
+    some(:recorded(report, corrected)) => bytes == marker_text(report, corrected).bytes
     some(:unrecorded) => bytes == heading.bytes
     none => true
   }
 
   if bytes == heading.bytes { return :unrecorded }
-  (size, hash) = (try bytes.strip_prefix(heading)).trim().cut(' ')
-  report = Fingerprint { size: try size.to_int(), hash: try (try hash).to_u64() }
-  if bytes == marker_text(report).bytes { :recorded(report) } else { none }
+  (first, rest) = (try bytes.strip_prefix(heading)).cut('\n')
+  [size, hash] = first.words().list() else return none
+  report = try parse_fingerprint(size, hash)
+  corrected = (try rest).split('\n').filter_map(line => parse_line(line))
+  if bytes == marker_text(report, corrected).bytes { :recorded(report, corrected) } else { none }
 }
 
-test "a marker gives back the fingerprint that it was written with" (report: Fingerprint) {
-  expect parse(marker_text(report)) == :recorded(report)
+fn parse_line(line: [u8]) -> CorrectedCopy? {
+  [name_hash, size, hash, original_size, original_hash] = line.words().list() else return none
+  CorrectedCopy {
+    name_hash: try name_hash.to_u64(),
+    written: try parse_fingerprint(size, hash),
+    original: try parse_fingerprint(original_size, original_hash),
+  }
 }
+
+fn parse_fingerprint(size: [u8], hash: [u8]) -> Fingerprint? {
+  Fingerprint { size: try size.to_int(), hash: try hash.to_u64() }
+}
+
+test "a marker gives back what it was written with" (
+  report: Fingerprint,
+  corrected: List<CorrectedCopy>,
+) {
+  expect parse(marker_text(report, corrected)) == :recorded(report, corrected)
+}
+
+test "a marker's list can't be edited unnoticed" (report: Fingerprint, listed: CorrectedCopy) {
+  var bytes = marker_text(report, [listed]).into_bytes()
+  for at in marker_text(report, []).size..bytes.size {
+    bytes[at] ^= 1
+    expect parse(bytes) is none
+    bytes[at] ^= 1
+  }
+}
+
+// This is how the version before --fix-exif wrote it.
+expect parse("{heading}12 34\n") == :recorded(Fingerprint { size: 12, hash: 34 }, [])

@@ -9,6 +9,7 @@ import unix { FileControl }
 import ./earlier
 import ./fingerprint { Fingerprint, Hasher }
 import ./fixes { Fixes }
+import ./ledger { CorrectedCopy, hash_of_name }
 import ./marker { marker_name, marker_text, report_name }
 import ./patches { Patch, apply, is_patched }
 import ./sources { Sources }
@@ -101,13 +102,16 @@ fn replace_timeline(
 
 type Stage = starting | copying | finishing
 
-// The copy that's being made. `hasher` sees its original's bytes.
+// The copy that's being made. `hasher` sees its original's bytes, and if there are patches,
+// `patched` sees its own.
 type OpenCopy {
   picture: Size,
+  name: Text,
   file: io.File,
   patches: List<Patch>,
   at: Size = 0,
   hasher: Hasher = Hasher.new(),
+  patched: Hasher = Hasher.new(),
 }
 
 type Writer {
@@ -120,6 +124,7 @@ type Writer {
   open: OpenCopy? = none,
   folders: Set<Text> = Set(),
   copied: Set<Fingerprint> = Set(),
+  corrected: List<CorrectedCopy> = [],
 }
   claim @begun <= @copies.size
   claim if @stage is :starting { @open is none }
@@ -173,15 +178,15 @@ fn Writer.step(edit self, out: Path, edit bytes: List<u8>) -> UnpackStep {
     :starting => {
       earlier.check_sizes(out, Set.of(@sources.album.pictures.map(each => each.original.size)))
       @stage = :copying
-      bytes.extend(marker_text(Fingerprint.of(@report)))
-      :file(marker_name, EntryMetadata {})
+      bytes.extend(@report)
+      :file(report_name, EntryMetadata {})
     }
     :copying if @open is not none => @continue_copy(edit bytes)
     :copying if @begun < @copies.size => @begin_copy()
     :copying => {
       @stage = :finishing
-      bytes.extend(@report)
-      :file(report_name, EntryMetadata {})
+      bytes.extend(marker_text(Fingerprint.of(@report), @corrected))
+      :file(marker_name, EntryMetadata {})
     }
     :finishing => {
       flush_disk_of(out)
@@ -216,7 +221,7 @@ fn Writer.begin_copy(edit self) -> UnpackStep {
   // The original's mode is passed on so that a private picture's copy is private too.
   mode = file_details.metadata_of(file).mode & 0o777
   patches = @fixes.patches.get(planned.picture) else []
-  @open = OpenCopy { picture: planned.picture, file, patches }
+  @open = OpenCopy { picture: planned.picture, name: planned.name, file, patches }
   @begun += 1
   :file(planned.name, EntryMetadata { mode, modified: planned.modified.floor_div(1_000) })
 }
@@ -227,10 +232,19 @@ fn Writer.continue_copy(edit self, edit bytes: List<u8>) -> UnpackStep {
   if open.file.next_at(edit open.at) is some(piece) {
     open.hasher.add(piece)
     bytes.append(piece)
-    apply(open.patches, start, edit bytes[filled..])
+    if not open.patches.is_empty() {
+      apply(open.patches, start, edit bytes[filled..])
+      open.patched.add(bytes[filled..])
+    }
   } else {
     @sources.check_unchanged(open.picture, open.file)
-    @copied.add(open.hasher.fingerprint())
+    original = open.hasher.fingerprint()
+    @copied.add(original)
+    if not open.patches.is_empty() {
+      written = open.patched.fingerprint()
+      @corrected.push(CorrectedCopy { name_hash: hash_of_name(open.name), written, original })
+    }
+
     @open = none
   }
 

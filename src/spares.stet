@@ -6,13 +6,14 @@ import file_details
 import io
 import unix { FileInfo }
 import ./fingerprint { Fingerprint }
-import ./marker { is_as_written, report_name }
+import ./ledger { Ledger }
+import ./marker { is_as_written, read_ledger, report_name }
 
-// `copied` has the fingerprints of files that are kept elsewhere.
+// `copied` has the fingerprints of originals that are kept elsewhere.
 pub fn remove_spares(timeline: io.Folder, copied: Set<Fingerprint>) {
   claim never uses files except [files.read, io.Folder.remove, io.Folder.remove_folder_if_empty]
   claim before io.Folder.remove(_, name, _) {
-    last is_spare(_, entry, among) returned true and entry.name == name and among == copied
+    last is_spare(_, entry, _, among) returned true and entry.name == name and among == copied
   }
 
   entries = timeline.walk(
@@ -23,12 +24,17 @@ pub fn remove_spares(timeline: io.Folder, copied: Set<Fingerprint>) {
     on_failure: (_, e) => fail_unless_interfered(e),
   )
 
+  ledger = read_ledger(timeline) catch e {
+    fail_unless_interfered(e)
+    Ledger.of([])
+  }
+
   // Going backward empties a folder before its turn, and keeps the marker until the report is gone.
   for entry in reverse entries {
     {
       if entry.stat.kind is :folder {
         _ = timeline.remove_folder_if_empty(entry.name, durable: false)
-      } else if is_spare(timeline, entry, copied) {
+      } else if is_spare(timeline, entry, ledger, copied) {
         timeline.remove(entry.name, durable: entry.name == report_name)
       }
     } catch e {
@@ -37,14 +43,22 @@ pub fn remove_spares(timeline: io.Folder, copied: Set<Fingerprint>) {
   }
 }
 
-fn is_spare(timeline: io.Folder, entry: io.Entry, copied: Set<Fingerprint>) -> Bool {
+fn is_spare(
+  timeline: io.Folder,
+  entry: io.Entry,
+  ledger: Ledger,
+  copied: Set<Fingerprint>,
+) -> Bool {
   claim if succeeds and result {
     is_as_written(name: entry.name) returned true
-      or any Fingerprint.read(_, name) returned found { name == entry.name and copied.has(found) }
+      or any Fingerprint.read(_, name) returned found {
+        name == entry.name and ledger.is_copy(name, found, copied)
+      }
   }
 
   entry.stat.kind is :file
-    and (is_as_written(timeline, entry.name) or copied.has(Fingerprint.read(timeline, entry.name)))
+    and (is_as_written(timeline, entry.name)
+      or ledger.is_copy(entry.name, Fingerprint.read(timeline, entry.name), copied))
     and timeline.is_open_for_writing(entry.name) != true
     and timeline.stat(entry.name) == entry.stat
 }

@@ -6,7 +6,7 @@ with Fs, Disk, FileInfo, FileControl = FakeDisk.new()
 fn old_timeline() -> io.Folder {
   timeline = io.Folder.open_or_create("old")
   timeline.make_folders("set-apart/ben")
-  timeline.save(marker_name, marker_text(Fingerprint.of("the report")))
+  timeline.save(marker_name, marker_text(Fingerprint.of("the report"), []))
   timeline.save(report_name, "the report")
   for name in ["0001.jpg", "set-apart/ben/a.jpg"] { timeline.save(name, "a picture") }
   timeline
