@@ -1041,3 +1041,86 @@ test "a corrected copy stops a rerun if it's been edited, or its original has" w
     expect contents_of("race") == before
   })
 }
+
+// Leaves a corrected timeline in race/, with copies moved to either side of the marker's name.
+fn after_correcting(scene: fn()) {
+  with_raw_files(() => {
+    expect run_command(fix).exit_code == 1
+    remove_file("race/0001_2026-10-04_09-00-00_ana_1.tif")
+    write_file("race/!gun.tif", ana_1("09:00:00"))
+    remove_file("race/0002_2026-10-04_09-20-00_ana_2.tif")
+    write_file("race/best/2.tif", ana_2("09:20:00"))
+    write_file("marks", later_marks)
+    scene()
+  })
+}
+
+test "corrected copies are cleared away, wherever a rerun was killed or lost its power"
+    with scenarios {
+  set_time_limit(300s)
+  after_correcting(() => {
+    use_disk(each(DiskKind.all))
+    changes = each(0..=100)
+    main_host().edit_disk(disk => { disk.snapshot_at = changes })
+    expect run_command(fix).exit_code == 0
+
+    was_stopped = main_host().edit_disk(disk => disk.has_snapshot())
+    if changes == 100 { expect not was_stopped }  // So no change was left out.
+    if not was_stopped { return }
+
+    power_loss = each(none, some(0), some(1), some(2), some(3))
+    main_host().edit_disk(disk => {
+      disk = disk.at_snapshot()
+      if power_loss is some(seed) { disk.restart(seed) } else { disk.kill_process() }
+    })
+
+    expect run_command("-m marks -o race ana ben cy") == CommandResult { stdout: later_report }
+    expect files_in(".") == [] and files_in("race-") == []
+  })
+}
+
+test "a corrected copy whose time is edited at any step of a rerun is kept" with scenarios {
+  set_time_limit(300s)
+  after_correcting(() => {
+    edited = ben_1("09:20:10")
+    operation = each(1..=700)
+    (result, was_saved) = sim.pause_at_file_operation(
+      operation,
+      1m,
+      () => run_command(fix),
+      _ => {
+        is_there = read_file_bytes(bens_copy) is not none
+        if is_there { write_file(bens_copy, edited) }
+        is_there
+      },
+    )
+
+    if operation == 700 { expect was_saved is none }  // So no operation was left out.
+    if was_saved != true { return }
+
+    kept = bens_copy.replace("race/", "race-kept/")
+    if result.exit_code == 1 {
+      expect files_in("race-") == [kept] and read_file_bytes(kept) == edited
+    } else {
+      expect result.exit_code != 0 and read_file_bytes(bens_copy) == edited
+    }
+  })
+}
+
+test "after a kill, a corrected copy whose original has changed is kept" with scenarios {
+  with_raw_files(() => {
+    expect run_command(fix).exit_code == 1
+    for (name, bytes) in contents_of("race") {
+      write_file(".partial-timeline-of-day/new{name}", bytes else panic("it was listed"))
+    }
+
+    write_file("ben/1.tif", ben_1("08:20:01"))
+    expect run_command("-m marks -o day ana ben cy").stderr == kept_message
+    expect contents_of("day-kept") == [(copy bens_copy["race".size..], some(ben_1("09:20:00")))]
+  })
+}
+
+test "whatever fails, there's the old corrected timeline or the new one" with scenarios {
+  set_time_limit(300s)
+  after_correcting(() => check_all_or_nothing(fix))
+}

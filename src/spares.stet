@@ -7,11 +7,16 @@ import io
 import unix { FileInfo }
 import ./fingerprint { Fingerprint }
 import ./ledger { Ledger }
-import ./marker { is_as_written, read_ledger, report_name }
+import ./marker { is_as_written, marker_name, read_ledger }
 
 // `copied` has the fingerprints of originals that are kept elsewhere.
 pub fn remove_spares(timeline: io.Folder, copied: Set<Fingerprint>) {
-  claim never uses files except [files.read, io.Folder.remove, io.Folder.remove_folder_if_empty]
+  claim never uses files except [
+    files.read,
+    io.Folder.sync,
+    io.Folder.remove,
+    io.Folder.remove_folder_if_empty,
+  ]
   claim before io.Folder.remove(_, name, _) {
     last is_spare(_, entry, _, among) returned true and entry.name == name and among == copied
   }
@@ -29,13 +34,17 @@ pub fn remove_spares(timeline: io.Folder, copied: Set<Fingerprint>) {
     Ledger.of([])
   }
 
-  // Going backward empties a folder before its turn, and keeps the marker until the report is gone.
-  for entry in reverse entries {
+  // Going backward empties a folder before its turn. The marker comes last, once the other removals
+  // are on the disk, since after a kill only it says that the report and corrected copies are
+  // spare.
+  for entry in reverse entries.sorted_by(each => each.name != marker_name) {
     {
+      if entry.name == marker_name { timeline.sync() }
       if entry.stat.kind is :folder {
-        _ = timeline.remove_folder_if_empty(entry.name, durable: false)
+        is_gone = timeline.remove_folder_if_empty(entry.name, durable: false)
+        if not is_gone { timeline.sync(entry.name) }
       } else if is_spare(timeline, entry, ledger, copied) {
-        timeline.remove(entry.name, durable: entry.name == report_name)
+        timeline.remove(entry.name, durable: false)
       }
     } catch e {
       fail_unless_interfered(e)

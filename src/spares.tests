@@ -1,5 +1,5 @@
 import system { FakeDisk }
-import ./marker { marker_name, marker_text }
+import ./marker { marker_text, report_name }
 
 with Fs, Disk, FileInfo, FileControl = FakeDisk.new()
 
