@@ -4,7 +4,7 @@
 It runs twice. With stamps to the millisecond, the results have to be the truth. With stamps that
 are cut to the whole second, as most cameras give them, each mark is up to a second off. Then the
 results have to be the best fit to those marks, which is worked out here in fractions, except that
-typed times win.
+typed times win. Each time, it then tries --fix-exif.
 
 usage: race.py [PICTURES_PER_CAMERA [BYTES_PER_PICTURE]]
 """
@@ -126,12 +126,12 @@ def best_fit(cameras, marks):
     return {camera: (rows[2 * i][size], rows[2 * i + 1][size]) for i, camera in enumerate(cameras)}
 
 
-def run(marks, out):
+def run(marks, out, *options, zone=ZONE):
     with open("marks.txt", "w") as file:
         file.write("\n".join(marks) + "\n")
-    command = [os.environ["PROGRAM"], "-m", "marks.txt", "-o", out, *CLOCKS]
+    command = [os.environ["PROGRAM"], "-m", "marks.txt", "-o", out, *options, *CLOCKS]
     began = time.monotonic()
-    result = subprocess.run(command, env={"TZ": ZONE}, capture_output=True, text=True)
+    result = subprocess.run(command, env={"TZ": zone}, capture_output=True, text=True)
     print(f"{result.stdout}{result.stderr}({time.monotonic() - began:.1f} s)\n")
     return result
 
@@ -194,6 +194,27 @@ def check_report(report, clocks):
         assert abs(gain - 3600 * (1 / rate - 1)) <= 0.05 + SLACK, f"{camera} {drift}"
 
 
+def check_exif(out, clocks, marks, hours_ahead):
+    """Each copy has to be its original with another header, which has the time in its name."""
+    typed = typed_times(marks)
+    copies = [name for name in os.listdir(out) if name[0].isdigit()]
+    assert len(copies) == COUNT * len(clocks)
+    for copy in copies:
+        _, day, clock, camera, name = copy.split("_", 4)
+        second = calendar.timegm(time.strptime(day + clock, "%Y-%m-%d%H-%M-%S"))
+        found, original = read(f"{out}/{copy}"), read(f"{camera}/DCIM/{name}")
+        fraction_ms = int(found[60:63])
+        header = jpeg(1000 * second + fraction_ms)
+        assert found == header + original[len(header) :], f"{copy} has the wrong bytes"
+
+        # Only a typed picture can pull another from its clock's time, and only to its own.
+        shown = second - 3600 * hours_ahead - START + Fraction(fraction_ms, 1000)
+        offset, rate = clocks[camera]
+        by_clock = offset + rate * stamp_of[camera, name]
+        assert abs(shown - by_clock) <= SLACK or shown in typed.values(), f"{copy} is at {shown}"
+        assert shown == typed.get(f"{camera}/{name}", shown), f"{copy} isn't at its typed time"
+
+
 def check_race(step_ms, expected_clocks):
     os.mkdir(f"step-{step_ms}")
     os.chdir(f"step-{step_ms}")
@@ -223,6 +244,20 @@ def check_race(step_ms, expected_clocks):
     check_timeline("day", clocks, better)
     check_report(second.stdout, clocks)
     assert not os.path.exists("day/set-apart")
+
+    plain = listing("day")
+    fixed = run(better, "day", "--fix-exif")
+    assert fixed.returncode == 0
+    assert fixed.stdout == f"{second.stdout}Exif times corrected: {6 * COUNT:,}.\n"
+    assert all(found == plain[name] for name, found in listing("day").items() if name[0].isdigit())
+    check_exif("day", clocks, better, hours_ahead=2)
+
+    # The corrected copies are replaced in another zone, and then without the option.
+    with_offsets = [re.sub(r":\d\d$", r"\g<0>+02:00", mark) for mark in better]
+    assert run(with_offsets, "day", "--fix-exif", zone="EST5").returncode == 0
+    check_exif("day", clocks, better, hours_ahead=-5)
+    assert run(better, "day").returncode == 0
+    check_timeline("day", clocks, better)
     assert {camera: listing(camera) for camera in CLOCKS} == originals
     os.chdir("..")
 
