@@ -10,6 +10,21 @@ pub data Fixes { patches: Map<Size, List<Patch>> = Map(), without_room: List<Tex
 
 // A picture that's set apart has none in `times`.
 pub fn Fixes.read(sources: Sources, copies: [PlannedCopy], times: [Int?], local: Zone) -> Fixes {
+  claim never uses files except [files.read]
+
+  // A copy is only patched if it's in the timeline and has an Exif time, and then to its own time.
+  claim if succeeds {
+    every position, patches in result.patches {
+      times.get(position) is some(some(_))
+        and sources.album.pictures.get(position)?.original.stamp is not none
+        and any planned in copies {
+          planned.picture == position and any patches_to(time, _, _) returned some(found) {
+            time == planned.modified and found == patches
+          }
+        }
+    }
+  }
+
   var fixes = Fixes {}
   for planned in copies {
     picture = sources.album.pictures[planned.picture]

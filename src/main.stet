@@ -103,6 +103,19 @@ fn run(options: Options) -> Outcome {
       and planned == copies
   }
 
+  // Nothing is patched without --fix-exif, and with it, the patches are for those very copies.
+  claim before write(_, _, _, copies, fixes, _) {
+    if options.fix_exif {
+      last Fixes.read(_, planned, times, _) returned found
+        and planned == copies
+        and found == fixes
+        and last placing.place returned placed
+        and placed == times
+    } else {
+      fixes.patches.is_empty()
+    }
+  }
+
   local = zone.local(system.time_zone())
   paths = options.folders.map(folder => folder.path())
   if options.out is some(out) {
@@ -195,8 +208,8 @@ fn write(
   findings: Str,
 ) -> Bool {
   claim never uses files except [publish.publish]
-  claim before publish.publish(to, _, from, planned, _, _, _, _) {
-    to == out and from.album == sources.album and planned == copies
+  claim before publish.publish(to, _, from, planned, fixed, _, _, _) {
+    to == out and from.album == sources.album and planned == copies and fixed == fixes
   }
 
   var has_kept = false

@@ -29,6 +29,11 @@ fn line_of(each: CorrectedCopy) -> Text {
 
 // It's empty if there's no marker, or if that's been edited.
 pub fn read_ledger(folder: io.Folder) -> Ledger {
+  claim never uses files except [files.read]
+  claim if succeeds and not result.listed.is_empty() {
+    last read_marker returned some(:recorded(_, corrected)) and result.listed == corrected
+  }
+
   Ledger.of(if read_marker(folder) is some(:recorded(_, corrected)) { corrected } else { [] })
 }
 

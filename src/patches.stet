@@ -13,6 +13,13 @@ pub fn patches_to<E>(
   local: Zone,
   fetch: fn(Int, Int) -> List<u8>? fails E,
 ) -> List<Patch>? {
+  // They're for the fields that were read from the file.
+  claim if succeeds and result is some(patches) {
+    any exif.read_times(_) returned some(times) {
+      every patch in patches { is_to_be_set(patch.field, times) }
+    }
+  }
+
   patches = try patches_of(try exif.read_times(fetch), time, local)
 
   // In a damaged file, a field can lie on top of what leads to the time taken.
@@ -51,6 +58,13 @@ pub spec fn is_patched(was: [u8], patches: [Patch], start: Int, now: [u8]) -> Bo
 spec fn byte_at(patch: Patch, at: Int) -> u8? { patch.bytes.get(at - patch.field.at) }
 
 fn patches_of(times: Times, time: Millis, local: Zone) -> List<Patch>? {
+  claim (result is none) == (times.taken.time.bytes.size < time_text(time, local).size)
+  claim if result is some(patches) {
+    every patch in patches {
+      is_to_be_set(patch.field, times) and patch.bytes != patch.field.bytes
+    }
+  }
+
   var wanted = try set_time(times.taken, time, local)
   for found in [times.digitized, times.modified] {
     if found is some(other) and is_same_time(other.time, times.taken.time) {
@@ -67,6 +81,16 @@ fn patches_of(times: Times, time: Millis, local: Zone) -> List<Patch>? {
   apart.filter(patch => patch.bytes != patch.field.bytes)
 }
 
+spec fn is_to_be_set(field: Field, times: Times) -> Bool {
+  is_part_of(field, times.taken) or any found in [times.digitized, times.modified] {
+    found is some(other) and is_same_time(other.time, times.taken.time) and is_part_of(field, other)
+  }
+}
+
+spec fn is_part_of(field: Field, fields: TimeFields) -> Bool {
+  fields.time == field or fields.offset == field or fields.fraction == field
+}
+
 fn is_same_time(one: Field, other: Field) -> Bool {
   parse_time(text_of(one), 0) == parse_time(text_of(other), 0)
 }
@@ -77,6 +101,11 @@ fn overlap(one: Field, other: Field) -> Bool {
 
 // Returns none if there's no room for the time itself.
 fn set_time(fields: TimeFields, time: Millis, local: Zone) -> List<Patch>? {
+  claim (result is none) == (fields.time.bytes.size < time_text(time, local).size)
+  claim if result is some(patches) {
+    every patch in patches { is_part_of(patch.field, fields) }
+  }
+
   var patches: List<Patch> = [try set_text(fields.time, time_text(time, local))]
   if set_offset(fields.offset, time, local) is some(patch) { patches.push(patch) }
   if set_fraction(fields.fraction, time) is some(patch) { patches.push(patch) }

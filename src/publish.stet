@@ -31,7 +31,9 @@ pub fn publish(
 ) -> List<Text> {
   claim never uses files except [files.read, Staging.open, replace_timeline, Staging.close]
   claim before Staging.open(to, beside) { to == out and beside == parent }
-  claim before Writer.step(writer, folder, _) { folder == out and writer.copies == copies }
+  claim before Writer.step(writer, folder, _) {
+    folder == out and writer.copies == copies and writer.fixes == fixes
+  }
 
   place = Staging.open(out, parent)
   writer = Writer { sources, copies, fixes, report }
@@ -165,6 +167,27 @@ fn Writer.step(edit self, out: Path, edit bytes: List<u8>) -> UnpackStep {
         )
         and was.hasher.seen.is_prefix_of(open.hasher.seen)
     }
+  }
+
+  // Its patches are its picture's, and if it has any, `patched` sees just what goes in its file.
+  claim if succeeds and @open is some(open) {
+    match old @open {
+      none => open.patches == (@fixes.patches.get(@copies[old @begun].picture) else [])
+        and open.patched.seen.is_empty()
+      some(was) => open.patches == was.patches
+        and (was.patches.is_empty()
+          or open.patched.seen == was.patched.seen + bytes[(old bytes).size..])
+    }
+  }
+
+  // Nothing is listed as a corrected copy but what was written, with what it was made from.
+  claim every each in @corrected {
+    (old @corrected).has(each)
+      or (old @open is some(was)
+        and not was.patches.is_empty()
+        and @open is none
+        and each.written.is_of(was.patched.seen)
+        and each.original.is_of(was.hasher.seen))
   }
 
   // A copy goes on to its original's end, and nothing else counts as copied.

@@ -21,6 +21,10 @@ pub fn remove_spares(timeline: io.Folder, copied: Set<Fingerprint>) {
     last is_spare(_, entry, _, among) returned true and entry.name == name and among == copied
   }
 
+  claim before is_spare(_, _, known, _) {
+    known.listed.is_empty() or last read_ledger returned found and found.listed == known.listed
+  }
+
   entries = timeline.walk(
     enter: below => is_on_same_mount(timeline, below) catch e {
       fail_unless_interfered(e)
