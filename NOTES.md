@@ -89,9 +89,9 @@
 - A folder of kept files has just the files that would have been lost, under their old paths.
 - A run that finds a killed one's timeline first reads all the originals, to see what it can spare.
   A hidden .partial-tree-of-… folder that an earlier version left is left alone.
-- Once a run has kept files beside `--out`, it can't follow a link that leads out of that folder. So
-  if a photographer's folder is such a link, a run that keeps a killed one's files stops with the
-  exit code 3, and the next one works.
+- Once a run has kept files, it can't follow a link out of the folder that holds `--out`. So if a
+  photographer's folder is such a link, a run that keeps a killed one's files stops with the exit
+  code 3, and the next one works.
 - A signal that comes after the swap waits for the old timeline to be checked, for up to 30 seconds.
 - A private timeline's replacement is private. One that's someone else's, or has a read-only folder
   or a mount in it, isn't replaced, and the exit code is 3.

@@ -148,17 +148,29 @@ The two kinds of clock, which are the report's best fit and the copies' exact on
 - Settling the clocks takes a limited number of rounds, since the best fit is always left to fall
   back on.
 
+The Exif times:
+- Without `--fix-exif` no byte of a copy is changed. With it, only the timeline's copies that have
+  an Exif time are, by changes that were worked out for their own corrected times.
+- Those changes lie within the fields of the time taken, and of the digitized and modified times if
+  they equal it. Every other byte is the original's, and the size is the same. Finding the fields,
+  comparing the times, what's written in them, and keeping count of the place in a long file are
+  only tested.
+
 Your files:
 - Nothing is written without `--out`, or before that folder has been checked to be apart from the
   originals. That check itself is only tested.
 - The new folder isn't handed over to replace the old one until each file listed in the old one has
-  been read and has the size and the 64-bit hash of a new copy. The exceptions are a marker that's
-  as a run would write it, and a report that has the hash in that marker, or whose marker is from an
+  been read and has the size and the 64-bit hash of an original that was just copied, or of a
+  corrected copy that the marker lists with such an original. The exceptions are a marker that's as
+  a run would write it, and a report that has the hash in that marker, or whose marker is from an
   earlier version. The hash guards against accidents, and not against forgery.
+- A run lists a corrected copy only with the hashes of what it wrote and what it read. A listed copy
+  passes that check under any name, so long as each original that gave its bytes is there. That
+  every corrected copy gets into the marker is only tested.
 - The disk is asked to flush the copies before that check, and a swap is followed by the second one.
 - In a timeline that's been swapped out, a file is only removed just after it has passed that same
-  check, and a folder only if it's empty. That it's checked against the new copies there, or against
-  the originals after a kill, is only tested.
+  check, and a folder only if it's empty. That it's checked against the originals that were just
+  copied, or against all of them after a kill, is only tested.
 - Only three modules can change files: src/publish.stet, src/staging.stet and src/spares.stet.
 
 ### Checked on every run
@@ -167,8 +179,10 @@ Your files:
   copies' times before they're cut.
 - Each division in the exact solver comes out even, and its equations settle every unknown. It would
   panic otherwise, before anything is written.
+- With its changes made, a picture's Exif data is read again, and has to give the corrected local
+  time as its time taken. Otherwise it's treated as having no room.
 - The runtime lets the program read only what it's given and the time zone, and change only `--out`
-  and the hidden folder beside it. Once files have to be kept, it allows the folder that holds those.
+  and the hidden folder beside it. Once files have to be kept, it allows the folder that holds both.
 
 ### Only tested
 The counts below are from made-up races with `--max-drift 30`.
@@ -187,7 +201,9 @@ The counts below are from made-up races with `--max-drift 30`.
 - That a run which keeps files writes nothing else beside `--out`.
 - Which marks get the blame when the mistakes are too many to try every set. The search that's used
   then can overlook an explanation. By itself, it fell short in 7 of 400 races with up to three.
-- That copies have their originals' bytes and the right times, and that a second run gives what a
-  first would have.
+- That the copies on the disk have the right bytes and times, that a corrected one's Exif time is
+  the one in its name, and that a second run gives what a first would have.
+- That a corrected copy among the originals is refused.
 - That a kill, a power cut, a failing disk or a second run leaves the old folder or the new one.
-- The Exif reader, on files that the tests build. It hasn't been tried on real cameras' files.
+- Reading and correcting Exif data, on files that the tests build. Neither has been tried on real
+  cameras' files, or with a photo app.
