@@ -178,23 +178,25 @@ fn parent_of(out: cli.File) -> Path { "{out.setting().parent_folder()}" }
 
 // Adds the hidden folder beside --out to the limits, and returns its path.
 fn allow_hidden_folder() -> Path {
-  settings.load(() => {
-    out = given_out()
+  hidden = settings.load(() => {
+    out = try given_out()
     Path.read("{out.setting().parent_folder()}/{staging.hidden_name(out.path())}")
-      else panic("it's a path")
   })
+
+  hidden else fail Refusal { message: "--out can't be read from the command line" }
 }
 
 // Adds the folder that holds --out to the limits. That's put off until files have to be kept there,
 // since it may hold the originals too, and the runtime follows no link out of such a folder.
+// If it can't be added, keeping them fails as denied, and they wait for the next run.
 fn allow_parent() {
-  _ = settings.load(() => Path.read(given_out().setting().parent_folder()))
+  _ = settings.load(() => Path.read((try given_out()).setting().parent_folder()))
 }
 
 // The limits only take names that come straight from the command line.
-fn given_out() -> cli.File {
-  options = cli.given<Options>() catch _ { panic("main has read them") }
-  options.out else panic("only a run with --out writes")
+fn given_out() -> cli.File? {
+  options = cli.given<Options>() catch _ { return none }
+  options.out
 }
 
 // Returns false if it had to complain. A signal cancels the copying, so that gigabytes of
