@@ -1,9 +1,10 @@
 # Notes
 
 ## Open questions about the spec
-- **Should `--fix-exif` set a second DateTimeOriginal?** Some raw files, such as Nikon's, repeat it
-  outside the Exif directory, and a thumbnail can have its own DateTime. Those stay, since "every
-  other byte" does. An app that prefers them would still show the old time.
+- **Should a copy's number and time tell two originals apart?** ana/100/1.JPG and ana/101/1.JPG both
+  have copies that end in `_ana_1.JPG`. A mark that names either copy is refused, and the message
+  lists both originals. The old timeline could settle it, but the run replaces that, so the same
+  marks could mean the other picture next time, against rule 6.
 
 ## Rules that must always hold
 1. My originals are never changed, and a run never destroys the only copy of a picture, of my edits
@@ -22,6 +23,8 @@
 10. A picture shows the time that I typed for it, within the limits that README.md gives.
 11. The program is held to reading what it's given, and to changing things only within the folder
     that holds `--out`.
+12. A mark that names a copy counts just as one that names its original.
+13. A marks file that worked before marks could name copies gives the same answers.
 
 ## Other rules
 - A camera is one model in one folder. Files with no Exif time count as one more camera there, shown
@@ -40,6 +43,11 @@
   copy's name begins with four digits or more, a date and a time, as in `0001_2026-10-04_09-00-00_`.
 - It refuses the marks if a line names an unknown picture, pairs a camera with itself, repeats a
   mark, or gives a local time that the zone skips or shows twice. Only whole lines are comments.
+- The folders in front of a copy's name needn't exist. But they're refused if they have ` = ` in
+  them, or begin with a picture or a time and then a space, `=`, `#` or a comma, since that's a third
+  side or a remark.
+- If a path could be a copy's from several places on, the longest counts. So a set-apart copy means
+  its own original, even if that's named like a copy in the timeline.
 - By default a mark may be off by 2 seconds, and a clock may drift by 5 seconds an hour.
 - The blame goes to the fewest marks that explain a contradiction. Among as few, it goes to those
   that leave clearly the best fit and the fewest unusual drifts. Every set of marks is tried, up to

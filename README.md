@@ -81,7 +81,8 @@ whose time was read from Exif data:
 - Each time that's set gets the local zone's offset and the corrected fraction of a second, if it
   has fields for those. A blank or damaged one stays.
 - No field is added, and every other byte is the same. So GPS times, maker notes and XMP stay as
-  they were, and an app that goes by those still shows the old time.
+  they were. So do a thumbnail's DateTime, and the second DateTimeOriginal that some raw files have
+  outside the Exif directory. An app that goes by any of those still shows the old time.
 
 Set-apart copies and files with no Exif time are copied byte for byte. So is a picture whose time
 taken has no room for its new value, but standard error names it, and the exit code is 1. The
