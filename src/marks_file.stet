@@ -2,12 +2,16 @@
 //
 //     ana/IMG_0012.JPG = ben/DSC_0440.JPG
 //     ana/IMG_0001.JPG = 2026-10-04 09:00:00
+//
+// A picture may also go by its copy's name.
 import zone { Zone }
 import ./album { Album }
 import ./blame { Verdict }
 import ./correction { Millis }
 import ./marks { Mark, Reading }
 import ./moments { Side, Tie }
+import ./names { Names }
+import ./timeline
 
 // `ties` has each mark by its pictures, and `texts` has it as it was written.
 pub data MarksFile { marks: List<Mark> = [], ties: List<Tie> = [], texts: List<Text> = [] }
@@ -16,9 +20,6 @@ pub data MarksFile { marks: List<Mark> = [], ties: List<Tie> = [], texts: List<T
 pub data BadLines { messages: List<Text> }
 
 data Mistake { message: Text }
-
-// The pictures that each name could mean. A mark may leave out the folders below the camera's.
-type Names = Map<Text, List<Size>>
 
 // A true time with no offset from UTC is read in the zone `local`.
 pub fn parse(text: Str, album: Album, local: Zone) -> MarksFile {
@@ -29,7 +30,7 @@ pub fn parse(text: Str, album: Album, local: Zone) -> MarksFile {
     }
   }
 
-  names = names_in(album)
+  names = Names.of(album)
   var file = MarksFile {}, messages = List<Text>(), line_of = Map<(Side, Side), Size>()
   for index, raw in text.lines() {
     (line, written) = (Size(index + 1), raw.trim())
@@ -76,39 +77,29 @@ pub fn MarksFile.trusted_ties(self, verdicts: [Verdict]) -> List<Tie> {
   trusted
 }
 
-fn names_in(album: Album) -> Names {
-  var names = Names()
-  for i, picture in album.pictures {
-    short = "{album.folder_names[picture.folder]}/{picture.original.file_name()}"
-    names.get_or_insert(short, []).push(i)
-  }
-
-  for i, picture in album.pictures { names[album.path_of(picture)] = [i] }
-  names
-}
-
-// A folder may be called #1.
+// A photographer's folder may be called #1.
 fn is_comment(line: Str, names: Names) -> Bool {
-  line.starts_with("#") and find_equals_sign(line, names) is none
+  line.starts_with("#") and find_equals_sign(line, name => names.originals_called(name)) is none
 }
 
 // A name may have an equals sign in it, so this looks for the one that follows a picture's name.
-fn find_equals_sign(line: Str, names: Names) -> Size? {
+fn find_equals_sign(line: Str, pictures_called: fn(Str) -> List<Size>) -> Size? {
   for at, byte in line.bytes {
-    if byte == '=' and names.has(line[..at].trim()) { return at }
+    if byte == '=' and not pictures_called(line[..at].trim()).is_empty() { return at }
   }
 
   none
 }
 
 fn parse_tie(line: Str, names: Names, local: Zone) -> Tie {
-  at = find_equals_sign(line, names)
+  at = find_equals_sign(line, name => names.originals_called(name))
+    else find_equals_sign(line, name => names.copied_as(name))
     else line.find('=')
     else fail Mistake { message: "expected PICTURE = PICTURE, or PICTURE = TIME" }
 
   picture = find_picture(line[..at].trim(), names)
   rest = line[at + 1..].trim()
-  if rest.has('/') {
+  if rest.has('/') or timeline.head_of(rest) is not none {
     return Tie { picture, other: :picture(find_picture(rest, names)) }
   }
 
@@ -116,9 +107,21 @@ fn parse_tie(line: Str, names: Names, local: Zone) -> Tie {
 }
 
 fn find_picture(name: Str, names: Names) -> Size {
-  found = names.get(name) else fail Mistake { message: "there's no picture \"{name}\"" }
+  found = names.originals_called(name)
+  if found.is_empty() { return find_by_copy(name, names) }
   [only] = found else fail Mistake {
     message: "{found.size} pictures are called \"{name}\", so give its whole path",
+  }
+
+  only
+}
+
+fn find_by_copy(name: Str, names: Names) -> Size {
+  found = names.copied_as(name)
+  if found.is_empty() { fail Mistake { message: "there's no picture \"{name}\"" } }
+  [only] = found else {
+    paths = found.map(picture => names.path_of(picture)).join(" or ")
+    fail Mistake { message: "\"{name}\" could be a copy of {paths}, so name its original" }
   }
 
   only

@@ -74,3 +74,42 @@ test "every line that can't be used is reported" {
 
   expect false
 }
+
+// The tests below are of marks that name copies.
+
+const head = "0007_2026-10-04_09-00-00_"
+
+fn mistakes_in(text: Str) -> List<Text> {
+  _ = parse_sample(text) catch bad { return bad.messages }
+  []
+}
+
+// Tries each way to name the picture at this path.
+fn each_name(folder: Str, below: Str, file: Str) -> Text {
+  each("{folder}/{below}{file}", "{head}{folder}_{file}")
+}
+
+test "a mark is the same however its pictures are named, and keeps its own text" {
+  (ana, ben) = (each_name("ana", "x/", "2.jpg"), each_name("Ben's phone", "", "a = b.jpg"))
+  (line, by_originals) = each(
+    ("{ana} = {ben}", "ana/2.jpg = Ben's phone/a = b.jpg"),
+    ("{ben}={ana}", "Ben's phone/a = b.jpg = ana/2.jpg"),
+    ("{ben} = 2026-10-04 11:00:00", "Ben's phone/a = b.jpg = 2026-10-04 11:00:00"),
+  )
+
+  expect parse_sample(line) == MarksFile { ..parse_sample(by_originals), texts: [line] }
+  expect mistakes_in("{by_originals}\n{line}") == ["line 2: this repeats line 1"]
+  expect mistakes_in("{ana} = ana/1.jpg") == ["line 1: both pictures are from one camera"]
+}
+
+test "a copy's name is refused unless it fits just one picture" {
+  (name, message) = each(
+    ("{head}ana_9.jpg", "there's no picture \"{head}ana_9.jpg\""),
+    (
+      "{head}ana_1.jpg",
+      "\"{head}ana_1.jpg\" could be a copy of ana/1.jpg or ana/x/1.jpg, so name its original",
+    ),
+  )
+
+  expect mistakes_in(each("{name} = #3/c.jpg", "#3/c.jpg = {name}")) == ["line 1: {message}"]
+}

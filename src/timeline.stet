@@ -211,18 +211,38 @@ fn name_of(
   claim numbering.spelled(number, count).is_prefix_of(result)
 
   when = local.format(time_in_name, Moment.from_ms(modified))
+  name_with("{numbering.padded(number, count)}_{when}_", album, picture)
+}
+
+// A copy's name has a head, such as 0001_2026-10-04_09-00-00_, which depends on the marks, and a
+// tail, such as ana_1.jpg, which doesn't.
+pub fn name_with(head: Str, album: Album, picture: Size) -> Text {
+  shorten("{head}{tail_for(album, picture)}")
+}
+
+pub fn tail_for(album: Album, picture: Size) -> Text {
   (folder, original) = (album.pictures[picture].folder, album.pictures[picture].original)
-  prefix = numbering.padded(number, count)
-  shorten("{prefix}_{when}_{album.folder_names[folder]}_{original.file_name()}")
+  "{album.folder_names[folder]}_{original.file_name()}"
+}
+
+// Returns none unless the name begins as a copy's does.
+pub fn head_of(name: Str) -> Str? {
+  (day, some(rest)) = (try after_number(name)).cut('_') else return none
+  (time_of_day, some(tail)) = rest.cut('_') else return none
+  _ = try zone.parse(time_in_name, "{day}_{time_of_day}")
+  name[..name.size - tail.size]
+}
+
+fn after_number(name: Str) -> Str? {
+  (number, rest) = name.cut('_')
+  if number.size >= 4 and number.bytes.all(byte => byte.is_digit()) { rest } else { none }
 }
 
 // Whether a file is named as a timeline's copies are, and has that name's time as its Exif time.
 pub fn is_corrected_copy(file: Original) -> Bool {
   stamp = file.stamp else return false
-  (number, some(rest)) = file.file_name().cut('_') else return false
-  number.size >= 4
-    and number.bytes.all(byte => byte.is_digit())
-    and rest.starts_with("{zone.format(time_in_name, Moment.from_ms(stamp.wall))}_")
+  rest = after_number(file.file_name()) else return false
+  rest.starts_with("{zone.format(time_in_name, Moment.from_ms(stamp.wall))}_")
 }
 
 // Returns the pictures that have times, in the order of those, and then in the album's.
