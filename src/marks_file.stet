@@ -3,7 +3,7 @@
 //     ana/IMG_0012.JPG = ben/DSC_0440.JPG
 //     ana/IMG_0001.JPG = 2026-10-04 09:00:00
 //
-// A picture may also go by its copy's name.
+// A picture may also go by its copy's name or path.
 import zone { Zone }
 import ./album { Album }
 import ./blame { Verdict }
@@ -77,23 +77,24 @@ pub fn MarksFile.trusted_ties(self, verdicts: [Verdict]) -> List<Tie> {
   trusted
 }
 
-// A photographer's folder may be called #1.
+// A photographer's folder may be called #1. Copies don't count here, or the # of a mark that's
+// commented out would pass for part of a folder in front of one.
 fn is_comment(line: Str, names: Names) -> Bool {
-  line.starts_with("#") and find_equals_sign(line, name => names.originals_called(name)) is none
+  line.starts_with("#") and find_equals_sign(line, name => names.has_original(name)) is none
 }
 
 // A name may have an equals sign in it, so this looks for the one that follows a picture's name.
-fn find_equals_sign(line: Str, pictures_called: fn(Str) -> List<Size>) -> Size? {
+fn find_equals_sign(line: Str, is_picture: fn(Str) -> Bool) -> Size? {
   for at, byte in line.bytes {
-    if byte == '=' and not pictures_called(line[..at].trim()).is_empty() { return at }
+    if byte == '=' and is_picture(line[..at].trim()) { return at }
   }
 
   none
 }
 
 fn parse_tie(line: Str, names: Names, local: Zone) -> Tie {
-  at = find_equals_sign(line, name => names.originals_called(name))
-    else find_equals_sign(line, name => names.copied_as(name))
+  at = find_equals_sign(line, name => names.has_original(name))
+    else find_equals_sign(line, name => originals_of(name, names) is not none)
     else line.find('=')
     else fail Mistake { message: "expected PICTURE = PICTURE, or PICTURE = TIME" }
 
@@ -107,8 +108,8 @@ fn parse_tie(line: Str, names: Names, local: Zone) -> Tie {
 }
 
 fn find_picture(name: Str, names: Names) -> Size {
+  if not names.has_original(name) { return find_by_copy(name, names) }
   found = names.originals_called(name)
-  if found.is_empty() { return find_by_copy(name, names) }
   [only] = found else fail Mistake {
     message: "{found.size} pictures are called \"{name}\", so give its whole path",
   }
@@ -117,8 +118,7 @@ fn find_picture(name: Str, names: Names) -> Size {
 }
 
 fn find_by_copy(name: Str, names: Names) -> Size {
-  found = names.copied_as(name)
-  if found.is_empty() { fail Mistake { message: "there's no picture \"{name}\"" } }
+  found = originals_of(name, names) else fail Mistake { message: "there's no picture \"{name}\"" }
   [only] = found else {
     paths = found.map(picture => names.path_of(picture)).join(" or ")
     fail Mistake { message: "\"{name}\" could be a copy of {paths}, so name its original" }
@@ -127,15 +127,40 @@ fn find_by_copy(name: Str, names: Names) -> Size {
   only
 }
 
-const time_patterns: [Str; 4] = ["%F %T%.f", "%F %T%.f %z", "%FT%T%.f", "%FT%T%.f %z"]
+// Returns the pictures that the copy at this path could have been made from.
+fn originals_of(path: Str, names: Names) -> List<Size>? {
+  found = try names.find_copy(path)
+  if has_other_side(found.folders, names) { none } else { found.pictures }
+}
 
-fn parse_true_time(text: Str, local: Zone) -> Side {
-  parsed = time_patterns.filter_map(pattern => zone.parse(pattern, text))
-  if parsed.is_empty() {
-    fail Mistake { message: "\"{text}\" isn't FOLDER/PICTURE, or a time like 2026-10-04 09:00:00" }
+// Whether what looks like the folders in front of a copy is really another side of the mark, as in
+// "2026-10-04 09:00:00 # or race/". Taking it for folders would drop that side without a word.
+fn has_other_side(folders: Str, names: Names) -> Bool {
+  for end, byte in folders.bytes {
+    if byte is not (' ' | '\t' | '=' | '#' | ',') { continue }
+    side = folders[..end]
+    if names.has_original(side)
+        or names.find_copy(side) is not none
+        or parse_time(side) is not none {
+      return true
+    }
   }
 
-  :unique(moment) = parsed[0].moment_in(local) else fail Mistake {
+  folders.contains(" = ")
+}
+
+const time_patterns: [Str; 4] = ["%F %T%.f", "%F %T%.f %z", "%FT%T%.f", "%FT%T%.f %z"]
+
+fn parse_time(text: Str) -> zone.ParsedTime? {
+  time_patterns.filter_map(pattern => zone.parse(pattern, text)).first()
+}
+
+fn parse_true_time(text: Str, local: Zone) -> Side {
+  parsed = parse_time(text) else fail Mistake {
+    message: "\"{text}\" isn't FOLDER/PICTURE, or a time like 2026-10-04 09:00:00",
+  }
+
+  :unique(moment) = parsed.moment_in(local) else fail Mistake {
     message: "the clocks changed around {text}, so add its offset from UTC, as in +01:00",
   }
 

@@ -86,7 +86,9 @@ fn mistakes_in(text: Str) -> List<Text> {
 
 // Tries each way to name the picture at this path.
 fn each_name(folder: Str, below: Str, file: Str) -> Text {
-  each("{folder}/{below}{file}", "{head}{folder}_{file}")
+  if each(false, true) { return "{folder}/{below}{file}" }
+  in_front = each("", "race/", "/my races/#3/year=2026/", "../set-apart/2026-10-04T09:00:00/")
+  in_front + each("{head}{folder}_{file}", "set-apart/{folder}/{below}{file}")
 }
 
 test "a mark is the same however its pictures are named, and keeps its own text" {
@@ -105,6 +107,8 @@ test "a mark is the same however its pictures are named, and keeps its own text"
 test "a copy's name is refused unless it fits just one picture" {
   (name, message) = each(
     ("{head}ana_9.jpg", "there's no picture \"{head}ana_9.jpg\""),
+    ("race/set-apart/ana/2.jpg", "there's no picture \"race/set-apart/ana/2.jpg\""),
+    ("upset-apart/ana/1.jpg", "there's no picture \"upset-apart/ana/1.jpg\""),
     (
       "{head}ana_1.jpg",
       "\"{head}ana_1.jpg\" could be a copy of ana/1.jpg or ana/x/1.jpg, so name its original",
@@ -112,4 +116,47 @@ test "a copy's name is refused unless it fits just one picture" {
   )
 
   expect mistakes_in(each("{name} = #3/c.jpg", "#3/c.jpg = {name}")) == ["line 1: {message}"]
+}
+
+test "a set-apart copy's path tells pictures of one name apart" {
+  (path, shown) = each(("1.jpg", 1), ("x/1.jpg", 2), ("x/3.jpg", 4), ("y/3.jpg", 5))
+  expect sides_of("race/set-apart/ana/{path} = #3/c.jpg") == (0, shown, 2, 7)
+}
+
+test "a mark that names a copy can be commented out" {
+  line = "{each("#", "# ", "# see ")}{each_name("ana", "x/", "2.jpg")} = #3/c.jpg"
+  expect parse_sample(line) == MarksFile {}
+}
+
+test "a third side or a remark isn't taken for the folders in front of a copy" {
+  side = each("ana/1.jpg", "{head}ana_2.jpg", "race/set-apart/ana/1.jpg", "2026-10-04 09:00:00")
+  both = "{side}{each(" = ", "=", " ", "\t", ", ", " # or ", "#")}race/{head}ana_2.jpg"
+  expect mistakes_in("#3/c.jpg = {both}") == ["line 1: there's no picture \"{both}\""]
+  expect mistakes_in("ana/9.jpg = race/{head}ana_2.jpg = #3/c.jpg")
+    == ["line 1: there's no picture \"ana/9.jpg\""]
+}
+
+test "an original that's named like a copy keeps its name, and its copies lead to it" {
+  alike = "{head}ben_1.jpg"
+  album = Album.of([
+    folder("ana", [("x/{alike}", 1)]),
+    folder("ben", [("1.jpg", 3)]),
+    folder("cy", [("x/{alike}", 4), ("y/{alike}", 5), ("z/{alike} = 2.jpg", 6)]),
+    folder("set-apart", [("ben/1.jpg", 7)]),
+  ])
+
+  (name, shown) = each(
+    ("ana/{alike}", 1),
+    ("ana/x/{alike}", 1),
+    ("race/{head}ana_{alike}", 1),
+    ("race/set-apart/ana/x/{alike}", 1),
+    ("race/{alike}", 3),
+    ("cy/z/{alike} = 2.jpg", 6),
+    ("set-apart/ben/1.jpg", 7),
+    ("race/set-apart/set-apart/ben/1.jpg", 7),
+  )
+
+  utc = Zone.new_utc()
+  expect parse("{name} = 2026-10-04 09:00:00", album, utc).marks[0].first.shown == shown
+  expect parse("cy/{alike} = 2026-10-04 09:00:00", album, utc) fails BadLines { .. }
 }

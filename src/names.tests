@@ -9,11 +9,12 @@ fn album_of(pictures: [(Str, Str)]) -> Album {
   }))
 }
 
-fn copies_of(album: Album, time: Int?) -> List<Text> {
-  timeline.plan(album, album.pictures.map(_ => time), Zone.new_utc()).map(each => each.name)
+fn copies_of(album: Album, time: Millis?) -> List<Text> {
+  times = album.pictures.map(_ => time.map(ms => Int(ms)))
+  timeline.plan(album, times, Zone.new_utc()).map(each => each.name)
 }
 
-test "any copy's name leads back to its original" (folder: Text, file: Text, time: Millis, n: u8) {
+test "any copy's name leads back to its original" (folder: Text, file: Text, time: Millis?, n: u8) {
   album = album_of([("ana", "1.jpg"), ("b{folder.replace("/", "")}", file + "é".repeat(n))])
   expect copies_of(album, time).map(name => Names.of(album).copied_as(name)) == [[0], [1]]
 }
@@ -47,6 +48,9 @@ test "a name that no copy could have fits nothing" {
     "0001_2026-10-04_09-00-00_1.jpg",
     "0001_2026-10-04_09-00-00_diana_1.jpg",
     "0001_2026-10-04_09-00-00_ana_1.JPG",
+    "ana/DCIM/1.jpg",
+    "set-apart/ana/1.jpg",
+    "set-apart/DCIM/1.jpg",
   )
 
   album = album_of([("ana", "DCIM/1.jpg")])
