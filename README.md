@@ -71,6 +71,25 @@ for another user's file, Linux can't tell that it's open, so what's written afte
   run refuses a picture that's named as a copy is, and whose Exif time is the time in that name. One
   that's been renamed isn't noticed.
 
+### Naming a picture by its copy
+
+When you find a better mark in the timeline, paste the copies' names as they are:
+
+    0003_2026-10-04_09-20-00_ben_DSC_0440.JPG = 2026-10-04 09:20:05
+    race/set-apart/cy/P1000.JPG = race/0002_2026-10-04_09-20-00_ana_IMG_0002.JPG
+
+Either side may be the name of a copy in the timeline, or a set-apart copy's whole path from
+`set-apart/` on, with or without the folders that lead to it. It means the original that the copy
+was made from, and you can mix both kinds of name. The report quotes a flagged mark as you wrote it.
+
+- The number and the time in a copy's name don't count, and the timeline isn't looked at. So the
+  mark still works once a rerun has renamed the copy, and without `--out`.
+- If the rest of the name fits two pictures, as `ana_1.JPG` fits ana/100/1.JPG and ana/101/1.JPG,
+  the marks are refused. The message lists both, so that you can name the original instead.
+- A name that's an original's always means that original.
+- A line that begins with `#` is a comment, unless that's a photographer's folder. So if the
+  timeline's folder begins with `#`, leave it out.
+
 ### Correcting the Exif times
 
 Photo apps sort by the Exif time, so add `--fix-exif` before you upload the timeline. In each copy

@@ -25,6 +25,10 @@ import ./timeline { PlannedCopy }
 // Each line of the marks file says that two pictures show one moment, or gives a true time:
 //   ana/IMG_0012.JPG = ben/DSC_0440.JPG
 //   ana/IMG_0001.JPG = 2026-10-04 09:00:00
+//
+// A picture may also go by its copy's name, with or without the folders in front:
+//   0003_2026-10-04_09-20-00_ben_DSC_0440.JPG = 2026-10-04 09:20:05
+//   race/set-apart/cy/P1000.JPG = race/0002_2026-10-04_09-20-00_ana_IMG_0002.JPG
 data Options {
   folders: Folders,               // one for each photographer
   marks: cli.File,                // the marks file

@@ -1124,3 +1124,177 @@ test "whatever fails, there's the old corrected timeline or the new one" with sc
   set_time_limit(300s)
   after_correcting(() => check_all_or_nothing(fix))
 }
+
+// The tests below are of marks that name copies.
+
+fn rerun_with(marks: Str, options: Str = "") -> CommandResult {
+  write_file("marks", marks)
+  run_command("-m marks -o race ana ben cy{options}")
+}
+
+// Leaves a timeline in race/.
+fn with_cy_set_apart(scene: fn()) {
+  scenarios.run(main, autostart: false, () => {
+    write_file("ana/1.tif", raw(tags_at("09:01:30"), "a1"))
+    write_file("ana/2.tif", raw(tags_at("09:21:30"), "a2"))
+    write_file("ben/1.tif", raw(tags_at("08:20:00"), "b1"))
+    write_file("ben/2.tif", raw(tags_at("08:30:00"), "b2"))
+    write_file("cy/DCIM/1.tif", raw(tags_at("12:00:00"), "c1"))
+    expect rerun_with(first_marks) == CommandResult {
+      exit_code: 1,
+      stdout: """
+        Camera  Pictures  Marks  Offset           Drift         Tied to
+        ana            2      2  1m 30.0s fast    not measured  true time
+        ben            2      1  1h 0m 0.0s slow  not measured  ana
+        cy             1      0  unknown
+        Offsets are as of 2026-10-04 09:00:00 UTC, the earliest true time.
+
+        These cameras are set apart, since no chain of marks ties them to a true time:
+          cy
+
+        4 pictures in the timeline, 1 set apart.
+
+        """,
+    }
+
+    scene()
+  })
+}
+
+test "a copy that's unknown, repeats a mark or is paired with its own camera is refused"
+    with scenarios {
+  with_cy_set_apart(() => {
+    (mark, message) = each(
+      (
+        "cy/1.tif = 0004_2026-10-04_09-30-00_ben_9.tif",
+        "there's no picture \"0004_2026-10-04_09-30-00_ben_9.tif\"",
+      ),
+      (
+        "0003_2026-10-04_09-20-00_ben_1.tif = race/0002_2026-10-04_09-20-00_ana_2.tif",
+        "this repeats line 2",
+      ),
+      (
+        "race/0003_2026-10-04_09-20-00_ben_1.tif = 0004_2026-10-04_09-30-00_ben_2.tif",
+        "both pictures are from one camera",
+      ),
+    )
+
+    before = contents_of("race")
+    expect rerun_with(first_marks + mark) == refused("marks, line 3: {message}")
+    expect contents_of("race") == before
+  })
+}
+
+test "a set-apart copy's mark brings its camera into the timeline" with scenarios {
+  with_cy_set_apart(() => {
+    before = files_in("race/0")
+    mark = "race/set-apart/cy/DCIM/1.tif = race/0004_2026-10-04_09-30-00_ben_2.tif"
+    expect rerun_with(first_marks + mark) == CommandResult {
+      stdout: """
+        Camera  Pictures  Marks  Offset            Drift         Tied to
+        ana            2      2  1m 30.0s fast     not measured  true time
+        ben            2      2  1h 0m 0.0s slow   not measured  ana
+        cy             1      1  2h 30m 0.0s fast  not measured  ben
+        Offsets are as of 2026-10-04 09:00:00 UTC, the earliest true time.
+
+        5 pictures in the timeline, 0 set apart.
+
+        """,
+    }
+
+    expect files_in("race/0") == before + ["race/0005_2026-10-04_09-30-00_cy_1.tif"]
+    expect files_in("race/set-apart") == []
+  })
+}
+
+test "a flagged mark is quoted with its copy's name" with scenarios {
+  with_cy_set_apart(() => {
+    marks = """
+      0005_2026-10-04_09-30-00_cy_1.tif = ben/2.tif
+      race/0004_2026-10-04_09-30-00_ben_2.tif = 2026-10-04 09:30:00
+      0003_2026-10-04_09-20-00_ben_1.tif = 2026-10-04 09:25:00
+      """
+
+    expect rerun_with(first_marks + marks) == CommandResult {
+      exit_code: 1,
+      stdout: """
+        Camera  Pictures  Marks  Offset            Drift         Tied to
+        ana            2      2  1m 30.0s fast     not measured  true time
+        ben            2      3  1h 0m 0.0s slow   not measured  true time
+        cy             1      1  2h 30m 0.0s fast  not measured  ben
+        Offsets are as of 2026-10-04 09:00:00 UTC, the earliest true time.
+
+        These marks contradict the others, and weren't used:
+          line 5: 0003_2026-10-04_09-20-00_ben_1.tif = 2026-10-04 09:25:00 (off by 5m 0.0s)
+
+        A mark may be off by 2.0s (--tolerance), and a clock may drift by 5s/h (--max-drift).
+
+        5 pictures in the timeline, 0 set apart.
+
+        """,
+    }
+  })
+}
+
+test "marks by copies give what those by originals do, even once the copies have other names"
+    with scenarios {
+  with_cy_set_apart(() => {
+    by_copies = """
+      0001_2026-10-04_09-00-00_ana_1.tif = 2026-10-04 09:05:00
+      0002_2026-10-04_09-20-00_ana_2.tif = 0003_2026-10-04_09-20-00_ben_1.tif
+      ben/2.tif = {each("0005_2026-10-04_09-30-00_cy_1.tif", "race/set-apart/cy/DCIM/1.tif")}
+      """
+
+    expected = CommandResult {
+      stdout: """
+        Camera  Pictures  Marks  Offset            Drift         Tied to
+        ana            2      2  3m 30.0s slow     not measured  true time
+        ben            2      2  1h 5m 0.0s slow   not measured  ana
+        cy             1      1  2h 25m 0.0s fast  not measured  ben
+        Offsets are as of 2026-10-04 09:05:00 UTC, the earliest true time.
+
+        5 pictures in the timeline, 0 set apart.
+        Exif times corrected: 5.
+
+        """,
+    }
+
+    expect rerun_with(by_copies, " --fix-exif") == expected
+    expect copies_in_race() == [
+      ("0001_2026-10-04_09-05-00_ana_1.tif", raw(tags_at("09:05:00"), "a1")),
+      ("0002_2026-10-04_09-25-00_ana_2.tif", raw(tags_at("09:25:00"), "a2")),
+      ("0003_2026-10-04_09-25-00_ben_1.tif", raw(tags_at("09:25:00"), "b1")),
+      ("0004_2026-10-04_09-35-00_ben_2.tif", raw(tags_at("09:35:00"), "b2")),
+      ("0005_2026-10-04_09-35-00_cy_1.tif", raw(tags_at("09:35:00"), "c1")),
+    ]
+
+    written = contents_of("race")
+    expect run_command("-m marks --fix-exif ana ben cy") == expected
+    by_originals = "ana/1.tif = 2026-10-04 09:05:00\nana/2.tif = ben/1.tif\nben/2.tif = cy/1.tif"
+    expect rerun_with(each(by_copies, by_originals), " --fix-exif") == expected
+    expect contents_of("race") == written
+  })
+}
+
+test "an original's name isn't taken for that of another picture's copy" with scenarios {
+  scenarios.run(main, autostart: false, () => {
+    write_file("ana/0001_2026-10-04_08-20-00_ben_1.tif", raw(tags_at("09:01:30"), "a1"))
+    write_file("ben/1.tif", raw(tags_at("08:20:00"), "b1"))
+    write_file("marks", "ana/0001_2026-10-04_08-20-00_ben_1.tif = 2026-10-04 09:00:00")
+    expect run_command("-m marks -o race ana ben") == CommandResult {
+      exit_code: 1,
+      stdout: """
+        Camera  Pictures  Marks  Offset         Drift         Tied to
+        ana            1      1  1m 30.0s fast  not measured  true time
+        ben            1      0  unknown
+        Offsets are as of 2026-10-04 09:00:00 UTC, the earliest true time.
+
+        These cameras are set apart, since no chain of marks ties them to a true time:
+          ben
+
+        1 picture in the timeline, 1 set apart.
+
+        """,
+    }
+  })
+}

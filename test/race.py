@@ -4,7 +4,7 @@
 It runs twice. With stamps to the millisecond, the results have to be the truth. With stamps that
 are cut to the whole second, as most cameras give them, each mark is up to a second off. Then the
 results have to be the best fit to those marks, which is worked out here in fractions, except that
-typed times win. Each time, it then tries --fix-exif.
+typed times win. Each time, it then tries --fix-exif, and marks that name the copies.
 
 usage: race.py [PICTURES_PER_CAMERA [BYTES_PER_PICTURE]]
 """
@@ -146,6 +146,16 @@ def read(path):
         return file.read()
 
 
+def by_copies(marks, out):
+    """Returns the marks with each picture named by its copy, which is found by its bytes."""
+    copy_of = {hash(read(f"{out}/{name}")): f"{out}/{name}" for name in listing(out)}
+
+    def rename(found):
+        return copy_of[hash(read(f"{found[1]}/DCIM/{found[2]}"))]
+
+    return [re.sub(r"(\w+)/(\S+)", rename, mark) for mark in marks]
+
+
 def check_timeline(out, clocks, marks):
     typed = typed_times(marks)
     last_time, next_number = 0, dict.fromkeys(clocks, 0)
@@ -238,6 +248,7 @@ def check_race(step_ms, expected_clocks):
     assert listing("day/set-apart/flo").keys() == originals["flo"].keys()
 
     better = good + [same("flo", "eli", 1800), same("flo", "ana", 9000)]
+    pasted = by_copies(better, "day")
     second = run(better, "day")
     assert second.returncode == 0
     clocks = expected_clocks(list(CLOCKS), better)
@@ -257,6 +268,12 @@ def check_race(step_ms, expected_clocks):
     assert run(with_offsets, "day", "--fix-exif", zone="EST5").returncode == 0
     check_exif("day", clocks, better, hours_ahead=-5)
     assert run(better, "day").returncode == 0
+    check_timeline("day", clocks, better)
+
+    # The first try's copies are long gone, but their names still stand for their originals.
+    again = run(pasted, "day")
+    assert (again.returncode, again.stdout) == (0, second.stdout)
+    assert listing("day").keys() == plain.keys()
     check_timeline("day", clocks, better)
     assert {camera: listing(camera) for camera in CLOCKS} == originals
     os.chdir("..")

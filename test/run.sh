@@ -109,6 +109,9 @@ shoot "dee/$odd" 12:00:00
 echo "dee/$odd = 2026-10-04 09:30:00" > odd_marks
 expect_exit 0 "$PROGRAM" -m odd_marks -o odd_day dee
 cmp "dee/$odd" "odd_day/0001_2026-10-04_09-30-00_dee_$odd"
+echo "$(ls -d "$PWD"/odd_day/0001_*) = 2026-10-04 09:35:00" > odd_marks
+expect_exit 0 "$PROGRAM" -m odd_marks -o odd_day dee
+cmp "dee/$odd" "odd_day/0001_2026-10-04_09-35-00_dee_$odd"
 
 # A link isn't followed, and a pipe isn't waited on.
 ln -s ../marks ana/link.jpg
@@ -143,3 +146,4 @@ rm -r cy
 
 expect_exit 0 "$PROGRAM" --help
 expect_text out usage
+expect_text out 'race/set-apart/cy/P1000.JPG = race/0002_'
