@@ -141,6 +141,10 @@ The pictures:
   tested.
 
 The marks:
+- A name that's an original's is never taken for a copy's. Any other is only accepted if, after the
+  folders in front, it could be the name of that picture's copy, and of no picture's with another
+  path. Splitting the line, and finding where the folders, the number and the time end, are only
+  tested.
 - If the fit keeps every mark within the tolerance and every drift within the limit, no mark is
   flagged. That it finds such clocks is only tested.
 - A flagged mark moves no clock: without the flagged marks, both kinds of clock come out the same.
@@ -206,6 +210,9 @@ Your files:
 
 ### Only tested
 The counts below are from made-up races with `--max-drift 30`.
+- That a copy's name is accepted if it fits just its original, and that the mark then gives the same
+  report and timeline as one that names the original.
+- That a marks file which names no copies reads as it always did, comments and all.
 - That exactly right marks aren't flagged, with drifts of up to 95% of the limit. Marks that are
   each off by nearly the tolerance can be flagged, since they're judged against the best fit.
 - How close the solved clocks are to the real ones, on made-up races. With right marks that show

@@ -10,7 +10,7 @@ import ./blame { Verdict }
 import ./correction { Millis }
 import ./marks { Mark, Reading }
 import ./moments { Side, Tie }
-import ./names { Names }
+import ./names { Names, are_all_that_fit, is_name_of_original }
 import ./timeline
 
 // `ties` has each mark by its pictures, and `texts` has it as it was written.
@@ -108,6 +108,16 @@ fn parse_tie(line: Str, names: Names, local: Zone) -> Tie {
 }
 
 fn find_picture(name: Str, names: Names) -> Size {
+  // An original's name is never taken for a copy's, and a copy's is never guessed at.
+  claim if succeeds {
+    if any i in 0..names.album.pictures.size { is_name_of_original(name, names.album, i) } {
+      is_name_of_original(name, names.album, result)
+    } else {
+      names.find_copy(name) is some(found)
+        and are_all_that_fit([result], name[found.folders.size..], names.album)
+    }
+  }
+
   if not names.has_original(name) { return find_by_copy(name, names) }
   found = names.originals_called(name)
   [only] = found else fail Mistake {

@@ -42,6 +42,7 @@ test "a name that no copy could have fits nothing" {
     "ana_1.jpg",
     "0001_ana_1.jpg",
     "001_2026-10-04_09-00-00_ana_1.jpg",
+    "00000000000000000001_2026-10-04_09-00-00_ana_1.jpg",
     "IMG1_2026-10-04_09-00-00_ana_1.jpg",
     "0001_2026-13-04_09-00-00_ana_1.jpg",
     "0001_2026-10-04_09-00-00_",

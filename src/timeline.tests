@@ -65,6 +65,11 @@ test "a long name is cut to fit, and keeps its ends" {
   expect name.size <= 255 and name.starts_with("0001_") and name.ends_with("é.jpg")
 }
 
+test "a long name loses no more than whole characters need" (start: Text, end: Text) {
+  name = "{start}{"😀".repeat(64)}{end}"
+  expect shorten(name) == "{name.first_bytes(200)}~{name.last_bytes(54)}"
+}
+
 expect plan_of(
   [folder("a", [("b", 0)])],
   [Correction { pivot: 0, true_pivot: 1 << 50 }],
