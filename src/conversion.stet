@@ -95,6 +95,8 @@ pub proof fn gap_is_widest_at_the_ends(
     unrounded_gap(conversion, fitted, shown),
     unrounded_gap(conversion, fitted, late),
   )
+
+  // The gap changes at a steady rate.
   prove middle - first == slope * (shown - early) and last - middle == slope * (late - shown)
 
   // A straight line is furthest from zero at one of its ends.
