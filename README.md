@@ -121,56 +121,57 @@ run left may have been cleared away even so.
 
 ## How sure it is
 
-The proofs are about runs that don't panic.
+The proofs are about runs that don't panic. Each camera has two corrected clocks: the best fit to
+the marks, which the report shows, and an exact one, which the copies go by. Working out the best
+fit is only tested, so the rules about flags are only as good as that fit.
 
 ### Proved, and where each proof stops
 
 The pictures:
-- Each regular file that a folder's listing gives, unless it's hidden, is a picture just once. It's
-  on the clock of its folder and model, and each camera's pictures are in the order of their times
-  and then of their names. Its time is its own stamp's, and keeps its fraction of a second unless
-  one of its camera's stamps in that second has none. The listing, reading the stamps, whether a
-  camera goes by its offsets from UTC, and that 9 comes before 10 are only tested.
-- The plan has exactly one copy of each picture. Just the cameras that have no clock are set apart,
-  under their own paths and file times. Every other copy's file time is its corrected time.
+- Each regular file that's found in a folder, unless it's hidden, counts as a picture just once, on
+  the camera of its folder and model. Finding the files is only tested.
+- A picture starts from its own time. That keeps its fraction of a second, unless another of its
+  camera's pictures in that second has none. Reading the times, and deciding whether a camera goes
+  by its offsets from UTC, are only tested.
+- Each camera's pictures are in the order of their times. Ties go by the whole path, so a subfolder
+  counts before the file name. How paths are compared, with 9 before 10, is only tested.
+- Exactly one copy of each picture is planned. If its camera can't be corrected, it's set apart
+  under its own path and file time. Otherwise its file time is its corrected time.
 - Sorted by name, the timeline's copies are in the order of those times, and each camera's are in
   its own order. No two copies have one name, unless two originals had one path. How the time is
   spelled in a name is only tested.
-- The new folder isn't finished until each planned copy has been handed over, under its planned name
-  and second, and its original has been read to the end. Reading and writing the bytes is only
-  tested.
+- The new folder isn't finished until each original has been read to its end, and sent to be written
+  under its planned name and second. The reading and writing themselves are only tested.
 
 The marks:
-- A name that's an original's is never taken for a copy's. Any other is only accepted if, after the
-  folders in front, it could be the name of that picture's copy, and of no picture's with another
-  path. Splitting the line, and finding where the folders, the number and the time end, are only
-  tested.
-- If the fit keeps every mark within the tolerance and every drift within the limit, no mark is
-  flagged. That it finds such clocks is only tested.
+- A name that's an original's is never taken for a copy's. Any other name is only accepted if it
+  ends in a copy's name that fits just one original, whatever its number and time. Splitting the
+  line and the name is only tested. So is telling the folders in front from a remark, and some
+  remarks get through (bug 1 in REVIEWS.md).
+- If the best fit keeps every mark within the tolerance and every drift within the limit, no mark is
+  flagged. But the fit can miss clocks that would do so, and then right marks are flagged.
 - A flagged mark moves no clock: without the flagged marks, both kinds of clock come out the same.
-- Unless the search for many mistakes decided, each mark of each best explanation is flagged, and no
-  other is, unless the rest would still disagree. Whether marks agree, and how well, is taken from
-  the fit, which is only tested. So is that the report says when the search decided. With six
-  cameras, it's not needed for any number of mistakes among 14 marks, 4 among 20, 3 among 30, or 2
-  among 75.
+- When marks disagree, it finds the fewest that could be the mistakes, and of those, the sets that
+  leave about the best fit. Every mark in such a set is flagged. No other is, unless the rest would
+  still disagree. This doesn't hold if the mistakes are too many to try every set.
 - A camera is corrected if, and only if, a chain of unflagged marks ties it to a true time.
 
 The typed times:
 - A picture's corrected time is its typed time, if unflagged marks put it at just one and that isn't
   given up. Any other's is its clock's time, or the typed time that its camera's order needs.
-- A typed time is only given up if it's out of order with another of its camera, or if it was found
-  to move one side of a mark that was past the tolerance. That it's spared when it moves that side
-  toward the other is only tested.
-- They reverse no camera's order, and a mark that the clocks keep within the tolerance stays so.
+- A typed time is only given up if it's out of order with another of its camera, or if it moves one
+  side of a mark that would then be past the tolerance. That it's kept when it brings the two sides
+  closer is only tested.
+- Typed times never reverse a camera's order, or push an unflagged mark past the tolerance.
 
-The two kinds of clock, which are the report's best fit and the copies' exact one:
-- At a picture that has an unflagged true time, they're at most twice the tolerance apart, and each
+The report's clocks and the copies':
+- At a picture that has an unflagged true time, the two are at most twice the tolerance apart. Each
   further mark in a chain can add as much again. Between two of a camera's pictures, they're no
-  further apart than at those, but for a millisecond. Beyond its marks, only the drift limit binds.
-- The exact solver's answer meets each equation that doesn't contradict earlier ones. That these
-  are the right equations is only tested.
-- Settling the clocks takes a limited number of rounds, since the best fit is always left to fall
-  back on.
+  further apart than at those, but for a millisecond. Before its first mark and after its last, only
+  the drift limit keeps them together.
+- The exact clocks are solved from equations, and the solution meets each one that doesn't
+  contradict earlier ones. That these are the right equations is only tested.
+- Solving them takes a limited number of rounds, since the best fit is always left to fall back on.
 
 The Exif times:
 - Without `--fix-exif` no byte of a copy is changed. With it, only the timeline's copies that have
@@ -183,18 +184,20 @@ The Exif times:
 Your files:
 - Nothing is written without `--out`, or before that folder has been checked to be apart from the
   originals. That check itself is only tested.
-- The new folder isn't handed over to replace the old one until each file listed in the old one has
-  been read and has the size and the 64-bit hash of an original that was just copied, or of a
-  corrected copy that the marker lists with such an original. The exceptions are a marker that's as
-  a run would write it, and a report that has the hash in that marker, or whose marker is from an
-  earlier version. The hash guards against accidents, and not against forgery.
-- A run lists a corrected copy only with the hashes of what it wrote and what it read. A listed copy
-  passes that check under any name, so long as each original that gave its bytes is there. That
-  every corrected copy gets into the marker is only tested.
-- The disk is asked to flush the copies before that check, and a swap is followed by the second one.
-- In a timeline that's been swapped out, a file is only removed just after it has passed that same
-  check, and a folder only if it's empty. That it's checked against the originals that were just
-  copied, or against all of them after a kill, is only tested.
+- The old timeline isn't replaced until each file that's found in it has been checked. A file passes
+  if it has the bytes of an original that was just copied, or of a corrected copy of one that the
+  timeline's marker file lists. So does an unedited marker or report, and any report whose marker is
+  from an earlier version.
+- That check goes by size and a 64-bit hash, which guards against accidents and not forgery. It
+  protects only a file's bytes, so a rerun drops a name, a subfolder or a file manager's tags that
+  you gave a copy.
+- The marker lists a corrected copy only with the hashes of what was written and what was read. A
+  listed copy passes under any name, so long as each original that gave its bytes is there. That
+  every corrected copy gets listed is only tested.
+- The disk is asked to flush the new copies before that check.
+- After the swap, a file of the old timeline is only removed just after it has passed the check
+  again, and a folder only if it's empty. That this second check uses the right originals, even
+  after a kill, is only tested.
 - Only three modules can change files: src/publish.stet, src/staging.stet and src/spares.stet.
 
 ### Checked on every run
@@ -213,8 +216,9 @@ The counts below are from made-up races with `--max-drift 30`.
 - That a copy's name is accepted if it fits just its original, and that the mark then gives the same
   report and timeline as one that names the original.
 - That a marks file which names no copies reads as it always did, comments and all.
-- That exactly right marks aren't flagged, with drifts of up to 95% of the limit. Marks that are
-  each off by nearly the tolerance can be flagged, since they're judged against the best fit.
+- That right marks aren't flagged, with drifts of up to 95% of the limit, if the cameras' times are
+  exact to the millisecond. With whole seconds and drifts near the limit, they can be (bug 2 in
+  REVIEWS.md). So can marks that are each off by nearly the tolerance.
 - How close the solved clocks are to the real ones, on made-up races. With right marks that show
   every drift, times are within 2 ms. A drift that doesn't show is taken for none, which can pull
   the measured drifts of the cameras that it's tied to.
@@ -226,6 +230,8 @@ The counts below are from made-up races with `--max-drift 30`.
   where. That includes a kill, a power cut or a failing disk around the swap. Disks that can't swap,
   such as exFAT, are only simulated.
 - That a run which keeps files writes nothing else beside `--out`.
+- That the report says when the mistakes were too many to try every set. With six cameras, every set
+  is tried for any number of mistakes among 14 marks, 4 among 20, 3 among 30, or 2 among 75.
 - Which marks get the blame when the mistakes are too many to try every set. The search that's used
   then can overlook an explanation. By itself, it fell short in 7 of 400 races with up to three.
 - That the copies on the disk have the right bytes and times, that a corrected one's Exif time is
