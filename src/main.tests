@@ -1298,3 +1298,36 @@ test "an original's name isn't taken for that of another picture's copy" with sc
     }
   })
 }
+
+test "a remark that names a copy is refused, and so is a line that's switched off with //"
+    with scenarios {
+  scenarios.run(main, autostart: false, () => {
+    name = "0002_2026-10-04_09-20-00_ana_2.jpg"
+    (mark, in_front) = each(
+      ("cy/1.jpg = ana/1.jpg; not race/{name}", "ana/1.jpg; not race/"),
+      ("// race/{name} = cy/1.jpg", "// race/"),
+    )
+
+    expect run_race([("ana", ["09:00:00", "09:20:00"]), ("cy", ["12:00:00"])], [gun, mark])
+      == refused("marks, line 2: leave out what's in front of the copy's name, \"{in_front}\"")
+    expect files_in("race") == []
+  })
+}
+
+test "plain folders may stand in front of a copy whose own name isn't plain" with scenarios {
+  scenarios.run(main, autostart: false, () => {
+    write_file("ana/bib #2.jpg", picture("09:20:00"))
+    mark = "cy/1.jpg = ~/Läufe/fun-run_2026.10/race/0002_2026-10-04_09-20-00_ana_bib #2.jpg"
+    expect run_race([("ana", ["09:00:00"]), ("cy", ["12:00:00"])], [gun, mark]) == CommandResult {
+      stdout: """
+        Camera  Pictures  Marks  Offset            Drift         Tied to
+        ana            2      2  on time           not measured  true time
+        cy             1      1  2h 40m 0.0s fast  not measured  ana
+        Offsets are as of 2026-10-04 09:00:00 UTC, the earliest true time.
+
+        3 pictures in the timeline, 0 set apart.
+
+        """,
+    }
+  })
+}
