@@ -160,3 +160,45 @@ test "an original that's named like a copy keeps its name, and its copies lead t
   expect parse("{name} = 2026-10-04 09:00:00", album, utc).marks[0].first.shown == shown
   expect parse("cy/{alike} = 2026-10-04 09:00:00", album, utc) fails BadLines { .. }
 }
+
+// Puts these folders in front of each kind of copy, on each side of a mark.
+fn check_folders(folders: Str, are_allowed: Bool) {
+  for name in ["{head}ana_2.jpg", "set-apart/ana/x/2.jpg"].list() {
+    for line in ["{folders}{name} = #3/c.jpg", "#3/c.jpg = {folders}{name}"] {
+      if are_allowed {
+        expect sides_of(line) is (0, 3, 2, 7) | (2, 7, 0, 3)
+      } else {
+        expect mistakes_in(line)
+          == ["line 1: leave out what's in front of the copy's name, \"{folders}\""]
+      }
+    }
+  }
+}
+
+const plain_ascii = "ABCDEFGHIJKLMNOPQRSTUVWXYZabcdefghijklmnopqrstuvwxyz0123456789._-~/"
+
+test "nothing is passed over in front of a copy but letters, digits and a few signs" {
+  sign = Char(u8(each(0..128)))
+  if sign == '\n' { return }
+  check_folders(each("a{sign}b/", "/a/b{sign}c/d/"), plain_ascii.contains("{sign}"))
+}
+
+test "the folders in front of a copy may be in any alphabet, with single slashes" {
+  for folders in [
+    "/",
+    "~/",
+    "../",
+    "Läufe/",
+    "La\u{308}ufe/",
+    "забег/",
+    "दौड़/",
+    "二〇二六/",
+    "٢٠٢٦/",
+  ] {
+    check_folders(folders, true)
+  }
+
+  for folders in ["//", "//a/", "a//", "a//b/", "a\u{a0}b/", "a\u{3000}b/", "a—b/", "a…/", "🏃/"] {
+    check_folders(folders, false)
+  }
+}
