@@ -86,6 +86,9 @@ was made from, and you can mix both kinds of name. The report quotes a flagged m
   mark still works once a rerun has renamed the copy, and without `--out`.
 - If the rest of the name fits two pictures, as `ana_1.JPG` fits ana/100/1.JPG and ana/101/1.JPG,
   the marks are refused. The message lists both, so that you can name the original instead.
+- The folders in front may hold only letters and digits of any alphabet, `.`, `_`, `-`, `~` and
+  single slashes. Anything else could be a remark, so the marks are refused. That goes for a real
+  folder such as `Fun Run/` too, so leave it out. Originals' names and copies' own may hold anything.
 - A name that's an original's always means that original.
 - A line that begins with `#` is a comment, unless that's a photographer's folder. So if the
   timeline's folder begins with `#`, leave it out.
@@ -145,9 +148,8 @@ The pictures:
 
 The marks:
 - A name that's an original's is never taken for a copy's. Any other name is only accepted if it
-  ends in a copy's name that fits just one original, whatever its number and time. Splitting the
-  line and the name is only tested. So is telling the folders in front from a remark, and some
-  remarks get through (bug 1 in REVIEWS.md).
+  is a copy's name that fits just one original, whatever its number and time, with nothing in front
+  but folders that pass a check. Which folders pass, and splitting the line, are only tested.
 - If the best fit keeps every mark within the tolerance and every drift within the limit, no mark is
   flagged. But the fit can miss clocks that would do so, and then right marks are flagged.
 - A flagged mark moves no clock: without the flagged marks, both kinds of clock come out the same.

@@ -4,6 +4,7 @@
 //     ana/IMG_0001.JPG = 2026-10-04 09:00:00
 //
 // A picture may also go by its copy's name or path.
+import unicode
 import zone { Zone }
 import ./album { Album }
 import ./blame { Verdict }
@@ -94,7 +95,7 @@ fn find_equals_sign(line: Str, is_picture: fn(Str) -> Bool) -> Size? {
 
 fn parse_tie(line: Str, names: Names, local: Zone) -> Tie {
   at = find_equals_sign(line, name => names.has_original(name))
-    else find_equals_sign(line, name => originals_of(name, names) is not none)
+    else find_equals_sign(line, name => names.find_copy(name) is not none)
     else line.find('=')
     else fail Mistake { message: "expected PICTURE = PICTURE, or PICTURE = TIME" }
 
@@ -114,6 +115,7 @@ fn find_picture(name: Str, names: Names) -> Size {
       is_name_of_original(name, names.album, result)
     } else {
       names.find_copy(name) is some(found)
+        and are_plain_folders(found.folders)
         and are_all_that_fit([result], name[found.folders.size..], names.album)
     }
   }
@@ -128,35 +130,31 @@ fn find_picture(name: Str, names: Names) -> Size {
 }
 
 fn find_by_copy(name: Str, names: Names) -> Size {
-  found = originals_of(name, names) else fail Mistake { message: "there's no picture \"{name}\"" }
-  [only] = found else {
-    paths = found.map(picture => names.path_of(picture)).join(" or ")
+  found = names.find_copy(name) else fail Mistake { message: "there's no picture \"{name}\"" }
+  if not are_plain_folders(found.folders) {
+    fail Mistake { message: "leave out what's in front of the copy's name, \"{found.folders}\"" }
+  }
+
+  [only] = found.pictures else {
+    paths = found.pictures.map(picture => names.path_of(picture)).join(" or ")
     fail Mistake { message: "\"{name}\" could be a copy of {paths}, so name its original" }
   }
 
   only
 }
 
-// Returns the pictures that the copy at this path could have been made from.
-fn originals_of(path: Str, names: Names) -> List<Size>? {
-  found = try names.find_copy(path)
-  if has_other_side(found.folders, names) { none } else { found.pictures }
+// The folders in front of a copy are passed over, so they mustn't have room for a remark or another
+// side of the mark, as "ana/1.jpg; not race/" has.
+fn are_plain_folders(folders: Str) -> Bool {
+  not folders.contains("//")
+    and folders.char_list().all(c => c is '.' | '_' | '-' | '~' | '/' or is_letter_or_digit(c))
 }
 
-// Whether what looks like the folders in front of a copy is really another side of the mark, as in
-// "2026-10-04 09:00:00 # or race/". Taking it for folders would drop that side without a word.
-fn has_other_side(folders: Str, names: Names) -> Bool {
-  for end, byte in folders.bytes {
-    if byte is not (' ' | '\t' | '=' | '#' | ',') { continue }
-    side = folders[..end]
-    if names.has_original(side)
-        or names.find_copy(side) is not none
-        or parse_time(side) is not none {
-      return true
-    }
-  }
-
-  folders.contains(" = ")
+// An accent or a vowel sign can be a character of its own. The Chinese zero is a letter number.
+fn is_letter_or_digit(c: Char) -> Bool {
+  unicode.is_letter(c)
+    or unicode.is_digit(c)
+    or unicode.category(c) is :nonspacing_mark | :spacing_mark | :letter_number
 }
 
 const time_patterns: [Str; 4] = ["%F %T%.f", "%F %T%.f %z", "%FT%T%.f", "%FT%T%.f %z"]

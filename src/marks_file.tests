@@ -87,7 +87,7 @@ fn mistakes_in(text: Str) -> List<Text> {
 // Tries each way to name the picture at this path.
 fn each_name(folder: Str, below: Str, file: Str) -> Text {
   if each(false, true) { return "{folder}/{below}{file}" }
-  in_front = each("", "race/", "/my races/#3/year=2026/", "../set-apart/2026-10-04T09:00:00/")
+  in_front = each("", "race/", "/my_races/3/year-2026/", "../set-apart/2026-10-04T09.00.00/")
   in_front + each("{head}{folder}_{file}", "set-apart/{folder}/{below}{file}")
 }
 
@@ -130,10 +130,13 @@ test "a mark that names a copy can be commented out" {
 
 test "a third side or a remark isn't taken for the folders in front of a copy" {
   side = each("ana/1.jpg", "{head}ana_2.jpg", "race/set-apart/ana/1.jpg", "2026-10-04 09:00:00")
-  both = "{side}{each(" = ", "=", " ", "\t", ", ", " # or ", "#")}race/{head}ana_2.jpg"
-  expect mistakes_in("#3/c.jpg = {both}") == ["line 1: there's no picture \"{both}\""]
+  check_folders("{side}{each(" ", "\t", ", ", " # or ", "#", "; not ")}race/", false)
+
+  in_front = "{side}{each(" = ", "=")}race/"
+  expect mistakes_in("#3/c.jpg = {in_front}{head}ana_2.jpg")
+    == ["line 1: leave out what's in front of the copy's name, \"{in_front}\""]
   expect mistakes_in("ana/9.jpg = race/{head}ana_2.jpg = #3/c.jpg")
-    == ["line 1: there's no picture \"ana/9.jpg\""]
+    == ["line 1: leave out what's in front of the copy's name, \"ana/9.jpg = race/\""]
 }
 
 test "an original that's named like a copy keeps its name, and its copies lead to it" {
@@ -201,4 +204,8 @@ test "the folders in front of a copy may be in any alphabet, with single slashes
   for folders in ["//", "//a/", "a//", "a//b/", "a\u{a0}b/", "a\u{3000}b/", "a—b/", "a…/", "🏃/"] {
     check_folders(folders, false)
   }
+}
+
+test "real folders are refused too, if they could hold a remark" {
+  check_folders(each("Fun Run/", "/my races/#3/year=2026/", "../2026-10-04T09:00:00/"), false)
 }
