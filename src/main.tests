@@ -1331,3 +1331,40 @@ test "plain folders may stand in front of a copy whose own name isn't plain" wit
     }
   })
 }
+
+// The tests below are of a photographer's folder that begins with #.
+
+fn run_finish_camera(marks: [Str]) -> CommandResult {
+  run_race([("#1", ["09:00:00", "11:00:08"])], marks)
+}
+
+test "a mistyped picture in that folder is refused" with scenarios {
+  scenarios.run(main, autostart: false, () => {
+    expect run_finish_camera(["#1/1.jpg = 2026-10-04 09:00:00", "#1/22.jpg = 2026-10-04 11:00:00"])
+      == refused("marks, line 2: there's no picture \"#1/22.jpg\"")
+  })
+}
+
+test "lines that only look like that folder's are comments" with scenarios {
+  scenarios.run(main, autostart: false, () => {
+    marks = [
+      "#1 is the finish camera",
+      "#1/1.jpg = 2026-10-04 09:00:00",
+      "# #1/2.jpg = 2026-10-04 11:30:00",
+      "##1/22.jpg = 2026-10-04 11:00:00",
+      "#10/2.jpg = 2026-10-04 11:45:00",
+      "#1/2.jpg = 2026-10-04 11:00:00",
+    ]
+
+    expect run_finish_camera(marks) == CommandResult {
+      stdout: """
+        Camera  Pictures  Marks  Offset   Drift         Tied to
+        #1             2      2  on time  gains 4.0s/h  true time
+        Offsets are as of 2026-10-04 09:00:00 UTC, the earliest true time.
+
+        2 pictures in the timeline, 0 set apart.
+
+        """,
+    }
+  })
+}
