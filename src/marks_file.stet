@@ -31,6 +31,13 @@ pub fn parse(text: Str, album: Album, local: Zone) -> MarksFile {
     }
   }
 
+  // No line is skipped without a word, unless it's blank or a comment.
+  claim if succeeds {
+    every index, raw in text.lines() {
+      may_be_skipped(raw.trim(), album) or any mark in result.marks { mark.line == index + 1 }
+    }
+  }
+
   names = Names.of(album)
   var file = MarksFile {}, messages = List<Text>(), line_of = Map<(Side, Side), Size>()
   for index, raw in text.lines() {
@@ -62,6 +69,14 @@ pub fn parse(text: Str, album: Album, local: Zone) -> MarksFile {
 
   if not messages.is_empty() { fail BadLines { messages } }
   file
+}
+
+spec fn may_be_skipped(line: Str, album: Album) -> Bool {
+  names_a_folder = any folder in album.folder_names {
+    line.starts_with(folder) and line.get(folder.size) == '/'
+  }
+
+  line.is_empty() or (line.starts_with("#") and not names_a_folder)
 }
 
 pub fn MarksFile.trusted_ties(self, verdicts: [Verdict]) -> List<Tie> {
