@@ -24,7 +24,9 @@
 11. The program is held to reading what it's given, and to changing things only within the folder
     that holds `--out`.
 12. A mark that names a copy counts just as one that names its original.
-13. A marks file that worked before marks could name copies gives the same answers.
+13. A marks file that worked before marks could name copies gives the same answers, except where a
+    rule below needs others.
+14. A line that begins with a photographer's folder and a slash is never a comment.
 
 ## Other rules
 - A camera is one model in one folder. Files with no Exif time count as one more camera there, shown

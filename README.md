@@ -90,8 +90,8 @@ was made from, and you can mix both kinds of name. The report quotes a flagged m
   single slashes. Anything else could be a remark, so the marks are refused. That goes for a real
   folder such as `Fun Run/` too, so leave it out. Originals' names and copies' own may hold anything.
 - A name that's an original's always means that original.
-- A line that begins with `#` is a comment, unless that's a photographer's folder. So if the
-  timeline's folder begins with `#`, leave it out.
+- A line that begins with `#` is a comment, unless it begins with a photographer's folder and a
+  slash, as `#1/2.JPG` may. So if the timeline's folder begins with `#`, leave it out.
 
 ### Correcting the Exif times
 
@@ -147,6 +147,8 @@ The pictures:
   under its planned name and second. The reading and writing themselves are only tested.
 
 The marks:
+- Every line gives a mark or is refused, unless it's blank or begins with `#`. One that begins with
+  a photographer's folder and a slash is never skipped.
 - A name that's an original's is never taken for a copy's. Any other name is only accepted if it
   is a copy's name that fits just one original, whatever its number and time, with nothing in front
   but folders that pass a check. Which folders pass, and splitting the line, are only tested.
@@ -217,7 +219,7 @@ Your files:
 The counts below are from made-up races with `--max-drift 30`.
 - That a copy's name is accepted if it fits just its original, and that the mark then gives the same
   report and timeline as one that names the original.
-- That a marks file which names no copies reads as it always did, comments and all.
+- That a mark which names no copy reads as it always did, and that comments are skipped.
 - That right marks aren't flagged, with drifts of up to 95% of the limit, if the cameras' times are
   exact to the millisecond. With whole seconds and drifts near the limit, they can be (bug 2 in
   REVIEWS.md). So can marks that are each off by nearly the tolerance.

@@ -41,8 +41,15 @@ pub fn parse(text: Str, album: Album, local: Zone) -> MarksFile {
   names = Names.of(album)
   var file = MarksFile {}, messages = List<Text>(), line_of = Map<(Side, Side), Size>()
   for index, raw in text.lines() {
+    invariant if messages.is_empty() {
+      every done in 0..index {
+        may_be_skipped(text.lines()[done].trim(), album)
+          or any mark in file.marks { mark.line == done + 1 }
+      }
+    }
+
     (line, written) = (Size(index + 1), raw.trim())
-    if written.is_empty() or is_comment(written, names) { continue }
+    if written.is_empty() or is_comment(written, album) { continue }
 
     {
       tie = parse_tie(written, names, local)
@@ -93,10 +100,9 @@ pub fn MarksFile.trusted_ties(self, verdicts: [Verdict]) -> List<Tie> {
   trusted
 }
 
-// A photographer's folder may be called #1. Copies don't count here, or the # of a mark that's
-// commented out would pass for part of a folder in front of one.
-fn is_comment(line: Str, names: Names) -> Bool {
-  line.starts_with("#") and find_equals_sign(line, name => names.has_original(name)) is none
+// A photographer's folder may be called #1.
+fn is_comment(line: Str, album: Album) -> Bool {
+  line.starts_with("#") and not album.folder_names.any(folder => line.starts_with("{folder}/"))
 }
 
 // A name may have an equals sign in it, so this looks for the one that follows a picture's name.
