@@ -1368,3 +1368,34 @@ test "lines that only look like that folder's are comments" with scenarios {
     }
   })
 }
+
+// The tests below are of things that mustn't bear on a camera's clock.
+
+test "Ben's marks leave Ana's clock alone, if no pair joins them" with scenarios {
+  scenarios.run(main, autostart: false, () => {
+    expected = CommandResult {
+      stdout: """
+        Camera  Pictures  Marks  Offset     Drift         Tied to
+        ana            2      2  on time    gains 4.0s/h  true time
+        ben            2      2  0.7s fast  gains 1.5s/h  true time
+        Offsets are as of 2026-10-04 09:00:00 UTC, the earliest true time.
+
+        4 pictures in the timeline, 0 set apart.
+
+        """,
+    }
+
+    expect expected == run_race(
+      [("ana", ["09:00:00", "10:00:04"]), ("ben", ["09:00:00", "09:20:02"])],
+      [
+        gun,
+        "ana/2.jpg = 2026-10-04 10:00:00",
+        "ben/1.jpg = 2026-10-04 09:00:00",
+        "ben/2.jpg = 2026-10-04 09:20:00",
+      ],
+    )
+
+    expect run_command("-m marks --tolerance 60s ana ben").stdout
+      .contains("on time    gains 4.0s/h")
+  })
+}
