@@ -37,6 +37,21 @@ pub fn Race.sparse(seed: Int, most_gain: F64, most_late: F64) -> Race {
   race
 }
 
+// Puts two races in one, with the other's cameras after these.
+pub fn Race.beside(self, other: Race) -> Race {
+  (count, total) = (@clocks.size, @clocks.size + other.clocks.size)
+  own = @marks_with(clock => if clock == count { total } else { clock })
+  Race { clocks: @clocks + other.clocks, marks: own + other.marks_with(clock => count + clock) }
+}
+
+fn Race.marks_with(self, number_of: fn(Size) -> Size) -> List<Mark> {
+  @marks.map(mark => Mark {
+    line: mark.line,
+    first: Reading { ..mark.first, clock: number_of(mark.first.clock) },
+    second: Reading { ..mark.second, clock: number_of(mark.second.clock) },
+  })
+}
+
 // Each camera takes pictures for two hours.
 pub fn Race.setup(self) -> Setup {
   outings = List.filled_by(@clocks.size, camera => @outing(camera, 2h))

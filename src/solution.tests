@@ -139,3 +139,35 @@ test "right marks aren't flagged where easing is slow, or overshoots" {
   for seed in [1_231, 4_573, 6_885] { check_right_marks(seed, 900) }
   check_right_marks(22_291, 30)
 }
+
+// Returns what the report and the copies get from each of these cameras' clocks.
+fn clocks_of(race: Race, found: Solution) -> List<(Drift, Correction?, Int?, Int?)> {
+  List.filled_by(race.clocks.size, camera => {
+    times = [0.0, 7_200.0].map(second => {
+      found.conversions[camera]?.true_time(race.reading(camera, second).shown)
+    })
+
+    (found.drifts[camera], found.corrections[camera], times[0], times[1])
+  })
+}
+
+fn solve_within(race: Race, tolerance_ms: fit.ToleranceMs) -> Solution {
+  solve(Setup { ..race.setup(), tolerance_ms, max_drift: 5 }, race.marks)
+}
+
+test "cameras get the very clocks that they'd get without the others that no pair joins them to" {
+  set_time_limit(120s)
+  (tolerance_ms, most_late) = each((2_000, 0.8), (2_000, 3.0), (5_000, 3.0), (60_000, 20.0))
+  for seed in 0..500 {
+    races = [2 * seed, 2 * seed + 1].map(own_seed => {
+      drawn = Race.sparse(own_seed, 4.5, most_late)
+      Race { ..drawn, marks: solve_within(drawn, tolerance_ms).trusted }
+    })
+
+    both = races[0].beside(races[1])
+    together = solve_within(both, tolerance_ms)
+    expect together.trusted == both.marks
+    expect clocks_of(both, together)
+      == races.flat_map(race => clocks_of(race, solve_within(race, tolerance_ms)))
+  }
+}
