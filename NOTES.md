@@ -27,6 +27,8 @@
 13. A marks file that worked before marks could name copies gives the same answers, except where a
     rule below needs others.
 14. A line that begins with a photographer's folder and a slash is never a comment.
+15. One group's unflagged marks never move another group's clocks. A group is the cameras that
+    unflagged pairs join, and it gets the clocks and the copies' times that it would get alone.
 
 ## Other rules
 - A camera is one model in one folder. Files with no Exif time count as one more camera there, shown

@@ -54,6 +54,8 @@ copy or the report in the instant between its last check and its removal. And on
 for another user's file, Linux can't tell that it's open, so what's written after that is lost.
 
 - One mark gives a camera's offset. For its drift, mark one picture early and one late.
+- Cameras that unflagged pairs join form a group, and each group is solved alone. All offsets are
+  still shown as of the earliest true time of any group.
 - A picture that unflagged marks put at just one typed time, directly or through a chain of pairs,
   gets exactly that time. Other pictures go by their clocks, and move only as far as their camera's
   order needs. A time between two seconds gets the earlier. The report still shows the best fit.
@@ -223,6 +225,7 @@ The counts below are from made-up races with `--max-drift 30`.
 - That right marks aren't flagged, with drifts of up to 95% of the limit, if the cameras' times are
   exact to the millisecond. With whole seconds and drifts near the limit, they can be (bug 2 in
   REVIEWS.md). So can marks that are each off by nearly the tolerance.
+- That each group gets the very clocks that it would get alone, for the report and for the copies.
 - How close the solved clocks are to the real ones, on made-up races. With right marks that show
   every drift, times are within 2 ms. A drift that doesn't show is taken for none, which can pull
   the measured drifts of the cameras that it's tied to.

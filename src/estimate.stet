@@ -3,6 +3,7 @@
 import ./chains
 import ./correction { Correction }
 import ./fit { Fit, Freedom, Setup }
+import ./groups { split }
 import ./marks { Mark }
 import ./outings { marked_span }
 
@@ -19,9 +20,9 @@ const max_error_growth = 6.0
 // A working clock gains or loses a few seconds a day. This is in seconds an hour.
 const max_usual_gain = 5.0
 
-// Returns none if the marks contradict each other.
+// Takes one group's cameras and marks. Returns none if the marks contradict each other.
 pub fn estimate(setup: Setup, marks: [Mark]) -> Estimate? {
-  claim (result is not none) == agree(setup, marks)
+  claim (result is not none) == group_agrees(setup, marks)
   claim if result is some(found) { fit.suits(setup, found.corrections, marks) }
 
   var freedoms = setup.outings.map(_ => Freedom.bounded)
@@ -63,6 +64,10 @@ pub fn estimate(setup: Setup, marks: [Mark]) -> Estimate? {
 
 // Whether the best fit keeps every mark within the tolerance, and every drift within the limit.
 pub fn agree(setup: Setup, marks: [Mark]) -> Bool {
+  split(setup, marks).groups.all(group => group_agrees(group.setup, group.marks))
+}
+
+pub fn group_agrees(setup: Setup, marks: [Mark]) -> Bool {
   fit.eased_corrections(setup, marks, setup.outings.map(_ => Freedom.bounded)) is not none
 }
 

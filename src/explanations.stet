@@ -4,6 +4,7 @@
 // among those, the ones that leave little more doubt than any other.
 import ./estimate { estimate, has_unusual_drift }
 import ./fit { Setup }
+import ./groups { split }
 import ./marks { Mark }
 import ./subsets { size_of }
 
@@ -94,12 +95,21 @@ fn explanations_of_size(setup: Setup, marks: [Mark], size: Size) -> List<(Droppe
   found
 }
 
-// Says how badly the other marks fit, or returns none if they disagree. A mark adds the square of
-// its miss, and an unusual drift as much as two marks that miss by the whole tolerance.
+// Says how badly the other marks fit, or returns none if they disagree.
 pub fn doubt_without(setup: Setup, marks: [Mark], dropped: [Bool]) -> Int? {
-  rest = without(marks, dropped)
-  corrections = (try estimate(setup, rest)).corrections
-  misses = rest.map(mark => fit.miss_ms(corrections, mark))
+  var total = 0
+  for group in split(setup, without(marks, dropped)).groups {
+    total += try doubt_of(group.setup, group.marks)
+  }
+
+  total
+}
+
+// A mark adds the square of its miss, and an unusual drift as much as two marks that miss by the
+// whole tolerance.
+fn doubt_of(setup: Setup, marks: [Mark]) -> Int? {
+  corrections = (try estimate(setup, marks)).corrections
+  misses = marks.map(mark => fit.miss_ms(corrections, mark))
   misses.sum(miss => miss * miss) + 2 * doubt_margin(setup) * corrections.count(has_unusual_drift)
 }
 

@@ -12,7 +12,7 @@ import ./exact_equations { Equation, System, Values }
 import ./fit { Setup }
 import ./marks { Mark, Reading }
 
-// Returns a conversion for each clock, the true one included.
+// Returns a conversion for each clock of one group, the true one included.
 pub fn settle(setup: Setup, marks: [Mark], fitted: Estimate) -> List<Conversion> {
   proved require fit.suits(setup, fitted.corrections, marks)
   claim result.size == setup.true_clock() + 1

@@ -3,8 +3,9 @@ import ./blame { Judgment, Verdict }
 import ./chains { Link }
 import ./conversion { Conversion, exact_true_time }
 import ./correction { Correction, Millis, unchanged }
-import ./estimate { Drift, agree, estimate }
+import ./estimate { Drift, agree, estimate, group_agrees }
 import ./fit { Setup }
+import ./groups { Split, split }
 import ./marks { Mark, Reading }
 import ./settle { settle }
 
@@ -68,7 +69,7 @@ pub fn solve(setup: Setup, marks: [Mark]) -> Solution {
   claim every mark in result.trusted {
     if result.conversions[mark.first.clock] is some(first)
         and result.conversions[mark.second.clock] is some(second) {
-      (first.true_time(mark.first.shown) - second.true_time(mark.second.shown)).abs()
+      (exact_true_time(first, mark.first.shown) - exact_true_time(second, mark.second.shown)).abs()
         <= setup.tolerance_ms
     }
   }
@@ -124,22 +125,71 @@ fn taken_at_their_word(setup: Setup, trusted: [Mark]) -> Solution {
   claim result.trusted == trusted
 
   verdicts = trusted.map(_ => Verdict.trusted)
-  estimated = estimate(setup, trusted)
-
-  // So the `never` below can't be reached.
-  prove estimated is not none
-  found = estimated else never
+  Clocks { drifts, fitted, settled } = clocks_by_group(setup, trusted)
   links = chains.trace(setup.true_clock() + 1, trusted, setup.true_clock())
   corrections = List<Correction?>.filled_by(links.size, clock => {
-    if links[clock] is none { none } else { found.corrections[clock] }
+    if links[clock] is none { none } else { fitted[clock] }
   })
 
-  settled = settle(setup, trusted, found)
   conversions = List<Conversion?>.filled_by(links.size, clock => {
     if links[clock] is none { none } else { settled[clock] }
   })
 
-  Solution { verdicts, trusted, drifts: found.drifts, links, corrections, conversions }
+  Solution { verdicts, trusted, drifts, links, corrections, conversions }
+}
+
+// `drifts` has one for each camera, and the others one for each clock.
+data Clocks { drifts: List<Drift>, fitted: List<Correction>, settled: List<Conversion> }
+
+spec fn Clocks.suit(self, setup: Setup, marks: [Mark]) -> Bool {
+  @fitted.size == setup.true_clock() + 1
+    and @settled.size == @fitted.size
+    and @fitted[setup.true_clock()] == unchanged
+    and (every shown: Millis {
+      exact_true_time(@settled[setup.true_clock()], shown) == shown
+    })
+    and (every each in @fitted { each.drifts_at_most(setup.max_drift) })
+    and (every each in @settled { each.drifts_at_most(setup.max_drift) })
+    and every mark in marks { @meet(mark, setup.tolerance_ms) }
+}
+
+spec fn Clocks.meet(self, mark: Mark, tolerance_ms: Int) -> Bool {
+  @times_of(mark.first) is some(first)
+    and @times_of(mark.second) is some(second)
+    and (first.0 - second.0).abs() <= tolerance_ms
+    and (first.1 - second.1).abs() <= tolerance_ms
+}
+
+spec fn Clocks.times_of(self, reading: Reading) -> (Int, Int)? {
+  (
+    correction.exact_true_time(try @fitted.get(reading.clock), reading.shown),
+    exact_true_time(try @settled.get(reading.clock), reading.shown),
+  )
+}
+
+fn clocks_by_group(setup: Setup, marks: [Mark]) -> Clocks {
+  proved require agree(setup, marks)
+  claim result.suit(setup, marks)
+
+  Split { groups, seats } = split(setup, marks)
+  solved = groups.map(group => clocks_of_group(group.setup, group.marks))
+  Clocks {
+    drifts: seats.map(seat => solved[seat.group].drifts[seat.clock]),
+    fitted: seats.map(seat => solved[seat.group].fitted[seat.clock]) + [unchanged],
+    settled: seats.map(seat => solved[seat.group].settled[seat.clock]) + [Conversion.of(unchanged)],
+  }
+}
+
+fn clocks_of_group(setup: Setup, marks: [Mark]) -> Clocks {
+  proved require group_agrees(setup, marks)
+  claim result.suit(setup, marks)
+
+  estimated = estimate(setup, marks)
+
+  // So the `never` below can't be reached.
+  prove estimated is not none
+  found = estimated else never
+  Clocks { drifts: found.drifts, fitted: found.corrections, settled: settle(setup, marks, found) }
 }
 
 // Returns how much later the mark's first picture is than its other side, if both were corrected.
