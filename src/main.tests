@@ -1399,3 +1399,46 @@ test "Ben's marks leave Ana's clock alone, if no pair joins them" with scenarios
       .contains("on time    gains 4.0s/h")
   })
 }
+
+test "two true times that the pairs fit just as well are both flagged, whatever the folders' names"
+    with scenarios {
+  scenarios.run(main, autostart: false, () => {
+    (ana, ben, cy) = each(("ana", "ben", "cy"), ("z", "y", "x"), ("zoe", "ben", "cy"))
+    result = run_race(
+      [
+        (ana, ["09:03:00", "10:13:01", "11:08:01"]),
+        (ben, ["09:03:00", "09:08:00"]),
+        (cy, ["09:12:05", "10:12:00", "11:12:00"]),
+      ],
+      [
+        "{ana}/1.jpg = {ben}/1.jpg",
+        "{ben}/2.jpg = {cy}/1.jpg",
+        "{ana}/3.jpg = {cy}/3.jpg",
+        "{ana}/2.jpg = 2026-10-04 10:15:00",
+        "{cy}/2.jpg = 2026-10-04 10:10:20",
+      ],
+    )
+
+    cameras = [(ana, 3), (ben, 2), (cy, 3)].sorted()
+    rows = cameras.map(((name, count)) => "{name.pad_end(15)}{count}      2  unknown")
+    expect result == CommandResult {
+      exit_code: 1,
+      stdout: """
+        Camera  Pictures  Marks  Offset   Drift  Tied to
+        {rows.join("\n")}
+
+        These marks can't all be right, and none was used. Check them, or add more to settle it:
+          line 4: {ana}/2.jpg = 2026-10-04 10:15:00
+          line 5: {cy}/2.jpg = 2026-10-04 10:10:20
+
+        A mark may be off by 2.0s (--tolerance), and a clock may drift by 5s/h (--max-drift).
+
+        These cameras are set apart, since no chain of marks ties them to a true time:
+          {cameras.map(((name, _)) => name).join("\n  ")}
+
+        0 pictures in the timeline, 8 set apart.
+
+        """,
+    }
+  })
+}
