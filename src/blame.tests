@@ -1,4 +1,5 @@
 import random
+import ./chains
 import ./correction { Millis, SecondsPerHour }
 import ./estimate { estimate }
 import ./marks { Reading }
@@ -248,5 +249,58 @@ test "the order of the lines never decides which marks are flagged" {
     setup = Setup { ..race.setup(), max_drift: 5 }
     backward = judge(setup, race.marks.reversed())
     expect judge(setup, race.marks).verdicts == backward.verdicts.reversed()
+  }
+}
+
+// Flags seldom turn on a millisecond, so this compares the doubts that they come from too.
+fn check_any_order(race: Race, max_drift: SecondsPerHour, edit rng: random.Rng) {
+  var order = List.filled_by(race.clocks.size, camera => Size(camera))
+  rng.shuffle(edit order)
+  outcomes = [race, race.reordered(order)].map(each => {
+    setup = Setup { ..each.setup(), max_drift }
+    judged = judge(setup, each.marks)
+    flagged = judged.verdicts.map(verdict => verdict is not :trusted)
+    (judged, explanations.doubt_without(setup, each.marks, flagged))
+  })
+
+  expect outcomes[0] == outcomes[1] or outcomes.all(((judged, _)) => judged.was_searched)
+}
+
+test "the order of the cameras never decides which marks are flagged" {
+  set_time_limit(120s)
+  max_drift: SecondsPerHour = each(5, 30)
+  for seed in 0..1_000 {
+    var rng = random.new(seed)
+    check_any_order(Race.sparse(seed, 4.0, 6.0), max_drift, edit rng)
+  }
+}
+
+// Whole seconds put many marks just on the tolerance, where the last bit of a fit decides.
+test "the order of the cameras doesn't even decide how a fit is rounded" {
+  set_time_limit(120s)
+  clock_count = each(4, 5)  // With 4, there's no true time.
+  for seed in 0..1_000 {
+    var rng = random.new(seed), race = Race { clocks: List.filled(4, TestClock { ahead: 61.0 }) }
+    for _ in 0..7 {
+      one = rng.below(4)
+      other = (one + 1 + rng.below(clock_count - 1)) % clock_count
+      race.same(one, other, 5 * rng.below(2), F64(rng.between(-4, 4)))
+    }
+
+    check_any_order(race, 5, edit rng)
+  }
+}
+
+test "of just two true times that contradict each other, neither is believed, whatever the pairs" {
+  for seed in 0..2_000 {
+    var race = Race.sparse(seed, 4.0, 0.0)
+    count = race.clocks.size
+    race.marks.retain(mark => not mark.touches(count))
+    if chains.trace(count, race.marks, 0)[count - 1] is none { continue }
+
+    race.true_time(0, 50)
+    race.true_time(count - 1, 70, late: 3_600.0)
+    verdicts = judge(Setup { ..race.setup(), max_drift: 5 }, race.marks).verdicts
+    expect verdicts.last_items(2) == [:disputed, :disputed]
   }
 }

@@ -44,6 +44,14 @@ pub fn Race.beside(self, other: Race) -> Race {
   Race { clocks: @clocks + other.clocks, marks: own + other.marks_with(clock => count + clock) }
 }
 
+// Puts the cameras in this order, as renaming their folders would.
+pub fn Race.reordered(self, order: [Size]) -> Race {
+  Race {
+    clocks: order.map(camera => @clocks[camera]),
+    marks: @marks_with(clock => order.find(clock) else @clocks.size),
+  }
+}
+
 fn Race.marks_with(self, number_of: fn(Size) -> Size) -> List<Mark> {
   @marks.map(mark => Mark {
     line: mark.line,
