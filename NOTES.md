@@ -29,6 +29,8 @@
 14. A line that begins with a photographer's folder and a slash is never a comment.
 15. One group's unflagged marks never move another group's clocks. A group is the cameras that
     unflagged pairs join, and it gets the clocks and the copies' times that it would get alone.
+16. Renaming the folders never changes which marks are flagged, unless the report says that there
+    were too many mistakes.
 
 ## Other rules
 - A camera is one model in one folder. Files with no Exif time count as one more camera there, shown
@@ -55,6 +57,8 @@
   that leave clearly the best fit and the fewest unusual drifts. Every set of marks is tried, up to
   a fixed amount of work that's about a fifth of a second. Past that, a search decides, and the
   report says so after the line that gives the tolerance.
+- Where the marks can't say which clock drifts, an explanation is judged with each in turn taken as
+  steady, and its best fit counts.
 - If the other marks disagree once the flagged ones are left out, they're judged again alone.
 - Marks are judged against the best fit, so one can be flagged though each is within the tolerance.
 - A drift is used if the marks cover about a quarter of the camera's pictures' time, and at least a

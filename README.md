@@ -54,6 +54,9 @@ copy or the report in the instant between its last check and its removal. And on
 for another user's file, Linux can't tell that it's open, so what's written after that is lost.
 
 - One mark gives a camera's offset. For its drift, mark one picture early and one late.
+- The folders' names don't decide which marks are flagged. But where the unflagged marks can't say
+  which of two clocks drifts, the first by name is taken to be steady. So renaming a folder can move
+  the copies by seconds, until more true times settle it.
 - Cameras that unflagged pairs join form a group, and each group is solved alone. All offsets are
   still shown as of the earliest true time of any group.
 - A picture that unflagged marks put at just one typed time, directly or through a chain of pairs,
@@ -226,6 +229,8 @@ The counts below are from made-up races with `--max-drift 30`.
   exact to the millisecond. With whole seconds and drifts near the limit, they can be (bug 2 in
   REVIEWS.md). So can marks that are each off by nearly the tolerance.
 - That each group gets the very clocks that it would get alone, for the report and for the copies.
+- That renaming the folders changes no flag, and that of just two true times which contradict each
+  other, neither is believed. If a pair misses by exactly the tolerance, rounding can pick one.
 - How close the solved clocks are to the real ones, on made-up races. With right marks that show
   every drift, times are within 2 ms. A drift that doesn't show is taken for none, which can pull
   the measured drifts of the cameras that it's tied to.
@@ -240,7 +245,7 @@ The counts below are from made-up races with `--max-drift 30`.
 - That the report says when the mistakes were too many to try every set. With six cameras, every set
   is tried for any number of mistakes among 14 marks, 4 among 20, 3 among 30, or 2 among 75.
 - Which marks get the blame when the mistakes are too many to try every set. The search that's used
-  then can overlook an explanation. By itself, it fell short in 7 of 400 races with up to three.
+  then can overlook an explanation. By itself, it falls short in about 2% of races with up to three.
 - That the copies on the disk have the right bytes and times, that a corrected one's Exif time is
   the one in its name, and that a second run gives what a first would have.
 - That a corrected copy among the originals is refused.

@@ -200,7 +200,10 @@ fn drop_until_agreed(
     if dropped.size >= max_dropped { return none }
     current = fit_all(setup, without(marks, dropped), ranking)
     candidates = positions(marks).filter(i => not dropped.has(i) and not spared.has(i))
-    dropped.add(try candidates.max_by(i => current.strain(marks[i])))
+
+    // Strains that differ only by rounding are a tie, which each ranking breaks its own way.
+    direction = if ranking is :held { 1 } else { -1 }
+    dropped.add(try candidates.max_by(i => (F32(current.strain(marks[i])), direction * i)))
   }
 
   dropped

@@ -177,7 +177,7 @@ test "with several mistakes among few marks, every mark that could be one is fla
   }
 
   // This is how often the search alone falls short today.
-  expect search_misses <= 7
+  expect search_misses <= 3
 }
 
 type Camera = Int where 0 <= it < 3

@@ -25,30 +25,16 @@ pub fn estimate(setup: Setup, marks: [Mark]) -> Estimate? {
   claim (result is not none) == group_agrees(setup, marks)
   claim if result is some(found) { fit.suits(setup, found.corrections, marks) }
 
-  var freedoms = setup.outings.map(_ => Freedom.bounded)
-  var corrections = try fit.eased_corrections(setup, marks, freedoms)
-
-  // Easing drives drifts toward the limit, so it's only used on marks that can't agree without it.
-  is_eased = Fit.new(setup, marks, freedoms).corrections(setup, marks) is none
-  is_measured = pinned_down(setup, marks, freedoms)
+  var draft = try Draft.first(setup, marks)
+  is_measured = pinned_down(setup, marks, draft.freedoms)
 
   // Holding one clock can pin down those beyond it, so this starts with the nearest.
   for camera in nearest_first(setup, marks) {
-    if pinned_down(setup, marks, freedoms)[camera] { continue }
-    var trial = copy freedoms
-    trial[camera] = :held
-    if corrections_with(setup, marks, trial, is_eased) is some(found) {
-      (freedoms, corrections) = (trial, found)
-    }
+    if pinned_down(setup, marks, draft.freedoms)[camera] { continue }
+    if draft.holding(setup, marks, [camera]) is some(next) { draft = next }
   }
 
-  // A drift that's pinned down needs no pull toward zero, which would leave it a little short.
-  for camera, is_pinned in pinned_down(setup, marks, freedoms) {
-    if is_pinned and freedoms[camera] is :bounded { freedoms[camera] = :free }
-  }
-
-  if corrections_with(setup, marks, freedoms, is_eased) is some(found) { corrections = found }
-
+  Draft { freedoms, corrections, .. } = draft.finished(setup, marks)
   drifts = List.filled_by(freedoms.size, camera => {
     if freedoms[camera] is :held {
       Drift.unmeasured
@@ -60,6 +46,23 @@ pub fn estimate(setup: Setup, marks: [Mark]) -> Estimate? {
   })
 
   Estimate { corrections, drifts, freedoms }
+}
+
+// Returns the sets of corrections that one group's marks are judged by, of which there are none if
+// they disagree. Where the marks can't say which clock drifts, `estimate` picks one to hold. No
+// blame may rest on that choice, so this gives each clock a turn.
+pub fn alternatives(setup: Setup, marks: [Mark]) -> List<List<Correction>> {
+  claim result.is_empty() != group_agrees(setup, marks)
+
+  first = Draft.first(setup, marks) else return []
+  unseen = first.unsettled(setup, marks).filter(camera => {
+    not could_show_drift(setup, marks, camera) and first.holding(setup, marks, [camera]) is not none
+  })
+
+  base = first.holding(setup, marks, unseen) else first
+  var drafts = base.unsettled(setup, marks).filter_map(each => base.holding(setup, marks, [each]))
+  if drafts.is_empty() { drafts.push(base) }
+  drafts.map(draft => draft.finished(setup, marks).corrections)
 }
 
 // Whether the best fit keeps every mark within the tolerance, and every drift within the limit.
@@ -76,16 +79,53 @@ pub fn has_unusual_drift(correction: Correction) -> Bool {
   correction.gain_per_hour().abs() > max_usual_gain
 }
 
-fn corrections_with(
-  setup: Setup,
-  marks: [Mark],
-  freedoms: [Freedom],
-  is_eased: Bool,
-) -> List<Correction>? {
+// Clocks that suit the marks, while it's still being decided which drifts to hold at zero.
+data Draft { freedoms: List<Freedom>, corrections: List<Correction>, is_eased: Bool }
+
+fn Draft.first(setup: Setup, marks: [Mark]) -> Draft? {
+  freedoms = setup.outings.map(_ => Freedom.bounded)
+  corrections = try fit.eased_corrections(setup, marks, freedoms)
+
+  // Easing drives drifts toward the limit, so it's only used on marks that can't agree without it.
+  is_eased = Fit.new(setup, marks, freedoms).corrections(setup, marks) is none
+  Draft { freedoms, corrections, is_eased }
+}
+
+// Returns the cameras whose drifts are neither held nor pinned down.
+fn Draft.unsettled(self, setup: Setup, marks: [Mark]) -> List<Size> {
+  is_pinned = pinned_down(setup, marks, @freedoms)
+  setup.cameras().filter(camera => @freedoms[camera] is :bounded and not is_pinned[camera])
+}
+
+// Returns none if the marks can't do without these cameras' drifts.
+fn Draft.holding(self, setup: Setup, marks: [Mark], cameras: [Size]) -> Draft? {
+  var freedoms = copy @freedoms
+  for camera in cameras { freedoms[camera] = :held }
+  Draft { corrections: try @refit(setup, marks, freedoms), freedoms, is_eased: @is_eased }
+}
+
+// A drift that's pinned down needs no pull toward zero, which would leave it a little short.
+fn Draft.finished(self, setup: Setup, marks: [Mark]) -> Draft {
+  var freedoms = copy @freedoms
+  for camera, is_pinned in pinned_down(setup, marks, @freedoms) {
+    if is_pinned and freedoms[camera] is :bounded { freedoms[camera] = :free }
+  }
+
+  corrections = @refit(setup, marks, freedoms) else @corrections
+  Draft { corrections, freedoms, is_eased: @is_eased }
+}
+
+fn Draft.refit(self, setup: Setup, marks: [Mark], freedoms: [Freedom]) -> List<Correction>? {
   claim if result is some(found) { fit.suits(setup, found, marks) }
 
-  if is_eased { return fit.eased_corrections(setup, marks, freedoms) }
+  if @is_eased { return fit.eased_corrections(setup, marks, freedoms) }
   Fit.new(setup, marks, freedoms).corrections(setup, marks)
+}
+
+// Whether the marks would settle this camera's drift if no other clock had any.
+fn could_show_drift(setup: Setup, marks: [Mark], camera: Size) -> Bool {
+  alone = setup.cameras().map(other => if other == camera { Freedom.free } else { Freedom.held })
+  pinned_down(setup, marks, alone)[camera]
 }
 
 // Returns whether the marks alone settle each camera's drift, given the clocks that are held.
@@ -100,6 +140,5 @@ pub fn pinned_down(setup: Setup, marks: [Mark], freedoms: [Freedom]) -> List<Boo
 
 pub fn nearest_first(setup: Setup, marks: [Mark]) -> List<Size> {
   links = chains.trace(setup.true_clock() + 1, marks, setup.true_clock())
-  cameras = List.filled_by(setup.outings.size, camera => Size(camera))
-  cameras.sorted_by(camera => links[camera]?.steps else links.size)
+  setup.cameras().sorted_by(camera => links[camera]?.steps else links.size)
 }

@@ -2,7 +2,8 @@
 //
 // An explanation is a set of marks without which the rest agree. The best are the smallest, and
 // among those, the ones that leave little more doubt than any other.
-import ./estimate { estimate, has_unusual_drift }
+import ./correction { Correction }
+import ./estimate { alternatives, has_unusual_drift }
 import ./fit { Setup }
 import ./groups { split }
 import ./marks { Mark }
@@ -99,7 +100,8 @@ fn explanations_of_size(setup: Setup, marks: [Mark], size: Size) -> List<(Droppe
 pub fn doubt_without(setup: Setup, marks: [Mark], dropped: [Bool]) -> Int? {
   var total = 0
   for group in split(setup, without(marks, dropped)).groups {
-    total += try doubt_of(group.setup, group.marks)
+    found = alternatives(group.setup, group.marks)
+    total += try found.map(corrections => doubt_of(setup, group.marks, corrections)).min()
   }
 
   total
@@ -107,8 +109,7 @@ pub fn doubt_without(setup: Setup, marks: [Mark], dropped: [Bool]) -> Int? {
 
 // A mark adds the square of its miss, and an unusual drift as much as two marks that miss by the
 // whole tolerance.
-fn doubt_of(setup: Setup, marks: [Mark]) -> Int? {
-  corrections = (try estimate(setup, marks)).corrections
+fn doubt_of(setup: Setup, marks: [Mark], corrections: [Correction]) -> Int {
   misses = marks.map(mark => fit.miss_ms(corrections, mark))
   misses.sum(miss => miss * miss) + 2 * doubt_margin(setup) * corrections.count(has_unusual_drift)
 }

@@ -16,6 +16,8 @@ pub data Setup {
 
 pub fn Setup.true_clock(self) -> Size { @outings.size }
 
+pub fn Setup.cameras(self) -> List<Size> { List.filled_by(@outings.size, camera => Size(camera)) }
+
 // What a fit may do with a clock's drift. A `bounded` drift is pulled toward zero, by as much at
 // the limit as a mark pulls at the tolerance, so marks that are close together can't run it up.
 pub type Freedom = held | bounded | free
@@ -23,7 +25,9 @@ pub type Freedom = held | bounded | free
 // A clock has two unknowns. Its shift is in seconds, and says how far its pivot's true time is from
 // the true clock's pivot. Its slope is the seconds to add for each hour that it counts from there.
 // Measuring from pivots keeps the numbers small, even if a clock is decades off.
+// `columns` says where each camera's shift is among the unknowns.
 pub type Fit {
+  columns: List<Size>,
   pivots: List<Millis>,
   freedoms: List<Freedom>,
   equations: Equations,
@@ -40,10 +44,24 @@ fn Fit.with_pulls(setup: Setup, marks: [Mark], freedoms: [Freedom], pulls: [Pull
   require freedoms.size == setup.outings.size
 
   camera_count = setup.outings.size
-  pivots = List.filled_by(camera_count + 1, clock => middle_reading(marks, clock))
-  var fit = Fit { pivots, freedoms, equations: Equations.new(2 * camera_count), values: [] }
-  for camera in floating_roots(setup, marks) { fit.pull(camera, Pull { strength: 1.0 }) }
-  for camera, pull in pulls { fit.pull(camera_count + camera, pull) }
+  readings = List.filled_by(camera_count + 1, clock => marked_readings(marks, clock))
+
+  // The order of the unknowns decides how they're rounded, which can put a mark past the tolerance.
+  // So it goes by the marks, and not by the cameras' numbers, which come from the folders' names.
+  order = setup.cameras().sorted_by(camera => (readings[camera][..], first_mention(marks, camera)))
+  var fit = Fit {
+    columns: setup.cameras().map(camera => order.find(camera) else panic("it has every camera")),
+    pivots: readings.map(sorted => middle_of(sorted)),
+    freedoms,
+    equations: Equations.new(2 * camera_count),
+    values: [],
+  }
+
+  for camera in floating_roots(setup, marks, order) {
+    fit.pull(fit.columns[camera], Pull { strength: 1.0 })
+  }
+
+  for camera, pull in pulls { fit.pull(fit.slope_column(camera), pull) }
   for mark in marks { fit.equations.add(fit.coefficients(mark), fit.target(mark)) }
   fit.values = fit.equations.solve()
   fit
@@ -106,7 +124,9 @@ fn Fit.eased_pull(self, setup: Setup, camera: Size) -> Pull {
   Pull { toward, strength: usual.strength * if toward == slope { 0.02 } else { 1.0 } }
 }
 
-fn Fit.slope(self, camera: Size) -> F64 { @values[@freedoms.size + camera] }
+fn Fit.slope(self, camera: Size) -> F64 { @values[@slope_column(camera)] }
+
+fn Fit.slope_column(self, camera: Size) -> Size { @columns.size + @columns[camera] }
 
 // Returns how much the sum of the squared misses would fall without this one of the fit's marks.
 // The miss alone would mislead, since a wrong mark drags the fit toward itself.
@@ -121,7 +141,7 @@ pub fn Fit.strain(self, mark: Mark) -> F64 {
 
 // Returns how many seconds an hour the camera's drift could be off, if each mark is a second off.
 pub fn Fit.drift_error(self, camera: Size) -> F64 {
-  @equations.variance_of(@only(@freedoms.size + camera, 1.0)).sqrt()
+  @equations.variance_of(@only(@slope_column(camera), 1.0)).sqrt()
 }
 
 // True time is left as it is, no clock drifts too much, and every mark holds.
@@ -144,7 +164,7 @@ pub fn miss_ms(corrections: [Correction], mark: Mark) -> Int {
 
 fn Fit.correction(self, setup: Setup, camera: Size) -> Correction? {
   rate = try Rate.of(try (F64(exact_rate) * (1.0 + @slope(camera) / 3600.0)).round().to_int())
-  shift_ms = try (@values[camera] * 1000.0).round().to_int()
+  shift_ms = try (@values[@columns[camera]] * 1000.0).round().to_int()
   true_pivot = try WideMillis.of(try shift_ms.checked_add(@pivots[setup.true_clock()]))
   Correction { pivot: @pivots[camera], true_pivot, rate }
 }
@@ -155,9 +175,9 @@ fn Fit.coefficients(self, mark: Mark) -> List<F64> {
   var row = List.filled(2 * camera_count, 0.0)
   for (reading, sign) in [(mark.first, 1.0), (mark.second, -1.0)] {
     if reading.clock == camera_count { continue }
-    row[reading.clock] += sign
+    row[@columns[reading.clock]] += sign
     if @freedoms[reading.clock] is not :held {
-      row[camera_count + reading.clock] += sign * @since_pivot(reading) / 3600.0
+      row[@slope_column(reading.clock)] += sign * @since_pivot(reading) / 3600.0
     }
   }
 
@@ -180,18 +200,25 @@ fn Fit.only(self, unknown: Size, coefficient: F64) -> List<F64> {
 
 fn seconds(ms: Int) -> F64 { F64(ms) / 1000.0 }
 
-// Returns the median of the clock's marked readings. Any pivot will do for a clock that has none.
-fn middle_reading(marks: [Mark], clock: Size) -> Millis {
-  readings = marks.filter_map(mark => mark.shown_by(clock)).sorted()
-  readings.get(readings.size / 2) else 0
+fn marked_readings(marks: [Mark], clock: Size) -> List<Millis> {
+  marks.filter_map(mark => mark.shown_by(clock)).sorted()
+}
+
+// Any pivot will do for a clock that has no marks.
+fn middle_of(readings: [Millis]) -> Millis { readings.get(readings.size / 2) else 0 }
+
+// Returns how many sides of marks come before the first that has this clock.
+fn first_mention(marks: [Mark], clock: Size) -> Int {
+  at = marks.find_where(mark => mark.touches(clock)) else return 2 * marks.size
+  2 * at + if marks[at].first.clock == clock { 0 } else { 1 }
 }
 
 // Returns one camera from each group that has no chain to a true time. Such a group could slide
 // along as a whole, so the fit has to fix one of its shifts.
-fn floating_roots(setup: Setup, marks: [Mark]) -> List<Size> {
+fn floating_roots(setup: Setup, marks: [Mark], order: [Size]) -> List<Size> {
   clock_count = setup.true_clock() + 1
   var is_reached = List.filled(clock_count, false), roots = List<Size>()
-  for root in reverse 0..clock_count {
+  for root in [setup.true_clock()].list() + order {
     if is_reached[root] { continue }
     if root != setup.true_clock() { roots.push(root) }
     for clock, link in chains.trace(clock_count, marks, root) {
