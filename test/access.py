@@ -7,11 +7,12 @@ import errno
 import glob
 import itertools
 import os
+import random
 import struct
 import subprocess
 import sys
 
-ACL = "system.posix_acl_access"
+ACL, DEFAULT_ACL = "system.posix_acl_access", "system.posix_acl_default"
 OWNER, USER, OWN_GROUP, GROUP, MASK, OTHERS = 1, 2, 4, 8, 16, 32
 NO_ID = 0xFFFF_FFFF
 ME, MY_GROUP = os.geteuid(), os.getegid()
@@ -111,6 +112,57 @@ def check_timeline(group):
         assert rights_to("out/race") == before
 
 
+def draw_acl(rng, mode):
+    named = [(USER, user) for user in USERS] + [(GROUP, group) for group in GROUPS]
+    chosen = rng.sample(named, rng.randint(1, 3))
+    return acl_with(mode, rng.randrange(8), [(tag, who, rng.randrange(8)) for tag, who in chosen])
+
+
+def draw_access(rng, path, owner, group, mode):
+    os.chown(path, owner, group)
+    os.setxattr(path, ACL, b"")
+    os.chmod(path, mode)
+    if rng.random() < 0.5:
+        set_acl(path, draw_acl(rng, mode))
+
+
+def check_nobody_gains(path, allowed):
+    gains = [who for who, now, was in zip(PEOPLE, rights_to(path), allowed) if now & ~was]
+    assert not gains, f"{gains[0]} gains access to {os.path.relpath(path, TOP)}"
+    assert os.stat(path).st_uid == ME and os.stat(path).st_mode & 0o600 == 0o600
+
+
+def is_public(path):
+    return os.stat(path).st_mode & 0o444 == 0o444 and all(entry[2] & 4 for entry in acl_of(path))
+
+
+def check_drawn(seed):
+    """Draws all that bears on access, including what new files get from the folder they're in."""
+    rng = random.Random(seed)
+    begin(f"seed-{seed}")
+    os.umask(rng.choice([0o000, 0o002, 0o022, 0o027, 0o070, 0o077]))
+    if rng.random() < 0.3:
+        os.chown("out", -1, 1235)
+        os.chmod("out", 0o2775)
+    if rng.random() < 0.3:
+        set_acl("out", draw_acl(rng, 0o700 + rng.randrange(64)), DEFAULT_ACL)
+    for original in ORIGINALS:
+        draw_access(rng, original, rng.choice([ME, 2001]), rng.choice(GROUPS), rng.randrange(512))
+    os.mkdir("out/race")
+    draw_access(rng, "out/race", ME, -1, 0o700 + rng.randrange(64))
+    if acl_of("out/race"):
+        os.chown("out/race", -1, rng.choice(GROUPS))
+
+    for options in [[], ["--fix-exif"]]:
+        before = rights_to("out/race")
+        for original, copy in run(*options):
+            if is_public(original):
+                assert rights_to(copy) == rights_to("out/race/report.txt"), f"seed {seed}: {copy}"
+            else:
+                check_nobody_gains(copy, rights_to(original))
+        check_nobody_gains("out/race", before)
+
+
 TOP = os.getcwd()
 os.umask(0o022)
 os.mkdir("probe")
@@ -127,3 +179,5 @@ check_pictures("group", share_with_group)
 check_pictures("reader", lambda path: set_acl(path, acl_with(0o640, 0, [(USER, 2001, 4)])))
 check_timeline(MY_GROUP)
 check_timeline(1234)
+for seed in range(300):
+    check_drawn(seed)
