@@ -1,10 +1,11 @@
 # Notes
 
 ## Open questions about the spec
-- **Should a copy's number and time tell two originals apart?** ana/100/1.JPG and ana/101/1.JPG both
-  have copies that end in `_ana_1.JPG`. A mark that names either copy is refused, and the message
-  lists both originals. The old timeline could settle it, but the run replaces that, so the same
-  marks could mean the other picture next time, against rule 6.
+- **May a private picture go on a disk that ignores permissions, such as exFAT?** There its copy can
+  neither keep them nor be given less. By rule 17, the run stops with the exit code 3.
+- **Should a timeline that's shared with another group by its mode alone be replaced?** It's still
+  refused, with the exit code 3, as one of the reviews' findings that stay. One with an ACL is
+  replaced and keeps its group, and this one could be too.
 
 ## Rules that must always hold
 1. My originals are never changed, and a run never destroys the only copy of a picture, of my edits
@@ -31,6 +32,8 @@
     unflagged pairs join, and it gets the clocks and the copies' times that it would get alone.
 16. Renaming the folders never changes which marks are flagged, unless the report says that there
     were too many mistakes.
+17. Nobody but me gains access that an original's or the old timeline's own permissions denied. The
+    one exception is that a picture which everyone may read gets the permissions of any new file.
 
 ## Other rules
 - A camera is one model in one folder. Files with no Exif time count as one more camera there, shown
@@ -89,7 +92,6 @@
 - Where Exif fields share bytes, the time taken comes first. If setting them would leave it
   unreadable, the picture is treated as having no room.
 - With `--fix-exif`, marks that put a picture off the calendar are refused even without `--out`.
-- A private original's copy is private.
 - A name that would be over 255 bytes loses its middle.
 - The output's parent has to exist and be readable. The output has to be missing, empty or an
   earlier timeline, and not a link. A second run at once is turned away.
@@ -100,13 +102,15 @@
 - A rerun needs room for both timelines, and reads the old one both before and after the swap. Where
   the disk can't swap, as on exFAT, the folder is missing for a moment. After a kill just then, the
   next run puts the old one back. If something has taken its place, it's kept whole beside that.
-- A folder of kept files has just the files that would have been lost, under their old paths.
+- A folder of kept files has just the files that would have been lost, under their old paths. It's
+  no more open than the timeline beside it.
 - A run that finds a killed one's timeline first reads all the originals, to see what it can spare.
   A hidden .partial-tree-of-… folder that an earlier version left is left alone.
 - Once a run has kept files, it can't follow a link out of the folder that holds `--out`. So if a
   photographer's folder is such a link, a run that keeps a killed one's files stops with the exit
   code 3, and the next one works.
 - A signal that comes after the swap waits for the old timeline to be checked, for up to 30 seconds.
-- A private timeline's replacement is private. One that's someone else's, or has a read-only folder
-  or a mount in it, isn't replaced, and the exit code is 3.
+- A timeline that's someone else's, or has a read-only folder or a mount in it, isn't replaced, and
+  the exit code is 3.
+- An old timeline's default ACL, for files that are saved there later, isn't passed on.
 - An original that changes during a run stops it, with the exit code 3.

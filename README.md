@@ -121,6 +121,19 @@ A rerun replaces a corrected copy like any other, whatever the marks, the zone a
 then, since the timeline's hidden marker file lists it. It stops if you've edited that copy, even
 just its Exif time, or if its original is gone or has changed.
 
+### Private pictures
+
+A picture that everyone may read gets a copy with the permissions of any new file. Any other's copy
+belongs to you, and keeps its original's ACL and, where that matters, its group. It gives nobody
+else more than the original or your umask does. A new timeline takes after the old one in the same
+way. If you aren't in that group, or the disk has no ACLs, others get less access instead.
+
+- Only an original's own permissions count, and not its folder's. A picture with the mode 644 in a
+  private folder gets a copy that everyone may read.
+- The ACLs are those of `setfacl`. An NFSv4 or Windows share's own aren't looked at.
+- If the disk ignores permissions, as exFAT does, and would show a private picture to others, the
+  run stops with the exit code 3.
+
 ### Exit codes
 
 The exit code is 0 if all is well, 1 if it finished but something needs a look, 2 if it refused its
@@ -207,6 +220,9 @@ Your files:
 - After the swap, a file of the old timeline is only removed just after it has passed the check
   again, and a folder only if it's empty. That this second check uses the right originals, even
   after a kill, is only tested.
+- The mode that's worked out for a private copy or a new timeline lets nobody but you do more than
+  with the original or the old timeline, whatever group and ACL it has by then. Reading and setting
+  permissions, and that this is done for each of them, are only tested.
 - Only three modules can change files: src/publish.stet, src/staging.stet and src/spares.stet.
 
 ### Checked on every run
@@ -217,6 +233,7 @@ Your files:
   panic otherwise, before anything is written.
 - With its changes made, a picture's Exif data is read again, and has to give the corrected local
   time as its time taken. Otherwise it's treated as having no room.
+- A mode that's set on a private copy or a new timeline is read back, and mustn't allow more.
 - The runtime lets the program read only what it's given and the time zone, and change only `--out`
   and the hidden folder beside it. Once files have to be kept, it allows the folder that holds both.
 
@@ -248,6 +265,8 @@ The counts below are from made-up races with `--max-drift 30`.
   then can overlook an explanation. By itself, it falls short in about 2% of races with up to three.
 - That the copies on the disk have the right bytes and times, that a corrected one's Exif time is
   the one in its name, and that a second run gives what a first would have.
+- That groups and ACLs are kept. The tests work out who has access, and don't act as another user.
+  The one on a real disk needs root, and failing to keep a group or an ACL is only simulated.
 - That a corrected copy among the originals is refused.
 - That a kill, a power cut, a failing disk or a second run leaves the old folder or the new one.
 - Reading and correcting Exif data, on files that the tests build. Neither has been tried on real

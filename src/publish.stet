@@ -1,11 +1,11 @@
 // Writes the timeline's folder. It's built beside its place, synced, and then swapped with the
 // earlier one, so it appears whole or not at all. That one is checked before the swap and after it.
-import file_details
 import file_trees
 import io
 import system { EntryMetadata, TreeOptions, UnpackStep }
 import tasks
 import unix { FileControl }
+import ./access { Access }
 import ./earlier
 import ./fingerprint { Fingerprint, Hasher }
 import ./fixes { Fixes }
@@ -57,6 +57,7 @@ fn replace_timeline(
     files.read,
     file_trees.save_tree_in,
     flush_disk_of,
+    share_private_copies,
     Staging.swap,
     Staging.clear,
   ]
@@ -92,6 +93,7 @@ fn replace_timeline(
       (_, edit bytes) => writer.step(out, edit bytes),
     )
 
+    share_private_copies(place.hidden.subfolder(staging.new_name), out, writer.private)
     place.swap()
   } catch failure {
     // What this can't clear is left for the next run.
@@ -100,6 +102,26 @@ fn replace_timeline(
   }
 
   tasks.uncanceled(forever, () => place.clear(writer.copied, before_keeping, on_kept))
+}
+
+// A copy whose original not everyone may read. It's written for the user alone.
+data PrivateCopy { name: Text, original: Access }
+
+// Opens each copy in the `built` timeline to those who may open its original.
+fn share_private_copies(built: io.Folder, out: Path, copies: [PrivateCopy]) {
+  claim never uses files except [files.read, io.Folder.open_to_write, staging.pass_on, flush]
+
+  if copies.is_empty() { return }
+
+  // The report has the mode that the umask gives any new file.
+  usual = Access.of(built.open(report_name).handle, report_name)
+  var has_changed = false
+  for each in copies {
+    file = built.open_to_write(each.name, create: false)
+    if staging.pass_on(each.original, usual, file.handle, each.name) { has_changed = true }
+  }
+
+  if has_changed { flush(built, out) }
 }
 
 type Stage = starting | copying | finishing
@@ -127,6 +149,7 @@ type Writer {
   folders: Set<Text> = Set(),
   copied: Set<Fingerprint> = Set(),
   corrected: List<CorrectedCopy> = [],
+  private: List<PrivateCopy> = [],
 }
   claim @begun <= @copies.size
   claim if @stage is :starting { @open is none }
@@ -240,9 +263,11 @@ fn Writer.begin_copy(edit self) -> UnpackStep {
   }
 
   file = @sources.open(planned.picture)
+  original = Access.of(file.handle, file.name)
+  is_public = original.for_everyone().can_read
+  if not is_public { @private.push(PrivateCopy { name: planned.name, original }) }
 
-  // The original's mode is passed on so that a private picture's copy is private too.
-  mode = file_details.metadata_of(file).mode & 0o777
+  mode = if is_public { 0o666 } else { 0o600 }
   patches = @fixes.patches.get(planned.picture) else []
   @open = OpenCopy { picture: planned.picture, name: planned.name, file, patches }
   @begun += 1
@@ -284,6 +309,10 @@ fn flush_disk_of(out: Path) {
   }
 
   folder = io.Folder.open_to_edit(out) catch io.Error { reason: :missing, .. } { return }
+  flush(folder, out)
+}
+
+fn flush(folder: io.Folder, out: Path) {
   match FileControl.sync_filesystem(folder.handle) {
     :done | :failed(:invalid) => {}
     :failed(reason) => fail io.error(out, reason)

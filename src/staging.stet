@@ -4,8 +4,9 @@
 // After a kill, nothing says which of the two is in there. So neither is ever removed whole.
 import file_details
 import io
-import system
-import unix { Process }
+import system { OpenFile }
+import unix { FileControl, Process }
+import ./access { Access, acl_attribute }
 import ./fingerprint { Fingerprint }
 import ./refusal { NotWritten }
 import ./spares { is_on_same_mount, remove_spares }
@@ -87,8 +88,8 @@ pub fn Staging.close(take self) {
   _ = parent.remove_folder_if_empty(hidden_name(out))
 }
 
-// Fails if what's in the timeline's place couldn't be removed, or if replacing it would change who
-// may see the pictures.
+// Fails if what's in the timeline's place couldn't be removed, or is another user's or
+// another group's.
 pub fn Staging.check_replaceable(self) {
   top = file_details.metadata_in(@parent, @name) else return
   if top.kind is not :folder {
@@ -103,7 +104,9 @@ pub fn Staging.check_replaceable(self) {
     fail NotWritten { message: "{@out.display()}: it belongs to another user" }
   }
 
-  if top.group != fresh.group and ((top.mode >> 3) & 7) != (top.mode & 7) {
+  // With an ACL, the mode doesn't show what the group may do.
+  earlier = Access.of_folder(@parent.subfolder(@name))
+  if earlier.group != fresh.group and earlier.depends_on_group() and earlier.grants.is_empty() {
     fail io.error(@out, :denied)
   }
 
@@ -126,26 +129,73 @@ fn Staging.check_removable(self, path: Str, user: Int) {
 pub fn Staging.swap(self) {
   claim never uses files except [
     files.read,
-    file_details.set_metadata,
+    pass_on,
     io.Folder.sync,
     io.Folder.swap,
     io.Folder.rename_new,
   ]
 
   built = "{hidden_name(@out)}/{new_name}"
-  if file_details.metadata_in(@parent, @name) is some(earlier) {
+  if @timeline_access() is some(earlier) {
     // A private timeline stays private.
-    mode = file_details.metadata_of(@hidden.subfolder(new_name)).mode
-    if (mode & ~earlier.mode & 0o077) != 0 {
-      file_details.set_metadata(@hidden, new_name, mode: mode & (earlier.mode | 0o7700))
-      @hidden.sync(new_name)
-    }
+    folder = @hidden.subfolder(new_name)
+    if pass_on(earlier, Access.of_folder(folder), folder.handle, @out.display()) { folder.sync() }
 
     if @parent.swap(built, @name) { return }
     @parent.rename_new(@name, aside_name, into: @hidden)
   }
 
   @parent.rename_new(built, @name)
+}
+
+// Returns none if no folder is in the timeline's place.
+fn Staging.timeline_access(self) -> Access? {
+  if (try @parent.stat(@name)).kind is not :folder { return none }
+  Access.of_folder(@parent.subfolder(@name))
+}
+
+// Gives a new file or folder the group and the ACL of its `model`, where it can, and as much of the
+// `usual` mode as lets nobody do more than there. Returns whether that changed anything.
+pub fn pass_on(model: Access, usual: Access, file: OpenFile, name: Str) -> Bool {
+  claim if succeeds {
+    last Access.narrowed_to(_, limit) returned safe
+      and limit == model
+      and set_mode(wanted: safe) returned _
+  }
+
+  was = Access.of(file, name)
+  {
+    if was.group != model.group and model.depends_on_group() {
+      file_details.set_metadata(file, group: model.group)
+    }
+
+    // An empty one removes the ACL that the file got from its folder.
+    if was.grants != model.grants
+        and FileControl.set_attribute(file, acl_attribute, model.acl) is :failed(reason) {
+      fail io.Error { path: name, reason }
+    }
+  } catch e {
+    // The user may not be in that group, and the disk may have no ACLs or not know the ids.
+    if e.reason is not (:denied | :unsupported | :invalid | :too_large) {
+      fail io.Error { path: name, reason: e.reason }
+    }
+  }
+
+  wanted = Access.of(file, name).with_mode_of(usual).narrowed_to(model)
+  set_mode(wanted, file, name)
+  wanted != was
+}
+
+// Some disks, such as exFAT, ignore modes without a word, so this reads it back.
+fn set_mode(wanted: Access, file: OpenFile, name: Str) {
+  if file_details.metadata_of(file).mode == wanted.mode() { return }
+  file_details.set_metadata(file, mode: wanted.mode()) catch e {
+    if e.reason is not (:denied | :unsupported) { fail io.Error { path: name, reason: e.reason } }
+  }
+
+  if (file_details.metadata_of(file).mode & ~wanted.mode() & 0o077) != 0 {
+    fail NotWritten { message: "{name} has to be private, and this disk can't keep it so" }
+  }
 }
 
 // Whether a run that was stopped has left a timeline here.
@@ -162,6 +212,7 @@ pub fn Staging.clear(self, copied: Set<Fingerprint>, before_keeping: fn(), on_ke
     io.Folder.rename_new,
     io.Folder.remove_folder_if_empty,
     remove_spares,
+    set_mode,
   ]
   claim before remove_spares(_, among) { among == copied }
 
@@ -181,7 +232,15 @@ pub fn Staging.clear(self, copied: Set<Fingerprint>, before_keeping: fn(), on_ke
   for name in [new_name, aside_name] {
     stat = @hidden.stat(name) else continue
     if stat.kind is :folder { remove_spares(@hidden.subfolder(name), copied) }
-    if not @hidden.remove_folder_if_empty(name) { @keep(name, before_keeping, on_kept) }
+    if @hidden.remove_folder_if_empty(name) { continue }
+
+    // After a kill, this can be a new timeline that was never made as private as the old one.
+    if stat.kind is :folder and @timeline_access() is some(limit) {
+      folder = @hidden.subfolder(name)
+      set_mode(Access.of_folder(folder).narrowed_to(limit), folder.handle, folder.name)
+    }
+
+    @keep(name, before_keeping, on_kept)
   }
 }
 

@@ -72,3 +72,12 @@ test "the old timeline is kept whole if its place is taken while it's aside" {
   place.close()
   expect kept == ["day-kept"] and Fs.files.keys().sorted() == ["day-kept/1.jpg", "day/winner.jpg"]
 }
+
+test "what's kept of a killed run's timeline is as private as the one that it was to replace" {
+  Fs.files[".partial-timeline-of-day/new/1.jpg"] = []
+  io.make_private_folders("day")
+  place = Staging.open("day", ".")
+  place.clear(Set(), () => {}, _ => {})
+  place.close()
+  expect file_details.metadata("day-kept", follow: false)?.mode == 0o700
+}
