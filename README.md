@@ -55,7 +55,7 @@ for another user's file, Linux can't tell that it's open, so what's written afte
 
 - One mark gives a camera's offset. For its drift, mark one picture early and one late.
 - The folders' names don't decide which marks are flagged. But where the unflagged marks can't say
-  which of two clocks drifts, the first by name is taken to be steady. So renaming a folder can move
+  which of two clocks drifts, the times may still depend on the names. So renaming a folder can move
   the copies by seconds, until more true times settle it.
 - Cameras that unflagged pairs join form a group, and each group is solved alone. All offsets are
   still shown as of the earliest true time of any group.
@@ -69,7 +69,8 @@ for another user's file, Linux can't tell that it's open, so what's written afte
   which it is, and a wrong mark that nothing contradicts is believed. If the mistakes are too many
   to try every explanation, the report says so. Mend the flagged marks then, and run it again.
 - A mark may be off by 2 seconds (`--tolerance 5s`), and a clock may drift by 5 seconds an hour
-  (`--max-drift 30`).
+  (`--max-drift 30`). Right marks can be flagged when clocks drift near that limit, and a higher
+  `--max-drift` helps then.
 - A picture's time comes from its Exif data, in a JPEG, a HEIC or a TIFF-based raw file. Any other
   file, such as a video, goes by its file time, so copy those off the card with `cp -p`.
 - Keep a timeline's copies out of the photographers' folders, or they'd be corrected twice. Every
@@ -90,7 +91,8 @@ was made from, and you can mix both kinds of name. The report quotes a flagged m
 - The number and the time in a copy's name don't count, and the timeline isn't looked at. So the
   mark still works once a rerun has renamed the copy, and without `--out`.
 - If the rest of the name fits two pictures, as `ana_1.JPG` fits ana/100/1.JPG and ana/101/1.JPG,
-  the marks are refused. The message lists both, so that you can name the original instead.
+  the marks are refused, since the number and the time don't tell them apart. The message lists
+  both, so that you can name the original instead.
 - The folders in front may hold only letters and digits of any alphabet, `.`, `_`, `-`, `~` and
   single slashes. Anything else could be a remark, so the marks are refused. That goes for a real
   folder such as `Fun Run/` too, so leave it out. Originals' names and copies' own may hold anything.

@@ -1,4 +1,5 @@
 # Reviews
+Bugs 1 and 3 to 6 have since been fixed. The owner has decided that the other findings stay.
 
 ## 2027-01-07, of commit 1c5af3a
 Two bugs. All of this was seen on the built program. The examples use `TZ=UTC`, and empty files with
