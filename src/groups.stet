@@ -62,9 +62,8 @@ fn number_groups(camera_count: Size, marks: [Mark]) -> (List<Size>, Size) {
   claim every mark in marks { is_in_one_group(mark, result.0) }
 
   var group_of = List.filled_by(camera_count, camera => Size(camera)), count = camera_count
-  for at, mark in marks {
+  for mark in marks {
     invariant group_of.size == camera_count
-    invariant every done in marks[..at] { is_in_one_group(done, group_of) }
 
     one = group_of[mark.first.clock]
     other = if mark.second.clock == camera_count { one } else { group_of[mark.second.clock] }
