@@ -109,7 +109,7 @@ shoot "dee/$odd" 12:00:00
 echo "dee/$odd = 2026-10-04 09:30:00" > odd_marks
 expect_exit 0 "$PROGRAM" -m odd_marks -o odd_day dee
 cmp "dee/$odd" "odd_day/0001_2026-10-04_09-30-00_dee_$odd"
-echo "$(ls -d "$PWD"/odd_day/0001_*) = 2026-10-04 09:35:00" > odd_marks
+echo "$(ls -d ./odd_day/0001_*) = 2026-10-04 09:35:00" > odd_marks
 expect_exit 0 "$PROGRAM" -m odd_marks -o odd_day dee
 cmp "dee/$odd" "odd_day/0001_2026-10-04_09-35-00_dee_$odd"
 
