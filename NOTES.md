@@ -52,7 +52,7 @@
   copy's name begins with four digits or more, a date and a time, as in `0001_2026-10-04_09-00-00_`.
 - It refuses the marks if a line names an unknown picture, pairs a camera with itself, repeats a
   mark, or gives a local time that the zone skips or shows twice. Only whole lines are comments.
-- The folders in front of a copy's name needn't exist. Accents and vowel signs count as letters there.
+- The folders in front of a copy's name needn't exist. Accents and vowel signs count as letters.
 - If a path could be a copy's from several places on, the longest counts. So a set-apart copy means
   its own original, even if that's named like a copy in the timeline.
 - By default a mark may be off by 2 seconds, and a clock may drift by 5 seconds an hour.

@@ -95,7 +95,8 @@ was made from, and you can mix both kinds of name. The report quotes a flagged m
   both, so that you can name the original instead.
 - The folders in front may hold only letters and digits of any alphabet, `.`, `_`, `-`, `~` and
   single slashes. Anything else could be a remark, so the marks are refused. That goes for a real
-  folder such as `Fun Run/` too, so leave it out. Originals' names and copies' own may hold anything.
+  folder such as `Fun Run/` too, so leave it out. Originals' names and copies' own may hold
+  anything.
 - A name that's an original's always means that original.
 - A line that begins with `#` is a comment, unless it begins with a photographer's folder and a
   slash, as `#1/2.JPG` may. So if the timeline's folder begins with `#`, leave it out.
