@@ -142,7 +142,7 @@ fn can_all_hold(clock_count: Int, edges: [Edge]) -> Bool {
   true
 }
 
-// Rule 8, the slow way: any of the fewest marks that would explain it all is under suspicion.
+// Rule 5, the slow way: any of the fewest marks that would explain it all is under suspicion.
 fn verdicts_by_the_rule(clock_count: Int, edges: [Edge]) -> List<Verdict> {
   all = List.filled_by(edges.size, i => i)
   sets = List.filled_by(1 << edges.size, bits => all.filter(i => ((bits >> i) & 1) == 1))
