@@ -1,13 +1,6 @@
 import ./exif
 import ./sample_files { Tags, jpeg }
-
-fn stamped(name: Str, wall: Millis, model: Str = "A", utc: Millis? = none) -> Original {
-  Original { name, size: 1, modified: 777, stamp: Stamp { wall, utc, model } }
-}
-
-fn unstamped(name: Str, modified: Millis) -> Original {
-  Original { name, size: 1, modified, stamp: none }
-}
+import ./samples { stamped, unstamped }
 
 fn album_of(originals: [Original]) -> Album { Album.of([Folder { name: "ana", originals }]) }
 

@@ -1,9 +1,8 @@
 import random
 import ./chains
-import ./correction { Millis, SecondsPerHour }
+import ./correction { SecondsPerHour }
 import ./estimate { estimate }
-import ./marks { Reading }
-import ./races { Race, TestClock, extreme_outings }
+import ./races { FewExtremes, Race, TestClock, extreme_marks, extreme_outings }
 
 // These races are small enough to try every set, so the search for larger ones is run beside that.
 fn verdicts_of(race: Race) -> List<Verdict> {
@@ -180,20 +179,12 @@ test "with several mistakes among few marks, every mark that could be one is fla
   expect search_misses <= 3
 }
 
-type Camera = Int where 0 <= it < 3
-type FewExtremes = List<(Camera, Camera, Millis, Millis)> where it.size <= 8
-
 test "the search leaves marks that agree, whatever century they're from" (
   given: FewExtremes,
   tolerance_ms: fit.ToleranceMs,
   max_drift: SecondsPerHour,
 ) {
-  all = given.map(((one, steps, first, second)) => Mark {
-    line: 1,
-    first: Reading { clock: one, shown: first },
-    second: Reading { clock: (one + 1 + steps) % 4, shown: second },
-  })
-
+  all = extreme_marks(given)
   setup = Setup { outings: extreme_outings(), tolerance_ms, max_drift }
   expect agree(setup, trusted_marks(all, verdicts_by_search(setup, all)))
 }

@@ -7,11 +7,9 @@ import ./fit { Setup }
 import ./marks { Mark, Reading }
 import ./moments { Side, Tie }
 import ./placing
+import ./samples { start_ms, unstamped }
 import ./solution
 import ./timeline
-
-// 2026-10-04 09:00:00 UTC
-const start_ms = 1_791_104_400_000
 
 const lap_count = 4
 
@@ -101,7 +99,7 @@ fn ExactRace.album(self, edit rng: random.Rng) -> Album {
     for lap in 0..=lap_count {
       for late_ms in [-1_000, -1, 0, 1, 1_000] {
         modified = @reading(camera, lap, late_ms).shown
-        originals.push(Original { name: "{originals.size}", size: 1, modified, stamp: none })
+        originals.push(unstamped("{originals.size}", modified))
       }
     }
 
@@ -109,7 +107,7 @@ fn ExactRace.album(self, edit rng: random.Rng) -> Album {
       away_ms = rng.between(9, if rng.chance(0.5) { 48 } else { 100_000 }) * 3_600_000
       (lap, late_ms) = if rng.chance(0.5) { (0, -away_ms) } else { (lap_count, away_ms) }
       modified = @reading(camera, lap, late_ms).shown
-      originals.push(Original { name: "{originals.size}", size: 1, modified, stamp: none })
+      originals.push(unstamped("{originals.size}", modified))
     }
 
     Folder { name: "{camera}", originals }

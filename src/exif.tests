@@ -1,9 +1,7 @@
 import ./sample_files { OtherTime, Tags, bytes_at, heic, jpeg, tiff }
+import ./samples { start_ms }
 
 fn stamp_of(file: [u8]) -> Stamp? { read_stamp((at, size) => bytes_at(file, at, size)) }
-
-// 2026-10-04 09:00:00
-const nine = 1_791_104_400_000
 
 fn full_tags() -> Tags {
   Tags {
@@ -23,7 +21,7 @@ fn each_kind_of_file() -> List<u8> {
 
 test "reads the time, its fraction, its offset and the model" {
   expect stamp_of(each_kind_of_file())
-    == Stamp { wall: nine + 250, utc: nine + 250 + 210 * 60_000, model: "Z 6" }
+    == Stamp { wall: start_ms + 250, utc: start_ms + 250 + 210 * 60_000, model: "Z 6" }
 }
 
 test "finds where each of the three times is in the file, with its offset and its fraction" {
@@ -43,12 +41,12 @@ test "finds where each of the three times is in the file, with its offset and it
 
 test "only the time is needed" {
   expect stamp_of(jpeg(Tags { taken: "2026:10:04 09:00:00", utc_offset: "   :  ", model: "" }))
-    == Stamp { wall: nine, utc: none, model: "", has_fraction: false }
+    == Stamp { wall: start_ms, utc: none, model: "", has_fraction: false }
 }
 
 test "a fraction's digits count from the left" {
   (subsecond, ms) = each(("5", 500), ("05", 50), ("123456", 123), ("x", 0))
-  expect stamp_of(jpeg(Tags { taken: "2026:10:04 09:00:00", subsecond }))?.wall == nine + ms
+  expect stamp_of(jpeg(Tags { taken: "2026:10:04 09:00:00", subsecond }))?.wall == start_ms + ms
 }
 
 test "a blank or impossible time is no stamp" {

@@ -1,10 +1,4 @@
-import ./album { Folder, Original }
-
-fn folder(name: Str, files: [(Str, Millis)]) -> Folder {
-  originals =
-    files.map(((path, modified)) => Original { name: path, size: 1, modified, stamp: none })
-  Folder { name, originals }
-}
+import ./samples { berlin, folder, start_ms }
 
 // The cameras are clocks 0 to 2, so true time is clock 3.
 fn parse_sample(text: Str) -> MarksFile {
@@ -14,7 +8,7 @@ fn parse_sample(text: Str) -> MarksFile {
     folder("#3", [("c.jpg", 7)]),
   ])
 
-  parse(text, album, zone.parse_posix("CET-1CEST,M3.5.0,M10.5.0/3") else panic("it's valid"))
+  parse(text, album, berlin())
 }
 
 fn sides_of(line: Str) -> (Int, Int, Int, Int) {
@@ -36,7 +30,7 @@ test "a true time is local unless it has an offset" {
     ("2026-10-04 04:00:01 -05:00", 1_000),
   )
 
-  expect sides_of("ana/1.jpg = {text}") == (0, 1, 3, 1_791_104_400_000 + ms)
+  expect sides_of("ana/1.jpg = {text}") == (0, 1, 3, start_ms + ms)
 }
 
 test "comments and blank lines are skipped, but counted" {

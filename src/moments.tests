@@ -1,6 +1,4 @@
-fn pair(picture: Size, other: Size) -> Tie { Tie { picture, other: :picture(other) } }
-
-fn typed(picture: Size, time: Millis) -> Tie { Tie { picture, other: :true_time(time) } }
+import ./samples { pair, typed }
 
 fn times_of(ties: [Tie]) -> List<(Int, Int)> {
   pins_of(ties).map(pin => (Int(pin.picture), Int(pin.time))).sorted()

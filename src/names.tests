@@ -1,12 +1,10 @@
 import zone { Zone }
-import ./album { Folder, Original }
 import ./correction { Millis }
+import ./samples { folder }
 
 // Each picture has a folder of its own, so they keep this order.
 fn album_of(pictures: [(Str, Str)]) -> Album {
-  Album.of(pictures.map(((folder, name)) => {
-    Folder { name: folder, originals: [Original { name, size: 1, modified: 0, stamp: none }] }
-  }))
+  Album.of(pictures.map(((owner, name)) => folder(owner, [(name, 0)])))
 }
 
 fn copies_of(album: Album, time: Millis?) -> List<Text> {
@@ -14,8 +12,8 @@ fn copies_of(album: Album, time: Millis?) -> List<Text> {
   timeline.plan(album, times, Zone.new_utc()).map(each => each.name)
 }
 
-test "any copy's name leads back to its original" (folder: Text, file: Text, time: Millis?, n: u8) {
-  album = album_of([("ana", "1.jpg"), ("b{folder.replace("/", "")}", file + "é".repeat(n))])
+test "any copy's name leads back to its original" (owner: Text, file: Text, time: Millis?, n: u8) {
+  album = album_of([("ana", "1.jpg"), ("b{owner.replace("/", "")}", file + "é".repeat(n))])
   expect copies_of(album, time).map(name => Names.of(album).copied_as(name)) == [[0], [1]]
 }
 

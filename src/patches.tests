@@ -1,7 +1,5 @@
 import ./sample_files { OtherTime, Tags, bytes_at, heic, jpeg, tiff }
-
-// 2026-10-04 09:00:00 UTC
-const nine = 1_791_104_400_000
+import ./samples { start_ms }
 
 const fast = "2026:10:04 09:01:30"
 const right = "2026:10:04 09:00:00"
@@ -26,7 +24,7 @@ fn Kind.file(self, tags: Tags) -> List<u8> {
 }
 
 // The corrected file has to be the very one that a camera would have written with the new tags.
-fn expect_correction(from: Tags, to: Tags, time: Millis = nine, local: Zone = Zone.new_utc()) {
+fn expect_correction(from: Tags, to: Tags, time: Millis = start_ms, local: Zone = Zone.new_utc()) {
   kind = each(Kind.all)
   expect corrected(kind.file(from), time, local) == kind.file(to)
 }
@@ -42,7 +40,7 @@ test "the other times are set, with their offsets and fractions, just if they we
   expect_correction(
     Tags { taken: fast, subsecond: "40", digitized: digitized.0, modified: modified.0 },
     Tags { taken: right, subsecond: "02", digitized: digitized.1, modified: modified.1 },
-    nine + 25,
+    start_ms + 25,
   )
 }
 
@@ -56,7 +54,7 @@ test "the time and its offset are the local zone's at that moment" {
   expect_correction(
     Tags { taken: fast, utc_offset: "+09:00" },
     Tags { taken, utc_offset },
-    nine + hours_later * 3_600_000,
+    start_ms + hours_later * 3_600_000,
     zone.parse_posix(rule) else panic("it's valid"),
   )
 }
@@ -68,7 +66,7 @@ test "a fraction keeps its number of digits, and one that's blank or damaged sta
   expect_correction(
     Tags { taken: fast, subsecond: was, modified: OtherTime { time: fast, subsecond: kept } },
     Tags { taken: right, subsecond: now, modified: OtherTime { time: right, subsecond: kept } },
-    nine + 987,
+    start_ms + 987,
   )
 }
 
@@ -103,7 +101,7 @@ test "a time that's oddly spelled or padded is set if it has room" {
   expect_correction(Tags { taken: was }, Tags { taken: now })
 }
 
-expect corrected(jpeg(Tags { taken: "2026:10:4 9:21:30", subsecond: "5" }), nine) is none
+expect corrected(jpeg(Tags { taken: "2026:10:4 9:21:30", subsecond: "5" }), start_ms) is none
 
 test "a picture that's right already needs no patch" {
   tags = Tags { taken: right, subsecond: "00", utc_offset: "+00:00" }
@@ -122,19 +120,19 @@ test "fields that share bytes don't spoil the time taken" {
   file.extend("\0\0")
   repoint(edit file, 0x0132, at, 20)
   repoint(edit file, 0x9291, at + 17, 5)
-  expect corrected(file, nine + 990) == file.replace(fast, right)
+  expect corrected(file, start_ms + 990) == file.replace(fast, right)
 }
 
 test "a picture isn't corrected if that would lose the way to its time taken" {
   // The Exif directory is at 50, which is the digit 2. This makes that byte the fraction.
   var file = tiff(Tags { taken: fast, subsecond: "1" }, false)
   repoint(edit file, 0x9291, file.find(50) else panic("it's in the first directory"), 5)
-  expect corrected(file, nine + 990) is none
+  expect corrected(file, start_ms + 990) is none
 }
 
 test "a file that's patched in pieces comes out as one that's patched whole" {
   file = jpeg(Tags { taken: fast, subsecond: "40", utc_offset: "+02:00" })
-  patches = patches_to(nine, Zone.new_utc(), (at, size) => bytes_at(file, at, size)) else []
+  patches = patches_to(start_ms, Zone.new_utc(), (at, size) => bytes_at(file, at, size)) else []
   cut = each(0..=file.size)
   var patched = copy file
   apply(patches, 0, edit patched[..cut])

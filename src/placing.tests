@@ -1,8 +1,4 @@
-import ./correction { Millis }
-
-fn pair(picture: Size, other: Size) -> Tie { Tie { picture, other: :picture(other) } }
-
-fn typed(picture: Size, time: Millis) -> Tie { Tie { picture, other: :true_time(time) } }
+import ./samples { pair, typed }
 
 // Each shot is a camera and its clock's time. The tolerance is 20.
 fn placed(shots: [(Size, Int)], ties: [Tie]) -> List<Int> {

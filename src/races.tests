@@ -5,9 +5,7 @@ import ./correction { Correction, Millis }
 import ./fit { Setup }
 import ./marks { Mark, Reading }
 import ./outings { Outing }
-
-// 2026-10-04 09:00:00 UTC
-const start_ms = 1_791_104_400_000
+import ./samples { start_ms }
 
 // A clock that's `ahead` by some seconds at the start, and gains `gain` seconds an hour.
 pub data TestClock { ahead: F64 = 0.0, gain: F64 = 0.0 }
@@ -78,6 +76,20 @@ pub fn extreme_outings() -> List<List<Outing>> {
     [Outing { first: 0, last: 7_200_000 }],
     [Outing { first: time.min_millis, last: time.max_millis }],
   ]
+}
+
+pub type Camera = Int where 0 <= it < 3
+
+// Each is a camera, how many clocks to skip to the mark's other one, and what the two showed.
+pub type FewExtremes = List<(Camera, Camera, Millis, Millis)> where it.size <= 8
+
+// Returns marks for the cameras of `extreme_outings`.
+pub fn extreme_marks(given: FewExtremes) -> List<Mark> {
+  given.map(((one, steps, first, second)) => Mark {
+    line: 1,
+    first: Reading { clock: one, shown: first },
+    second: Reading { clock: (one + 1 + steps) % 4, shown: second },
+  })
 }
 
 // Marks two pictures from a minute of the race. The second was really taken `late` seconds later.

@@ -1,5 +1,5 @@
-import ./album { Folder, Original }
-import ./exif { Stamp }
+import ./album { Folder }
+import ./samples { berlin, stamped, start_ms }
 
 expect length_text(0) == "0.0s"
 expect length_text(59_960) == "1m 0.0s"
@@ -11,20 +11,17 @@ expect drift_text(:rough, Correction { pivot: 0, true_pivot: 0, rate: 1_001_000_
   == "loses 3.6s/h, roughly"
 
 // Its pictures are called 0, 1 and so on, and are stamped this many seconds after 11:00.
-fn folder(name: Str, seconds: [Int]) -> Folder {
-  originals = List.filled_by(seconds.size, i => {
-    stamp = Stamp { wall: Millis(1_791_111_600_000 + 1_000 * seconds[i]), utc: none, model: "A" }
-    Original { name: "{i}", size: 1, modified: 0, stamp }
-  })
-
+fn card(name: Str, seconds: [Int]) -> Folder {
+  eleven = start_ms + 2h.ms()
+  originals = List.filled_by(seconds.size, i => stamped("{i}", Millis(eleven + 1_000 * seconds[i])))
   Folder { name, originals }
 }
 
 test "a report has each clock's error, and all that needs another look" {
   album = Album.of([
-    folder("ana", [95, 1_895, 3_695]),
-    folder("ben", [-3_600, -1_795, 10]),
-    folder("cy", [0, 900]),
+    card("ana", [95, 1_895, 3_695]),
+    card("ben", [-3_600, -1_795, 10]),
+    card("cy", [0, 900]),
   ])
 
   marks = """
@@ -38,13 +35,12 @@ test "a report has each clock's error, and all that needs another look" {
     cy/1 = ben/1
     """
 
-  berlin = zone.parse_posix("CET-1CEST,M3.5.0,M10.5.0/3") else panic("it's valid")
-  file = marks_file.parse(marks, album, berlin)
+  file = marks_file.parse(marks, album, berlin())
   outings = album.cameras.map(camera => camera.outings)
   setup = Setup { outings, tolerance_ms: 2_000, max_drift: 30 }
   found = solution.solve(setup, file.marks)
   expect needs_attention(album, found)
-  expect report(album, file, setup, found, berlin) == """
+  expect report(album, file, setup, found, berlin()) == """
     Camera  Pictures  Marks  Offset           Drift          Tied to
     ana            3      5  1m 35.0s fast    none           true time
     ben            3      2  1h 0m 0.0s slow  gains 10.0s/h  ana

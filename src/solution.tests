@@ -1,5 +1,5 @@
 import random
-import ./races { Race, TestClock, extreme_outings }
+import ./races { Camera, FewExtremes, Race, TestClock, extreme_marks, extreme_outings }
 
 test "a camera whose only chain is disputed is set apart, with those beyond it" {
   var race = Race { clocks: List.filled(4, TestClock { ahead: 30.0 }) }
@@ -24,7 +24,6 @@ test "a wrong mark's miss is measured against the others" {
   expect solve(race.setup(), race.marks).miss_ms(race.marks[2]) == -3_600_000
 }
 
-type Camera = Int where 0 <= it < 3
 type Minute = Int where 0 <= it <= 120
 type FewMarks = List<(Camera, Camera, Minute, i32)> where it.size <= 10
 
@@ -40,21 +39,12 @@ test "the clocks are the same without the flagged marks" (given: FewMarks) {
   expect again.trusted == found.trusted and again.corrections == found.corrections
 }
 
-type Extreme = (Camera, Camera, correction.Millis, correction.Millis)
-type FewExtremes = List<Extreme> where it.size <= 8
-
 test "readings from any century are solved, and true time stays as it is" (
   given: FewExtremes,
   tolerance_ms: fit.ToleranceMs,
   max_drift: correction.SecondsPerHour,
 ) {
-  all = given.map(((one, steps, first, second)) => Mark {
-    line: 1,
-    first: marks.Reading { clock: one, shown: first },
-    second: marks.Reading { clock: (one + 1 + steps) % 4, shown: second },
-  })
-
-  found = solve(Setup { outings: extreme_outings(), tolerance_ms, max_drift }, all)
+  found = solve(Setup { outings: extreme_outings(), tolerance_ms, max_drift }, extreme_marks(given))
   expect found.corrections[3] == Correction { pivot: 0, true_pivot: 0 }
 }
 

@@ -1,24 +1,14 @@
-import ./album { Folder, Original }
+import ./album { Folder }
 import ./conversion { Conversion }
 import ./correction { Correction }
-import ./exif { Stamp }
 import ./placing
-
-// 2026-10-04 09:00:00 UTC
-const nine = 1_791_104_400_000
-
-fn folder(name: Str, files: [(Str, Millis)]) -> Folder {
-  originals =
-    files.map(((path, modified)) => Original { name: path, size: 1, modified, stamp: none })
-  Folder { name, originals }
-}
+import ./samples { berlin, folder, stamped, start_ms, unstamped }
 
 fn plan_of(folders: [Folder], corrections: [Correction?]) -> List<(Text, Int)> {
-  berlin = zone.parse_posix("CET-1CEST,M3.5.0,M10.5.0/3") else panic("it's valid")
   conversions = corrections.map(found => found.map(each => Conversion.of(each)))
   album = Album.of(folders)
   times = placing.shots_of(album, conversions).map(shot => shot.by_clock)
-  plan(album, times, berlin).map(each => (each.name, Int(each.modified)))
+  plan(album, times, berlin()).map(each => (each.name, Int(each.modified)))
 }
 
 test "cameras are interleaved under local times, and an unplaced one keeps its names and times" {
@@ -28,22 +18,19 @@ test "cameras are interleaved under local times, and an unplaced one keeps its n
     folder("cy", [("c.jpg", 7_000)]),
   ]
 
-  ana = Correction { pivot: 0, true_pivot: nine }
-  cy = Correction { pivot: 7_000, true_pivot: nine + 30_500 }
+  ana = Correction { pivot: 0, true_pivot: start_ms }
+  cy = Correction { pivot: 7_000, true_pivot: start_ms + 30_500 }
   expect plan_of(folders, [ana, none, cy]) == [
-    ("0001_2026-10-04_11-00-00_ana_1.jpg", nine),
-    ("0002_2026-10-04_11-00-30_cy_c.jpg", nine + 30_500),
-    ("0003_2026-10-04_11-01-00_ana_2.jpg", nine + 60_000),
+    ("0001_2026-10-04_11-00-00_ana_1.jpg", start_ms),
+    ("0002_2026-10-04_11-00-30_cy_c.jpg", start_ms + 30_500),
+    ("0003_2026-10-04_11-01-00_ana_2.jpg", start_ms + 60_000),
     ("set-apart/ben/x/b.jpg", 5),
   ]
 }
 
 test "names sort in the timeline's order, past 9,999 pictures and when the clocks go back" {
-  originals = List.filled_by(10_001, i => {
-    Original { name: "{i}.jpg", size: 1, modified: Millis(i * 1_000), stamp: none }
-  })
-
-  last_summer_hour = nine + (20 * 24 + 15) * 3_600_000
+  originals = List.filled_by(10_001, i => unstamped("{i}.jpg", Millis(i * 1_000)))
+  last_summer_hour = start_ms + (20 * 24 + 15) * 3_600_000
   correction = Correction { pivot: 0, true_pivot: last_summer_hour }
   names = plan_of([Folder { name: "a", originals }], [correction]).map(((name, _)) => name)
   expect names[0] == "00001_2026-10-25_02-00-00_a_0.jpg"
@@ -54,14 +41,15 @@ test "names sort in the timeline's order, past 9,999 pictures and when the clock
 test "long names that differ only in their middles stay apart" {
   files = ["1", "2"].map(middle => "{"x".repeat(190)}{middle}{"x".repeat(60)}.jpg")
   folders = [folder("a", [(files[0], 0), (files[1], 0)])]
-  names = plan_of(folders, [Correction { pivot: 0, true_pivot: nine }]).map(((name, _)) => name)
+  names = plan_of(folders, [Correction { pivot: 0, true_pivot: start_ms }]).map(((name, _)) => name)
   expect names.map(name => name.first_bytes(28))
     == ["0001_2026-10-04_11-00-00_a_x", "0002_2026-10-04_11-00-00_a_x"]
 }
 
 test "a long name is cut to fit, and keeps its ends" {
   long = "{"é".repeat(125)}.jpg"
-  (name, _) = plan_of([folder("a", [(long, 0)])], [Correction { pivot: 0, true_pivot: nine }])[0]
+  (name, _) =
+    plan_of([folder("a", [(long, 0)])], [Correction { pivot: 0, true_pivot: start_ms }])[0]
   expect name.size <= 255 and name.starts_with("0001_") and name.ends_with("é.jpg")
 }
 
@@ -75,21 +63,17 @@ expect plan_of(
   [Correction { pivot: 0, true_pivot: 1 << 50 }],
 ) fails OffTheCalendar { path: "a/b" }
 
-fn stamped(name: Str, wall: Millis) -> Original {
-  Original { name, size: 1, modified: 0, stamp: Stamp { wall, utc: 0, model: "A" } }
-}
-
 test "any copy whose Exif time is its name's is known for one" (time: Millis, file_name: Text) {
   album = Album.of([Folder { name: "ana", originals: [stamped(file_name, 0)] }])
   name = plan(album, [time], Zone.new_utc())[0].name
-  expect is_corrected_copy(stamped(each(name, "from/day/{name}", "1{name}"), time))
+  expect is_corrected_copy(stamped(each(name, "from/day/{name}", "1{name}"), time, utc: 0))
 }
 
 test "a picture isn't taken for a copy unless both its name and its Exif time say so" {
   name = "0001_2026-10-04_09-00-00_ana_1.jpg"
-  expect is_corrected_copy(stamped(name, nine + 999))
-  expect not is_corrected_copy(stamped(name, each(nine - 1, nine + 1_000)))
-  expect not is_corrected_copy(Original { name, size: 1, modified: nine, stamp: none })
+  expect is_corrected_copy(stamped(name, start_ms + 999, utc: 0))
+  expect not is_corrected_copy(stamped(name, each(start_ms - 1, start_ms + 1_000)))
+  expect not is_corrected_copy(unstamped(name, start_ms))
 
   other = each(
     "2026-10-04_09-00-00_ana_1.jpg",
@@ -99,5 +83,5 @@ test "a picture isn't taken for a copy unless both its name and its Exif time sa
     "{name}/1.jpg",
   )
 
-  expect not is_corrected_copy(stamped(other, nine))
+  expect not is_corrected_copy(stamped(other, start_ms))
 }
