@@ -5,24 +5,19 @@ import ./refusal { NotWritten }
 
 with Fs, Disk, FileInfo, FileControl = FakeDisk.new(), Process = FakeProcess.new()
 
+// Writes day/ with a copy of the first picture.
+fn publish_day(sources: Sources) -> List<Text> {
+  copies = [PlannedCopy { picture: 0, name: "0001_ana_1.jpg", modified: 0 }]
+  publish("day", ".", sources, copies, Fixes {}, "report", () => {}, _ => {})
+}
+
 test "an original that has changed since its time was read stops the copying" {
   io.make_folders("ana")
   io.save("ana/1.jpg", "half an upl")
   sources = Sources.scan(["ana"])
   io.save("ana/1.jpg", "half an upload")
 
-  copies = [PlannedCopy { picture: 0, name: "0001_ana_1.jpg", modified: 0 }]
-  expect publish(
-    "day",
-    ".",
-    sources,
-    copies,
-    Fixes {},
-    "report",
-    () => {},
-    _ => {},
-  ) fails io.Error { reason: :changed, .. }
-
+  expect publish_day(sources) fails io.Error { reason: :changed, .. }
   expect io.list_names(".") == ["ana"]
 }
 
@@ -33,23 +28,11 @@ test "a disk that can't be flushed in one go is still written, but not one whose
   reason = each(system.FsError.invalid, system.FsError.other)
   FileControl.sync_filesystem.answer_next(:failed(reason))
 
-  copies = [PlannedCopy { picture: 0, name: "0001_ana_1.jpg", modified: 0 }]
   if reason is :invalid {
-    expect publish("day", ".", Sources.scan(["ana"]), copies, Fixes {}, "report", () => {}, _ => {})
-      .is_empty()
+    expect publish_day(Sources.scan(["ana"])).is_empty()
     expect io.read_text("day/0001_ana_1.jpg") == "a picture"
   } else {
-    expect publish(
-      "day",
-      ".",
-      Sources.scan(["ana"]),
-      copies,
-      Fixes {},
-      "report",
-      () => {},
-      _ => {},
-    ) fails io.Error { reason: :other, .. }
-
+    expect publish_day(Sources.scan(["ana"])) fails io.Error { reason: :other, .. }
     expect io.list_names("day").is_empty()
   }
 }
@@ -62,8 +45,7 @@ fn save_for_group() {
 
 // Returns the mode and the group that the copy has after a power cut.
 fn publish_private() -> (Int, Int) {
-  copies = [PlannedCopy { picture: 0, name: "0001_ana_1.jpg", modified: 0 }]
-  _ = publish("day", ".", Sources.scan(["ana"]), copies, Fixes {}, "report", () => {}, _ => {})
+  _ = publish_day(Sources.scan(["ana"]))
   Disk.restart(0)
   found = file_details.metadata_of(io.open("day/0001_ana_1.jpg"))
   (found.mode, found.group)
