@@ -8,17 +8,41 @@ import server/scenarios {
 }
 import ./sample_files { OtherTime, Tags, heic, jpeg, tiff }
 
-fn picture(time: Str) -> List<u8> { jpeg(Tags { taken: "2026:10:04 {time}" }, image: time) }
+fn tags_at(time: Str) -> Tags { Tags { taken: "2026:10:04 {time}" } }
 
-const good_marks = "ana/1.jpg = 2026-10-04 09:00:00\nben/b.jpg = ana/2.jpg\n"
+fn picture(time: Str) -> List<u8> { jpeg(tags_at(time), image: time) }
 
-// Ana's clock is 90 seconds fast, and Ben's an hour slow.
+fn raw(tags: Tags, image: Str) -> List<u8> { concat([tiff(tags, is_big_endian: true), image]) }
+
+// The race's pictures, each with this Exif time. Ana's first has it in all three fields, and her
+// second was edited that evening.
+fn ana_1(time: Str) -> List<u8> {
+  same = OtherTime { time: "2026:10:04 {time}" }
+  jpeg(Tags { ..tags_at(time), digitized: same, modified: same }, "ana 1")
+}
+
+fn ana_2(time: Str) -> List<u8> {
+  jpeg(Tags { ..tags_at(time), modified: OtherTime { time: "2026:10:04 18:00:00" } }, "ana 2")
+}
+
+fn ben_a(time: Str) -> List<u8> { raw(tags_at(time), "ben a") }
+
+fn ben_b(time: Str) -> List<u8> { raw(tags_at(time), "ben b") }
+
+fn cy_1(time: Str) -> List<u8> { raw(tags_at(time), "cy 1") }
+
+const gun = "ana/1.jpg = 2026-10-04 09:00:00"
+
+const good_marks = "{gun}\nben/b.tif = ana/2.jpg\n"
+
+// Ana's clock is 90 seconds fast, and Ben's an hour slow. No mark names Cy's picture.
 fn at_the_race(scene: fn()) {
   scenarios.run(main, autostart: false, () => {
-    write_file("ana/1.jpg", picture("09:01:30"))
-    write_file("ana/2.jpg", picture("09:21:30"))
-    write_file("ben/DCIM/a.jpg", picture("08:10:00"))
-    write_file("ben/DCIM/b.jpg", picture("08:20:00"))
+    write_file("ana/1.jpg", ana_1("09:01:30"))
+    write_file("ana/2.jpg", ana_2("09:21:30"))
+    write_file("ben/DCIM/a.tif", ben_a("08:10:00"))
+    write_file("ben/DCIM/b.tif", ben_b("08:20:00"))
+    write_file("cy/DCIM/1.tif", cy_1("09:45:00"))
     write_file("marks", good_marks)
     scene()
   })
@@ -38,6 +62,20 @@ const good_report = """
 
   """
 
+const report_with_cy = """
+  Camera  Pictures  Marks  Offset           Drift         Tied to
+  ana            2      2  1m 30.0s fast    not measured  true time
+  ben            2      1  1h 0m 0.0s slow  not measured  ana
+  cy             1      0  unknown
+  Offsets are as of 2026-10-04 09:00:00 UTC, the earliest true time.
+
+  These cameras are set apart, since no chain of marks ties them to a true time:
+    cy
+
+  4 pictures in the timeline, 1 set apart.
+
+  """
+
 test "reports the clocks, however the folders are spelled, and passes over hidden files"
     with scenarios {
   at_the_race(() => {
@@ -54,7 +92,7 @@ test "exits with 1 if a camera is set apart or a mark is flagged" with scenarios
     unmarked = run_command("-m none ana ben")
     expect unmarked.exit_code == 1 and unmarked.stdout.ends_with("in the timeline, 4 set apart.\n")
 
-    write_file("marks", good_marks + "ben/a.jpg = 2026-10-04 09:10:30\n")
+    write_file("marks", good_marks + "ben/a.tif = 2026-10-04 09:10:30\n")
     expect run_command("-m marks ana ben").exit_code == 1
     expect run_command("-m marks ana ben --tolerance 20s").exit_code == 0
     expect run_command("-m marks ana ben --max-drift 300").exit_code == 0
@@ -65,14 +103,14 @@ test "refuses folders and marks that it can't use" with scenarios {
   at_the_race(() => {
     write_file("other/ana/9.jpg", "x")
     write_file("empty/.hidden", "x")
-    expect run_command("-m marks ana cy") == refused("cy: no such file or folder")
+    expect run_command("-m marks ana dee") == refused("dee: no such file or folder")
     expect run_command("-m nope ana") == refused("nope: no such file or folder")
     expect run_command("-m marks ana empty") == refused("empty has no pictures")
     expect run_command("-m marks ben ben/DCIM")
       == refused("ben/DCIM and ben hold the same pictures")
     expect run_command("-m marks ana other/ana")
       == refused("two folders are called ana, so marks couldn't tell them apart")
-    expect run_command("-m marks ana") == refused("marks, line 2: there's no picture \"ben/b.jpg\"")
+    expect run_command("-m marks ana") == refused("marks, line 2: there's no picture \"ben/b.tif\"")
     expect run_command("-m marks ana ben --tolerance 0s").exit_code == 2
 
     write_file("marks", "ana/\u{1b}[8m = ana/1.jpg")
@@ -88,23 +126,23 @@ fn files_in(prefix: Str) -> List<Text> {
 
 test "copies everything, with an unmarked camera set apart" with scenarios {
   at_the_race(() => {
-    write_file("cy/clips/c.mov", "movie")
-    write_file("cy/empty", "")
-    result = run_command("-m marks -o day ana ben cy")
+    write_file("dee/clips/c.mov", "movie")
+    write_file("dee/empty", "")
+    result = run_command("-m marks -o day ana ben dee")
     expect result.exit_code == 1 and read_file("day/report.txt") == result.stdout
     expect files_in("day/") == [
       "day/.straighten-timeline",
       "day/0001_2026-10-04_09-00-00_ana_1.jpg",
-      "day/0002_2026-10-04_09-10-00_ben_a.jpg",
+      "day/0002_2026-10-04_09-10-00_ben_a.tif",
       "day/0003_2026-10-04_09-20-00_ana_2.jpg",
-      "day/0004_2026-10-04_09-20-00_ben_b.jpg",
+      "day/0004_2026-10-04_09-20-00_ben_b.tif",
       "day/report.txt",
-      "day/set-apart/cy/clips/c.mov",
-      "day/set-apart/cy/empty",
+      "day/set-apart/dee/clips/c.mov",
+      "day/set-apart/dee/empty",
     ]
 
-    expect read_file_bytes("day/0002_2026-10-04_09-10-00_ben_a.jpg") == picture("08:10:00")
-    expect read_file("day/set-apart/cy/clips/c.mov") == "movie"
+    expect read_file_bytes("day/0002_2026-10-04_09-10-00_ben_a.tif") == ben_a("08:10:00")
+    expect read_file("day/set-apart/dee/clips/c.mov") == "movie"
   })
 }
 
@@ -135,8 +173,6 @@ fn file_time(path: Str) -> Text {
 
   "{Moment.from_seconds((stat else panic("it was listed")).modified.seconds)}"
 }
-
-const gun = "ana/1.jpg = 2026-10-04 09:00:00"
 
 test "the starting gun's picture gets the second that was typed" with scenarios {
   scenarios.run(main, autostart: false, () => {
@@ -494,14 +530,14 @@ test "corrected copies among the originals are refused, and each is named" with 
     expect run_command("-m marks ana ben").exit_code == 0
 
     write_file("ana/0002_2026-10-04_09-20-00_ana_2.jpg", picture("09:20:00"))
-    write_file("ben/x/0003_2026-10-04_09-10-00_ben_a.jpg", picture("09:10:00"))
+    write_file("ben/x/0003_2026-10-04_09-10-00_ben_a.tif", picture("09:10:00"))
     before = files_in("")
     expect run_command("-m marks ana ben{each("", " -o day")}{each("", " --fix-exif")}")
       == CommandResult {
         exit_code: 2,
         stderr: """
           straighten: ana/0002_2026-10-04_09-20-00_ana_2.jpg is a copy from a timeline. Move it away
-          straighten: ben/x/0003_2026-10-04_09-10-00_ben_a.jpg is a copy from a timeline. Move it away
+          straighten: ben/x/0003_2026-10-04_09-10-00_ben_a.tif is a copy from a timeline. Move it away
 
           """,
       }
@@ -512,7 +548,7 @@ test "corrected copies among the originals are refused, and each is named" with 
 
 test "a folder that isn't a timeline is never replaced, even if it only has copies" with scenarios {
   at_the_race(() => {
-    write_file("backup/1.jpg", picture("09:01:30"))
+    write_file("backup/1.jpg", ana_1("09:01:30"))
     expect run_command("-m marks -o backup ana ben")
       == refused("backup isn't empty, and isn't an earlier timeline")
   })
@@ -522,7 +558,7 @@ type OnlyCopy = added | added_in_hidden_folder | retouched | original_deleted
 
 test "a timeline that has the only copy of a file is kept" with scenarios {
   after_a_first_try(() => {
-    name = "set-apart/ben/DCIM/a.jpg"
+    name = "set-apart/ben/DCIM/a.tif"
     lost = match each(OnlyCopy.all) {
       :added => {
         write_file("day/.notes", "Ben won")
@@ -533,11 +569,11 @@ test "a timeline that has the only copy of a file is kept" with scenarios {
         ".edits/report.txt"
       }
       :retouched => {
-        write_file("day/{name}", picture("08:10:01"))
+        write_file("day/{name}", ben_a("08:10:01"))
         name
       }
       :original_deleted => {
-        remove_file("ben/DCIM/a.jpg")
+        remove_file("ben/DCIM/a.tif")
         name
       }
     }
@@ -594,7 +630,7 @@ test "a timeline that has nothing to lose is replaced" with scenarios {
       :empty_folder => main_host().edit_disk(disk => { disk.folders["day/best"] = true })
       :renamed_copy => {
         remove_file("day/0001_2026-10-04_07-00-00_ana_1.jpg")
-        write_file("day/the gun.jpg", picture("09:01:30"))
+        write_file("day/the gun.jpg", ana_1("09:01:30"))
       }
     }
 
@@ -608,7 +644,7 @@ test "a timeline that has nothing to lose is replaced" with scenarios {
 fn are_new_copies_flushed() -> Bool {
   var after = main_host().edit_disk(disk => disk.at_snapshot())
   after.restart(0)
-  after.files.any((path, bytes) => path.ends_with("_ben_b.jpg") and bytes == picture("08:20:00"))
+  after.files.any((path, bytes) => path.ends_with("_ben_b.tif") and bytes == ben_b("08:20:00"))
 }
 
 const rerun = "-m marks -o day ana ben"
@@ -635,7 +671,7 @@ test "a file that's saved in the timeline at any step of a rerun is kept, and I'
   set_time_limit(300s)
   after_a_first_try(() => {
     use_disk(each(DiskKind.all))
-    name = each("winner.jpg", "set-apart/ben/new/1.jpg", "set-apart/ben/DCIM/a.jpg", "report.txt")
+    name = each("winner.jpg", "set-apart/ben/new/1.jpg", "set-apart/ben/DCIM/a.tif", "report.txt")
     operation = each(1..=620)
     (result, was_flushed) = sim.pause_at_file_operation(
       operation,
@@ -770,18 +806,18 @@ test "a file of many pieces is copied whole, and a change to any one byte of it 
     with scenarios {
   at_the_race(() => {
     movie = List.filled_by(600_001, i => u8(i % 251))
-    write_file("cy/long.mov", movie)
+    write_file("dee/long.mov", movie)
     for _ in 0..2 {
-      expect run_command("-m marks -o day ana ben cy").exit_code == 1
+      expect run_command("-m marks -o day ana ben dee").exit_code == 1
     }
 
-    name = "day/set-apart/cy/long.mov"
+    name = "day/set-apart/dee/long.mov"
     expect read_file_bytes(name) == movie
 
     var edited = copy movie
     edited[each(0, 300_000, 600_000)] ^= 1
     write_file(name, edited)
-    expect run_command("-m marks -o day ana ben cy").exit_code == 2
+    expect run_command("-m marks -o day ana ben dee").exit_code == 2
     expect read_file_bytes(name) == edited
   })
 }
@@ -805,38 +841,7 @@ test "two runs at once act as if one ran after the other" with scenarios {
 
 // The tests below are of --fix-exif.
 
-fn raw(tags: Tags, image: Str) -> List<u8> { concat([tiff(tags, is_big_endian: true), image]) }
-
-fn tags_at(time: Str) -> Tags { Tags { taken: "2026:10:04 {time}" } }
-
-// Ana's first picture has one time in all three fields, and her second was edited that evening.
-fn ana_1(time: Str) -> List<u8> {
-  same = OtherTime { time: "2026:10:04 {time}" }
-  raw(Tags { ..tags_at(time), digitized: same, modified: same }, "ana 1")
-}
-
-fn ana_2(time: Str) -> List<u8> {
-  raw(Tags { ..tags_at(time), modified: OtherTime { time: "2026:10:04 18:00:00" } }, "ana 2")
-}
-
-fn ben_1(time: Str) -> List<u8> { raw(tags_at(time), "ben 1") }
-
-fn cy_1() -> List<u8> { raw(tags_at("09:45:00"), "cy 1") }
-
-const first_marks = "ana/1.tif = 2026-10-04 09:00:00\nana/2.tif = ben/1.tif\n"
-
 const fix = "-m marks -o race --fix-exif ana ben cy"
-
-fn with_raw_files(scene: fn()) {
-  scenarios.run(main, autostart: false, () => {
-    write_file("ana/1.tif", ana_1("09:01:30"))
-    write_file("ana/2.tif", ana_2("09:21:30"))
-    write_file("ben/1.tif", ben_1("08:20:00"))
-    write_file("cy/1.tif", cy_1())
-    write_file("marks", first_marks)
-    scene()
-  })
-}
 
 // Returns the names and bytes of the files in race/, but for the marker and the report.
 fn copies_in_race() -> List<(Text, List<u8>)> {
@@ -847,36 +852,20 @@ fn copies_in_race() -> List<(Text, List<u8>)> {
 
 test "the timeline's copies get their names' times, and one that's set apart is as it was"
     with scenarios {
-  with_raw_files(() => {
+  at_the_race(() => {
     originals = ["ana", "ben", "cy"].map(folder => contents_of(folder))
-    expected = CommandResult {
-      exit_code: 1,
-      stdout: """
-        Camera  Pictures  Marks  Offset           Drift         Tied to
-        ana            2      2  1m 30.0s fast    not measured  true time
-        ben            1      1  1h 0m 0.0s slow  not measured  ana
-        cy             1      0  unknown
-        Offsets are as of 2026-10-04 09:00:00 UTC, the earliest true time.
-
-        These cameras are set apart, since no chain of marks ties them to a true time:
-          cy
-
-        3 pictures in the timeline, 1 set apart.
-        Exif times corrected: 3.
-
-        """,
-    }
-
+    expected = CommandResult { exit_code: 1, stdout: "{report_with_cy}Exif times corrected: 4.\n" }
     expect run_command("-m marks --fix-exif ana ben cy") == expected and files_in("race") == []
     expect run_command(fix) == expected and read_file("race/report.txt") == expected.stdout
     expect copies_in_race() == [
-      ("0001_2026-10-04_09-00-00_ana_1.tif", ana_1("09:00:00")),
-      ("0002_2026-10-04_09-20-00_ana_2.tif", ana_2("09:20:00")),
-      ("0003_2026-10-04_09-20-00_ben_1.tif", ben_1("09:20:00")),
-      ("set-apart/cy/1.tif", cy_1()),
+      ("0001_2026-10-04_09-00-00_ana_1.jpg", ana_1("09:00:00")),
+      ("0002_2026-10-04_09-10-00_ben_a.tif", ben_a("09:10:00")),
+      ("0003_2026-10-04_09-20-00_ana_2.jpg", ana_2("09:20:00")),
+      ("0004_2026-10-04_09-20-00_ben_b.tif", ben_b("09:20:00")),
+      ("set-apart/cy/DCIM/1.tif", cy_1("09:45:00")),
     ]
 
-    expect file_time("race/0003_2026-10-04_09-20-00_ben_1.tif") == "2026-10-04T09:20:00.000Z"
+    expect file_time("race/0004_2026-10-04_09-20-00_ben_b.tif") == "2026-10-04T09:20:00.000Z"
     expect ["ana", "ben", "cy"].map(folder => contents_of(folder)) == originals
   })
 }
@@ -917,9 +906,9 @@ test "offsets and fractions are corrected, and a copy that's right already isn't
 test "a picture whose time has no room is copied as it is, and named" with scenarios {
   scenarios.run(main, autostart: false, () => {
     short = raw(Tags { taken: "2026:10:4 9:21:30", subsecond: "5" }, "ana 2")
-    write_file("ana/1.tif", ana_1("09:01:30"))
+    write_file("ana/1.jpg", ana_1("09:01:30"))
     write_file("ana/short.tif", short)
-    write_file("marks", "ana/1.tif = 2026-10-04 09:00:00")
+    write_file("marks", gun)
     expected = CommandResult {
       exit_code: 1,
       stdout: """
@@ -957,46 +946,56 @@ test "a JPEG and a HEIC are corrected too, and a file with no Exif time isn't" w
 }
 
 const later_marks = """
-  ana/1.tif = 2026-10-04 09:00:10
-  ana/2.tif = ben/1.tif
+  ana/1.jpg = 2026-10-04 09:00:10
+  ben/b.tif = ana/2.jpg
   cy/1.tif = 2026-10-04 09:45:00
   """
 
 const later_report = """
   Camera  Pictures  Marks  Offset            Drift         Tied to
   ana            2      2  1m 20.0s fast     not measured  true time
-  ben            1      1  1h 0m 10.0s slow  not measured  ana
+  ben            2      1  1h 0m 10.0s slow  not measured  ana
   cy             1      1  on time           not measured  true time
   Offsets are as of 2026-10-04 09:00:10 UTC, the earliest true time.
 
-  4 pictures in the timeline, 0 set apart.
+  5 pictures in the timeline, 0 set apart.
 
   """
 
-const bens_copy = "race/0003_2026-10-04_09-20-00_ben_1.tif"
+const bens_copy = "race/0004_2026-10-04_09-20-00_ben_b.tif"
 
 test "a rerun replaces corrected copies, with the option or without, and nothing piles up"
     with scenarios {
-  with_raw_files(() => {
+  at_the_race(() => {
     expect run_command(fix).exit_code == 1
     if each(false, true) {
       remove_file(bens_copy)
-      write_file("race/best/Ben.tif", ben_1("09:20:00"))
+      write_file("race/best/Ben.tif", ben_b("09:20:00"))
     }
 
     write_file("marks", later_marks)
     expect run_command("-m marks -o race ana ben cy") == CommandResult { stdout: later_report }
-    expect copies_in_race().map(((_, bytes)) => bytes)
-      == [ana_1("09:01:30"), ana_2("09:21:30"), ben_1("08:20:00"), cy_1()]
+    expect copies_in_race().map(((_, bytes)) => bytes) == [
+      ana_1("09:01:30"),
+      ben_a("08:10:00"),
+      ana_2("09:21:30"),
+      ben_b("08:20:00"),
+      cy_1("09:45:00"),
+    ]
 
     for _ in 0..2 {
       expect run_command(fix)
-        == CommandResult { stdout: "{later_report}Exif times corrected: 3.\n" }
-      expect copies_in_race().map(((_, bytes)) => bytes)
-        == [ana_1("09:00:10"), ana_2("09:20:10"), ben_1("09:20:10"), cy_1()]
+        == CommandResult { stdout: "{later_report}Exif times corrected: 4.\n" }
+      expect copies_in_race().map(((_, bytes)) => bytes) == [
+        ana_1("09:00:10"),
+        ben_a("09:10:10"),
+        ana_2("09:20:10"),
+        ben_b("09:20:10"),
+        cy_1("09:45:00"),
+      ]
     }
 
-    write_file("marks", first_marks)
+    write_file("marks", good_marks)
     expect run_command(fix).exit_code == 1
     expect run_command("-m marks -o fresh --fix-exif ana ben cy").exit_code == 1
     expect contents_of("race") == contents_of("fresh")
@@ -1013,28 +1012,27 @@ type Unsafe =
   | copy_retimed_as_the_rerun_would
 
 test "a corrected copy stops a rerun if it's been edited, or its original has" with scenarios {
-  with_raw_files(() => {
-    write_file("ben/2.tif", raw(tags_at("08:30:00"), "ben 2"))
+  at_the_race(() => {
     expect run_command(fix).exit_code == 1
     match each(Unsafe.all) {
       :original_gone => {
-        remove_file("ben/1.tif")
+        remove_file("ben/DCIM/b.tif")
         write_file("marks", "")
       }
-      :original_retouched => write_file("ben/1.tif", raw(tags_at("08:20:00"), "ben 3"))
-      :original_retimed => write_file("ben/1.tif", ben_1("08:20:01"))
-      :original_overwritten => write_file("ben/1.tif", ben_1("09:20:00"))
-      :copy_retouched => write_file(bens_copy, raw(tags_at("09:20:00"), "ben 3"))
-      :copy_retimed => write_file(bens_copy, ben_1("09:20:15"))
+      :original_retouched => write_file("ben/DCIM/b.tif", raw(tags_at("08:20:00"), "ben B"))
+      :original_retimed => write_file("ben/DCIM/b.tif", ben_b("08:20:01"))
+      :original_overwritten => write_file("ben/DCIM/b.tif", ben_b("09:20:00"))
+      :copy_retouched => write_file(bens_copy, raw(tags_at("09:20:00"), "ben B"))
+      :copy_retimed => write_file(bens_copy, ben_b("09:20:15"))
       :copy_retimed_as_the_rerun_would => {
-        write_file(bens_copy, ben_1("09:20:10"))
+        write_file(bens_copy, ben_b("09:20:10"))
         write_file("marks", later_marks)
       }
     }
 
     before = contents_of("race")
     expect run_command(each(fix, "-m marks -o race ana ben cy")) == refused(
-      "replacing race would lose 0003_2026-10-04_09-20-00_ben_1.tif, which isn't a copy of any of "
+      "replacing race would lose 0004_2026-10-04_09-20-00_ben_b.tif, which isn't a copy of any of "
         + "these originals. Move it away, or choose another --out"
     )
 
@@ -1044,12 +1042,12 @@ test "a corrected copy stops a rerun if it's been edited, or its original has" w
 
 // Leaves a corrected timeline in race/, with copies moved to either side of the marker's name.
 fn after_correcting(scene: fn()) {
-  with_raw_files(() => {
+  at_the_race(() => {
     expect run_command(fix).exit_code == 1
-    remove_file("race/0001_2026-10-04_09-00-00_ana_1.tif")
-    write_file("race/!gun.tif", ana_1("09:00:00"))
-    remove_file("race/0002_2026-10-04_09-20-00_ana_2.tif")
-    write_file("race/best/2.tif", ana_2("09:20:00"))
+    remove_file("race/0001_2026-10-04_09-00-00_ana_1.jpg")
+    write_file("race/!gun.jpg", ana_1("09:00:00"))
+    remove_file("race/0003_2026-10-04_09-20-00_ana_2.jpg")
+    write_file("race/best/2.jpg", ana_2("09:20:00"))
     write_file("marks", later_marks)
     scene()
   })
@@ -1082,8 +1080,8 @@ test "corrected copies are cleared away, wherever a rerun was killed or lost its
 test "a corrected copy whose time is edited at any step of a rerun is kept" with scenarios {
   set_time_limit(300s)
   after_correcting(() => {
-    edited = ben_1("09:20:10")
-    operation = each(1..=700)
+    edited = ben_b("09:20:10")
+    operation = each(1..=850)
     (result, was_saved) = sim.pause_at_file_operation(
       operation,
       1m,
@@ -1095,7 +1093,7 @@ test "a corrected copy whose time is edited at any step of a rerun is kept" with
       },
     )
 
-    if operation == 700 { expect was_saved is none }  // So no operation was left out.
+    if operation == 850 { expect was_saved is none }  // So no operation was left out.
     if was_saved != true { return }
 
     kept = bens_copy.replace("race/", "race-kept/")
@@ -1108,15 +1106,15 @@ test "a corrected copy whose time is edited at any step of a rerun is kept" with
 }
 
 test "after a kill, a corrected copy whose original has changed is kept" with scenarios {
-  with_raw_files(() => {
+  at_the_race(() => {
     expect run_command(fix).exit_code == 1
     for (name, bytes) in contents_of("race") {
       write_file(".partial-timeline-of-day/new{name}", bytes else panic("it was listed"))
     }
 
-    write_file("ben/1.tif", ben_1("08:20:01"))
+    write_file("ben/DCIM/b.tif", ben_b("08:20:01"))
     expect run_command("-m marks -o day ana ben cy").stderr == kept_message
-    expect contents_of("day-kept") == [(copy bens_copy["race".size..], some(ben_1("09:20:00")))]
+    expect contents_of("day-kept") == [(copy bens_copy["race".size..], some(ben_b("09:20:00")))]
   })
 }
 
@@ -1132,69 +1130,48 @@ fn rerun_with(marks: Str, options: Str = "") -> CommandResult {
   run_command("-m marks -o race ana ben cy{options}")
 }
 
-// Leaves a timeline in race/.
-fn with_cy_set_apart(scene: fn()) {
-  scenarios.run(main, autostart: false, () => {
-    write_file("ana/1.tif", raw(tags_at("09:01:30"), "a1"))
-    write_file("ana/2.tif", raw(tags_at("09:21:30"), "a2"))
-    write_file("ben/1.tif", raw(tags_at("08:20:00"), "b1"))
-    write_file("ben/2.tif", raw(tags_at("08:30:00"), "b2"))
-    write_file("cy/DCIM/1.tif", raw(tags_at("12:00:00"), "c1"))
-    expect rerun_with(first_marks) == CommandResult {
-      exit_code: 1,
-      stdout: """
-        Camera  Pictures  Marks  Offset           Drift         Tied to
-        ana            2      2  1m 30.0s fast    not measured  true time
-        ben            2      1  1h 0m 0.0s slow  not measured  ana
-        cy             1      0  unknown
-        Offsets are as of 2026-10-04 09:00:00 UTC, the earliest true time.
-
-        These cameras are set apart, since no chain of marks ties them to a true time:
-          cy
-
-        4 pictures in the timeline, 1 set apart.
-
-        """,
-    }
-
+// Leaves a timeline in race/, with Cy set apart.
+fn after_a_good_run(scene: fn()) {
+  at_the_race(() => {
+    expect rerun_with(good_marks) == CommandResult { exit_code: 1, stdout: report_with_cy }
     scene()
   })
 }
 
 test "a copy that's unknown, repeats a mark or is paired with its own camera is refused"
     with scenarios {
-  with_cy_set_apart(() => {
+  after_a_good_run(() => {
     (mark, message) = each(
       (
         "cy/1.tif = 0004_2026-10-04_09-30-00_ben_9.tif",
         "there's no picture \"0004_2026-10-04_09-30-00_ben_9.tif\"",
       ),
       (
-        "0003_2026-10-04_09-20-00_ben_1.tif = race/0002_2026-10-04_09-20-00_ana_2.tif",
+        "0004_2026-10-04_09-20-00_ben_b.tif = race/0003_2026-10-04_09-20-00_ana_2.jpg",
         "this repeats line 2",
       ),
       (
-        "race/0003_2026-10-04_09-20-00_ben_1.tif = 0004_2026-10-04_09-30-00_ben_2.tif",
+        "race/0004_2026-10-04_09-20-00_ben_b.tif = 0002_2026-10-04_09-10-00_ben_a.tif",
         "both pictures are from one camera",
       ),
     )
 
     before = contents_of("race")
-    expect rerun_with(first_marks + mark) == refused("marks, line 3: {message}")
+    expect rerun_with(good_marks + mark) == refused("marks, line 3: {message}")
     expect contents_of("race") == before
   })
 }
 
 test "a set-apart copy's mark brings its camera into the timeline" with scenarios {
-  with_cy_set_apart(() => {
+  after_a_good_run(() => {
     before = files_in("race/0")
-    mark = "race/set-apart/cy/DCIM/1.tif = race/0004_2026-10-04_09-30-00_ben_2.tif"
-    expect rerun_with(first_marks + mark) == CommandResult {
+    mark = "race/set-apart/cy/DCIM/1.tif = race/0004_2026-10-04_09-20-00_ben_b.tif"
+    expect rerun_with(good_marks + mark) == CommandResult {
       stdout: """
-        Camera  Pictures  Marks  Offset            Drift         Tied to
-        ana            2      2  1m 30.0s fast     not measured  true time
-        ben            2      2  1h 0m 0.0s slow   not measured  ana
-        cy             1      1  2h 30m 0.0s fast  not measured  ben
+        Camera  Pictures  Marks  Offset           Drift         Tied to
+        ana            2      2  1m 30.0s fast    not measured  true time
+        ben            2      2  1h 0m 0.0s slow  not measured  ana
+        cy             1      1  25m 0.0s fast    not measured  ben
         Offsets are as of 2026-10-04 09:00:00 UTC, the earliest true time.
 
         5 pictures in the timeline, 0 set apart.
@@ -1202,30 +1179,30 @@ test "a set-apart copy's mark brings its camera into the timeline" with scenario
         """,
     }
 
-    expect files_in("race/0") == before + ["race/0005_2026-10-04_09-30-00_cy_1.tif"]
+    expect files_in("race/0") == before + ["race/0005_2026-10-04_09-20-00_cy_1.tif"]
     expect files_in("race/set-apart") == []
   })
 }
 
 test "a flagged mark is quoted with its copy's name" with scenarios {
-  with_cy_set_apart(() => {
+  after_a_good_run(() => {
     marks = """
-      0005_2026-10-04_09-30-00_cy_1.tif = ben/2.tif
-      race/0004_2026-10-04_09-30-00_ben_2.tif = 2026-10-04 09:30:00
-      0003_2026-10-04_09-20-00_ben_1.tif = 2026-10-04 09:25:00
+      0005_2026-10-04_09-30-00_cy_1.tif = ben/a.tif
+      race/0002_2026-10-04_09-10-00_ben_a.tif = 2026-10-04 09:10:00
+      0004_2026-10-04_09-20-00_ben_b.tif = 2026-10-04 09:25:00
       """
 
-    expect rerun_with(first_marks + marks) == CommandResult {
+    expect rerun_with(good_marks + marks) == CommandResult {
       exit_code: 1,
       stdout: """
-        Camera  Pictures  Marks  Offset            Drift         Tied to
-        ana            2      2  1m 30.0s fast     not measured  true time
-        ben            2      3  1h 0m 0.0s slow   not measured  true time
-        cy             1      1  2h 30m 0.0s fast  not measured  ben
+        Camera  Pictures  Marks  Offset           Drift         Tied to
+        ana            2      2  1m 30.0s fast    not measured  true time
+        ben            2      3  1h 0m 0.0s slow  not measured  true time
+        cy             1      1  35m 0.0s fast    not measured  ben
         Offsets are as of 2026-10-04 09:00:00 UTC, the earliest true time.
 
         These marks contradict the others, and weren't used:
-          line 5: 0003_2026-10-04_09-20-00_ben_1.tif = 2026-10-04 09:25:00 (off by 5m 0.0s)
+          line 5: 0004_2026-10-04_09-20-00_ben_b.tif = 2026-10-04 09:25:00 (off by 5m 0.0s)
 
         A mark may be off by 2.0s (--tolerance), and a clock may drift by 5s/h (--max-drift).
 
@@ -1238,19 +1215,19 @@ test "a flagged mark is quoted with its copy's name" with scenarios {
 
 test "marks by copies give what those by originals do, even once the copies have other names"
     with scenarios {
-  with_cy_set_apart(() => {
+  after_a_good_run(() => {
     by_copies = """
-      0001_2026-10-04_09-00-00_ana_1.tif = 2026-10-04 09:05:00
-      0002_2026-10-04_09-20-00_ana_2.tif = 0003_2026-10-04_09-20-00_ben_1.tif
-      ben/2.tif = {each("0005_2026-10-04_09-30-00_cy_1.tif", "race/set-apart/cy/DCIM/1.tif")}
+      0001_2026-10-04_09-00-00_ana_1.jpg = 2026-10-04 09:05:00
+      0003_2026-10-04_09-20-00_ana_2.jpg = 0004_2026-10-04_09-20-00_ben_b.tif
+      ben/a.tif = {each("0005_2026-10-04_09-30-00_cy_1.tif", "race/set-apart/cy/DCIM/1.tif")}
       """
 
     expected = CommandResult {
       stdout: """
-        Camera  Pictures  Marks  Offset            Drift         Tied to
-        ana            2      2  3m 30.0s slow     not measured  true time
-        ben            2      2  1h 5m 0.0s slow   not measured  ana
-        cy             1      1  2h 25m 0.0s fast  not measured  ben
+        Camera  Pictures  Marks  Offset           Drift         Tied to
+        ana            2      2  3m 30.0s slow    not measured  true time
+        ben            2      2  1h 5m 0.0s slow  not measured  ana
+        cy             1      1  30m 0.0s fast    not measured  ben
         Offsets are as of 2026-10-04 09:05:00 UTC, the earliest true time.
 
         5 pictures in the timeline, 0 set apart.
@@ -1261,16 +1238,16 @@ test "marks by copies give what those by originals do, even once the copies have
 
     expect rerun_with(by_copies, " --fix-exif") == expected
     expect copies_in_race() == [
-      ("0001_2026-10-04_09-05-00_ana_1.tif", raw(tags_at("09:05:00"), "a1")),
-      ("0002_2026-10-04_09-25-00_ana_2.tif", raw(tags_at("09:25:00"), "a2")),
-      ("0003_2026-10-04_09-25-00_ben_1.tif", raw(tags_at("09:25:00"), "b1")),
-      ("0004_2026-10-04_09-35-00_ben_2.tif", raw(tags_at("09:35:00"), "b2")),
-      ("0005_2026-10-04_09-35-00_cy_1.tif", raw(tags_at("09:35:00"), "c1")),
+      ("0001_2026-10-04_09-05-00_ana_1.jpg", ana_1("09:05:00")),
+      ("0002_2026-10-04_09-15-00_ben_a.tif", ben_a("09:15:00")),
+      ("0003_2026-10-04_09-15-00_cy_1.tif", cy_1("09:15:00")),
+      ("0004_2026-10-04_09-25-00_ana_2.jpg", ana_2("09:25:00")),
+      ("0005_2026-10-04_09-25-00_ben_b.tif", ben_b("09:25:00")),
     ]
 
     written = contents_of("race")
     expect run_command("-m marks --fix-exif ana ben cy") == expected
-    by_originals = "ana/1.tif = 2026-10-04 09:05:00\nana/2.tif = ben/1.tif\nben/2.tif = cy/1.tif"
+    by_originals = "ana/1.jpg = 2026-10-04 09:05:00\nana/2.jpg = ben/b.tif\nben/a.tif = cy/1.tif"
     expect rerun_with(each(by_copies, by_originals), " --fix-exif") == expected
     expect contents_of("race") == written
   })
