@@ -666,6 +666,25 @@ fn use_disk(kind: DiskKind) {
   })
 }
 
+// Has the disk remember how it is after this many more changes.
+fn snapshot_after(changes: Size) {
+  main_host().edit_disk(disk => { disk.snapshot_at = changes })
+}
+
+// Goes back to that moment, where the run is killed or loses its power, in each of several ways.
+// Returns false if it had ended by then.
+fn stop_at_snapshot() -> Bool {
+  if not main_host().edit_disk(disk => disk.has_snapshot()) { return false }
+
+  power_loss = each(none, some(0), some(1), some(2), some(3))
+  main_host().edit_disk(disk => {
+    disk = disk.at_snapshot()
+    if power_loss is some(seed) { disk.restart(seed) } else { disk.kill_process() }
+  })
+
+  true
+}
+
 test "a file that's saved in the timeline at any step of a rerun is kept, and I'm told where"
     with scenarios {
   set_time_limit(300s)
@@ -741,18 +760,11 @@ test "no later run deletes that file, wherever this one was killed or lost its p
     changes = each(0..=40)
     _ = rerun_with_last_moment(() => {
       write_file("day/winner.jpg", only_copy)
-      main_host().edit_disk(disk => { disk.snapshot_at = changes })
+      snapshot_after(changes)
     })
 
-    was_stopped = main_host().edit_disk(disk => disk.has_snapshot())
-    if changes == 40 { expect not was_stopped }  // So no change was left out.
-    if not was_stopped { return }
-
-    power_loss = each(none, some(0), some(1), some(2))
-    main_host().edit_disk(disk => {
-      disk = disk.at_snapshot()
-      if power_loss is some(seed) { disk.restart(seed) } else { disk.kill_process() }
-    })
+    if not stop_at_snapshot() { return }
+    expect changes < 40  // So no change was left out.
 
     was_in_sight = places_of_only_copy() == ["day-kept/winner.jpg"]
     result = run_command(rerun)
@@ -1059,18 +1071,11 @@ test "corrected copies are cleared away, wherever a rerun was killed or lost its
   after_correcting(() => {
     use_disk(each(DiskKind.all))
     changes = each(0..=100)
-    main_host().edit_disk(disk => { disk.snapshot_at = changes })
+    snapshot_after(changes)
     expect run_command(fix).exit_code == 0
 
-    was_stopped = main_host().edit_disk(disk => disk.has_snapshot())
-    if changes == 100 { expect not was_stopped }  // So no change was left out.
-    if not was_stopped { return }
-
-    power_loss = each(none, some(0), some(1), some(2), some(3))
-    main_host().edit_disk(disk => {
-      disk = disk.at_snapshot()
-      if power_loss is some(seed) { disk.restart(seed) } else { disk.kill_process() }
-    })
+    if not stop_at_snapshot() { return }
+    expect changes < 100  // So no change was left out.
 
     expect run_command("-m marks -o race ana ben cy") == CommandResult { stdout: later_report }
     expect files_in(".") == [] and files_in("race-") == []
