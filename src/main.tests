@@ -52,6 +52,8 @@ fn refused(message: Str) -> CommandResult {
   CommandResult { exit_code: 2, stderr: "straighten: {message}\n" }
 }
 
+const good_run = "-m marks -o race ana ben"
+
 const good_report = """
   Camera  Pictures  Marks  Offset           Drift         Tied to
   ana            2      2  1m 30.0s fast    not measured  true time
@@ -128,21 +130,21 @@ test "copies everything, with an unmarked camera set apart" with scenarios {
   at_the_race(() => {
     write_file("dee/clips/c.mov", "movie")
     write_file("dee/empty", "")
-    result = run_command("-m marks -o day ana ben dee")
-    expect result.exit_code == 1 and read_file("day/report.txt") == result.stdout
-    expect files_in("day/") == [
-      "day/.straighten-timeline",
-      "day/0001_2026-10-04_09-00-00_ana_1.jpg",
-      "day/0002_2026-10-04_09-10-00_ben_a.tif",
-      "day/0003_2026-10-04_09-20-00_ana_2.jpg",
-      "day/0004_2026-10-04_09-20-00_ben_b.tif",
-      "day/report.txt",
-      "day/set-apart/dee/clips/c.mov",
-      "day/set-apart/dee/empty",
+    result = run_command("-m marks -o race ana ben dee")
+    expect result.exit_code == 1 and read_file("race/report.txt") == result.stdout
+    expect files_in("race/") == [
+      "race/.straighten-timeline",
+      "race/0001_2026-10-04_09-00-00_ana_1.jpg",
+      "race/0002_2026-10-04_09-10-00_ben_a.tif",
+      "race/0003_2026-10-04_09-20-00_ana_2.jpg",
+      "race/0004_2026-10-04_09-20-00_ben_b.tif",
+      "race/report.txt",
+      "race/set-apart/dee/clips/c.mov",
+      "race/set-apart/dee/empty",
     ]
 
-    expect read_file_bytes("day/0002_2026-10-04_09-10-00_ben_a.tif") == ben_a("08:10:00")
-    expect read_file("day/set-apart/dee/clips/c.mov") == "movie"
+    expect read_file_bytes("race/0002_2026-10-04_09-10-00_ben_a.tif") == ben_a("08:10:00")
+    expect read_file("race/set-apart/dee/clips/c.mov") == "movie"
   })
 }
 
@@ -475,10 +477,10 @@ test "the report has that line whenever the search decides, and only then" with 
 
 test "won't write among the originals" with scenarios {
   at_the_race(() => {
-    expect run_command("-m marks -o ana/day ana ben")
-      == refused("ana/day has to be apart from the originals in ana")
-    write_file(".partial-timeline-of-day/new/cy/1.jpg", "an original")
-    expect run_command("-m marks -o day ana ben .partial-timeline-of-day/new/cy").exit_code == 2
+    expect run_command("-m marks -o ana/race ana ben")
+      == refused("ana/race has to be apart from the originals in ana")
+    write_file(".partial-timeline-of-race/new/cy/1.jpg", "an original")
+    expect run_command("-m marks -o race ana ben .partial-timeline-of-race/new/cy").exit_code == 2
     expect run_command("-m marks -o . ana ben")
       == refused(". has to be apart from the originals in ana")
   })
@@ -488,19 +490,19 @@ test "a full disk leaves nothing behind" with scenarios {
   at_the_race(() => {
     before = files_in("")
     main_host().edit_disk(disk => { disk.free_bytes = 300 })
-    result = run_command("-m marks -o day ana ben")
+    result = run_command(good_run)
     expect result.exit_code == 3 and result.stderr.contains("full") and result.stdout == ""
     expect files_in("") == before
   })
 }
 
-const poor_marks = "ana/1.jpg = 2026-10-04 07:00:00\n"
+const poor_run = "-m poor -o race ana ben"
 
-// Leaves a timeline in day/ that was made from poor marks, with Ben set apart.
+// Leaves a timeline in race/ that was made from poor marks, with Ben set apart.
 fn after_a_first_try(scene: fn()) {
   at_the_race(() => {
-    write_file("poor", poor_marks)
-    expect run_command("-m poor -o day ana ben").exit_code == 1
+    write_file("poor", "ana/1.jpg = 2026-10-04 07:00:00\n")
+    expect run_command(poor_run).exit_code == 1
     scene()
   })
 }
@@ -511,16 +513,16 @@ fn contents_of(folder: Str) -> List<(Text, List<u8>?)> {
 
 test "better marks give the timeline that they would have given the first time" with scenarios {
   after_a_first_try(() => {
-    expect run_command("-m marks -o day ana ben") == CommandResult { stdout: good_report }
+    expect run_command(good_run) == CommandResult { stdout: good_report }
     expect run_command("-m marks -o fresh ana ben") == CommandResult { stdout: good_report }
-    expect contents_of("day") == contents_of("fresh")
+    expect contents_of("race") == contents_of("fresh")
   })
 }
 
 test "a timeline isn't taken for originals" with scenarios {
   after_a_first_try(() => {
-    expect run_command("-m marks ana ben day")
-      == refused("day holds an earlier timeline, and not just originals")
+    expect run_command("-m marks ana ben race")
+      == refused("race holds an earlier timeline, and not just originals")
   })
 }
 
@@ -532,7 +534,7 @@ test "corrected copies among the originals are refused, and each is named" with 
     write_file("ana/0002_2026-10-04_09-20-00_ana_2.jpg", picture("09:20:00"))
     write_file("ben/x/0003_2026-10-04_09-10-00_ben_a.tif", picture("09:10:00"))
     before = files_in("")
-    expect run_command("-m marks ana ben{each("", " -o day")}{each("", " --fix-exif")}")
+    expect run_command("-m marks ana ben{each("", " -o race")}{each("", " --fix-exif")}")
       == CommandResult {
         exit_code: 2,
         stderr: """
@@ -561,15 +563,15 @@ test "a timeline that has the only copy of a file is kept" with scenarios {
     name = "set-apart/ben/DCIM/a.tif"
     lost = match each(OnlyCopy.all) {
       :added => {
-        write_file("day/.notes", "Ben won")
+        write_file("race/.notes", "Ben won")
         ".notes"
       }
       :added_in_hidden_folder => {
-        write_file("day/.edits/report.txt", "Ben won")
+        write_file("race/.edits/report.txt", "Ben won")
         ".edits/report.txt"
       }
       :retouched => {
-        write_file("day/{name}", ben_a("08:10:01"))
+        write_file("race/{name}", ben_a("08:10:01"))
         name
       }
       :original_deleted => {
@@ -578,20 +580,20 @@ test "a timeline that has the only copy of a file is kept" with scenarios {
       }
     }
 
-    before = contents_of("day")
-    result = run_command("-m marks -o day ana ben")
-    expect result.exit_code == 2 and result.stderr.contains("replacing day would lose {lost},")
-    expect contents_of("day") == before
+    before = contents_of("race")
+    result = run_command(good_run)
+    expect result.exit_code == 2 and result.stderr.contains("replacing race would lose {lost},")
+    expect contents_of("race") == before
   })
 }
 
 test "notes in the report stop a rerun" with scenarios {
   after_a_first_try(() => {
-    noted = "{read_file("day/report.txt") else ""}Ask Ana when the last runner came in.\n"
-    write_file("day/report.txt", noted)
-    result = run_command("-m poor -o day ana ben")
+    noted = "{read_file("race/report.txt") else ""}Ask Ana when the last runner came in.\n"
+    write_file("race/report.txt", noted)
+    result = run_command(poor_run)
     expect result.exit_code == 2 and result.stdout == "" and result.stderr.contains("report.txt")
-    expect read_file("day/report.txt") == noted
+    expect read_file("race/report.txt") == noted
   })
 }
 
@@ -599,7 +601,7 @@ type Edit = append | change_a_byte | shorten
 
 test "any edit to any file of the timeline stops a rerun" with scenarios {
   after_a_first_try(() => {
-    paths = files_in("day/")
+    paths = files_in("race/")
     path = paths[each(0..paths.size)]
     var bytes = read_file_bytes(path) else panic("it was listed")
     match each(Edit.all) {
@@ -609,10 +611,10 @@ test "any edit to any file of the timeline stops a rerun" with scenarios {
     }
 
     write_file(path, bytes)
-    before = contents_of("day")
-    result = run_command("-m marks -o day ana ben")
-    expect result.exit_code == 2 and result.stderr.contains("would lose {path["day/".size..]},")
-    expect contents_of("day") == before
+    before = contents_of("race")
+    result = run_command(good_run)
+    expect result.exit_code == 2 and result.stderr.contains("would lose {path["race/".size..]},")
+    expect contents_of("race") == before
   })
 }
 
@@ -621,22 +623,22 @@ type Harmless = missing_report | unrecorded_report | empty_folder | renamed_copy
 test "a timeline that has nothing to lose is replaced" with scenarios {
   after_a_first_try(() => {
     match each(Harmless.all) {
-      :missing_report => remove_file("day/report.txt")
+      :missing_report => remove_file("race/report.txt")
       :unrecorded_report => {
         marker = "This folder is a timeline. The next run of straighten may replace it.\n"
-        write_file("day/.straighten-timeline", marker)
-        write_file("day/report.txt", "The report of a version that didn't record it")
+        write_file("race/.straighten-timeline", marker)
+        write_file("race/report.txt", "The report of a version that didn't record it")
       }
-      :empty_folder => main_host().edit_disk(disk => { disk.folders["day/best"] = true })
+      :empty_folder => main_host().edit_disk(disk => { disk.folders["race/best"] = true })
       :renamed_copy => {
-        remove_file("day/0001_2026-10-04_07-00-00_ana_1.jpg")
-        write_file("day/the gun.jpg", ana_1("09:01:30"))
+        remove_file("race/0001_2026-10-04_07-00-00_ana_1.jpg")
+        write_file("race/the gun.jpg", ana_1("09:01:30"))
       }
     }
 
-    expect run_command("-m marks -o day ana ben") == CommandResult { stdout: good_report }
+    expect run_command(good_run) == CommandResult { stdout: good_report }
     expect run_command("-m marks -o fresh ana ben") == CommandResult { stdout: good_report }
-    expect contents_of("day") == contents_of("fresh")
+    expect contents_of("race") == contents_of("fresh")
   })
 }
 
@@ -646,8 +648,6 @@ fn are_new_copies_flushed() -> Bool {
   after.restart(0)
   after.files.any((path, bytes) => path.ends_with("_ben_b.tif") and bytes == ben_b("08:20:00"))
 }
-
-const rerun = "-m marks -o day ana ben"
 
 const only_copy = "the only copy"
 
@@ -695,9 +695,9 @@ test "a file that's saved in the timeline at any step of a rerun is kept, and I'
     (result, was_flushed) = sim.pause_at_file_operation(
       operation,
       1m,
-      () => run_command(rerun),
+      () => run_command(good_run),
       _ => {
-        write_file("day/{name}", only_copy)
+        write_file("race/{name}", only_copy)
         are_new_copies_flushed()
       },
     )
@@ -707,9 +707,9 @@ test "a file that's saved in the timeline at any step of a rerun is kept, and I'
 
     // The flush can take minutes, and a file that's saved before its end stops the run.
     if was_flushed == false {
-      expect result.exit_code != 0 and places_of_only_copy() == ["day/{name}"]
-    } else if places_of_only_copy() != ["day/{name}"] {
-      expect places_of_only_copy() == ["day-kept/{name}"]
+      expect result.exit_code != 0 and places_of_only_copy() == ["race/{name}"]
+    } else if places_of_only_copy() != ["race/{name}"] {
+      expect places_of_only_copy() == ["race-kept/{name}"]
       expect result == CommandResult { exit_code: 1, stdout: good_report, stderr: kept_message }
     }
 
@@ -717,7 +717,7 @@ test "a file that's saved in the timeline at any step of a rerun is kept, and I'
   })
 }
 
-const first_try_copy = "day/0001_2026-10-04_07-00-00_ana_1.jpg"
+const first_try_copy = "race/0001_2026-10-04_07-00-00_ana_1.jpg"
 
 // Reruns, and calls `meanwhile` at the last moment that the first try's timeline is in its place.
 fn rerun_with_last_moment(meanwhile: concurrent fn()) -> CommandResult {
@@ -727,28 +727,28 @@ fn rerun_with_last_moment(meanwhile: concurrent fn()) -> CommandResult {
     (_, is_there) = sim.pause_at_file_operation(
       operation,
       1m,
-      () => run_command(rerun),
+      () => run_command(good_run),
       _ => { read_file_bytes(first_try_copy) is not none },
     )
 
     if is_there == true { in_place = operation } else { gone = operation }
-    expect run_command("-m poor -o day ana ben").exit_code == 1
+    expect run_command(poor_run).exit_code == 1
   }
 
-  sim.pause_at_file_operation(in_place, 1m, () => run_command(rerun), _ => meanwhile()).0
+  sim.pause_at_file_operation(in_place, 1m, () => run_command(good_run), _ => meanwhile()).0
 }
 
-const kept_message = "straighten: files that were saved in the old timeline are in day-kept\n"
+const kept_message = "straighten: files that were saved in the old timeline are in race-kept\n"
 
 test "a file that's saved just before the swap is kept beside the new timeline" with scenarios {
   after_a_first_try(() => {
-    result = rerun_with_last_moment(() => write_file("day/winner.jpg", only_copy))
+    result = rerun_with_last_moment(() => write_file("race/winner.jpg", only_copy))
     expect result == CommandResult { exit_code: 1, stdout: good_report, stderr: kept_message }
-    expect files_in("day-") == ["day-kept/winner.jpg"] and files_in(".") == []
-    expect read_file("day-kept/winner.jpg") == only_copy
+    expect files_in("race-") == ["race-kept/winner.jpg"] and files_in(".") == []
+    expect read_file("race-kept/winner.jpg") == only_copy
 
     expect run_command("-m marks -o fresh ana ben").exit_code == 0
-    expect contents_of("day") == contents_of("fresh")
+    expect contents_of("race") == contents_of("fresh")
   })
 }
 
@@ -759,22 +759,22 @@ test "no later run deletes that file, wherever this one was killed or lost its p
     use_disk(each(DiskKind.all))
     changes = each(0..=40)
     _ = rerun_with_last_moment(() => {
-      write_file("day/winner.jpg", only_copy)
+      write_file("race/winner.jpg", only_copy)
       snapshot_after(changes)
     })
 
     if not stop_at_snapshot() { return }
     expect changes < 40  // So no change was left out.
 
-    was_in_sight = places_of_only_copy() == ["day-kept/winner.jpg"]
-    result = run_command(rerun)
-    if places_of_only_copy() == ["day/winner.jpg"] {
+    was_in_sight = places_of_only_copy() == ["race-kept/winner.jpg"]
+    result = run_command(good_run)
+    if places_of_only_copy() == ["race/winner.jpg"] {
       expect result.exit_code == 2 and read_file_bytes(first_try_copy) is not none
     } else {
-      expect places_of_only_copy() == ["day-kept/winner.jpg"] and result.stdout == good_report
+      expect places_of_only_copy() == ["race-kept/winner.jpg"] and result.stdout == good_report
       expect (result.exit_code, result.stderr)
         == if was_in_sight { (0, "") } else { (1, kept_message) }
-      expect run_command(rerun).exit_code == 0 and read_file("day-kept/winner.jpg") == only_copy
+      expect run_command(good_run).exit_code == 0 and read_file("race-kept/winner.jpg") == only_copy
     }
 
     expect files_in(".") == []
@@ -785,32 +785,32 @@ test "a disk that fails around the swap loses neither that file nor the timeline
   set_time_limit(120s)
   after_a_first_try(() => {
     use_disk(each(DiskKind.all))
-    before = contents_of("day")
+    before = contents_of("race")
     _ = rerun_with_last_moment(() => {
-      write_file("day/winner.jpg", only_copy)
+      write_file("race/winner.jpg", only_copy)
       main_host().edit_disk(disk => { disk.failing_changes = [each(0..40)] })
     })
 
     main_host().edit_disk(disk => { disk.failing_changes = [] })
-    _ = run_command(rerun)
+    _ = run_command(good_run)
     expect run_command("-m marks -o fresh ana ben").exit_code == 0 and files_in(".") == []
-    if places_of_only_copy() == ["day/winner.jpg"] {
-      remove_file("day/winner.jpg")
-      expect contents_of("day") == before
+    if places_of_only_copy() == ["race/winner.jpg"] {
+      remove_file("race/winner.jpg")
+      expect contents_of("race") == before
     } else {
-      expect files_in("day-") == ["day-kept/winner.jpg"]
-        and contents_of("day") == contents_of("fresh")
+      expect files_in("race-") == ["race-kept/winner.jpg"]
+        and contents_of("race") == contents_of("fresh")
     }
   })
 }
 
 test "a folder of kept files is never reused" with scenarios {
   after_a_first_try(() => {
-    write_file("day-kept/winner.jpg", "from last time")
-    result = rerun_with_last_moment(() => write_file("day/winner.jpg", only_copy))
-    expect result.exit_code == 1 and result.stderr.ends_with(" day-kept-2\n")
-    expect places_of_only_copy() == ["day-kept-2/winner.jpg"]
-    expect read_file("day-kept/winner.jpg") == "from last time"
+    write_file("race-kept/winner.jpg", "from last time")
+    result = rerun_with_last_moment(() => write_file("race/winner.jpg", only_copy))
+    expect result.exit_code == 1 and result.stderr.ends_with(" race-kept-2\n")
+    expect places_of_only_copy() == ["race-kept-2/winner.jpg"]
+    expect read_file("race-kept/winner.jpg") == "from last time"
   })
 }
 
@@ -820,35 +820,32 @@ test "a file of many pieces is copied whole, and a change to any one byte of it 
     movie = List.filled_by(600_001, i => u8(i % 251))
     write_file("dee/long.mov", movie)
     for _ in 0..2 {
-      expect run_command("-m marks -o day ana ben dee").exit_code == 1
+      expect run_command("-m marks -o race ana ben dee").exit_code == 1
     }
 
-    name = "day/set-apart/dee/long.mov"
+    name = "race/set-apart/dee/long.mov"
     expect read_file_bytes(name) == movie
 
     var edited = copy movie
     edited[each(0, 300_000, 600_000)] ^= 1
     write_file(name, edited)
-    expect run_command("-m marks -o day ana ben dee").exit_code == 2
+    expect run_command("-m marks -o race ana ben dee").exit_code == 2
     expect read_file_bytes(name) == edited
   })
 }
 
 test "whatever fails, there's the old timeline or the new one" with scenarios {
   set_time_limit(300s)
-  command = "-m marks -o day ana ben"
   if each(false, true) {
-    after_a_first_try(() => check_all_or_nothing(command))
+    after_a_first_try(() => check_all_or_nothing(good_run))
   } else {
-    at_the_race(() => check_all_or_nothing(command))
+    at_the_race(() => check_all_or_nothing(good_run))
   }
 }
 
 test "two runs at once act as if one ran after the other" with scenarios {
   set_time_limit(300s)
-  after_a_first_try(() => {
-    check_concurrent("-m marks -o day ana ben", "-m poor -o day ana ben", busy: ["day is busy"])
-  })
+  after_a_first_try(() => { check_concurrent(good_run, poor_run, busy: ["race is busy"]) })
 }
 
 // The tests below are of --fix-exif.
@@ -1112,14 +1109,14 @@ test "a corrected copy whose time is edited at any step of a rerun is kept" with
 
 test "after a kill, a corrected copy whose original has changed is kept" with scenarios {
   at_the_race(() => {
-    expect run_command(fix).exit_code == 1
-    for (name, bytes) in contents_of("race") {
-      write_file(".partial-timeline-of-day/new{name}", bytes else panic("it was listed"))
+    expect run_command("-m marks -o old --fix-exif ana ben cy").exit_code == 1
+    for (name, bytes) in contents_of("old") {
+      write_file(".partial-timeline-of-race/new{name}", bytes else panic("it was listed"))
     }
 
     write_file("ben/DCIM/b.tif", ben_b("08:20:01"))
-    expect run_command("-m marks -o day ana ben cy").stderr == kept_message
-    expect contents_of("day-kept") == [(copy bens_copy["race".size..], some(ben_b("09:20:00")))]
+    expect run_command("-m marks -o race ana ben cy").stderr == kept_message
+    expect contents_of("race-kept") == [(copy bens_copy["race".size..], some(ben_b("09:20:00")))]
   })
 }
 
