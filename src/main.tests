@@ -1,6 +1,5 @@
 // These tests run the real main on a simulated machine, whose time zone is UTC.
 import io
-import random
 import sim
 import server/scenarios {
   CommandResult, check_all_or_nothing, check_concurrent, main_host, read_file, read_file_bytes,
@@ -8,9 +7,11 @@ import server/scenarios {
 }
 import ./sample_files { OtherTime, Tags, heic, jpeg, tiff }
 
+pub fn on_a_machine(scene: fn()) { scenarios.run(main, autostart: false, scene) }
+
 fn tags_at(time: Str) -> Tags { Tags { taken: "2026:10:04 {time}" } }
 
-fn picture(time: Str) -> List<u8> { jpeg(tags_at(time), image: time) }
+pub fn picture(time: Str) -> List<u8> { jpeg(tags_at(time), image: time) }
 
 fn raw(tags: Tags, image: Str) -> List<u8> { concat([tiff(tags, is_big_endian: true), image]) }
 
@@ -31,13 +32,13 @@ fn ben_b(time: Str) -> List<u8> { raw(tags_at(time), "ben b") }
 
 fn cy_1(time: Str) -> List<u8> { raw(tags_at(time), "cy 1") }
 
-const gun = "ana/1.jpg = 2026-10-04 09:00:00"
+pub const gun = "ana/1.jpg = 2026-10-04 09:00:00"
 
 const good_marks = "{gun}\nben/b.tif = ana/2.jpg\n"
 
 // Ana's clock is 90 seconds fast, and Ben's an hour slow. No mark names Cy's picture.
 fn at_the_race(scene: fn()) {
-  scenarios.run(main, autostart: false, () => {
+  on_a_machine(() => {
     write_file("ana/1.jpg", ana_1("09:01:30"))
     write_file("ana/2.jpg", ana_2("09:21:30"))
     write_file("ben/DCIM/a.tif", ben_a("08:10:00"))
@@ -122,7 +123,7 @@ test "refuses folders and marks that it can't use" with scenarios {
 }
 
 // Returns the paths of the files on the disk that begin this way.
-fn files_in(prefix: Str) -> List<Text> {
+pub fn files_in(prefix: Str) -> List<Text> {
   main_host().edit_disk(disk => disk.files.keys()).filter(path => path.starts_with(prefix)).sorted()
 }
 
@@ -149,7 +150,7 @@ test "copies everything, with an unmarked camera set apart" with scenarios {
 }
 
 // Runs a race in which each folder has pictures 1.jpg, 2.jpg and so on, with these stamps.
-fn run_race(folders: [(Str, List<Str>)], marks: [Str]) -> CommandResult {
+pub fn run_race(folders: [(Str, List<Str>)], marks: [Str]) -> CommandResult {
   for (folder, stamps) in folders {
     for i, stamp in stamps { write_file("{folder}/{i + 1}.jpg", picture(stamp)) }
   }
@@ -158,17 +159,7 @@ fn run_race(folders: [(Str, List<Str>)], marks: [Str]) -> CommandResult {
   run_command("-m marks -o race {folders.map(((folder, _)) => folder).join(" ")}")
 }
 
-// Each copy is a time of day and the end of its name. The time has to be its file time too.
-fn expect_copies(copies: [(Str, Str)]) {
-  expected = List.filled_by(copies.size, i => {
-    (time, name) = copies[i]
-    ("race/000{i + 1}_2026-10-04_{time.replace(":", "-")}_{name}.jpg", "2026-10-04T{time}.000Z")
-  })
-
-  expect files_in("race/0").map(path => (path, file_time(path))) == expected
-}
-
-fn file_time(path: Str) -> Text {
+pub fn file_time(path: Str) -> Text {
   stat = main_host().edit_disk(disk => {
     with Fs, Disk, FileInfo, FileControl = edit disk { io.Folder.open_to_read(".").stat(path) }
   })
@@ -176,173 +167,9 @@ fn file_time(path: Str) -> Text {
   "{Moment.from_seconds((stat else panic("it was listed")).modified.seconds)}"
 }
 
-test "the starting gun's picture gets the second that was typed" with scenarios {
-  scenarios.run(main, autostart: false, () => {
-    marks = [gun, "ana/2.jpg = 2026-10-04 12:00:00"]
-    expect run_race([("ana", ["09:01:30", "12:01:31"])], marks) == CommandResult {
-      stdout: """
-        Camera  Pictures  Marks  Offset         Drift         Tied to
-        ana            2      2  1m 30.0s fast  gains 0.3s/h  true time
-        Offsets are as of 2026-10-04 09:00:00 UTC, the earliest true time.
-
-        2 pictures in the timeline, 0 set apart.
-
-        """,
-    }
-
-    expect_copies([("09:00:00", "ana_1"), ("12:00:00", "ana_2")])
-
-    write_file("ana/1.jpg", concat([picture("09:01:30"), ", retouched"]))
-    again = run_command("-m marks -o race ana")
-    expect again.exit_code == 2 and again.stderr.contains("0001_2026-10-04_09-00-00_ana_1.jpg")
-  })
-}
-
-test "three true times that disagree a little are each shown as typed" with scenarios {
-  scenarios.run(main, autostart: false, () => {
-    result = run_race(
-      [
-        ("ana", ["09:01:30", "09:01:30", "10:01:30", "10:31:31", "12:01:30"]),
-        ("ben", ["08:00:00"]),
-      ],
-      [
-        gun,
-        "ana/4.jpg = 2026-10-04 10:30:00",
-        "ana/5.jpg = 2026-10-04 12:00:00",
-        "ana/1.jpg = ben/1.jpg",
-      ],
-    )
-
-    expect result == CommandResult {
-      stdout: """
-        Camera  Pictures  Marks  Offset          Drift         Tied to
-        ana            5      4  1m 30.3s fast   none          true time
-        ben            1      1  59m 59.7s slow  not measured  ana
-        Offsets are as of 2026-10-04 09:00:00 UTC, the earliest true time.
-
-        6 pictures in the timeline, 0 set apart.
-
-        """,
-    }
-
-    expect_copies([
-      ("09:00:00", "ana_1"),
-      ("09:00:00", "ana_2"),
-      ("09:00:00", "ben_1"),
-      ("09:59:59", "ana_3"),
-      ("10:30:00", "ana_4"),
-      ("12:00:00", "ana_5"),
-    ])
-
-    write_file("ben/1.jpg", concat([picture("08:00:00"), ", retouched"]))
-    again = run_command("-m marks -o race ana ben")
-    expect again.exit_code == 2 and again.stderr.contains("_2026-10-04_09-00-00_ben_1.jpg")
-  })
-}
-
-test "a flagged true time isn't shown, and doesn't cost its picture the one that's right"
-    with scenarios {
-  scenarios.run(main, autostart: false, () => {
-    marks = [
-      gun,
-      "ana/1.jpg = 2026-10-04 09:01:00",
-      "ana/2.jpg = 2026-10-04 10:05:00",
-      "ana/3.jpg = 2026-10-04 10:30:00",
-      "ana/4.jpg = 2026-10-04 12:00:00",
-    ]
-
-    stamps: List<Str> = ["09:01:30", "10:01:30", "10:31:31", "12:01:30"]
-    expect run_race([("ana", stamps)], marks).exit_code == 1
-    expect_copies([
-      ("09:00:00", "ana_1"),
-      ("09:59:59", "ana_2"),
-      ("10:30:00", "ana_3"),
-      ("12:00:00", "ana_4"),
-    ])
-  })
-}
-
-test "a picture from last week on the same card doesn't move the starting gun" with scenarios {
-  scenarios.run(main, autostart: false, () => {
-    write_file("ana/old.jpg", jpeg(Tags { taken: "2026:09:27 09:01:30" }))
-    result = run_race([("ana", ["09:01:30", "12:01:31"])], [gun, "ana/2.jpg = 2026-10-04 12:00:00"])
-    expect files_in("race/0") == [
-      "race/0001_2026-09-27_09-00-55_ana_old.jpg",
-      "race/0002_2026-10-04_09-00-00_ana_1.jpg",
-      "race/0003_2026-10-04_12-00-00_ana_2.jpg",
-    ]
-
-    expect result.exit_code == 0 and result.stdout.contains("1m 30.0s fast  gains 0.3s/h")
-  })
-}
-
-test "an unmarked picture that works out to a whole second gets it" with scenarios {
-  scenarios.run(main, autostart: false, () => {
-    marks = [gun, "ana/3.jpg = 2026-10-04 11:00:00"]
-    result = run_race([("ana", ["09:01:30", "10:01:29", "11:01:28"])], marks)
-    expect result.exit_code == 0 and result.stdout.contains("1m 30.0s fast  loses 1.0s/h")
-    expect_copies([("09:00:00", "ana_1"), ("10:00:00", "ana_2"), ("11:00:00", "ana_3")])
-  })
-}
-
-test "two pictures of one moment get the same second" with scenarios {
-  scenarios.run(main, autostart: false, () => {
-    result = run_race(
-      [("ana", ["09:01:30", "11:01:31"]), ("ben", ["08:00:00", "09:59:58"])],
-      [gun, "ana/2.jpg = 2026-10-04 11:00:00", "ana/1.jpg = ben/1.jpg", "ana/2.jpg = ben/2.jpg"],
-    )
-
-    expect result.exit_code == 0 and result.stdout.contains("1h 0m 0.0s slow  loses 1.0s/h")
-    expect_copies([
-      ("09:00:00", "ana_1"),
-      ("09:00:00", "ben_1"),
-      ("11:00:00", "ana_2"),
-      ("11:00:00", "ben_2"),
-    ])
-  })
-}
-
-// 10:01:30 works out to 09:59:59.67, and 09:01:31 to 09:00:00.99991.
-test "a time between two seconds is cut to the earlier" with scenarios {
-  scenarios.run(main, autostart: false, () => {
-    (stamp, time) = each(("10:01:30", "09:59:59"), ("09:01:31", "09:00:00"))
-    marks = [gun, "ana/3.jpg = 2026-10-04 12:00:00"]
-    expect run_race([("ana", ["09:01:30", stamp, "12:01:31"])], marks).exit_code == 0
-    expect_copies([("09:00:00", "ana_1"), (time, "ana_2"), ("12:00:00", "ana_3")])
-  })
-}
-
-test "a picture with no fraction of a second stays after the one before it" with scenarios {
-  scenarios.run(main, autostart: false, () => {
-    write_file("ana/1.jpg", jpeg(Tags { taken: "2026:10:04 09:01:30", subsecond: "4" }))
-    write_file("ana/2.jpg", picture("09:01:30"))
-    write_file("marks", gun)
-    expect run_command("-m marks -o race ana").exit_code == 0
-    expect_copies([("09:00:00", "ana_1"), ("09:00:00", "ana_2")])
-  })
-}
-
-test "a picture keeps its fraction if only another second's stamp has none" with scenarios {
-  scenarios.run(main, autostart: false, () => {
-    write_file("ana/1.jpg", jpeg(Tags { taken: "2026:10:04 09:01:30", subsecond: "700" }))
-    write_file("ana/2.jpg", picture("09:01:31"))
-    write_file("marks", gun)
-    expect run_command("-m marks ana") == CommandResult {
-      stdout: """
-        Camera  Pictures  Marks  Offset         Drift         Tied to
-        ana            2      1  1m 30.7s fast  not measured  true time
-        Offsets are as of 2026-10-04 09:00:00 UTC, the earliest true time.
-
-        2 pictures in the timeline, 0 set apart.
-
-        """,
-    }
-  })
-}
-
 test "a finish time that's mistyped by a minute is flagged, unless steep drifts are allowed"
     with scenarios {
-  scenarios.run(main, autostart: false, () => {
+  on_a_machine(() => {
     marks = [gun, "ana/2.jpg = 2026-10-04 12:01:00"]
     expect run_race([("ana", ["09:01:30", "12:01:30"])], marks) == CommandResult {
       exit_code: 1,
@@ -380,43 +207,14 @@ test "a finish time that's mistyped by a minute is flagged, unless steep drifts 
   })
 }
 
-fn time_of_day(seconds_after_nine: Int) -> Text {
+pub fn time_of_day(seconds_after_nine: Int) -> Text {
   seconds = 9 * 3_600 + seconds_after_nine
   [seconds / 3_600, seconds / 60 % 60, seconds % 60].map(part => part.zero_pad(2)).join(":")
 }
 
-// Three cameras take a picture at each of three moments, and stamp it to the whole second. At each
-// moment one picture has its true time, and a chain of pairs leads from it to the other two.
-test "every picture of a moment that I typed shows that time, however the clocks drift"
-    with scenarios {
-  scenarios.run(main, autostart: false, () => {
-    var rng = random.new(each(0..60)), names: List<Str> = ["ana", "ben", "cy"]
-    moments = List.filled_by(3, i => 3_600 * i + rng.below(1_800))
-    for name in names {
-      (ahead_ms, gain_ms) = (rng.below(900_000), rng.between(-3_000, 3_000))
-      for i, moment in moments {
-        shown = (1_000 * moment + ahead_ms + gain_ms * moment / 3_600) / 1_000
-        write_file("{name}/{i}.jpg", picture(time_of_day(shown)))
-      }
-    }
-
-    var marks = "", expected = List<(Text, Text)>()
-    for i, moment in moments {
-      rng.shuffle(edit names)
-      marks.add("{names[0]}/{i}.jpg = 2026-10-04 {time_of_day(moment)}\n")
-      for j in 1..3 { marks.add("{names[j]}/{i}.jpg = {names[j - 1]}/{i}.jpg\n") }
-      for name in names.sorted() { expected.push((time_of_day(moment), "{name}_{i}")) }
-    }
-
-    write_file("marks", marks)
-    expect run_command("-m marks -o race ana ben cy").exit_code == 0
-    expect_copies(expected.map(((time, name)) => (time[..], name[..])))
-  })
-}
-
 test "by default a working clock is believed, and a slip of a minute is never taken for drift"
     with scenarios {
-  scenarios.run(main, autostart: false, () => {
+  on_a_machine(() => {
     (hours, gain, slip) = (each(1, 3, 6), each(-4, 0, 4), each(0, -60, 60))
     finish = time_of_day(90 + hours * (3_600 + gain))
     typed = "ana/2.jpg = 2026-10-04 {time_of_day(hours * 3_600 + slip)}"
@@ -439,7 +237,7 @@ fn run_with_mistakes(count: Int) -> CommandResult {
 }
 
 test "the report says when there were too many mistakes to try every explanation" with scenarios {
-  scenarios.run(main, autostart: false, () => {
+  on_a_machine(() => {
     expect run_with_mistakes(8) == CommandResult {
       exit_code: 1,
       stdout: """
@@ -469,7 +267,7 @@ test "the report says when there were too many mistakes to try every explanation
 
 // Among 24 marks of one camera, every set of up to five is tried.
 test "the report has that line whenever the search decides, and only then" with scenarios {
-  scenarios.run(main, autostart: false, () => {
+  on_a_machine(() => {
     mistakes = each(0..8)
     expect run_with_mistakes(mistakes).stdout.contains("too many mistakes") == (mistakes > 5)
   })
@@ -848,8 +646,6 @@ test "two runs at once act as if one ran after the other" with scenarios {
   after_a_first_try(() => { check_concurrent(good_run, poor_run, busy: ["race is busy"]) })
 }
 
-// The tests below are of --fix-exif.
-
 const fix = "-m marks -o race --fix-exif ana ben cy"
 
 // Returns the names and bytes of the files in race/, but for the marker and the report.
@@ -881,7 +677,7 @@ test "the timeline's copies get their names' times, and one that's set apart is 
 
 test "offsets and fractions are corrected, and a copy that's right already isn't counted"
     with scenarios {
-  scenarios.run(main, autostart: false, () => {
+  on_a_machine(() => {
     on_time = Tags { ..tags_at("09:00:00"), utc_offset: "+00:00" }
     write_file("ana/1.tif", raw(on_time, "ana 1"))
     write_file("ben/1.tif", raw(Tags { ..tags_at("11:00:00"), utc_offset: "+02:00" }, "ben 1"))
@@ -913,7 +709,7 @@ test "offsets and fractions are corrected, and a copy that's right already isn't
 }
 
 test "a picture whose time has no room is copied as it is, and named" with scenarios {
-  scenarios.run(main, autostart: false, () => {
+  on_a_machine(() => {
     short = raw(Tags { taken: "2026:10:4 9:21:30", subsecond: "5" }, "ana 2")
     write_file("ana/1.jpg", ana_1("09:01:30"))
     write_file("ana/short.tif", short)
@@ -941,7 +737,7 @@ test "a picture whose time has no room is copied as it is, and named" with scena
 }
 
 test "a JPEG and a HEIC are corrected too, and a file with no Exif time isn't" with scenarios {
-  scenarios.run(main, autostart: false, () => {
+  on_a_machine(() => {
     image = "2026:10:04 09:01:30".repeat(30_000)
     write_file("ana/1.jpg", jpeg(tags_at("09:01:30"), image))
     write_file("ana/2.heic", heic(tags_at("09:02:30"), 1))
@@ -1125,8 +921,6 @@ test "whatever fails, there's the old corrected timeline or the new one" with sc
   after_correcting(() => check_all_or_nothing(fix))
 }
 
-// The tests below are of marks that name copies.
-
 fn rerun_with(marks: Str, options: Str = "") -> CommandResult {
   write_file("marks", marks)
   run_command("-m marks -o race ana ben cy{options}")
@@ -1256,7 +1050,7 @@ test "marks by copies give what those by originals do, even once the copies have
 }
 
 test "an original's name isn't taken for that of another picture's copy" with scenarios {
-  scenarios.run(main, autostart: false, () => {
+  on_a_machine(() => {
     write_file("ana/0001_2026-10-04_08-20-00_ben_1.tif", raw(tags_at("09:01:30"), "a1"))
     write_file("ben/1.tif", raw(tags_at("08:20:00"), "b1"))
     write_file("marks", "ana/0001_2026-10-04_08-20-00_ben_1.tif = 2026-10-04 09:00:00")
@@ -1280,7 +1074,7 @@ test "an original's name isn't taken for that of another picture's copy" with sc
 
 test "a remark that names a copy is refused, and so is a line that's switched off with //"
     with scenarios {
-  scenarios.run(main, autostart: false, () => {
+  on_a_machine(() => {
     name = "0002_2026-10-04_09-20-00_ana_2.jpg"
     (mark, in_front) = each(
       ("cy/1.jpg = ana/1.jpg; not race/{name}", "ana/1.jpg; not race/"),
@@ -1294,7 +1088,7 @@ test "a remark that names a copy is refused, and so is a line that's switched of
 }
 
 test "plain folders may stand in front of a copy whose own name isn't plain" with scenarios {
-  scenarios.run(main, autostart: false, () => {
+  on_a_machine(() => {
     write_file("ana/bib #2.jpg", picture("09:20:00"))
     mark = "cy/1.jpg = ~/Läufe/fun-run_2026.10/race/0002_2026-10-04_09-20-00_ana_bib #2.jpg"
     expect run_race([("ana", ["09:00:00"]), ("cy", ["12:00:00"])], [gun, mark]) == CommandResult {
@@ -1311,21 +1105,19 @@ test "plain folders may stand in front of a copy whose own name isn't plain" wit
   })
 }
 
-// The tests below are of a photographer's folder that begins with #.
-
 fn run_finish_camera(marks: [Str]) -> CommandResult {
   run_race([("#1", ["09:00:00", "11:00:08"])], marks)
 }
 
 test "a mistyped picture in that folder is refused" with scenarios {
-  scenarios.run(main, autostart: false, () => {
+  on_a_machine(() => {
     expect run_finish_camera(["#1/1.jpg = 2026-10-04 09:00:00", "#1/22.jpg = 2026-10-04 11:00:00"])
       == refused("marks, line 2: there's no picture \"#1/22.jpg\"")
   })
 }
 
 test "lines that only look like that folder's are comments" with scenarios {
-  scenarios.run(main, autostart: false, () => {
+  on_a_machine(() => {
     marks = [
       "#1 is the finish camera",
       "#1/1.jpg = 2026-10-04 09:00:00",
@@ -1348,40 +1140,9 @@ test "lines that only look like that folder's are comments" with scenarios {
   })
 }
 
-// The tests below are of things that mustn't bear on a camera's clock.
-
-test "Ben's marks leave Ana's clock alone, if no pair joins them" with scenarios {
-  scenarios.run(main, autostart: false, () => {
-    expected = CommandResult {
-      stdout: """
-        Camera  Pictures  Marks  Offset     Drift         Tied to
-        ana            2      2  on time    gains 4.0s/h  true time
-        ben            2      2  0.7s fast  gains 1.5s/h  true time
-        Offsets are as of 2026-10-04 09:00:00 UTC, the earliest true time.
-
-        4 pictures in the timeline, 0 set apart.
-
-        """,
-    }
-
-    expect expected == run_race(
-      [("ana", ["09:00:00", "10:00:04"]), ("ben", ["09:00:00", "09:20:02"])],
-      [
-        gun,
-        "ana/2.jpg = 2026-10-04 10:00:00",
-        "ben/1.jpg = 2026-10-04 09:00:00",
-        "ben/2.jpg = 2026-10-04 09:20:00",
-      ],
-    )
-
-    expect run_command("-m marks --tolerance 60s ana ben").stdout
-      .contains("on time    gains 4.0s/h")
-  })
-}
-
 test "two true times that the pairs fit just as well are both flagged, whatever the folders' names"
     with scenarios {
-  scenarios.run(main, autostart: false, () => {
+  on_a_machine(() => {
     (ana, ben, cy) = each(("ana", "ben", "cy"), ("z", "y", "x"), ("zoe", "ben", "cy"))
     result = run_race(
       [
