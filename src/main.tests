@@ -545,108 +545,13 @@ test "two runs at once act as if one ran after the other" with scenarios {
   after_a_first_try(() => { check_concurrent(good_run, poor_run, busy: ["race is busy"]) })
 }
 
-const fix = "-m marks -o race --fix-exif ana ben cy"
+pub const fix = "-m marks -o race --fix-exif ana ben cy"
 
 // Returns the names and bytes of the files in race/, but for the marker and the report.
 pub fn copies_in_race() -> List<(Text, List<u8>)> {
   files_in("race/")
     .filter(path => path is not ("race/.straighten-timeline" | "race/report.txt"))
     .map(path => (copy path["race/".size..], read_file_bytes(path) else panic("it was listed")))
-}
-
-test "the timeline's copies get their names' times, and one that's set apart is as it was"
-    with scenarios {
-  at_the_race(() => {
-    originals = ["ana", "ben", "cy"].map(folder => contents_of(folder))
-    expected = CommandResult { exit_code: 1, stdout: "{report_with_cy}Exif times corrected: 4.\n" }
-    expect run_command("-m marks --fix-exif ana ben cy") == expected and files_in("race") == []
-    expect run_command(fix) == expected and read_file("race/report.txt") == expected.stdout
-    expect copies_in_race() == [
-      ("0001_2026-10-04_09-00-00_ana_1.jpg", ana_1("09:00:00")),
-      ("0002_2026-10-04_09-10-00_ben_a.tif", ben_a("09:10:00")),
-      ("0003_2026-10-04_09-20-00_ana_2.jpg", ana_2("09:20:00")),
-      ("0004_2026-10-04_09-20-00_ben_b.tif", ben_b("09:20:00")),
-      ("set-apart/cy/DCIM/1.tif", cy_1("09:45:00")),
-    ]
-
-    expect file_time("race/0004_2026-10-04_09-20-00_ben_b.tif") == "2026-10-04T09:20:00.000Z"
-    expect ["ana", "ben", "cy"].map(folder => contents_of(folder)) == originals
-  })
-}
-
-test "offsets and fractions are corrected, and a copy that's right already isn't counted"
-    with scenarios {
-  on_a_machine(() => {
-    on_time = Tags { ..tags_at("09:00:00"), utc_offset: "+00:00" }
-    write_file("ana/1.tif", raw(on_time, "ana 1"))
-    write_file("ben/1.tif", raw(Tags { ..tags_at("11:00:00"), utc_offset: "+02:00" }, "ben 1"))
-    write_file("cy/1.tif", raw(Tags { ..tags_at("09:00:00"), subsecond: "40" }, "cy 1"))
-    write_file("cy/2.tif", raw(Tags { ..tags_at("09:10:00"), subsecond: "65" }, "cy 2"))
-    marks = ["ana", "ben", "cy"].map(name => "{name}/1.tif = 2026-10-04 09:00:00\n")
-    write_file("marks", marks.join(""))
-    expect run_command(fix) == CommandResult {
-      stdout: """
-        Camera  Pictures  Marks  Offset     Drift         Tied to
-        ana            1      1  on time    not measured  true time
-        ben            1      1  on time    not measured  true time
-        cy             2      1  0.4s fast  not measured  true time
-        Offsets are as of 2026-10-04 09:00:00 UTC, the earliest true time.
-
-        4 pictures in the timeline, 0 set apart.
-        Exif times corrected: 3.
-
-        """,
-    }
-
-    expect copies_in_race().map(((_, bytes)) => bytes) == [
-      raw(on_time, "ana 1"),
-      raw(on_time, "ben 1"),
-      raw(Tags { ..tags_at("09:00:00"), subsecond: "00" }, "cy 1"),
-      raw(Tags { ..tags_at("09:10:00"), subsecond: "25" }, "cy 2"),
-    ]
-  })
-}
-
-test "a picture whose time has no room is copied as it is, and named" with scenarios {
-  on_a_machine(() => {
-    short = raw(Tags { taken: "2026:10:4 9:21:30", subsecond: "5" }, "ana 2")
-    write_file("ana/1.jpg", ana_1("09:01:30"))
-    write_file("ana/short.tif", short)
-    write_file("marks", gun)
-    expected = CommandResult {
-      exit_code: 1,
-      stdout: """
-        Camera  Pictures  Marks  Offset         Drift         Tied to
-        ana            2      1  1m 30.0s fast  not measured  true time
-        Offsets are as of 2026-10-04 09:00:00 UTC, the earliest true time.
-
-        2 pictures in the timeline, 0 set apart.
-        Exif times corrected: 1.
-
-        """,
-      stderr: "straighten: ana/short.tif has no room for its corrected Exif time, "
-        + "so its copy keeps the old one\n",
-    }
-
-    expect run_command("-m marks ana").exit_code == 0
-    expect run_command("-m marks --fix-exif ana") == expected
-    expect run_command("-m marks -o race --fix-exif ana") == expected
-    expect copies_in_race().map(((_, bytes)) => bytes) == [ana_1("09:00:00"), short]
-  })
-}
-
-test "a JPEG and a HEIC are corrected too, and a file with no Exif time isn't" with scenarios {
-  on_a_machine(() => {
-    image = "2026:10:04 09:01:30".repeat(30_000)
-    write_file("ana/1.jpg", jpeg(tags_at("09:01:30"), image))
-    write_file("ana/2.heic", heic(tags_at("09:02:30"), 1))
-    write_file("ana/3.mov", image)
-    write_file("marks", "{gun}\nana/3.mov = 2026-10-04 09:30:00")
-    result = run_command("-m marks -o race --fix-exif ana")
-    expect result.exit_code == 0 and result.stdout.ends_with("\nExif times corrected: 2.\n")
-    expect copies_in_race().map(((_, bytes)) => bytes)
-      == [jpeg(tags_at("09:00:00"), image), heic(tags_at("09:01:00"), 1), copy image.bytes]
-  })
 }
 
 const later_marks = """
