@@ -1,19 +1,63 @@
-// These tests run the real main on a simulated machine, whose time zone is UTC.
+// These tests, and those in scenes/, run the real main on a simulated machine, whose time zone is
+// UTC. Here are the helpers and the race that they share, and the tests of which folders are taken.
 import io
-import sim
 import server/scenarios {
-  CommandResult, check_all_or_nothing, check_concurrent, main_host, read_file, read_file_bytes,
-  remove_file, run_command, write_file,
+  CommandResult, main_host, read_file, read_file_bytes, run_command, write_file,
 }
-import ./sample_files { OtherTime, Tags, heic, jpeg, tiff }
+import ./sample_files { OtherTime, Tags, jpeg, tiff }
+
+with scenarios
 
 pub fn on_a_machine(scene: fn()) { scenarios.run(main, autostart: false, scene) }
+
+pub fn refused(message: Str) -> CommandResult {
+  CommandResult { exit_code: 2, stderr: "straighten: {message}\n" }
+}
+
+// Returns the paths of the files on the disk that begin this way.
+pub fn files_in(prefix: Str) -> List<Text> {
+  main_host().edit_disk(disk => disk.files.keys()).filter(path => path.starts_with(prefix)).sorted()
+}
+
+pub fn contents_of(folder: Str) -> List<(Text, List<u8>?)> {
+  files_in("{folder}/").map(path => (copy path[folder.size..], read_file_bytes(path)))
+}
+
+// Returns the names and bytes of the files in race/, but for the marker and the report.
+pub fn copies_in_race() -> List<(Text, List<u8>)> {
+  files_in("race/")
+    .filter(path => path is not ("race/.straighten-timeline" | "race/report.txt"))
+    .map(path => (copy path["race/".size..], read_file_bytes(path) else panic("it was listed")))
+}
+
+pub fn file_time(path: Str) -> Text {
+  stat = main_host().edit_disk(disk => {
+    with Fs, Disk, FileInfo, FileControl = edit disk { io.Folder.open_to_read(".").stat(path) }
+  })
+
+  "{Moment.from_seconds((stat else panic("it was listed")).modified.seconds)}"
+}
+
+pub fn time_of_day(seconds_after_nine: Int) -> Text {
+  seconds = 9 * 3_600 + seconds_after_nine
+  [seconds / 3_600, seconds / 60 % 60, seconds % 60].map(part => part.zero_pad(2)).join(":")
+}
 
 pub fn tags_at(time: Str) -> Tags { Tags { taken: "2026:10:04 {time}" } }
 
 pub fn picture(time: Str) -> List<u8> { jpeg(tags_at(time), image: time) }
 
 pub fn raw(tags: Tags, image: Str) -> List<u8> { concat([tiff(tags, is_big_endian: true), image]) }
+
+// Runs a race in which each folder has pictures 1.jpg, 2.jpg and so on, with these stamps.
+pub fn run_race(folders: [(Str, List<Str>)], marks: [Str]) -> CommandResult {
+  for (folder, stamps) in folders {
+    for i, stamp in stamps { write_file("{folder}/{i + 1}.jpg", picture(stamp)) }
+  }
+
+  write_file("marks", marks.join("\n"))
+  run_command("-m marks -o race {folders.map(((folder, _)) => folder).join(" ")}")
+}
 
 // The race's pictures, each with this Exif time. Ana's first has it in all three fields, and her
 // second was edited that evening.
@@ -49,10 +93,6 @@ pub fn at_the_race(scene: fn()) {
   })
 }
 
-pub fn refused(message: Str) -> CommandResult {
-  CommandResult { exit_code: 2, stderr: "straighten: {message}\n" }
-}
-
 pub const good_run = "-m marks -o race ana ben"
 
 pub const good_report = """
@@ -79,8 +119,40 @@ pub const report_with_cy = """
 
   """
 
-test "reports the clocks, however the folders are spelled, and passes over hidden files"
-    with scenarios {
+pub const poor_run = "-m poor -o race ana ben"
+
+// Leaves a timeline in race/ that was made from poor marks, with Ben set apart.
+pub fn after_a_first_try(scene: fn()) {
+  at_the_race(() => {
+    write_file("poor", "ana/1.jpg = 2026-10-04 07:00:00\n")
+    expect run_command(poor_run).exit_code == 1
+    scene()
+  })
+}
+
+pub const fix = "-m marks -o race --fix-exif ana ben cy"
+
+pub const bens_copy = "race/0004_2026-10-04_09-20-00_ben_b.tif"
+
+// These put Ana and Ben ten seconds later, and bring Cy in.
+pub const later_marks = """
+  ana/1.jpg = 2026-10-04 09:00:10
+  ben/b.tif = ana/2.jpg
+  cy/1.tif = 2026-10-04 09:45:00
+  """
+
+pub const later_report = """
+  Camera  Pictures  Marks  Offset            Drift         Tied to
+  ana            2      2  1m 20.0s fast     not measured  true time
+  ben            2      1  1h 0m 10.0s slow  not measured  ana
+  cy             1      1  on time           not measured  true time
+  Offsets are as of 2026-10-04 09:00:10 UTC, the earliest true time.
+
+  5 pictures in the timeline, 0 set apart.
+
+  """
+
+test "reports the clocks, however the folders are spelled, and passes over hidden files" {
   at_the_race(() => {
     write_file("ana/._1.jpg", "junk")
     write_file("ana/.thumbnails/1.jpg", "junk")
@@ -89,7 +161,7 @@ test "reports the clocks, however the folders are spelled, and passes over hidde
   })
 }
 
-test "exits with 1 if a camera is set apart or a mark is flagged" with scenarios {
+test "exits with 1 if a camera is set apart or a mark is flagged" {
   at_the_race(() => {
     write_file("none", "")
     unmarked = run_command("-m none ana ben")
@@ -102,7 +174,7 @@ test "exits with 1 if a camera is set apart or a mark is flagged" with scenarios
   })
 }
 
-test "refuses folders and marks that it can't use" with scenarios {
+test "refuses folders and marks that it can't use" {
   at_the_race(() => {
     write_file("other/ana/9.jpg", "x")
     write_file("empty/.hidden", "x")
@@ -122,12 +194,7 @@ test "refuses folders and marks that it can't use" with scenarios {
   })
 }
 
-// Returns the paths of the files on the disk that begin this way.
-pub fn files_in(prefix: Str) -> List<Text> {
-  main_host().edit_disk(disk => disk.files.keys()).filter(path => path.starts_with(prefix)).sorted()
-}
-
-test "copies everything, with an unmarked camera set apart" with scenarios {
+test "copies everything, with an unmarked camera set apart" {
   at_the_race(() => {
     write_file("dee/clips/c.mov", "movie")
     write_file("dee/empty", "")
@@ -149,30 +216,7 @@ test "copies everything, with an unmarked camera set apart" with scenarios {
   })
 }
 
-// Runs a race in which each folder has pictures 1.jpg, 2.jpg and so on, with these stamps.
-pub fn run_race(folders: [(Str, List<Str>)], marks: [Str]) -> CommandResult {
-  for (folder, stamps) in folders {
-    for i, stamp in stamps { write_file("{folder}/{i + 1}.jpg", picture(stamp)) }
-  }
-
-  write_file("marks", marks.join("\n"))
-  run_command("-m marks -o race {folders.map(((folder, _)) => folder).join(" ")}")
-}
-
-pub fn file_time(path: Str) -> Text {
-  stat = main_host().edit_disk(disk => {
-    with Fs, Disk, FileInfo, FileControl = edit disk { io.Folder.open_to_read(".").stat(path) }
-  })
-
-  "{Moment.from_seconds((stat else panic("it was listed")).modified.seconds)}"
-}
-
-pub fn time_of_day(seconds_after_nine: Int) -> Text {
-  seconds = 9 * 3_600 + seconds_after_nine
-  [seconds / 3_600, seconds / 60 % 60, seconds % 60].map(part => part.zero_pad(2)).join(":")
-}
-
-test "won't write among the originals" with scenarios {
+test "won't write among the originals" {
   at_the_race(() => {
     expect run_command("-m marks -o ana/race ana ben")
       == refused("ana/race has to be apart from the originals in ana")
@@ -183,29 +227,14 @@ test "won't write among the originals" with scenarios {
   })
 }
 
-pub const poor_run = "-m poor -o race ana ben"
-
-// Leaves a timeline in race/ that was made from poor marks, with Ben set apart.
-pub fn after_a_first_try(scene: fn()) {
-  at_the_race(() => {
-    write_file("poor", "ana/1.jpg = 2026-10-04 07:00:00\n")
-    expect run_command(poor_run).exit_code == 1
-    scene()
-  })
-}
-
-pub fn contents_of(folder: Str) -> List<(Text, List<u8>?)> {
-  files_in("{folder}/").map(path => (copy path[folder.size..], read_file_bytes(path)))
-}
-
-test "a timeline isn't taken for originals" with scenarios {
+test "a timeline isn't taken for originals" {
   after_a_first_try(() => {
     expect run_command("-m marks ana ben race")
       == refused("race holds an earlier timeline, and not just originals")
   })
 }
 
-test "corrected copies among the originals are refused, and each is named" with scenarios {
+test "corrected copies among the originals are refused, and each is named" {
   at_the_race(() => {
     write_file("ana/0001_2026-10-04_09-00-00_ana_1.jpg", picture("09:01:30"))
     expect run_command("-m marks ana ben").exit_code == 0
@@ -226,31 +255,3 @@ test "corrected copies among the originals are refused, and each is named" with 
     expect files_in("") == before
   })
 }
-
-pub const fix = "-m marks -o race --fix-exif ana ben cy"
-
-// Returns the names and bytes of the files in race/, but for the marker and the report.
-pub fn copies_in_race() -> List<(Text, List<u8>)> {
-  files_in("race/")
-    .filter(path => path is not ("race/.straighten-timeline" | "race/report.txt"))
-    .map(path => (copy path["race/".size..], read_file_bytes(path) else panic("it was listed")))
-}
-
-pub const later_marks = """
-  ana/1.jpg = 2026-10-04 09:00:10
-  ben/b.tif = ana/2.jpg
-  cy/1.tif = 2026-10-04 09:45:00
-  """
-
-pub const later_report = """
-  Camera  Pictures  Marks  Offset            Drift         Tied to
-  ana            2      2  1m 20.0s fast     not measured  true time
-  ben            2      1  1h 0m 10.0s slow  not measured  ana
-  cy             1      1  on time           not measured  true time
-  Offsets are as of 2026-10-04 09:00:10 UTC, the earliest true time.
-
-  5 pictures in the timeline, 0 set apart.
-
-  """
-
-pub const bens_copy = "race/0004_2026-10-04_09-20-00_ben_b.tif"
