@@ -105,6 +105,15 @@ pub const good_report = """
 
   """
 
+pub const report_of_gun_alone = """
+  Camera  Pictures  Marks  Offset         Drift         Tied to
+  ana            1      1  1m 30.0s fast  not measured  true time
+  Offsets are as of 2026-10-04 09:00:00 UTC, the earliest true time.
+
+  1 picture in the timeline, 0 set apart.
+
+  """
+
 pub const report_with_cy = """
   Camera  Pictures  Marks  Offset           Drift         Tied to
   ana            2      2  1m 30.0s fast    not measured  true time
@@ -213,6 +222,42 @@ test "copies everything, with an unmarked camera set apart" {
 
     expect read_file_bytes("race/0002_2026-10-04_09-10-00_ben_a.tif") == ben_a("08:10:00")
     expect read_file("race/set-apart/dee/clips/c.mov") == "movie"
+  })
+}
+
+test "each model in a folder is a camera, and so are its files with no Exif time" {
+  on_a_machine(() => {
+    cards = [("09:01:30", "Z 6"), ("08:10:00", "Pixel"), ("09:31:30", "Z 6")]
+    for i, (time, model) in cards {
+      write_file("ana/{i + 1}.tif", raw(Tags { ..tags_at(time), model }, time))
+    }
+
+    write_file("ana/clip.mov", "a film")
+    write_file("ana/.DS_Store", "hidden")
+    write_file("marks", "ana/1.tif = 2026-10-04 09:00:00\nana/2.tif = ana/3.tif\n")
+    expect run_command("-m marks -o race ana") == CommandResult {
+      exit_code: 1,
+      stdout: """
+        Camera            Pictures  Marks  Offset            Drift         Tied to
+        ana (Z 6)                2      2  1m 30.0s fast     not measured  true time
+        ana (Pixel)              1      1  1h 20m 0.0s slow  not measured  ana (Z 6)
+        ana (file times)         1      0  unknown
+        Offsets are as of 2026-10-04 09:00:00 UTC, the earliest true time.
+
+        These cameras are set apart, since no chain of marks ties them to a true time:
+          ana (file times)
+
+        3 pictures in the timeline, 1 set apart.
+
+        """,
+    }
+
+    expect copies_in_race().map(((name, _)) => name) == [
+      "0001_2026-10-04_09-00-00_ana_1.tif",
+      "0002_2026-10-04_09-30-00_ana_3.tif",
+      "0003_2026-10-04_09-30-00_ana_2.tif",
+      "set-apart/ana/clip.mov",
+    ]
   })
 }
 

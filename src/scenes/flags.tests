@@ -1,6 +1,6 @@
 // Which marks are flagged, and what the report says of them.
 import server/scenarios { CommandResult, run_command }
-import ../main { gun, on_a_machine, run_race, time_of_day }
+import ../main { files_in, gun, on_a_machine, run_race, time_of_day }
 
 with scenarios
 
@@ -92,6 +92,63 @@ test "two true times that the pairs fit just as well are both flagged, whatever 
 
         """,
     }
+  })
+}
+
+test "a loop of pairs that doesn't close is disputed, until one more mark settles it" {
+  on_a_machine(() => {
+    folders: List<(Str, List<Str>)> = [
+      ("ana", ["09:00:00", "09:02:00", "09:06:00"]),
+      ("ben", ["08:02:00", "08:03:00", "08:05:00"]),
+      ("cy", ["09:15:00", "09:16:00", "09:18:00"]),
+    ]
+
+    marks = [gun, "ana/2.jpg = ben/1.jpg", "ben/2.jpg = cy/3.jpg", "cy/2.jpg = ana/3.jpg"]
+    expect run_race(folders, marks) == CommandResult {
+      exit_code: 1,
+      stdout: """
+        Camera  Pictures  Marks  Offset   Drift         Tied to
+        ana            3      1  on time  not measured  true time
+        ben            3      0  unknown
+        cy             3      0  unknown
+        Offsets are as of 2026-10-04 09:00:00 UTC, the earliest true time.
+
+        These marks can't all be right, and none was used. Check them, or add more to settle it:
+          line 2: ana/2.jpg = ben/1.jpg
+          line 3: ben/2.jpg = cy/3.jpg
+          line 4: cy/2.jpg = ana/3.jpg
+
+        A mark may be off by 2.0s (--tolerance), and a clock may drift by 5s/h (--max-drift).
+
+        These cameras are set apart, since no chain of marks ties them to a true time:
+          ben
+          cy
+
+        3 pictures in the timeline, 6 set apart.
+
+        """,
+    }
+
+    expect run_race(folders, marks + ["ben/3.jpg = cy/1.jpg"]) == CommandResult {
+      exit_code: 1,
+      stdout: """
+        Camera  Pictures  Marks  Offset           Drift         Tied to
+        ana            3      3  on time          not measured  true time
+        ben            3      2  1h 0m 0.0s slow  not measured  ana
+        cy             3      2  10m 0.0s fast    not measured  ana
+        Offsets are as of 2026-10-04 09:00:00 UTC, the earliest true time.
+
+        These marks contradict the others, and weren't used:
+          line 3: ben/2.jpg = cy/3.jpg (off by 5m 0.0s)
+
+        A mark may be off by 2.0s (--tolerance), and a clock may drift by 5s/h (--max-drift).
+
+        9 pictures in the timeline, 0 set apart.
+
+        """,
+    }
+
+    expect files_in("race/0").size == 9 and files_in("race/set-apart") == []
   })
 }
 

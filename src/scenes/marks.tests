@@ -1,11 +1,40 @@
-// How a line of the marks file names a picture: by its copy, or in a folder that begins with #.
+// How the marks file is read, above all where it names copies or a folder that begins with #.
 import server/scenarios { CommandResult, run_command, write_file }
 import ../main {
   ana_1, ana_2, at_the_race, ben_a, ben_b, contents_of, copies_in_race, cy_1, files_in, good_marks,
-  gun, on_a_machine, picture, raw, refused, report_with_cy, run_race, tags_at,
+  gun, on_a_machine, picture, raw, refused, report_of_gun_alone, report_with_cy, run_race, tags_at,
 }
 
 with scenarios
+
+test "marks may have Windows line ends, a time with an offset, and no spaces around the =" {
+  on_a_machine(() => {
+    result = run_race(
+      [("cy", ["12:00:00"]), ("ben", ["08:00:00", "10:00:04"]), ("ana", ["09:00:00", "11:00:00"])],
+      [
+        "# The gun\r",
+        "ana/1.jpg = 2026-10-04T11:00:00+02:00\r",
+        "\r",
+        "ana/1.jpg = ben/1.jpg\r",
+        "ana/2.jpg=ben/2.jpg\r",
+        "ben/2.jpg = cy/1.jpg\r\n",
+      ],
+    )
+
+    expect result == CommandResult {
+      stdout: """
+        Camera  Pictures  Marks  Offset           Drift                  Tied to
+        ana            2      3  on time          not measured           true time
+        ben            2      3  1h 0m 0.0s slow  gains 2.0s/h, roughly  ana
+        cy             1      1  1h 0m 0.0s fast  not measured           ben
+        Offsets are as of 2026-10-04 09:00:00 UTC, the earliest true time.
+
+        5 pictures in the timeline, 0 set apart.
+
+        """,
+    }
+  })
+}
 
 fn rerun_with(marks: Str, options: Str = "") -> CommandResult {
   write_file("marks", marks)
@@ -130,6 +159,28 @@ test "marks by copies give what those by originals do, even once the copies have
     by_originals = "ana/1.jpg = 2026-10-04 09:05:00\nana/2.jpg = ben/b.tif\nben/a.tif = cy/1.tif"
     expect rerun_with(each(by_copies, by_originals), " --fix-exif") == expected
     expect contents_of("race") == written
+  })
+}
+
+test "a copy's name that two originals could have is refused" {
+  on_a_machine(() => {
+    write_file("ana/100/1.jpg", picture("09:01:30"))
+    write_file("ana/101/1.jpg", picture("09:21:30"))
+    write_file("marks", "race/0001_2026-10-04_09-01-30_ana_1.jpg = 2026-10-04 09:00:00\n")
+    result = run_command("-m marks -o race ana")
+    expect result.exit_code == 2 and result.stdout == "" and result.stderr.contains("ana/101/1.jpg")
+  })
+}
+
+test "a copy's name that's too long loses its middle, and a mark may use it" {
+  on_a_machine(() => {
+    name = "start-{"x".repeat(234)}-end.jpg"
+    whole = "0001_2026-10-04_09-00-00_ana_{name}"
+    short = "{whole[..200]}~{whole[whole.size - 54..]}"
+    write_file("ana/{name}", picture("09:01:30"))
+    write_file("marks", "race/{short.replace("09-00-00", "09-01-30")} = 2026-10-04 09:00:00\n")
+    expect run_command("-m marks -o race ana") == CommandResult { stdout: report_of_gun_alone }
+    expect files_in("race/0") == ["race/{short}"]
   })
 }
 

@@ -6,7 +6,8 @@ import server/scenarios {
 }
 import ../main {
   after_a_first_try, ana_1, ana_2, at_the_race, ben_b, bens_copy, contents_of, files_in, fix,
-  good_report, good_run, later_marks, later_report, poor_run,
+  good_report, good_run, gun, later_marks, later_report, on_a_machine, poor_run,
+  report_of_gun_alone,
 }
 
 with scenarios
@@ -264,6 +265,21 @@ test "corrected copies are cleared away, wherever a rerun was killed or lost its
 
     expect run_command("-m marks -o race ana ben cy") == CommandResult { stdout: later_report }
     expect files_in(".") == [] and files_in("race-") == []
+  })
+}
+
+test "of what a killed run left, just the file that isn't a copy is kept" {
+  on_a_machine(() => {
+    write_file("ana/1.jpg", ana_1("09:01:30"))
+    write_file("marks", gun)
+    left = ".partial-timeline-of-race/new"
+    write_file("{left}/winner.txt", "Ben won")
+    write_file("{left}/0001_2026-10-04_09-00-00_ana_1.jpg", ana_1("09:01:30"))
+    expect run_command("-m marks -o race ana")
+      == CommandResult { exit_code: 1, stdout: report_of_gun_alone, stderr: kept_message }
+    expect files_in("race-") == ["race-kept/winner.txt"]
+    expect read_file("race-kept/winner.txt") == "Ben won" and files_in(".") == []
+    expect not main_host().edit_disk(disk => disk.folders.has(".partial-timeline-of-race"))
   })
 }
 

@@ -80,6 +80,28 @@ test "three true times that disagree a little are each shown as typed" {
   })
 }
 
+test "true times that agree within a wider tolerance are shown as typed, with no drift between" {
+  on_a_machine(() => {
+    for i, stamp in ["09:00:00", "09:05:00", "09:10:06"] {
+      write_file("ana/{i + 1}.jpg", picture(stamp))
+    }
+
+    write_file("marks", "{gun}\nana/3.jpg = 2026-10-04 09:10:00\n")
+    expect run_command("-m marks -o race --tolerance 5s ana") == CommandResult {
+      stdout: """
+        Camera  Pictures  Marks  Offset     Drift         Tied to
+        ana            3      2  3.0s fast  not measured  true time
+        Offsets are as of 2026-10-04 09:00:00 UTC, the earliest true time.
+
+        3 pictures in the timeline, 0 set apart.
+
+        """,
+    }
+
+    expect_copies([("09:00:00", "ana_1"), ("09:04:57", "ana_2"), ("09:10:00", "ana_3")])
+  })
+}
+
 test "a flagged true time isn't shown, and doesn't cost its picture the one that's right" {
   on_a_machine(() => {
     marks = [
