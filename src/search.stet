@@ -3,23 +3,43 @@
 // It finds one explanation, and then asks of each of its marks: what if that one is right after
 // all? So it can overlook another explanation that's as good.
 import ./estimate { agree }
-import ./explanations { Dropped, doubt_margin }
+import ./explanations { Dropped, doubt_margin, doubt_without, without }
 import ./fit { Fit, Freedom, Setup }
 import ./marks { Mark }
 
-// `dropped` has positions in the list of marks.
-data Explanation { dropped: Set<Int>, doubt: Int }
+// The marks that have been dropped so far. They get their second chances in the `order` in which
+// that was done, which can decide what the search finds.
+data Guess { dropped: Dropped, order: List<Size> = [] }
+
+fn Guess.size(self) -> Size { @order.size }
+
+fn Guess.drop(edit self, mark: Size) {
+  @dropped[mark] = true
+  @order.push(mark)
+}
+
+fn Guess.sparing(take self, spared: [Size]) -> Guess {
+  for mark in spared { @dropped[mark] = false }
+  @order.retain(mark => not spared.has(mark))
+  self
+}
+
+// A guess without which the other marks agree.
+data Explanation { guess: Guess, doubt: Int }
+
+// Less is better.
+fn Explanation.cost(self) -> (Size, Int) { (@guess.size(), @doubt) }
 
 pub fn best_by_search(setup: Setup, marks: [Mark]) -> List<Dropped> {
-  var best = explain(setup, marks, Set(), Set(), marks.size)
+  var best = explain(setup, marks, Guess { dropped: marks.map(_ => false) }, [], marks.size)
     else panic("with every mark dropped, none is left to disagree")
 
   loop {
     found = explanations_near(setup, marks, best)
-    leader = found.min_by(each => (each.dropped.size, each.doubt)) else panic("it has `best`")
+    leader = found.min_by(each => each.cost()) else panic("it has `best`")
     most_doubt = leader.doubt + doubt_margin(setup)
-    if leader.dropped.size == best.dropped.size and best.doubt <= most_doubt {
-      return found.filter(each => each.doubt <= most_doubt).map(each => flags(marks, each.dropped))
+    if leader.guess.size() == best.guess.size() and best.doubt <= most_doubt {
+      return found.filter(each => each.doubt <= most_doubt).map(each => each.guess.dropped)
     }
 
     best = leader
@@ -29,19 +49,19 @@ pub fn best_by_search(setup: Setup, marks: [Mark]) -> List<Dropped> {
 // Returns `start`, and the explanations that are no larger and come from sparing a suspect. A mark
 // that takes the blame in its place gets its turn too, while those before it stay spared.
 fn explanations_near(setup: Setup, marks: [Mark], start: Explanation) -> List<Explanation> {
-  var found = [start].list(), suspects = copy start.dropped, turns = Deque<(Size, Set<Int>)>()
-  for suspect in start.dropped { turns.push_back((0, Set.of([suspect]))) }
+  var found = [start].list(), has_turn = copy start.guess.dropped
+  var turns = Deque<(Size, List<Size>)>()
+  for suspect in start.guess.order { turns.push_back((0, [suspect])) }
 
-  size = start.dropped.size
+  size = start.guess.size()
   while turns.pop_front() is some((from, spared)) {
-    still_dropped = found[from].dropped.difference(spared)
-    other = explain(setup, marks, still_dropped, spared, 2 * size) else continue
-    if other.dropped.size > size { continue }
-    for suspect in other.dropped.difference(suspects) {
-      turns.push_back((found.size, spared.union(Set.of([suspect]))))
+    other = explain(setup, marks, found[from].guess.sparing(spared), spared, 2 * size) else continue
+    if other.guess.size() > size { continue }
+    for suspect in other.guess.order {
+      if not has_turn[suspect] { turns.push_back((found.size, spared + [suspect])) }
+      has_turn[suspect] = true
     }
 
-    suspects.add_all(other.dropped)
     found.push(other)
   }
 
@@ -53,64 +73,50 @@ fn explanations_near(setup: Setup, marks: [Mark], start: Explanation) -> List<Ex
 fn explain(
   setup: Setup,
   marks: [Mark],
-  already_dropped: Set<Int>,
-  spared: Set<Int>,
+  start: Guess,
+  spared: [Size],
   max_dropped: Int,
 ) -> Explanation? {
   found = [Freedom.bounded, Freedom.held].filter_map(ranking => {
-    too_many =
-      try drop_until_agreed(setup, marks, copy already_dropped, spared, max_dropped, ranking)
-    dropped = take_back_harmless(setup, marks, too_many)
-    doubt = explanations.doubt_without(setup, marks, flags(marks, dropped))
-      else panic("the other marks agree")
-
-    Explanation { dropped, doubt }
+    too_many = try drop_until_agreed(setup, marks, copy start, spared, max_dropped, ranking)
+    guess = take_back_harmless(setup, marks, too_many)
+    doubt = doubt_without(setup, marks, guess.dropped) else panic("the other marks agree")
+    Explanation { guess, doubt }
   })
 
-  found.min_by(each => (each.dropped.size, each.doubt))
+  found.min_by(each => each.cost())
 }
 
 // Drops the mark with the most strain, over and over. Returns none if that takes too many.
 fn drop_until_agreed(
   setup: Setup,
   marks: [Mark],
-  take dropped: Set<Int>,
-  spared: Set<Int>,
+  take guess: Guess,
+  spared: [Size],
   max_dropped: Int,
   ranking: Freedom,
-) -> Set<Int>? {
-  while not agree(setup, without(marks, dropped)) {
-    if dropped.size >= max_dropped { return none }
-    current = fit_all(setup, without(marks, dropped), ranking)
-    candidates = positions(marks).filter(i => not dropped.has(i) and not spared.has(i))
+) -> Guess? {
+  may_drop = List.filled_by(marks.size, i => Size(i)).filter(i => not spared.has(i))
+  loop {
+    rest = without(marks, guess.dropped)
+    if agree(setup, rest) { return guess }
+    if guess.size() >= max_dropped { return none }
+
+    current = Fit.new(setup, rest, setup.outings.map(_ => ranking))
+    candidates = may_drop.filter(i => not guess.dropped[i])
 
     // Strains that differ only by rounding are a tie, which each ranking breaks its own way.
     direction = if ranking is :held { 1 } else { -1 }
-    dropped.add(try candidates.max_by(i => (F32(current.strain(marks[i])), direction * i)))
+    guess.drop(try candidates.max_by(i => (F32(current.strain(marks[i])), direction * i)))
+  }
+}
+
+fn take_back_harmless(setup: Setup, marks: [Mark], take guess: Guess) -> Guess {
+  suspects = copy guess.order
+  for suspect in suspects {
+    fewer = guess.sparing([suspect])
+    if agree(setup, without(marks, fewer.dropped)) { guess = fewer }
   }
 
-  dropped
+  guess
 }
-
-fn take_back_harmless(setup: Setup, marks: [Mark], take dropped: Set<Int>) -> Set<Int> {
-  for suspect in dropped.keys() {
-    fewer = dropped.difference(Set.of([suspect]))
-    if agree(setup, without(marks, fewer)) { dropped = fewer }
-  }
-
-  dropped
-}
-
-fn fit_all(setup: Setup, marks: [Mark], freedom: Freedom) -> Fit {
-  Fit.new(setup, marks, setup.outings.map(_ => freedom))
-}
-
-fn without(marks: [Mark], dropped: Set<Int>) -> List<Mark> {
-  explanations.without(marks, flags(marks, dropped))
-}
-
-fn flags(marks: [Mark], dropped: Set<Int>) -> Dropped {
-  List.filled_by(marks.size, i => dropped.has(i))
-}
-
-fn positions(marks: [Mark]) -> List<Int> { List.filled_by(marks.size, i => i) }
