@@ -2,10 +2,10 @@
 //
 // A folder usually holds one camera. But pictures from a second model, or files that have only a
 // file time, were stamped by another clock, and correcting them with the first would be a guess.
-import ./correction { Millis }
 import ./exif { Stamp }
 import ./marks { Reading }
 import ./outings { Outing, outings_of }
+import ./units { Millis }
 
 // `name` is a path below the folder.
 pub data Original { name: Text, size: Int, modified: Millis, stamp: Stamp? }

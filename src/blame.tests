@@ -1,8 +1,8 @@
 import random
 import ./chains
-import ./correction { SecondsPerHour }
 import ./estimate { estimate }
 import ./races { FewExtremes, Race, TestClock, extreme_marks, extreme_outings }
+import ./units { SecondsPerHour }
 
 // These races are small enough to try every set, so the search for larger ones is run beside that.
 fn verdicts_of(race: Race) -> List<Verdict> {

@@ -3,7 +3,8 @@
 part proofs/conversion
 
 import big { Integer }
-import ./correction { Correction, Millis, SecondsPerHour, exact_rate }
+import ./correction { Correction, exact_rate }
+import ./units { Millis, SecondsPerHour }
 
 // No real clock is this far off. The limit keeps every true time within an Int.
 const max_offset_ms = 1 << 61

@@ -1,8 +1,5 @@
 // How one clock's readings turn into true times.
-import time
-
-// What a clock shows, or a true time, in milliseconds since the start of 1970.
-pub type Millis = Int where time.min_millis <= it <= time.max_millis
+import ./units { Millis, SecondsPerHour }
 
 // A corrected time, which may be past the calendar's ends if the marks are absurd.
 pub type WideMillis = Int where -(1 << 60) <= it <= 1 << 60
@@ -12,8 +9,6 @@ pub const exact_rate = 1_000_000_000
 // The true nanoseconds that pass while a clock counts one second. It's positive, so correcting a
 // clock can't turn its pictures around.
 pub type Rate = Int where exact_rate / 2 <= it <= exact_rate * 3 / 2
-
-pub type SecondsPerHour = Int where 1 <= it <= 900
 
 // A straight line: the clock showed `pivot` at `true_pivot`, and runs at a steady rate.
 pub data Correction { pivot: Millis, true_pivot: WideMillis, rate: Rate = exact_rate }

@@ -2,7 +2,6 @@
 import random
 import zone
 import ./album { Album, Folder, Original }
-import ./correction { Millis }
 import ./fit { Setup }
 import ./marks { Mark, Reading }
 import ./moments { Side, Tie }
@@ -10,6 +9,7 @@ import ./placing
 import ./samples { start_ms, unstamped }
 import ./solution
 import ./timeline
+import ./units { Millis }
 
 const lap_count = 4
 

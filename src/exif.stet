@@ -3,8 +3,8 @@
 //
 // `fetch(at, size)` returns those bytes of the file, or none if the file ends first.
 import zone
-import ./correction { Millis }
 import ./heif
+import ./units { Millis }
 
 // `wall` is the time on the camera's display, counted as if it were UTC. `utc` is the same time
 // less the camera's offset from UTC, if it recorded one. Without `has_fraction`, the picture could

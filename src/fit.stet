@@ -1,9 +1,10 @@
 // Finds the offsets and drifts that suit a set of marks best, taking every mark at its word.
 import ./chains
-import ./correction { Correction, Millis, Rate, SecondsPerHour, WideMillis, exact_rate, unchanged }
+import ./correction { Correction, Rate, WideMillis, exact_rate, unchanged }
 import ./least_squares { Equations }
 import ./marks { Mark, Reading }
 import ./outings { Outing }
+import ./units { Millis, SecondsPerHour }
 
 pub type ToleranceMs = Int where 100 <= it <= 3_600_000
 

@@ -7,7 +7,6 @@ import settings
 import sockets
 import system
 import zone
-import ./correction { SecondsPerHour }
 import ./fit { Setup, ToleranceMs }
 import ./fixes { Fixes }
 import ./marks_file { MarksFile }
@@ -19,6 +18,7 @@ import ./solution
 import ./sources { Sources, check_outside }
 import ./staging
 import ./timeline { PlannedCopy }
+import ./units { SecondsPerHour }
 
 // Merges photographers' folders into one timeline, correcting each camera's clock.
 //

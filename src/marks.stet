@@ -1,5 +1,5 @@
 // What the organizer knows: that two clocks showed these times at one moment.
-import ./correction { Millis }
+import ./units { Millis }
 
 // Clocks are numbered like the cameras. True time counts as one more clock, after the last camera,
 // so a true time is just another mark.

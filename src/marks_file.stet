@@ -8,11 +8,11 @@ import unicode
 import zone { Zone }
 import ./album { Album }
 import ./blame { Verdict }
-import ./correction { Millis }
 import ./marks { Mark, Reading }
 import ./moments { Side, Tie }
 import ./names { Names, are_all_that_fit, is_name_of_original }
 import ./timeline
+import ./units { Millis }
 
 // `ties` has each mark by its pictures, and `texts` has it as it was written.
 pub data MarksFile { marks: List<Mark> = [], ties: List<Tie> = [], texts: List<Text> = [] }

@@ -1,5 +1,5 @@
 // Finds the pictures that the marks put at a typed time, directly or through a chain of pairs.
-import ./correction { Millis }
+import ./units { Millis }
 
 // One side of a mark. A picture is a position in the album.
 pub type Side = picture(Size) | true_time(Millis)

@@ -1,6 +1,6 @@
 import zone { Zone }
-import ./correction { Millis }
 import ./samples { folder }
+import ./units { Millis }
 
 // Each picture has a folder of its own, so they keep this order.
 fn album_of(pictures: [(Str, Str)]) -> Album {

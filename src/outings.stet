@@ -1,6 +1,6 @@
 // Tells the race's pictures from the others on a card, which may be from last week or last year.
-import ./correction { Millis }
 import ./marks { Mark }
+import ./units { Millis }
 
 // A camera's first and last reading in a run of pictures that has no night in it.
 pub data Outing { first: Millis, last: Millis }

@@ -1,7 +1,7 @@
 // Works out which bytes of a picture have to change for its Exif data to show another time.
 import zone { Zone }
-import ./correction { Millis }
 import ./exif { Field, TimeFields, Times, parse_time, text_of, time_pattern }
+import ./units { Millis }
 
 // New bytes for one of a file's fields.
 pub data Patch { field: Field, bytes: List<u8> } where bytes.size == field.bytes.size

@@ -1,11 +1,12 @@
 // Made-up races whose true times are known, for the solver's tests.
 import random
 import time
-import ./correction { Correction, Millis }
+import ./correction { Correction }
 import ./fit { Setup }
 import ./marks { Mark, Reading }
 import ./outings { Outing }
 import ./samples { start_ms }
+import ./units { Millis }
 
 // A clock that's `ahead` by some seconds at the start, and gains `gain` seconds an hour.
 pub data TestClock { ahead: F64 = 0.0, gain: F64 = 0.0 }

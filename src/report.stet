@@ -4,11 +4,12 @@ import unicode
 import zone { Zone }
 import ./album { Album }
 import ./blame { Verdict }
-import ./correction { Correction, Millis }
+import ./correction { Correction }
 import ./estimate { Drift, has_unusual_drift }
 import ./fit { Setup }
 import ./marks_file { MarksFile }
 import ./solution { Solution }
+import ./units { Millis }
 
 pub fn report(
   album: Album,

@@ -1,9 +1,9 @@
 // Made-up times, folders and marks that several modules' tests use.
 import zone { Zone }
 import ./album { Folder, Original }
-import ./correction { Millis }
 import ./exif { Stamp }
 import ./moments { Tie }
+import ./units { Millis }
 
 // The race starts at 2026-10-04 09:00:00 UTC.
 pub const start_ms = 1_791_104_400_000

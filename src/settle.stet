@@ -6,11 +6,12 @@
 import big { Integer }
 import ./chains
 import ./conversion { Conversion, exact_true_time }
-import ./correction { Correction, Millis, exact_rate }
+import ./correction { Correction, exact_rate }
 import ./estimate { Estimate, nearest_first, pinned_down }
 import ./exact_equations { Equation, System, Values }
 import ./fit { Setup }
 import ./marks { Mark, Reading }
+import ./units { Millis }
 
 // Returns a conversion for each clock of one group, the true one included.
 pub fn settle(setup: Setup, marks: [Mark], fitted: Estimate) -> List<Conversion> {

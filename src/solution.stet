@@ -2,12 +2,13 @@
 import ./blame { Judgment, Verdict }
 import ./chains { Link }
 import ./conversion { Conversion, exact_true_time }
-import ./correction { Correction, Millis, unchanged }
+import ./correction { Correction, unchanged }
 import ./estimate { Drift, agree, estimate, group_agrees }
 import ./fit { Setup }
 import ./groups { Split, split }
 import ./marks { Mark, Reading }
 import ./settle { settle }
+import ./units { Millis }
 
 // `verdicts` has one for each mark, `drifts` one for each camera, and the last three one for each
 // clock, which is none if it's set apart. The report goes by a clock's correction, and the copies

@@ -1,5 +1,6 @@
 import random
 import ./races { Camera, FewExtremes, Race, TestClock, extreme_marks, extreme_outings }
+import ./units { SecondsPerHour }
 
 test "a camera whose only chain is disputed is set apart, with those beyond it" {
   var race = Race { clocks: List.filled(4, TestClock { ahead: 30.0 }) }
@@ -42,7 +43,7 @@ test "the clocks are the same without the flagged marks" (given: FewMarks) {
 test "readings from any century are solved, and true time stays as it is" (
   given: FewExtremes,
   tolerance_ms: fit.ToleranceMs,
-  max_drift: correction.SecondsPerHour,
+  max_drift: SecondsPerHour,
 ) {
   found = solve(Setup { outings: extreme_outings(), tolerance_ms, max_drift }, extreme_marks(given))
   expect found.corrections[3] == Correction { pivot: 0, true_pivot: 0 }
@@ -104,7 +105,7 @@ test "right marks aren't flagged when one clock loses much and the others gain m
 }
 
 // The claim about marks that agree goes by the fit. This goes by the clocks that made the marks.
-fn check_right_marks(seed: Int, max_drift: correction.SecondsPerHour) {
+fn check_right_marks(seed: Int, max_drift: SecondsPerHour) {
   var rng = random.new(seed), race = Race.sparse(seed, 0.0, 0.0)
 
   // Half of the clocks are as near to the limit as is promised.
@@ -121,7 +122,7 @@ fn check_right_marks(seed: Int, max_drift: correction.SecondsPerHour) {
 }
 
 test "right marks are never flagged, if every clock's drift is within the limit" {
-  max_drift: correction.SecondsPerHour = each(2, 5, 30, 900)
+  max_drift: SecondsPerHour = each(2, 5, 30, 900)
   for seed in 0..1_000 { check_right_marks(seed, max_drift) }
 }
 

@@ -1,11 +1,11 @@
 // Finds the originals in the photographers' folders, which are only ever opened to read.
 import io
 import ./album { Album, Folder, Original }
-import ./correction { Millis }
 import ./exif
 import ./fingerprint { Fingerprint }
 import ./marker { marker_name }
 import ./refusal { refusal }
+import ./units { Millis }
 
 // `folders` are in the order of the album's names. `skipped` has the paths of links and the like.
 pub type Sources {

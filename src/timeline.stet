@@ -2,8 +2,8 @@
 import time { max_millis, min_millis }
 import zone { Zone }
 import ./album { Album, Original }
-import ./correction { Millis }
 import ./numbering
+import ./units { Millis }
 
 // `picture` is a position in the album.
 data Slot { picture: Size, true_time: Int }
