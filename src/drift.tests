@@ -6,7 +6,7 @@ import ./solution { Solution, solve }
 // Returns the seconds that a camera gains in an hour by each kind of clock, less what it truly
 // does.
 fn drift_errors(race: Race, found: Solution, camera: Size) -> List<F64> {
-  (some(fitted), some(exact)) = (found.corrections[camera], found.conversions[camera]) else {
+  (some(fitted), some(exact)) = (found.fitted[camera], found.exact[camera]) else {
     panic("the camera has a chain")
   }
 
@@ -101,7 +101,7 @@ fn misses(found: Solution) -> List<F64> {
   var fitted = 0, exact = 0
   for mark in found.trusted {
     (some(first), some(second)) =
-      (found.conversions[mark.first.clock], found.conversions[mark.second.clock]) else continue
+      (found.exact[mark.first.clock], found.exact[mark.second.clock]) else continue
     fitted += (found.miss_ms(mark) else panic("both are corrected")).pow(2)
     exact += (first.true_time(mark.first.shown) - second.true_time(mark.second.shown)).pow(2)
   }

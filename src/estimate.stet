@@ -1,8 +1,8 @@
 // Decides which drifts the marks really show. Two marks a minute apart that differ by a second
 // would give a drift of a minute an hour, and wreck the rest of the day.
 import ./chains
-import ./correction { Correction }
 import ./fit { Fit, Freedom, Setup }
+import ./fitted_clock { FittedClock }
 import ./groups { split }
 import ./marks { Mark }
 import ./outings { marked_span }
@@ -10,8 +10,8 @@ import ./outings { marked_span }
 // A `rough` drift is needed to make the marks agree, or is only known compared with other cameras.
 pub type Drift = unmeasured | rough | measured
 
-// `corrections` has one for each clock, and the others one for each camera.
-pub data Estimate { corrections: List<Correction>, drifts: List<Drift>, freedoms: List<Freedom> }
+// Each list goes by the cameras, and `clocks` has the true clock too.
+pub data Estimate { clocks: List<FittedClock>, drifts: List<Drift>, freedoms: List<Freedom> }
 
 // A second's error in the marks may grow to this many, over the outings that they're from.
 // Two true times meet that if they cover about a quarter of that time.
@@ -23,7 +23,7 @@ const max_usual_gain = 5.0
 // Takes one group's cameras and marks. Returns none if the marks contradict each other.
 pub fn estimate(setup: Setup, marks: [Mark]) -> Estimate? {
   claim (result is not none) == group_agrees(setup, marks)
-  claim if result is some(found) { fit.suits(setup, found.corrections, marks) }
+  claim if result is some(found) { fit.suits(setup, found.clocks, marks) }
 
   var draft = try Draft.first(setup, marks)
   is_measured = pinned_down(setup, marks, draft.freedoms)
@@ -34,7 +34,7 @@ pub fn estimate(setup: Setup, marks: [Mark]) -> Estimate? {
     if draft.holding(setup, marks, [camera]) is some(next) { draft = next }
   }
 
-  Draft { freedoms, corrections, .. } = draft.finished(setup, marks)
+  Draft { freedoms, clocks, .. } = draft.finished(setup, marks)
   drifts = List.filled_by(freedoms.size, camera => {
     if freedoms[camera] is :held {
       Drift.unmeasured
@@ -45,13 +45,13 @@ pub fn estimate(setup: Setup, marks: [Mark]) -> Estimate? {
     }
   })
 
-  Estimate { corrections, drifts, freedoms }
+  Estimate { clocks, drifts, freedoms }
 }
 
-// Returns the sets of corrections that one group's marks are judged by, of which there are none if
+// Returns the sets of clocks that one group's marks are judged by, of which there are none if
 // they disagree. Where the marks can't say which clock drifts, `estimate` picks one to hold. No
 // blame may rest on that choice, so this gives each clock a turn.
-pub fn alternatives(setup: Setup, marks: [Mark]) -> List<List<Correction>> {
+pub fn alternatives(setup: Setup, marks: [Mark]) -> List<List<FittedClock>> {
   claim result.is_empty() != group_agrees(setup, marks)
 
   first = Draft.first(setup, marks) else return []
@@ -62,7 +62,7 @@ pub fn alternatives(setup: Setup, marks: [Mark]) -> List<List<Correction>> {
   base = first.holding(setup, marks, unseen) else first
   var drafts = base.unsettled(setup, marks).filter_map(each => base.holding(setup, marks, [each]))
   if drafts.is_empty() { drafts.push(base) }
-  drafts.map(draft => draft.finished(setup, marks).corrections)
+  drafts.map(draft => draft.finished(setup, marks).clocks)
 }
 
 // Whether the best fit keeps every mark within the tolerance, and every drift within the limit.
@@ -71,24 +71,24 @@ pub fn agree(setup: Setup, marks: [Mark]) -> Bool {
 }
 
 pub fn group_agrees(setup: Setup, marks: [Mark]) -> Bool {
-  fit.eased_corrections(setup, marks, setup.outings.map(_ => Freedom.bounded)) is not none
+  fit.eased_clocks(setup, marks, setup.outings.map(_ => Freedom.bounded)) is not none
 }
 
 // An unusual drift is allowed, but is more often a wrong mark than a bad clock.
-pub fn has_unusual_drift(correction: Correction) -> Bool {
-  correction.gain_per_hour().abs() > max_usual_gain
+pub fn has_unusual_drift(clock: FittedClock) -> Bool {
+  clock.gain_per_hour().abs() > max_usual_gain
 }
 
 // Clocks that suit the marks, while it's still being decided which drifts to hold at zero.
-data Draft { freedoms: List<Freedom>, corrections: List<Correction>, is_eased: Bool }
+data Draft { freedoms: List<Freedom>, clocks: List<FittedClock>, is_eased: Bool }
 
 fn Draft.first(setup: Setup, marks: [Mark]) -> Draft? {
   freedoms = setup.outings.map(_ => Freedom.bounded)
-  corrections = try fit.eased_corrections(setup, marks, freedoms)
+  clocks = try fit.eased_clocks(setup, marks, freedoms)
 
   // Easing drives drifts toward the limit, so it's only used on marks that can't agree without it.
-  is_eased = Fit.new(setup, marks, freedoms).corrections(setup, marks) is none
-  Draft { freedoms, corrections, is_eased }
+  is_eased = Fit.new(setup, marks, freedoms).clocks(setup, marks) is none
+  Draft { freedoms, clocks, is_eased }
 }
 
 // Returns the cameras whose drifts are neither held nor pinned down.
@@ -101,7 +101,7 @@ fn Draft.unsettled(self, setup: Setup, marks: [Mark]) -> List<Size> {
 fn Draft.holding(self, setup: Setup, marks: [Mark], cameras: [Size]) -> Draft? {
   var freedoms = copy @freedoms
   for camera in cameras { freedoms[camera] = :held }
-  Draft { corrections: try @refit(setup, marks, freedoms), freedoms, is_eased: @is_eased }
+  Draft { clocks: try @refit(setup, marks, freedoms), freedoms, is_eased: @is_eased }
 }
 
 // A drift that's pinned down needs no pull toward zero, which would leave it a little short.
@@ -111,15 +111,15 @@ fn Draft.finished(self, setup: Setup, marks: [Mark]) -> Draft {
     if is_pinned and freedoms[camera] is :bounded { freedoms[camera] = :free }
   }
 
-  corrections = @refit(setup, marks, freedoms) else @corrections
-  Draft { corrections, freedoms, is_eased: @is_eased }
+  clocks = @refit(setup, marks, freedoms) else @clocks
+  Draft { clocks, freedoms, is_eased: @is_eased }
 }
 
-fn Draft.refit(self, setup: Setup, marks: [Mark], freedoms: [Freedom]) -> List<Correction>? {
+fn Draft.refit(self, setup: Setup, marks: [Mark], freedoms: [Freedom]) -> List<FittedClock>? {
   claim if result is some(found) { fit.suits(setup, found, marks) }
 
-  if @is_eased { return fit.eased_corrections(setup, marks, freedoms) }
-  Fit.new(setup, marks, freedoms).corrections(setup, marks)
+  if @is_eased { return fit.eased_clocks(setup, marks, freedoms) }
+  Fit.new(setup, marks, freedoms).clocks(setup, marks)
 }
 
 // Whether the marks would settle this camera's drift if no other clock had any.

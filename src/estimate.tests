@@ -8,7 +8,7 @@ test "one true time gives an offset and no drift" {
   var race = Race { clocks: [TestClock { ahead: 42.0 }] }
   race.true_time(0, 15)
   found = estimate_of(race)
-  expect found.drifts == [:unmeasured] and race.error_ms(0, found.corrections[0]) == 0
+  expect found.drifts == [:unmeasured] and race.error_ms(0, found.clocks[0]) == 0
 }
 
 test "true times that are far apart give the exact drift" {
@@ -16,7 +16,7 @@ test "true times that are far apart give the exact drift" {
   race.true_time(0, 20)
   race.true_time(0, 80)
   found = estimate_of(race)
-  expect found.drifts == [:measured] and race.error_ms(0, found.corrections[0]) <= 2
+  expect found.drifts == [:measured] and race.error_ms(0, found.clocks[0]) <= 2
 }
 
 test "a second of doubt in marks that are close together isn't taken for drift" {
@@ -24,7 +24,7 @@ test "a second of doubt in marks that are close together isn't taken for drift" 
   race.true_time(0, 0, late: 0.5)
   race.true_time(0, each(1, 5, 20), late: -0.5)
   found = estimate_of(race)
-  expect found.drifts == [:unmeasured] and race.error_ms(0, found.corrections[0]) == 0
+  expect found.drifts == [:unmeasured] and race.error_ms(0, found.clocks[0]) == 0
 }
 
 test "a drift that the marks can't do without is used, but is rough" {
@@ -32,7 +32,7 @@ test "a drift that the marks can't do without is used, but is rough" {
   race.true_time(0, 0)
   race.true_time(0, 20)
   found = estimate_of(race)
-  expect found.drifts == [:rough] and has_unusual_drift(found.corrections[0])
+  expect found.drifts == [:rough] and has_unusual_drift(found.clocks[0])
 }
 
 test "with one true time, drifts are compared with the camera that has it" {
@@ -42,7 +42,7 @@ test "with one true time, drifts are compared with the camera that has it" {
   race.same(0, 1, 100)
   found = estimate_of(race)
   expect found.drifts == [:rough, :unmeasured]
-  for camera in 0..2 { expect race.error_ms(camera, found.corrections[camera]) <= 2 }
+  for camera in 0..2 { expect race.error_ms(camera, found.clocks[camera]) <= 2 }
 }
 
 test "marks that contradict each other have no estimate" {

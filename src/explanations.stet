@@ -2,9 +2,9 @@
 //
 // An explanation is a set of marks without which the rest agree. The best are the smallest, and
 // among those, the ones that leave little more doubt than any other.
-import ./correction { Correction }
 import ./estimate { alternatives, has_unusual_drift }
 import ./fit { Setup }
+import ./fitted_clock { FittedClock }
 import ./groups { split }
 import ./marks { Mark }
 import ./subsets { size_of }
@@ -101,7 +101,7 @@ pub fn doubt_without(setup: Setup, marks: [Mark], dropped: [Bool]) -> Int? {
   var total = 0
   for group in split(setup, without(marks, dropped)).groups {
     found = alternatives(group.setup, group.marks)
-    total += try found.map(corrections => doubt_of(setup, group.marks, corrections)).min()
+    total += try found.map(clocks => doubt_of(setup, group.marks, clocks)).min()
   }
 
   total
@@ -109,9 +109,9 @@ pub fn doubt_without(setup: Setup, marks: [Mark], dropped: [Bool]) -> Int? {
 
 // A mark adds the square of its miss, and an unusual drift as much as two marks that miss by the
 // whole tolerance.
-fn doubt_of(setup: Setup, marks: [Mark], corrections: [Correction]) -> Int {
-  misses = marks.map(mark => fit.miss_ms(corrections, mark))
-  misses.sum(miss => miss * miss) + 2 * doubt_margin(setup) * corrections.count(has_unusual_drift)
+fn doubt_of(setup: Setup, marks: [Mark], clocks: [FittedClock]) -> Int {
+  misses = marks.map(mark => fit.miss_ms(clocks, mark))
+  misses.sum(miss => miss * miss) + 2 * doubt_margin(setup) * clocks.count(has_unusual_drift)
 }
 
 // Explanations whose doubts are this close are equally good.

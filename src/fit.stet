@@ -1,6 +1,6 @@
 // Finds the offsets and drifts that suit a set of marks best, taking every mark at its word.
 import ./chains
-import ./correction { Correction, Rate, WideMillis, exact_rate, unchanged }
+import ./fitted_clock { FittedClock, Rate, WideMillis, true_rate, unchanged }
 import ./least_squares { Equations }
 import ./marks { Mark, Reading }
 import ./outings { Outing }
@@ -68,13 +68,13 @@ fn Fit.with_pulls(setup: Setup, marks: [Mark], freedoms: [Freedom], pulls: [Pull
   fit
 }
 
-// Returns a correction for each clock, the true one included, if these keep every drift within
-// the limit and every mark within the tolerance.
-pub fn Fit.corrections(self, setup: Setup, marks: [Mark]) -> List<Correction>? {
+// Returns the fitted clocks, the true one included, if these keep every drift within the limit and
+// every mark within the tolerance.
+pub fn Fit.clocks(self, setup: Setup, marks: [Mark]) -> List<FittedClock>? {
   claim if result is some(found) { suits(setup, found, marks) }
 
-  var found = List<Correction>()
-  for camera in 0..setup.true_clock() { found.push(try @correction(setup, camera)) }
+  var found = List<FittedClock>()
+  for camera in 0..setup.true_clock() { found.push(try @clock_of(setup, camera)) }
   found.push(unchanged)
   if suits(setup, found, marks) { found } else { none }
 }
@@ -83,7 +83,7 @@ const max_fits = 10
 
 // The pull toward zero can itself break the limits, by making marks miss, or by sparing several
 // clocks at the cost of one. So this tries a failed fit again with eased pulls, until it settles.
-pub fn eased_corrections(setup: Setup, marks: [Mark], freedoms: [Freedom]) -> List<Correction>? {
+pub fn eased_clocks(setup: Setup, marks: [Mark], freedoms: [Freedom]) -> List<FittedClock>? {
   claim if result is some(found) { suits(setup, found, marks) }
 
   var fit = Fit.new(setup, marks, freedoms)
@@ -92,7 +92,7 @@ pub fn eased_corrections(setup: Setup, marks: [Mark], freedoms: [Freedom]) -> Li
   most_misses = 2.0 * F64(freedoms.size) * seconds(setup.tolerance_ms).powi(2)
   var last_misses = 0.0
   for _ in 0..max_fits {
-    if fit.corrections(setup, marks) is some(found) { return found }
+    if fit.clocks(setup, marks) is some(found) { return found }
     misses = fit.equations.squared_misses
     if misses > most_misses or (misses - last_misses).abs() <= 0.01 * misses { break }
     last_misses = misses
@@ -146,28 +146,28 @@ pub fn Fit.drift_error(self, camera: Size) -> F64 {
 }
 
 // True time is left as it is, no clock drifts too much, and every mark holds.
-pub fn suits(setup: Setup, corrections: [Correction], marks: [Mark]) -> Bool {
-  corrections.size == setup.true_clock() + 1
-    and corrections[setup.true_clock()] == unchanged
-    and corrections.all(correction => correction.drifts_at_most(setup.max_drift))
-    and marks.all(mark => holds(setup, corrections, mark))
+pub fn suits(setup: Setup, clocks: [FittedClock], marks: [Mark]) -> Bool {
+  clocks.size == setup.true_clock() + 1
+    and clocks[setup.true_clock()] == unchanged
+    and clocks.all(clock => clock.drifts_at_most(setup.max_drift))
+    and marks.all(mark => holds(setup, clocks, mark))
 }
 
-fn holds(setup: Setup, corrections: [Correction], mark: Mark) -> Bool {
-  miss_ms(corrections, mark).abs() <= setup.tolerance_ms
+fn holds(setup: Setup, clocks: [FittedClock], mark: Mark) -> Bool {
+  miss_ms(clocks, mark).abs() <= setup.tolerance_ms
 }
 
 // Returns how much later the mark's first picture is than its other side, once both are corrected.
-pub fn miss_ms(corrections: [Correction], mark: Mark) -> Int {
-  corrections[mark.first.clock].true_time(mark.first.shown)
-    - corrections[mark.second.clock].true_time(mark.second.shown)
+pub fn miss_ms(clocks: [FittedClock], mark: Mark) -> Int {
+  clocks[mark.first.clock].true_time(mark.first.shown)
+    - clocks[mark.second.clock].true_time(mark.second.shown)
 }
 
-fn Fit.correction(self, setup: Setup, camera: Size) -> Correction? {
-  rate = try Rate.of(try (F64(exact_rate) * (1.0 + @slope(camera) / 3600.0)).round().to_int())
+fn Fit.clock_of(self, setup: Setup, camera: Size) -> FittedClock? {
+  rate = try Rate.of(try (F64(true_rate) * (1.0 + @slope(camera) / 3600.0)).round().to_int())
   shift_ms = try (@values[@columns[camera]] * 1000.0).round().to_int()
   true_pivot = try WideMillis.of(try shift_ms.checked_add(@pivots[setup.true_clock()]))
-  Correction { pivot: @pivots[camera], true_pivot, rate }
+  FittedClock { pivot: @pivots[camera], true_pivot, rate }
 }
 
 // With `target`, this is the equation that says that the mark's two sides have the same true time.

@@ -4,8 +4,8 @@ fn fit_of(race: Race, freedom: Freedom) -> Fit {
   Fit.new(race.setup(), race.marks, race.clocks.map(_ => freedom))
 }
 
-fn corrections_of(race: Race, freedom: Freedom) -> List<Correction>? {
-  fit_of(race, freedom).corrections(race.setup(), race.marks)
+fn clocks_of(race: Race, freedom: Freedom) -> List<FittedClock>? {
+  fit_of(race, freedom).clocks(race.setup(), race.marks)
 }
 
 test "offsets and drifts carry through a camera in between, even from a clock set to 2000" {
@@ -23,7 +23,7 @@ test "offsets and drifts carry through a camera in between, even from a clock se
     race.same(2, 1, minute + 4)
   }
 
-  found = corrections_of(race, :free) else panic("the marks agree")
+  found = clocks_of(race, :free) else panic("the marks agree")
   for camera in 0..3 { expect race.error_ms(camera, found[camera]) <= 3 }
 }
 
@@ -31,8 +31,8 @@ test "a held clock has no drift, and splits the difference between its marks" {
   var race = Race { clocks: [TestClock { ahead: 10.0 }] }
   race.true_time(0, 0, late: 1.0)
   race.true_time(0, 60, late: -1.0)
-  found = corrections_of(race, :held) else panic("the marks agree")
-  expect found[0].rate == exact_rate and race.error_ms(0, found[0]) == 0
+  found = clocks_of(race, :held) else panic("the marks agree")
+  expect found[0].rate == true_rate and race.error_ms(0, found[0]) == 0
 }
 
 test "marks don't agree if they need more than the tolerance, or too much drift" {
@@ -45,17 +45,17 @@ test "marks don't agree if they need more than the tolerance, or too much drift"
     var race = Race { clocks: [TestClock {}] }
     race.true_time(0, 0)
     race.true_time(0, minute, late)
-    expect (corrections_of(race, :bounded) is not none) == agrees
+    expect (clocks_of(race, :bounded) is not none) == agrees
   }
 }
 
 test "marks can contradict each other with no true time in reach" {
   var race = Race { clocks: [TestClock {}, TestClock { ahead: 500.0 }, TestClock {}] }
   race.same(0, 1, 10)
-  expect corrections_of(race, :bounded) is not none
+  expect clocks_of(race, :bounded) is not none
 
   race.same(0, 1, 11, late: 60.0)
-  expect corrections_of(race, :bounded) is none
+  expect clocks_of(race, :bounded) is none
 }
 
 test "the wrong mark has the most strain, and one that nothing checks has none" {

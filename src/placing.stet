@@ -1,18 +1,18 @@
 // Gives each picture its time in the timeline. A typed time wins over the picture's clock, as long
 // as every camera's pictures stay in order and every mark stays within the tolerance.
 import ./album { Album }
-import ./conversion { Conversion, exact_true_time, keeps_order }
+import ./exact_clock { ExactClock, keeps_order, true_time_by }
 import ./moments { Pin, Side, Tie, pins_of }
 
 // A picture's camera, and the time that its clock gives it, which is none if it's set apart.
 pub data Shot { camera: Size, by_clock: Int? }
 
-pub fn shots_of(album: Album, conversions: [Conversion?]) -> List<Shot> {
+pub fn shots_of(album: Album, clocks: [ExactClock?]) -> List<Shot> {
   claim result.size == album.pictures.size
   claim every i, picture in album.pictures {
-    result[i].camera == picture.reading.clock and match conversions[picture.reading.clock] {
-      some(conversion) => result[i].by_clock is some(time)
-        and time == exact_true_time(conversion, picture.reading.shown)
+    result[i].camera == picture.reading.clock and match clocks[picture.reading.clock] {
+      some(exact) =>
+        result[i].by_clock is some(time) and time == true_time_by(exact, picture.reading.shown)
       none => result[i].by_clock is none
     }
   }
@@ -21,7 +21,7 @@ pub fn shots_of(album: Album, conversions: [Conversion?]) -> List<Shot> {
 
   shots = album.pictures.map(picture => Shot {
     camera: picture.reading.clock,
-    by_clock: conversions[picture.reading.clock].map(each => each.true_time(picture.reading.shown)),
+    by_clock: clocks[picture.reading.clock].map(each => each.true_time(picture.reading.shown)),
   })
 
   prove every j in 0..shots.size {
@@ -30,9 +30,7 @@ pub fn shots_of(album: Album, conversions: [Conversion?]) -> List<Shot> {
     }
   } by {
     (earlier, later) = (album.pictures[i].reading, album.pictures[j].reading)
-    if conversions[earlier.clock] is some(conversion) {
-      keeps_order(conversion, earlier.shown, later.shown)
-    }
+    if clocks[earlier.clock] is some(exact) { keeps_order(exact, earlier.shown, later.shown) }
   }
 
   shots

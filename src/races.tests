@@ -1,8 +1,8 @@
 // Made-up races whose true times are known, for the solver's tests.
 import random
 import time
-import ./correction { Correction }
 import ./fit { Setup }
+import ./fitted_clock { FittedClock }
 import ./marks { Mark, Reading }
 import ./outings { Outing }
 import ./samples { start_ms }
@@ -104,11 +104,11 @@ pub fn Race.true_time(edit self, camera: Size, minute: Int, late: F64 = 0.0) {
   @same(camera, @clocks.size, minute, late)
 }
 
-// Returns the most that the correction is off during the two hours, in milliseconds.
-pub fn Race.error_ms(self, camera: Size, correction: Correction) -> Int {
+// Returns the most that the fitted clock is off during the two hours, in milliseconds.
+pub fn Race.error_ms(self, camera: Size, fitted: FittedClock) -> Int {
   [0, 7_200]
       .map(second => {
-        corrected = correction.true_time(@reading(camera, F64(second)).shown)
+        corrected = fitted.true_time(@reading(camera, F64(second)).shown)
         (corrected - (start_ms + 1_000 * second)).abs()
       })
       .max()

@@ -4,9 +4,9 @@ import unicode
 import zone { Zone }
 import ./album { Album }
 import ./blame { Verdict }
-import ./correction { Correction }
 import ./estimate { Drift, has_unusual_drift }
 import ./fit { Setup }
+import ./fitted_clock { FittedClock }
 import ./marks_file { MarksFile }
 import ./solution { Solution }
 import ./units { Millis }
@@ -83,7 +83,7 @@ fn has_flagged_marks(solution: Solution) -> Bool {
 }
 
 fn set_apart_count(album: Album, solution: Solution) -> Int {
-  album.pictures.count(picture => solution.corrections[picture.reading.clock] is none)
+  album.pictures.count(picture => solution.fitted[picture.reading.clock] is none)
 }
 
 fn camera_table(album: Album, solution: Solution, as_of: Millis?, local: Zone) -> Text {
@@ -91,7 +91,7 @@ fn camera_table(album: Album, solution: Solution, as_of: Millis?, local: Zone) -
   for clock, camera in album.cameras {
     mark_count = solution.trusted.count(mark => mark.touches(clock))
     var row: List<Text> = [camera.label, camera.picture_count.with_commas(), "{mark_count}"]
-    if (solution.corrections[clock], solution.links[clock]) is (some(correction), some(link)) {
+    if (solution.fitted[clock], solution.links[clock]) is (some(fitted), some(link)) {
       ms = as_of else panic("a chain ends at a true time")
       utc_offset = if camera.shows_local_time {
         local.offset_at(Moment.from_ms(ms)).seconds
@@ -99,8 +99,8 @@ fn camera_table(album: Album, solution: Solution, as_of: Millis?, local: Zone) -
         0
       }
 
-      row.push(offset_text(correction.shown_at(ms) - (ms + 1_000 * utc_offset)))
-      row.push(drift_text(solution.drifts[clock], correction))
+      row.push(offset_text(fitted.shown_at(ms) - (ms + 1_000 * utc_offset)))
+      row.push(drift_text(solution.drifts[clock], fitted))
       row.push(album.cameras.get(link.via)?.label else "true time")
     } else {
       row.push("unknown")
@@ -131,11 +131,11 @@ fn marks_judged(verdict: Verdict, file: MarksFile, solution: Solution) -> List<T
 fn labels_where(
   album: Album,
   solution: Solution,
-  is_wanted: fn(Correction?) -> Bool,
+  is_wanted: fn(FittedClock?) -> Bool,
 ) -> List<Text> {
   var labels = List<Text>()
   for clock, camera in album.cameras {
-    if is_wanted(solution.corrections[clock]) { labels.push(camera.label) }
+    if is_wanted(solution.fitted[clock]) { labels.push(camera.label) }
   }
 
   labels
@@ -146,8 +146,8 @@ fn offset_text(ahead_ms: Int) -> Text {
   "{length_text(ahead_ms.abs())} {if ahead_ms > 0 { "fast" } else { "slow" }}"
 }
 
-fn drift_text(drift: Drift, correction: Correction) -> Text {
-  gain = correction.gain_per_hour()
+fn drift_text(drift: Drift, fitted: FittedClock) -> Text {
+  gain = fitted.gain_per_hour()
   amount = if gain.abs() < 0.05 {
     "none"
   } else {

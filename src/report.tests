@@ -7,7 +7,7 @@ expect length_text(3_635_240) == "1h 0m 35.2s"
 expect length_text(86_400_000 * 9_000) == "9000d 0h 0m 0.0s"
 expect offset_text(-49) == "on time"
 
-expect drift_text(:rough, Correction { pivot: 0, true_pivot: 0, rate: 1_001_000_000 })
+expect drift_text(:rough, FittedClock { pivot: 0, true_pivot: 0, rate: 1_001_000_000 })
   == "loses 3.6s/h, roughly"
 
 // Its pictures are called 0, 1 and so on, and are stamped this many seconds after 11:00.

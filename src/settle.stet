@@ -5,20 +5,20 @@
 // by less than that. So this finds the marks that nothing disputes, and makes those hold exactly.
 import big { Integer }
 import ./chains
-import ./conversion { Conversion, exact_true_time }
-import ./correction { Correction, exact_rate }
 import ./estimate { Estimate, nearest_first, pinned_down }
+import ./exact_clock { ExactClock, true_time_by }
 import ./exact_equations { Equation, System, Values }
 import ./fit { Setup }
+import ./fitted_clock { FittedClock, true_rate }
 import ./marks { Mark, Reading }
 import ./units { Millis }
 
-// Returns a conversion for each clock of one group, the true one included.
-pub fn settle(setup: Setup, marks: [Mark], fitted: Estimate) -> List<Conversion> {
-  proved require fit.suits(setup, fitted.corrections, marks)
+// Returns the exact clocks of one group, the true one included.
+pub fn settle(setup: Setup, marks: [Mark], fitted: Estimate) -> List<ExactClock> {
+  proved require fit.suits(setup, fitted.clocks, marks)
   claim result.size == setup.true_clock() + 1
-  claim every shown: Millis { exact_true_time(result[setup.true_clock()], shown) == shown }
-  claim every conversion in result { conversion.drifts_at_most(setup.max_drift) }
+  claim every shown: Millis { true_time_by(result[setup.true_clock()], shown) == shown }
+  claim every exact in result { exact.drifts_at_most(setup.max_drift) }
   claim marks.all(mark => holds(setup, result, mark))
 
   order = nearest_first(setup, marks)
@@ -45,14 +45,14 @@ pub fn settle(setup: Setup, marks: [Mark], fitted: Estimate) -> List<Conversion>
 // These clocks drift too much, or have a mark that misses by more than the tolerance.
 data PastLimits { clocks: List<Size> }
 
-fn Solver.checked(self, values: Values) -> List<Conversion> {
-  proved require fit.suits(@setup, @fitted.corrections, @marks) and values.denominator.value() > 0
+fn Solver.checked(self, values: Values) -> List<ExactClock> {
+  proved require fit.suits(@setup, @fitted.clocks, @marks) and values.denominator.value() > 0
   claim if succeeds {
-    result.size == @fitted.corrections.size
+    result.size == @fitted.clocks.size
       and @marks.all(mark => holds(@setup, result, mark))
-      and every clock, conversion in result {
-        conversion.drifts_at_most(@setup.max_drift)
-          and (not @kept.has(clock) or is_like(conversion, @fitted.corrections[clock]))
+      and every clock, exact in result {
+        exact.drifts_at_most(@setup.max_drift)
+          and (not @kept.has(clock) or is_like(exact, @fitted.clocks[clock]))
       }
   }
 
@@ -60,17 +60,17 @@ fn Solver.checked(self, values: Values) -> List<Conversion> {
     any clock in problem.clocks { clock <= @setup.true_clock() and not @kept.has(clock) }
   }
 
-  var found = @fitted.corrections.map(correction => Conversion.of(correction))
+  var found = @fitted.clocks.map(each => ExactClock.of(each))
   for camera in @order {
-    invariant every clock, conversion in found {
-      conversion.drifts_at_most(@setup.max_drift)
-        and (not @kept.has(clock) or is_like(conversion, @fitted.corrections[clock]))
+    invariant every clock, exact in found {
+      exact.drifts_at_most(@setup.max_drift)
+        and (not @kept.has(clock) or is_like(exact, @fitted.clocks[clock]))
     }
 
     if @kept.has(camera) { continue }
-    edit conversion = found[camera]
+    edit exact = found[camera]
     (offset, rate) = (values.numerators[offset_of(camera)], values.numerators[rate_of(camera)])
-    conversion = Conversion.new(offset, rate, values.denominator, @setup.max_drift)
+    exact = ExactClock.new(offset, rate, values.denominator, @setup.max_drift)
       else fail PastLimits { clocks: [camera] }
   }
 
@@ -82,15 +82,15 @@ fn Solver.checked(self, values: Values) -> List<Conversion> {
   found
 }
 
-spec fn is_like(conversion: Conversion, fitted: Correction) -> Bool {
+spec fn is_like(exact: ExactClock, fitted: FittedClock) -> Bool {
   every shown: Millis {
-    exact_true_time(conversion, shown) == correction.exact_true_time(fitted, shown)
+    true_time_by(exact, shown) == fitted_clock.true_time_by(fitted, shown)
   }
 }
 
-fn holds(setup: Setup, conversions: [Conversion], mark: Mark) -> Bool {
-  first = conversions[mark.first.clock].true_time(mark.first.shown)
-  (first - conversions[mark.second.clock].true_time(mark.second.shown)).abs() <= setup.tolerance_ms
+fn holds(setup: Setup, clocks: [ExactClock], mark: Mark) -> Bool {
+  first = clocks[mark.first.clock].true_time(mark.first.shown)
+  (first - clocks[mark.second.clock].true_time(mark.second.shown)).abs() <= setup.tolerance_ms
 }
 
 // `order` has the cameras, nearest to true time first. The `kept` clocks stay as they were fitted.
@@ -152,7 +152,7 @@ fn Solver.balances(self, camera: Size) -> List<Equation> {
   for mark in @marks_that_bear_on(camera) {
     if not mark.touches(camera) { continue }
     sign = if mark.first.clock == camera { 1 } else { -1 }
-    time = @fitted.corrections[mark.first.clock].true_time(mark.first.shown)
+    time = @fitted.clocks[mark.first.clock].true_time(mark.first.shown)
     for i, term in @miss(mark) {
       plain[i] = plain[i].add(term.mul_int(sign))
       weighted[i] = weighted[i].add(term.mul_int(sign * time))
@@ -193,13 +193,13 @@ fn Solver.miss(self, mark: Mark) -> Equation {
 }
 
 fn Solver.fitted_rate(self, clock: Size) -> Equation {
-  @equation([(rate_of(clock), exact_rate)], @fitted.corrections[clock].rate)
+  @equation([(rate_of(clock), true_rate)], @fitted.clocks[clock].rate)
 }
 
 fn Solver.add_fit(self, edit system: System, clock: Size) {
-  correction = @fitted.corrections[clock]
+  fitted = @fitted.clocks[clock]
   system.add(@fitted_rate(clock))
-  system.add(@equation(terms(Reading { clock, shown: correction.pivot }, 1), correction.true_pivot))
+  system.add(@equation(terms(Reading { clock, shown: fitted.pivot }, 1), fitted.true_pivot))
 }
 
 fn Solver.equation(self, coefficients: [(Size, Int)], total: Int) -> Equation {

@@ -1,7 +1,7 @@
 import ./races { Race, TestClock }
 
-// A race's conversions, and the corrections that they started from.
-data Settled { fitted: Estimate, found: List<Conversion> }
+// A race's exact clocks, and the fitted ones that they started from.
+data Settled { fitted: Estimate, found: List<ExactClock> }
 
 fn settled(race: Race, setup: Setup) -> Settled {
   fitted = estimate.estimate(setup, race.marks) else panic("the marks agree")
@@ -13,10 +13,10 @@ fn Settled.time_of(self, reading: Reading) -> Int { @found[reading.clock].true_t
 fn Settled.meets(self, mark: Mark) -> Bool { @time_of(mark.first) == @time_of(mark.second) }
 
 fn Settled.keeps_fit(self, camera: Size) -> Bool {
-  correction = @fitted.corrections[camera]
+  fitted = @fitted.clocks[camera]
   [-9_000_000, -1, 0, 1_234_567, 9_000_000].all(ms => {
-    shown = Millis(correction.pivot + ms)
-    @time_of(Reading { clock: camera, shown }) == correction.true_time(shown)
+    shown = Millis(fitted.pivot + ms)
+    @time_of(Reading { clock: camera, shown }) == fitted.true_time(shown)
   })
 }
 

@@ -1,26 +1,26 @@
 // Puts the solver's steps together, and states what the rest of the program can rely on.
 import ./blame { Judgment, Verdict }
 import ./chains { Link }
-import ./conversion { Conversion, exact_true_time }
-import ./correction { Correction, unchanged }
 import ./estimate { Drift, agree, estimate, group_agrees }
+import ./exact_clock { ExactClock, true_time_by }
 import ./fit { Setup }
+import ./fitted_clock { FittedClock, unchanged }
 import ./groups { Split, split }
 import ./marks { Mark, Reading }
 import ./settle { settle }
 import ./units { Millis }
 
 // `verdicts` has one for each mark, `drifts` one for each camera, and the last three one for each
-// clock, which is none if it's set apart. The report goes by a clock's correction, and the copies
-// by its conversion.
+// clock, which is none if it's set apart. The report goes by the fitted clocks, and the copies by
+// the exact ones.
 pub data Solution {
   verdicts: List<Verdict>,
   was_searched: Bool = false,
   trusted: List<Mark>,
   drifts: List<Drift>,
   links: List<Link?>,
-  corrections: List<Correction?>,
-  conversions: List<Conversion?>,
+  fitted: List<FittedClock?>,
+  exact: List<ExactClock?>,
 }
 
 pub fn solve(setup: Setup, marks: [Mark]) -> Solution {
@@ -47,30 +47,30 @@ pub fn solve(setup: Setup, marks: [Mark]) -> Solution {
   claim result.links[setup.true_clock()] is not none
   claim chains.leads_to_root(result.links, result.trusted, setup.true_clock())
   claim chains.misses_no_clock(result.links, result.trusted)
-  claim result.corrections.size == result.links.size
-  claim every clock, link in result.links { (result.corrections[clock] is none) == (link is none) }
+  claim result.fitted.size == result.links.size
+  claim every clock, link in result.links { (result.fitted[clock] is none) == (link is none) }
 
   // No trusted mark is contradicted by the corrected times, and a true time stays as it's given.
-  claim result.corrections[setup.true_clock()] == unchanged
+  claim result.fitted[setup.true_clock()] == unchanged
   claim every mark in result.trusted {
-    if result.corrections[mark.first.clock] is some(first)
-        and result.corrections[mark.second.clock] is some(second) {
+    if result.fitted[mark.first.clock] is some(first)
+        and result.fitted[mark.second.clock] is some(second) {
       (first.true_time(mark.first.shown) - second.true_time(mark.second.shown)).abs()
         <= setup.tolerance_ms
     }
   }
 
   // The same goes for the times that the copies get.
-  claim result.conversions.size == result.links.size
-  claim every clock, link in result.links { (result.conversions[clock] is none) == (link is none) }
+  claim result.exact.size == result.links.size
+  claim every clock, link in result.links { (result.exact[clock] is none) == (link is none) }
   claim every shown: Millis {
-    result.conversions[setup.true_clock()] is some(truth) and exact_true_time(truth, shown) == shown
+    result.exact[setup.true_clock()] is some(truth) and true_time_by(truth, shown) == shown
   }
 
   claim every mark in result.trusted {
-    if result.conversions[mark.first.clock] is some(first)
-        and result.conversions[mark.second.clock] is some(second) {
-      (exact_true_time(first, mark.first.shown) - exact_true_time(second, mark.second.shown)).abs()
+    if result.exact[mark.first.clock] is some(first)
+        and result.exact[mark.second.clock] is some(second) {
+      (true_time_by(first, mark.first.shown) - true_time_by(second, mark.second.shown)).abs()
         <= setup.tolerance_ms
     }
   }
@@ -88,11 +88,11 @@ pub fn solve(setup: Setup, marks: [Mark]) -> Solution {
   }
 
   // Neither kind of clock drifts by more than the limit.
-  claim every found in result.corrections {
-    if found is some(correction) { correction.drifts_at_most(setup.max_drift) }
+  claim every found in result.fitted {
+    if found is some(fitted) { fitted.drifts_at_most(setup.max_drift) }
   }
 
-  claim every found in result.conversions {
+  claim every found in result.exact {
     if found is some(exact) { exact.drifts_at_most(setup.max_drift) }
   }
 
@@ -110,15 +110,15 @@ pub proof fn flagged_marks_move_no_clock(setup: Setup, marks: [Mark]) {
 
 spec fn Solution.gap_at(self, reading: Reading) -> Int? {
   (some(some(exact)), some(some(fitted))) =
-    (@conversions.get(reading.clock), @corrections.get(reading.clock)) else return none
-  conversion.gap(exact, fitted, reading.shown)
+    (@exact.get(reading.clock), @fitted.get(reading.clock)) else return none
+  exact_clock.gap(exact, fitted, reading.shown)
 }
 
 spec fn has_same_clocks(one: Solution, other: Solution) -> Bool {
   one.drifts == other.drifts
     and one.links == other.links
-    and one.corrections == other.corrections
-    and one.conversions == other.conversions
+    and one.fitted == other.fitted
+    and one.exact == other.exact
 }
 
 fn taken_at_their_word(setup: Setup, trusted: [Mark]) -> Solution {
@@ -126,31 +126,29 @@ fn taken_at_their_word(setup: Setup, trusted: [Mark]) -> Solution {
   claim result.trusted == trusted
 
   verdicts = trusted.map(_ => Verdict.trusted)
-  Clocks { drifts, fitted, settled } = clocks_by_group(setup, trusted)
+  all = clocks_by_group(setup, trusted)
   links = chains.trace(setup.true_clock() + 1, trusted, setup.true_clock())
-  corrections = List<Correction?>.filled_by(links.size, clock => {
-    if links[clock] is none { none } else { fitted[clock] }
+  fitted = List<FittedClock?>.filled_by(links.size, clock => {
+    if links[clock] is none { none } else { all.fitted[clock] }
   })
 
-  conversions = List<Conversion?>.filled_by(links.size, clock => {
-    if links[clock] is none { none } else { settled[clock] }
+  exact = List<ExactClock?>.filled_by(links.size, clock => {
+    if links[clock] is none { none } else { all.exact[clock] }
   })
 
-  Solution { verdicts, trusted, drifts, links, corrections, conversions }
+  Solution { verdicts, trusted, drifts: all.drifts, links, fitted, exact }
 }
 
 // `drifts` has one for each camera, and the others one for each clock.
-data Clocks { drifts: List<Drift>, fitted: List<Correction>, settled: List<Conversion> }
+data Clocks { drifts: List<Drift>, fitted: List<FittedClock>, exact: List<ExactClock> }
 
 spec fn Clocks.suit(self, setup: Setup, marks: [Mark]) -> Bool {
   @fitted.size == setup.true_clock() + 1
-    and @settled.size == @fitted.size
+    and @exact.size == @fitted.size
     and @fitted[setup.true_clock()] == unchanged
-    and (every shown: Millis {
-      exact_true_time(@settled[setup.true_clock()], shown) == shown
-    })
+    and (every shown: Millis { true_time_by(@exact[setup.true_clock()], shown) == shown })
     and (every each in @fitted { each.drifts_at_most(setup.max_drift) })
-    and (every each in @settled { each.drifts_at_most(setup.max_drift) })
+    and (every each in @exact { each.drifts_at_most(setup.max_drift) })
     and every mark in marks { @meet(mark, setup.tolerance_ms) }
 }
 
@@ -163,8 +161,8 @@ spec fn Clocks.meet(self, mark: Mark, tolerance_ms: Int) -> Bool {
 
 spec fn Clocks.times_of(self, reading: Reading) -> (Int, Int)? {
   (
-    correction.exact_true_time(try @fitted.get(reading.clock), reading.shown),
-    exact_true_time(try @settled.get(reading.clock), reading.shown),
+    fitted_clock.true_time_by(try @fitted.get(reading.clock), reading.shown),
+    true_time_by(try @exact.get(reading.clock), reading.shown),
   )
 }
 
@@ -177,7 +175,7 @@ fn clocks_by_group(setup: Setup, marks: [Mark]) -> Clocks {
   Clocks {
     drifts: seats.map(seat => solved[seat.group].drifts[seat.clock]),
     fitted: seats.map(seat => solved[seat.group].fitted[seat.clock]) + [unchanged],
-    settled: seats.map(seat => solved[seat.group].settled[seat.clock]) + [Conversion.of(unchanged)],
+    exact: seats.map(seat => solved[seat.group].exact[seat.clock]) + [ExactClock.of(unchanged)],
   }
 }
 
@@ -190,12 +188,12 @@ fn clocks_of_group(setup: Setup, marks: [Mark]) -> Clocks {
   // So the `never` below can't be reached.
   prove estimated is not none
   found = estimated else never
-  Clocks { drifts: found.drifts, fitted: found.corrections, settled: settle(setup, marks, found) }
+  Clocks { drifts: found.drifts, fitted: found.clocks, exact: settle(setup, marks, found) }
 }
 
 // Returns how much later the mark's first picture is than its other side, if both were corrected.
 pub fn Solution.miss_ms(self, mark: Mark) -> Int? {
-  first = try @corrections[mark.first.clock]
-  second = try @corrections[mark.second.clock]
+  first = try @fitted[mark.first.clock]
+  second = try @fitted[mark.second.clock]
   first.true_time(mark.first.shown) - second.true_time(mark.second.shown)
 }

@@ -1,13 +1,13 @@
 import ./album { Folder }
-import ./conversion { Conversion }
-import ./correction { Correction }
+import ./exact_clock { ExactClock }
+import ./fitted_clock { FittedClock }
 import ./placing
 import ./samples { berlin, folder, stamped, start_ms, unstamped }
 
-fn plan_of(folders: [Folder], corrections: [Correction?]) -> List<(Text, Int)> {
-  conversions = corrections.map(found => found.map(each => Conversion.of(each)))
+fn plan_of(folders: [Folder], fitted: [FittedClock?]) -> List<(Text, Int)> {
+  exact = fitted.map(found => found.map(each => ExactClock.of(each)))
   album = Album.of(folders)
-  times = placing.shots_of(album, conversions).map(shot => shot.by_clock)
+  times = placing.shots_of(album, exact).map(shot => shot.by_clock)
   plan(album, times, berlin()).map(each => (each.name, Int(each.modified)))
 }
 
@@ -18,8 +18,8 @@ test "cameras are interleaved under local times, and an unplaced one keeps its n
     folder("cy", [("c.jpg", 7_000)]),
   ]
 
-  ana = Correction { pivot: 0, true_pivot: start_ms }
-  cy = Correction { pivot: 7_000, true_pivot: start_ms + 30_500 }
+  ana = FittedClock { pivot: 0, true_pivot: start_ms }
+  cy = FittedClock { pivot: 7_000, true_pivot: start_ms + 30_500 }
   expect plan_of(folders, [ana, none, cy]) == [
     ("0001_2026-10-04_11-00-00_ana_1.jpg", start_ms),
     ("0002_2026-10-04_11-00-30_cy_c.jpg", start_ms + 30_500),
@@ -31,8 +31,8 @@ test "cameras are interleaved under local times, and an unplaced one keeps its n
 test "names sort in the timeline's order, past 9,999 pictures and when the clocks go back" {
   originals = List.filled_by(10_001, i => unstamped("{i}.jpg", Millis(i * 1_000)))
   last_summer_hour = start_ms + (20 * 24 + 15) * 3_600_000
-  correction = Correction { pivot: 0, true_pivot: last_summer_hour }
-  names = plan_of([Folder { name: "a", originals }], [correction]).map(((name, _)) => name)
+  fitted = FittedClock { pivot: 0, true_pivot: last_summer_hour }
+  names = plan_of([Folder { name: "a", originals }], [fitted]).map(((name, _)) => name)
   expect names[0] == "00001_2026-10-25_02-00-00_a_0.jpg"
   expect names[3_600] == "03601_2026-10-25_02-00-00_a_3600.jpg"
   expect names.is_sorted()
@@ -41,7 +41,8 @@ test "names sort in the timeline's order, past 9,999 pictures and when the clock
 test "long names that differ only in their middles stay apart" {
   files = ["1", "2"].map(middle => "{"x".repeat(190)}{middle}{"x".repeat(60)}.jpg")
   folders = [folder("a", [(files[0], 0), (files[1], 0)])]
-  names = plan_of(folders, [Correction { pivot: 0, true_pivot: start_ms }]).map(((name, _)) => name)
+  names =
+    plan_of(folders, [FittedClock { pivot: 0, true_pivot: start_ms }]).map(((name, _)) => name)
   expect names.map(name => name.first_bytes(28))
     == ["0001_2026-10-04_11-00-00_a_x", "0002_2026-10-04_11-00-00_a_x"]
 }
@@ -49,7 +50,7 @@ test "long names that differ only in their middles stay apart" {
 test "a long name is cut to fit, and keeps its ends" {
   long = "{"é".repeat(125)}.jpg"
   (name, _) =
-    plan_of([folder("a", [(long, 0)])], [Correction { pivot: 0, true_pivot: start_ms }])[0]
+    plan_of([folder("a", [(long, 0)])], [FittedClock { pivot: 0, true_pivot: start_ms }])[0]
   expect name.size <= 255 and name.starts_with("0001_") and name.ends_with("é.jpg")
 }
 
@@ -60,7 +61,7 @@ test "a long name loses no more than whole characters need" (start: Text, end: T
 
 expect plan_of(
   [folder("a", [("b", 0)])],
-  [Correction { pivot: 0, true_pivot: 1 << 50 }],
+  [FittedClock { pivot: 0, true_pivot: 1 << 50 }],
 ) fails OffTheCalendar { path: "a/b" }
 
 test "any copy whose Exif time is its name's is known for one" (time: Millis, file_name: Text) {

@@ -1,5 +1,5 @@
 test "a clock that keeps time is only shifted" {
-  late = Correction { pivot: 1_000, true_pivot: 61_000 }
+  late = FittedClock { pivot: 1_000, true_pivot: 61_000 }
   expect late.true_time(5_000) == 65_000
   expect late.true_time(-5_000) == 55_000
   expect late.shown_at(65_000) == 5_000
@@ -7,13 +7,13 @@ test "a clock that keeps time is only shifted" {
 }
 
 test "a clock that counts five seconds in four gains a quarter of an hour each hour" {
-  fast = Correction { pivot: 0, true_pivot: 0, rate: 800_000_000 }
+  fast = FittedClock { pivot: 0, true_pivot: 0, rate: 800_000_000 }
   expect fast.true_time(5_000) == 4_000
   expect fast.shown_at(4_000) == 5_000
   expect fast.gain_per_hour() == 900.0
 }
 
-test "a corrected time leads back to the reading" (correction: Correction, shown: Millis) {
-  true_time = Millis.of(correction.true_time(shown)) else return
-  expect (correction.shown_at(true_time) - shown).abs() <= 2
+test "a corrected time leads back to the reading" (fitted: FittedClock, shown: Millis) {
+  true_time = Millis.of(fitted.true_time(shown)) else return
+  expect (fitted.shown_at(true_time) - shown).abs() <= 2
 }

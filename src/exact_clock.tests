@@ -1,10 +1,13 @@
-test "a correction's conversion gives the same times" (correction: Correction, shown: Millis) {
-  expect Conversion.of(correction).true_time(shown) == correction.true_time(shown)
+test "an exact clock that's made from a fitted one gives the same times" (
+  fitted: FittedClock,
+  shown: Millis,
+) {
+  expect ExactClock.of(fitted).true_time(shown) == fitted.true_time(shown)
 }
 
 test "a time is cut to the earlier millisecond, before 1970 too" {
   (zero, one, three) = (Integer.from_int(0), Integer.from_int(1), Integer.from_int(3))
-  third = Conversion { offset: zero, rate: one, denominator: three }
+  third = ExactClock { offset: zero, rate: one, denominator: three }
   expect [-4, -3, -1, 0, 2, 3].map(shown => third.true_time(Millis(shown))) == [-2, -1, -1, 0, 0, 1]
 }
 
@@ -12,7 +15,7 @@ test "a time is cut to the earlier millisecond, before 1970 too" {
 fn is_allowed(counted: Int, offset_ms: Int = 0) -> Bool {
   (rate, denominator) =
     (Integer.from_int(3_600 * counted.sign()), Integer.from_int(max(counted.abs(), 1)))
-  Conversion.new(denominator.mul_int(offset_ms), rate, denominator, 30) is not none
+  ExactClock.new(denominator.mul_int(offset_ms), rate, denominator, 30) is not none
 }
 
 test "a clock may drift up to the limit, but not stand still, run backward or be aeons off" {
