@@ -6,7 +6,7 @@ import ./solution { Solution, solve }
 // Returns the seconds that a camera gains in an hour by each kind of clock, less what it truly
 // does.
 fn drift_errors(race: Race, found: Solution, camera: Size) -> List<F64> {
-  (some(fitted), some(exact)) = (found.fitted[camera], found.exact[camera]) else {
+  (some(fitted), some(exact)) = (found.clocks.fitted[camera], found.clocks.exact[camera]) else {
     panic("the camera has a chain")
   }
 
@@ -41,7 +41,7 @@ test "two marks a link give each drift along a chain, as closely as the marks al
     }
 
     found = solve(race.setup(), race.marks)
-    expect found.trusted == race.marks and found.drifts == [:measured, :measured, :measured]
+    expect found.trusted == race.marks and found.clocks.drifts == [:measured, :measured, :measured]
     for camera in 0..3 {
       // The 2% is for clocks that count faster than true time, and stamps are rounded.
       limit = F64(camera + 1) * 2.0 * (1.02 * most_late + 0.001) / 1.5
@@ -62,7 +62,7 @@ test "with one true time, the drifts are all off by that of the camera which has
   }
 
   found = solve(race.setup(), race.marks)
-  expect found.drifts == [:unmeasured, :rough, :rough]
+  expect found.clocks.drifts == [:unmeasured, :rough, :rough]
   for camera in 0..3 {
     expect drift_errors(race, found, camera).all(error => (error + 3.0).abs() < 0.02)
   }
@@ -76,8 +76,8 @@ test "however few the marks, a measured drift is the true one, and an unmeasured
     race = Race.sparse(seed, most_gain: 4.0, most_late: 0.0)
     found = solve(race.setup(), race.marks)
     expect found.trusted == race.marks
-    for camera, drift in found.drifts {
-      if found.links[camera] is none { continue }
+    for camera, drift in found.clocks.drifts {
+      if found.clocks.links[camera] is none { continue }
       errors = drift_errors(race, found, camera)
       match drift {
         :unmeasured => expect errors.all(error => error == -race.clocks[camera].gain)
@@ -101,8 +101,8 @@ fn misses(found: Solution) -> List<F64> {
   var fitted = 0, exact = 0
   for mark in found.trusted {
     (some(first), some(second)) =
-      (found.exact[mark.first.clock], found.exact[mark.second.clock]) else continue
-    fitted += (found.miss_ms(mark) else panic("both are corrected")).pow(2)
+      (found.clocks.exact[mark.first.clock], found.clocks.exact[mark.second.clock]) else continue
+    fitted += (found.clocks.miss_ms(mark) else panic("both are corrected")).pow(2)
     exact += (first.true_time(mark.first.shown) - second.true_time(mark.second.shown)).pow(2)
   }
 

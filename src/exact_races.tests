@@ -140,7 +140,7 @@ fn check_exact_race(seed: u32) {
   setup = Setup { outings, tolerance_ms: 2_000, max_drift: 30 }
   utc = zone.parse_posix("UTC0") else panic("it's valid")
   solved = solution.solve(setup, race.marks)
-  shots = placing.shots_of(album, solved.exact)
+  shots = placing.shots_of(album, solved.clocks.exact)
   times = placing.place(shots, race.ties(album), setup.tolerance_ms)
   for planned in timeline.plan(album, times, utc) {
     reading = album.pictures[planned.picture].reading

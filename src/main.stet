@@ -76,7 +76,7 @@ fn run(options: Options) -> Outcome {
   }
 
   claim before placing.shots_of(_, clocks) {
-    last solution.solve returned solved and solved.exact == clocks
+    last solution.solve returned solved and solved.clocks.exact == clocks
   }
 
   claim before placing.place(shots, ties, tolerance_ms) {
@@ -151,7 +151,7 @@ fn run(options: Options) -> Outcome {
   var findings = report.report(sources.album, file, setup, solved, local)
   var is_clean = sources.skipped.is_empty() and not report.needs_attention(sources.album, solved)
   if options.out is not none or options.fix_exif {
-    shots = placing.shots_of(sources.album, solved.exact)
+    shots = placing.shots_of(sources.album, solved.clocks.exact)
     times = placing.place(shots, file.trusted_ties(solved.verdicts), setup.tolerance_ms)
     copies = timeline.plan(sources.album, times, local)
     var fixes = Fixes {}

@@ -83,7 +83,7 @@ fn has_flagged_marks(solution: Solution) -> Bool {
 }
 
 fn set_apart_count(album: Album, solution: Solution) -> Int {
-  album.pictures.count(picture => solution.fitted[picture.reading.clock] is none)
+  album.pictures.count(picture => solution.clocks.fitted[picture.reading.clock] is none)
 }
 
 fn camera_table(album: Album, solution: Solution, as_of: Millis?, local: Zone) -> Text {
@@ -91,7 +91,7 @@ fn camera_table(album: Album, solution: Solution, as_of: Millis?, local: Zone) -
   for clock, camera in album.cameras {
     mark_count = solution.trusted.count(mark => mark.touches(clock))
     var row: List<Text> = [camera.label, camera.picture_count.with_commas(), "{mark_count}"]
-    if (solution.fitted[clock], solution.links[clock]) is (some(fitted), some(link)) {
+    if (solution.clocks.fitted[clock], solution.clocks.links[clock]) is (some(fitted), some(link)) {
       ms = as_of else panic("a chain ends at a true time")
       utc_offset = if camera.shows_local_time {
         local.offset_at(Moment.from_ms(ms)).seconds
@@ -100,7 +100,7 @@ fn camera_table(album: Album, solution: Solution, as_of: Millis?, local: Zone) -
       }
 
       row.push(offset_text(fitted.shown_at(ms) - (ms + 1_000 * utc_offset)))
-      row.push(drift_text(solution.drifts[clock], fitted))
+      row.push(drift_text(solution.clocks.drifts[clock], fitted))
       row.push(album.cameras.get(link.via)?.label else "true time")
     } else {
       row.push("unknown")
@@ -121,7 +121,7 @@ fn marks_judged(verdict: Verdict, file: MarksFile, solution: Solution) -> List<T
   var lines = List<Text>()
   for i, mark in file.marks {
     if solution.verdicts[i] != verdict { continue }
-    miss = solution.miss_ms(mark).map(ms => " (off by {length_text(ms.abs())})") else ""
+    miss = solution.clocks.miss_ms(mark).map(ms => " (off by {length_text(ms.abs())})") else ""
     lines.push("line {mark.line}: {file.texts[i]}{miss}")
   }
 
@@ -135,7 +135,7 @@ fn labels_where(
 ) -> List<Text> {
   var labels = List<Text>()
   for clock, camera in album.cameras {
-    if is_wanted(solution.fitted[clock]) { labels.push(camera.label) }
+    if is_wanted(solution.clocks.fitted[clock]) { labels.push(camera.label) }
   }
 
   labels

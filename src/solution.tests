@@ -8,12 +8,12 @@ test "a camera whose only chain is disputed is set apart, with those beyond it" 
   race.same(0, 1, 10)
   race.same(1, 2, 20)
   found = solve(race.setup(), race.marks)
-  expect found.fitted[..4].map(each => each is not none) == [true, true, true, false]
+  expect found.clocks.fitted[..4].map(each => each is not none) == [true, true, true, false]
 
   race.same(0, 1, 15, late: 600.0)
   again = solve(race.setup(), race.marks)
   expect again.verdicts == [:trusted, :disputed, :trusted, :disputed]
-  expect again.fitted[..4].map(each => each is not none) == [true, false, false, false]
+  expect again.clocks.fitted[..4].map(each => each is not none) == [true, false, false, false]
 }
 
 test "a wrong mark's miss is measured against the others" {
@@ -22,7 +22,7 @@ test "a wrong mark's miss is measured against the others" {
   race.true_time(0, 100)
   race.true_time(0, 5, late: 3_600.0)
   race.true_time(0, 50)
-  expect solve(race.setup(), race.marks).miss_ms(race.marks[2]) == -3_600_000
+  expect solve(race.setup(), race.marks).clocks.miss_ms(race.marks[2]) == -3_600_000
 }
 
 type Minute = Int where 0 <= it <= 120
@@ -37,7 +37,7 @@ test "the clocks are the same without the flagged marks" (given: FewMarks) {
 
   found = solve(race.setup(), race.marks)
   again = solve(race.setup(), found.trusted)
-  expect again.trusted == found.trusted and again.fitted == found.fitted
+  expect again.trusted == found.trusted and again.clocks.fitted == found.clocks.fitted
 }
 
 test "readings from any century are solved, and true time stays as it is" (
@@ -46,7 +46,7 @@ test "readings from any century are solved, and true time stays as it is" (
   max_drift: SecondsPerHour,
 ) {
   found = solve(Setup { outings: extreme_outings(), tolerance_ms, max_drift }, extreme_marks(given))
-  expect found.fitted[3] == FittedClock { pivot: 0, true_pivot: 0 }
+  expect found.clocks.fitted[3] == FittedClock { pivot: 0, true_pivot: 0 }
 }
 
 test "a camera's only mark is met exactly, however the others disagree" (
@@ -61,7 +61,7 @@ test "a camera's only mark is met exactly, however the others disagree" (
 
   race.same(3, 0, at)
   only = race.marks[given.size]
-  found = solve(race.setup(), race.marks).exact
+  found = solve(race.setup(), race.marks).clocks.exact
   expect found[3]?.true_time(only.first.shown) == found[0]?.true_time(only.second.shown)
 }
 
@@ -70,7 +70,8 @@ fn widest_gap_ms(race: Race) -> Int {
   found = solve(race.setup(), race.marks)
   var widest = 0
   for camera in 0..race.clocks.size {
-    (some(fitted), some(exact)) = (found.fitted[camera], found.exact[camera]) else continue
+    (some(fitted), some(exact)) =
+      (found.clocks.fitted[camera], found.clocks.exact[camera]) else continue
     for second in [0.0, 7_200.0] {
       shown = race.reading(camera, second).shown
       widest = max(widest, (exact.true_time(shown) - fitted.true_time(shown)).abs())
@@ -100,7 +101,7 @@ test "right marks aren't flagged when one clock loses much and the others gain m
 
   found = solve(race.setup(), race.marks)
   expect found.verdicts.all(verdict => verdict is :trusted)
-  expect found.links.all(link => link is not none)
+  expect found.clocks.links.all(link => link is not none)
 }
 
 // The claim about marks that agree goes by the fit. This goes by the clocks that made the marks.
@@ -134,10 +135,10 @@ test "right marks aren't flagged where easing is slow, or overshoots" {
 fn clocks_of(race: Race, found: Solution) -> List<(Drift, FittedClock?, Int?, Int?)> {
   List.filled_by(race.clocks.size, camera => {
     times = [0.0, 7_200.0].map(second => {
-      found.exact[camera]?.true_time(race.reading(camera, second).shown)
+      found.clocks.exact[camera]?.true_time(race.reading(camera, second).shown)
     })
 
-    (found.drifts[camera], found.fitted[camera], times[0], times[1])
+    (found.clocks.drifts[camera], found.clocks.fitted[camera], times[0], times[1])
   })
 }
 
