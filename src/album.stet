@@ -34,6 +34,9 @@ pub type Album {
     }
   }
 
+// As in a Setup, true time is the clock after the last camera.
+pub fn Album.true_clock(self) -> Size { @cameras.size }
+
 // A camera's order is that of its times, and then of its names.
 spec fn may_precede(one: Picture, other: Picture) -> Bool {
   one.reading.shown < other.reading.shown

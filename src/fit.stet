@@ -15,6 +15,7 @@ pub data Setup {
   max_drift: SecondsPerHour,
 }
 
+// True time is the clock after the last camera.
 pub fn Setup.true_clock(self) -> Size { @outings.size }
 
 pub fn Setup.cameras(self) -> List<Size> { List.filled_by(@outings.size, camera => Size(camera)) }
@@ -28,6 +29,7 @@ pub type Freedom = held | bounded | free
 // Measuring from pivots keeps the numbers small, even if a clock is decades off.
 // `columns` says where each camera's shift is among the unknowns.
 pub type Fit {
+  true_clock: Size,
   columns: List<Size>,
   pivots: List<Millis>,
   freedoms: List<Freedom>,
@@ -44,17 +46,17 @@ pub fn Fit.new(setup: Setup, marks: [Mark], freedoms: [Freedom]) -> Fit {
 fn Fit.with_pulls(setup: Setup, marks: [Mark], freedoms: [Freedom], pulls: [Pull]) -> Fit {
   require freedoms.size == setup.outings.size
 
-  camera_count = setup.outings.size
-  readings = List.filled_by(camera_count + 1, clock => marked_readings(marks, clock))
+  readings = List.filled_by(setup.true_clock() + 1, clock => marked_readings(marks, clock))
 
   // The order of the unknowns decides how they're rounded, which can put a mark past the tolerance.
   // So it goes by the marks, and not by the cameras' numbers, which come from the folders' names.
   order = setup.cameras().sorted_by(camera => (readings[camera][..], first_mention(marks, camera)))
   var fit = Fit {
+    true_clock: setup.true_clock(),
     columns: setup.cameras().map(camera => order.find(camera) else panic("it has every camera")),
     pivots: readings.map(sorted => middle_of(sorted)),
     freedoms,
-    equations: Equations.new(2 * camera_count),
+    equations: Equations.new(2 * freedoms.size),
     values: [],
   }
 
@@ -74,7 +76,7 @@ pub fn Fit.clocks(self, setup: Setup, marks: [Mark]) -> List<FittedClock>? {
   claim if result is some(found) { suits(setup, found, marks) }
 
   var found = List<FittedClock>()
-  for camera in 0..setup.true_clock() { found.push(try @clock_of(setup, camera)) }
+  for camera in 0..setup.true_clock() { found.push(try @clock_of(camera)) }
   found.push(unchanged)
   if suits(setup, found, marks) { found } else { none }
 }
@@ -163,19 +165,18 @@ pub fn miss_ms(clocks: [FittedClock], mark: Mark) -> Int {
     - clocks[mark.second.clock].true_time(mark.second.shown)
 }
 
-fn Fit.clock_of(self, setup: Setup, camera: Size) -> FittedClock? {
+fn Fit.clock_of(self, camera: Size) -> FittedClock? {
   rate = try Rate.of(try (F64(true_rate) * (1.0 + @slope(camera) / 3600.0)).round().to_int())
   shift_ms = try (@values[@columns[camera]] * 1000.0).round().to_int()
-  true_pivot = try WideMillis.of(try shift_ms.checked_add(@pivots[setup.true_clock()]))
+  true_pivot = try WideMillis.of(try shift_ms.checked_add(@pivots[@true_clock]))
   FittedClock { pivot: @pivots[camera], true_pivot, rate }
 }
 
 // With `target`, this is the equation that says that the mark's two sides have the same true time.
 fn Fit.coefficients(self, mark: Mark) -> List<F64> {
-  camera_count = @freedoms.size
-  var row = List.filled(2 * camera_count, 0.0)
+  var row = List.filled(2 * @freedoms.size, 0.0)
   for (reading, sign) in [(mark.first, 1.0), (mark.second, -1.0)] {
-    if reading.clock == camera_count { continue }
+    if reading.clock == @true_clock { continue }
     row[@columns[reading.clock]] += sign
     if @freedoms[reading.clock] is not :held {
       row[@slope_column(reading.clock)] += sign * @since_pivot(reading) / 3600.0

@@ -18,9 +18,9 @@ pub fn split(setup: Setup, marks: [Mark]) -> Split {
     group.setup.tolerance_ms == setup.tolerance_ms and group.setup.max_drift == setup.max_drift
   }
 
-  claim every mark in marks { is_kept(mark, result.groups, result.seats) }
+  claim every mark in marks { is_kept(setup, mark, result.groups, result.seats) }
 
-  (group_of, group_count) = number_groups(setup.true_clock(), marks)
+  (group_of, group_count) = number_groups(setup, marks)
   empty = Group { setup: Setup { ..setup, outings: [] }, marks: [] }
   var groups = List.filled(group_count, empty), seats = List<Seat>()
   for camera, group in group_of {
@@ -31,7 +31,7 @@ pub fn split(setup: Setup, marks: [Mark]) -> Split {
   }
 
   for at, mark in marks {
-    invariant every done in marks[..at] { is_kept(done, groups, seats) }
+    invariant every done in marks[..at] { is_kept(setup, done, groups, seats) }
 
     edit group = groups[seats[mark.first.clock].group]
     group.marks.push(renumbered(mark, seats, group.setup.true_clock()))
@@ -41,9 +41,10 @@ pub fn split(setup: Setup, marks: [Mark]) -> Split {
 }
 
 // The mark's cameras are in one group, which has the mark.
-spec fn is_kept(mark: Mark, groups: [Group], seats: [Seat]) -> Bool {
+spec fn is_kept(setup: Setup, mark: Mark, groups: [Group], seats: [Seat]) -> Bool {
   seats.get(mark.first.clock) is some(seat)
-    and (mark.second.clock == seats.size or seats.get(mark.second.clock)?.group == seat.group)
+    and (mark.second.clock == setup.true_clock()
+      or seats.get(mark.second.clock)?.group == seat.group)
     and groups.get(seat.group) is some(group)
     and group.marks.has(renumbered(mark, seats, group.setup.true_clock()))
 }
@@ -57,16 +58,16 @@ fn renumbered(mark: Mark, seats: [Seat], true_clock: Size) -> Mark {
 }
 
 // Returns each camera's group, and how many there are.
-fn number_groups(camera_count: Size, marks: [Mark]) -> (List<Size>, Size) {
-  claim result.0.size == camera_count
-  claim every mark in marks { is_in_one_group(mark, result.0) }
+fn number_groups(setup: Setup, marks: [Mark]) -> (List<Size>, Size) {
+  claim result.0.size == setup.outings.size
+  claim every mark in marks { is_in_one_group(setup, mark, result.0) }
 
-  var group_of = List.filled_by(camera_count, camera => Size(camera)), count = camera_count
+  var group_of = setup.cameras(), count = setup.outings.size
   for mark in marks {
-    invariant group_of.size == camera_count
+    invariant group_of.size == setup.outings.size
 
-    one = group_of[mark.first.clock]
-    other = if mark.second.clock == camera_count { one } else { group_of[mark.second.clock] }
+    if mark.second.clock == setup.true_clock() { continue }
+    (one, other) = (group_of[mark.first.clock], group_of[mark.second.clock])
     if one == other { continue }
 
     // The later group joins the earlier, and those after it close the gap.
@@ -81,7 +82,7 @@ fn number_groups(camera_count: Size, marks: [Mark]) -> (List<Size>, Size) {
   (group_of, count)
 }
 
-spec fn is_in_one_group(mark: Mark, group_of: [Size]) -> Bool {
+spec fn is_in_one_group(setup: Setup, mark: Mark, group_of: [Size]) -> Bool {
   group_of.get(mark.first.clock) is some(group)
-    and (mark.second.clock == group_of.size or group_of.get(mark.second.clock) == group)
+    and (mark.second.clock == setup.true_clock() or group_of.get(mark.second.clock) == group)
 }

@@ -199,6 +199,6 @@ fn parse_true_time(text: Str, local: Zone) -> Side {
 fn reading_of(side: Side, album: Album) -> Reading {
   match side {
     :picture(i) => album.pictures[i].reading
-    :true_time(shown) => Reading { clock: album.cameras.size, shown }
+    :true_time(shown) => Reading { clock: album.true_clock(), shown }
   }
 }

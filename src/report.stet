@@ -19,7 +19,7 @@ pub fn report(
   local: Zone,
 ) -> Text {
   as_of = solution.trusted
-    .filter(mark => mark.second.clock == album.cameras.size)
+    .filter(mark => mark.second.clock == setup.true_clock())
     .map(mark => mark.second.shown)
     .min()
 
