@@ -37,8 +37,8 @@ pub type Fit {
   values: List<F64>,
 }
 
-// Fits clocks that have no chain to a true time too, each group by itself, so that marks that
-// contradict each other there are still noticed.
+// Fits clocks that have no chain to a true time too, so that marks that contradict each other there
+// are still noticed.
 pub fn Fit.new(setup: Setup, marks: [Mark], freedoms: [Freedom]) -> Fit {
   Fit.with_pulls(setup, marks, freedoms, freedoms.map(freedom => freedom.pull(setup)))
 }
@@ -60,7 +60,7 @@ fn Fit.with_pulls(setup: Setup, marks: [Mark], freedoms: [Freedom], pulls: [Pull
     values: [],
   }
 
-  for camera in floating_roots(setup, marks, order) {
+  for camera in island_roots(setup, marks, order) {
     fit.pull(fit.columns[camera], Pull { strength: 1.0 })
   }
 
@@ -83,6 +83,9 @@ pub fn Fit.clocks(self, setup: Setup, marks: [Mark]) -> List<FittedClock>? {
 
 const max_fits = 10
 
+// Easing has settled once a fit changes the squared misses by no more than this share of them.
+const settled_change = 0.01
+
 // The pull toward zero can itself break the limits, by making marks miss, or by sparing several
 // clocks at the cost of one. So this tries a failed fit again with eased pulls, until it settles.
 pub fn eased_clocks(setup: Setup, marks: [Mark], freedoms: [Freedom]) -> List<FittedClock>? {
@@ -96,7 +99,7 @@ pub fn eased_clocks(setup: Setup, marks: [Mark], freedoms: [Freedom]) -> List<Fi
   for _ in 0..max_fits {
     if fit.clocks(setup, marks) is some(found) { return found }
     misses = fit.equations.squared_misses
-    if misses > most_misses or (misses - last_misses).abs() <= 0.01 * misses { break }
+    if misses > most_misses or (misses - last_misses).abs() <= settled_change * misses { break }
     last_misses = misses
     pulls = List.filled_by(freedoms.size, camera => fit.eased_pull(setup, camera))
     fit = Fit.with_pulls(setup, marks, freedoms, pulls)
@@ -109,22 +112,35 @@ pub fn eased_clocks(setup: Setup, marks: [Mark], freedoms: [Freedom]) -> List<Fi
 // in a mark.
 data Pull { toward: F64 = 0.0, strength: F64 }
 
+// A free drift that no mark bears on still needs an equation, or the fit would have no answer. This
+// pull is too faint to move a drift that the marks do show.
+const faint_pull = 1e-4
+
 fn Freedom.pull(self, setup: Setup) -> Pull {
   match self {
     :held => Pull { strength: 1.0 }  // No mark has this slope in its equation, so any pull will do.
     :bounded => Pull { strength: seconds(setup.tolerance_ms) / F64(setup.max_drift) }
-    :free => Pull { strength: 1e-4 }
+    :free => Pull { strength: faint_pull }
   }
 }
+
+// How much of the drift limit a steep slope is drawn to. A pull only comes close, so this leaves
+// some room, but it's above the 95% up to which right marks mustn't be flagged.
+const eased_share_of_limit = 0.96
+
+// How much of its usual pull holds any other slope. It's weak enough to let the marks move the
+// slope as far as they need within a few fits.
+const loose_share_of_pull = 0.02
 
 // Draws a slope that's too steep to just inside the limit, and holds any other loosely where it is.
 fn Fit.eased_pull(self, setup: Setup, camera: Size) -> Pull {
   usual = @freedoms[camera].pull(setup)
   if @freedoms[camera] is not :bounded { return usual }
 
-  (slope, gain) = (@slope(camera), 0.96 * F64(setup.max_drift))
+  (slope, gain) = (@slope(camera), eased_share_of_limit * F64(setup.max_drift))
   toward = slope.clamp(-gain / (1.0 + gain / 3600.0), gain / (1.0 - gain / 3600.0))
-  Pull { toward, strength: usual.strength * if toward == slope { 0.02 } else { 1.0 } }
+  share = if toward == slope { loose_share_of_pull } else { 1.0 }
+  Pull { toward, strength: usual.strength * share }
 }
 
 fn Fit.slope(self, camera: Size) -> F64 { @values[@slope_column(camera)] }
@@ -215,9 +231,9 @@ fn first_mention(marks: [Mark], clock: Size) -> Int {
   2 * at + if marks[at].first.clock == clock { 0 } else { 1 }
 }
 
-// Returns one camera from each group that has no chain to a true time. Such a group could slide
-// along as a whole, so the fit has to fix one of its shifts.
-fn floating_roots(setup: Setup, marks: [Mark], order: [Size]) -> List<Size> {
+// Returns one camera from each island, which is cameras that are chained to each other but to no
+// true time. An island could slide along as a whole, so the fit has to fix one of its shifts.
+fn island_roots(setup: Setup, marks: [Mark], order: [Size]) -> List<Size> {
   clock_count = setup.true_clock() + 1
   var is_reached = List.filled(clock_count, false), roots = List<Size>()
   for root in [setup.true_clock()].list() + order {
