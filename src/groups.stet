@@ -66,8 +66,8 @@ fn number_groups(setup: Setup, marks: [Mark]) -> (List<Size>, Size) {
   for mark in marks {
     invariant group_of.size == setup.outings.size
 
-    if mark.second.clock == setup.true_clock() { continue }
-    (one, other) = (group_of[mark.first.clock], group_of[mark.second.clock])
+    one = group_of[mark.first.clock]
+    other = if mark.second.clock == setup.true_clock() { one } else { group_of[mark.second.clock] }
     if one == other { continue }
 
     // The later group joins the earlier, and those after it close the gap.
