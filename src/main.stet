@@ -12,7 +12,7 @@ import ./fixes { Fixes }
 import ./marks_file { MarksFile }
 import ./placing
 import ./publish
-import ./refusal { NotWritten, Refusal }
+import ./refusal { NotWritten, Refusal, not_written }
 import ./report
 import ./solution
 import ./sources { Sources, check_outside }
@@ -156,9 +156,7 @@ fn run(options: Options) -> Outcome {
     copies = timeline.plan(sources.album, times, local)
     var fixes = Fixes {}
     if options.fix_exif {
-      fixes = Fixes.read(sources, copies, times, local) catch e {
-        fail NotWritten { message: e.unquoted() }
-      }
+      fixes = Fixes.read(sources, copies, times, local) catch e { fail not_written(e) }
 
       findings.add(report.exif_line(fixes.patches.size))
       for path in fixes.without_room {
@@ -174,7 +172,7 @@ fn run(options: Options) -> Outcome {
     }
   }
 
-  io.write_stdout(findings) catch e { fail NotWritten { message: e.unquoted() } }
+  io.write_stdout(findings) catch e { fail not_written(e) }
   if is_clean { :done } else { :needs_attention }
 }
 
@@ -226,7 +224,7 @@ fn write(
     })
   }) catch failure {
     match failure {
-      io.Error(e) => fail NotWritten { message: e.unquoted() }
+      io.Error(e) => fail not_written(e)
       error.Error(e) => fail NotWritten { message: e.operator_message() }
       NotWritten(e) => fail e
       Refusal(e) => fail e

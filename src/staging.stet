@@ -8,7 +8,7 @@ import system { OpenFile }
 import unix { FileControl, Process }
 import ./access { Access, acl_attribute }
 import ./fingerprint { Fingerprint }
-import ./refusal { NotWritten }
+import ./refusal { NotWritten, not_written }
 import ./spares { is_on_same_mount, remove_spares }
 
 // Where the new timeline is built. A swap puts the old one there.
@@ -55,8 +55,6 @@ fn name_of(out: Path) -> Text? { system.decode_file_name((try out.name()).bytes)
 
 fn busy(out: Path) -> NotWritten { NotWritten { message: "{out.display()} is busy" } }
 
-fn not_written(e: io.Error) -> NotWritten { NotWritten { message: e.unquoted() } }
-
 fn lock_hidden(parent: io.Folder, name: Str) -> (io.Folder, io.File) {
   parent.make_folders(name, mode: 0o700)
   hidden = parent.subfolder(name)
@@ -88,8 +86,8 @@ pub fn Staging.close(take self) {
   _ = parent.remove_folder_if_empty(hidden_name(out))
 }
 
-// Fails if what's in the timeline's place couldn't be removed, or is another user's or
-// another group's.
+// Fails if what's in the timeline's place couldn't be removed, or is another user's. Another
+// group's fails only if it has no ACL, and its mode treats that group differently from others.
 pub fn Staging.check_replaceable(self) {
   top = file_details.metadata_in(@parent, @name) else return
   if top.kind is not :folder {
