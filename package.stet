@@ -9,4 +9,4 @@ limits src/main.stet
   // --out is missing, as on a first run.
   may edit $--out, config
   only src/main may use settings.load
-  only src/publish, src/spares, src/staging may use files except files.read
+  only src/publish, src/sharing, src/spares, src/staging may use files except files.read

@@ -12,6 +12,7 @@ import ./fixes { Fixes }
 import ./ledger { CorrectedCopy, hash_of_name }
 import ./marker { marker_name, marker_text, report_name }
 import ./patches { Patch, apply, is_patched }
+import ./sharing { pass_on }
 import ./sources { Sources }
 import ./staging { Staging }
 import ./timeline { PlannedCopy }
@@ -109,7 +110,7 @@ data PrivateCopy { name: Text, original: Access }
 
 // Opens each copy in the `built` timeline to those who may open its original.
 fn share_private_copies(built: io.Folder, out: Path, copies: [PrivateCopy]) {
-  claim never uses files except [files.read, io.Folder.open_to_write, staging.pass_on, flush]
+  claim never uses files except [files.read, io.Folder.open_to_write, pass_on, flush]
 
   if copies.is_empty() { return }
 
@@ -118,7 +119,7 @@ fn share_private_copies(built: io.Folder, out: Path, copies: [PrivateCopy]) {
   var has_changed = false
   for each in copies {
     file = built.open_to_write(each.name, create: false)
-    if staging.pass_on(each.original, usual, file.handle, each.name) { has_changed = true }
+    if pass_on(each.original, usual, file.handle, each.name) { has_changed = true }
   }
 
   if has_changed { flush(built, out) }
