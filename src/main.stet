@@ -11,12 +11,12 @@ import ./fit { Setup, ToleranceMs }
 import ./fixes { Fixes }
 import ./marks_file { MarksFile }
 import ./placing
-import ./publish
+import ./publish { Contents }
 import ./refusal { NotWritten, Refusal, not_written }
 import ./report
 import ./solution
 import ./sources { Sources, check_outside }
-import ./staging
+import ./staging { Keeping }
 import ./timeline { PlannedCopy }
 import ./units { SecondsPerHour }
 
@@ -62,7 +62,7 @@ fn run(options: Options) -> Outcome {
   claim never uses files except [files.read, write]
 
   // What's written is apart from the very folders that are read.
-  claim before write(out, _, _, _, _, _) {
+  claim before write(out, _, _) {
     any check_outside(checked, _) returned _ { checked == out }
   }
 
@@ -101,22 +101,22 @@ fn run(options: Options) -> Outcome {
       and placed == times
   }
 
-  claim before write(_, _, sources, copies, _, _) {
+  claim before write(_, _, contents) {
     last timeline.plan(album, _, _) returned planned
-      and album == sources.album
-      and planned == copies
+      and album == contents.sources.album
+      and planned == contents.copies
   }
 
   // Nothing is patched without --fix-exif, and with it, the patches are for those very copies.
-  claim before write(_, _, _, copies, fixes, _) {
+  claim before write(_, _, contents) {
     if options.fix_exif {
       last Fixes.read(_, planned, times, _) returned found
-        and planned == copies
-        and found == fixes
+        and planned == contents.copies
+        and found == contents.fixes
         and last placing.place returned placed
         and placed == times
     } else {
-      fixes.patches.is_empty()
+      contents.fixes.patches.is_empty()
     }
   }
 
@@ -166,9 +166,8 @@ fn run(options: Options) -> Outcome {
     }
 
     if options.out is some(out) {
-      if not write(out.path(), parent_of(out), sources, copies, fixes, findings) {
-        is_clean = false
-      }
+      contents = Contents { sources, copies, fixes, report: findings }
+      if not write(out.path(), parent_of(out), contents) { is_clean = false }
     }
   }
 
@@ -203,25 +202,18 @@ fn given_out() -> cli.File? {
 
 // Returns false if it had to complain. A signal cancels the copying, so that gigabytes of
 // unfinished copies don't stay on the disk.
-fn write(
-  out: Path,
-  parent: Path,
-  sources: Sources,
-  copies: [PlannedCopy],
-  fixes: Fixes,
-  findings: Str,
-) -> Bool {
+fn write(out: Path, parent: Path, contents: Contents) -> Bool {
   claim never uses files except [publish.publish]
-  claim before publish.publish(to, _, from, planned, fixed, _, _, _) {
-    to == out and from.album == sources.album and planned == copies and fixed == fixes
+  claim before publish.publish(to, _, given) {
+    to == out
+      and given.sources.album == contents.sources.album
+      and given.copies == contents.copies
+      and given.fixes == contents.fixes
   }
 
-  var has_kept = false
+  var keeper = Keeper {}
   (wrong_times, received) = sockets.until_signal([:int, :term, :hup], 30s, () => {
-    publish.publish(out, parent, sources, copies, fixes, findings, allow_parent, folder => {
-      complain("files that were saved in the old timeline are in {folder}")
-      has_kept = true
-    })
+    with Keeping = edit keeper { publish.publish(out, parent, contents) }
   }) catch failure {
     match failure {
       io.Error(e) => fail not_written(e)
@@ -233,7 +225,18 @@ fn write(
 
   if received is some(signal) { Signals.exit_with_signal(signal) }
   for name in wrong_times { complain("the disk couldn't store the file time of {name}") }
-  wrong_times.is_empty() and not has_kept
+  wrong_times.is_empty() and not keeper.has_kept
+}
+
+type Keeper { has_kept: Bool = false }
+
+Keeper is Keeping {
+  fn prepare(self) { allow_parent() }
+
+  fn announce(edit self, folder: Str) {
+    complain("files that were saved in the old timeline are in {folder}")
+    @has_kept = true
+  }
 }
 
 // Messages have other people's file names in them, which mustn't steer the terminal.

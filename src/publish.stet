@@ -17,28 +17,22 @@ import ./sources { Sources }
 import ./staging { Staging }
 import ./timeline { PlannedCopy }
 
+// What goes in a timeline.
+pub data Contents { sources: read Sources, copies: [PlannedCopy], fixes: read Fixes, report: Str }
+
 // Returns the names of the copies whose file times the disk couldn't store. `parent` is the folder
-// that holds `out`. If files of an old timeline have to be kept there, `before_keeping` is called,
-// and then `on_kept` is told where.
-pub fn publish(
-  out: Path,
-  parent: Path,
-  sources: Sources,
-  copies: [PlannedCopy],
-  fixes: Fixes,
-  report: Str,
-  before_keeping: fn(),
-  on_kept: fn(Str),
-) -> List<Text> {
+// that holds `out`. The caller provides `staging.Keeping`.
+pub fn publish(out: Path, parent: Path, contents: Contents) -> List<Text> {
   claim never uses files except [files.read, Staging.open, replace_timeline, Staging.close]
   claim before Staging.open(to, beside) { to == out and beside == parent }
   claim before Writer.step(writer, folder, _) {
-    folder == out and writer.copies == copies and writer.fixes == fixes
+    folder == out and writer.copies == contents.copies and writer.fixes == contents.fixes
   }
 
   place = Staging.open(out, parent)
+  Contents { sources, copies, fixes, report } = contents
   writer = Writer { sources, copies, fixes, report }
-  replace_timeline(place, out, writer, before_keeping, on_kept) catch failure {
+  replace_timeline(place, out, writer) catch failure {
     place.close() catch _ {}  // `failure` is the one to report.
     fail failure
   }
@@ -47,13 +41,7 @@ pub fn publish(
   with_wrong_times(out, copies)
 }
 
-fn replace_timeline(
-  place: Staging,
-  out: Path,
-  take writer: Writer,
-  before_keeping: fn(),
-  on_kept: fn(Str),
-) {
+fn replace_timeline(place: Staging, out: Path, take writer: Writer) {
   claim never uses files except [
     files.read,
     file_trees.save_tree_in,
@@ -70,10 +58,7 @@ fn replace_timeline(
   claim after Staging.swap(_) returned _ { Staging.clear called }
 
   // This comes first, since the disk may have no room for a third timeline.
-  if place.has_leftovers() {
-    place.clear(writer.sources.fingerprints(), before_keeping, on_kept)
-  }
-
+  if place.has_leftovers() { place.clear(writer.sources.fingerprints()) }
   place.check_replaceable()
 
   options = TreeOptions {
@@ -98,11 +83,11 @@ fn replace_timeline(
     place.swap()
   } catch failure {
     // What this can't clear is left for the next run.
-    tasks.uncanceled(forever, () => place.clear(writer.copied, before_keeping, on_kept)) catch _ {}
+    tasks.uncanceled(forever, () => place.clear(writer.copied)) catch _ {}
     fail failure
   }
 
-  tasks.uncanceled(forever, () => place.clear(writer.copied, before_keeping, on_kept))
+  tasks.uncanceled(forever, () => place.clear(writer.copied))
 }
 
 // A copy whose original not everyone may read. It's written for the user alone.

@@ -2,13 +2,16 @@ import file_details
 import system { FakeDisk }
 import unix { FakeProcess }
 import ./refusal { NotWritten }
+import ./staging { FakeKeeper, Keeping }
 
-with Fs, Disk, FileInfo, FileControl = FakeDisk.new(), Process = FakeProcess.new()
+with Fs, Disk, FileInfo, FileControl = FakeDisk.new(),
+  Process = FakeProcess.new(),
+  Keeping = FakeKeeper {}
 
 // Writes day/ with a copy of the first picture.
 fn publish_day(sources: Sources) -> List<Text> {
   copies = [PlannedCopy { picture: 0, name: "0001_ana_1.jpg", modified: 0 }]
-  publish("day", ".", sources, copies, Fixes {}, "report", () => {}, _ => {})
+  publish("day", ".", Contents { sources, copies, fixes: Fixes {}, report: "report" })
 }
 
 test "an original that has changed since its time was read stops the copying" {

@@ -20,6 +20,15 @@ const aside_name = "old"
 
 const lock_name = "lock"
 
+// Hears of files that can't be spared, and are kept in a folder beside the timeline.
+pub port Keeping {
+  // Has to get the right to make that folder.
+  prepare()
+
+  // Tells the user where they are.
+  announce(folder: Str)
+}
+
 // `name` is the timeline's in `parent`.
 pub type Staging {
   out: Path,
@@ -158,9 +167,8 @@ pub fn Staging.has_leftovers(self) -> Bool {
   @hidden.exists(new_name) or @hidden.exists(aside_name)
 }
 
-// Clears the hidden folder of timelines. What isn't among the `copied` goes to a visible folder,
-// whose path is passed to `on_kept`. `before_keeping` has to get the right to make that folder.
-pub fn Staging.clear(self, copied: Set<Fingerprint>, before_keeping: fn(), on_kept: fn(Str)) {
+// Clears the hidden folder of timelines. What isn't among the `copied` goes to a visible folder.
+pub fn Staging.clear(self, copied: Set<Fingerprint>) {
   claim never uses files except [
     files.read,
     io.Folder.sync,
@@ -178,7 +186,7 @@ pub fn Staging.clear(self, copied: Set<Fingerprint>, before_keeping: fn(), on_ke
   // With both here, the new one never took the place that the old one had left.
   if @hidden.exists(aside_name) and @hidden.exists(new_name) {
     if @parent.exists(@name) {
-      @keep(aside_name, before_keeping, on_kept)
+      @keep(aside_name)
     } else {
       @hidden.rename_new(aside_name, @name, into: @parent)
     }
@@ -195,13 +203,13 @@ pub fn Staging.clear(self, copied: Set<Fingerprint>, before_keeping: fn(), on_ke
       set_mode(Access.of_folder(folder).narrowed_to(limit), folder.handle, folder.name)
     }
 
-    @keep(name, before_keeping, on_kept)
+    @keep(name)
   }
 }
 
 // Moves this out of the hidden folder, to the first name that's free.
-fn Staging.keep(self, name: Str, before_keeping: fn(), on_kept: fn(Str)) {
-  before_keeping()
+fn Staging.keep(self, name: Str) {
+  Keeping.prepare()
   stem = "{@name.first_bytes(max_stem_bytes).trim_chars(".")}-kept"
   var kept = copy stem, number = 1
   while @parent.exists(kept) {
@@ -211,6 +219,6 @@ fn Staging.keep(self, name: Str, before_keeping: fn(), on_kept: fn(Str)) {
 
   // The folder is named before the sync, which could fail.
   @hidden.rename_new(name, kept, durable: false, into: @parent)
-  on_kept(@parent.name_of(kept))
+  Keeping.announce(@parent.name_of(kept))
   @parent.sync()
 }

@@ -1,7 +1,16 @@
 import system { FakeDisk }
 import unix { FakeProcess }
 
-with Fs, Disk, FileInfo, FileControl = FakeDisk.new(), Process = FakeProcess.new()
+with Fs, Disk, FileInfo, FileControl = FakeDisk.new(),
+  Process = FakeProcess.new(),
+  Keeping = FakeKeeper {}
+
+pub data FakeKeeper { folders: List<Text> = [] }
+
+pub FakeKeeper is Keeping {
+  fn prepare(self) {}
+  fn announce(edit self, folder: Str) { @folders.push(folder) }
+}
 
 fn check(out: Path) {
   place = Staging.open(out, ".")
@@ -66,18 +75,18 @@ test "a timeline isn't replaced if it has a read-only folder, or a disk mounted 
 test "the old timeline is kept whole if its place is taken while it's aside" {
   for path in ["old", "new"] { Fs.files[".partial-timeline-of-day/{path}/1.jpg"] = [] }
   Fs.files["day/winner.jpg"] = []
-  var kept = List<Text>()
   place = Staging.open("day", ".")
-  place.clear(Set.of([Fingerprint.of("")]), () => {}, folder => kept.push(folder))
+  place.clear(Set.of([Fingerprint.of("")]))
   place.close()
-  expect kept == ["day-kept"] and Fs.files.keys().sorted() == ["day-kept/1.jpg", "day/winner.jpg"]
+  expect Keeping.folders == ["day-kept"]
+  expect Fs.files.keys().sorted() == ["day-kept/1.jpg", "day/winner.jpg"]
 }
 
 test "what's kept of a killed run's timeline is as private as the one that it was to replace" {
   Fs.files[".partial-timeline-of-day/new/1.jpg"] = []
   io.make_private_folders("day")
   place = Staging.open("day", ".")
-  place.clear(Set(), () => {}, _ => {})
+  place.clear(Set())
   place.close()
   expect file_details.metadata("day-kept", follow: false)?.mode == 0o700
 }
