@@ -7,6 +7,7 @@ import settings
 import sockets
 import system
 import zone
+import ./copy_names
 import ./fit { Setup, ToleranceMs }
 import ./fixes { Fixes }
 import ./marks_file { MarksFile }
@@ -131,7 +132,7 @@ fn run(options: Options) -> Outcome {
   for path in sources.skipped { complain("left out {path}, which isn't a regular file") }
 
   // Such a copy would be corrected twice.
-  strays = sources.album.pictures.filter(picture => timeline.is_corrected_copy(picture.original))
+  strays = sources.album.pictures.filter(picture => copy_names.is_corrected_copy(picture.original))
   for picture in strays {
     complain("{sources.album.path_of(picture)} is a copy from a timeline. Move it away")
   }

@@ -8,10 +8,10 @@ import unicode
 import zone { Zone }
 import ./album { Album }
 import ./blame { Verdict }
+import ./copy_names
 import ./marks { Mark, Reading }
 import ./moments { Side, Tie }
 import ./names { Names, are_all_that_fit, is_name_of_original }
-import ./timeline
 import ./units { Millis }
 
 // `ties` has each mark by its pictures, and `texts` has it as it was written.
@@ -122,7 +122,7 @@ fn parse_tie(line: Str, names: Names, local: Zone) -> Tie {
 
   picture = find_picture(line[..at].trim(), names)
   rest = line[at + 1..].trim()
-  if rest.has('/') or timeline.head_of(rest) is not none {
+  if rest.has('/') or copy_names.head_of(rest) is not none {
     return Tie { picture, other: :picture(find_picture(rest, names)) }
   }
 

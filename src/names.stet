@@ -3,7 +3,7 @@
 // A copy is known by its name alone, and not by the timeline on the disk. Each run replaces that,
 // with new numbers and times, and the marks have to mean the same afterward.
 import ./album { Album, Picture }
-import ./timeline { ending_of, set_apart_folder }
+import ./copy_names { ending_of, head_of, name_with, set_apart_folder, tail_for }
 
 pub type Names {
   pub readonly album: read Album,
@@ -18,7 +18,7 @@ pub type Names {
   }
 
   claim every i in 0..@album.pictures.size {
-    @by_ending.get(ending_of(timeline.tail_for(@album, i))) is some(alike) and alike.has(i)
+    @by_ending.get(ending_of(tail_for(@album, i))) is some(alike) and alike.has(i)
   }
 
 spec fn lists_originals(originals: Map<Text, List<Size>>, album: Album) -> Bool {
@@ -37,7 +37,7 @@ pub spec fn is_name_of_original(name: Str, album: Album, i: Size) -> Bool {
 pub spec fn is_name_of_copy(name: Str, album: Album, i: Size) -> Bool {
   match name.strip_prefix("set-apart/") {
     some(path) => path == album.path_of(album.pictures[i])
-    none => timeline.head_of(name) is some(head) and name == timeline.name_with(head, album, i)
+    none => head_of(name) is some(head) and name == name_with(head, album, i)
   }
 }
 
@@ -62,7 +62,7 @@ pub fn Names.of(album: Album) -> Names {
   var originals = Map<Text, List<Size>>(), by_ending = Map<List<u8>, List<Size>>()
   for i, picture in album.pictures {
     originals.get_or_insert(short_name(album, picture), []).push(i)
-    by_ending.get_or_insert(ending_of(timeline.tail_for(album, i)), []).push(i)
+    by_ending.get_or_insert(ending_of(tail_for(album, i)), []).push(i)
   }
 
   for i, picture in album.pictures { originals[album.path_of(picture)] = [i] }
@@ -104,9 +104,9 @@ fn Names.copied_as(self, name: Str) -> List<Size> {
     return @originals_called(path).filter(i => @path_of(i) == path)
   }
 
-  head = timeline.head_of(name) else return []
+  head = head_of(name) else return []
   alike = @by_ending.get(ending_of(name[head.size..])) else return []
-  alike.filter(i => timeline.name_with(head, @album, i) == name)
+  alike.filter(i => name_with(head, @album, i) == name)
 }
 
 pub fn Names.path_of(self, picture: Size) -> Text { @album.path_of(@album.pictures[picture]) }

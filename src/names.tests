@@ -1,6 +1,7 @@
 import zone { Zone }
 import ./samples { folder }
 import ./units { Millis }
+import ./timeline
 
 // Each picture has a folder of its own, so they keep this order.
 fn album_of(pictures: [(Str, Str)]) -> Album {
@@ -20,7 +21,7 @@ test "any copy's name leads back to its original" (owner: Text, file: Text, time
 test "a long name is found wherever it was cut, and however wide its number is" {
   file = "{"x".repeat(each(0..=12))}{"😀".repeat(53)}{"x".repeat(each(0..4))}.jpg"
   album = album_of([("a", file), ("b", file)])
-  name = timeline.name_with("{each("0002", "00002", "120000")}_2026-10-04_09-00-00_", album, 1)
+  name = name_with("{each("0002", "00002", "120000")}_2026-10-04_09-00-00_", album, 1)
   expect Names.of(album).copied_as(name) == [1]
 }
 

@@ -1,0 +1,92 @@
+// Spells the names of a timeline's copies, and recognizes them.
+import zone { Zone }
+import ./album { Album, Original }
+import ./numbering
+import ./units { Millis }
+
+pub const set_apart_folder = "set-apart"
+
+const max_name_bytes = 255
+
+const time_in_name = "%Y-%m-%d_%H-%M-%S"
+
+// A copy's number has at most 19 digits, its time has 19 bytes, and an underscore follows each.
+const max_head_bytes = 40
+
+// The number keeps names apart, and in order within a second or when the clocks go back.
+pub fn name_of(
+  album: Album,
+  picture: Size,
+  number: Size,
+  count: Size,
+  modified: Millis,
+  local: Zone,
+) -> Text {
+  claim result.size <= max_name_bytes
+  claim numbering.spelled(number, count).is_prefix_of(result)
+
+  when = local.format(time_in_name, Moment.from_ms(modified))
+  name_with("{numbering.padded(number, count)}_{when}_", album, picture)
+}
+
+// A copy's name has a head, such as 0001_2026-10-04_09-00-00_, which depends on the marks, and a
+// tail, such as ana_1.jpg, which doesn't.
+pub fn name_with(head: Str, album: Album, picture: Size) -> Text {
+  claim if head.size <= max_head_bytes {
+    head.size <= result.size
+      and ending_of(result.bytes[head.size..]) == ending_of(tail_for(album, picture))
+  }
+
+  shorten("{head}{tail_for(album, picture)}")
+}
+
+pub fn tail_for(album: Album, picture: Size) -> Text {
+  (folder, original) = (album.pictures[picture].folder, album.pictures[picture].original)
+  "{album.folder_names[folder]}_{original.file_name()}"
+}
+
+// This much is left even of a long name that has lost its middle.
+pub fn ending_of(tail: [u8]) -> [u8] { tail.last_items(50) }
+
+// Returns none unless the name begins as a copy's does.
+pub fn head_of(name: Str) -> Str? {
+  claim if result is some(head) { name.starts_with(head) and head.size <= max_head_bytes }
+
+  (day, some(rest)) = (try after_number(name)).cut('_') else return none
+  (time_of_day, some(tail)) = rest.cut('_') else return none
+  _ = try zone.parse(time_in_name, "{day}_{time_of_day}")
+  head = name[..name.size - tail.size]
+  if head.size <= max_head_bytes { head } else { none }
+}
+
+fn after_number(name: Str) -> Str? {
+  (number, rest) = name.cut('_')
+  if number.size >= 4 and number.bytes.all(byte => byte.is_digit()) { rest } else { none }
+}
+
+// Whether a file is named as a timeline's copies are, and has that name's time as its Exif time.
+pub fn is_corrected_copy(file: Original) -> Bool {
+  stamp = file.stamp else return false
+  rest = after_number(file.file_name()) else return false
+  rest.starts_with("{zone.format(time_in_name, Moment.from_ms(stamp.wall))}_")
+}
+
+// Cuts the middle out of a name that's too long for the disk, which keeps its number and its type.
+fn shorten(name: Str) -> Text {
+  claim result.size <= max_name_bytes
+  claim if name.size <= max_name_bytes { result == name } else { name[..197].is_prefix_of(result) }
+  claim name.size <= max_name_bytes or (result.size >= 249 and ending_of(result) == ending_of(name))
+
+  if name.size <= max_name_bytes { return name }
+
+  // `last_bytes` does this too, but doesn't claim to give up at most three bytes.
+  var resume_at = name.size - (max_name_bytes - 201)
+  spec boundary = name.first_bytes(resume_at + 3).size
+  while not name.is_boundary(resume_at) {
+    invariant name.size - (max_name_bytes - 201) <= resume_at <= boundary
+
+    resume_at += 1
+  }
+
+  "{name.first_bytes(200)}~{name[resume_at..]}"
+}
