@@ -8,6 +8,13 @@ pub const set_apart_folder = "set-apart"
 
 const max_name_bytes = 255
 
+// A name that's too long keeps this much of its start, a ~, and as much of its end as then fits.
+const kept_start_bytes = 200
+const kept_end_bytes = max_name_bytes - kept_start_bytes - 1
+
+// Neither cut splits a character, so each of those parts may be this much shorter.
+const max_lost_bytes = 3
+
 const time_in_name = "%Y-%m-%d_%H-%M-%S"
 
 // A copy's number has at most 19 digits, its time has 19 bytes, and an underscore follows each.
@@ -45,8 +52,8 @@ pub fn tail_for(album: Album, picture: Size) -> Text {
   "{album.folder_names[folder]}_{original.file_name()}"
 }
 
-// This much is left even of a long name that has lost its middle.
-pub fn ending_of(tail: [u8]) -> [u8] { tail.last_items(50) }
+// This much is left even of a long name that has lost its middle, so pictures are looked up by it.
+pub fn ending_of(tail: [u8]) -> [u8] { tail.last_items(kept_end_bytes - max_lost_bytes) }
 
 // Returns none unless the name begins as a copy's does.
 pub fn head_of(name: Str) -> Str? {
@@ -74,19 +81,25 @@ pub fn is_corrected_copy(file: Original) -> Bool {
 // Cuts the middle out of a name that's too long for the disk, which keeps its number and its type.
 fn shorten(name: Str) -> Text {
   claim result.size <= max_name_bytes
-  claim if name.size <= max_name_bytes { result == name } else { name[..197].is_prefix_of(result) }
-  claim name.size <= max_name_bytes or (result.size >= 249 and ending_of(result) == ending_of(name))
+  claim if name.size <= max_name_bytes {
+    result == name
+  } else {
+    name[..kept_start_bytes - max_lost_bytes].is_prefix_of(result)
+  }
+
+  claim name.size <= max_name_bytes
+    or (result.size >= max_name_bytes - 2 * max_lost_bytes and ending_of(result) == ending_of(name))
 
   if name.size <= max_name_bytes { return name }
 
   // `last_bytes` does this too, but doesn't claim to give up at most three bytes.
-  var resume_at = name.size - (max_name_bytes - 201)
-  spec boundary = name.first_bytes(resume_at + 3).size
+  var resume_at = name.size - kept_end_bytes
+  spec boundary = name.first_bytes(resume_at + max_lost_bytes).size
   while not name.is_boundary(resume_at) {
-    invariant name.size - (max_name_bytes - 201) <= resume_at <= boundary
+    invariant name.size - kept_end_bytes <= resume_at <= boundary
 
     resume_at += 1
   }
 
-  "{name.first_bytes(200)}~{name[resume_at..]}"
+  "{name.first_bytes(kept_start_bytes)}~{name[resume_at..]}"
 }
