@@ -55,27 +55,36 @@ pub fn tail_for(album: Album, picture: Size) -> Text {
 // This much is left even of a long name that has lost its middle, so pictures are looked up by it.
 pub fn ending_of(tail: [u8]) -> [u8] { tail.last_items(kept_end_bytes - max_lost_bytes) }
 
-// Returns none unless the name begins as a copy's does.
+// Returns none unless the name begins as a copy's does. A mark's name may be from any earlier run,
+// so any time will do, even one that's typed loosely. A longer head is refused, since `name_with`
+// couldn't promise what ending it leaves.
 pub fn head_of(name: Str) -> Str? {
   claim if result is some(head) { name.starts_with(head) and head.size <= max_head_bytes }
 
-  (day, some(rest)) = (try after_number(name)).cut('_') else return none
-  (time_of_day, some(tail)) = rest.cut('_') else return none
-  _ = try zone.parse(time_in_name, "{day}_{time_of_day}")
-  head = name[..name.size - tail.size]
-  if head.size <= max_head_bytes { head } else { none }
-}
-
-fn after_number(name: Str) -> Str? {
-  (number, rest) = name.cut('_')
-  if number.size >= 4 and number.bytes.all(byte => byte.is_digit()) { rest } else { none }
+  (head, time) = try cut_head(name)
+  if head.size <= max_head_bytes and zone.parse(time_in_name, time) is not none {
+    head
+  } else {
+    none
+  }
 }
 
 // Whether a file is named as a timeline's copies are, and has that name's time as its Exif time.
+// That refuses the file, so the time has to be spelled just as a run spells it.
 pub fn is_corrected_copy(file: Original) -> Bool {
   stamp = file.stamp else return false
-  rest = after_number(file.file_name()) else return false
-  rest.starts_with("{zone.format(time_in_name, Moment.from_ms(stamp.wall))}_")
+  (_, time) = cut_head(file.file_name()) else return false
+  time == zone.format(time_in_name, Moment.from_ms(stamp.wall))
+}
+
+// Returns the head of a name that begins with four digits or more, and what it has for a time.
+fn cut_head(name: Str) -> (Str, Text)? {
+  (number, some(after_number)) = name.cut('_') else return none
+  if number.size < 4 or not number.bytes.all(byte => byte.is_digit()) { return none }
+
+  (day, some(after_day)) = after_number.cut('_') else return none
+  (time_of_day, some(tail)) = after_day.cut('_') else return none
+  (name[..name.size - tail.size], "{day}_{time_of_day}")
 }
 
 // Cuts the middle out of a name that's too long for the disk, which keeps its number and its type.

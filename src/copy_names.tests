@@ -29,3 +29,13 @@ test "a picture isn't taken for a copy unless both its name and its Exif time sa
 
   expect not is_corrected_copy(stamped(other, start_ms))
 }
+
+test "a mark's head may be typed loosely, and a corrected copy's may be of any length" {
+  loose = "0001_2026-10-4_9-00-00_"
+  expect head_of("{loose}ana_1.jpg") == loose
+  expect not is_corrected_copy(stamped("{loose}ana_1.jpg", start_ms))
+
+  long = "{"1".repeat(20)}_2026-10-04_09-00-00_ana_1.jpg"
+  expect head_of(long) is none and head_of(long[1..]) is not none
+  expect is_corrected_copy(stamped(long, start_ms))
+}

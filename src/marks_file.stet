@@ -114,6 +114,9 @@ fn find_equals_sign(line: Str, is_picture: fn(Str) -> Bool) -> Size? {
   none
 }
 
+// Originals come first, as they do in `find_picture`: an original's name may begin with what would
+// be a copy's and an equals sign. If no picture is in front of any sign, the line is a mistake, and
+// the first one just says which name to quote.
 fn parse_tie(line: Str, names: Names, local: Zone) -> Tie {
   at = find_equals_sign(line, name => names.has_original(name))
     else find_equals_sign(line, name => names.find_copy(name) is not none)
