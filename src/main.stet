@@ -6,8 +6,7 @@ import printf
 import settings
 import sockets
 import system
-import zone
-import ./copy_names
+import zone { Zone }
 import ./fit { Setup, ToleranceMs }
 import ./fixes { Fixes }
 import ./marks_file { MarksFile }
@@ -15,8 +14,8 @@ import ./placing
 import ./publish { Contents }
 import ./refusal { NotWritten, Refusal, not_written }
 import ./report
-import ./solution
-import ./sources { Sources, check_outside }
+import ./solution { Solution }
+import ./sources { Sources, StrayCopies, check_outside }
 import ./staging { Keeping }
 import ./timeline { PlannedCopy }
 import ./units { SecondsPerHour }
@@ -130,14 +129,7 @@ fn run(options: Options) -> Outcome {
 
   sources = Sources.scan(paths)
   for path in sources.skipped { complain("left out {path}, which isn't a regular file") }
-
-  // Such a copy would be corrected twice.
-  strays = sources.album.pictures.filter(picture => copy_names.is_corrected_copy(picture.original))
-  for picture in strays {
-    complain("{sources.album.path_of(picture)} is a copy from a timeline. Move it away")
-  }
-
-  if not strays.is_empty() { return :bad_input }
+  sources.check_no_copies()
 
   // The marks are decoded as file names are, so that they can name one that isn't UTF-8.
   text = system.decode_file_name(io.read(options.marks.path()))
@@ -150,30 +142,45 @@ fn run(options: Options) -> Outcome {
 
   solved = solution.solve(setup, file.marks)
   var findings = report.report(sources.album, file, setup, solved, local)
-  var is_clean = sources.skipped.is_empty() and not report.needs_attention(sources.album, solved)
-  if options.out is not none or options.fix_exif {
-    shots = placing.shots_of(sources.album, solved.clocks.exact)
-    times = placing.place(shots, file.trusted_ties(solved.verdicts), setup.tolerance_ms)
-    copies = timeline.plan(sources.album, times, local)
-    var fixes = Fixes {}
-    if options.fix_exif {
-      fixes = Fixes.read(sources, copies, times, local) catch e { fail not_written(e) }
+  (copies, fixes) = plan_copies(options, sources, file, solved, local)
+  if options.fix_exif { findings.add(report.exif_line(fixes.patches.size)) }
+  for path in fixes.without_room {
+    complain("{path} has no room for its corrected Exif time, so its copy keeps the old one")
+  }
 
-      findings.add(report.exif_line(fixes.patches.size))
-      for path in fixes.without_room {
-        complain("{path} has no room for its corrected Exif time, so its copy keeps the old one")
-        is_clean = false
-      }
-    }
-
-    if options.out is some(out) {
-      contents = Contents { sources, copies, fixes, report: findings }
-      if not write(out.path(), parent_of(out), contents) { is_clean = false }
-    }
+  contents = Contents { sources, copies, fixes, report: findings }
+  wrote_cleanly = if options.out is some(out) {
+    write(out.path(), parent_of(out), contents)
+  } else {
+    true
   }
 
   io.write_stdout(findings) catch e { fail not_written(e) }
+  is_clean = wrote_cleanly
+    and sources.skipped.is_empty()
+    and fixes.without_room.is_empty()
+    and not report.needs_attention(sources.album, solved)
+
   if is_clean { :done } else { :needs_attention }
+}
+
+// A plain report needs no copies, so it isn't refused if the marks put one off the calendar.
+fn plan_copies(
+  options: Options,
+  sources: Sources,
+  file: MarksFile,
+  solved: Solution,
+  local: Zone,
+) -> (List<PlannedCopy>, Fixes) {
+  if options.out is none and not options.fix_exif { return ([], Fixes {}) }
+
+  shots = placing.shots_of(sources.album, solved.clocks.exact)
+  times = placing.place(shots, file.trusted_ties(solved.verdicts), options.tolerance.ms())
+  copies = timeline.plan(sources.album, times, local)
+  if not options.fix_exif { return (copies, Fixes {}) }
+
+  fixes = Fixes.read(sources, copies, times, local) catch e { fail not_written(e) }
+  (copies, fixes)
 }
 
 fn parent_of(out: cli.File) -> Path { "{out.setting().parent_folder()}" }
@@ -252,6 +259,9 @@ fn main() -> u8 {
       io.Error(e) => complain(e.unquoted())
       Refusal(e) => complain(e.message)
       NotWritten(e) => complain(e.message)
+      StrayCopies(strays) => for path in strays.paths {
+        complain("{path} is a copy from a timeline. Move it away")
+      }
       timeline.OffTheCalendar(e) => complain("the marks put {e.path} off the calendar")
       zone.UnknownZone(e) => complain("{e}")
       marks_file.BadLines(bad) => for message in bad.messages {

@@ -1,6 +1,7 @@
 // Finds the originals in the photographers' folders, which are only ever opened to read.
 import io
 import ./album { Album, Folder, Original }
+import ./copy_names { is_corrected_copy }
 import ./exif
 import ./fingerprint { Fingerprint }
 import ./marker { marker_name }
@@ -42,6 +43,17 @@ pub fn Sources.scan(paths: [Path]) -> Sources {
   }
 
   Sources { album: Album.of(found), skipped, folders }
+}
+
+// These originals are corrected copies from a timeline.
+pub data StrayCopies { paths: List<Text> }
+
+// Such a copy would be corrected twice.
+pub fn Sources.check_no_copies(self) {
+  strays = @album.pictures.filter(picture => is_corrected_copy(picture.original))
+  if not strays.is_empty() {
+    fail StrayCopies { paths: strays.map(each => @album.path_of(each)) }
+  }
 }
 
 // Opens the original of the picture at this position in the album.
