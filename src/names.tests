@@ -1,7 +1,7 @@
 import zone { Zone }
 import ./samples { folder }
-import ./units { Millis }
 import ./timeline
+import ./units { Millis }
 
 // Each picture has a folder of its own, so they keep this order.
 fn album_of(pictures: [(Str, Str)]) -> Album {
