@@ -33,8 +33,6 @@ There are none.
 ## Other rules
 
 ### Folders and cameras
-- A camera is one model in one folder. Files with no Exif time count as one more camera there, shown
-  as "(file times)", which needs its own marks.
 - Exif's offsets from UTC are used only if all of a camera's pictures have one.
 - A clock is taken to run steadily. If it was reset midway, put its two halves in two folders.
 - Every regular file in or below a folder is copied, whatever its type, but hidden folders are

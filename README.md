@@ -1,88 +1,128 @@
 # straighten
 
-Merges several photographers' folders into one timeline. It works out each camera's offset and drift
-from pictures of shared moments, and copies everything into one folder under corrected names and
-file times. The originals are only read. It runs on Linux.
+After a race, you have folders of pictures from several cameras, and no two of their clocks agree.
+straighten merges them into one timeline. You mark a few pictures that show the same moment, and
+give the true time of at least one. From those marks it works out how far off each clock is, and how
+it drifts. Then it copies every picture into one folder, under its corrected name and file time.
 
-    stet build && cp tmp/main straighten
+It flags marks that contradict the others, and it sets apart any camera that no chain of marks ties
+to a true time. It only reads the originals, so you can improve the marks and run it again. It runs
+on Linux.
+
+## Try it
+
+Build the program, and go to a new folder:
+
+    stet build
+    mkdir tmp/demo && cp tmp/main tmp/demo/straighten && cd tmp/demo
+
+Make a folder for each photographer. Empty files will do for pictures, since a file that has no Exif
+time goes by its file time. The first line is only there so that your report has the same zone.
+
+```sh
+export TZ=UTC
+mkdir ana ben cy
+touch -d '2026-10-04 09:01:30' ana/gun.jpg
+touch -d '2026-10-04 09:21:30' ana/bridge.jpg
+touch -d '2026-10-04 08:20:00' ben/bridge.jpg
+touch -d '2026-10-04 12:00:00' cy/finish.jpg
+```
+
+You know that the gun went off at nine, and that Ana and Ben both caught the leader on the bridge.
+Write that in a marks file, and run the program:
+
+```sh
+cat > marks.txt <<END
+# The starting gun
+ana/gun.jpg = 2026-10-04 09:00:00
+ana/bridge.jpg = ben/bridge.jpg
+END
+./straighten --marks marks.txt --out race ana ben cy
+```
+
+It prints this report. Without `--out`, that's all it does.
+
+```text
+Camera            Pictures  Marks  Offset           Drift         Tied to
+ana (file times)         2      2  1m 30.0s fast    not measured  true time
+ben (file times)         1      1  1h 0m 0.0s slow  not measured  ana (file times)
+cy (file times)          1      0  unknown
+Offsets are as of 2026-10-04 09:00:00 UTC, the earliest true time.
+
+These cameras are set apart, since no chain of marks ties them to a true time:
+  cy (file times)
+
+3 pictures in the timeline, 1 set apart.
+```
+
+The timeline is in race/, with the report. No mark names Cy's picture, so it's set apart, and the
+exit code was 1.
+
+```sh
+ls -d race/*.* race/set-apart/*/*
+```
+
+```text
+race/0001_2026-10-04_09-00-00_ana_gun.jpg
+race/0002_2026-10-04_09-20-00_ana_bridge.jpg
+race/0003_2026-10-04_09-20-00_ben_bridge.jpg
+race/report.txt
+race/set-apart/cy/finish.jpg
+```
+
+To bring Cy in, add the line `cy/finish.jpg = 2026-10-04 09:45:00` to marks.txt, and run it again.
 
 ## Using it
 
-Write a marks file. Each line says that two pictures show the same moment, or gives a true time:
+### Writing marks
 
-    # The starting gun
-    ana/IMG_0001.JPG = 2026-10-04 09:00:00
-    ana/IMG_0002.JPG = ben/DSC_0440.JPG
-
-A picture is named by its photographer's folder and its path there, or just its file name if that's
-unique. A time is local, unless it ends in an offset such as `+02:00` or `Z`. Then:
-
-    ./straighten --marks marks.txt ana ben cy              # only prints the report
-    ./straighten --marks marks.txt --out race ana ben cy   # writes race/ too
-
-    Camera  Pictures  Marks  Offset           Drift         Tied to
-    ana            2      2  1m 30.0s fast    not measured  true time
-    ben            1      1  1h 0m 0.0s slow  not measured  ana
-    cy             1      0  unknown
-    Offsets are as of 2026-10-04 09:00:00 CEST, the earliest true time.
-
-    These cameras are set apart, since no chain of marks ties them to a true time:
-      cy
-
-    3 pictures in the timeline, 1 set apart.
-
-race/ then has the report, and:
-
-    0001_2026-10-04_09-00-00_ana_IMG_0001.JPG
-    0002_2026-10-04_09-20-00_ana_IMG_0002.JPG
-    0003_2026-10-04_09-20-00_ben_DSC_0440.JPG
-    set-apart/cy/P1000.JPG
-
-Improve the marks and run it again. It starts from the originals, and swaps the new folder for the
-old in one step. It refuses if that would lose a file, such as a copy that you've retouched, or
-a report that you've added notes to. It can't tell that of a report from an earlier version, which
-kept no hash of it, so that one is replaced.
-
-The old folder is checked again after the swap. If you saved a file in it at the last moment, the
-new timeline stays, and that file goes to race-kept/ beside it, or to race-kept-2/ and so on.
-Standard error names the folder, the exit code is 1, and no run touches it again. A file that a
-program has open for writing goes there too. If a run is killed, the hidden folder
-.partial-timeline-of-race stays until the next one, which checks it in the same way.
-
-One limit remains. A program that's already inside the old folder, such as a shell, can overwrite a
-copy or the report in the instant between its last check and its removal. And on a network disk, or
-for another user's file, Linux can't tell that it's open, so what's written after that is lost.
+Each line of the marks file says that two pictures show the same moment, or gives one picture's true
+time. A picture is named by its photographer's folder and its path there, or just its file name if
+that's unique. A time is local, unless it ends in an offset such as `+02:00` or `Z`.
 
 - One mark gives a camera's offset. For its drift, mark one picture early and one late.
-- The folders' names don't decide which marks are flagged. But where the unflagged marks can't say
-  which of two clocks drifts, the times may still depend on the names. So renaming a folder can move
-  the copies by seconds, until more true times settle it.
-- Cameras that unflagged pairs join form a group, and each group is solved alone. All offsets are
-  still shown as of the earliest true time of any group.
+- Marks can only be checked against each other. It takes two to notice a mistake and three to tell
+  which it is, and a wrong mark that nothing contradicts is believed. If the mistakes are too many
+  to try every explanation, the report says so. Mend the flagged marks then, and run it again.
+- A mark may be off by 2 seconds, and a clock may drift by 5 seconds an hour. You can change those,
+  as in `--tolerance 5s` and `--max-drift 30`. Right marks can be flagged when clocks drift near
+  that limit, and a higher `--max-drift` helps then.
+- A picture's time comes from its Exif data, in a JPEG, a HEIC or a TIFF-based raw file. Any other
+  file, such as a video, goes by its file time, so copy those off the card with `cp -p`.
+- A camera is one model in one folder. The files there that have no Exif time count as one more
+  camera, which is shown as "(file times)" and needs its own marks.
+
+### The times that the copies get
+
 - A picture that unflagged marks put at just one typed time, directly or through a chain of pairs,
   gets exactly that time. Other pictures go by their clocks, and move only as far as their camera's
   order needs. A time between two seconds gets the earlier. The report still shows the best fit.
 - Typed times have a limit. Where they would reverse a camera's order, or put an unflagged mark past
   the tolerance, the pictures concerned keep their clocks' times. So do the pictures of a moment
   that has two different typed times.
-- Marks can only be checked against each other. It takes two to notice a mistake and three to tell
-  which it is, and a wrong mark that nothing contradicts is believed. If the mistakes are too many
-  to try every explanation, the report says so. Mend the flagged marks then, and run it again.
-- A mark may be off by 2 seconds (`--tolerance 5s`), and a clock may drift by 5 seconds an hour
-  (`--max-drift 30`). Right marks can be flagged when clocks drift near that limit, and a higher
-  `--max-drift` helps then.
-- A picture's time comes from its Exif data, in a JPEG, a HEIC or a TIFF-based raw file. Any other
-  file, such as a video, goes by its file time, so copy those off the card with `cp -p`.
-- Keep a timeline's copies out of the photographers' folders, or they'd be corrected twice. Every
-  run refuses a picture that's named as a copy is, and whose Exif time is the time in that name. One
-  that's been renamed isn't noticed.
+- Cameras that unflagged pairs join form a group, and each group is solved alone. All offsets are
+  still shown as of the earliest true time of any group.
+- The folders' names don't decide which marks are flagged. But where the unflagged marks can't say
+  which of two clocks drifts, the times may still depend on the names. So renaming a folder can move
+  the copies by seconds, until more true times settle it.
+
+### Running it again
+
+Each run starts from the originals, and swaps the new folder for the old in one step. It refuses if
+that would lose a file, such as a copy that you've retouched, or a report that you've added notes
+to. It can't tell that of a report from an earlier version, which kept no hash of it, so that one is
+replaced.
+
+Keep a timeline's copies out of the photographers' folders, or they'd be corrected twice. Every run
+refuses a picture that's named as a copy is, and whose Exif time is the time in that name. One
+that's been renamed isn't noticed.
 
 ### Naming a picture by its copy
 
 When you find a better mark in the timeline, paste the copies' names as they are:
 
-    0003_2026-10-04_09-20-00_ben_DSC_0440.JPG = 2026-10-04 09:20:05
-    race/set-apart/cy/P1000.JPG = race/0002_2026-10-04_09-20-00_ana_IMG_0002.JPG
+    0003_2026-10-04_09-20-00_ben_bridge.jpg = 2026-10-04 09:20:01
+    race/set-apart/cy/finish.jpg = race/0002_2026-10-04_09-20-00_ana_bridge.jpg
 
 Either side may be the name of a copy in the timeline, or a set-apart copy's whole path from
 `set-apart/` on, with or without the folders that lead to it. It means the original that the copy
@@ -136,6 +176,18 @@ way. If you aren't in that group, or the disk has no ACLs, others get less acces
 - The ACLs are those of `setfacl`. An NFSv4 or Windows share's own aren't looked at.
 - If the disk ignores permissions, as exFAT does, and would show a private picture to others, the
   run stops with the exit code 3.
+
+### Files that are saved during a run
+
+The old folder is checked again after the swap. If you saved a file in it at the last moment, the
+new timeline stays, and that file goes to race-kept/ beside it, or to race-kept-2/ and so on.
+Standard error names the folder, the exit code is 1, and no run touches it again. A file that a
+program has open for writing goes there too. If a run is killed, the hidden folder
+.partial-timeline-of-race stays until the next one, which checks it in the same way.
+
+One limit remains. A program that's already inside the old folder, such as a shell, can overwrite a
+copy or the report in the instant between its last check and its removal. And on a network disk, or
+for another user's file, Linux can't tell that it's open, so what's written after that is lost.
 
 ### Exit codes
 
