@@ -64,7 +64,8 @@ There are none.
 - A drift is used if the marks cover about a quarter of the camera's pictures' time, and at least a
   quarter of an hour, or if they can't agree without it. Otherwise it's "not measured", and is zero.
 - That time leaves out pictures that a pause of over 8 hours cuts off from the marked ones, such as
-  last week's. They get the same drift, so a second's error in a mark can move them by minutes.
+  last week's. They get the same drift, so a second's error in a mark can move them by minutes, and
+  last year's by hours.
 - With just one true time, drifts are compared with the camera that has it, and shown as "roughly".
 - If `--max-drift` allows a drift over 5 seconds an hour, it's pointed out, but doesn't change the
   exit code.

@@ -195,6 +195,29 @@ The exit code is 0 if all is well, 1 if it finished but something needs a look, 
 input and changed nothing, and 3 if it couldn't write the folder or print the report. What a killed
 run left may have been cleared away even so.
 
+## Other limits
+
+These concern the cameras and the marks:
+- Two cameras of one model in a folder share a clock, and so do all of its videos. The unmarked one
+  is then placed by the other's clock, so give each a folder of its own.
+- If you mark both a raw file and its JPEG, one mistake gets two votes, and can outvote right marks.
+- A copy's name from another race is taken for this one's, if its photographer and file name fit.
+- A file whose name ends in a space can't be marked.
+- Hundreds of slightly wrong marks are slow to judge, and 1,500 took four minutes. A higher
+  `--tolerance` helps.
+- In the hour when summer time ends, one picture with no offset from UTC can reverse its camera's
+  order. And `--fix-exif` gives Exif times that run backward then, if they have no offset field.
+- `--fix-exif` leaves an offset of `Z` beside the local time, which misleads an app that reads it.
+
+These concern running it again:
+- A rerun brings back a copy that you deleted, and resets permissions that you tightened inside the
+  timeline. To take a picture down for good, move its original away too.
+- A timeline that you opened to a group, as with the mode 2775, goes back to a new folder's mode.
+- A file manager's .DS_Store in the timeline stops a rerun until you remove it.
+- A rerun from inside the timeline's folder fails, though nothing is lost.
+- A copy with no Exif time, such as a video's, isn't noticed among the originals, even under its
+  timeline name. So it's corrected twice.
+
 ## How sure it is
 
 The proofs are about runs that don't panic. Each camera has two corrected clocks: the best fit to
@@ -298,8 +321,8 @@ The counts below are from made-up races with `--max-drift 30`.
   report and timeline as one that names the original.
 - That a mark which names no copy reads as it always did, and that comments are skipped.
 - That right marks aren't flagged, with drifts of up to 95% of the limit, if the cameras' times are
-  exact to the millisecond. With whole seconds and drifts near the limit, they can be (bug 2 in
-  REVIEWS.md). So can marks that are each off by nearly the tolerance.
+  exact to the millisecond. With whole seconds and drifts near the limit, they can be. So can marks
+  that are each off by nearly the tolerance.
 - That each group gets the very clocks that it would get alone, for the report and for the copies.
 - That renaming the folders changes no flag, and that of just two true times which contradict each
   other, neither is believed. If a pair misses by exactly the tolerance, rounding can pick one.
@@ -326,3 +349,4 @@ The counts below are from made-up races with `--max-drift 30`.
 - That a kill, a power cut, a failing disk or a second run leaves the old folder or the new one.
 - Reading and correcting Exif data, on files that the tests build. Neither has been tried on real
   cameras' files, or with a photo app.
+- The program hasn't been tried on a real FAT or network disk, or by any user but root.
