@@ -218,15 +218,31 @@ These concern running it again:
 - A copy with no Exif time, such as a video's, isn't noticed among the originals, even under its
   timeline name. So it's corrected twice.
 
-## How sure it is
+## What is proved, and what is only tested
 
-The proofs are about runs that don't panic. Each camera has two corrected clocks: the best fit to
-the marks, which the report shows, and an exact one, which the copies go by. Working out the best
-fit is only tested, so the rules about flags are only as good as that fit.
+### The main promises
+
+- **Every picture is copied once.** It's proved that exactly one copy is planned of each picture
+  that was found. Finding, reading and writing the files are only tested.
+- **Each camera keeps its order.** It's proved that the planned copies in the timeline, sorted by
+  name, have each camera's pictures in the order of their times. Reading those is only tested.
+- **No camera is placed by a guess.** It's proved that a camera is corrected if, and only if, a
+  chain of unflagged marks ties it to a true time.
+- **Contradicting marks are flagged.** Every run checks that the unflagged marks hold within the
+  tolerance, and it's proved that a flagged mark moves no clock. The best fit to the marks is only
+  tested, so the choice of which to flag is only as good as that fit.
+- **Corrections never pile up.** That a rerun gives what a first run would is only tested.
+- **Your files are safe.** It's proved that nothing is written without `--out`, and that an old
+  timeline isn't replaced until each file that's found in it has been checked to be spare. That a
+  kill or a power cut leaves the old timeline or the new one is only tested.
+
+The rest of this page gives the details. The proofs are about runs that don't panic. Each camera has
+two corrected clocks: the best fit to the marks, which the report shows, and an exact one, which the
+copies go by.
 
 ### Proved, and where each proof stops
 
-The pictures:
+#### The pictures
 - Each regular file that's found in a folder, unless it's hidden, counts as a picture just once, on
   the camera of its folder and model. Finding the files is only tested.
 - A picture starts from its own time. That keeps its fraction of a second, unless another of its
@@ -242,7 +258,7 @@ The pictures:
 - The new folder isn't finished until each original has been read to its end, and sent to be written
   under its planned name and second. The reading and writing themselves are only tested.
 
-The marks:
+#### The marks
 - Every line gives a mark or is refused, unless it's blank or begins with `#`. One that begins with
   a photographer's folder and a slash is never skipped.
 - A name that's an original's is never taken for a copy's. Any other name is only accepted if it
@@ -256,7 +272,7 @@ The marks:
   still disagree. This doesn't hold if the mistakes are too many to try every set.
 - A camera is corrected if, and only if, a chain of unflagged marks ties it to a true time.
 
-The typed times:
+#### The typed times
 - A picture's corrected time is its typed time, if unflagged marks put it at just one and that isn't
   given up. Any other's is its clock's time, or the typed time that its camera's order needs.
 - A typed time is only given up if it's out of order with another of its camera, or if it moves one
@@ -264,7 +280,7 @@ The typed times:
   closer is only tested.
 - Typed times never reverse a camera's order, or push an unflagged mark past the tolerance.
 
-The report's clocks and the copies':
+#### The report's clocks and the copies'
 - At a picture that has an unflagged true time, the two are at most twice the tolerance apart. Each
   further mark in a chain can add as much again. Between two of a camera's pictures, they're no
   further apart than at those, but for a millisecond. Before its first mark and after its last, only
@@ -273,7 +289,7 @@ The report's clocks and the copies':
   contradict earlier ones. That these are the right equations is only tested.
 - Solving them takes a limited number of rounds, since the best fit is always left to fall back on.
 
-The Exif times:
+#### The Exif times
 - Without `--fix-exif` no byte of a copy is changed. With it, only the timeline's copies that have
   an Exif time are, by changes that were worked out for their own corrected times.
 - Those changes lie within the fields of the time taken, and of the digitized and modified times if
@@ -281,7 +297,7 @@ The Exif times:
   comparing the times, what's written in them, and keeping count of the place in a long file are
   only tested.
 
-Your files:
+#### Your files
 - Nothing is written without `--out`, or before that folder has been checked to be apart from the
   originals. That check itself is only tested.
 - The old timeline isn't replaced until each file that's found in it has been checked. A file passes
@@ -301,7 +317,7 @@ Your files:
 - The mode that's worked out for a private copy or a new timeline lets nobody but you do more than
   with the original or the old timeline, whatever group and ACL it has by then. Reading and setting
   permissions, and that this is done for each of them, are only tested.
-- Only three modules can change files: src/publish.stet, src/staging.stet and src/spares.stet.
+- Only four modules in src/ can change files: publish, sharing, spares and staging.
 
 ### Checked on every run
 - The unflagged marks agree. Between corrected cameras each holds within the tolerance, as does each
@@ -316,37 +332,45 @@ Your files:
   and the hidden folder beside it. Once files have to be kept, it allows the folder that holds both.
 
 ### Only tested
-The counts below are from made-up races with `--max-drift 30`.
-- That a copy's name is accepted if it fits just its original, and that the mark then gives the same
-  report and timeline as one that names the original.
-- That a mark which names no copy reads as it always did, and that comments are skipped.
-- That right marks aren't flagged, with drifts of up to 95% of the limit, if the cameras' times are
-  exact to the millisecond. With whole seconds and drifts near the limit, they can be. So can marks
-  that are each off by nearly the tolerance.
-- That each group gets the very clocks that it would get alone, for the report and for the copies.
-- That renaming the folders changes no flag, and that of just two true times which contradict each
-  other, neither is believed. If a pair misses by exactly the tolerance, rounding can pick one.
-- How close the solved clocks are to the real ones, on made-up races. With right marks that show
-  every drift, times are within 2 ms. A drift that doesn't show is taken for none, which can pull
-  the measured drifts of the cameras that it's tied to.
-- How far apart the two kinds of clock get in a whole race. In 1,000 races of two hours, with few
-  marks that are up to a second off, it's over 0.1 s in 16, over 1 s in 5, and never 5 s.
-- That a clock which the marks settle exactly gives each picture its exact second, and that other
-  clocks keep their best fit. That includes cards that have pictures from other days.
-- That a file which is saved in the timeline at any step of a rerun is kept, and that you're told
-  where. That includes a kill, a power cut or a failing disk around the swap. Disks that can't swap,
-  such as exFAT, are only simulated.
-- That a run which keeps files writes nothing else beside `--out`.
-- That the report says when the mistakes were too many to try every set. With six cameras, every set
-  is tried for any number of mistakes among 14 marks, 4 among 20, 3 among 30, or 2 among 75.
-- Which marks get the blame when the mistakes are too many to try every set. The search that's used
-  then can overlook an explanation. By itself, it falls short in about 2% of races with up to three.
-- That the copies on the disk have the right bytes and times, that a corrected one's Exif time is
-  the one in its name, and that a second run gives what a first would have.
-- That groups and ACLs are kept. The tests work out who has access, and don't act as another user.
-  The one on a real disk needs root, and failing to keep a group or an ACL is only simulated.
-- That a corrected copy among the originals is refused.
-- That a kill, a power cut, a failing disk or a second run leaves the old folder or the new one.
-- Reading and correcting Exif data, on files that the tests build. Neither has been tried on real
+Tests check each of these, and no proof does. The counts are from made-up races with
+`--max-drift 30`.
+
+#### The marks and the flags
+- A copy's name is accepted if it fits just its original, and the mark then gives the same report
+  and timeline as one that names the original.
+- A mark that names no copy is read as "Writing marks" says, and comments are skipped.
+- Right marks aren't flagged, with drifts of up to 95% of the limit, if the cameras' times are exact
+  to the millisecond. With whole seconds and drifts near the limit, they can be. So can marks that
+  are each off by nearly the tolerance.
+- Renaming the folders changes no flag, and of just two true times that contradict each other,
+  neither is believed. If a pair misses by exactly the tolerance, rounding can pick one.
+- The report says when the mistakes were too many to try every set. With six cameras, every set is
+  tried for any number of mistakes among 14 marks, 4 among 20, 3 among 30, or 2 among 75.
+- Past that, a search decides which marks get the blame, and it can overlook an explanation. By
+  itself, it falls short in about 2% of races with up to three mistakes.
+
+#### The clocks
+- Each group gets the very clocks that it would get alone, for the report and for the copies.
+- With right marks that show every drift, the times are within 2 ms of the real ones. A drift that
+  doesn't show is taken for none, which can pull the measured drifts of the cameras that it's tied
+  to.
+- The two kinds of clock stay close over a whole race. In 1,000 races of two hours, with few marks
+  that are up to a second off, they're over 0.1 s apart in 16, over 1 s in 5, and never 5 s.
+- A clock that the marks settle exactly gives each picture its exact second, and other clocks keep
+  their best fit. That includes cards that have pictures from other days.
+
+#### The files
+- The copies on the disk have the right bytes and times, a corrected one's Exif time is the one in
+  its name, and a second run gives what a first would have.
+- A kill, a power cut, a failing disk or a second run leaves the old folder or the new one.
+- A file that's saved in the timeline at any step of a rerun is kept, and you're told where. That
+  includes a kill, a power cut or a failing disk around the swap. Disks that can't swap, such as
+  exFAT, are only simulated.
+- A run that keeps files writes nothing else beside `--out`.
+- Groups and ACLs are kept. The tests work out who has access, and don't act as another user. The
+  one on a real disk needs root, and failing to keep a group or an ACL is only simulated.
+- A corrected copy among the originals is refused.
+- Exif data is read and corrected in files that the tests build. Neither has been tried on real
   cameras' files, or with a photo app.
-- The program hasn't been tried on a real FAT or network disk, or by any user but root.
+
+The program hasn't been tried on a real FAT or network disk, or by any user but root.
